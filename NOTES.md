@@ -1,0 +1,38 @@
+# Notes
+
+## Open questions for the owner
+- **Should a beginner have every task checked?** They would then know what will be checked, which the brief forbids. So a task with no run of passes has an 80% chance, and not 100%.
+- **What if a miss is found, or a task is marked as safety, after a room's tasks were drawn?** The draw stays as it was, and the task is inspected as well, unless the room is already ready. A ready room stays ready until someone asks for it to be prepared again.
+- **What is "last time", when rooms are inspected out of order?** A miss stands until the task passes in a room that was first declared finished after that miss was found.
+
+## Rules that always hold
+Who may see and do what:
+- **A student** sees the board, takes a room that needs preparing, and declares their own rooms finished. They see their own results, and nobody else's.
+- **Reception** sees which rooms are ready, checks guests in and out, says when a guest is waiting, and takes rooms out of service. They see nobody's results, nor who has a room.
+- **An instructor** lists the tasks and rooms, assigns rooms, inspects them, and sees every student's results. They can do reception's work, and invite students.
+- **An admin** is an instructor who also gives out roles. Nobody joins without an invitation.
+
+Inspections:
+- Every safety task is inspected in every room.
+- A task that the student failed last time is inspected.
+- Any other task may be inspected, and may be skipped. A longer run of passes never makes it likelier.
+- A student can't learn which of those will be checked before they finish.
+- A room's tasks are drawn once. Declaring it finished again never changes them.
+- Only an instructor passes a task or sends it back, and a verdict is never changed or removed.
+- A room is ready only when an instructor has passed everything that was to be inspected.
+- Only an inspection changes a student's record. Correcting a miss doesn't count as a pass.
+
+Rooms:
+- A room has one student at a time.
+- A guest is only checked in to a room that's ready.
+
+## Other rules that a user would notice
+- A student sees what was drawn only once it has been inspected, so they can't go back and polish just those tasks.
+- Ticks are the student's own aid. They don't affect the draw, and a room can be finished without them.
+- A student can take a room back while it waits for inspection.
+- Once a room has been declared finished, it can't be given up. An instructor can hand it to another student, with the same draw, and the results still count for the student who first declared it.
+- Sending a task back takes a note that says what to correct. A task that has passed isn't inspected again after a correction.
+- If nothing at all is drawn, an instructor still has to release the room.
+- A retired task isn't drawn again, but is still inspected where it was already drawn or sent back. Editing, retiring or restoring a task keeps the students' records of it.
+- Rooms with a guest waiting are first in the queue for inspection, and then those that have waited longest.
+- Room numbers are unique, whatever their case. A room that has a history can be taken out of service, but not removed.

@@ -1,0 +1,44 @@
+// The dialogs in which an instructor writes a task.
+import editing { Draft }
+import widgets/dialog
+import ../../share/task_details { Area, TaskDetails }
+import ../../src/checklist
+import ./layout { Field }
+
+pub view NewTaskDialog(on.close) {
+  var draft = Draft<TaskDetails>.blank()
+
+  <dialog.Dialog aria-label="New task" on.close={on.close()}>
+    <form
+      edits={edit @draft}
+      key={1}
+      on.submit={
+        _ = await Server.checklist.add(form)
+        on.close()
+      }
+    >
+      <h2>"New task"</h2>
+      <TaskFields draft={edit @draft} on.cancel={on.close()}/>
+    </form>
+  </dialog.Dialog>
+}
+
+view TaskFields(edit draft: Draft<TaskDetails>, on.cancel) {
+  <Field label="Task" value={edit @draft.title} required autofocus/>
+  <div>
+    <label>
+      "What it looks like when it's done well" <textarea value={edit @draft.standard}></textarea>
+    </label>
+  </div>
+  <label>
+    "Area"
+    <select value={edit @draft.area}>
+      for area in Area.all { <option value={area.name}>{area.title}</option> }
+    </select>
+  </label>
+  <label><input type="checkbox" checked={edit @draft.is_safety}/> "This task affects safety"</label>
+  <footer>
+    <button type="button" on.click={on.cancel()}>"Cancel"</button>
+    <button class="primary">"Save"</button>
+  </footer>
+}

@@ -1,8 +1,9 @@
 // The tasks that go into preparing a room, which instructors list.
-import calls
+import calls { Edit, Seen }
 import unicode
 import server/backend { Staff, Tx }
 import ../share/task_details { TaskDetails }
+import ./standard_tasks { standard_tasks }
 import ./state { State, Task }
 
 pub data ListedTask { key id: Text, details: TaskDetails, is_retired: Bool }
@@ -25,6 +26,36 @@ export mutation add(_: Staff, edit db: State, edit tx: Tx, details: TaskDetails)
   check_title_is_free(db, id, details.title)
   db.tasks.insert(id, Task { details })
   id
+}
+
+export mutation add_standard(_: Staff, edit db: State, edit tx: Tx) {
+  if db.tasks.size() > 0 { fail calls.invalid("Someone has already started the list.") }
+  for details in standard_tasks { db.tasks.insert(tx.new_id(), Task { details }) }
+}
+
+export mutation update(
+  _: Staff,
+  edit db: State,
+  id: Text,
+  change: Edit<TaskDetails>,
+) -> TaskDetails {
+  saved = find(db, id)
+  details = change.over(saved.details)
+  check_title_is_free(db, id, details.title)
+  db.tasks.put(id, Task { ..saved, details })
+  details
+}
+
+// This takes what was seen, so that nobody retires a task unaware that it now affects safety.
+export mutation set_retired(_: Staff, edit db: State, seen: Seen<ListedTask>, is_retired: Bool) {
+  id = seen.value.id
+  saved = find(db, id)
+  seen.check_unchanged(ListedTask { id, details: saved.details, is_retired: saved.is_retired })
+  db.tasks.put(id, Task { ..saved, is_retired })
+}
+
+fn find(db: State, id: Str) -> Task {
+  db.tasks.get(id) else fail calls.not_found("There's no such task.")
 }
 
 fn check_title_is_free(db: State, id: Str, title: Str) {

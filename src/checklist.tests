@@ -25,3 +25,42 @@ test "an instructor lists tasks by area, and marks those that affect safety"
     expect tab.is_visible("There's already a task with that name.")
   })
 }
+
+test "an instructor starts from the usual tasks, and edits, retires and restores one"
+    with scenarios, test_tabs {
+  play(() => {
+    ines = signed_in("admin")
+    tab = ines.open_tab("/tasks")
+    tab.click("Start with the usual tasks")
+    expect tab.count(css(".task")) == 12 and tab.count(css(".task.safety")) == 3
+    expect ines.send(Server.checklist.add_standard()) fails e and e.message.contains("already")
+
+    tab.click("Edit Empty the bins")
+    tab.type("Task", "Empty both bins")
+    tab.click("Save")
+    tab.click("Retire Empty both bins")
+    tab.click(css("dialog button", text: "Retire"))
+    expect tab.texts(css(".retired strong")) == ["Empty both bins"]
+    tab.click("Restore Empty both bins")
+    expect tab.count(css(".retired")) == 0 and tab.count(css(".task")) == 12
+  })
+}
+
+test "a screen that's out of date can't undo a safety mark, or retire the task" with scenarios {
+  play(() => {
+    ines = signed_in("admin")
+    details = TaskDetails { title: "Lock the window", standard: "", is_safety: false }
+    id = ines.send(Server.checklist.add(details))
+    _ = ines.send(Server.checklist.update(id, Edit.of(details, TaskDetails {
+      ..details,
+      is_safety: true,
+    })))
+
+    renaming = Edit.of(details, TaskDetails { ..details, title: "Shut the window" })
+    expect ines.send(Server.checklist.update(id, renaming)) fails e
+      and e.code == "changed_elsewhere"
+    seen = Seen.of(ListedTask { id, details, is_retired: false })
+    expect ines.send(Server.checklist.set_retired(seen, true)) fails e
+      and e.code == "changed_elsewhere"
+  })
+}

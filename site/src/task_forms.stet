@@ -23,6 +23,24 @@ pub view NewTaskDialog(on.close) {
   </dialog.Dialog>
 }
 
+pub view EditTaskDialog(listed: checklist.ListedTask, on.close) {
+  var draft = Draft.of(listed.details)
+
+  <dialog.Dialog aria-label="Edit task" on.close={on.close()}>
+    <form
+      edits={edit @draft}
+      key={listed.id}
+      on.submit={
+        await Server.checklist.update(listed.id, form)
+        on.close()
+      }
+    >
+      <h2>"Edit task"</h2>
+      <TaskFields draft={edit @draft} on.cancel={on.close()}/>
+    </form>
+  </dialog.Dialog>
+}
+
 view TaskFields(edit draft: Draft<TaskDetails>, on.cancel) {
   <Field label="Task" value={edit @draft.title} required autofocus/>
   <div>

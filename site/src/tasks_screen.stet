@@ -1,14 +1,17 @@
 // The instructors' list of tasks.
+import calls
 import icons { Icon }
+import widgets/dialog
 import ../../share/task_details { Area }
 import ../../src/checklist
 import ./layout { Shell }
-import ./task_forms { NewTaskDialog }
+import ./task_forms { EditTaskDialog, NewTaskDialog }
 import ./task_text { TaskText }
 
 view TasksScreen() at "/tasks" in Shell {
   live all = await Server.checklist.list()
   live current = @all.filter(it => not it.is_retired)
+  live retired = @all.filter(it => it.is_retired)
   var is_adding = false
 
   <title>"Tasks"</title>
@@ -25,6 +28,8 @@ view TasksScreen() at "/tasks" in Shell {
   if @all.is_empty() {
     <div class="empty">
       <h2>"No tasks yet"</h2>
+      <p>"Write your own, or start with twelve usual ones and edit those."</p>
+      <button on.click={await Server.checklist.add_standard()}>"Start with the usual tasks"</button>
     </div>
   }
   for area in Area.all {
@@ -33,8 +38,52 @@ view TasksScreen() at "/tasks" in Shell {
     <section>
       <h2>{area.title}</h2>
       <ul class="list">
-        for listed in in_area { <li><TaskText details={listed.details}/></li> }
+        for listed in in_area { <TaskRow listed={listed}/> }
       </ul>
     </section>
   }
+  if not @retired.is_empty() {
+    <section class="retired">
+      <h2>"Retired"</h2>
+      <ul class="list muted">
+        for listed in @retired { <TaskRow listed={listed}/> }
+      </ul>
+    </section>
+  }
+}
+
+view TaskRow(listed: checklist.ListedTask) {
+  live title = listed.details.title
+  live decision = calls.deciding_on(listed)
+  var is_editing = false
+
+  fn retire() {
+    detail = "It leaves every checklist, and is only inspected where it's already been drawn."
+    if await dialog.confirm("Retire “{@title}”?", detail: detail, accept: "Retire") {
+      await Server.checklist.set_retired(@decision.seen, true)
+    }
+  }
+
+  <li tabindex="-1">
+    <TaskText details={listed.details}/>
+    if listed.is_retired {
+      <button
+        class="ghost small"
+        aria-label="Restore {@title}"
+        on.click={await Server.checklist.set_retired(@decision.seen, false)}
+      >
+        "Restore"
+      </button>
+    } else {
+      <button class="ghost small" aria-label="Edit {@title}" on.click={@is_editing = true}>
+        "Edit"
+      </button>
+      <button class="ghost small" aria-label="Retire {@title}" on.click={await retire()}>
+        "Retire"
+      </button>
+    }
+    if @is_editing {
+      <EditTaskDialog listed={listed} on.close={@is_editing = false}/>
+    }
+  </li>
 }

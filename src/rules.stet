@@ -2,14 +2,20 @@
 // has a `proved require`. All of them are also checked as each change is saved.
 part of state
 
-fn is_instructor(tx: saved_state.Tx) -> Bool { tx.role >= Role.instructor.rank() }
+pub State is saved_state.Stored {
+  keeps_members = true
+  keeps_jobs = true
+  staff_role = Role.instructor.rank()  // The lowest rank for an export that takes `Staff`.
 
-fn setup_rules(before: State, after: State, edit tx: saved_state.Tx) {
-  only_own_name = after.names.all_changes(before.names, (id, _, _) => id == tx.user_id)
-  tx.guard_rule("only an instructor sets someone else's name", only_own_name or is_instructor(tx))
+  fn rules(before: State, after: State, edit tx: saved_state.Tx) {
+    State { names, tasks } = after
+    is_instructor = tx.role >= Role.instructor.rank()
 
-  same_tasks = after.tasks.all_changes(before.tasks, (_, _, _) => false)
-  kept_tasks =
-    tx.keeps_rule("only an instructor changes the tasks", same_tasks or is_instructor(tx))
-  proved require kept_tasks
+    only_own_name = names.all_changes(before.names, (id, _, _) => id == tx.user_id)
+    tx.guard_rule("only an instructor sets someone else's name", only_own_name or is_instructor)
+
+    same_tasks = tasks.all_changes(before.tasks, (_, _, _) => false)
+    kept_tasks = tx.keeps_rule("only an instructor changes the tasks", same_tasks or is_instructor)
+    proved require kept_tasks
+  }
 }

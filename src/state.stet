@@ -2,6 +2,7 @@
 // the reply is sent. rules.stet has the rules that every change has to follow.
 part rules
 
+import unicode
 import server/members
 import server/saved_state
 import server/store
@@ -15,10 +16,27 @@ pub type UserName = Text
 // A task is retired and never removed, since past inspections refer to it.
 pub data Task { details: TaskDetails, is_retired: Bool = false }
 
+pub type RoomNumber = Text where not it.is_blank() and it.char_count() <= 20
+pub type Floor = Int where -9 <= it <= 200, "Enter a floor from -9 to 200."
+
+pub type Use = to_prepare | occupied | out_of_service
+
+// `since` is when its use last changed.
+pub data Room { number: RoomNumber, floor: Floor, use: Use = :to_prepare, since: Moment }
+
+pub data RoomIndexes { number: store.Index<Text> }
+
+pub RoomIndexes is store.Indexes<Text, Room> {
+  fn add_keys(edit self, _id: Text, room: Room) {
+    @number.add_unique(unicode.name_key(room.number))
+  }
+}
+
 pub type State {
   // By user id. Show these to others, and not email addresses.
   pub names: store.Table<Text, UserName> = store.Table(),
-  pub tasks: store.Table<Text, Task> = store.Table(),  // by id
+  pub tasks: store.Table<Text, Task> = store.Table(),                               // by id
+  pub rooms: store.Table<Text, Room, store.InMemory, RoomIndexes> = store.Table(),  // by id
 }
 
 pub State is store.Tables

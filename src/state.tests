@@ -9,8 +9,11 @@ fn hotel() -> State {
   var db = State {}
   db.tasks.insert("alarm", task(is_safety: true))
   db.tasks.insert("bed", task(is_safety: false))
+  db.rooms.insert("101", room(:to_prepare))
   db
 }
+
+fn room(use: Use) -> Room { Room { number: "101", floor: 1, use, since: Moment.epoch() } }
 
 table role_of(user_id: Str) -> Role {
   "ines" => :instructor
@@ -36,4 +39,10 @@ test "only an instructor changes the tasks" {
   relaxed = task(is_safety: false)
   expect broken(hotel(), "ines", db => db.tasks.put("alarm", relaxed)) == ""
   expect broken(hotel(), each("ann", "rex"), db => db.tasks.put("alarm", relaxed)).contains("tasks")
+}
+
+test "only an instructor lists the rooms" {
+  expect broken(hotel(), "ines", db => db.rooms.remove("101")) == ""
+  expect broken(hotel(), each("ann", "rex"), db => db.rooms.remove("101"))
+    .contains("lists the rooms")
 }

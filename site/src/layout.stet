@@ -46,6 +46,7 @@ pub view Shell(children: view()) in Layout {
         <NavLink section="" href="/"><Icon name={icons.layout_grid}/>"Board"</NavLink>
         if @me.duties.has(:instruct) {
           <NavLink section="tasks" href="/tasks"><Icon name={icons.list_checks}/>"Tasks"</NavLink>
+          <NavLink section="rooms" href="/rooms"><Icon name={icons.door_open}/>"Rooms"</NavLink>
           <NavLink section="people" href="/people"><Icon name={icons.users}/>"People"</NavLink>
         }
       </nav>

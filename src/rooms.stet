@@ -1,0 +1,32 @@
+// The hotel's rooms, which instructors list.
+import calls
+import fields
+import unicode
+import server/backend { Staff, Tx }
+import ./room_numbers
+import ./state { Room, State }
+
+pub type Floor = state.Floor
+
+pub data ListedRoom { key id: Text, number: Text, floor: Int }
+
+pub ListedRoom is fields.Fields
+
+export query list(_: Staff, db: State) -> List<ListedRoom> {
+  db.rooms.all().map(row => {
+    room = row.value()
+    ListedRoom { id: row.key(), number: room.number, floor: room.floor }
+  })
+}
+
+export mutation add(_: Staff, edit db: State, edit tx: Tx, numbers: Text, floor: Floor) {
+  for number in room_numbers.parse(numbers) {
+    if db.rooms.find(it => it.number, unicode.name_key(number)) is not none {
+      fail calls.invalid("There can't be two rooms called {number}.", field: "numbers")
+    }
+
+    db.rooms.insert(tx.new_id(), Room { number, floor, since: tx.now })
+  }
+}
+
+export mutation remove(_: Staff, edit db: State, id: Text) { db.rooms.remove(id) }

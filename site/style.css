@@ -13,3 +13,12 @@
 .sign-in-again::backdrop { background: var(--background) }
 fieldset[name=code] { display: contents }
 .short-form { max-width: 30rem }
+
+/* Each status of a room has one color, wherever it's shown. */
+.is-to_prepare { --tone: light-dark(#6d5f49, #c9b99c) }
+.is-preparing { --tone: light-dark(#24599c, #8db8f0) }
+.is-waiting { --tone: light-dark(#8f5600, #f0bb5e) }
+.is-correcting { --tone: light-dark(#b02f26, #f5978e) }
+.is-ready { --tone: light-dark(#1a6f43, #74d3a0) }
+.is-occupied { --tone: light-dark(#65489b, #bfa9ea) }
+.is-out_of_service { --tone: light-dark(#5f6368, #a8adb3) }

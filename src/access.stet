@@ -1,7 +1,10 @@
 // Who may see and do what. Queries and mutations get their rows from these functions, and don't
 // test the user themselves. An export that takes `Staff` is only for instructors and admins.
+import calls
 import server/backend { User }
+import ../share/room_status { Status }
 import ./roles { Role }
+import ./state { Job, Room, Stage, State }
 
 pub type Duty = prepare | front_desk | instruct
 
@@ -18,3 +21,51 @@ claim every role: Role {
 }
 
 pub fn has_duty(user: User, duty: Duty) -> Bool { is_duty_of(roles.with_rank(user.role), duty) }
+
+pub fn check_duty(user: User, duty: Duty) {
+  if has_duty(user, duty) { return }
+  fail calls.forbidden(match duty {
+    :prepare => "Only students prepare rooms."
+    :front_desk => "Only reception and instructors can do that."
+    :instruct => "Only instructors can do that."
+  })
+}
+
+// ## Rooms
+
+// Everyone who is signed in may see every room.
+pub fn room(db: State, id: Str) -> Room {
+  db.rooms.get(id) else fail calls.not_found("That room has been removed.")
+}
+
+// Returns a room's status as `user` may know it, and when that began. Those who don't follow the
+// job see only that it's being prepared, since the steps would show that it had been sent back.
+pub fn room_status(db: State, user: User, saved: Room) -> (Status, Moment) {
+  match saved.use {
+    :to_prepare => (:to_prepare, saved.since)
+    :occupied => (:occupied, saved.since)
+    :out_of_service => (:out_of_service, saved.since)
+    :assigned(job_id) => {
+      current = db.saved_job(job_id)
+      if current.stage is :ready or follows(user, current) {
+        (status_of(current.stage), current.since)
+      } else {
+        (:preparing, saved.since)
+      }
+    }
+  }
+}
+
+pub table status_of(stage: Stage) -> Status {
+  :preparing  => :preparing
+  :waiting    => :waiting
+  :correcting => :correcting
+  :ready      => :ready
+}
+
+// ## Jobs
+
+// Whether `user` may see who has this job, and how it's going.
+pub fn follows(user: User, saved: Job) -> Bool {
+  saved.student_id == user.id or has_duty(user, :instruct)
+}

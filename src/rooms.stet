@@ -29,4 +29,10 @@ export mutation add(_: Staff, edit db: State, edit tx: Tx, numbers: Text, floor:
   }
 }
 
-export mutation remove(_: Staff, edit db: State, id: Text) { db.rooms.remove(id) }
+export mutation remove(_: Staff, edit db: State, id: Text) {
+  if db.jobs.count_by(it => it.room, id) > 0 {
+    fail calls.invalid("Students have worked in that room, so take it out of service instead.")
+  }
+
+  db.rooms.remove(id)
+}

@@ -8,7 +8,7 @@ pub State is saved_state.Stored {
   staff_role = Role.instructor.rank()  // The lowest rank for an export that takes `Staff`.
 
   fn rules(before: State, after: State, edit tx: saved_state.Tx) {
-    State { names, tasks, rooms } = after
+    State { names, tasks, rooms, jobs } = after
     is_instructor = tx.role >= Role.instructor.rank()
 
     only_own_name = names.all_changes(before.names, (id, _, _) => id == tx.user_id)
@@ -21,5 +21,27 @@ pub State is saved_state.Stored {
     same_rooms = rooms.all_changes(before.rooms, (_, was, now) => was?.number == now?.number)
     kept_rooms = tx.keeps_rule("only an instructor lists the rooms", same_rooms or is_instructor)
     proved require kept_rooms
+
+    only_own_jobs = jobs.all_old_rows(before.jobs, job => job.student_id == tx.user_id)
+      and jobs.all_new_values(before.jobs, job => job.student_id, id => id == tx.user_id)
+    kept_own_jobs =
+      tx.keeps_rule("a student works only on their own rooms", only_own_jobs or is_instructor)
+    proved require kept_own_jobs
+
+    tx.guard_rule("a room has one student at a time", has_one_job_per_room(before, after))
   }
+}
+
+// Each job that isn't over is the one that its room names.
+fn has_one_job_per_room(before: State, after: State) -> Bool {
+  after.jobs.all_changes(before.jobs, (id, _, _) => after.is_named_by_room_or_over(id))
+    and after.rooms.all_old_rows(before.rooms, room => {
+      :assigned(job_id) = room.use else return true
+      after.is_named_by_room_or_over(job_id)
+    })
+}
+
+fn State.is_named_by_room_or_over(self, job_id: Str) -> Bool {
+  job = @jobs.get(job_id) else return true
+  job.stage is :ready or @rooms.get(job.room_id)?.use == Use.assigned(job_id)
 }

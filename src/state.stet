@@ -19,7 +19,8 @@ pub data Task { details: TaskDetails, is_retired: Bool = false }
 pub type RoomNumber = Text where not it.is_blank() and it.char_count() <= 20
 pub type Floor = Int where -9 <= it <= 200, "Enter a floor from -9 to 200."
 
-pub type Use = to_prepare | occupied | out_of_service
+// An assigned room has the id of its job, and stays assigned while it's ready.
+pub type Use = to_prepare | assigned(Text) | occupied | out_of_service
 
 // `since` is when its use last changed.
 pub data Room { number: RoomNumber, floor: Floor, use: Use = :to_prepare, since: Moment }
@@ -32,14 +33,29 @@ pub RoomIndexes is store.Indexes<Text, Room> {
   }
 }
 
+pub type Stage = preparing | waiting | correcting | ready
+
+// One preparation of one room. `since` is when its stage last changed.
+pub data Job { room_id: Text, student_id: Text, stage: Stage = :preparing, since: Moment }
+
+pub data JobIndexes { room: store.Index<Text> }
+
+pub JobIndexes is store.Indexes<Text, Job> {
+  fn add_keys(edit self, _id: Text, job: Job) { @room.add(job.room_id) }
+}
+
 pub type State {
   // By user id. Show these to others, and not email addresses.
   pub names: store.Table<Text, UserName> = store.Table(),
   pub tasks: store.Table<Text, Task> = store.Table(),                               // by id
   pub rooms: store.Table<Text, Room, store.InMemory, RoomIndexes> = store.Table(),  // by id
+  pub jobs: store.Table<Text, Job, store.InMemory, JobIndexes> = store.Table(),     // by id
 }
 
 pub State is store.Tables
+
+// For an id that came from a saved row, and not from a caller.
+pub fn State.saved_job(self, id: Str) -> Job { @jobs.get(id) else panic("a room's job is saved") }
 
 pub const database = saved_state.Database<State>.new()
 

@@ -5,11 +5,16 @@ fn task(is_safety: Bool) -> Task {
   Task { details: TaskDetails { title: "A task", standard: "", is_safety } }
 }
 
+const anns_job = Job { room_id: "101", student_id: "ann", since: Moment.epoch() }
+
+// Ann is preparing room 101.
 fn hotel() -> State {
   var db = State {}
   db.tasks.insert("alarm", task(is_safety: true))
   db.tasks.insert("bed", task(is_safety: false))
-  db.rooms.insert("101", room(:to_prepare))
+  db.rooms.insert("101", room(:assigned("job")))
+  db.rooms.insert("102", Room { ..room(:to_prepare), number: "102" })
+  db.jobs.insert("job", anns_job)
   db
 }
 
@@ -42,7 +47,19 @@ test "only an instructor changes the tasks" {
 }
 
 test "only an instructor lists the rooms" {
-  expect broken(hotel(), "ines", db => db.rooms.remove("101")) == ""
-  expect broken(hotel(), each("ann", "rex"), db => db.rooms.remove("101"))
+  expect broken(hotel(), "ines", db => db.rooms.remove("102")) == ""
+  expect broken(hotel(), each("ann", "rex"), db => db.rooms.remove("102"))
     .contains("lists the rooms")
+}
+
+test "a student works only on their own rooms" {
+  for_bo = Job { ..anns_job, student_id: "bo" }
+  expect broken(hotel(), "ines", db => db.jobs.put("job", for_bo)) == ""
+  expect broken(hotel(), each("ann", "bo"), db => db.jobs.put("job", for_bo)).contains("their own")
+}
+
+test "a room has one student at a time" {
+  expect broken(hotel(), "ines", db => db.jobs.put("second", anns_job)).contains("one student")
+  expect broken(hotel(), "ines", db => db.rooms.put("101", room(:to_prepare)))
+    .contains("one student")
 }

@@ -1,0 +1,7 @@
+.tile { display: flex; flex-direction: column; margin: 0; padding: .75rem; border-top: 4px solid var(--tone); border-radius: var(--radius); background: color-mix(in srgb, var(--tone) 9%, var(--card)); overflow-wrap: anywhere }
+.tile h3 { margin: 0; font: 650 1.5rem/1.2 var(--font-sans) }
+.standing { margin: 0; color: var(--tone); font-weight: 600 }
+.detail { display: grid; margin: 0; color: var(--muted-foreground); font-size: .85rem }
+.student { color: var(--foreground) }
+.buttons { display: flex; align-items: center; gap: .25rem; margin-top: auto; padding-top: .6rem }
+.buttons:empty { display: none }

@@ -1,0 +1,50 @@
+// One room on the board, with whatever this person can do to it.
+import widgets/relative_time { RelativeTime }
+import ../../src/access { Duty }
+import ../../src/assigning
+import ../../src/board { Tile }
+import ./student_dialog { StudentDialog }
+
+pub view RoomTile(tile: Tile, duties: List<Duty>) {
+  live status = tile.state.status
+
+  <li class="tile is-{@status.name}" tabindex="-1">
+    <h3>{tile.number}</h3>
+    <p class="standing">{@status.title}</p>
+    <p class="detail">
+      if tile.work is some(work) { <span class="student">{work.student}</span> }
+      <RelativeTime at={tile.state.since} is_past={true}/>
+    </p>
+    <div class="buttons">
+      if @status is :to_prepare {
+        if duties.has(:prepare) { <TakeButton tile={tile}/> }
+        if duties.has(:instruct) { <AssignButton tile={tile}/> }
+      }
+    </div>
+  </li>
+}
+
+view TakeButton(tile: Tile) {
+  <button
+    class="small"
+    aria-label="Take {tile.number}"
+    on.click={_ = await Server.assigning.take_room(tile.state.id)}
+  >
+    "Take"
+  </button>
+}
+
+view AssignButton(tile: Tile) {
+  var is_choosing = false
+
+  <button class="small" aria-label="Assign {tile.number}" on.click={@is_choosing = true}>
+    "Assign"
+  </button>
+  if @is_choosing {
+    <StudentDialog
+      question="Who prepares room {tile.number}?"
+      on.choose={_ = await Server.assigning.assign(tile.state.id, value)}
+      on.close={@is_choosing = false}
+    />
+  }
+}

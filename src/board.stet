@@ -1,0 +1,39 @@
+// The board, which shows everyone where each room stands.
+import extra/text_order
+import server/backend { User }
+import ../share/room_status { Status }
+import ./access
+import ./account
+import ./state { Room, State }
+
+// What a decision about a room depends on.
+pub data RoomState { id: Text, status: Status, since: Moment }
+
+pub data Work { job_id: Text, student: Text }
+
+// `work` is only there for instructors, and for the student who has the room.
+pub data Tile { state: RoomState, number: Text, floor: Int, work: Work? }
+
+// Every room, by floor and then by number.
+export query tiles(user: User, db: State) -> List<Tile> {
+  var all = db.rooms.all().map(row => tile(db, user, row.key(), row.value()))
+  text_order.sort_by(edit all, it => it.number)
+  all.sorted_by(it => it.floor)
+}
+
+pub fn tile(db: State, user: User, id: Str, room: Room) -> Tile {
+  (status, since) = access.room_status(db, user, room)
+  Tile {
+    state: RoomState { id, status, since },
+    number: room.number,
+    floor: room.floor,
+    work: work_in(db, user, room),
+  }
+}
+
+fn work_in(db: State, user: User, room: Room) -> Work? {
+  :assigned(job_id) = room.use else return none
+  job = db.saved_job(job_id)
+  if not access.follows(user, job) { return none }
+  Work { job_id, student: account.name_of(db, job.student_id) }
+}

@@ -22,3 +22,11 @@ fieldset[name=code] { display: contents }
 .is-ready { --tone: light-dark(#1a6f43, #74d3a0) }
 .is-occupied { --tone: light-dark(#65489b, #bfa9ea) }
 .is-out_of_service { --tone: light-dark(#5f6368, #a8adb3) }
+
+/* This keeps the main button of a long screen in view, above the nav on a phone. */
+.action-bar {
+  position: sticky; bottom: .75rem; display: flex; align-items: center; justify-content: space-between; gap: 1rem;
+  padding: .75rem 1rem; border: 1px solid var(--border); border-radius: var(--radius);
+  background: var(--card); box-shadow: 0 4px 18px #0002;
+}
+@media (width < 48rem) { .action-bar { bottom: 4.25rem } }

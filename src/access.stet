@@ -69,3 +69,21 @@ pub table status_of(stage: Stage) -> Status {
 pub fn follows(user: User, saved: Job) -> Bool {
   saved.student_id == user.id or has_duty(user, :instruct)
 }
+
+pub fn is_own(user: User, saved: Job) -> Bool {
+  saved.student_id == user.id and has_duty(user, :prepare)
+}
+
+pub fn job(db: State, user: User, id: Str) -> Job {
+  if db.jobs.get(id) is some(saved) and follows(user, saved) { return saved }
+  fail calls.not_found("That room has been put back on the board, or someone else has it.")
+}
+
+pub fn own_job(db: State, user: User, id: Str) -> Job {
+  saved = job(db, user, id)
+  if not is_own(user, saved) {
+    fail calls.forbidden("Only the student who has this room can do that.")
+  }
+
+  saved
+}

@@ -1,10 +1,11 @@
 // Who prepares which room.
-import calls
+import calls { Seen }
 import extra/text_order
 import server/backend { Staff, Tx, User }
 import server/members { Member }
 import ./access
 import ./account
+import ./jobs { Holder }
 import ./roles { Role }
 import ./state { database, Job, Room, State }
 
@@ -41,6 +42,34 @@ export mutation assign(
 ) -> Text {
   check_enrolled(tx, student_id)
   start_job(edit db, edit tx, room_id, student_id)
+}
+
+export mutation hand_over(
+  staff: Staff,
+  edit db: State,
+  edit tx: Tx,
+  seen: Seen<Holder>,
+  student_id: Text,
+) {
+  job = job_as_seen(db, User.of_staff(staff), seen)
+  if job.stage is :ready { fail calls.invalid("That room is already ready.") }
+  check_enrolled(tx, student_id)
+  db.jobs.put(seen.value.job_id, Job { ..job, student_id })
+}
+
+// Puts a room back on the board, for any student to take.
+export mutation give_up(user: User, edit db: State, edit tx: Tx, seen: Seen<Holder>) {
+  job = job_as_seen(db, user, seen)
+  room = access.room(db, job.room_id)
+  db.jobs.remove(seen.value.job_id)
+  db.rooms.put(job.room_id, Room { ..room, use: :to_prepare, since: tx.now })
+}
+
+fn job_as_seen(db: State, user: User, seen: Seen<Holder>) -> Job {
+  job_id = seen.value.job_id
+  job = access.job(db, user, job_id)
+  seen.check_unchanged(Holder { job_id, student_id: job.student_id })
+  job
 }
 
 fn check_enrolled(tx: Tx, student_id: Str) {

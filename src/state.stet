@@ -36,7 +36,13 @@ pub RoomIndexes is store.Indexes<Text, Room> {
 pub type Stage = preparing | waiting | correcting | ready
 
 // One preparation of one room. `since` is when its stage last changed.
-pub data Job { room_id: Text, student_id: Text, stage: Stage = :preparing, since: Moment }
+pub data Job {
+  room_id: Text,
+  student_id: Text,
+  stage: Stage = :preparing,
+  since: Moment,
+  ticked: List<Text> = [],  // the ids of the tasks that the student has ticked
+}
 
 pub data JobIndexes { room: store.Index<Text> }
 

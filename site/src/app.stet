@@ -6,6 +6,7 @@ import ./layout { Lobby }
 import ./account_screen
 import ./board_screen
 import ./tasks_screen
+import ./job_screen
 import ./people_screen
 import ./reset_screens
 import ./rooms_screen

@@ -1,4 +1,5 @@
 // One room on the board, with whatever this person can do to it.
+import router
 import widgets/relative_time { RelativeTime }
 import ../../src/access { Duty }
 import ../../src/assigning
@@ -16,6 +17,11 @@ pub view RoomTile(tile: Tile, duties: List<Duty>) {
       <RelativeTime at={tile.state.since} is_past={true}/>
     </p>
     <div class="buttons">
+      if tile.work is some(work) and @status is not :ready {
+        <a class="button small" href="/jobs/{work.job_id}" aria-label="Open {tile.number}">
+          "Open"
+        </a>
+      }
       if @status is :to_prepare {
         if duties.has(:prepare) { <TakeButton tile={tile}/> }
         if duties.has(:instruct) { <AssignButton tile={tile}/> }
@@ -28,7 +34,10 @@ view TakeButton(tile: Tile) {
   <button
     class="small"
     aria-label="Take {tile.number}"
-    on.click={_ = await Server.assigning.take_room(tile.state.id)}
+    on.click={
+      job_id = await Server.assigning.take_room(tile.state.id)
+      router.push("/jobs/{job_id}")
+    }
   >
     "Take"
   </button>

@@ -1,0 +1,43 @@
+// The checklist that a student ticks as they go. Instructors can watch it.
+import ../../share/task_details { Area }
+import ../../src/jobs { Step, Summary }
+import ./task_text { TaskText }
+
+pub view Checklist(job: Summary, steps: List<Step>) {
+  live done = steps.count(step => step.is_ticked)
+
+  for area in Area.all {
+    in_area = steps.filter(step => step.details.area == area)
+    if in_area.is_empty() { continue }
+    <section>
+      <h2>{area.title}</h2>
+      <ul class="list">
+        for step in in_area { <StepRow job={job} step={step}/> }
+      </ul>
+    </section>
+  }
+  <div class="action-bar">
+    <label class="done">
+      "{@done} of {steps.size} done"
+      <progress value={@done} max={max(steps.size, 1)}></progress>
+    </label>
+  </div>
+}
+
+// A tick shows at once, and goes back if it can't be saved.
+view StepRow(job: Summary, step: Step) {
+  live is_ticked = Server.jobs.set_ticked.pending_for(step.task_id)?.is_ticked else step.is_ticked
+
+  <li>
+    <label class="step">
+      <input
+        type="checkbox"
+        aria-label={step.details.title}
+        checked={@is_ticked}
+        disabled={not job.is_own}
+        on.change={Server.jobs.set_ticked(step.task_id, job.holder.job_id, checked)}
+      />
+      <TaskText details={step.details}/>
+    </label>
+  </li>
+}

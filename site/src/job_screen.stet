@@ -1,0 +1,58 @@
+// One preparation of a room, for its student and for instructors.
+import calls
+import router
+import widgets/dialog
+import widgets/relative_time { RelativeTime }
+import ../../src/assigning
+import ../../src/jobs { Summary }
+import ./job_checklist { Checklist }
+import ./layout { Shell }
+import ./student_dialog { StudentDialog }
+
+view JobScreen(id: Text) at "/jobs/{id}" in Shell {
+  live job = await Server.jobs.summary(id)
+  live steps = await Server.jobs.steps(id)
+
+  <title>"Room {@job.number}"</title>
+  <div class="job">
+    <JobHeader job={@job}/>
+    <Checklist job={@job} steps={@steps}/>
+  </div>
+}
+
+view JobHeader(job: Summary) {
+  live decision = calls.deciding_on(job.holder)
+  var is_handing_over = false
+
+  fn give_up() {
+    detail = "The ticks are cleared, and any student can take it."
+    if await dialog.confirm("Put room {job.number} back?", detail: detail, accept: "Put it back") {
+      await Server.assigning.give_up(@decision.seen)
+      router.push("/")
+    }
+  }
+
+  <header class="row">
+    <hgroup>
+      <h1>"Room {job.number}"</h1>
+      <p>
+        <strong class="standing is-{job.status.name}">{job.status.title}</strong>
+        " · {job.student} · "
+        <RelativeTime at={job.since} is_past={true}/>
+      </p>
+    </hgroup>
+    if job.may_hand_over {
+      <button on.click={@is_handing_over = true}>"Hand over"</button>
+    }
+    if job.may_give_up {
+      <button on.click={await give_up()}>"Put back on the board"</button>
+    }
+  </header>
+  if @is_handing_over {
+    <StudentDialog
+      question="Who takes over room {job.number}?"
+      on.choose={await Server.assigning.hand_over(@decision.seen, value)}
+      on.close={@is_handing_over = false}
+    />
+  }
+}

@@ -1,0 +1,58 @@
+// One preparation of a room, and the student's checklist for it.
+import calls
+import server/backend { User }
+import ../share/room_status { Status }
+import ../share/task_details { TaskDetails }
+import ./access
+import ./account
+import ./checklist
+import ./state { Job, State }
+
+// Who has a job, as an instructor saw it when they chose to change that.
+pub data Holder { job_id: Text, student_id: Text }
+
+pub data Summary {
+  holder: Holder,
+  number: Text,
+  student: Text,
+  status: Status,
+  since: Moment,
+  is_own: Bool,
+  may_give_up: Bool,
+  may_hand_over: Bool,
+}
+
+export query summary(user: User, db: State, id: Text) -> Summary {
+  job = access.job(db, user, id)
+  Summary {
+    holder: Holder { job_id: id, student_id: job.student_id },
+    number: access.room(db, job.room_id).number,
+    student: account.name_of(db, job.student_id),
+    status: access.status_of(job.stage),
+    since: job.since,
+    is_own: access.is_own(user, job),
+    may_give_up: job.stage is :preparing,
+    may_hand_over: access.has_duty(user, :instruct) and job.stage is not :ready,
+  }
+}
+
+pub data Step { key task_id: Text, details: TaskDetails, is_ticked: Bool }
+
+export query steps(user: User, db: State, id: Text) -> List<Step> {
+  job = access.job(db, user, id)
+  current = checklist.in_order(db).filter(task => not task.is_retired)
+  current.map(task => Step {
+    task_id: task.id,
+    details: task.details,
+    is_ticked: job.ticked.has(task.id),
+  })
+}
+
+export mutation set_ticked(user: User, edit db: State, task_id: Text, id: Text, is_ticked: Bool) {
+  var job = access.own_job(db, user, id)
+  if job.stage is :ready { fail calls.invalid("That room is already ready.") }
+  if not db.tasks.has(task_id) { fail calls.not_found("There's no such task.") }
+  job.ticked.retain(other => other != task_id)
+  if is_ticked { job.ticked.push(task_id) }
+  db.jobs.put(id, job)
+}

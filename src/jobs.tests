@@ -1,0 +1,45 @@
+import test_tabs { css }
+import server/scenarios { wait }
+import ./assigning
+import ./hotel { open_hotel, take_room }
+import ./main { play }
+import ./people { invited }
+
+test "a student takes a room, ticks tasks off, and puts it back" with scenarios, test_tabs {
+  play(() => {
+    ines = open_hotel()
+    towels = calls.Seen.of(ines.send(Server.checklist.list())[2])
+    ines.send(Server.checklist.set_retired(towels, true))
+    tab = invited("ann").0.open_tab("/")
+    tab.click("Take 102")
+    expect tab.texts(css(".task strong")) == ["Alarm", "Bed"]
+    for title in ["Alarm", "Bed", "Alarm"] { tab.click(title) }
+    wait(1s)
+    tab.reload()
+    expect tab.is_visible("1 of 2 done") and tab.is_checked("Bed")
+
+    tab.click("Put back on the board")
+    tab.click("Put it back")
+    expect tab.address() == "/"
+    tab.click("Take 102")
+    expect tab.is_visible("0 of 2 done")
+  })
+}
+
+test "a room is closed to other students, and to one who has been taken off it" with scenarios {
+  play(() => {
+    (ines, (ann, ann_id), (bo, bo_id)) = (open_hotel(), invited("ann"), invited("bo"))
+    id = take_room(ann, "101")
+    with_ann = calls.Seen.of(Holder { job_id: id, student_id: ann_id })
+    ticking = Server.jobs.set_ticked(ann.send(Server.jobs.steps(id))[0].task_id, id, true)
+    expect bo.send(Server.jobs.summary(id)) fails e and e.kind is :not_found
+    expect bo.send(Server.assigning.give_up(with_ann)) fails e and e.kind is :not_found
+    expect ann.send(Server.assigning.hand_over(with_ann, bo_id)) fails e and e.kind is :forbidden
+    expect ines.send(ticking) fails e and e.kind is :forbidden
+
+    ines.send(Server.assigning.hand_over(with_ann, bo_id))
+    bo.send(ticking)
+    expect ann.send(ticking) fails e and e.kind is :not_found
+    expect ines.send(Server.assigning.give_up(with_ann)) fails e and e.code == "changed_elsewhere"
+  })
+}

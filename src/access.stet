@@ -2,7 +2,9 @@
 // test the user themselves. An export that takes `Staff` is only for instructors and admins.
 import calls
 import server/backend { User }
+import server/private_rows
 import ../share/room_status { Status }
+import ../share/trust { Record }
 import ./roles { Role }
 import ./state { Job, Room, Stage, State }
 
@@ -86,4 +88,15 @@ pub fn own_job(db: State, user: User, id: Str) -> Job {
   }
 
   saved
+}
+
+// ## Private rows
+
+// A student's record of one task, for that student and for instructors.
+pub fn record(db: State, user: User, student_id: Str, task_id: Str) -> Record {
+  claim succeeds == (user.id == student_id or has_duty(user, :instruct))
+
+  if user.id != student_id { check_duty(user, :instruct) }
+  stored = db.records.get((student_id, task_id)) else return Record {}
+  stored.read(private_rows.read_as(student_id)) else panic("a record belongs to its student")
 }

@@ -60,6 +60,10 @@ export mutation hand_over(
 // Puts a room back on the board, for any student to take.
 export mutation give_up(user: User, edit db: State, edit tx: Tx, seen: Seen<Holder>) {
   job = job_as_seen(db, user, seen)
+  if job.first_finish is not none {
+    fail calls.invalid("That room has been declared finished, so it can only be handed over.")
+  }
+
   room = access.room(db, job.room_id)
   db.jobs.remove(seen.value.job_id)
   db.rooms.put(job.room_id, Room { ..room, use: :to_prepare, since: tx.now })

@@ -1,10 +1,13 @@
 // A small hotel for scenes to start from, and the steps that many of them take.
+import calls { Seen }
 import server/scenarios { TestClient }
 import ../share/task_details { TaskDetails, Title }
 import ./account { signed_in }
 import ./assigning
 import ./board { Tile }
 import ./checklist
+import ./finishing
+import ./jobs
 import ./rooms
 
 // Lists rooms 101 to 103, a safety task and two others, and returns an instructor.
@@ -29,4 +32,8 @@ pub fn tile_of(viewer: TestClient, number: Str) -> Tile {
 // Returns the job's id.
 pub fn take_room(student: TestClient, number: Str) -> Text {
   student.send(Server.assigning.take_room(tile_of(student, number).state.id))
+}
+
+pub fn finish_room(student: TestClient, id: Str) {
+  student.send(Server.finishing.finish(id, Seen.of(student.send(Server.jobs.summary(id)).since)))
 }

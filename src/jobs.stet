@@ -31,7 +31,7 @@ export query summary(user: User, db: State, id: Text) -> Summary {
     status: access.status_of(job.stage),
     since: job.since,
     is_own: access.is_own(user, job),
-    may_give_up: job.stage is :preparing,
+    may_give_up: job.first_finish is none,
     may_hand_over: access.has_duty(user, :instruct) and job.stage is not :ready,
   }
 }

@@ -6,6 +6,7 @@ import ./account_mail
 import ./assigning
 import ./board
 import ./checklist
+import ./finishing
 import ./jobs
 import ./people
 import ./reset
@@ -25,6 +26,7 @@ pub fn add(edit router: backend.Router) {
   assigning.add_routes(edit router)
   board.add_routes(edit router)
   checklist.add_routes(edit router)
+  finishing.add_routes(edit router)
   jobs.add_routes(edit router)
   people.add_routes(edit router)
   reset.add_routes(edit router)

@@ -8,7 +8,7 @@ pub State is saved_state.Stored {
   staff_role = Role.instructor.rank()  // The lowest rank for an export that takes `Staff`.
 
   fn rules(before: State, after: State, edit tx: saved_state.Tx) {
-    State { names, tasks, rooms, jobs } = after
+    State { names, tasks, rooms, jobs, draws, records: _ } = after
     is_instructor = tx.role >= Role.instructor.rank()
 
     only_own_name = names.all_changes(before.names, (id, _, _) => id == tx.user_id)
@@ -29,6 +29,19 @@ pub State is saved_state.Stored {
     proved require kept_own_jobs
 
     tx.guard_rule("a room has one student at a time", has_one_job_per_room(before, after))
+
+    is_drawn_once = draws.all_old_rows(before.draws, _ => false)
+      and jobs.all_changes(before.jobs, (_, was, now) => {
+        was?.first_finish is none or was?.first_finish == now?.first_finish
+      })
+
+    kept_draws = tx.keeps_rule("a room's tasks are drawn once", is_drawn_once)
+    proved require kept_draws
+
+    tx.guard_rule(
+      "every safety task and missed task is drawn",
+      draws_have_required_tasks(before, after),
+    )
   }
 }
 

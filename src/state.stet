@@ -1,12 +1,16 @@
 // What the server saves. Rows are held in memory, and each change is synced to a log on disk before
 // the reply is sent. rules.stet has the rules that every change has to follow.
+part inspection_rules
 part rules
 
 import unicode
 import server/members
+import server/private_rows { Private }
 import server/saved_state
 import server/store
 import ../share/task_details { TaskDetails }
+import ../share/trust { Record }
+import ./draw { Pick }
 import ./roles { Role }
 
 // A form shows the message that follows each `where`.
@@ -35,6 +39,9 @@ pub RoomIndexes is store.Indexes<Text, Room> {
 
 pub type Stage = preparing | waiting | correcting | ready
 
+// Who first declared a room finished, and when. Its inspection counts for that student.
+pub data Finish { student_id: Text, at: Moment }
+
 // One preparation of one room. `since` is when its stage last changed.
 pub data Job {
   room_id: Text,
@@ -42,7 +49,8 @@ pub data Job {
   stage: Stage = :preparing,
   since: Moment,
   ticked: List<Text> = [],  // the ids of the tasks that the student has ticked
-}
+  first_finish: Finish? = none,
+} where stage is :preparing or first_finish is not none
 
 pub data JobIndexes { room: store.Index<Text> }
 
@@ -50,15 +58,30 @@ pub JobIndexes is store.Indexes<Text, Job> {
   fn add_keys(edit self, _id: Text, job: Job) { @room.add(job.room_id) }
 }
 
+pub data Draw { picks: List<Pick> }
+
+// The owner of every draw. It's no account's id.
+pub const instructors = "instructors"
+
 pub type State {
   // By user id. Show these to others, and not email addresses.
   pub names: store.Table<Text, UserName> = store.Table(),
   pub tasks: store.Table<Text, Task> = store.Table(),                               // by id
   pub rooms: store.Table<Text, Room, store.InMemory, RoomIndexes> = store.Table(),  // by id
   pub jobs: store.Table<Text, Job, store.InMemory, JobIndexes> = store.Table(),     // by id
+  pub draws: store.Table<Text, Private<Draw>> = store.Table(),                      // by job id
+
+  // By student id and task id. Each belongs to its student.
+  pub records: store.Table<(Text, Text), Private<Record>> = store.Table(),
 }
 
 pub State is store.Tables
+
+pub fn State.current_task_ids(self) -> List<Text> {
+  @tasks.all().keys().filter(id => @tasks.get(id)?.is_retired == false)
+}
+
+pub fn State.is_safety_task(self, id: Str) -> Bool { @tasks.get(id)?.details.is_safety == true }
 
 // For an id that came from a saved row, and not from a caller.
 pub fn State.saved_job(self, id: Str) -> Job { @jobs.get(id) else panic("a room's job is saved") }

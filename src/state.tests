@@ -63,3 +63,39 @@ test "a room has one student at a time" {
   expect broken(hotel(), "ines", db => db.rooms.put("101", room(:to_prepare)))
     .contains("one student")
 }
+
+const anns_finish = Finish { student_id: "ann", at: Moment.epoch() }
+const waiting_job = Job { ..anns_job, stage: :waiting, first_finish: anns_finish }
+
+fn declare(edit db: State, drawn_ids: [Str]) {
+  picks = drawn_ids.map(task_id => Pick { task_id, reason: :spot_check })
+  db.draws.put("job", Private(instructors, Draw { picks }))
+  db.jobs.put("job", waiting_job)
+}
+
+fn hotel_with_draw(drawn_ids: [Str]) -> State {
+  var db = hotel()
+  declare(edit db, drawn_ids)
+  db
+}
+
+fn miss_bed(edit db: State) {
+  db.records.put(("ann", "bed"), Private("ann", Record {}.after_miss(Moment.epoch())))
+}
+
+test "a room's tasks are drawn once" {
+  drawn = hotel_with_draw(["alarm", "bed"])
+  expect broken(drawn, each("ann", "ines"), db => declare(edit db, ["alarm"])).contains("once")
+  expect broken(drawn, "ann", db => db.draws.remove("job")).contains("once")
+  expect broken(drawn, "ann", db => db.jobs.remove("job")).contains("once")
+  expect broken(drawn, "ann", db => db.jobs.put("job", anns_job)).contains("once")
+}
+
+test "every safety task and missed task is drawn" {
+  var before = hotel()
+  expect broken(before, "ann", db => declare(edit db, ["alarm"])) == ""
+  expect broken(before, "ann", db => declare(edit db, ["bed"])).contains("is drawn")
+  expect broken(before, "ann", db => db.jobs.put("job", waiting_job)).contains("is drawn")
+  miss_bed(edit before)
+  expect broken(before, "ann", db => declare(edit db, ["alarm"])).contains("is drawn")
+}

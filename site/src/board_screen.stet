@@ -17,6 +17,14 @@ view BoardScreen(edit show: Status? = none) at "/" in Shell {
   if @show is none and @me.duties.has(:prepare) {
     <TileGroup id="own" heading="Your rooms" tiles={@own} duties={@me.duties}/>
   }
+  if @show is none and @me.duties.has(:instruct) {
+    <TileGroup
+      id="queue"
+      heading="Next to inspect"
+      tiles={inspection_queue(@tiles)}
+      duties={@me.duties}
+    />
+  }
   for floor in floors_of(@shown) {
     <TileGroup
       class="floor"
@@ -43,6 +51,10 @@ view BoardScreen(edit show: Status? = none) at "/" in Shell {
   } else if @shown.is_empty() {
     <p class="empty">"There are none of those just now."</p>
   }
+}
+
+fn inspection_queue(tiles: [Tile]) -> List<Tile> {
+  tiles.filter(tile => tile.state.status is :waiting).sorted_by(tile => tile.state.since)
 }
 
 fn floors_of(tiles: [Tile]) -> List<Int> {

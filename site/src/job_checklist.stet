@@ -1,10 +1,22 @@
 // The checklist that a student ticks as they go. Instructors can watch it.
+import calls
+import widgets/dialog
 import ../../share/task_details { Area }
+import ../../src/finishing
 import ../../src/jobs { Step, Summary }
 import ./task_text { TaskText }
 
 pub view Checklist(job: Summary, steps: List<Step>) {
   live done = steps.count(step => step.is_ticked)
+  live decision = calls.deciding_on(job.since)
+
+  fn finish() {
+    left = steps.size - @done
+    question = "Finish with {left.with_noun("task", "tasks")} unticked?"
+    if left == 0 or await dialog.confirm(question, accept: "Finish anyway") {
+      await Server.finishing.finish(job.holder.job_id, @decision.seen)
+    }
+  }
 
   for area in Area.all {
     in_area = steps.filter(step => step.details.area == area)
@@ -21,6 +33,9 @@ pub view Checklist(job: Summary, steps: List<Step>) {
       "{@done} of {steps.size} done"
       <progress value={@done} max={max(steps.size, 1)}></progress>
     </label>
+    if job.is_own {
+      <button class="primary" on.click={await finish()}>"Room finished"</button>
+    }
   </div>
 }
 

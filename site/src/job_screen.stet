@@ -1,9 +1,11 @@
 // One preparation of a room, for its student and for instructors.
 import calls
+import icons { Icon }
 import router
 import widgets/dialog
 import widgets/relative_time { RelativeTime }
 import ../../src/assigning
+import ../../src/finishing
 import ../../src/jobs { Summary }
 import ./job_checklist { Checklist }
 import ./layout { Shell }
@@ -16,7 +18,20 @@ view JobScreen(id: Text) at "/jobs/{id}" in Shell {
   <title>"Room {@job.number}"</title>
   <div class="job">
     <JobHeader job={@job}/>
-    <Checklist job={@job} steps={@steps}/>
+    if @job.status is :preparing { <Checklist job={@job} steps={@steps}/> }
+    if @job.status is :waiting and @job.is_own { <WaitingNotice id={id}/> }
+  </div>
+}
+
+view WaitingNotice(id: Text) {
+  <div class="notice is-waiting">
+    <Icon name={icons.hourglass}/>
+    <h2>"Waiting for an instructor"</h2>
+    <p>"The tasks to inspect have been drawn. Taking the room back won't change them."</p>
+    <div class="row">
+      <a class="button primary" href="/">"Back to the board"</a>
+      <button on.click={await Server.finishing.take_back(id)}>"I forgot something"</button>
+    </div>
   </div>
 }
 

@@ -1,0 +1,49 @@
+// Declaring a room finished, which is when its tasks are drawn.
+import calls { Seen }
+import server/backend { After, Tx, User }
+import server/private_rows { Private }
+import ./access
+import ./draw { Candidate }
+import ./state { Draw, Finish, Job, State }
+
+// `seen` is when the job's stage began, so nobody declares corrections done that they haven't read.
+export mutation finish(_: User, id: Text, seen: Seen<Moment>) -> After<Declaration, ()> {
+  After(Declaration { id, seen, seed: Random.bytes(32) })
+}
+
+data Declaration { id: Text, seen: Seen<Moment>, seed: List<u8> }
+
+Declaration is backend.Change {
+  fn save(self, user: User, edit db: State, edit tx: Tx) {
+    job = access.own_job(db, user, @id)
+    if job.stage is :waiting { return }
+    if job.stage is :ready { fail calls.invalid("That room is already ready.") }
+    @seen.check_unchanged(job.since)
+
+    if not db.draws.has(@id) {
+      picks = draw.pick(candidates(db, user), @seed)
+      db.draws.insert(@id, Private(state.instructors, Draw { picks }))
+    }
+
+    first_finish = job.first_finish else Finish { student_id: user.id, at: tx.now }
+    db.jobs.put(@id, Job { ..job, stage: :waiting, since: tx.now, first_finish })
+  }
+}
+
+fn candidates(db: State, student: User) -> List<Candidate> {
+  db.current_task_ids().map(task_id => Candidate {
+    task_id,
+    is_safety: db.is_safety_task(task_id),
+    record: access.record(db, student, student.id, task_id),
+  })
+}
+
+// For a student who remembers something while the room waits. The draw stays as it is.
+export mutation take_back(user: User, edit db: State, edit tx: Tx, id: Text) {
+  job = access.own_job(db, user, id)
+  if job.stage is not :waiting {
+    fail calls.invalid("That room isn't waiting for inspection.")
+  }
+
+  db.jobs.put(id, Job { ..job, stage: :preparing, since: tx.now })
+}

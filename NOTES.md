@@ -29,8 +29,9 @@ Rooms:
 ## Other rules that a user would notice
 - A student sees what was drawn only once it has been inspected, so they can't go back and polish just those tasks.
 - Ticks are the student's own aid. They don't affect the draw, and a room can be finished without them.
-- A student can take a room back while it waits for inspection.
-- Once a room has been declared finished, it can't be given up. An instructor can hand it to another student, with the same draw, and the results still count for the student who first declared it.
+- A student can take a room back while it waits, until an instructor begins to inspect it.
+- Once a room has been declared finished, it can't be given up. If it's taken back or sent back, an instructor can hand it to another student, with the same draw. The first look at each task still counts for the student who first declared it.
+- A correction that's sent back is another miss, for the student who made it.
 - Sending a task back takes a note that says what to correct. A task that has passed isn't inspected again after a correction.
 - If nothing at all is drawn, an instructor still has to release the room.
 - A retired task isn't drawn again, but is still inspected where it was already drawn or sent back. Editing, retiring or restoring a task keeps the students' records of it.

@@ -5,6 +5,7 @@ import server/backend { User }
 import server/private_rows
 import ../share/room_status { Status }
 import ../share/trust { Record }
+import ./draw { Pick }
 import ./roles { Role }
 import ./state { Job, Room, Stage, State }
 
@@ -90,7 +91,33 @@ pub fn own_job(db: State, user: User, id: Str) -> Job {
   saved
 }
 
+// A student who has since become an instructor still can't inspect what they prepared.
+pub fn may_inspect(user: User, saved: Job) -> Bool {
+  has_duty(user, :instruct)
+    and saved.student_id != user.id
+    and saved.first_finish?.student_id != user.id
+}
+
+pub fn job_to_inspect(db: State, user: User, id: Str) -> Job {
+  saved = job(db, user, id)
+  if not may_inspect(user, saved) { fail calls.forbidden("You can't inspect your own work.") }
+  match saved.stage {
+    :waiting => saved
+    :preparing => fail calls.invalid("The student is still working on that room.")
+    :correcting | :ready => fail calls.invalid("That room has already been inspected.")
+  }
+}
+
 // ## Private rows
+
+// The tasks that were drawn for a job.
+pub fn picks(db: State, user: User, job_id: Str) -> List<Pick> {
+  claim if succeeds { user.role >= Role.instructor.rank() }
+
+  check_duty(user, :instruct)
+  stored = db.draws.get(job_id) else panic("a finished room has a draw")
+  stored.read(private_rows.read_as(state.instructors))?.picks else panic("instructors own a draw")
+}
 
 // A student's record of one task, for that student and for instructors.
 pub fn record(db: State, user: User, student_id: Str, task_id: Str) -> Record {

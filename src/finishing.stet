@@ -4,7 +4,7 @@ import server/backend { After, Tx, User }
 import server/private_rows { Private }
 import ./access
 import ./draw { Candidate }
-import ./state { Draw, Finish, Job, State }
+import ./state { Draw, Finish, Job, Stage, State }
 
 // `seen` is when the job's stage began, so nobody declares corrections done that they haven't read.
 export mutation finish(_: User, id: Text, seen: Seen<Moment>) -> After<Declaration, ()> {
@@ -45,5 +45,7 @@ export mutation take_back(user: User, edit db: State, edit tx: Tx, id: Text) {
     fail calls.invalid("That room isn't waiting for inspection.")
   }
 
-  db.jobs.put(id, Job { ..job, stage: :preparing, since: tx.now })
+  if job.inspector_id is not none { fail calls.invalid("The inspection has begun.") }
+  stage: Stage = if job.inspections.is_empty() { :preparing } else { :correcting }
+  db.jobs.put(id, Job { ..job, stage, since: tx.now })
 }

@@ -1,5 +1,5 @@
 // A small hotel for scenes to start from, and the steps that many of them take.
-import calls { Seen }
+import calls { Edit, ExportCall, Seen }
 import server/scenarios { TestClient }
 import ../share/task_details { TaskDetails, Title }
 import ./account { signed_in }
@@ -7,8 +7,10 @@ import ./assigning
 import ./board { Tile }
 import ./checklist
 import ./finishing
+import ./inspecting { Finding }
 import ./jobs
 import ./rooms
+import ./sheets { Sheet }
 
 // Lists rooms 101 to 103, a safety task and two others, and returns an instructor.
 pub fn open_hotel() -> TestClient {
@@ -36,4 +38,38 @@ pub fn take_room(student: TestClient, number: Str) -> Text {
 
 pub fn finish_room(student: TestClient, id: Str) {
   student.send(Server.finishing.finish(id, Seen.of(student.send(Server.jobs.summary(id)).since)))
+}
+
+pub fn finished_room(student: TestClient, number: Str) -> Text {
+  id = take_room(student, number)
+  finish_room(student, id)
+  id
+}
+
+pub fn set_safety(instructor: TestClient, title: Str, is_safety: Bool) {
+  listed = instructor.send(Server.checklist.list())
+  task = listed.first_where(it => it.details.title == title) else panic("no such task")
+  change = Edit.of(task.details, TaskDetails { ..task.details, is_safety })
+  _ = instructor.send(Server.checklist.update(task.id, change))
+}
+
+// Begins an inspection.
+pub fn sheet_of(instructor: TestClient, id: Str) -> Sheet {
+  instructor.send(Server.inspecting.begin(id))
+  instructor.send(Server.inspecting.sheet(id)) else panic("the inspection has begun")
+}
+
+// The call that sends back the tasks whose titles are `missed`, and passes the rest.
+pub fn deciding(sheet: Sheet, missed: [Str] = []) -> ExportCall<()> {
+  expect missed.all(title => sheet.checks.any(check => check.details.title == title))
+  findings = sheet.checks.map(check => Finding {
+    task_id: check.task_id,
+    fault: if missed.has(check.details.title) { "Do it again." } else { none },
+  })
+
+  Server.inspecting.decide(Seen.of(sheet), findings)
+}
+
+pub fn inspect(instructor: TestClient, id: Str, missed: [Str] = []) {
+  instructor.send(deciding(sheet_of(instructor, id), missed))
 }

@@ -25,3 +25,35 @@ fn draws_have_required_tasks(before: State, after: State) -> Bool {
     })
   })
 }
+
+// How many times a job has been inspected, and whether it's ready.
+fn results_of(job: Job?) -> (Int, Bool) {
+  if job is some(saved) { (saved.inspections.size, saved.stage is :ready) } else { (0, false) }
+}
+
+fn keeps_inspections(was: Job?, now: Job?) -> Bool {
+  earlier = was else return true
+  later = now else return earlier.inspections.is_empty()
+  count = earlier.inspections.size
+  count <= later.inspections.size and later.inspections[..count] == earlier.inspections[..]
+}
+
+fn ready_rooms_have_passed(before: State, after: State) -> Bool {
+  after.jobs.all_changes(before.jobs, (id, was, now) => {
+    job = now else return true
+    if job.stage is not :ready or was?.stage == Stage.ready { return true }
+    finish = job.first_finish else return false
+    picks = before.drawn(id) else return false
+    required =
+      before.current_task_ids().filter(task_id => before.must_inspect(finish.student_id, task_id))
+    picks.all(pick => job.has_passed(pick.task_id))
+      and required.all(task_id => job.has_passed(task_id))
+      and job.inspections.all(it => it.verdicts.all(verdict => job.has_passed(verdict.task_id)))
+  })
+}
+
+fn Job.has_passed(self, task_id: Str) -> Bool {
+  @inspections.any(
+    it => it.verdicts.any(verdict => verdict.task_id == task_id and verdict.fault is none)
+  )
+}

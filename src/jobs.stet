@@ -32,7 +32,7 @@ export query summary(user: User, db: State, id: Text) -> Summary {
     since: job.since,
     is_own: access.is_own(user, job),
     may_give_up: job.first_finish is none,
-    may_hand_over: access.has_duty(user, :instruct) and job.stage is not :ready,
+    may_hand_over: access.has_duty(user, :instruct) and job.stage is :preparing | :correcting,
   }
 }
 

@@ -8,7 +8,7 @@ pub State is saved_state.Stored {
   staff_role = Role.instructor.rank()  // The lowest rank for an export that takes `Staff`.
 
   fn rules(before: State, after: State, edit tx: saved_state.Tx) {
-    State { names, tasks, rooms, jobs, draws, records: _ } = after
+    State { names, tasks, rooms, jobs, draws, records } = after
     is_instructor = tx.role >= Role.instructor.rank()
 
     only_own_name = names.all_changes(before.names, (id, _, _) => id == tx.user_id)
@@ -41,6 +41,21 @@ pub State is saved_state.Stored {
     tx.guard_rule(
       "every safety task and missed task is drawn",
       draws_have_required_tasks(before, after),
+    )
+
+    same_results = records.all_changes(before.records, (_, _, _) => false)
+      and jobs.all_changes(before.jobs, (_, was, now) => results_of(was) == results_of(now))
+    kept_results =
+      tx.keeps_rule("only an instructor passes or fails anything", same_results or is_instructor)
+    proved require kept_results
+
+    verdicts_stand = jobs.all_changes(before.jobs, (_, was, now) => keeps_inspections(was, now))
+    kept_verdicts = tx.keeps_rule("a verdict is never changed or removed", verdicts_stand)
+    proved require kept_verdicts
+
+    tx.guard_rule(
+      "a ready room has passed all that it had to",
+      ready_rooms_have_passed(before, after),
     )
   }
 }

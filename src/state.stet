@@ -10,7 +10,7 @@ import server/saved_state
 import server/store
 import ../share/task_details { TaskDetails }
 import ../share/trust { Record }
-import ./draw { Pick }
+import ./draw { Pick, Reason }
 import ./roles { Role }
 
 // A form shows the message that follows each `where`.
@@ -42,6 +42,16 @@ pub type Stage = preparing | waiting | correcting | ready
 // Who first declared a room finished, and when. Its inspection counts for that student.
 pub data Finish { student_id: Text, at: Moment }
 
+pub type Fault = Text
+  where not it.is_blank() and it.char_count() <= 300,
+    "Say what to correct, in up to 300 characters."
+
+// A task that has a fault was sent back.
+pub data Verdict { task_id: Text, reason: Reason, fault: Fault? }
+
+// `student_id` says whose work was inspected.
+pub data Inspection { student_id: Text, instructor_id: Text, at: Moment, verdicts: List<Verdict> }
+
 // One preparation of one room. `since` is when its stage last changed.
 pub data Job {
   room_id: Text,
@@ -50,7 +60,14 @@ pub data Job {
   since: Moment,
   ticked: List<Text> = [],  // the ids of the tasks that the student has ticked
   first_finish: Finish? = none,
+  inspector_id: Text? = none,  // whoever is inspecting it now
+  inspections: List<Inspection> = [],
 } where stage is :preparing or first_finish is not none
+
+pub fn Job.last_verdict(self, task_id: Str) -> Verdict? {
+  verdicts = @inspections.flat_map(inspection => inspection.verdicts)
+  verdicts.last_where(verdict => verdict.task_id == task_id)
+}
 
 pub data JobIndexes { room: store.Index<Text> }
 

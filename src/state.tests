@@ -99,3 +99,34 @@ test "every safety task and missed task is drawn" {
   miss_bed(edit before)
   expect broken(before, "ann", db => declare(edit db, ["alarm"])).contains("is drawn")
 }
+
+fn release(edit db: State, passed_ids: [Str], missed_ids: [Str] = []) {
+  verdicts = passed_ids.map(task_id => Verdict { task_id, reason: :spot_check, fault: none })
+    + missed_ids.map(task_id => Verdict { task_id, reason: :spot_check, fault: "Do it again." })
+  inspection = Inspection { student_id: "ann", instructor_id: "ines", at: Moment.epoch(), verdicts }
+  db.jobs.put("job", Job { ..waiting_job, stage: :ready, inspections: [inspection] })
+}
+
+test "only an instructor passes or fails anything" {
+  drawn = hotel_with_draw(["alarm"])
+  expect broken(drawn, "ines", db => release(edit db, ["alarm"])) == ""
+  expect broken(drawn, "ann", db => release(edit db, ["alarm"])).contains("passes or fails")
+  expect broken(drawn, each("ann", "rex"), db => miss_bed(edit db)).contains("passes or fails")
+}
+
+test "a verdict is never changed or removed" {
+  var ready = hotel_with_draw(["alarm"])
+  release(edit ready, ["alarm"])
+  expect broken(ready, "ines", db => release(edit db, ["alarm", "bed"])).contains("verdict")
+  expect broken(ready, "ines", db => db.jobs.put("job", waiting_job)).contains("verdict")
+}
+
+test "a ready room has passed what was drawn, sent back, missed last time or is for safety" {
+  expect broken(hotel_with_draw(["bed"]), "ines", db => release(edit db, [each("alarm", "bed")]))
+    .contains("a ready room")
+
+  var before = hotel_with_draw(["alarm"])
+  expect broken(before, "ines", db => release(edit db, ["alarm"], ["bed"])).contains("a ready room")
+  miss_bed(edit before)
+  expect broken(before, "ines", db => release(edit db, ["alarm"])).contains("a ready room")
+}

@@ -1,0 +1,77 @@
+// An instructor passes a room's tasks, or sends them back.
+import calls { Seen }
+import server/backend { Staff, Tx, User }
+import server/private_rows { Private }
+import ./access
+import ./sheets { Check, Sheet, sheet_for }
+import ./state { Finish, Inspection, Job, State, Verdict }
+
+pub type Fault = state.Fault
+
+// A task passes if there's no fault.
+pub data Finding { task_id: Text, fault: Fault? }
+
+// From here on the student can't take the room back, which would let them dodge a miss that they
+// saw coming.
+export mutation begin(staff: Staff, edit db: State, id: Text) {
+  job = access.job_to_inspect(db, User.of_staff(staff), id)
+  db.jobs.put(id, Job { ..job, inspector_id: job.inspector_id else staff.id })
+}
+
+// This is none unless an inspection has begun.
+export query sheet(user: User, db: State, id: Text) -> Sheet? {
+  job = access.job(db, user, id)
+  if job.inspector_id is none or not access.may_inspect(user, job) { return none }
+  sheet_for(db, user, id, job)
+}
+
+export mutation decide(
+  staff: Staff,
+  edit db: State,
+  edit tx: Tx,
+  seen: Seen<Sheet>,
+  findings: List<Finding>,
+) {
+  (instructor, id) = (User.of_staff(staff), seen.value.job_id)
+  var job = access.job_to_inspect(db, instructor, id)
+  finish = job.first_finish else panic("only a finished room is inspected")
+  due = sheet_for(db, instructor, id, job)
+  seen.check_unchanged(due, "The tasks to inspect have changed. Look through them again.")
+
+  verdicts = due.checks.map(check => verdict_on(check, findings))
+  for verdict in verdicts {
+    add_to_record(edit db, instructor, job, finish, verdict, tx.now)
+  }
+
+  student_id = if job.inspections.is_empty() { finish.student_id } else { job.student_id }
+  job.stage = if verdicts.all(verdict => verdict.fault is none) { :ready } else { :correcting }
+  job.since = tx.now
+  job.inspector_id = none
+  job.inspections.push(Inspection { student_id, instructor_id: staff.id, at: tx.now, verdicts })
+  db.jobs.put(id, job)
+}
+
+fn verdict_on(check: Check, findings: [Finding]) -> Verdict {
+  [finding] = findings.filter(it => it.task_id == check.task_id)
+    else fail calls.invalid("Either pass “{check.details.title}” or send it back.")
+  Verdict { task_id: check.task_id, reason: check.reason, fault: finding.fault }
+}
+
+// A first look at a task counts for the student who first declared the room finished. A correction
+// earns nothing if it passes, and is another miss for whoever made it if it doesn't.
+fn add_to_record(
+  edit db: State,
+  instructor: User,
+  job: Job,
+  finish: Finish,
+  verdict: Verdict,
+  now: Moment,
+) {
+  (is_correction, is_pass) = (job.last_verdict(verdict.task_id) is not none, verdict.fault is none)
+  if is_correction and is_pass { return }
+
+  student_id = if is_correction { job.student_id } else { finish.student_id }
+  record = access.record(db, instructor, student_id, verdict.task_id)
+  updated = if is_pass { record.after_pass(finish.at) } else { record.after_miss(now) }
+  db.records.put((student_id, verdict.task_id), Private(student_id, updated))
+}

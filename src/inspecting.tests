@@ -1,0 +1,125 @@
+import tasks
+import server/scenarios { kill, start }
+import ../share/task_details { Title }
+import ./checklist
+import ./draw { Reason }
+import ./finishing
+import ./hotel {
+  add_task, finish_room, finished_room, inspect, open_hotel, set_safety, sheet_of, tile_of,
+}
+import ./main { play }
+import ./people { invited }
+import ./rooms
+
+fn reason_for(due: Sheet, title: Str) -> Reason? {
+  due.checks.first_where(check => check.details.title == title)?.reason
+}
+
+test "only what was sent back is inspected again, and the room is ready once that passes"
+    with scenarios {
+  play(() => {
+    (ines, (ann, _)) = (open_hotel(), invited("ann"))
+    set_safety(ines, "Bed", true)
+    id = finished_room(ann, "101")
+    inspect(ines, id, missed: ["Bed"])
+    expect tile_of(ines, "101").state.status is :correcting
+    finish_room(ann, id)
+    expect sheet_of(ines, id).checks.map(check => check.details.title).join(", ") == "Bed"
+    inspect(ines, id)
+    expect tile_of(ines, "101").state.status is :ready
+    expect finish_room(ann, id) fails e and e.message == "That room is already ready."
+  })
+}
+
+test "finishing again never changes the draw, even after a restart" with scenarios {
+  play(() => {
+    (ines, (ann, _)) = (open_hotel(), invited("ann"))
+    id = finished_room(ann, "101")
+
+    // A second draw would be all but certain to pick some of these.
+    for number in 1..=12 { _ = add_task(ines, Title.of("Later {number}") else never) }
+    finish_room(ann, id)
+    ann.send(Server.finishing.take_back(id))
+    kill()
+    start([])
+    finish_room(ann, id)
+    due = sheet_of(ines, id)
+    expect not due.checks.any(check => check.details.title.starts_with("Later"))
+    finish_room(ann, id)
+    expect sheet_of(ines, id) == due
+    expect ann.send(Server.finishing.take_back(id)) fails e and e.message.contains("has begun")
+  })
+}
+
+test "a miss is inspected in that student's rooms until later work passes" with scenarios {
+  play(() => {
+    (ines, (ann, _), (bo, _)) = (open_hotel(), invited("ann"), invited("bo"))
+    ines.send(Server.rooms.add("104-105", 1))
+    (first, second) = (finished_room(ann, "101"), finished_room(ann, "102"))
+
+    // This is in neither draw. It's a safety task just long enough to be inspected and missed.
+    _ = add_task(ines, "Window", is_safety: true)
+    inspect(ines, first, missed: ["Window"])
+    set_safety(ines, "Window", false)
+    expect reason_for(sheet_of(ines, second), "Window") == Reason.missed_last_time
+    expect reason_for(sheet_of(ines, finished_room(bo, "105")), "Window") != Reason.missed_last_time
+
+    // Neither earlier work nor the correction clears it.
+    inspect(ines, second)
+    finish_room(ann, first)
+    inspect(ines, first)
+    third = finished_room(ann, "103")
+    expect reason_for(sheet_of(ines, third), "Window") == Reason.missed_last_time
+    inspect(ines, third)
+    expect reason_for(sheet_of(ines, finished_room(ann, "104")), "Window")
+      != Reason.missed_last_time
+  })
+}
+
+test "a retired task stays in a draw, but is left out of later ones" with scenarios {
+  play(() => {
+    (ines, (ann, _)) = (open_hotel(), invited("ann"))
+    id = finished_room(ann, "101")
+    ines.send(Server.checklist.set_retired(Seen.of(ines.send(Server.checklist.list())[0]), true))
+    expect reason_for(sheet_of(ines, id), "Alarm") == Reason.safety
+    expect reason_for(sheet_of(ines, finished_room(ann, "102")), "Alarm") is none
+  })
+}
+
+test "a room isn't released with a task skipped, from an old sheet, or by its student"
+    with scenarios {
+  play(() => {
+    (ines, (ann, ann_id)) = (open_hotel(), invited("ann"))
+    id = finished_room(ann, "101")
+    due = sheet_of(ines, id)
+    expect ines.send(Server.inspecting.decide(Seen.of(due), [])) fails e
+      and e.message == "Either pass “Alarm” or send it back."
+    expect ann.send(Server.inspecting.sheet(id)) is none
+    expect ann.send(hotel.deciding(due)) fails e and e.kind is :forbidden
+    expect invited("rex", :reception).0.send(hotel.deciding(due)) fails e and e.kind is :forbidden
+    ines.send(Server.people.set_role(ann_id, :instructor))
+    expect ann.send(hotel.deciding(due)) fails e and e.message == "You can't inspect your own work."
+
+    _ = add_task(ines, "Window", is_safety: true)
+    expect ines.send(hotel.deciding(due)) fails e and e.message.contains("have changed")
+  })
+}
+
+test "of two instructors who disagree at once, one decides and the other is told" with scenarios {
+  play(() => {
+    (ines, (ivo, _)) = (open_hotel(), invited("ivo", :instructor))
+    due = sheet_of(ines, finished_room(invited("ann").0, "101"))
+    simulate(only: [], () => {
+      replies = tasks.map_index(2, i => {
+        if i == 0 {
+          ines.post_call(hotel.deciding(due))
+        } else {
+          ivo.post_call(hotel.deciding(due, missed: ["Alarm"]))
+        }
+      })
+
+      expect replies.count(reply => reply.contains("already been inspected")) == 1
+      expect (tile_of(ines, "101").state.status is :ready) == (replies[0].status() == 200)
+    })
+  })
+}

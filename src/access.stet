@@ -7,7 +7,7 @@ import ../share/room_status { Status }
 import ../share/trust { Record }
 import ./draw { Pick }
 import ./roles { Role }
-import ./state { Job, Room, Stage, State }
+import ./state { Inspection, Job, Room, Stage, State }
 
 pub type Duty = prepare | front_desk | instruct
 
@@ -89,6 +89,11 @@ pub fn own_job(db: State, user: User, id: Str) -> Job {
   }
 
   saved
+}
+
+// A student who has taken a room over doesn't see how the last one did.
+pub fn inspections(user: User, saved: Job) -> List<Inspection> {
+  saved.inspections.filter(it => it.student_id == user.id or has_duty(user, :instruct))
 }
 
 // A student who has since become an instructor still can't inspect what they prepared.

@@ -17,7 +17,9 @@ pub data Summary {
   student: Text,
   status: Status,
   since: Moment,
+  inspector: Text?,
   is_own: Bool,
+  may_inspect: Bool,
   may_give_up: Bool,
   may_hand_over: Bool,
 }
@@ -30,7 +32,9 @@ export query summary(user: User, db: State, id: Text) -> Summary {
     student: account.name_of(db, job.student_id),
     status: access.status_of(job.stage),
     since: job.since,
+    inspector: job.inspector_id.map(it => account.name_of(db, it)),
     is_own: access.is_own(user, job),
+    may_inspect: access.may_inspect(user, job),
     may_give_up: job.first_finish is none,
     may_hand_over: access.has_duty(user, :instruct) and job.stage is :preparing | :correcting,
   }

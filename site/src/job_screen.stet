@@ -6,32 +6,67 @@ import widgets/dialog
 import widgets/relative_time { RelativeTime }
 import ../../src/assigning
 import ../../src/finishing
+import ../../src/inspecting
 import ../../src/jobs { Summary }
+import ../../src/results
+import ./inspection_form { InspectionForm }
 import ./job_checklist { Checklist }
 import ./layout { Shell }
+import ./result_views { Corrections, ReportRow }
 import ./student_dialog { StudentDialog }
 
 view JobScreen(id: Text) at "/jobs/{id}" in Shell {
   live job = await Server.jobs.summary(id)
   live steps = await Server.jobs.steps(id)
+  live sheet = await Server.inspecting.sheet(id)
+  live corrections = await Server.results.corrections(id)
+  live reports = await Server.results.reports(id)
 
   <title>"Room {@job.number}"</title>
   <div class="job">
     <JobHeader job={@job}/>
     if @job.status is :preparing { <Checklist job={@job} steps={@steps}/> }
-    if @job.status is :waiting and @job.is_own { <WaitingNotice id={id}/> }
+    if @job.status is :correcting { <Corrections job={@job} corrections={@corrections}/> }
+    if @sheet is some(sheet) {
+      <InspectionForm number={@job.number} sheet={sheet} key={sheet.round}/>
+    } else if @job.status is :waiting {
+      <WaitingNotice job={@job}/>
+    }
+    if not @reports.is_empty() {
+      <section>
+        <h2>"Inspections"</h2>
+        <ul class="list">
+          for i, report in @reports key i {
+            <ReportRow heading="Inspection {@reports.size - i}" report={report}/>
+          }
+        </ul>
+      </section>
+    }
   </div>
 }
 
-view WaitingNotice(id: Text) {
+view WaitingNotice(job: Summary) {
+  live id = job.holder.job_id
+
   <div class="notice is-waiting">
     <Icon name={icons.hourglass}/>
-    <h2>"Waiting for an instructor"</h2>
-    <p>"The tasks to inspect have been drawn. Taking the room back won't change them."</p>
-    <div class="row">
-      <a class="button primary" href="/">"Back to the board"</a>
-      <button on.click={await Server.finishing.take_back(id)}>"I forgot something"</button>
-    </div>
+    <h2>
+      if job.inspector is some(name) { "{name} is inspecting" } else { "Waiting for an instructor" }
+    </h2>
+    if job.may_inspect {
+      <p>"Once you begin, {job.student} can't take the room back."</p>
+      <button class="primary" on.click={await Server.inspecting.begin(@id)}>
+        "Begin the inspection"
+      </button>
+    } else {
+      <p>"The tasks to inspect have been drawn. Finishing again won't change them."</p>
+      <div class="row">
+        <a class="button primary" href="/">"Back to the board"</a>
+        if job.is_own and job.inspector is none {
+          <button on.click={await Server.finishing.take_back(@id)}>"I forgot something"</button>
+        }
+      </div>
+    }
   </div>
 }
 
@@ -54,6 +89,7 @@ view JobHeader(job: Summary) {
         <strong class="standing is-{job.status.name}">{job.status.title}</strong>
         " · {job.student} · "
         <RelativeTime at={job.since} is_past={true}/>
+        if job.inspector is some(name) and job.may_inspect { " · inspection begun by {name}" }
       </p>
     </hgroup>
     if job.may_hand_over {

@@ -4,6 +4,7 @@ import widgets/relative_time { RelativeTime }
 import ../../src/access { Duty }
 import ../../src/assigning
 import ../../src/board { Tile }
+import ../../src/inspecting
 import ./student_dialog { StudentDialog }
 
 pub view RoomTile(tile: Tile, duties: List<Duty>) {
@@ -17,10 +18,14 @@ pub view RoomTile(tile: Tile, duties: List<Duty>) {
       <RelativeTime at={tile.state.since} is_past={true}/>
     </p>
     <div class="buttons">
-      if tile.work is some(work) and @status is not :ready {
-        <a class="button small" href="/jobs/{work.job_id}" aria-label="Open {tile.number}">
-          "Open"
-        </a>
+      if tile.work is some(work) {
+        if @status is :waiting and duties.has(:instruct) {
+          <InspectButton number={tile.number} job_id={work.job_id}/>
+        } else {
+          <a class="button small" href="/jobs/{work.job_id}" aria-label="Open {tile.number}">
+            "Open"
+          </a>
+        }
       }
       if @status is :to_prepare {
         if duties.has(:prepare) { <TakeButton tile={tile}/> }
@@ -56,4 +61,17 @@ view AssignButton(tile: Tile) {
       on.close={@is_choosing = false}
     />
   }
+}
+
+view InspectButton(number: Str, job_id: Text) {
+  <button
+    class="small primary"
+    aria-label="Inspect {number}"
+    on.click={
+      await Server.inspecting.begin(job_id)
+      router.push("/jobs/{job_id}")
+    }
+  >
+    "Inspect"
+  </button>
 }

@@ -1,0 +1,1 @@
+.lines { display: grid; flex: 1; gap: .5rem }

@@ -1,0 +1,40 @@
+// What inspections have found.
+import server/backend { User }
+import ../share/task_details { TaskDetails }
+import ./access
+import ./account
+import ./state { Inspection, State, Verdict }
+
+pub data Correction { key task_id: Text, details: TaskDetails, fault: Text }
+
+// One inspection. `passed` has the titles of the tasks.
+pub data Report { instructor: Text, at: Moment, passed: List<Text>, sent_back: List<Correction> }
+
+// A job's inspections, newest first.
+export query reports(user: User, db: State, id: Text) -> List<Report> {
+  access.inspections(user, access.job(db, user, id)).reversed().map(it => report(db, it))
+}
+
+// What the latest inspection sent back, which whoever has the room now needs to know.
+export query corrections(user: User, db: State, id: Text) -> List<Correction> {
+  job = access.job(db, user, id)
+  latest = job.inspections.last() else return []
+  report(db, latest).sent_back
+}
+
+pub fn report(db: State, inspection: Inspection) -> Report {
+  passes = inspection.verdicts.filter(verdict => verdict.fault is none)
+  Report {
+    instructor: account.name_of(db, inspection.instructor_id),
+    at: inspection.at,
+    passed: passes.map(verdict => Text(details_of(db, verdict).title)),
+    sent_back: inspection.verdicts.filter_map(verdict => {
+      fault = try verdict.fault
+      Correction { task_id: verdict.task_id, details: details_of(db, verdict), fault }
+    }),
+  }
+}
+
+fn details_of(db: State, verdict: Verdict) -> TaskDetails {
+  db.tasks.get(verdict.task_id)?.details else panic("a task is never removed")
+}

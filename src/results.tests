@@ -1,0 +1,71 @@
+import calls { Seen }
+import test_tabs { css }
+import server/scenarios { wait }
+import ./assigning
+import ./hotel { add_task, finished_room, inspect, open_hotel, set_safety }
+import ./jobs
+import ./main { play }
+import ./people { invited }
+
+test "a room is inspected, sent back, corrected and released" with scenarios, test_tabs {
+  play(() => {
+    (ines, (ann, _)) = (open_hotel(), invited("ann"))
+    for title in ["Bed", "Towels"] { set_safety(ines, title, true) }
+    (phone, office) = (ann.open_tab("/jobs/{finished_room(ann, "101")}"), ines.open_tab("/"))
+    office.click(css("#queue button", text: "Inspect"))
+    office.click("Pass Alarm")
+    office.click("Send back Bed")
+    expect office.is_visible("2 of 3 inspected") and office.is_disabled("Send back 1 task")
+    office.click("Pass Towels")
+    office.click("Send back 1 task")
+    expect office.is_visible("Say what to correct in “Bed”.")
+    wait(15s)
+    expect phone.is_visible("Admin is inspecting") and not phone.is_visible("I forgot something")
+    office.type("What to correct in Bed", "Loose corners.")
+    office.click("Send back 1 task")
+    expect office.is_visible("Room 101 was sent back.")
+
+    wait(15s)
+    expect phone.texts(css("#corrections strong")) == ["Bed"]
+    expect phone.texts(css("#corrections .fault")) == ["Loose corners."]
+    phone.click("Corrections done")
+    wait(15s)
+    office.click(css("#queue button", text: "Inspect"))
+    expect office.texts(css(".check .fault")) == ["Loose corners."]
+    office.click("Pass Bed")
+    office.set_network(:lost_reply(1))
+    office.click("Release the room")
+
+    wait(45s)
+    expect office.texts(css(".tile.is-ready h3")) == ["101"]
+    expect phone.texts(css(".report .badge")) == ["1 of 1 passed", "2 of 3 passed"]
+    expect phone.texts(css(".report .passed")) == ["Passed: Bed", "Passed: Alarm, Towels"]
+  })
+}
+
+test "a safety task that's added during an inspection joins the sheet" with scenarios, test_tabs {
+  play(() => {
+    ines = open_hotel()
+    for title in ["Bed", "Towels"] { set_safety(ines, title, true) }
+    tab = ines.open_tab("/jobs/{finished_room(invited("ann").0, "101")}")
+    tab.click("Begin the inspection")
+    for title in ["Alarm", "Bed", "Towels"] { tab.click("Pass {title}") }
+    _ = add_task(ines, "Window", is_safety: true)
+    wait(15s)
+    expect tab.is_visible("3 of 4 inspected") and tab.is_disabled("Release the room")
+  })
+}
+
+test "a student who takes over sees what to correct, but not the other's report" with scenarios {
+  play(() => {
+    (ines, (bo, bo_id)) = (open_hotel(), invited("bo"))
+    id = finished_room(invited("ann").0, "101")
+    handing_over =
+      Server.assigning.hand_over(Seen.of(ines.send(Server.jobs.summary(id)).holder), bo_id)
+    expect ines.send(handing_over) fails e and e.message.contains("inspect it first")
+    inspect(ines, id, missed: ["Alarm"])
+    ines.send(handing_over)
+    expect bo.send(Server.results.corrections(id)).size == 1
+    expect bo.send(Server.results.reports(id)).is_empty()
+  })
+}

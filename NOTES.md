@@ -37,3 +37,4 @@ Rooms:
 - A retired task isn't drawn again, but is still inspected where it was already drawn or sent back. Editing, retiring or restoring a task keeps the students' records of it.
 - Rooms with a guest waiting are first in the queue for inspection, and then those that have waited longest.
 - Room numbers are unique, whatever their case. A room that has a history can be taken out of service, but not removed.
+- A room can't be taken out of service while a student or a guest has it.

@@ -13,3 +13,22 @@ pub table Status | title: Str {
 pub fn floor_name(floor: Int) -> Text {
   if floor == 0 { "Ground floor" } else { "Floor {floor}" }
 }
+
+// What the front desk can do to a room.
+pub table Move  | title: Str {
+  check_in      | "Check in"
+  check_out     | "Check out"
+  reopen        | "Reopen"
+  prepare_again | "Have it prepared again"
+  close         | "Take out of service"
+}
+
+pub table is_possible(move: Move, status: Status) -> Bool {
+  :check_in or :prepare_again | :ready                => true
+  :check_out                  | :occupied             => true
+  :reopen                     | :out_of_service       => true
+  :close                      | :to_prepare or :ready => true
+  _                           | _                     => false
+}
+
+pub fn Status.can_have_guest_waiting(self) -> Bool { self is not :occupied | :out_of_service }

@@ -12,7 +12,7 @@ pub data RoomState { id: Text, status: Status, since: Moment }
 pub data Work { job_id: Text, student: Text }
 
 // `work` is only there for instructors, and for the student who has the room.
-pub data Tile { state: RoomState, number: Text, floor: Int, work: Work? }
+pub data Tile { state: RoomState, number: Text, floor: Int, is_guest_waiting: Bool, work: Work? }
 
 // Every room, by floor and then by number.
 export query tiles(user: User, db: State) -> List<Tile> {
@@ -27,6 +27,7 @@ pub fn tile(db: State, user: User, id: Str, room: Room) -> Tile {
     state: RoomState { id, status, since },
     number: room.number,
     floor: room.floor,
+    is_guest_waiting: room.is_guest_waiting,
     work: work_in(db, user, room),
   }
 }

@@ -7,6 +7,7 @@ import ./assigning
 import ./board
 import ./checklist
 import ./finishing
+import ./front_desk
 import ./inspecting
 import ./jobs
 import ./people
@@ -29,6 +30,7 @@ pub fn add(edit router: backend.Router) {
   board.add_routes(edit router)
   checklist.add_routes(edit router)
   finishing.add_routes(edit router)
+  front_desk.add_routes(edit router)
   inspecting.add_routes(edit router)
   jobs.add_routes(edit router)
   people.add_routes(edit router)

@@ -22,6 +22,13 @@ pub State is saved_state.Stored {
     kept_rooms = tx.keeps_rule("only an instructor lists the rooms", same_rooms or is_instructor)
     proved require kept_rooms
 
+    only_ready_rooms = rooms.all_changes(before.rooms, (_, was, now) => {
+      now?.use != Use.occupied or was?.use == Use.occupied or before.is_ready(was)
+    })
+
+    kept_guests = tx.keeps_rule("a guest only gets a room that's ready", only_ready_rooms)
+    proved require kept_guests
+
     only_own_jobs = jobs.all_old_rows(before.jobs, job => job.student_id == tx.user_id)
       and jobs.all_new_values(before.jobs, job => job.student_id, id => id == tx.user_id)
     kept_own_jobs =
@@ -72,4 +79,8 @@ fn has_one_job_per_room(before: State, after: State) -> Bool {
 fn State.is_named_by_room_or_over(self, job_id: Str) -> Bool {
   job = @jobs.get(job_id) else return true
   job.stage is :ready or @rooms.get(job.room_id)?.use == Use.assigned(job_id)
+}
+
+fn State.is_ready(self, room: Room?) -> Bool {
+  room?.use is some(:assigned(job_id)) and @jobs.get(job_id)?.stage == Stage.ready
 }

@@ -27,7 +27,13 @@ pub type Floor = Int where -9 <= it <= 200, "Enter a floor from -9 to 200."
 pub type Use = to_prepare | assigned(Text) | occupied | out_of_service
 
 // `since` is when its use last changed.
-pub data Room { number: RoomNumber, floor: Floor, use: Use = :to_prepare, since: Moment }
+pub data Room {
+  number: RoomNumber,
+  floor: Floor,
+  use: Use = :to_prepare,
+  since: Moment,
+  is_guest_waiting: Bool = false,
+}
 
 pub data RoomIndexes { number: store.Index<Text> }
 

@@ -130,3 +130,10 @@ test "a ready room has passed what was drawn, sent back, missed last time or is 
   miss_bed(edit before)
   expect broken(before, "ines", db => release(edit db, ["alarm"])).contains("a ready room")
 }
+
+test "a guest only gets a room that's ready" {
+  var before = hotel_with_draw(["alarm"])
+  expect broken(before, "rex", db => db.rooms.put("101", room(:occupied))).contains("a guest")
+  release(edit before, ["alarm"])
+  expect broken(before, "rex", db => db.rooms.put("101", room(:occupied))) == ""
+}

@@ -54,7 +54,9 @@ view BoardScreen(edit show: Status? = none) at "/" in Shell {
 }
 
 fn inspection_queue(tiles: [Tile]) -> List<Tile> {
-  tiles.filter(tile => tile.state.status is :waiting).sorted_by(tile => tile.state.since)
+  tiles
+    .filter(tile => tile.state.status is :waiting)
+    .sorted_by(tile => (not tile.is_guest_waiting, tile.state.since))
 }
 
 fn floors_of(tiles: [Tile]) -> List<Int> {

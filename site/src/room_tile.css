@@ -5,3 +5,4 @@
 .student { color: var(--foreground) }
 .buttons { display: flex; align-items: center; gap: .25rem; margin-top: auto; padding-top: .6rem }
 .buttons:empty { display: none }
+.guest { align-self: start; margin-top: .4rem }

@@ -1,10 +1,12 @@
 // One room on the board, with whatever this person can do to it.
+import icons { Icon }
 import router
 import widgets/relative_time { RelativeTime }
 import ../../src/access { Duty }
 import ../../src/assigning
 import ../../src/board { Tile }
 import ../../src/inspecting
+import ./desk_buttons { DeskButtons }
 import ./student_dialog { StudentDialog }
 
 pub view RoomTile(tile: Tile, duties: List<Duty>) {
@@ -17,6 +19,9 @@ pub view RoomTile(tile: Tile, duties: List<Duty>) {
       if tile.work is some(work) { <span class="student">{work.student}</span> }
       <RelativeTime at={tile.state.since} is_past={true}/>
     </p>
+    if tile.is_guest_waiting {
+      <p class="badge warning guest"><Icon name={icons.bell_ring}/>"Guest waiting"</p>
+    }
     <div class="buttons">
       if tile.work is some(work) {
         if @status is :waiting and duties.has(:instruct) {
@@ -31,6 +36,7 @@ pub view RoomTile(tile: Tile, duties: List<Duty>) {
         if duties.has(:prepare) { <TakeButton tile={tile}/> }
         if duties.has(:instruct) { <AssignButton tile={tile}/> }
       }
+      if duties.has(:front_desk) { <DeskButtons tile={tile}/> }
     </div>
   </li>
 }

@@ -1,0 +1,49 @@
+// Reception's buttons on a room. The usual move has a button, and the others are in a menu.
+import calls
+import icons { Icon }
+import widgets/dialog
+import widgets/menus
+import ../../share/room_status { is_possible, Move }
+import ../../src/board { Tile }
+import ../../src/front_desk
+
+pub view DeskButtons(tile: Tile) {
+  live status = tile.state.status
+
+  fn make(move: Move) {
+    // A board is meant to change as it's watched, so only a change after the press is refused.
+    seen = calls.Seen.of(tile.state)
+
+    // These can't be undone without a whole preparation and inspection.
+    needs_asking = move is :check_out or (@status is :ready and move is not :check_in)
+    question = "Room {tile.number} will need preparing again"
+    if not needs_asking or await dialog.confirm(question, accept: move.title) {
+      await Server.front_desk.move_room(seen, move)
+    }
+  }
+
+  action pick(move: Move) {
+    skip if running
+
+    await make(move)
+  }
+
+  for move in [Move.check_in, Move.check_out, Move.reopen] if is_possible(move, @status) {
+    <button class="small" aria-label="{move.title} {tile.number}" on.click={await make(move)}>
+      {move.title}
+    </button>
+  }
+  if @status.can_have_guest_waiting() {
+    <menus.Menu class="ghost small icon end" aria-label="More for {tile.number}">
+      view label() { <Icon name={icons.ellipsis}/> }
+      <menus.MenuItem
+        on.click={Server.front_desk.set_guest_waiting(tile.state.id, not tile.is_guest_waiting)}
+      >
+        if tile.is_guest_waiting { "No guest is waiting" } else { "A guest is waiting" }
+      </menus.MenuItem>
+      for move in [Move.prepare_again, Move.close] if is_possible(move, @status) {
+        <menus.MenuItem on.click={pick(move)}>{move.title}</menus.MenuItem>
+      }
+    </menus.Menu>
+  }
+}

@@ -1,0 +1,79 @@
+import tasks
+import test_tabs { css }
+import server/scenarios { wait }
+import ./hotel { finished_room, inspect, open_hotel, take_room, tile_of }
+import ./main { play }
+import ./people { invited }
+
+test "reception watches a room become ready, for one guest after another"
+    with scenarios, test_tabs {
+  play(() => {
+    (ines, (ann, _)) = (open_hotel(), invited("ann"))
+    desk = invited("rex", :reception).0.open_tab("/")
+    inspect(ines, finished_room(ann, "102"), missed: ["Alarm"])
+    for _ in 0..2 {
+      inspect(ines, finished_room(ann, "101"))
+      wait(15s)
+      expect desk.texts(css(".standing")) == ["Ready", "Being prepared", "To prepare"]
+      expect desk.texts(css(".count strong")) == ["1", "1", "1", "0", "0"]
+      expect desk.count(css(".student")) == 0
+      desk.click("Check in 101")
+      expect desk.texts(css(".tile.is-occupied h3")) == ["101"]
+      desk.click("Check out 101")
+      desk.click(css("dialog button", text: "Check out"))
+    }
+
+    desk.click("More for 103")
+    desk.click("Take out of service")
+    expect take_room(ann, "103") fails e and e.message == "Room 103 doesn't need preparing."
+    desk.click("Reopen 103")
+    expect desk.texts(css(".tile.is-to_prepare h3")) == ["101", "103"]
+  })
+}
+
+test "rooms are inspected in the order they were finished, unless a guest is waiting"
+    with scenarios, test_tabs {
+  play(() => {
+    (ines, (ann, _)) = (open_hotel(), invited("ann"))
+    for number in ["103", "101", "102"] {
+      _ = finished_room(ann, number)
+      wait(1m)
+    }
+
+    (office, desk) = (ines.open_tab("/"), invited("rex", :reception).0.open_tab("/"))
+    expect office.texts(css("#queue h3")) == ["103", "101", "102"]
+    desk.click("More for 102")
+    desk.click("A guest is waiting")
+    wait(15s)
+    expect office.texts(css("#queue h3")) == ["102", "103", "101"]
+  })
+}
+
+test "no guest gets a room that isn't ready, and students don't work the desk" with scenarios {
+  play(() => {
+    (ines, (ann, _), (rex, _)) = (open_hotel(), invited("ann"), invited("rex", :reception))
+    id = finished_room(ann, "101")
+    too_early = Server.front_desk.move_room(Seen.of(tile_of(rex, "101").state), :check_in)
+    expect rex.send(too_early) fails e and e.message.contains("“Being prepared”")
+
+    inspect(ines, id)
+    ready = tile_of(ann, "101").state
+    expect ann.send(Server.front_desk.move_room(Seen.of(ready), :check_in)) fails e
+      and e.kind is :forbidden
+    expect ann.send(Server.front_desk.set_guest_waiting(ready.id, true)) fails e
+      and e.kind is :forbidden
+  })
+}
+
+test "of two guests who are checked in to a room at once, one gets it" with scenarios {
+  play(() => {
+    clerks = [open_hotel(), invited("rex", :reception).0]
+    inspect(clerks[0], finished_room(invited("ann").0, "101"))
+    checking_in = Server.front_desk.move_room(Seen.of(tile_of(clerks[1], "101").state), :check_in)
+    simulate(only: [], () => {
+      replies = tasks.map_index(2, i => clerks[i].post_call(checking_in))
+      expect replies.count(reply => reply.status() == 200) == 1
+      expect replies.count(reply => reply.contains("Occupied")) == 1
+    })
+  })
+}

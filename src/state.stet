@@ -68,7 +68,7 @@ pub data Job {
   first_finish: Finish? = none,
   inspector_id: Text? = none,  // whoever is inspecting it now
   inspections: List<Inspection> = [],
-} where stage is :preparing or first_finish is not none
+} where first_finish is not none or (stage is :preparing and inspections.is_empty())
 
 pub fn Job.last_verdict(self, task_id: Str) -> Verdict? {
   verdicts = @inspections.flat_map(inspection => inspection.verdicts)

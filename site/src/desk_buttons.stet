@@ -11,7 +11,7 @@ pub view DeskButtons(tile: Tile) {
   live status = tile.state.status
 
   fn make(move: Move) {
-    // A board is meant to change as it's watched, so only a change after the press is refused.
+    // allow(unchecked-edit): A board is meant to change as it's watched.
     seen = calls.Seen.of(tile.state)
 
     // These can't be undone without a whole preparation and inspection.

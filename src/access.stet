@@ -96,6 +96,15 @@ pub fn inspections(user: User, saved: Job) -> List<Inspection> {
   saved.inspections.filter(it => it.student_id == user.id or has_duty(user, :instruct))
 }
 
+// A student's latest jobs that have been inspected, for that student and for instructors.
+pub fn inspected_jobs(db: State, user: User, student_id: Str, limit: Int) -> List<Job> {
+  if user.id != student_id and not has_duty(user, :instruct) {
+    fail calls.forbidden("Only a student and their instructors can see their results.")
+  }
+
+  db.jobs.all_with_key(it => it.inspected, student_id).reversed().limit(limit).values()
+}
+
 // A student who has since become an instructor still can't inspect what they prepared.
 pub fn may_inspect(user: User, saved: Job) -> Bool {
   has_duty(user, :instruct)

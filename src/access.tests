@@ -54,6 +54,7 @@ fn set_up_users(name: Str) -> Customer {
       "/_calls/people/*",
       "/_calls/checklist/*",
       "/_calls/rooms/*",
+      "/_calls/progress/of_everyone",
       "/_calls/inspecting/* except /_calls/inspecting/sheet",
       "/_calls/assigning/* except /_calls/assigning/take_room /_calls/assigning/give_up",
     ],

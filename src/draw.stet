@@ -16,6 +16,11 @@ pub fn Candidate.required_reason(self) -> Reason? {
   if @record.was_missed_last_time() { :missed_last_time } else { none }
 }
 
+// The percentage of draws that pick this task.
+pub fn Candidate.chance(self) -> Int {
+  if @required_reason() is none { trust.level_for(@record.run).chance } else { 100 }
+}
+
 // `seed` is made as the student finishes and is never saved, so there's nothing to learn earlier.
 pub fn pick(candidates: [Candidate], seed: [u8]) -> List<Pick> {
   // No luck and no run of passes gets a safety task skipped, or one that was missed last time.
@@ -33,7 +38,7 @@ pub fn pick(candidates: [Candidate], seed: [u8]) -> List<Pick> {
 
 fn reason_to_pick(candidate: Candidate, rolled: Int) -> Reason? {
   if candidate.required_reason() is some(reason) { return reason }
-  if rolled < trust.level_for(candidate.record.run).chance { :spot_check } else { none }
+  if rolled < candidate.chance() { :spot_check } else { none }
 }
 
 // A number from 0 to 99, which tells nothing about any other task's.

@@ -11,6 +11,7 @@ import ./front_desk
 import ./inspecting
 import ./jobs
 import ./people
+import ./progress
 import ./reset
 import ./results
 import ./rooms
@@ -34,6 +35,7 @@ pub fn add(edit router: backend.Router) {
   inspecting.add_routes(edit router)
   jobs.add_routes(edit router)
   people.add_routes(edit router)
+  progress.add_routes(edit router)
   reset.add_routes(edit router)
   results.add_routes(edit router)
   rooms.add_routes(edit router)

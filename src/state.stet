@@ -75,10 +75,22 @@ pub fn Job.last_verdict(self, task_id: Str) -> Verdict? {
   verdicts.last_where(verdict => verdict.task_id == task_id)
 }
 
-pub data JobIndexes { room: store.Index<Text> }
+// The last two are by the student who first finished the room.
+pub data JobIndexes {
+  room: store.Index<Text>,
+  inspected: store.Index<Text>,
+  right_first_time: store.Index<Text>,
+}
 
 pub JobIndexes is store.Indexes<Text, Job> {
-  fn add_keys(edit self, _id: Text, job: Job) { @room.add(job.room_id) }
+  fn add_keys(edit self, _id: Text, job: Job) {
+    @room.add(job.room_id)
+    finish = job.first_finish else return
+    if not job.inspections.is_empty() { @inspected.add(finish.student_id) }
+    if job.stage is :ready and job.inspections.size == 1 {
+      @right_first_time.add(finish.student_id)
+    }
+  }
 }
 
 pub data Draw { picks: List<Pick> }

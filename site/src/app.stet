@@ -5,9 +5,11 @@ import site
 import ./layout { Lobby }
 import ./account_screen
 import ./board_screen
+import ./students_screen
 import ./tasks_screen
 import ./job_screen
 import ./people_screen
+import ./progress_screen
 import ./reset_screens
 import ./rooms_screen
 import ./sign_in { SignInForm }

@@ -44,7 +44,15 @@ pub view Shell(children: view()) in Layout {
       <a class="brand" href="/"><Icon name={icons.concierge_bell}/>"Room board"</a>
       <nav>
         <NavLink section="" href="/"><Icon name={icons.layout_grid}/>"Board"</NavLink>
+        if @me.duties.has(:prepare) {
+          <NavLink section="students" href="/students/{@me.id}">
+            <Icon name={icons.trending_up}/>"My progress"
+          </NavLink>
+        }
         if @me.duties.has(:instruct) {
+          <NavLink section="students" href="/students">
+            <Icon name={icons.graduation_cap}/>"Students"
+          </NavLink>
           <NavLink section="tasks" href="/tasks"><Icon name={icons.list_checks}/>"Tasks"</NavLink>
           <NavLink section="rooms" href="/rooms"><Icon name={icons.door_open}/>"Rooms"</NavLink>
           <NavLink section="people" href="/people"><Icon name={icons.users}/>"People"</NavLink>

@@ -1,0 +1,69 @@
+import calls { Seen }
+import test_tabs { css }
+import server/scenarios
+import ./hotel { finish_room, finished_room, inspect, open_hotel, set_safety }
+import ./jobs
+import ./main { play }
+import ./people { invited }
+import ./rooms
+
+test "a student and their instructor see the same record, and others can't"
+    with scenarios, test_tabs {
+  play(() => {
+    (ines, (ann, ann_id), (bo, _)) = (open_hotel(), invited("ann"), invited("bo"))
+    ines.send(Server.rooms.add("104-105", 1))
+
+    // While every task is for safety, nothing is left to chance.
+    for title in ["Bed", "Towels"] { set_safety(ines, title, true) }
+    for number in ["101", "102", "103"] { inspect(ines, finished_room(ann, number)) }
+    id = finished_room(ann, "104")
+    inspect(ines, id, missed: ["Towels"])
+    finish_room(ann, id)
+    inspect(ines, id)
+    _ = finished_room(ann, "105")
+    for title in ["Bed", "Towels"] { set_safety(ines, title, false) }
+
+    tab = ann.open_tab("/")
+    tab.click("My progress")
+    expect tab.texts(css(".stats dd")) == ["4", "3", "1", "83%"]
+    expect tab.texts(css("tbody tr > *")) == [
+      "Alarm", "Safety", "4", "4", "0", "100%",
+      "Bed", "Steady", "4", "4", "0", "50%",
+      "Towels", "Missed last time", "0", "3", "1", "100%",
+    ]
+    expect tab.count(css(".dot.earned")) == 8
+    expect tab.texts(css(".report strong")) == ["Room 104", "Room 103", "Room 102", "Room 101"]
+    expect tab.texts(css(".report .fault")) == ["Towels: Do it again."]
+    expect ines.open_tab("/students").texts(css("tbody tr > *"))
+      == ["ann", "4", "3", "1", "83%", "bo", "0", "0", "0", "87%"]
+    for other in [bo, invited("rex", :reception).0] {
+      expect other.send(Server.progress.of_student(ann_id)) fails e and e.kind is :forbidden
+    }
+  })
+}
+
+test "a correction that fails is a miss for the student who made it" with scenarios {
+  play(() => {
+    (ines, (ann, ann_id), (bo, bo_id)) = (open_hotel(), invited("ann"), invited("bo"))
+    id = finished_room(ann, "101")
+    inspect(ines, id, missed: ["Alarm"])
+    ines.send(Server.assigning.hand_over(Seen.of(ines.send(Server.jobs.summary(id)).holder), bo_id))
+    finish_room(bo, id)
+    inspect(ines, id, missed: ["Alarm"])
+    for student_id in [ann_id, bo_id] {
+      expect ines.send(Server.progress.of_student(student_id)).standings[0].misses == 1
+    }
+  })
+}
+
+test "an inspection counts once, even if the server crashes or its disk fails" with scenarios {
+  set_time_limit(120s)
+  play(() => {
+    (ines, (ann, ann_id)) = (open_hotel(), invited("ann"))
+    deciding = hotel.deciding(hotel.sheet_of(ines, finished_room(ann, "101")))
+    same_call = ines.with_header("idempotency-key", "first-inspection")
+    _ = simulate(() => same_call.post_call(deciding))
+    same_call.send(deciding)
+    expect ann.send(Server.progress.of_student(ann_id)).standings[0].passes == 1
+  })
+}

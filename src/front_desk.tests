@@ -14,10 +14,11 @@ test "reception watches a room become ready, for one guest after another"
     for _ in 0..2 {
       inspect(ines, finished_room(ann, "101"))
       wait(15s)
-      expect desk.texts(css(".standing")) == ["Ready", "Being prepared", "To prepare"]
+      expect desk.texts(css(".floor .standing")) == ["Ready", "Being prepared", "To prepare"]
       expect desk.texts(css(".count strong")) == ["1", "1", "1", "0", "0"]
       expect desk.count(css(".student")) == 0
-      desk.click("Check in 101")
+      expect desk.texts(css("#ready h3")) == ["101"]
+      desk.click(css("#ready button", text: "Check in"))
       expect desk.texts(css(".tile.is-occupied h3")) == ["101"]
       desk.click("Check out 101")
       desk.click(css("dialog button", text: "Check out"))

@@ -8,14 +8,19 @@ import ./state { Room, State }
 
 pub type Floor = state.Floor
 
-pub data ListedRoom { key id: Text, number: Text, floor: Int }
+pub data ListedRoom { key id: Text, number: Text, floor: Int, preparations: Int }
 
 pub ListedRoom is fields.Fields
 
 export query list(_: Staff, db: State) -> List<ListedRoom> {
   db.rooms.all().map(row => {
     room = row.value()
-    ListedRoom { id: row.key(), number: room.number, floor: room.floor }
+    ListedRoom {
+      id: row.key(),
+      number: room.number,
+      floor: room.floor,
+      preparations: db.jobs.count_by(it => it.room, row.key()),
+    }
   })
 }
 

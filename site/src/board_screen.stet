@@ -25,6 +25,14 @@ view BoardScreen(edit show: Status? = none) at "/" in Shell {
       duties={@me.duties}
     />
   }
+  if @show is none and @me.role is :reception {
+    <TileGroup
+      id="ready"
+      heading="Ready for guests"
+      tiles={@tiles.filter(tile => tile.state.status is :ready)}
+      duties={@me.duties}
+    />
+  }
   for floor in floors_of(@shown) {
     <TileGroup
       class="floor"

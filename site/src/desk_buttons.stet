@@ -34,7 +34,7 @@ pub view DeskButtons(tile: Tile) {
     </button>
   }
   if @status.can_have_guest_waiting() {
-    <menus.Menu class="ghost small icon end" aria-label="More for {tile.number}">
+    <menus.Menu class="ghost small icon more" aria-label="More for {tile.number}">
       view label() { <Icon name={icons.ellipsis}/> }
       <menus.MenuItem
         on.click={Server.front_desk.set_guest_waiting(tile.state.id, not tile.is_guest_waiting)}

@@ -1,5 +1,5 @@
 .check { flex-wrap: wrap }
-.marks { display: flex; gap: .5rem }
+.marks { display: flex; flex: none; gap: .5rem }
 .marks [aria-pressed=true] { border-color: var(--tone); background: var(--tone); color: var(--background) }
 .whole-line { flex: 1 0 100% }
 .whole-line input { width: 100% }

@@ -8,7 +8,7 @@ import ../../src/account
 import ./sign_in { SignInAgain }
 
 // Goes around every screen.
-view Layout(children: view()) {
+pub view Layout(children: view()) {
   <title>"Room board"</title>
   if Server.session_ended { <SignInAgain/> }
 
@@ -22,7 +22,9 @@ view Layout(children: view()) {
 }
 
 // Goes around the screens that need no account.
-pub view Lobby(children: view()) in Layout {
+pub view Lobby(children: view()) in Layout { <LobbyFrame>children()</LobbyFrame> }
+
+pub view LobbyFrame(children: view()) {
   <div class="lobby">
     <aside>
       <Icon name={icons.concierge_bell}/>

@@ -1,8 +1,11 @@
-.tile { display: flex; flex-direction: column; margin: 0; padding: .75rem; border-top: 4px solid var(--tone); border-radius: var(--radius); background: color-mix(in srgb, var(--tone) 9%, var(--card)); overflow-wrap: anywhere }
-.tile h3 { margin: 0; font: 650 1.5rem/1.2 var(--font-sans) }
+.tile { position: relative; display: flex; flex-direction: column; margin: 0; padding: .75rem; border-top: 4px solid var(--tone); border-radius: var(--radius); background: color-mix(in srgb, var(--tone) 9%, var(--card)); overflow-wrap: anywhere }
+.tile h3 { margin: 0; padding-inline-end: 1.5rem; font: 650 1.375rem/1.2 var(--font-sans) }
 .standing { margin: 0; color: var(--tone); font-weight: 600 }
 .detail { display: grid; margin: 0; color: var(--muted-foreground); font-size: .85rem }
 .student { color: var(--foreground) }
 .buttons { display: flex; align-items: center; gap: .25rem; margin-top: auto; padding-top: .6rem }
 .buttons:empty { display: none }
 .guest { align-self: start; margin-top: .4rem }
+.buttons > :global(.small:not(.primary, .ghost)) { border: 1px solid color-mix(in srgb, var(--tone) 35%, var(--card)); background: var(--card) }
+.buttons > :global(.small:not(.primary, .ghost):hover) { border-color: var(--tone) }
+.buttons :global(.more) { position: absolute; inset-block-start: .6rem; inset-inline-end: .4rem }

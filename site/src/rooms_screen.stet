@@ -9,9 +9,10 @@ view RoomsScreen() at "/rooms" in Shell {
   live columns = [
     data_table.column("number", "Room"),
     data_table.column("floor", "Floor"),
+    data_table.column("preparations", "Preparations"),
     data_table.actions_column("Remove", width: 110),
   ]
-  live table = data_table.table(@all, room => room.id, @columns, default_sort: "floor,number")
+  live table = data_table.table(@all, room => room.id, @columns, default_sort: "number")
 
   <title>"Rooms"</title>
   <hgroup>
@@ -23,7 +24,7 @@ view RoomsScreen() at "/rooms" in Shell {
       <data_table.Table table={@table} label="Rooms" empty="No rooms yet">
         view cell(room, field) {
           if field == "actions" {
-            <RemoveButton room={room}/>
+            if room.preparations == 0 { <RemoveButton room={room}/> }
           } else {
             {@table.cell_text(room, field)}
           }

@@ -40,7 +40,12 @@ export query summary(user: User, db: State, id: Text) -> Summary {
   }
 }
 
-pub data Step { key task_id: Text, details: TaskDetails, is_ticked: Bool }
+pub data Step {
+  key task_id: Text,
+  details: TaskDetails,
+  is_ticked: Bool,
+  was_missed_last_time: Bool,
+}
 
 export query steps(user: User, db: State, id: Text) -> List<Step> {
   job = access.job(db, user, id)
@@ -49,6 +54,7 @@ export query steps(user: User, db: State, id: Text) -> List<Step> {
     task_id: task.id,
     details: task.details,
     is_ticked: job.ticked.has(task.id),
+    was_missed_last_time: access.record(db, user, job.student_id, task.id).was_missed_last_time(),
   })
 }
 

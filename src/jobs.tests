@@ -43,3 +43,19 @@ test "a room is closed to other students, and to one who has been taken off it" 
     expect ines.send(Server.assigning.give_up(with_ann)) fails e and e.code == "changed_elsewhere"
   })
 }
+
+test "the checklist warns of a miss, and counts a tick that's still being sent"
+    with scenarios, test_tabs {
+  play(() => {
+    (ines, (ann, _)) = (open_hotel(), invited("ann"))
+    hotel.inspect(ines, hotel.finished_room(ann, "101"), missed: ["Alarm"])
+    tab = ann.open_tab("/jobs/{take_room(ann, "102")}")
+    expect tab.count(css(".warning")) == 1
+      and tab.texts(css(".safety .warning")) == ["Missed last time"]
+    tab.set_network(:offline)
+    tab.click("Bed")
+    expect tab.is_visible("1 of 3 done")
+    wait(1m)
+    expect tab.is_visible("0 of 3 done")
+  })
+}

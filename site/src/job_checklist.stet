@@ -7,7 +7,13 @@ import ../../src/jobs { Step, Summary }
 import ./task_text { TaskText }
 
 pub view Checklist(job: Summary, steps: List<Step>) {
-  live done = steps.count(step => step.is_ticked)
+  // A tick shows at once, and goes back if it can't be saved.
+  live shown = steps.map(step => Step {
+    ..step,
+    is_ticked: Server.jobs.set_ticked.pending_for(step.task_id)?.is_ticked else step.is_ticked,
+  })
+
+  live done = @shown.count(step => step.is_ticked)
   live decision = calls.deciding_on(job.since)
 
   fn finish() {
@@ -19,7 +25,7 @@ pub view Checklist(job: Summary, steps: List<Step>) {
   }
 
   for area in Area.all {
-    in_area = steps.filter(step => step.details.area == area)
+    in_area = @shown.filter(step => step.details.area == area)
     if in_area.is_empty() { continue }
     <section>
       <h2>{area.title}</h2>
@@ -39,20 +45,19 @@ pub view Checklist(job: Summary, steps: List<Step>) {
   </div>
 }
 
-// A tick shows at once, and goes back if it can't be saved.
 view StepRow(job: Summary, step: Step) {
-  live is_ticked = Server.jobs.set_ticked.pending_for(step.task_id)?.is_ticked else step.is_ticked
-
   <li>
     <label class="step">
       <input
         type="checkbox"
         aria-label={step.details.title}
-        checked={@is_ticked}
+        checked={step.is_ticked}
         disabled={not job.is_own}
         on.change={Server.jobs.set_ticked(step.task_id, job.holder.job_id, checked)}
       />
-      <TaskText details={step.details}/>
+      <TaskText details={step.details}>
+        if step.was_missed_last_time { <span class="badge warning">"Missed last time"</span> }
+      </TaskText>
     </label>
   </li>
 }

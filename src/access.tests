@@ -1,16 +1,22 @@
+import calls { Seen }
 import server/access_test { Customer }
-import server/scenarios { anonymous }
+import server/scenarios { Reply, TestClient, anonymous }
 import server/two_worlds
+import ../share/room_status { Move }
 import ./account { joined, signed_in }
+import ./finishing
+import ./front_desk
+import ./hotel { finish_room, finished_room, inspect, open_hotel, set_safety, take_room, tile_of }
 import ./main { play }
 import ./people { invited }
+import ./rooms
+import ./inspecting
 
-// This fails if a user can see or change what's another's, or use what's only for staff. It finds
-// each export by itself, so keep it when you replace the example. If the app is meant to share
-// something, list that here.
+// This fails if a student can see or change what's another's, or if a role can use what isn't for
+// it. It finds each export by itself.
 test "each route keeps users apart" with scenarios {
   set_time_limit(5m)
-  access_test.run(play, set_up_users, [
+  access_test.run(play_in_hotel, set_up_users, [
     :shared("/_calls/account/join"),
     :shared("/_calls/reset/*"),
     :shared("/_calls/board/tiles"),
@@ -18,10 +24,60 @@ test "each route keeps users apart" with scenarios {
   ])
 }
 
-// The test above lets a `:shared` route send anything. This one plays a scene twice, changing only
-// a secret, and fails if any route then sends an outsider something different. Copy it for each
-// thing that your app hides, such as a private title or a bid.
-test "only staff can tell what a member's email address is" with scenarios {
+// The test needs both students' inspections to be alike, so here nothing is left to chance.
+fn play_in_hotel(scene: fn()) {
+  play(() => {
+    instructor = open_hotel()
+    for title in ["Bed", "Towels"] { set_safety(instructor, title, true) }
+    scene()
+  })
+}
+
+// Each of the next three plays a scene twice, changing only a secret, and fails if any route then
+// sends an outsider something different.
+test "a student can't tell what was drawn, even by taking the room back" with scenarios {
+  set_time_limit(5m)
+  two_worlds.run(play, worlds => {
+    (ines, (ann, _)) = (open_hotel(), invited("ann"))
+    ids = ["101", "102", "103"].map(number => take_room(ann, number))
+    _ = worlds.secretly_either(
+      owner: ines,
+      outsiders: [copy ann],
+      () => finish_with_task_drawn(ines, ann, ids, "Bed"),
+      () => finish_with_task_drawn(ines, ann, ids, "Towels"),
+    )
+    ann.send(Server.finishing.take_back(ids[1]))
+  })
+}
+
+// A task that's marked as safety for a moment is sure to be drawn. This ends by beginning the first
+// room's inspection, so that the instructor can see the secret.
+fn finish_with_task_drawn(
+  instructor: TestClient,
+  student: TestClient,
+  ids: [Text],
+  title: Str,
+) -> Reply {
+  set_safety(instructor, title, true)
+  for id in ids { finish_room(student, id) }
+  set_safety(instructor, title, false)
+  instructor.post_call(Server.inspecting.begin(ids[0]))
+}
+
+test "neither reception nor another student can tell that a room was sent back" with scenarios {
+  set_time_limit(5m)
+  two_worlds.run(play, worlds => {
+    (ines, (bo, _), (rex, _)) = (open_hotel(), invited("bo"), invited("rex", :reception))
+    sheet = hotel.sheet_of(ines, finished_room(invited("ann").0, "101"))
+    _ = worlds.secretly(
+      owner: ines,
+      outsiders: [bo, rex, anonymous()],
+      () => ines.post_call(hotel.deciding(sheet, missed: ["Alarm"])),
+    )
+  })
+}
+
+test "only instructors can tell what someone's email address is" with scenarios {
   set_time_limit(5m)
   two_worlds.run(play, worlds => {
     (admin, (bo, _)) = (signed_in("admin"), invited("bo"))
@@ -40,25 +96,51 @@ const only_for_admins = """
   /_calls/people/set_disabled
   """
 
-// This is called for each of two users, on one server. If the test can't make an export work, it
-// prints a line to add here, and a release waits for that.
+const not_for_reception = """
+  /_calls/assigning/* /_calls/checklist/* /_calls/finishing/* /_calls/inspecting/* /_calls/jobs/*
+  /_calls/people/* /_calls/progress/* /_calls/results/* /_calls/rooms/*
+  """
+
+// Leaves the student with a room at each stage, so that every export has something to work on.
+fn work_a_shift(instructor: TestClient, student: TestClient, name: Str) {
+  numbers = ["a", "b", "c", "d"].map(letter => Text("{name} {letter}"))
+  instructor.send(Server.rooms.add(numbers.join(","), 1))
+  _ = take_room(student, numbers[0])
+  _ = finished_room(student, numbers[1])
+  inspect(instructor, finished_room(student, numbers[2]), missed: ["Alarm"])
+  inspect(instructor, finished_room(student, numbers[3]))
+  for move in [Move.check_in, Move.check_out] {
+    instructor.send(
+      Server.front_desk.move_room(Seen.of(tile_of(instructor, numbers[3]).state), move)
+    )
+  }
+}
+
+// This is called for each of two students, on one server.
 fn set_up_users(name: Str) -> Customer {
   (user, signed_out, admin) = (joined(name), joined("old-{name}"), signed_in("admin"))
   expect signed_out.post("/_calls/sign_out", "").status() == 204
-  ((clerk, _), (leaver, leaver_id)) =
-    (invited("clerk-{name}", :instructor), invited("left-{name}", :instructor))
+  ((tutor, _), (leaver, leaver_id)) =
+    (invited("tutor-{name}", :instructor), invited("left-{name}", :instructor))
+  (desk, _) = invited("desk-{name}", :reception)
+  work_a_shift(admin, user, name)
   Customer {
     people: [user],
-    staff: [copy admin, copy clerk],  // They may see every user's data.
+    staff: [copy admin, copy tutor],  // They may see every user's data.
     staff_only: [
       "/_calls/people/*",
       "/_calls/checklist/*",
       "/_calls/rooms/*",
+      "/_calls/front_desk/*",
       "/_calls/progress/of_everyone",
       "/_calls/inspecting/* except /_calls/inspecting/sheet",
       "/_calls/assigning/* except /_calls/assigning/take_room /_calls/assigning/give_up",
     ],
-    refused: [(signed_out, "/_calls/account/me"), (clerk, only_for_admins)],
+    refused: [
+      (desk, not_for_reception),
+      (signed_out, "/_calls/account/me"),
+      (tutor, only_for_admins),
+    ],
     leavers: [(leaver, admin.new_call(Server.people.set_disabled(leaver_id, true)))],
   }
 }

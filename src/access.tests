@@ -11,6 +11,7 @@ import ./main { play }
 import ./people { invited }
 import ./rooms
 import ./inspecting
+import ./jobs
 
 // This fails if a student can see or change what's another's, or if a role can use what isn't for
 // it. It finds each export by itself.
@@ -105,9 +106,12 @@ const not_for_reception = """
 fn work_a_shift(instructor: TestClient, student: TestClient, name: Str) {
   numbers = ["a", "b", "c", "d"].map(letter => Text("{name} {letter}"))
   instructor.send(Server.rooms.add(numbers.join(","), 1))
-  _ = take_room(student, numbers[0])
+  id = take_room(student, numbers[0])
+  student.send(Server.jobs.set_ticked(student.send(Server.jobs.steps(id))[0].task_id, id, true))
   _ = finished_room(student, numbers[1])
-  inspect(instructor, finished_room(student, numbers[2]), missed: ["Alarm"])
+  sheet = hotel.sheet_of(instructor, finished_room(student, numbers[2]))
+  fault = inspecting.Fault.of("Try again, {name}.") else never
+  instructor.send(hotel.deciding(sheet, missed: ["Alarm"], fault: fault))
   inspect(instructor, finished_room(student, numbers[3]))
   for move in [Move.check_in, Move.check_out] {
     instructor.send(

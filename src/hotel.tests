@@ -60,11 +60,15 @@ pub fn sheet_of(instructor: TestClient, id: Str) -> Sheet {
 }
 
 // The call that sends back the tasks whose titles are `missed`, and passes the rest.
-pub fn deciding(sheet: Sheet, missed: [Str] = []) -> ExportCall<()> {
+pub fn deciding(
+  sheet: Sheet,
+  missed: [Str] = [],
+  fault: inspecting.Fault = "Do it again.",
+) -> ExportCall<()> {
   expect missed.all(title => sheet.checks.any(check => check.details.title == title))
   findings = sheet.checks.map(check => Finding {
     task_id: check.task_id,
-    fault: if missed.has(check.details.title) { "Do it again." } else { none },
+    fault: if missed.has(check.details.title) { copy fault } else { none },
   })
 
   Server.inspecting.decide(Seen.of(sheet), findings)

@@ -64,6 +64,8 @@ test "a student who takes over sees what to correct, but not the other's report"
       Server.assigning.hand_over(Seen.of(ines.send(Server.jobs.summary(id)).holder), bo_id)
     expect ines.send(handing_over) fails e and e.message.contains("inspect it first")
     inspect(ines, id, missed: ["Alarm"])
+    expect bo.send(Server.results.corrections(id)) fails e and e.kind is :not_found
+    expect bo.send(Server.results.reports(id)) fails e and e.kind is :not_found
     ines.send(handing_over)
     expect bo.send(Server.results.corrections(id)).size == 1
     expect bo.send(Server.results.reports(id)).is_empty()

@@ -10,13 +10,22 @@ pub data ListedTask { key id: Text, details: TaskDetails, is_retired: Bool }
 
 // Every task, by area and then in the order that they were added.
 pub fn in_order(db: State) -> List<ListedTask> {
-  var listed = List<ListedTask>()
-  for row in db.tasks.all() {
-    Task { details, is_retired } = row.value()
-    listed.push(ListedTask { id: row.key(), details, is_retired })
+  claim every id in db.current_task_ids() {
+    any task in result {
+      task.id == id and not task.is_retired and task.details.is_safety == db.is_safety_task(id)
+    }
   }
 
-  listed.sorted_by(task => Int(task.details.area))
+  var listed = db.tasks.all().keys().map(id => listing(db, id))
+  prove every id in db.current_task_ids() { listed.has(listing(db, id)) }
+  listed.sort_by(task => Int(task.details.area))
+  prove every id in db.current_task_ids() { listed.has(listing(db, id)) }
+  listed
+}
+
+fn listing(db: State, id: Str) -> ListedTask {
+  task = db.tasks.get(id) else panic("that's the id of a saved task")
+  ListedTask { id, details: task.details, is_retired: task.is_retired }
 }
 
 export query list(_: Staff, db: State) -> List<ListedTask> { in_order(db) }

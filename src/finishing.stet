@@ -3,7 +3,7 @@ import calls { Seen }
 import server/backend { After, Tx, User }
 import server/private_rows { Private }
 import ./access
-import ./draw { Candidate }
+import ./draw { Candidate, Pick }
 import ./state { Draw, Finish, Job, Stage, State }
 
 // `seen` is when the job's stage began, so nobody declares corrections done that they haven't read.
@@ -20,8 +20,8 @@ Declaration is backend.Change {
     if job.stage is :ready { fail calls.invalid("That room is already ready.") }
     @seen.check_unchanged(job.since)
 
-    if not db.draws.has(@id) {
-      picks = draw.pick(candidates(db, user), @seed)
+    if job.first_finish is none {
+      picks = draw_for(db, user, @seed)
       db.draws.insert(@id, Private(state.instructors, Draw { picks }))
     }
 
@@ -30,12 +30,30 @@ Declaration is backend.Change {
   }
 }
 
-fn candidates(db: State, student: User) -> List<Candidate> {
-  db.current_task_ids().map(task_id => Candidate {
-    task_id,
-    is_safety: db.is_safety_task(task_id),
-    record: access.record(db, student, student.id, task_id),
-  })
+fn draw_for(db: State, student: User, seed: [u8]) -> List<Pick> {
+  claim if succeeds {
+    every task_id in db.current_task_ids() {
+      if db.must_inspect(student.id, task_id) {
+        any pick in result { pick.task_id == task_id }
+      }
+    }
+  }
+
+  task_ids = db.current_task_ids()
+  var candidates = List<Candidate>()
+  for done, task_id in task_ids {
+    invariant candidates.size == done
+    invariant every i in 0..done {
+      candidates[i].task_id == task_ids[i]
+        and (candidates[i].required_reason() is not none)
+          == db.must_inspect(student.id, task_ids[i])
+    }
+
+    record = access.record(db, student, student.id, task_id)
+    candidates.push(Candidate { task_id, is_safety: db.is_safety_task(task_id), record })
+  }
+
+  draw.pick(candidates, seed)
 }
 
 // For a student who remembers something while the room waits. The draw stays as it is.

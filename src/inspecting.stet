@@ -38,17 +38,26 @@ export mutation decide(
   due = sheet_for(db, instructor, id, job)
   seen.check_unchanged(due, "The tasks to inspect have changed. Look through them again.")
 
-  verdicts = due.checks.map(check => verdict_on(check, findings))
+  verdicts = verdicts_on(due.checks, findings)
   for verdict in verdicts {
     add_to_record(edit db, instructor, job, finish, verdict, tx.now)
   }
 
   student_id = if job.inspections.is_empty() { finish.student_id } else { job.student_id }
-  job.stage = if verdicts.all(verdict => verdict.fault is none) { :ready } else { :correcting }
-  job.since = tx.now
-  job.inspector_id = none
-  job.inspections.push(Inspection { student_id, instructor_id: staff.id, at: tx.now, verdicts })
+  job.add_inspection(Inspection { student_id, instructor_id: staff.id, at: tx.now, verdicts })
   db.jobs.put(id, job)
+}
+
+fn verdicts_on(checks: [Check], findings: [Finding]) -> List<Verdict> {
+  claim if succeeds {
+    every check in checks {
+      any verdict in result { verdict.task_id == check.task_id }
+    }
+  }
+
+  var verdicts = List<Verdict>()
+  for check in checks { verdicts.push(verdict_on(check, findings)) }
+  verdicts
 }
 
 fn verdict_on(check: Check, findings: [Finding]) -> Verdict {

@@ -3,8 +3,12 @@
 part of state
 
 // Whether the brief says that this task must be inspected in this student's rooms.
-fn State.must_inspect(self, student_id: Str, task_id: Str) -> Bool {
-  if @is_safety_task(task_id) { return true }
+pub fn State.must_inspect(self, student_id: Str, task_id: Str) -> Bool {
+  @is_safety_task(task_id) or @missed_last_time(student_id, task_id)
+}
+
+// This is for rules and claims. The claim in main.stet keeps any export from calling it.
+pub fn State.missed_last_time(self, student_id: Str, task_id: Str) -> Bool {
   stored = @records.get((student_id, task_id)) else return false
   stored.read(private_rows.read_as(student_id)) is some(record) and record.was_missed_last_time()
 }
@@ -38,21 +42,28 @@ fn keeps_inspections(was: Job?, now: Job?) -> Bool {
   count <= later.inspections.size and later.inspections[..count] == earlier.inspections[..]
 }
 
-fn ready_rooms_have_passed(before: State, after: State) -> Bool {
-  after.jobs.all_changes(before.jobs, (id, was, now) => {
+fn ready_rooms_passed_required(before: State, after: State) -> Bool {
+  after.jobs.all_changes(before.jobs, (_, was, now) => {
     job = now else return true
     if job.stage is not :ready or was?.stage == Stage.ready { return true }
     finish = job.first_finish else return false
+    before.current_task_ids().all(task_id => {
+      not before.must_inspect(finish.student_id, task_id) or job.has_passed(task_id)
+    })
+  })
+}
+
+fn ready_rooms_passed_draw(before: State, after: State) -> Bool {
+  after.jobs.all_changes(before.jobs, (id, was, now) => {
+    job = now else return true
+    if job.stage is not :ready or was?.stage == Stage.ready { return true }
     picks = before.drawn(id) else return false
-    required =
-      before.current_task_ids().filter(task_id => before.must_inspect(finish.student_id, task_id))
     picks.all(pick => job.has_passed(pick.task_id))
-      and required.all(task_id => job.has_passed(task_id))
       and job.inspections.all(it => it.verdicts.all(verdict => job.has_passed(verdict.task_id)))
   })
 }
 
-fn Job.has_passed(self, task_id: Str) -> Bool {
+pub fn Job.has_passed(self, task_id: Str) -> Bool {
   @inspections.any(
     it => it.verdicts.any(verdict => verdict.task_id == task_id and verdict.fault is none)
   )

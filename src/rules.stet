@@ -45,10 +45,11 @@ pub State is saved_state.Stored {
     kept_draws = tx.keeps_rule("a room's tasks are drawn once", is_drawn_once)
     proved require kept_draws
 
-    tx.guard_rule(
+    kept_required = tx.keeps_rule(
       "every safety task and missed task is drawn",
       draws_have_required_tasks(before, after),
     )
+    proved require kept_required
 
     same_results = records.all_changes(before.records, (_, _, _) => false)
       and jobs.all_changes(before.jobs, (_, was, now) => results_of(was) == results_of(now))
@@ -60,9 +61,15 @@ pub State is saved_state.Stored {
     kept_verdicts = tx.keeps_rule("a verdict is never changed or removed", verdicts_stand)
     proved require kept_verdicts
 
+    kept_ready = tx.keeps_rule(
+      "a ready room has passed every safety task and missed task",
+      ready_rooms_passed_required(before, after),
+    )
+    proved require kept_ready
+
     tx.guard_rule(
-      "a ready room has passed all that it had to",
-      ready_rooms_have_passed(before, after),
+      "a ready room has passed all that was drawn or sent back",
+      ready_rooms_passed_draw(before, after),
     )
   }
 }

@@ -14,10 +14,26 @@ pub data Check { key task_id: Text, details: TaskDetails, reason: Reason, sent_b
 pub data Sheet { job_id: Text, round: Int, checks: List<Check> }
 
 pub fn sheet_for(db: State, instructor: User, job_id: Str, job: Job) -> Sheet {
+  claim if succeeds and job.first_finish is some(first) {
+    every task_id in db.current_task_ids() {
+      if db.must_inspect(first.student_id, task_id) {
+        job.has_passed(task_id) or any check in result.checks { check.task_id == task_id }
+      }
+    }
+  }
+
   picks = access.picks(db, instructor, job_id)
   finish = job.first_finish else panic("only a finished room is inspected")
   var checks = List<Check>()
-  for task in checklist.in_order(db) {
+  tasks = checklist.in_order(db)
+  for done, task in tasks {
+    invariant every earlier in tasks[..done] {
+      if not earlier.is_retired
+          and (earlier.details.is_safety or db.missed_last_time(finish.student_id, earlier.id)) {
+        job.has_passed(earlier.id) or any check in checks { check.task_id == earlier.id }
+      }
+    }
+
     record = access.record(db, instructor, finish.student_id, task.id)
     reason = reason_to_check(task, job, picks, record) else continue
     sent_back_for = job.last_verdict(task.id)?.fault

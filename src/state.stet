@@ -70,7 +70,26 @@ pub data Job {
   inspections: List<Inspection> = [],
 } where first_finish is not none or (stage is :preparing and inspections.is_empty())
 
+pub fn Job.add_inspection(edit self, inspection: Inspection) {
+  require @first_finish is not none
+  claim @first_finish == old @first_finish
+  claim every task_id: Text {
+    if (old self).has_passed(task_id) { @has_passed(task_id) }
+  }
+
+  claim if @stage is :ready {
+    every verdict in inspection.verdicts { @has_passed(verdict.task_id) }
+  }
+
+  @stage = if inspection.verdicts.all(it => it.fault is none) { :ready } else { :correcting }
+  @since = inspection.at
+  @inspector_id = none
+  @inspections.push(inspection)
+}
+
 pub fn Job.last_verdict(self, task_id: Str) -> Verdict? {
+  claim if result is some(last) and last.fault is none { @has_passed(task_id) }
+
   verdicts = @inspections.flat_map(inspection => inspection.verdicts)
   verdicts.last_where(verdict => verdict.task_id == task_id)
 }
@@ -113,10 +132,19 @@ pub type State {
 pub State is store.Tables
 
 pub fn State.current_task_ids(self) -> List<Text> {
+  // The rules and the code both call this, so only this claim would notice a task left out.
+  claim every id: Text {
+    if @tasks.row(id) is some(task) and not task.is_retired { result.has(id) }
+  }
+
   @tasks.all().keys().filter(id => @tasks.get(id)?.is_retired == false)
 }
 
-pub fn State.is_safety_task(self, id: Str) -> Bool { @tasks.get(id)?.details.is_safety == true }
+pub fn State.is_safety_task(self, id: Str) -> Bool {
+  claim if @tasks.row(id) is some(task) { result == task.details.is_safety }
+
+  @tasks.get(id)?.details.is_safety == true
+}
 
 // For an id that came from a saved row, and not from a caller.
 pub fn State.saved_job(self, id: Str) -> Job { @jobs.get(id) else panic("a room's job is saved") }

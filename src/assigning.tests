@@ -49,3 +49,20 @@ test "only a current student gets a room, and a room with a history isn't remove
     expect ines.send(Server.rooms.remove(room_id)) fails e and e.message.contains("out of service")
   })
 }
+
+test "an instructor hands a room over, and it leaves the first student's screen"
+    with scenarios, test_tabs {
+  play(() => {
+    (ines, (ann, _), (_, bo_id)) = (open_hotel(), invited("ann"), invited("bo"))
+    id = hotel.take_room(ann, "101")
+    (office, phone) = (ines.open_tab("/jobs/{id}"), ann.open_tab("/"))
+    expect phone.texts(css("#own h3")) == ["101"]
+    office.click("Hand over")
+    office.type("Student", bo_id)
+    office.click("Give them the room")
+    wait(15s)
+    expect office.has_text(css("hgroup"), "· bo ·") and phone.count(css("#own h3")) == 0
+    phone.visit("/jobs/{id}")
+    expect phone.has_text(css("h1"), "someone else has it")
+  })
+}

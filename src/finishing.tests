@@ -33,3 +33,14 @@ test "a finished room can't be given up to get a new draw" with scenarios {
     expect ann.send(giving_up) fails e and e.message.contains("has been declared finished")
   })
 }
+
+test "a screen that's out of date can't declare unread corrections done" with scenarios {
+  play(() => {
+    (ines, (ann, _)) = (open_hotel(), invited("ann"))
+    id = take_room(ann, "101")
+    finishing = Server.finishing.finish(id, Seen.of(ann.send(Server.jobs.summary(id)).since))
+    ann.send(finishing)
+    hotel.inspect(ines, id, missed: ["Alarm"])
+    expect ann.send(finishing) fails e and e.code == "changed_elsewhere"
+  })
+}

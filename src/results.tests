@@ -1,11 +1,13 @@
 import calls { Seen }
 import test_tabs { css }
 import server/scenarios { wait }
+import ./account { signed_in }
 import ./assigning
 import ./hotel { add_task, finished_room, inspect, open_hotel, set_safety }
 import ./jobs
 import ./main { play }
 import ./people { invited }
+import ./rooms
 
 test "a room is inspected, sent back, corrected and released" with scenarios, test_tabs {
   play(() => {
@@ -69,5 +71,19 @@ test "a student who takes over sees what to correct, but not the other's report"
     ines.send(handing_over)
     expect bo.send(Server.results.corrections(id)).size == 1
     expect bo.send(Server.results.reports(id)).is_empty()
+  })
+}
+
+test "a room with nothing drawn still waits for an instructor to release it"
+    with scenarios, test_tabs {
+  play(() => {
+    ines = signed_in("admin")
+    ines.send(Server.rooms.add("101", 1))
+    _ = finished_room(invited("ann").0, "101")
+    tab = ines.open_tab("/")
+    tab.click(css("#queue button", text: "Inspect"))
+    expect tab.is_visible("No tasks were drawn for this room.")
+    tab.click("Release the room")
+    expect tab.texts(css(".standing")) == ["Ready"]
   })
 }

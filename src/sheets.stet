@@ -1,10 +1,10 @@
 // What is left to inspect in a room.
 import server/backend { User }
 import ../share/task_details { TaskDetails }
+import ../share/trust { Record }
 import ./access
 import ./checklist { ListedTask }
 import ./draw { Candidate, Pick, Reason }
-import ../share/trust { Record }
 import ./state { Job, State }
 
 // `sent_back_for` is the instructor's note, if this is a second look at a task.

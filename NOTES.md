@@ -4,6 +4,7 @@
 - **Should a beginner have every task checked?** They would then know what will be checked, which the brief forbids. So a task with no run of passes has an 80% chance, and not 100%.
 - **What if a miss is found, or a task is marked as safety, after a room's tasks were drawn?** The draw stays as it was, and the task is inspected as well, unless the room is already ready. A ready room stays ready until someone asks for it to be prepared again.
 - **What is "last time", when rooms are inspected out of order?** A miss stands until the task passes in a room that was first declared finished after that miss was found.
+- **Whose misses count when a finished room is handed over?** Those of the student who first declared it finished, since it's their work. The second student's misses aren't added.
 
 ## Rules that always hold
 Who may see and do what:
@@ -38,3 +39,6 @@ Rooms:
 - Rooms with a guest waiting are first in the queue for inspection, and then those that have waited longest.
 - Room numbers are unique, whatever their case. A room that has a history can be taken out of service, but not removed.
 - A room can't be taken out of service while a student or a guest has it.
+- An inspection is saved as a whole. Reloading the sheet before that clears its marks.
+- A student who is disabled or given another role leaves the class list, but keeps their record and any room that they have, until an instructor hands it over or puts it back.
+- No two tasks have the same name, even if one is retired. Up to 100 rooms can be added at a time.

@@ -29,6 +29,16 @@ pub State is saved_state.Stored {
     kept_guests = tx.keeps_rule("a guest only gets a room that's ready", only_ready_rooms)
     proved require kept_guests
 
+    // Otherwise a room could be made ready by pointing it at some earlier job.
+    starts_afresh = rooms.all_changes(before.rooms, (id, was, now) => {
+      some(:assigned(job_id)) = now?.use else return true
+      was?.use == now?.use
+        or (jobs.get(job_id) is some(job) and job.room_id == id and job.first_finish is none)
+    })
+
+    kept_afresh = tx.keeps_rule("each preparation starts afresh", starts_afresh)
+    proved require kept_afresh
+
     only_own_jobs = jobs.all_old_rows(before.jobs, job => job.student_id == tx.user_id)
       and jobs.all_new_values(before.jobs, job => job.student_id, id => id == tx.user_id)
     kept_own_jobs =

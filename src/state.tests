@@ -137,3 +137,11 @@ test "a guest only gets a room that's ready" {
   release(edit before, ["alarm"])
   expect broken(before, "rex", db => db.rooms.put("101", room(:occupied))) == ""
 }
+
+test "each preparation starts afresh" {
+  var vacated = hotel_with_draw(["alarm"])
+  release(edit vacated, ["alarm"])
+  vacated.rooms.put("101", room(:to_prepare))
+  expect broken(vacated, "rex", db => db.rooms.put("101", room(:assigned("job"))))
+    .contains("afresh")
+}

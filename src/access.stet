@@ -113,6 +113,7 @@ pub fn may_inspect(user: User, saved: Job) -> Bool {
 }
 
 pub fn job_to_inspect(db: State, user: User, id: Str) -> Job {
+  check_duty(user, :instruct)
   saved = job(db, user, id)
   if not may_inspect(user, saved) { fail calls.forbidden("You can't inspect your own work.") }
   match saved.stage {

@@ -1,6 +1,7 @@
-// An instructor passes a room's tasks, or sends them back.
+// An instructor passes a room's tasks, or sends them back. These exports take `User` and not
+// `Staff`, since only then does a proof know that the caller is the one whom the rules judge.
 import calls { Seen }
-import server/backend { Staff, Tx, User }
+import server/backend { Tx, User }
 import server/private_rows { Private }
 import ./access
 import ./sheets { Check, Sheet, sheet_for }
@@ -13,9 +14,9 @@ pub data Finding { task_id: Text, fault: Fault? }
 
 // From here on the student can't take the room back, which would let them dodge a miss that they
 // saw coming.
-export mutation begin(staff: Staff, edit db: State, id: Text) {
-  job = access.job_to_inspect(db, User.of_staff(staff), id)
-  db.jobs.put(id, Job { ..job, inspector_id: job.inspector_id else staff.id })
+export mutation begin(instructor: User, edit db: State, id: Text) {
+  job = access.job_to_inspect(db, instructor, id)
+  db.jobs.put(id, Job { ..job, inspector_id: job.inspector_id else instructor.id })
 }
 
 // This is none unless an inspection has begun.
@@ -26,13 +27,13 @@ export query sheet(user: User, db: State, id: Text) -> Sheet? {
 }
 
 export mutation decide(
-  staff: Staff,
+  instructor: User,
   edit db: State,
   edit tx: Tx,
   seen: Seen<Sheet>,
   findings: List<Finding>,
 ) {
-  (instructor, id) = (User.of_staff(staff), seen.value.job_id)
+  id = seen.value.job_id
   var job = access.job_to_inspect(db, instructor, id)
   finish = job.first_finish else panic("only a finished room is inspected")
   due = sheet_for(db, instructor, id, job)
@@ -44,7 +45,7 @@ export mutation decide(
   }
 
   student_id = if job.inspections.is_empty() { finish.student_id } else { job.student_id }
-  job.add_inspection(Inspection { student_id, instructor_id: staff.id, at: tx.now, verdicts })
+  job.add_inspection(Inspection { student_id, instructor_id: instructor.id, at: tx.now, verdicts })
   db.jobs.put(id, job)
 }
 

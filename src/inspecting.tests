@@ -95,10 +95,15 @@ test "a room isn't released with a task skipped, from an old sheet, or by its st
     expect ines.send(Server.inspecting.decide(Seen.of(due), [])) fails e
       and e.message == "Either pass “Alarm” or send it back."
     expect ann.send(Server.inspecting.sheet(id)) is none
-    expect ann.send(hotel.deciding(due)) fails e and e.kind is :forbidden
-    expect invited("rex", :reception).0.send(hotel.deciding(due)) fails e and e.kind is :forbidden
+    for other in [copy ann, invited("rex", :reception).0] {
+      expect other.send(Server.inspecting.begin(id)) fails e and e.kind is :forbidden
+      expect other.send(hotel.deciding(due)) fails e and e.kind is :forbidden
+    }
+
     ines.send(Server.people.set_role(ann_id, :instructor))
-    expect ann.send(hotel.deciding(due)) fails e and e.message == "You can't inspect your own work."
+    for call in [Server.inspecting.begin(id), hotel.deciding(due)] {
+      expect ann.send(call) fails e and e.message == "You can't inspect your own work."
+    }
 
     _ = add_task(ines, "Window", is_safety: true)
     expect ines.send(hotel.deciding(due)) fails e and e.message.contains("have changed")

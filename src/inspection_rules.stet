@@ -42,6 +42,30 @@ fn keeps_inspections(was: Job?, now: Job?) -> Bool {
   count <= later.inspections.size and later.inspections[..count] == earlier.inspections[..]
 }
 
+// From when an instructor begins until their verdicts are saved, the room waits as it is.
+fn stays_with_inspector(was: Job?, now: Job?) -> Bool {
+  earlier = was else return true
+  if earlier.stage is not :waiting or earlier.inspector_id is none { return true }
+  later = now else return false
+  later.student_id == earlier.student_id
+    and (later.inspections.size > earlier.inspections.size
+      or (later.stage is :waiting and later.inspector_id is not none))
+}
+
+// Whether this change begins an inspection, saves one or makes the room ready.
+fn is_inspection_step(was: Job?, now: Job?) -> Bool {
+  results_of(was) != results_of(now)
+    or (now?.inspector_id is not none and now?.inspector_id != was?.inspector_id)
+}
+
+// A verdict can count for the student who has the room, or for the one who first finished it.
+fn is_others_work(job: Job?, user_id: Str) -> Bool {
+  saved = job else return false
+  saved.first_finish is some(finish)
+    and finish.student_id != user_id
+    and saved.student_id != user_id
+}
+
 fn ready_rooms_passed_required(before: State, after: State) -> Bool {
   after.jobs.all_changes(before.jobs, (_, was, now) => {
     job = now else return true

@@ -55,6 +55,18 @@ pub State is saved_state.Stored {
     kept_draws = tx.keeps_rule("a room's tasks are drawn once", is_drawn_once)
     proved require kept_draws
 
+    // Every later rule about whose work a room is goes by `first_finish`.
+    is_own_finish = jobs.all_changes(before.jobs, (_, was, now) => {
+      finish = now?.first_finish else return true
+      was?.first_finish is not none
+        or (was?.student_id == tx.user_id
+          and finish.student_id == tx.user_id
+          and finish.at == tx.now)
+    })
+
+    kept_finish = tx.keeps_rule("a room is finished by the student who has it", is_own_finish)
+    proved require kept_finish
+
     kept_required = tx.keeps_rule(
       "every safety task and missed task is drawn",
       draws_have_required_tasks(before, after),
@@ -70,6 +82,17 @@ pub State is saved_state.Stored {
     verdicts_stand = jobs.all_changes(before.jobs, (_, was, now) => keeps_inspections(was, now))
     kept_verdicts = tx.keeps_rule("a verdict is never changed or removed", verdicts_stand)
     proved require kept_verdicts
+
+    stays_put = jobs.all_changes(before.jobs, (_, was, now) => stays_with_inspector(was, now))
+    kept_begun = tx.keeps_rule("a room isn't taken back once its inspection has begun", stays_put)
+    proved require kept_begun
+
+    is_impartial = jobs.all_changes(before.jobs, (_, was, now) => {
+      not is_inspection_step(was, now) or (is_instructor and is_others_work(was, tx.user_id))
+    })
+
+    kept_impartial = tx.keeps_rule("nobody inspects their own work", is_impartial)
+    proved require kept_impartial
 
     kept_ready = tx.keeps_rule(
       "a ready room has passed every safety task and missed task",

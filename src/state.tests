@@ -121,6 +121,52 @@ test "a verdict is never changed or removed" {
   expect broken(ready, "ines", db => db.jobs.put("job", waiting_job)).contains("verdict")
 }
 
+test "a room is finished by the student who has it" {
+  expect broken(hotel(), "ines", db => declare(edit db, ["alarm"])).contains("is finished by")
+  forged = each(
+    Finish { ..anns_finish, student_id: "bo" },
+    Finish { ..anns_finish, at: anns_finish.at + 1h },
+  )
+  expect broken(hotel(), "ann", db => {
+    declare(edit db, ["alarm"])
+    db.jobs.put("job", Job { ..waiting_job, first_finish: forged })
+  }).contains("is finished by")
+}
+
+const begun_job = Job { ..waiting_job, inspector_id: "ines" }
+
+test "a room isn't taken back once its inspection has begun" {
+  var before = hotel_with_draw(["alarm"])
+  expect broken(before, "ann", db => db.jobs.put("job", Job { ..waiting_job, stage: :preparing }))
+    == ""
+
+  before.jobs.put("job", begun_job)
+  expect broken(before, "ann", db => db.jobs.put("job", Job { ..begun_job, ticked: ["bed"] })) == ""
+  for dodge in [Job { ..begun_job, stage: :preparing }, waiting_job] {
+    expect broken(before, "ann", db => db.jobs.put("job", dodge)).contains("has begun")
+  }
+
+  expect broken(before, "ines", db => db.jobs.put("job", Job { ..begun_job, student_id: "bo" }))
+    .contains("has begun")
+}
+
+test "nobody inspects their own work" {
+  var before = hotel_with_draw(["alarm"])
+  expect broken(before, "ines", db => db.jobs.put("job", begun_job)) == ""
+
+  // Ines was a student when she had the room, or when she first finished it.
+  hers = each(
+    Job { ..waiting_job, student_id: "ines" },
+    Job { ..waiting_job, first_finish: Finish { ..anns_finish, student_id: "ines" } },
+  )
+
+  before.jobs.put("job", hers)
+  expect broken(before, "ines", db => db.jobs.put("job", Job { ..hers, inspector_id: "ines" }))
+    .contains("own work")
+  expect broken(before, "ines", db => db.jobs.put("job", Job { ..hers, stage: :ready }))
+    .contains("own work")
+}
+
 test "a ready room has passed what was drawn, sent back, missed last time or is for safety" {
   expect broken(hotel_with_draw(["bed"]), "ines", db => release(edit db, [each("alarm", "bed")]))
     .contains("a ready room")

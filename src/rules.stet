@@ -29,6 +29,19 @@ pub State is saved_state.Stored {
     kept_guests = tx.keeps_rule("a guest only gets a room that's ready", only_ready_rooms)
     proved require kept_guests
 
+    closes_empty_rooms = rooms.all_changes(before.rooms, (_, was, now) => {
+      now?.use != Use.out_of_service
+        or was?.use is some(:to_prepare | :out_of_service)
+        or before.is_ready(was)
+    })
+
+    kept_open = tx.keeps_rule("a room isn't closed while someone has it", closes_empty_rooms)
+    proved require kept_open
+
+    leaves_desk_alone = tx.role >= Role.reception.rank()
+      or rooms.all_changes(before.rooms, (_, was, now) => before.is_taking_or_giving_up(was, now))
+    tx.guard_rule("a student can't work the front desk", leaves_desk_alone)
+
     // Otherwise a room could be made ready by pointing it at some earlier job.
     starts_afresh = rooms.all_changes(before.rooms, (id, was, now) => {
       some(:assigned(job_id)) = now?.use else return true
@@ -44,8 +57,6 @@ pub State is saved_state.Stored {
     kept_own_jobs =
       tx.keeps_rule("a student works only on their own rooms", only_own_jobs or is_instructor)
     proved require kept_own_jobs
-
-    tx.guard_rule("a room has one student at a time", has_one_job_per_room(before, after))
 
     is_drawn_once = draws.all_old_rows(before.draws, _ => false)
       and jobs.all_changes(before.jobs, (_, was, now) => {
@@ -104,23 +115,41 @@ pub State is saved_state.Stored {
       "a ready room has passed all that was drawn or sent back",
       ready_rooms_passed_draw(before, after),
     )
+
+    // These proofs rest on what's true of the rows that a change doesn't read. Only tests skip
+    // them.
+    if not tx.skips_proof {
+      proved require if before.has_one_job_per_room() { after.has_one_job_per_room() }
+      proved require if before.has_one_job_per_room() { leaves_desk_alone }
+    }
   }
-}
 
-// Each job that isn't over is the one that its room names.
-fn has_one_job_per_room(before: State, after: State) -> Bool {
-  after.jobs.all_changes(before.jobs, (id, _, _) => after.is_named_by_room_or_over(id))
-    and after.rooms.all_old_rows(before.rooms, room => {
+  fn invariants(before: State, after: State, edit checks: saved_state.Checks) {
+    jobs_have_rooms =
+      after.jobs.all_changes(before.jobs, (id, _, now) => after.is_named_by_room_or_over(id, now))
+    checks.guard_rule("a room has one student at a time", jobs_have_rooms)
+    proved require if before.has_one_job_per_room() and checks.have_passed() {
+      after.has_one_job_per_room()
+    }
+
+    rooms_keep_jobs = after.rooms.all_old_rows(before.rooms, room => {
       :assigned(job_id) = room.use else return true
-      after.is_named_by_room_or_over(job_id)
+      after.is_named_by_room_or_over(job_id, after.jobs.get(job_id))
     })
-}
 
-fn State.is_named_by_room_or_over(self, job_id: Str) -> Bool {
-  job = @jobs.get(job_id) else return true
-  job.stage is :ready or @rooms.get(job.room_id)?.use == Use.assigned(job_id)
+    checks.guard_rule("a room has one student at a time, until it's ready", rooms_keep_jobs)
+  }
 }
 
 fn State.is_ready(self, room: Room?) -> Bool {
   room?.use is some(:assigned(job_id)) and @jobs.get(job_id)?.stage == Stage.ready
+}
+
+// All that a student can do to a room: take it when it needs preparing, or put it back unready.
+fn State.is_taking_or_giving_up(self, was: Room?, now: Room?) -> Bool {
+  was?.is_guest_waiting == now?.is_guest_waiting and match (was?.use, now?.use) {
+    (some(:to_prepare), some(:assigned(_))) => true
+    (some(:assigned(_)), some(:to_prepare)) => not @is_ready(was)
+    else => false
+  }
 }

@@ -191,3 +191,24 @@ test "each preparation starts afresh" {
   expect broken(vacated, "rex", db => db.rooms.put("101", room(:assigned("job"))))
     .contains("afresh")
 }
+
+test "a student can't work the front desk" {
+  var before = hotel_with_draw(["alarm"])
+  release(edit before, ["alarm"])
+  moved = each(room(:occupied), room(:to_prepare), room(:out_of_service), Room {
+    ..room(:assigned("job")),
+    is_guest_waiting: true,
+  })
+
+  expect broken(before, each("rex", "ines"), db => db.rooms.put("101", moved)) == ""
+  expect broken(before, "ann", db => db.rooms.put("101", moved)).contains("front desk")
+
+  before.rooms.put("101", room(:occupied))
+  expect broken(before, "ann", db => db.rooms.put("101", room(:to_prepare))).contains("front desk")
+}
+
+test "a room isn't closed while someone has it" {
+  var before = hotel()
+  before.rooms.put("101", room(each(Use.assigned("job"), Use.occupied)))
+  expect broken(before, "rex", db => db.rooms.put("101", room(:out_of_service))).contains("closed")
+}

@@ -128,6 +128,7 @@ pub fn job_to_inspect(db: State, user: User, id: Str) -> Job {
 // The tasks that were drawn for a job.
 pub fn picks(db: State, user: User, job_id: Str) -> List<Pick> {
   claim if succeeds { user.role >= Role.instructor.rank() }
+  claim if succeeds { db.drawn(job_id) == result }
 
   check_duty(user, :instruct)
   stored = db.draws.get(job_id) else panic("a finished room has a draw")

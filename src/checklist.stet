@@ -10,16 +10,28 @@ pub data ListedTask { key id: Text, details: TaskDetails, is_retired: Bool }
 
 // Every task, by area and then in the order that they were added.
 pub fn in_order(db: State) -> List<ListedTask> {
-  claim every id in db.current_task_ids() {
-    any task in result {
-      task.id == id and not task.is_retired and task.details.is_safety == db.is_safety_task(id)
+  claim every id: Text {
+    if db.tasks.row(id) is not none {
+      any task in result { task.id == id }
     }
   }
 
+  claim every task in result {
+    db.tasks.row(task.id) is some(saved)
+      and saved.details == task.details
+      and saved.is_retired == task.is_retired
+  }
+
   var listed = db.tasks.all().keys().map(id => listing(db, id))
-  prove every id in db.current_task_ids() { listed.has(listing(db, id)) }
+  prove every id: Text {
+    if db.tasks.row(id) is not none { listed.has(listing(db, id)) }
+  }
+
   listed.sort_by(task => Int(task.details.area))
-  prove every id in db.current_task_ids() { listed.has(listing(db, id)) }
+  prove every id: Text {
+    if db.tasks.row(id) is not none { listed.has(listing(db, id)) }
+  }
+
   listed
 }
 

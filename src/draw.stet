@@ -30,6 +30,10 @@ pub fn pick(candidates: [Candidate], seed: [u8]) -> List<Pick> {
     }
   }
 
+  claim every picked in result {
+    any candidate in candidates { picked.task_id == candidate.task_id }
+  }
+
   candidates.filter_map(candidate => {
     reason = try reason_to_pick(candidate, roll(seed, candidate.task_id))
     Pick { task_id: candidate.task_id, reason }

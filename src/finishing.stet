@@ -39,6 +39,10 @@ fn draw_for(db: State, student: User, seed: [u8]) -> List<Pick> {
     }
   }
 
+  claim if succeeds {
+    every pick in result { db.tasks.row(pick.task_id) is not none }
+  }
+
   task_ids = db.current_task_ids()
   var candidates = List<Candidate>()
   for done, task_id in task_ids {

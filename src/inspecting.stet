@@ -40,12 +40,21 @@ export mutation decide(
   seen.check_unchanged(due, "The tasks to inspect have changed. Look through them again.")
 
   verdicts = verdicts_on(due.checks, findings)
+  spec (before, was) = (db, job)
   for verdict in verdicts {
     add_to_record(edit db, instructor, job, finish, verdict, tx.now)
   }
 
   student_id = if job.inspections.is_empty() { finish.student_id } else { job.student_id }
   job.add_inspection(Inspection { student_id, instructor_id: instructor.id, at: tx.now, verdicts })
+  prove if job.stage is :ready {
+    every task_id: Text {
+      if was.has_passed(task_id) or sheets.is_due(before, id, was, task_id) {
+        job.has_passed(task_id)
+      }
+    }
+  }
+
   db.jobs.put(id, job)
 }
 
@@ -53,6 +62,12 @@ fn verdicts_on(checks: [Check], findings: [Finding]) -> List<Verdict> {
   claim if succeeds {
     every check in checks {
       any verdict in result { verdict.task_id == check.task_id }
+    }
+  }
+
+  claim if succeeds {
+    every verdict in result {
+      any check in checks { verdict.task_id == check.task_id }
     }
   }
 

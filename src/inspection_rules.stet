@@ -13,7 +13,11 @@ pub fn State.missed_last_time(self, student_id: Str, task_id: Str) -> Bool {
   stored.read(private_rows.read_as(student_id)) is some(record) and record.was_missed_last_time()
 }
 
-fn State.drawn(self, job_id: Str) -> List<Pick>? {
+pub fn State.was_drawn(self, job_id: Str, task_id: Str) -> Bool {
+  @drawn(job_id) is some(picks) and picks.any(pick => pick.task_id == task_id)
+}
+
+pub fn State.drawn(self, job_id: Str) -> List<Pick>? {
   stored = try @draws.get(job_id)
   stored.read(private_rows.read_as(instructors))?.picks
 }
@@ -87,8 +91,16 @@ fn ready_rooms_passed_draw(before: State, after: State) -> Bool {
   })
 }
 
+// Whether this task has passed in this room, and hasn't been sent back since.
 pub fn Job.has_passed(self, task_id: Str) -> Bool {
-  @inspections.any(
-    it => it.verdicts.any(verdict => verdict.task_id == task_id and verdict.fault is none)
-  )
+  latest = @inspections.last_where(it => it.has_verdict_on(task_id)) else return false
+  latest.verdicts.last_where(it => it.task_id == task_id) is some(verdict) and verdict.fault is none
+}
+
+pub fn Job.has_verdict_on(self, task_id: Str) -> Bool {
+  @inspections.any(inspection => inspection.has_verdict_on(task_id))
+}
+
+pub fn Inspection.has_verdict_on(self, task_id: Str) -> Bool {
+  @verdicts.any(verdict => verdict.task_id == task_id)
 }

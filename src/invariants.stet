@@ -12,9 +12,43 @@ spec fn State.has_one_job_per_room(self) -> Bool {
   }
 }
 
-pub proof fn new_state_is_valid() { claim State {}.has_one_job_per_room() }
+// A sheet is made from the list of tasks, so it would leave out one that was no longer there.
+spec fn State.lists_drawn_tasks(self) -> Bool {
+  every id: Text {
+    if @drawn(id) is some(picks) {
+      every pick in picks { @tasks.row(pick.task_id) is not none }
+    }
+  }
+}
+
+spec fn State.lists_inspected_tasks(self) -> Bool {
+  every id: Text {
+    if @jobs.row(id) is some(job) {
+      every inspection in job.inspections {
+        every verdict in inspection.verdicts { @tasks.row(verdict.task_id) is not none }
+      }
+    }
+  }
+}
+
+pub proof fn new_state_is_valid() {
+  claim State {}.has_one_job_per_room()
+  claim State {}.lists_drawn_tasks()
+  claim State {}.lists_inspected_tasks()
+}
 
 fn State.is_named_by_room_or_over(self, job_id: Str, saved: Job?) -> Bool {
   job = saved else return true
   job.stage is :ready or @rooms.get(job.room_id)?.use == Use.assigned(job_id)
+}
+
+fn State.has_drawn_tasks(self, saved: Private<Draw>?) -> Bool {
+  stored = saved else return true
+  draw = stored.read(private_rows.read_as(instructors)) else return true
+  draw.picks.all(pick => @tasks.has(pick.task_id))
+}
+
+fn State.has_inspected_tasks(self, saved: Job?) -> Bool {
+  job = saved else return true
+  job.inspections.all(it => it.verdicts.all(verdict => @tasks.has(verdict.task_id)))
 }

@@ -18,7 +18,12 @@ import ./routes
 import ./state { database }
 
 // Nothing else can look inside a draw or a student's record.
-claim never uses private_rows.read_as except [access.picks, access.record, state.State.rules]
+claim never uses private_rows.read_as except [
+  access.picks,
+  access.record,
+  state.State.rules,
+  state.State.invariants,
+]
 
 fn main() {
   system.private_file_modes()  // so that this machine's other users can't read what it saves

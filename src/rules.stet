@@ -111,16 +111,19 @@ pub State is saved_state.Stored {
     )
     proved require kept_ready
 
-    tx.guard_rule(
-      "a ready room has passed all that was drawn or sent back",
-      ready_rooms_passed_draw(before, after),
-    )
+    passed_draw = ready_rooms_passed_draw(before, after)
+    tx.guard_rule("a ready room has passed all that was drawn or sent back", passed_draw)
 
     // These proofs rest on what's true of the rows that a change doesn't read. Only tests skip
     // them.
     if not tx.skips_proof {
       proved require if before.has_one_job_per_room() { after.has_one_job_per_room() }
       proved require if before.has_one_job_per_room() { leaves_desk_alone }
+      proved require if before.lists_drawn_tasks() { after.lists_drawn_tasks() }
+      proved require if before.lists_inspected_tasks() { after.lists_inspected_tasks() }
+      proved require if before.lists_drawn_tasks() and before.lists_inspected_tasks() {
+        passed_draw
+      }
     }
   }
 
@@ -138,6 +141,18 @@ pub State is saved_state.Stored {
     })
 
     checks.guard_rule("a room has one student at a time, until it's ready", rooms_keep_jobs)
+
+    tasks_stay = after.tasks.all_changes(before.tasks, (_, _, now) => now is not none)
+    kept_tasks = checks.keeps_rule("a task is retired, and never removed", tasks_stay)
+    proved require kept_tasks
+
+    draws_are_listed =
+      after.draws.all_changes(before.draws, (_, _, now) => after.has_drawn_tasks(now))
+    checks.guard_rule("a drawn task is on the list", draws_are_listed)
+
+    verdicts_are_listed =
+      after.jobs.all_changes(before.jobs, (_, _, now) => after.has_inspected_tasks(now))
+    checks.guard_rule("an inspected task is on the list", verdicts_are_listed)
   }
 }
 

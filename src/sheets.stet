@@ -13,13 +13,28 @@ pub data Check { key task_id: Text, details: TaskDetails, reason: Reason, sent_b
 // `round` is 1 for a room's first inspection.
 pub data Sheet { job_id: Text, round: Int, checks: List<Check> }
 
+// Whether this task still has to pass before the room is ready.
+pub spec fn is_due(db: State, job_id: Str, job: Job, task_id: Str) -> Bool {
+  task = db.tasks.row(task_id) else return false
+  finish = job.first_finish else return false
+  not job.has_passed(task_id)
+    and (job.has_verdict_on(task_id)
+      or db.was_drawn(job_id, task_id)
+      or (not task.is_retired and db.must_inspect(finish.student_id, task_id)))
+}
+
 pub fn sheet_for(db: State, instructor: User, job_id: Str, job: Job) -> Sheet {
-  claim if succeeds and job.first_finish is some(first) {
-    every task_id in db.current_task_ids() {
-      if db.must_inspect(first.student_id, task_id) {
-        job.has_passed(task_id) or any check in result.checks { check.task_id == task_id }
+  // The sheet has all that's due, and nothing else.
+  claim if succeeds {
+    every task_id: Text {
+      if is_due(db, job_id, job, task_id) {
+        any check in result.checks { check.task_id == task_id }
       }
     }
+  }
+
+  claim if succeeds {
+    every check in result.checks { is_due(db, job_id, job, check.task_id) }
   }
 
   picks = access.picks(db, instructor, job_id)
@@ -28,11 +43,12 @@ pub fn sheet_for(db: State, instructor: User, job_id: Str, job: Job) -> Sheet {
   tasks = checklist.in_order(db)
   for done, task in tasks {
     invariant every earlier in tasks[..done] {
-      if not earlier.is_retired
-          and (earlier.details.is_safety or db.missed_last_time(finish.student_id, earlier.id)) {
-        job.has_passed(earlier.id) or any check in checks { check.task_id == earlier.id }
+      if is_due(db, job_id, job, earlier.id) {
+        any check in checks { check.task_id == earlier.id }
       }
     }
+
+    invariant every check in checks { is_due(db, job_id, job, check.task_id) }
 
     record = access.record(db, instructor, finish.student_id, task.id)
     reason = reason_to_check(task, job, picks, record) else continue

@@ -74,12 +74,13 @@ pub data Job {
 pub fn Job.add_inspection(edit self, inspection: Inspection) {
   require @first_finish is not none
   claim @first_finish == old @first_finish
-  claim every task_id: Text {
-    if (old self).has_passed(task_id) { @has_passed(task_id) }
-  }
-
+  claim @inspections == old @inspections + [inspection]
   claim if @stage is :ready {
-    every verdict in inspection.verdicts { @has_passed(verdict.task_id) }
+    every task_id: Text {
+      if (old self).has_passed(task_id) or inspection.has_verdict_on(task_id) {
+        @has_passed(task_id)
+      }
+    }
   }
 
   @stage = if inspection.verdicts.all(it => it.fault is none) { :ready } else { :correcting }
@@ -89,10 +90,16 @@ pub fn Job.add_inspection(edit self, inspection: Inspection) {
 }
 
 pub fn Job.last_verdict(self, task_id: Str) -> Verdict? {
-  claim if result is some(last) and last.fault is none { @has_passed(task_id) }
+  claim (result is not none) == @has_verdict_on(task_id)
+  claim (result is some(last) and last.fault is none) == @has_passed(task_id)
 
-  verdicts = @inspections.flat_map(inspection => inspection.verdicts)
-  verdicts.last_where(verdict => verdict.task_id == task_id)
+  for inspection in reverse @inspections {
+    if inspection.verdicts.last_where(it => it.task_id == task_id) is some(verdict) {
+      return verdict
+    }
+  }
+
+  none
 }
 
 // The last two are by the student who first finished the room.
@@ -137,6 +144,8 @@ pub fn State.current_task_ids(self) -> List<Text> {
   claim every id: Text {
     if @tasks.row(id) is some(task) and not task.is_retired { result.has(id) }
   }
+
+  claim every id in result { @tasks.row(id) is some(task) and not task.is_retired }
 
   @tasks.all().keys().filter(id => @tasks.get(id)?.is_retired == false)
 }

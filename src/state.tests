@@ -177,6 +177,35 @@ test "a ready room has passed what was drawn, sent back, missed last time or is 
   expect broken(before, "ines", db => release(edit db, ["alarm"])).contains("a ready room")
 }
 
+test "a pass that's overturned doesn't make a room ready" {
+  pass = Verdict { task_id: "bed", reason: :spot_check, fault: none }
+  miss = Verdict { ..pass, fault: "Do it again." }
+  alarm = Verdict { ..pass, task_id: "alarm" }
+  before = hotel_with_draw(["alarm", "bed"])
+  expect ready_after([[alarm, miss], [pass]]).has_passed("bed")
+  expect not ready_after([[alarm, pass], [miss]]).has_passed("bed")
+  expect broken(before, "ines", db => db.jobs.put("job", ready_after([[alarm, pass], [miss]])))
+    .contains("drawn or sent back")
+}
+
+fn ready_after(rounds: [List<Verdict>]) -> Job {
+  inspections = rounds.map(verdicts => Inspection {
+    student_id: "ann",
+    instructor_id: "ines",
+    at: Moment.epoch(),
+    verdicts,
+  })
+
+  Job { ..waiting_job, stage: :ready, inspections }
+}
+
+test "a task is never removed, and only a listed one is drawn or inspected" {
+  expect broken(hotel(), "ines", db => db.tasks.remove("bed")).contains("never removed")
+  expect broken(hotel(), "ann", db => declare(edit db, ["alarm", "moat"])).contains("on the list")
+  expect broken(hotel_with_draw(["alarm"]), "ines", db => release(edit db, ["alarm", "moat"]))
+    .contains("on the list")
+}
+
 test "a guest only gets a room that's ready" {
   var before = hotel_with_draw(["alarm"])
   expect broken(before, "rex", db => db.rooms.put("101", room(:occupied))).contains("a guest")

@@ -22,6 +22,8 @@ pub fn in_order(db: State) -> List<ListedTask> {
       and saved.is_retired == task.is_retired
   }
 
+  claim result.all_distinct(task => task.id)
+
   var listed = db.tasks.all().keys().map(id => listing(db, id))
   prove every id: Text {
     if db.tasks.row(id) is not none { listed.has(listing(db, id)) }

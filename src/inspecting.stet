@@ -41,34 +41,33 @@ export mutation decide(
 
   verdicts = verdicts_on(due.checks, findings)
   spec (before, was) = (db, job)
-  for verdict in verdicts {
-    add_to_record(edit db, instructor, job, finish, verdict, tx.now)
-  }
+  add_to_records(edit db, instructor, job, finish, verdicts, tx.now)
 
   student_id = if job.inspections.is_empty() { finish.student_id } else { job.student_id }
   job.add_inspection(Inspection { student_id, instructor_id: instructor.id, at: tx.now, verdicts })
+
+  // A room is only ready if all that was on its sheet has passed, and that leaves nothing out.
   prove if job.stage is :ready {
     every task_id: Text {
-      if was.has_passed(task_id) or sheets.is_due(before, id, was, task_id) {
-        job.has_passed(task_id)
-      }
+      if was.has_passed(task_id) or sheets.is_due(before, id, was, task_id) { job.has_passed(task_id) }
     }
+  }
+
+  prove if job.stage is :ready and before.lists_drawn_tasks() and before.drawn(id) is some(picks) {
+    every pick in picks { job.has_passed(pick.task_id) }
+  }
+
+  prove if job.stage is :ready and before.lists_inspected_tasks() {
+    every inspection in job.inspections { every verdict in inspection.verdicts { job.has_passed(verdict.task_id) } }
   }
 
   db.jobs.put(id, job)
 }
 
 fn verdicts_on(checks: [Check], findings: [Finding]) -> List<Verdict> {
+  claim if succeeds { result.size == checks.size }
   claim if succeeds {
-    every check in checks {
-      any verdict in result { verdict.task_id == check.task_id }
-    }
-  }
-
-  claim if succeeds {
-    every verdict in result {
-      any check in checks { verdict.task_id == check.task_id }
-    }
+    every i in 0..checks.size { result[i].task_id == checks[i].task_id }
   }
 
   var verdicts = List<Verdict>()
@@ -80,6 +79,60 @@ fn verdict_on(check: Check, findings: [Finding]) -> Verdict {
   [finding] = findings.filter(it => it.task_id == check.task_id)
     else fail calls.invalid("Either pass “{check.details.title}” or send it back.")
   Verdict { task_id: check.task_id, reason: check.reason, fault: finding.fault }
+}
+
+fn add_to_records(
+  edit db: State,
+  instructor: User,
+  job: Job,
+  finish: Finish,
+  verdicts: [Verdict],
+  now: Moment,
+) {
+  proved require job.first_finish == finish and verdicts.all_distinct(it => it.task_id)
+  claim if succeeds { has_added(old db, db, job, finish, verdicts, now) }
+  claim if succeeds { has_added_no_more(old db, db, job, verdicts) }
+
+  for done, verdict in verdicts {
+    invariant has_added(old db, db, job, finish, verdicts[..done], now)
+    invariant has_added_no_more(old db, db, job, verdicts[..done])
+
+    add_to_record(edit db, instructor, job, finish, verdict, now)
+  }
+}
+
+spec fn has_added(
+  before: State,
+  after: State,
+  job: Job,
+  finish: Finish,
+  verdicts: [Verdict],
+  now: Moment,
+) -> Bool {
+  every verdict in verdicts {
+    every student_id: Text {
+      if job.counts_for(verdict, student_id) {
+        state.adds_verdict(
+          before.record_of(student_id, verdict.task_id),
+          after.record_of(student_id, verdict.task_id),
+          verdict,
+          finish,
+          now,
+        )
+      }
+    }
+  }
+}
+
+spec fn has_added_no_more(before: State, after: State, job: Job, verdicts: [Verdict]) -> Bool {
+  every student_id: Text {
+    every task_id: Text {
+      identical(after.records.row((student_id, task_id)), before.records.row((student_id, task_id)))
+        or any verdict in verdicts {
+          verdict.task_id == task_id and job.counts_for(verdict, student_id)
+        }
+    }
+  }
 }
 
 // A first look at a task counts for the student who first declared the room finished. A correction

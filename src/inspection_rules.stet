@@ -9,8 +9,7 @@ pub fn State.must_inspect(self, student_id: Str, task_id: Str) -> Bool {
 
 // This is for rules and claims. The claim in main.stet keeps any export from calling it.
 pub fn State.missed_last_time(self, student_id: Str, task_id: Str) -> Bool {
-  stored = @records.get((student_id, task_id)) else return false
-  stored.read(private_rows.read_as(student_id)) is some(record) and record.was_missed_last_time()
+  @record_of(student_id, task_id) is some(record) and record.was_missed_last_time()
 }
 
 pub fn State.was_drawn(self, job_id: Str, task_id: Str) -> Bool {

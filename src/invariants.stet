@@ -13,7 +13,7 @@ spec fn State.has_one_job_per_room(self) -> Bool {
 }
 
 // A sheet is made from the list of tasks, so it would leave out one that was no longer there.
-spec fn State.lists_drawn_tasks(self) -> Bool {
+pub spec fn State.lists_drawn_tasks(self) -> Bool {
   every id: Text {
     if @drawn(id) is some(picks) {
       every pick in picks { @tasks.row(pick.task_id) is not none }
@@ -21,7 +21,7 @@ spec fn State.lists_drawn_tasks(self) -> Bool {
   }
 }
 
-spec fn State.lists_inspected_tasks(self) -> Bool {
+pub spec fn State.lists_inspected_tasks(self) -> Bool {
   every id: Text {
     if @jobs.row(id) is some(job) {
       every inspection in job.inspections {

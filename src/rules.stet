@@ -94,6 +94,25 @@ pub State is saved_state.Stored {
     kept_verdicts = tx.keeps_rule("a verdict is never changed or removed", verdicts_stand)
     proved require kept_verdicts
 
+    is_signed =
+      jobs.all_changes(before.jobs, (_, was, now) => is_signed_by(was, now, tx.user_id, tx.now))
+    kept_signed = tx.keeps_rule("an inspection says who made it, and of whose work", is_signed)
+    proved require kept_signed
+
+    kept_credit = tx.keeps_rule(
+      "each verdict goes in the right student's record",
+      verdicts_reach_records(before, after, tx.now),
+    )
+    proved require kept_credit
+
+    kept_misses =
+      tx.keeps_rule("what's sent back is missed last time", faults_become_misses(before, after))
+    proved require kept_misses
+
+    kept_records =
+      tx.keeps_rule("a record changes only by a verdict", records_follow_verdicts(before, after))
+    proved require kept_records
+
     stays_put = jobs.all_changes(before.jobs, (_, was, now) => stays_with_inspector(was, now))
     kept_begun = tx.keeps_rule("a room isn't taken back once its inspection has begun", stays_put)
     proved require kept_begun

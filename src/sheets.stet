@@ -37,6 +37,9 @@ pub fn sheet_for(db: State, instructor: User, job_id: Str, job: Job) -> Sheet {
     every check in result.checks { is_due(db, job_id, job, check.task_id) }
   }
 
+  claim if succeeds { db.drawn(job_id) is not none }
+  claim if succeeds { result.checks.all_distinct(check => check.task_id) }
+
   picks = access.picks(db, instructor, job_id)
   finish = job.first_finish else panic("only a finished room is inspected")
   var checks = List<Check>()

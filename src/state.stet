@@ -2,6 +2,7 @@
 // the reply is sent. rules.stet has the rules that every change has to follow.
 part inspection_rules
 part invariants
+part record_rules
 part rules
 
 import unicode

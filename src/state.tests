@@ -105,6 +105,15 @@ fn release(edit db: State, passed_ids: [Str], missed_ids: [Str] = []) {
     + missed_ids.map(task_id => Verdict { task_id, reason: :spot_check, fault: "Do it again." })
   inspection = Inspection { student_id: "ann", instructor_id: "ines", at: Moment.epoch(), verdicts }
   db.jobs.put("job", Job { ..waiting_job, stage: :ready, inspections: [inspection] })
+  for task_id in passed_ids { set_record(edit db, "ann", task_id, one_pass) }
+  for task_id in missed_ids { set_record(edit db, "ann", task_id, one_miss) }
+}
+
+const one_pass = Record { run: 1, passes: 1 }
+const one_miss = Record { misses: 1, missed_at: Moment.epoch() }
+
+fn set_record(edit db: State, student_id: Str, task_id: Str, record: Record) {
+  db.records.put((student_id, task_id), Private(student_id, record))
 }
 
 test "only an instructor passes or fails anything" {
@@ -177,26 +186,86 @@ test "a ready room has passed what was drawn, sent back, missed last time or is 
   expect broken(before, "ines", db => release(edit db, ["alarm"])).contains("a ready room")
 }
 
-test "a pass that's overturned doesn't make a room ready" {
-  pass = Verdict { task_id: "bed", reason: :spot_check, fault: none }
-  miss = Verdict { ..pass, fault: "Do it again." }
-  alarm = Verdict { ..pass, task_id: "alarm" }
-  before = hotel_with_draw(["alarm", "bed"])
-  expect ready_after([[alarm, miss], [pass]]).has_passed("bed")
-  expect not ready_after([[alarm, pass], [miss]]).has_passed("bed")
-  expect broken(before, "ines", db => db.jobs.put("job", ready_after([[alarm, pass], [miss]])))
-    .contains("drawn or sent back")
-}
+const bed_passed = Verdict { task_id: "bed", reason: :spot_check, fault: none }
+const bed_missed = Verdict { ..bed_passed, fault: "Do it again." }
 
-fn ready_after(rounds: [List<Verdict>]) -> Job {
-  inspections = rounds.map(verdicts => Inspection {
-    student_id: "ann",
+// Adds an inspection of whoever has the room, and leaves the records alone.
+fn add_round(edit db: State, verdicts: [Verdict], stage: Stage) {
+  var job = db.saved_job("job")
+  job.inspections.push(Inspection {
+    student_id: job.student_id,
     instructor_id: "ines",
     at: Moment.epoch(),
     verdicts,
   })
 
-  Job { ..waiting_job, stage: :ready, inspections }
+  db.jobs.put("job", Job { ..job, stage })
+}
+
+test "a pass that's overturned doesn't make a room ready" {
+  var before = hotel_with_draw(["alarm", "bed"])
+  add_round(edit before, [Verdict { ..bed_passed, task_id: "alarm" }, bed_passed], :waiting)
+  expect broken(before, "ines", db => add_round(edit db, [], :ready)) == ""
+  expect broken(before, "ines", db => {
+    add_round(edit db, [bed_missed], :ready)
+    set_record(edit db, "ann", "bed", one_miss)
+  }).contains("drawn or sent back")
+}
+
+// Returns the rule that's broken by giving this verdict on the bed, and saving these records of it.
+fn broken_by_verdict(before: State, verdict: Verdict, records: [(Str, Record)]) -> Text {
+  broken(before, "ines", db => {
+    add_round(edit db, [copy verdict], :correcting)
+    for (student_id, record) in records { set_record(edit db, student_id, "bed", record) }
+  })
+}
+
+test "a first look counts once, for the student who finished the room" {
+  before = hotel_with_draw(["alarm", "bed"])
+  (verdict, right, wrong) = each((bed_passed, one_pass, one_miss), (bed_missed, one_miss, one_pass))
+  expect broken_by_verdict(before, verdict, [("ann", right)]) == ""
+  expect broken_by_verdict(before, verdict, []).contains("right student")
+  expect broken_by_verdict(before, verdict, [("bo", right)]).contains("right student")
+  expect broken_by_verdict(before, verdict, [("ann", wrong)]).contains("right student")
+  expect broken_by_verdict(before, verdict, [("ann", Record { ..right, run: 2 })])
+    .contains("right student")
+  expect broken_by_verdict(before, verdict, [("ann", right), ("bo", right)])
+    .contains("only by a verdict")
+}
+
+test "a correction counts only if it's missed, and for the student who made it" {
+  var before = hotel_with_draw(["alarm", "bed"])
+  add_round(edit before, [bed_missed], :waiting)
+  before.jobs.put("job", Job { ..before.saved_job("job"), student_id: "bo" })
+  expect broken_by_verdict(before, bed_missed, [("bo", one_miss)]) == ""
+  expect broken_by_verdict(before, bed_missed, [("ann", one_miss)]).contains("right student")
+  expect broken_by_verdict(before, bed_passed, []) == ""
+  expect broken_by_verdict(before, bed_passed, [(each("ann", "bo"), one_pass)])
+    .contains("only by a verdict")
+}
+
+test "only later work clears a miss" {
+  var before = hotel_with_draw(["alarm", "bed"])
+  miss_bed(edit before)
+  still_missed = Record { ..one_miss, passes: 1 }
+  expect broken_by_verdict(before, bed_passed, [("ann", still_missed)]) == ""
+  expect broken_by_verdict(before, bed_passed, [("ann", Record { ..still_missed, run: 1 })])
+    .contains("right student")
+  expect broken(before, "ines", db => db.records.remove(("ann", "bed")))
+    .contains("only by a verdict")
+}
+
+test "an inspection says who made it, and of whose work" {
+  fair = Inspection { student_id: "ann", instructor_id: "ines", at: Moment.epoch(), verdicts: [] }
+  inspections = each(
+    [Inspection { ..fair, student_id: "bo" }][..],
+    [Inspection { ..fair, instructor_id: "ivo" }][..],
+    [fair, fair][..],
+  )
+  expect broken(hotel_with_draw(["alarm"]), "ines", db => db.jobs.put("job", Job {
+    ..waiting_job,
+    inspections,
+  })).contains("who made it")
 }
 
 test "a task is never removed, and only a listed one is drawn or inspected" {

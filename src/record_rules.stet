@@ -1,0 +1,111 @@
+// What the rules about students' records mean. These are written apart from the code that keeps the
+// records, so that one slip can't change both.
+part of state
+
+// This is for rules and claims. It's none if the row has the wrong owner.
+pub fn State.record_of(self, student_id: Str, task_id: Str) -> Record? {
+  stored = @records.get((student_id, task_id)) else return Record {}
+  stored.read(private_rows.read_as(student_id))
+}
+
+// The inspection that this change adds to a job, if any.
+fn new_inspection(was: Job?, now: Job?) -> Inspection? {
+  (earlier, later) = (try was, try now)
+  if later.inspections.size > earlier.inspections.size { later.inspections.last() } else { none }
+}
+
+// Inspections are added one at a time. Only the student whom one names is shown its report.
+fn is_signed_by(was: Job?, now: Job?, user_id: Str, at: Moment) -> Bool {
+  (some(job), some(inspection)) = (was, new_inspection(was, now)) else return true
+  now?.inspections.size == job.inspections.size + 1
+    and inspection.instructor_id == user_id
+    and inspection.at == at
+    and if job.inspections.is_empty() {
+      job.first_finish?.student_id == inspection.student_id
+    } else {
+      job.student_id == inspection.student_id
+    }
+}
+
+// Whose record a new verdict goes in. A first look at a task counts for the student who first
+// finished the room. A second counts only if it's a miss, and for the student who has the room.
+pub fn Job.counts_for(self, verdict: Verdict, student_id: Str) -> Bool {
+  if @has_verdict_on(verdict.task_id) {
+    verdict.fault is not none and student_id == @student_id
+  } else {
+    @first_finish?.student_id == student_id
+  }
+}
+
+// Whether `later` is `earlier` with just this verdict added.
+pub fn adds_verdict(
+  earlier: Record?,
+  later: Record?,
+  verdict: Verdict,
+  finish: Finish,
+  at: Moment,
+) -> Bool {
+  (some(was), some(now)) = (earlier, later) else return false
+  if verdict.fault is not none {
+    return now.run == 0
+      and now.passes == was.passes
+      and i128(now.misses) == i128(was.misses) + 1
+      and now.missed_at == at
+  }
+
+  is_after_miss = was.missed_at is none or (was.missed_at is some(missed) and missed < finish.at)
+  i128(now.passes) == i128(was.passes) + 1
+    and now.misses == was.misses
+    and now.missed_at == was.missed_at
+    and i128(now.run) == i128(was.run) + (if is_after_miss { 1 } else { 0 })
+}
+
+fn verdicts_reach_records(before: State, after: State, at: Moment) -> Bool {
+  after.jobs.all_changes(before.jobs, (_, was, now) => {
+    (some(job), some(inspection)) = (was, new_inspection(was, now)) else return true
+    finish = job.first_finish else return false
+    inspection.verdicts.all(verdict => {
+      student_id = if job.has_verdict_on(verdict.task_id) {
+        job.student_id
+      } else {
+        finish.student_id
+      }
+
+      not job.counts_for(verdict, student_id)
+        or adds_verdict(
+          before.record_of(student_id, verdict.task_id),
+          after.record_of(student_id, verdict.task_id),
+          verdict,
+          finish,
+          at,
+        )
+    })
+  })
+}
+
+fn records_follow_verdicts(before: State, after: State) -> Bool {
+  after.records.all_changes(before.records, ((student_id, task_id), _, _) => {
+    has_no_verdict = after.jobs.all_changes(before.jobs, (_, was, now) => {
+      (some(job), some(inspection)) = (was, new_inspection(was, now)) else return true
+      not inspection.verdicts.any(it => it.task_id == task_id and job.counts_for(it, student_id))
+    })
+
+    not has_no_verdict
+  })
+}
+
+// Whatever the counts say, a student is never left free of a task that they've just got wrong.
+fn faults_become_misses(before: State, after: State) -> Bool {
+  after.jobs.all_changes(before.jobs, (_, was, now) => {
+    (some(job), some(inspection)) = (was, new_inspection(was, now)) else return true
+    finish = job.first_finish else return false
+    inspection.verdicts.all(verdict => {
+      is_correction = job.has_verdict_on(verdict.task_id)
+      verdict.fault is none
+        or after.missed_last_time(
+          if is_correction { job.student_id } else { finish.student_id },
+          verdict.task_id,
+        )
+    })
+  })
+}

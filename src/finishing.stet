@@ -8,6 +8,11 @@ import ./state { Draw, Finish, Job, Stage, State }
 
 // `seen` is when the job's stage began, so nobody declares corrections done that they haven't read.
 export mutation finish(_: User, id: Text, seen: Seen<Moment>) -> After<Declaration, ()> {
+  // Nothing that the student knows or chooses goes into the seed.
+  claim if succeeds {
+    last Random.bytes(32) returned fresh and result.value.seed == fresh
+  }
+
   After(Declaration { id, seen, seed: Random.bytes(32) })
 }
 
@@ -15,6 +20,12 @@ data Declaration { id: Text, seen: Seen<Moment>, seed: List<u8> }
 
 Declaration is backend.Change {
   fn save(self, user: User, edit db: State, edit tx: Tx) {
+    claim if succeeds and (old db).jobs.row(@id) is some(was) and was.first_finish is none {
+      every task_id: Text {
+        db.was_drawn(@id, task_id) == is_in_draw(old db, user.id, task_id, @seed)
+      }
+    }
+
     job = access.own_job(db, user, @id)
     if job.stage is :waiting { return }
     if job.stage is :ready { fail calls.invalid("That room is already ready.") }
@@ -30,6 +41,14 @@ Declaration is backend.Change {
   }
 }
 
+// Whether this task is on the checklist and comes up, going by this student's saved record of it.
+spec fn is_in_draw(db: State, student_id: Str, task_id: Str, seed: [u8]) -> Bool {
+  task = db.tasks.row(task_id) else return false
+  record = db.record_of(student_id, task_id) else return false
+  not task.is_retired
+    and draw.comes_up(seed, task_id, db.must_inspect(student_id, task_id), record.run)
+}
+
 fn draw_for(db: State, student: User, seed: [u8]) -> List<Pick> {
   claim if succeeds {
     every task_id in db.current_task_ids() {
@@ -40,7 +59,15 @@ fn draw_for(db: State, student: User, seed: [u8]) -> List<Pick> {
   }
 
   claim if succeeds {
-    every pick in result { db.tasks.row(pick.task_id) is not none }
+    every task_id: Text {
+      if is_in_draw(db, student.id, task_id, seed) {
+        any pick in result { pick.task_id == task_id }
+      }
+    }
+  }
+
+  claim if succeeds {
+    every pick in result { is_in_draw(db, student.id, pick.task_id, seed) }
   }
 
   task_ids = db.current_task_ids()
@@ -49,6 +76,7 @@ fn draw_for(db: State, student: User, seed: [u8]) -> List<Pick> {
     invariant candidates.size == done
     invariant every i in 0..done {
       candidates[i].task_id == task_ids[i]
+        and db.record_of(student.id, task_ids[i]) == candidates[i].record
         and (candidates[i].required_reason() is not none)
           == db.must_inspect(student.id, task_ids[i])
     }

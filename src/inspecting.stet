@@ -49,7 +49,9 @@ export mutation decide(
   // A room is only ready if all that was on its sheet has passed, and that leaves nothing out.
   prove if job.stage is :ready {
     every task_id: Text {
-      if was.has_passed(task_id) or sheets.is_due(before, id, was, task_id) { job.has_passed(task_id) }
+      if was.has_passed(task_id) or sheets.is_due(before, id, was, task_id) {
+        job.has_passed(task_id)
+      }
     }
   }
 
@@ -58,7 +60,9 @@ export mutation decide(
   }
 
   prove if job.stage is :ready and before.lists_inspected_tasks() {
-    every inspection in job.inspections { every verdict in inspection.verdicts { job.has_passed(verdict.task_id) } }
+    every inspection in job.inspections {
+      every verdict in inspection.verdicts { job.has_passed(verdict.task_id) }
+    }
   }
 
   db.jobs.put(id, job)

@@ -66,6 +66,14 @@ pub State is saved_state.Stored {
     kept_draws = tx.keeps_rule("a room's tasks are drawn once", is_drawn_once)
     proved require kept_draws
 
+    // So there's nothing to learn before a student finishes.
+    is_drawn_at_finish = draws.all_changes(before.draws, (id, _, _) => {
+      before.jobs.get(id)?.first_finish is none and jobs.get(id)?.first_finish is not none
+    })
+
+    kept_late = tx.keeps_rule("nothing is drawn until a room is finished", is_drawn_at_finish)
+    proved require kept_late
+
     // Every later rule about whose work a room is goes by `first_finish`.
     is_own_finish = jobs.all_changes(before.jobs, (_, was, now) => {
       finish = now?.first_finish else return true

@@ -91,6 +91,12 @@ test "a room's tasks are drawn once" {
   expect broken(drawn, "ann", db => db.jobs.put("job", anns_job)).contains("once")
 }
 
+test "nothing is drawn until a room is finished" {
+  early = Private(instructors, Draw { picks: [] })
+  expect broken(hotel(), each("ann", "ines"), db => db.draws.put("job", early))
+    .contains("until a room is finished")
+}
+
 test "every safety task and missed task is drawn" {
   var before = hotel()
   expect broken(before, "ann", db => declare(edit db, ["alarm"])) == ""

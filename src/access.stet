@@ -131,8 +131,7 @@ pub fn picks(db: State, user: User, job_id: Str) -> List<Pick> {
   claim if succeeds { db.drawn(job_id) == result }
 
   check_duty(user, :instruct)
-  stored = db.draws.get(job_id) else panic("a finished room has a draw")
-  stored.read(private_rows.read_as(state.instructors))?.picks else panic("instructors own a draw")
+  db.drawn(job_id) else panic("a finished room has a draw")
 }
 
 // A student's record of one task, for that student and for instructors.

@@ -1,7 +1,6 @@
 // Declaring a room finished, which is when its tasks are drawn.
 import calls { Seen }
 import server/backend { After, Tx, User }
-import server/private_rows { Private }
 import ./access
 import ./draw { Candidate, Pick }
 import ./state { Draw, Finish, Job, Stage, State }
@@ -16,9 +15,9 @@ export mutation finish(_: User, id: Text, seen: Seen<Moment>) -> After<Declarati
   After(Declaration { id, seen, seed: Random.bytes(32) })
 }
 
-data Declaration { id: Text, seen: Seen<Moment>, seed: List<u8> }
+pub data Declaration { id: Text, seen: Seen<Moment>, seed: List<u8> }
 
-Declaration is backend.Change {
+pub Declaration is backend.Change {
   fn save(self, user: User, edit db: State, edit tx: Tx) {
     claim if succeeds and (old db).jobs.row(@id) is some(was) and was.first_finish is none {
       every task_id: Text {
@@ -33,7 +32,7 @@ Declaration is backend.Change {
 
     if job.first_finish is none {
       picks = draw_for(db, user, @seed)
-      db.draws.insert(@id, Private(state.instructors, Draw { picks }))
+      db.add_draw(@id, picks)
     }
 
     first_finish = job.first_finish else Finish { student_id: user.id, at: tx.now }
@@ -50,6 +49,9 @@ spec fn is_in_draw(db: State, student_id: Str, task_id: Str, seed: [u8]) -> Bool
 }
 
 fn draw_for(db: State, student: User, seed: [u8]) -> List<Pick> {
+  // A refusal could give the draw away.
+  claim succeeds
+
   claim if succeeds {
     every task_id in db.current_task_ids() {
       if db.must_inspect(student.id, task_id) {

@@ -13,8 +13,10 @@ import server/http
 import server/private_rows
 import server/saved_state
 import ./access
+import ./inspecting
 import ./people
 import ./routes
+import ./secrecy
 import ./state { database }
 
 // Nothing else can look inside a draw or a student's record.
@@ -24,6 +26,9 @@ claim never uses private_rows.read_as except [
   state.State.rules,
   state.State.invariants,
 ]
+
+// Of all the routes, even any that's added later, only these two can depend on a saved draw.
+claim never uses state.State.drawn except [inspecting.sheet, inspecting.decide, state.State.rules]
 
 fn main() {
   system.private_file_modes()  // so that this machine's other users can't read what it saves

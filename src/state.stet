@@ -124,7 +124,7 @@ pub JobIndexes is store.Indexes<Text, Job> {
 pub data Draw { picks: List<Pick> }
 
 // The owner of every draw. It's no account's id.
-pub const instructors = "instructors"
+const instructors = "instructors"
 
 pub type State {
   // By user id. Show these to others, and not email addresses.
@@ -132,7 +132,9 @@ pub type State {
   pub tasks: store.Table<Text, Task> = store.Table(),                               // by id
   pub rooms: store.Table<Text, Room, store.InMemory, RoomIndexes> = store.Table(),  // by id
   pub jobs: store.Table<Text, Job, store.InMemory, JobIndexes> = store.Table(),     // by id
-  pub draws: store.Table<Text, Private<Draw>> = store.Table(),                      // by job id
+
+  // By job id. Other modules can't reach this table, so they can't even compare a row with a guess.
+  draws: store.Table<Text, Private<Draw>> = store.Table(),
 
   // By student id and task id. Each belongs to its student.
   pub records: store.Table<(Text, Text), Private<Record>> = store.Table(),
@@ -155,6 +157,21 @@ pub fn State.is_safety_task(self, id: Str) -> Bool {
   claim if @tasks.row(id) is some(task) { result == task.details.is_safety }
 
   @tasks.get(id)?.details.is_safety == true
+}
+
+pub fn State.add_draw(edit self, job_id: Str, picks: [Pick]) {
+  @draws.insert(job_id, Private(instructors, Draw { picks }))
+}
+
+// These two are for the proofs in secrecy.stet.
+pub fn State.without_draws(self) -> State { @with_draws_of(State {}) }
+
+pub fn State.with_draws_of(self, other: State) -> State {
+  claim identical(result.draws, other.draws)
+
+  var twin = copy self
+  twin.draws = copy other.draws
+  twin
 }
 
 // For an id that came from a saved row, and not from a caller.

@@ -1,12 +1,17 @@
 import calls { Seen }
+import tasks
 import server/access_test { Customer }
-import server/scenarios { Reply, TestClient, anonymous }
+import server/scenarios { Reply, TestClient, anonymous, wait }
 import server/two_worlds
 import ../share/room_status { Move }
 import ./account { joined, signed_in }
+import ./assigning
+import ./checklist
 import ./finishing
 import ./front_desk
-import ./hotel { finish_room, finished_room, inspect, open_hotel, set_safety, take_room, tile_of }
+import ./hotel {
+  finish_room, finished_room, inspect, open_hotel, open_large_hotel, set_safety, take_room, tile_of,
+}
 import ./main { play }
 import ./people { invited }
 import ./rooms
@@ -34,7 +39,7 @@ fn play_in_hotel(scene: fn()) {
   })
 }
 
-// Each of the next three plays a scene twice, changing only a secret, and fails if any route then
+// Each of the next five plays a scene twice, changing only a secret, and fails if any route then
 // sends an outsider something different.
 test "a student can't tell what was drawn, even by taking the room back" with scenarios {
   set_time_limit(5m)
@@ -48,7 +53,18 @@ test "a student can't tell what was drawn, even by taking the room back" with sc
       () => finish_with_task_drawn(ines, ann, ids, "Towels"),
     )
     ann.send(Server.finishing.take_back(ids[1]))
+    try_staff_calls(ann)
   })
+}
+
+// The worlds can't make up arguments for these two.
+fn try_staff_calls(outsider: TestClient) {
+  for call in [
+    outsider.post_call(Server.assigning.assign("a room", "a student")),
+    outsider.post_call(Server.checklist.add_standard()),
+  ] {
+    expect call.status() is 401 | 403
+  }
 }
 
 // A task that's marked as safety for a moment is sure to be drawn. This ends by beginning the first
@@ -65,6 +81,76 @@ fn finish_with_task_drawn(
   instructor.post_call(Server.inspecting.begin(ids[0]))
 }
 
+// The tasks are the same in both worlds, and this fails unless the instructor sees a difference.
+test "a student can't tell which spot checks came up" with scenarios {
+  set_time_limit(5m)
+  two_worlds.run(play, worlds => {
+    (ines, (ann, _)) = (open_large_hotel("1-4"), invited("ann"))
+    ids = ["1", "2", "3"].map(number => take_room(ann, number))
+    _ = worlds.secretly_either(
+      owner: ines,
+      outsiders: [copy ann],
+      () => finish_with_luck(ines, ann, ids, skips_seed: false),
+      () => finish_with_luck(ines, ann, ids, skips_seed: true),
+    )
+    ann.send(Server.finishing.take_back(ids[1]))
+    try_staff_calls(ann)
+  })
+}
+
+// A call that's refused still uses up a seed, so the rooms then get other ones. Both worlds wait
+// for the same time, so that the rooms are finished at the same moments.
+fn finish_with_luck(
+  instructor: TestClient,
+  student: TestClient,
+  ids: [Text],
+  skips_seed: Bool,
+) -> Reply {
+  refused = Server.finishing.finish("none", Seen.of(Moment.epoch()))
+  _ = tasks.all(() => wait(1s), () => if skips_seed { _ = student.post_call(refused) })
+  for id in ids { finish_room(student, id) }
+  instructor.post_call(Server.inspecting.begin(ids[0]))
+}
+
+test "a student can't tell how many tasks were drawn, or whether any was a spot check"
+    with scenarios {
+  set_time_limit(5m)
+  two_worlds.run(play, worlds => {
+    (ines, (ann, _)) = (open_large_hotel("1-4"), invited("ann"))
+    ids = ["1", "2", "3"].map(number => take_room(ann, number))
+    _ = worlds.secretly_either(
+      owner: ines,
+      outsiders: [copy ann],
+      () => finish_with_tasks_retired(ines, ann, ids, is_retired: true),
+      () => finish_with_tasks_retired(ines, ann, ids, is_retired: false),
+    )
+    ann.send(Server.finishing.take_back(ids[1]))
+    try_staff_calls(ann)
+  })
+}
+
+// Nothing at all is drawn while every task is retired.
+fn finish_with_tasks_retired(
+  instructor: TestClient,
+  student: TestClient,
+  ids: [Text],
+  is_retired: Bool,
+) -> Reply {
+  set_all_retired(instructor, is_retired)
+  for id in ids { finish_room(student, id) }
+  set_all_retired(instructor, false)
+  spot_checks =
+    hotel.sheet_of(instructor, ids[0]).checks.count(check => check.reason is :spot_check)
+  expect (spot_checks == 0) == is_retired
+  instructor.post_call(Server.inspecting.sheet(ids[0]))
+}
+
+fn set_all_retired(instructor: TestClient, is_retired: Bool) {
+  for task in instructor.send(Server.checklist.list()) {
+    instructor.send(Server.checklist.set_retired(Seen.of(task), is_retired))
+  }
+}
+
 test "neither reception nor another student can tell that a room was sent back" with scenarios {
   set_time_limit(5m)
   two_worlds.run(play, worlds => {
@@ -72,9 +158,10 @@ test "neither reception nor another student can tell that a room was sent back" 
     sheet = hotel.sheet_of(ines, finished_room(invited("ann").0, "101"))
     _ = worlds.secretly(
       owner: ines,
-      outsiders: [bo, rex, anonymous()],
+      outsiders: [copy bo, copy rex, anonymous()],
       () => ines.post_call(hotel.deciding(sheet, missed: ["Alarm"])),
     )
+    for outsider in [bo, rex, anonymous()] { try_staff_calls(outsider) }
   })
 }
 
@@ -84,10 +171,11 @@ test "only instructors can tell what someone's email address is" with scenarios 
     (admin, (bo, _)) = (signed_in("admin"), invited("bo"))
     _ = worlds.secretly_either(
       owner: admin,
-      outsiders: [bo, anonymous()],
+      outsiders: [copy bo, anonymous()],
       () => admin.post_call(Server.people.invite("Ann", "ann@example.com", :student)),
       () => admin.post_call(Server.people.invite("Ann", "amy@example.com", :student)),
     )
+    for outsider in [bo, anonymous()] { try_staff_calls(outsider) }
   })
 }
 
@@ -106,12 +194,12 @@ const not_for_reception = """
 fn work_a_shift(instructor: TestClient, student: TestClient, name: Str) {
   numbers = ["a", "b", "c", "d"].map(letter => Text("{name} {letter}"))
   instructor.send(Server.rooms.add(numbers.join(","), 1))
-  id = take_room(student, numbers[0])
-  student.send(Server.jobs.set_ticked(student.send(Server.jobs.steps(id))[0].task_id, id, true))
-  _ = finished_room(student, numbers[1])
   sheet = hotel.sheet_of(instructor, finished_room(student, numbers[2]))
   fault = inspecting.Fault.of("Try again, {name}.") else never
   instructor.send(hotel.deciding(sheet, missed: ["Alarm"], fault: fault))
+  id = take_room(student, numbers[0])
+  student.send(Server.jobs.set_ticked(student.send(Server.jobs.steps(id))[0].task_id, id, true))
+  _ = finished_room(student, numbers[1])
   inspect(instructor, finished_room(student, numbers[3]))
   for move in [Move.check_in, Move.check_out] {
     instructor.send(

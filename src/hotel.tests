@@ -22,6 +22,14 @@ pub fn open_hotel() -> TestClient {
   instructor
 }
 
+// Returns an instructor. Three of the twelve tasks are for safety.
+pub fn open_large_hotel(numbers: Str) -> TestClient {
+  instructor = signed_in("admin")
+  instructor.send(Server.checklist.add_standard())
+  instructor.send(Server.rooms.add(numbers, 1))
+  instructor
+}
+
 pub fn add_task(instructor: TestClient, title: Title, is_safety: Bool = false) -> Text {
   instructor.send(Server.checklist.add(TaskDetails { title, standard: "", is_safety }))
 }

@@ -2,24 +2,16 @@
 // account of what that student has passed and missed.
 import server/scenarios { TestClient, wait }
 import ./account { signed_in }
-import ./hotel { deciding, finished_room, sheet_of }
+import ./hotel { deciding, finished_room, open_large_hotel, sheet_of }
 import ./main { play }
 import ./people { invited }
 import ./progress
 import ./rooms
 
-// Returns an instructor. Three of the twelve tasks are for safety.
-fn open_large_hotel() -> TestClient {
-  instructor = signed_in("admin")
-  instructor.send(Server.checklist.add_standard())
-  instructor.send(Server.rooms.add("0-59", 1))
-  instructor
-}
-
 test "spot checks thin out as a student keeps passing, and safety checks don't" with scenarios {
   set_time_limit(120s)
   play(() => {
-    (ines, (ann, _)) = (open_large_hotel(), invited("ann"))
+    (ines, (ann, _)) = (open_large_hotel("0-59"), invited("ann"))
     var spot_checks = List<List<Check>>()
     for number in 0..60 {
       sheet = sheet_of(ines, finished_room(ann, "{number}"))
@@ -43,7 +35,7 @@ test "spot checks thin out as a student keeps passing, and safety checks don't" 
 test "sheets and records agree with a plain history" (slips: [u8; 12]) with scenarios {
   set_time_limit(5m)
   play(() => {
-    (ines, (ann, ann_id)) = (open_large_hotel(), invited("ann"))
+    (ines, (ann, ann_id)) = (open_large_hotel("0-59"), invited("ann"))
     var history = Map<Text, Text>()  // by title, with P for a pass and M for a miss
     for number, slip in slips {
       sheet = sheet_of(ines, finished_room(ann, "{number}"))

@@ -1,12 +1,10 @@
 // These follow a student through many rooms on the real server, and compare each sheet with a plain
 // account of what that student has passed and missed.
 import server/scenarios { TestClient, wait }
-import ./account { signed_in }
 import ./hotel { deciding, finished_room, open_large_hotel, sheet_of }
 import ./main { play }
 import ./people { invited }
 import ./progress
-import ./rooms
 
 test "spot checks thin out as a student keeps passing, and safety checks don't" with scenarios {
   set_time_limit(120s)

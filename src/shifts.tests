@@ -1,0 +1,262 @@
+// Two students, an instructor and reception work a shift of random actions, on the real server and
+// in plain_hotel.tests. The two have to agree on what's refused, and on all that's shown.
+import calls { Seen }
+import random
+import server/scenarios { TestClient, kill, start }
+import ../share/room_status { Move, Status }
+import ../share/task_details { Title }
+import ./assigning
+import ./board
+import ./checklist
+import ./finishing
+import ./front_desk
+import ./hotel { open_hotel }
+import ./jobs { Holder }
+import ./main { play }
+import ./people { invited }
+import ./plain_hotel { Action, PlainHotel, PlainRoom, PlainStanding, PlainTask }
+import ./progress
+import ./results
+import ./sheets { Sheet }
+
+test "the server agrees with a plain hotel" (seed: u32) with scenarios {
+  set_time_limit(5m)
+  play(() => { _ = work_shift(seed, 100) })
+}
+
+test "it still agrees after a long shift, which has every awkward case" with scenarios {
+  set_time_limit(5m)
+  play(() => {
+    met = work_shift(1, 600)
+    expect Case.all.filter(case => not met.has(case)).is_empty()
+  })
+}
+
+type Case =
+  | correction_passed
+  | correction_missed
+  | correction_missed_after_handover
+  | first_look_after_handover
+  | first_look_in_later_round
+  | earlier_work_passed_after_miss
+  | required_since_draw
+  | retired_since_draw
+  | taken_back_after_being_sent_back
+  | taken_back_too_late
+
+const names = ["ann", "bo"]
+const numbers = ["101", "102", "103"]
+const most_tasks = 6
+
+// `job_ids` has each room's latest job, even if that's over.
+type Shift {
+  instructor: TestClient,
+  reception: TestClient,
+  students: List<(TestClient, Text)>,
+  titles: List<Text> = ["Alarm", "Bed", "Towels"],
+  job_ids: List<Text> = ["none", "none", "none"],
+  plain: PlainHotel,
+  met: Set<Case> = Set(),
+}
+
+// Returns the awkward cases that came up.
+fn work_shift(seed: u32, length: Int) -> Set<Case> {
+  var rng = random.new(seed)
+  var shift = Shift {
+    instructor: open_hotel(),
+    reception: invited("rex", :reception).0,
+    students: names.map(name => invited(name)),
+    plain: PlainHotel {
+      tasks: [true, false, false].map(is_safety => PlainTask { is_safety }),
+      rooms: numbers.map(_ => PlainRoom {}),
+    },
+  }
+
+  while shift.plain.now < length {
+    action = any_action(edit rng, shift.titles.size)
+    is_allowed = shift.plain.allows(action)
+
+    // Most actions don't suit their room, so only some of those are sent.
+    if not is_allowed and rng.below(8) > 0 { continue }
+    shift.send(action) catch refusal {
+      expect not is_allowed and refusal.kind is :invalid | :not_found
+      if action is :take_back(student, room)
+          and shift.plain.rooms[room].student == student
+          and shift.plain.rooms[room].is_begun {
+        shift.met.add(:taken_back_too_late)
+      }
+
+      continue
+    }
+
+    expect is_allowed
+    shift.note_cases(action)
+    shift.plain.apply(action)
+    shift.compare_board()
+    if action is :decide(room, _) | :hand_over(_, room) { shift.compare_results(room) }
+    if action is :decide(_, _) | :restart { shift.compare_records() }
+  }
+
+  shift.compare_records()
+  shift.met
+}
+
+fn any_action(edit rng: random.Rng, task_count: Int) -> Action {
+  (student, room, task) = (rng.below(names.size), rng.below(numbers.size), rng.below(task_count))
+  match rng.below(200) {
+    0..=19 => :take_room(student, room)
+    20..=29 => :assign(student, room)
+    30..=33 => :give_up(student, room)
+    34..=43 => :hand_over(student, room)
+    44..=83 => :finish(student, room)
+    84..=99 => :take_back(student, room)
+    100..=107 => :begin(room)
+    108..=131 => :decide(room, [rng.below(task_count * 2), rng.below(task_count * 2)])
+    132..=191 => :move_room(room, Move.all[rng.below(Move.all.size)])
+    192..=194 => :switch_safety(task)
+    195..=196 => :switch_retired(task)
+    197..=198 if task_count < most_tasks => :add_task(rng.below(2) == 0)
+    197..=198 => :switch_safety(task)
+    else => :restart
+  }
+}
+
+// ## Acting
+
+fn Shift.send(edit self, action: Action) {
+  match action {
+    :take_room(student, room) =>
+      @job_ids[room] = hotel.take_room(@students[student].0, numbers[room])
+    :assign(student, room) => {
+      room_id = hotel.tile_of(@instructor, numbers[room]).state.id
+      @job_ids[room] = @instructor.send(Server.assigning.assign(room_id, @students[student].1))
+    }
+    :give_up(student, room) => @students[student].0.send(Server.assigning.give_up(@holder(room)))
+    :hand_over(student, room) =>
+      @instructor.send(Server.assigning.hand_over(@holder(room), @students[student].1))
+    :finish(student, room) => hotel.finish_room(@students[student].0, @job_ids[room])
+    :take_back(student, room) =>
+      @students[student].0.send(Server.finishing.take_back(@job_ids[room]))
+    :begin(room) => _ = @compared_sheet(room)
+    :decide(room, missed) => {
+      sheet = @compared_sheet(room)
+      titles = sheet.checks.map(check => check.details.title[..])
+      @instructor.send(hotel.deciding(sheet, titles.filter(title => missed.has(@position(title)))))
+    }
+    :move_room(room, move) => {
+      seen = Seen.of(hotel.tile_of(@reception, numbers[room]).state)
+      @reception.send(Server.front_desk.move_room(seen, move))
+    }
+    :add_task(is_safety) => {
+      title = Title.of("Task {@titles.size}") else never
+      _ = hotel.add_task(@instructor, title, is_safety: is_safety)
+      @titles.push(title)
+    }
+    :switch_safety(task) =>
+      hotel.set_safety(@instructor, @titles[task], not @plain.tasks[task].is_safety)
+    :switch_retired(task) => {
+      listed = @instructor.send(Server.checklist.list())[task]
+      @instructor.send(Server.checklist.set_retired(Seen.of(listed), not listed.is_retired))
+    }
+    :restart => {
+      kill()
+      start([])
+    }
+  }
+}
+
+fn Shift.holder(self, room: Int) -> Seen<Holder> {
+  Seen.of(@instructor.send(Server.jobs.summary(@job_ids[room])).holder)
+}
+
+fn Shift.position(self, title: Str) -> Int {
+  @titles.find_where(it => it == title) else panic("no such task")
+}
+
+// ## Comparing
+
+// Begins the inspection.
+fn Shift.compared_sheet(edit self, room: Int) -> Sheet {
+  sheet = hotel.sheet_of(@instructor, @job_ids[room])
+  shown = sheet.checks.map(check => (@position(check.details.title), check.reason))
+  @plain.learn_spot_checks(room, shown.filter(it => it.1 is :spot_check).map(it => it.0))
+  expect shown == @plain.sheet(room)
+  sheet
+}
+
+fn Shift.compare_board(self) {
+  tiles = @instructor.send(Server.board.tiles())
+  expect tiles.map(tile => tile.state.status) == @plain.rooms.map(room => room.status)
+  expect tiles.map(tile => tile.work?.student)
+    == @plain.rooms.map(room => room.student.map(it => Text(names[it])))
+
+  // Reception can't see who has a room, or how it's going.
+  for room, tile in @reception.send(Server.board.tiles()) {
+    status = @plain.rooms[room].status
+    expect tile.work is none
+    expect tile.state.status
+      == if status is :waiting | :correcting { Status.preparing } else { status }
+  }
+}
+
+// The student who has a room sees what to correct, and the reports of their own work.
+fn Shift.compare_results(self, room: Int) {
+  (id, plain) = (@job_ids[room], @plain.rooms[room])
+  student = plain.student else panic("someone has it")
+  client = @students[student].0
+  latest = plain.looks.last()?.found_at
+  sent_back = plain.looks.filter(look => look.found_at == latest and not look.is_pass)
+  expect client.send(Server.results.corrections(id)).map(it => @position(it.details.title))
+    == sent_back.map(look => look.task)
+  expect client.send(Server.results.reports(id)).size == plain.rounds.count(it => it == student)
+  expect @students[1 - student].0.send(Server.results.reports(id)) fails e and e.kind is :not_found
+}
+
+fn Shift.compare_records(self) {
+  for student, (client, id) in @students {
+    shown = client.send(Server.progress.of_student(id))
+    outcomes = @plain.outcomes.filter(outcome => outcome.student == student)
+    expect shown.totals.rooms == outcomes.size
+    expect shown.totals.right_first_time == outcomes.count(outcome => outcome.was_right)
+    expect shown.standings.size == @plain.tasks.count(task => not task.is_retired)
+    for standing in shown.standings {
+      task = @position(standing.title)
+      progress.Standing { was_missed_last_time, run, passes, misses, chance, .. } = standing
+      expect PlainStanding { was_missed_last_time, run, passes, misses }
+        == @plain.standing(student, task)
+      expect chance == @plain.chance(student, task)
+    }
+  }
+}
+
+// This is called before the plain hotel takes the action.
+fn Shift.note_cases(edit self, action: Action) {
+  if action is :take_back(_, room) and not @plain.rooms[room].rounds.is_empty() {
+    @met.add(:taken_back_after_being_sent_back)
+  }
+
+  :decide(room, missed) = action else return
+  plain = @plain.rooms[room]
+  first = plain.first else panic("it has been finished")
+  was_handed_over = plain.student != first.student
+  for (task, reason) in @plain.sheet(room) {
+    is_pass = not missed.has(task)
+    if plain.looks.any(look => look.task == task) {
+      @met.add(if is_pass { :correction_passed } else { :correction_missed })
+      if was_handed_over and not is_pass { @met.add(:correction_missed_after_handover) }
+      continue
+    }
+
+    missed_since = @plain.history.any(
+      look => look.task == task
+        and look.student == first.student
+        and not look.is_pass
+        and look.found_at > first.at
+    )
+    if is_pass and missed_since { @met.add(:earlier_work_passed_after_miss) }
+    if was_handed_over { @met.add(:first_look_after_handover) }
+    if not plain.rounds.is_empty() { @met.add(:first_look_in_later_round) }
+    if reason is not :spot_check and not first.required.has(task) { @met.add(:required_since_draw) }
+    if @plain.tasks[task].is_retired { @met.add(:retired_since_draw) }
+  }
+}

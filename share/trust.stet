@@ -27,6 +27,11 @@ pub data Record { run: Int = 0, passes: Int = 0, misses: Int = 0, missed_at: Mom
 
 pub fn Record.was_missed_last_time(self) -> Bool { @missed_at is not none and @run == 0 }
 
+// The draw and its rules both ask that, so only this would notice it being true too often.
+pub proof fn only_an_open_miss_is_missed_last_time(record: Record) {
+  claim if record.missed_at is none or record.run > 0 { not record.was_missed_last_time() }
+}
+
 pub fn Record.after_miss(self, now: Moment) -> Record {
   claim result.was_missed_last_time() and level_for(result.run) == :learning
 

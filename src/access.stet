@@ -136,7 +136,7 @@ pub fn picks(db: State, user: User, job_id: Str) -> List<Pick> {
 
 // A student's record of one task, for that student and for instructors.
 pub fn record(db: State, user: User, student_id: Str, task_id: Str) -> Record {
-  claim succeeds == (user.id == student_id or has_duty(user, :instruct))
+  claim succeeds == (user.id == student_id or user.role >= Role.instructor.rank())
   claim if succeeds { db.record_of(student_id, task_id) == result }
   claim if succeeds {
     result.was_missed_last_time() == db.missed_last_time(student_id, task_id)

@@ -33,6 +33,13 @@ export mutation decide(
   seen: Seen<Sheet>,
   findings: List<Finding>,
 ) {
+  // The rules start from the saved verdicts, so only this says that they're the instructor's.
+  claim if succeeds {
+    db.jobs.row(seen.value.job_id) is some(saved)
+      and saved.inspections.last() is some(inspection)
+      and are_as_found(inspection.verdicts, findings)
+  }
+
   id = seen.value.job_id
   var job = access.job_to_inspect(db, instructor, id)
   finish = job.first_finish else panic("only a finished room is inspected")
@@ -68,7 +75,16 @@ export mutation decide(
   db.jobs.put(id, job)
 }
 
+spec fn are_as_found(verdicts: [Verdict], findings: [Finding]) -> Bool {
+  every verdict in verdicts {
+    any finding in findings {
+      finding.task_id == verdict.task_id and finding.fault == verdict.fault
+    }
+  }
+}
+
 fn verdicts_on(checks: [Check], findings: [Finding]) -> List<Verdict> {
+  claim if succeeds { are_as_found(result, findings) }
   claim if succeeds { result.size == checks.size }
   claim if succeeds {
     every i in 0..checks.size { result[i].task_id == checks[i].task_id }

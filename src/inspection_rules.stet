@@ -83,7 +83,7 @@ fn ready_rooms_passed_required(before: State, after: State) -> Bool {
 fn ready_rooms_passed_draw(before: State, after: State) -> Bool {
   after.jobs.all_changes(before.jobs, (id, was, now) => {
     job = now else return true
-    if job.stage is not :ready or was?.stage == Stage.ready { return true }
+    if job.stage is not :ready or results_of(was) == results_of(now) { return true }
     picks = before.drawn(id) else return false
     picks.all(pick => job.has_passed(pick.task_id))
       and job.inspections.all(it => it.verdicts.all(verdict => job.has_passed(verdict.task_id)))

@@ -12,6 +12,9 @@ pub table Role.rank(self) -> Int {
   :admin      => 5
 }
 
+// The rules tell the roles apart by comparing their ranks.
+claim Role.student.rank() < Role.reception.rank() < Role.instructor.rank() < Role.admin.rank()
+
 pub fn with_rank(rank: Int) -> Role {
   Role.all.filter(role => role.rank() <= rank).max_by(role => role.rank()) else :student
 }

@@ -1,5 +1,6 @@
 // The rules that every change has to follow. `stet prove` shows that no mutation can break one that
 // has a `proved require`. All of them are also checked as each change is saved.
+// inspection_rules.stet, record_rules.stet and invariants.stet say what the longer ones mean.
 part of state
 
 pub State is saved_state.Stored {

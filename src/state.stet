@@ -168,6 +168,10 @@ pub fn State.without_draws(self) -> State { @with_draws_of(State {}) }
 
 pub fn State.with_draws_of(self, other: State) -> State {
   claim identical(result.draws, other.draws)
+  claim identical(
+    (result.names, result.tasks, result.rooms, result.jobs, result.records),
+    (@names, @tasks, @rooms, @jobs, @records),
+  )
 
   var twin = copy self
   twin.draws = copy other.draws

@@ -208,9 +208,10 @@ fn add_round(edit db: State, verdicts: [Verdict], stage: Stage) {
   db.jobs.put("job", Job { ..job, stage })
 }
 
-test "a pass that's overturned doesn't make a room ready" {
+test "a pass that's overturned doesn't make a room ready, or keep it so" {
   var before = hotel_with_draw(["alarm", "bed"])
-  add_round(edit before, [Verdict { ..bed_passed, task_id: "alarm" }, bed_passed], :waiting)
+  stage = each(Stage.waiting, Stage.ready)
+  add_round(edit before, [Verdict { ..bed_passed, task_id: "alarm" }, bed_passed], stage)
   expect broken(before, "ines", db => add_round(edit db, [], :ready)) == ""
   expect broken(before, "ines", db => {
     add_round(edit db, [bed_missed], :ready)

@@ -5,6 +5,7 @@
 - **What if a miss is found, or a task is marked as safety, after a room's tasks were drawn?** The draw stays as it was, and the task is inspected as well, unless the room is already ready. A ready room stays ready until someone asks for it to be prepared again.
 - **What is "last time", when rooms are inspected out of order?** A miss stands until the task passes in a room that was first declared finished after that miss was found.
 - **Whose misses count when a finished room is handed over?** Those of the student who first declared it finished, since it's their work. The second student's misses aren't added.
+- **Is a room someone's own work if they only had it in between?** No. A student who took a room over and handed it on, and has since become an instructor, may inspect it, since none of its remaining verdicts can count for them.
 
 ## Rules that always hold
 Who may see and do what:
@@ -20,6 +21,8 @@ Inspections:
 - A student can't learn which of those will be checked before they finish.
 - A room's tasks are drawn once. Declaring it finished again never changes them.
 - Only an instructor passes a task or sends it back, and a verdict is never changed or removed.
+- Nobody inspects a room that they have, or that they first declared finished.
+- Once an inspection has begun, the room can't be taken back or handed over until the verdicts are saved.
 - A room is ready only when an instructor has passed everything that was to be inspected.
 - Only an inspection changes a student's record. Correcting a miss doesn't count as a pass.
 
@@ -30,7 +33,7 @@ Rooms:
 ## Other rules that a user would notice
 - A student sees what was drawn only once it has been inspected, so they can't go back and polish just those tasks.
 - Ticks are the student's own aid. They don't affect the draw, and a room can be finished without them.
-- A student can take a room back while it waits, until an instructor begins to inspect it.
+- A student can take a room back while it waits for an instructor to begin.
 - Once a room has been declared finished, it can't be given up. If it's taken back or sent back, an instructor can hand it to another student, with the same draw. The first look at each task still counts for the student who first declared it.
 - A correction that's sent back is another miss, for the student who made it.
 - Sending a task back takes a note that says what to correct. A task that has passed isn't inspected again after a correction.

@@ -7,7 +7,7 @@ pub fn State.must_inspect(self, student_id: Str, task_id: Str) -> Bool {
   @is_safety_task(task_id) or @missed_last_time(student_id, task_id)
 }
 
-// This is for rules and claims. The claim in main.stet keeps any export from calling it.
+// This is for rules and claims. A claim in main.stet keeps any export from calling it.
 pub fn State.missed_last_time(self, student_id: Str, task_id: Str) -> Bool {
   @record_of(student_id, task_id) is some(record) and record.was_missed_last_time()
 }
@@ -16,6 +16,7 @@ pub fn State.was_drawn(self, job_id: Str, task_id: Str) -> Bool {
   @drawn(job_id) is some(picks) and picks.any(pick => pick.task_id == task_id)
 }
 
+// Exports get this from access.picks. A claim in main.stet keeps them from calling it themselves.
 pub fn State.drawn(self, job_id: Str) -> List<Pick>? {
   stored = try @draws.get(job_id)
   stored.read(private_rows.read_as(instructors))?.picks

@@ -128,3 +128,22 @@ test "of two instructors who disagree at once, one decides and the other is told
     })
   })
 }
+
+test "if a room is taken back just as its inspection begins, only one of those happens"
+    with scenarios {
+  play(() => {
+    (ines, (ann, _)) = (open_hotel(), invited("ann"))
+    id = finished_room(ann, "101")
+    simulate(only: [], () => {
+      (begun, taken_back) = tasks.all(
+        () => ines.post_call(Server.inspecting.begin(id)),
+        () => ann.post_call(Server.finishing.take_back(id)),
+      )
+      if begun.status() == 200 {
+        expect taken_back.contains("has begun") and tile_of(ines, "101").state.status is :waiting
+      } else {
+        expect begun.contains("still working") and tile_of(ines, "101").state.status is :preparing
+      }
+    })
+  })
+}

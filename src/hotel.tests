@@ -54,6 +54,11 @@ pub fn finished_room(student: TestClient, number: Str) -> Text {
   id
 }
 
+pub fn hand_over(instructor: TestClient, id: Str, student_id: Str) {
+  seen = Seen.of(instructor.send(Server.jobs.summary(id)).holder)
+  instructor.send(Server.assigning.hand_over(seen, student_id))
+}
+
 pub fn set_safety(instructor: TestClient, title: Str, is_safety: Bool) {
   listed = instructor.send(Server.checklist.list())
   task = listed.first_where(it => it.details.title == title) else panic("no such task")
@@ -84,4 +89,11 @@ pub fn deciding(
 
 pub fn inspect(instructor: TestClient, id: Str, missed: [Str] = []) {
   instructor.send(deciding(sheet_of(instructor, id), missed))
+}
+
+// Sends back a new task, which is in no draw so far. It's a safety task only while it's inspected.
+pub fn miss_new_task(instructor: TestClient, id: Str, title: Title) {
+  _ = add_task(instructor, title, is_safety: true)
+  inspect(instructor, id, missed: [title[..]])
+  set_safety(instructor, title, false)
 }

@@ -5,7 +5,8 @@ import ./checklist
 import ./draw { Reason }
 import ./finishing
 import ./hotel {
-  add_task, finish_room, finished_room, inspect, open_hotel, set_safety, sheet_of, tile_of,
+  add_task, finish_room, finished_room, hand_over, inspect, miss_new_task, open_hotel, set_safety,
+  sheet_of, take_room, tile_of,
 }
 import ./main { play }
 import ./people { invited }
@@ -56,11 +57,7 @@ test "a miss is inspected in that student's rooms until later work passes" with 
     (ines, (ann, _), (bo, _)) = (open_hotel(), invited("ann"), invited("bo"))
     ines.send(Server.rooms.add("104-105", 1))
     (first, second) = (finished_room(ann, "101"), finished_room(ann, "102"))
-
-    // This is in neither draw. It's a safety task just long enough to be inspected and missed.
-    _ = add_task(ines, "Window", is_safety: true)
-    inspect(ines, first, missed: ["Window"])
-    set_safety(ines, "Window", false)
+    miss_new_task(ines, first, "Window")
     expect reason_for(sheet_of(ines, second), "Window") == Reason.missed_last_time
     expect reason_for(sheet_of(ines, finished_room(bo, "105")), "Window") != Reason.missed_last_time
 
@@ -73,6 +70,29 @@ test "a miss is inspected in that student's rooms until later work passes" with 
     inspect(ines, third)
     expect reason_for(sheet_of(ines, finished_room(ann, "104")), "Window")
       != Reason.missed_last_time
+  })
+}
+
+test "a student's miss is inspected in a room that they take over" with scenarios {
+  play(() => {
+    (ines, (ann, _), (bo, bo_id)) = (open_hotel(), invited("ann"), invited("bo"))
+    id = finished_room(ann, "101")
+    ann.send(Server.finishing.take_back(id))
+    miss_new_task(ines, finished_room(bo, "102"), "Window")
+    hand_over(ines, id, bo_id)
+    finish_room(bo, id)
+    expect reason_for(sheet_of(ines, id), "Window") == Reason.missed_last_time
+  })
+}
+
+test "a student's miss is inspected in a room that they began and handed on" with scenarios {
+  play(() => {
+    (ines, (ann, _), (bo, bo_id)) = (open_hotel(), invited("ann"), invited("bo"))
+    id = take_room(ann, "101")
+    hand_over(ines, id, bo_id)
+    finish_room(bo, id)
+    miss_new_task(ines, finished_room(ann, "102"), "Window")
+    expect reason_for(sheet_of(ines, id), "Window") == Reason.missed_last_time
   })
 }
 

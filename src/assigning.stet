@@ -58,7 +58,9 @@ export mutation hand_over(
   }
 
   check_enrolled(tx, student_id)
-  db.jobs.put(seen.value.job_id, Job { ..job, student_id })
+  var handed_on_by = copy job.handed_on_by
+  if not handed_on_by.has(job.student_id) { handed_on_by.push(job.student_id) }
+  db.jobs.put(seen.value.job_id, Job { ..job, student_id, handed_on_by })
 }
 
 // Puts a room back on the board, for any student to take.

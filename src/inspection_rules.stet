@@ -7,6 +7,19 @@ pub fn State.must_inspect(self, student_id: Str, task_id: Str) -> Bool {
   @is_safety_task(task_id) or @missed_last_time(student_id, task_id)
 }
 
+// The same for a room, in which any of the work may be by any student who has had it.
+pub fn State.must_inspect_in(self, job: Job, task_id: Str) -> Bool {
+  @must_inspect(job.student_id, task_id)
+    or (job.first_finish is some(finish) and @must_inspect(finish.student_id, task_id))
+    or job.handed_on_by.any(student_id => @must_inspect(student_id, task_id))
+}
+
+fn remembers_students(was: Job?, now: Job?) -> Bool {
+  (some(earlier), some(later)) = (was, now) else return true
+  (later.student_id == earlier.student_id or later.handed_on_by.has(earlier.student_id))
+    and earlier.handed_on_by.all(student_id => later.handed_on_by.has(student_id))
+}
+
 // This is for rules and claims. A claim in main.stet keeps any export from calling it.
 pub fn State.missed_last_time(self, student_id: Str, task_id: Str) -> Bool {
   @record_of(student_id, task_id) is some(record) and record.was_missed_last_time()
@@ -74,9 +87,8 @@ fn ready_rooms_passed_required(before: State, after: State) -> Bool {
   after.jobs.all_changes(before.jobs, (_, was, now) => {
     job = now else return true
     if job.stage is not :ready or was?.stage == Stage.ready { return true }
-    finish = job.first_finish else return false
     before.current_task_ids().all(task_id => {
-      not before.must_inspect(finish.student_id, task_id) or job.has_passed(task_id)
+      not before.must_inspect_in(job, task_id) or job.has_passed(task_id)
     })
   })
 }

@@ -43,10 +43,11 @@ pub data FirstFinish {
   spot_checks: List<Int>? = none,
 }
 
-// `rounds` says whose work each inspection was of.
+// `students` has everyone who has had it, and `rounds` says whose work each inspection was of.
 pub data PlainRoom {
   status: Status = :to_prepare,
   student: Int? = none,
+  students: List<Int> = [],
   is_begun: Bool = false,
   first: FirstFinish? = none,
   looks: List<Look> = [],
@@ -91,9 +92,13 @@ pub fn PlainHotel.apply(edit self, action: Action) {
     :take_room(student, room) | :assign(student, room) => @rooms[room] = PlainRoom {
       status: :preparing,
       student,
+      students: [student],
     }
     :give_up(_, room) => @rooms[room] = PlainRoom {}
-    :hand_over(student, room) => @rooms[room].student = student
+    :hand_over(student, room) => {
+      @rooms[room].student = student
+      @rooms[room].students.push(student)
+    }
     :finish(student, room) => {
       if @rooms[room].first is none { @rooms[room].first = @first_finish(student) }
       @rooms[room].status = :waiting
@@ -153,7 +158,7 @@ pub fn PlainHotel.sheet(self, room: Int) -> List<(Int, Reason)> {
       due.push((task, reason))
     } else if spot_checks.has(task) {
       due.push((task, :spot_check))
-    } else if @why_required(first.student, task) is some(reason) {
+    } else if @rooms[room].students.filter_map(it => @why_required(it, task)) is [reason, ..] {
       due.push((task, reason))
     }
   }

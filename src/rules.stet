@@ -59,6 +59,10 @@ pub State is saved_state.Stored {
       tx.keeps_rule("a student works only on their own rooms", only_own_jobs or is_instructor)
     proved require kept_own_jobs
 
+    remembers = jobs.all_changes(before.jobs, (_, was, now) => remembers_students(was, now))
+    kept_students = tx.keeps_rule("a room remembers each student who has had it", remembers)
+    proved require kept_students
+
     is_drawn_once = draws.all_old_rows(before.draws, _ => false)
       and jobs.all_changes(before.jobs, (_, was, now) => {
         was?.first_finish is none or was?.first_finish == now?.first_finish

@@ -16,11 +16,10 @@ pub data Sheet { job_id: Text, round: Int, checks: List<Check> }
 // Whether this task still has to pass before the room is ready.
 pub spec fn is_due(db: State, job_id: Str, job: Job, task_id: Str) -> Bool {
   task = db.tasks.row(task_id) else return false
-  finish = job.first_finish else return false
   not job.has_passed(task_id)
     and (job.has_verdict_on(task_id)
       or db.was_drawn(job_id, task_id)
-      or (not task.is_retired and db.must_inspect(finish.student_id, task_id)))
+      or (not task.is_retired and db.must_inspect_in(job, task_id)))
 }
 
 pub fn sheet_for(db: State, instructor: User, job_id: Str, job: Job) -> Sheet {

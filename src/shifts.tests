@@ -40,6 +40,7 @@ type Case =
   | first_look_in_later_round
   | earlier_work_passed_after_miss
   | required_since_draw
+  | missed_by_other_student
   | retired_since_draw
   | taken_back_after_being_sent_back
   | taken_back_too_late
@@ -132,8 +133,7 @@ fn Shift.send(edit self, action: Action) {
       @job_ids[room] = @instructor.send(Server.assigning.assign(room_id, @students[student].1))
     }
     :give_up(student, room) => @students[student].0.send(Server.assigning.give_up(@holder(room)))
-    :hand_over(student, room) =>
-      @instructor.send(Server.assigning.hand_over(@holder(room), @students[student].1))
+    :hand_over(student, room) => hotel.hand_over(@instructor, @job_ids[room], @students[student].1)
     :finish(student, room) => hotel.finish_room(@students[student].0, @job_ids[room])
     :take_back(student, room) =>
       @students[student].0.send(Server.finishing.take_back(@job_ids[room]))
@@ -257,6 +257,12 @@ fn Shift.note_cases(edit self, action: Action) {
     if was_handed_over { @met.add(:first_look_after_handover) }
     if not plain.rounds.is_empty() { @met.add(:first_look_in_later_round) }
     if reason is not :spot_check and not first.required.has(task) { @met.add(:required_since_draw) }
+    if reason is :missed_last_time
+        and not first.required.has(task)
+        and not @plain.standing(first.student, task).was_missed_last_time {
+      @met.add(:missed_by_other_student)
+    }
+
     if @plain.tasks[task].is_retired { @met.add(:retired_since_draw) }
   }
 }

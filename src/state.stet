@@ -64,6 +64,7 @@ pub data Inspection { student_id: Text, instructor_id: Text, at: Moment, verdict
 pub data Job {
   room_id: Text,
   student_id: Text,
+  handed_on_by: List<Text> = [],  // the ids of the students who had it before
   stage: Stage = :preparing,
   since: Moment,
   ticked: List<Text> = [],  // the ids of the tasks that the student has ticked

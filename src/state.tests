@@ -53,9 +53,16 @@ test "only an instructor lists the rooms" {
 }
 
 test "a student works only on their own rooms" {
-  for_bo = Job { ..anns_job, student_id: "bo" }
+  for_bo = Job { ..anns_job, student_id: "bo", handed_on_by: ["ann"] }
   expect broken(hotel(), "ines", db => db.jobs.put("job", for_bo)) == ""
   expect broken(hotel(), each("ann", "bo"), db => db.jobs.put("job", for_bo)).contains("their own")
+}
+
+test "a room remembers each student who has had it" {
+  var before = hotel()
+  before.jobs.put("job", Job { ..anns_job, handed_on_by: ["cy"] })
+  forgetful = Job { ..anns_job, student_id: "bo", handed_on_by: [each("ann", "cy")] }
+  expect broken(before, "ines", db => db.jobs.put("job", forgetful)).contains("remembers")
 }
 
 test "a room has one student at a time" {
@@ -161,8 +168,8 @@ test "a room isn't taken back once its inspection has begun" {
     expect broken(before, "ann", db => db.jobs.put("job", dodge)).contains("has begun")
   }
 
-  expect broken(before, "ines", db => db.jobs.put("job", Job { ..begun_job, student_id: "bo" }))
-    .contains("has begun")
+  handed_over = Job { ..begun_job, student_id: "bo", handed_on_by: ["ann"] }
+  expect broken(before, "ines", db => db.jobs.put("job", handed_over)).contains("has begun")
 }
 
 test "nobody inspects their own work" {
@@ -190,6 +197,18 @@ test "a ready room has passed what was drawn, sent back, missed last time or is 
   expect broken(before, "ines", db => release(edit db, ["alarm"], ["bed"])).contains("a ready room")
   miss_bed(edit before)
   expect broken(before, "ines", db => release(edit db, ["alarm"])).contains("a ready room")
+}
+
+test "a ready room has passed what was missed last time by anyone who has had it" {
+  var before = hotel_with_draw(["alarm"])
+  job = each(Job { ..waiting_job, student_id: "bo" }, Job { ..waiting_job, handed_on_by: ["bo"] })
+  before.jobs.put("job", job)
+  set_record(edit before, "bo", "bed", one_miss)
+  expect broken(before, "ines", db => {
+    release(edit db, ["alarm"])
+    inspections = db.saved_job("job").inspections
+    db.jobs.put("job", Job { ..job, stage: :ready, inspections })
+  }).contains("every safety task and missed task")
 }
 
 const bed_passed = Verdict { task_id: "bed", reason: :spot_check, fault: none }

@@ -4,7 +4,7 @@
 - **Should a beginner have every task checked?** They would then know what will be checked, which the brief forbids. So a task with no run of passes has an 80% chance, and not 100%.
 - **What if a miss is found, or a task is marked as safety, after a room's tasks were drawn?** The draw stays as it was, and the task is inspected as well, unless the room is already ready. A ready room stays ready until someone asks for it to be prepared again.
 - **What is "last time", when rooms are inspected out of order?** A miss stands until the task passes in a room that was first declared finished after that miss was found.
-- **Whose misses count when a finished room is handed over?** Those of the student who first declared it finished, since it's their work. The second student's misses aren't added.
+- **Whose misses are inspected when a room is handed over?** Those of every student who has had it, since any of them may have done the task. The draw stays as it was, and those tasks are inspected as well.
 - **Is a room someone's own work if they only had it in between?** No. A student who took a room over and handed it on, and has since become an instructor, may inspect it, since none of its remaining verdicts can count for them.
 
 ## Rules that always hold
@@ -16,7 +16,7 @@ Who may see and do what:
 
 Inspections:
 - Every safety task is inspected in every room.
-- A task that the student failed last time is inspected.
+- A task is inspected if any student who has had the room failed it last time.
 - Any other task may be inspected, and may be skipped. A longer run of passes never makes it likelier.
 - A student can't learn which of those will be checked before they finish.
 - A room's tasks are drawn once. Declaring it finished again never changes them.

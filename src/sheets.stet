@@ -1,10 +1,9 @@
 // What is left to inspect in a room.
 import server/backend { User }
 import ../share/task_details { TaskDetails }
-import ../share/trust { Record }
 import ./access
 import ./checklist { ListedTask }
-import ./draw { Candidate, Pick, Reason }
+import ./draw { Pick, Reason }
 import ./state { Job, State }
 
 // `sent_back_for` is the instructor's note, if this is a second look at a task.
@@ -40,7 +39,6 @@ pub fn sheet_for(db: State, instructor: User, job_id: Str, job: Job) -> Sheet {
   claim if succeeds { result.checks.all_distinct(check => check.task_id) }
 
   picks = access.picks(db, instructor, job_id)
-  finish = job.first_finish else panic("only a finished room is inspected")
   var checks = List<Check>()
   tasks = checklist.in_order(db)
   for done, task in tasks {
@@ -52,8 +50,8 @@ pub fn sheet_for(db: State, instructor: User, job_id: Str, job: Job) -> Sheet {
 
     invariant every check in checks { is_due(db, job_id, job, check.task_id) }
 
-    record = access.record(db, instructor, finish.student_id, task.id)
-    reason = reason_to_check(task, job, picks, record) else continue
+    reason = reason_to_check(task, job, picks, was_missed(db, instructor, job, task.id))
+      else continue
     sent_back_for = job.last_verdict(task.id)?.fault
     checks.push(Check { task_id: task.id, details: task.details, reason, sent_back_for })
   }
@@ -61,7 +59,16 @@ pub fn sheet_for(db: State, instructor: User, job_id: Str, job: Job) -> Sheet {
   Sheet { job_id, round: job.inspections.size + 1, checks }
 }
 
-fn reason_to_check(task: ListedTask, job: Job, picks: [Pick], record: Record) -> Reason? {
+// Whether anyone who has had the room missed this task last time.
+fn was_missed(db: State, instructor: User, job: Job, task_id: Str) -> Bool {
+  claim if succeeds {
+    (db.is_safety_task(task_id) or result) == db.must_inspect_in(job, task_id)
+  }
+
+  job.student_ids().any(id => access.record(db, instructor, id, task_id).was_missed_last_time())
+}
+
+fn reason_to_check(task: ListedTask, job: Job, picks: [Pick], was_missed_last_time: Bool) -> Reason? {
   if job.last_verdict(task.id) is some(verdict) {
     return if verdict.fault is none { none } else { verdict.reason }
   }
@@ -69,6 +76,7 @@ fn reason_to_check(task: ListedTask, job: Job, picks: [Pick], record: Record) ->
   if picks.first_where(pick => pick.task_id == task.id) is some(pick) { return pick.reason }
   if task.is_retired { return none }
 
-  // Since the draw, this task may have been marked as safety, or missed in another room.
-  Candidate { task_id: task.id, is_safety: task.details.is_safety, record }.required_reason()
+  // The draw went by one student, and a task may have been marked as safety or missed since then.
+  if task.details.is_safety { return :safety }
+  if was_missed_last_time { :missed_last_time } else { none }
 }

@@ -73,6 +73,15 @@ pub data Job {
   inspections: List<Inspection> = [],
 } where first_finish is not none or (stage is :preparing and inspections.is_empty())
 
+// Everyone who has had the room, perhaps more than once. A job that an older build saved names only
+// the student who has it and the one who first finished it.
+pub fn Job.student_ids(self) -> List<Text> {
+  var ids = copy @handed_on_by
+  ids.push(@student_id)
+  if @first_finish is some(finish) { ids.push(finish.student_id) }
+  ids
+}
+
 pub fn Job.add_inspection(edit self, inspection: Inspection) {
   require @first_finish is not none
   claim @first_finish == old @first_finish

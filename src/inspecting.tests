@@ -130,6 +130,21 @@ test "a room isn't released with a task skipped, from an old sheet, or by its st
   })
 }
 
+test "a student who becomes an instructor can't pass a correction that they made" with scenarios {
+  play(() => {
+    (ines, (ann, ann_id), (bo, bo_id)) = (open_hotel(), invited("ann"), invited("bo"))
+    id = finished_room(ann, "101")
+    inspect(ines, id, missed: ["Alarm"])
+    hand_over(ines, id, bo_id)
+    finish_room(bo, id)
+    bo.send(Server.finishing.take_back(id))
+    hand_over(ines, id, ann_id)
+    finish_room(ann, id)
+    ines.send(Server.people.set_role(bo_id, :instructor))
+    expect inspect(bo, id) fails e and e.message == "You can't inspect your own work."
+  })
+}
+
 test "of two instructors who disagree at once, one decides and the other is told" with scenarios {
   play(() => {
     (ines, (ivo, _)) = (open_hotel(), invited("ivo", :instructor))

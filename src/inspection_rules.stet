@@ -75,12 +75,13 @@ fn is_inspection_step(was: Job?, now: Job?) -> Bool {
     or (now?.inspector_id is not none and now?.inspector_id != was?.inspector_id)
 }
 
-// A verdict can count for the student who has the room, or for the one who first finished it.
+// Anyone who has had the room may have done some of the work.
 fn is_others_work(job: Job?, user_id: Str) -> Bool {
   saved = job else return false
   saved.first_finish is some(finish)
     and finish.student_id != user_id
     and saved.student_id != user_id
+    and not saved.handed_on_by.has(user_id)
 }
 
 fn ready_rooms_passed_required(before: State, after: State) -> Bool {

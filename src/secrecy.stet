@@ -53,6 +53,7 @@ fn Twins.may_learn_draw(self, user: User, job_id: Str) -> Bool {
   user.role >= Role.instructor.rank()
     and job.student_id != user.id
     and job.first_finish?.student_id != user.id
+    and not job.handed_on_by.has(user.id)
 }
 
 // ## Mutations

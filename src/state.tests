@@ -176,8 +176,9 @@ test "nobody inspects their own work" {
   var before = hotel_with_draw(["alarm"])
   expect broken(before, "ines", db => db.jobs.put("job", begun_job)) == ""
 
-  // Ines was a student when she had the room, or when she first finished it.
+  // Ines was a student when she had the room.
   hers = each(
+    Job { ..waiting_job, handed_on_by: ["ines"] },
     Job { ..waiting_job, student_id: "ines" },
     Job { ..waiting_job, first_finish: Finish { ..anns_finish, student_id: "ines" } },
   )

@@ -5,7 +5,6 @@
 - **What if a miss is found, or a task is marked as safety, after a room's tasks were drawn?** The draw stays as it was, and the task is inspected as well, unless the room is already ready. A ready room stays ready until someone asks for it to be prepared again.
 - **What is "last time", when rooms are inspected out of order?** A miss stands until the task passes in a room that was first declared finished after that miss was found.
 - **Whose misses are inspected when a room is handed over?** Those of every student who has had it, since any of them may have done the task. The draw stays as it was, and those tasks are inspected as well.
-- **Is a room someone's own work if they only had it in between?** No. A student who took a room over and handed it on, and has since become an instructor, may inspect it, since none of its remaining verdicts can count for them.
 
 ## Rules that always hold
 Who may see and do what:
@@ -21,7 +20,7 @@ Inspections:
 - A student can't learn which of those will be checked before they finish.
 - A room's tasks are drawn once. Declaring it finished again never changes them.
 - Only an instructor passes a task or sends it back, and a verdict is never changed or removed.
-- Nobody inspects a room that they have, or that they first declared finished.
+- Nobody inspects a room that they had as a student, unless they put it back on the board.
 - Once an inspection has begun, the room can't be taken back or handed over until the verdicts are saved.
 - A room is ready only when an instructor has passed everything that was to be inspected.
 - Only an inspection changes a student's record. Correcting a miss doesn't count as a pass.

@@ -107,9 +107,7 @@ pub fn inspected_jobs(db: State, user: User, student_id: Str, limit: Int) -> Lis
 
 // A student who has since become an instructor still can't inspect what they prepared.
 pub fn may_inspect(user: User, saved: Job) -> Bool {
-  has_duty(user, :instruct)
-    and saved.student_id != user.id
-    and saved.first_finish?.student_id != user.id
+  has_duty(user, :instruct) and not saved.student_ids().has(user.id)
 }
 
 pub fn job_to_inspect(db: State, user: User, id: Str) -> Job {

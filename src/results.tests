@@ -3,7 +3,9 @@ import test_tabs { css }
 import server/scenarios { wait }
 import ./account { signed_in }
 import ./assigning
-import ./hotel { add_task, finished_room, inspect, open_hotel, set_safety }
+import ./hotel {
+  add_task, finish_room, finished_room, hand_over, inspect, miss_new_task, open_hotel, set_safety,
+}
 import ./jobs
 import ./main { play }
 import ./people { invited }
@@ -71,6 +73,21 @@ test "a student who takes over sees what to correct, but not the other's report"
     ines.send(handing_over)
     expect bo.send(Server.results.corrections(id)).size == 1
     expect bo.send(Server.results.reports(id)).is_empty()
+  })
+}
+
+test "a student who only makes corrections isn't shown a verdict on the other's work"
+    with scenarios {
+  play(() => {
+    (ines, (ann, _), (bo, bo_id)) = (open_hotel(), invited("ann"), invited("bo"))
+    (id, other) = (finished_room(ann, "101"), finished_room(ann, "102"))
+    inspect(ines, id, missed: ["Alarm"])
+    miss_new_task(ines, other, "Window")
+    hand_over(ines, id, bo_id)
+    finish_room(bo, id)
+    inspect(ines, id)
+    expect ines.send(Server.results.reports(id))[0].passed == ["Alarm", "Window"]
+    expect bo.send(Server.results.reports(id))[0].passed == ["Alarm"]
   })
 }
 

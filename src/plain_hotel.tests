@@ -29,6 +29,7 @@ pub data Look {
   is_pass: Bool,
   student: Int,
   is_correction: Bool,
+  round: Int,
   finished_at: Int,
   found_at: Int,
 }
@@ -178,6 +179,7 @@ fn PlainHotel.decide(edit self, room: Int, missed: [Int]) {
       is_pass: not missed.has(task),
       student,
       is_correction,
+      round: was.rounds.size,
       finished_at: first.at,
       found_at: @now,
     }
@@ -196,6 +198,17 @@ fn PlainHotel.decide(edit self, room: Int, missed: [Int]) {
     looks: was.looks + looks,
     rounds: was.rounds + [if was.rounds.is_empty() { first.student } else { holder }],
   }
+}
+
+// The looks at this student's own work in a room, an inspection at a time.
+pub fn PlainRoom.reports(self, student: Int) -> List<List<Look>> {
+  var reports = List<List<Look>>()
+  for round, whose in @rounds {
+    own = @looks.filter(look => look.round == round and look.student == student)
+    if whose == student or not own.is_empty() { reports.push(own) }
+  }
+
+  reports
 }
 
 pub data PlainStanding { was_missed_last_time: Bool, run: Int, passes: Int, misses: Int }

@@ -38,6 +38,7 @@ type Case =
   | correction_missed_after_handover
   | first_look_after_handover
   | first_look_in_later_round
+  | first_look_among_others_corrections
   | earlier_work_passed_after_miss
   | required_since_draw
   | missed_by_other_student
@@ -208,7 +209,11 @@ fn Shift.compare_results(self, room: Int) {
   sent_back = plain.looks.filter(look => look.found_at == latest and not look.is_pass)
   expect client.send(Server.results.corrections(id)).map(it => @position(it.details.title))
     == sent_back.map(look => look.task)
-  expect client.send(Server.results.reports(id)).size == plain.rounds.count(it => it == student)
+  (reports, own) = (client.send(Server.results.reports(id)).reversed(), plain.reports(student))
+  expect reports.map(report => report.passed.map(title => @position(title)))
+    == own.map(looks => looks.filter(look => look.is_pass).map(look => look.task))
+  expect reports.map(report => report.sent_back.map(it => @position(it.details.title)))
+    == own.map(looks => looks.filter(look => not look.is_pass).map(look => look.task))
   expect @students[1 - student].0.send(Server.results.reports(id)) fails e and e.kind is :not_found
 }
 
@@ -255,7 +260,11 @@ fn Shift.note_cases(edit self, action: Action) {
     )
     if is_pass and missed_since { @met.add(:earlier_work_passed_after_miss) }
     if was_handed_over { @met.add(:first_look_after_handover) }
-    if not plain.rounds.is_empty() { @met.add(:first_look_in_later_round) }
+    if not plain.rounds.is_empty() {
+      @met.add(:first_look_in_later_round)
+      if was_handed_over { @met.add(:first_look_among_others_corrections) }
+    }
+
     if reason is not :spot_check and not first.required.has(task) { @met.add(:required_since_draw) }
     if reason is :missed_last_time
         and not first.required.has(task)

@@ -8,7 +8,7 @@
 
 ## Rules that always hold
 Who may see and do what:
-- **A student** sees the board, takes a room that needs preparing, and declares their own rooms finished. They see their own results, and nobody else's.
+- **A student** sees the board, takes a room that needs preparing, and declares their own rooms finished. They see their own results, and nobody else's, apart from what has to be corrected in a room that they have.
 - **Reception** sees which rooms are ready, checks guests in and out, says when a guest is waiting, and takes rooms out of service. They see nobody's results, nor who has a room.
 - **An instructor** lists the tasks and rooms, assigns rooms, inspects them, and sees every student's results. They can do reception's work, and invite students.
 - **An admin** is an instructor who also gives out roles. Nobody joins without an invitation.

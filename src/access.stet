@@ -91,9 +91,22 @@ pub fn own_job(db: State, user: User, id: Str) -> Job {
   saved
 }
 
-// A student who has taken a room over doesn't see how the last one did.
+// A student sees only the verdicts on their own work. After a handover, one inspection can have
+// both their corrections and a first look at the work of whoever first finished the room.
 pub fn inspections(user: User, saved: Job) -> List<Inspection> {
-  saved.inspections.filter(it => it.student_id == user.id or has_duty(user, :instruct))
+  if has_duty(user, :instruct) { return saved.inspections }
+  var own = List<Inspection>()
+  for round, inspection in saved.inspections {
+    is_named = inspection.student_id == user.id
+    verdicts = inspection.verdicts.filter(verdict => {
+      is_correction = saved.inspections[..round].any(it => it.has_verdict_on(verdict.task_id))
+      if is_correction { is_named } else { saved.first_finish?.student_id == user.id }
+    })
+
+    if is_named or not verdicts.is_empty() { own.push(Inspection { ..inspection, verdicts }) }
+  }
+
+  own
 }
 
 // A student's latest jobs that have been inspected, for that student and for instructors.

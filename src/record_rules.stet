@@ -14,7 +14,7 @@ fn new_inspection(was: Job?, now: Job?) -> Inspection? {
   if later.inspections.size > earlier.inspections.size { later.inspections.last() } else { none }
 }
 
-// Inspections are added one at a time. Only the student whom one names is shown its report.
+// Inspections are added one at a time. Who is shown a correction's verdict depends on these names.
 fn is_signed_by(was: Job?, now: Job?, user_id: Str, at: Moment) -> Bool {
   (some(job), some(inspection)) = (was, new_inspection(was, now)) else return true
   now?.inspections.size == job.inspections.size + 1

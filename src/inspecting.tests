@@ -130,6 +130,30 @@ test "a room isn't released with a task skipped, from an old sheet, or by its st
   })
 }
 
+test "a fault that isn't on the sheet keeps a room from being ready, and a pass there is refused"
+    with scenarios {
+  play(() => {
+    (ines, (ann, _)) = (open_hotel(), invited("ann"))
+    id = finished_room(ann, "101")
+    (task_id, due) = (add_task(ines, "Window"), sheet_of(ines, id))
+    passes = due.checks.map(check => Finding { task_id: check.task_id, fault: none })
+    fault = Finding { task_id, fault: "It's smeared." }
+    for wrong in [
+      [Finding { task_id, fault: none }][..],
+      [Finding { ..fault, task_id: "none" }][..],
+      [copy fault, copy fault][..],
+    ] {
+      expect ines.send(Server.inspecting.decide(Seen.of(due), passes + wrong)) fails e
+        and e.kind is :invalid
+    }
+
+    ines.send(Server.inspecting.decide(Seen.of(due), passes + [fault]))
+    expect tile_of(ines, "101").state.status is :correcting
+    finish_room(ann, id)
+    expect sheet_of(ines, id).checks.map(check => check.details.title) == ["Window"]
+  })
+}
+
 test "a student who becomes an instructor can't pass a correction that they made" with scenarios {
   play(() => {
     (ines, (ann, ann_id), (bo, bo_id)) = (open_hotel(), invited("ann"), invited("bo"))

@@ -60,6 +60,30 @@ test "a safety task that's added during an inspection joins the sheet" with scen
   })
 }
 
+test "a task that's marked to be sent back still is, if it then leaves the sheet"
+    with scenarios, test_tabs {
+  play(() => {
+    (ines, (ann, _)) = (open_hotel(), invited("ann"))
+    for title in ["Bed", "Towels"] { set_safety(ines, title, true) }
+    (id, other) = (finished_room(ann, "101"), finished_room(ann, "102"))
+    miss_new_task(ines, other, "Window")
+    tab = ines.open_tab("/jobs/{id}")
+    tab.click("Begin the inspection")
+    for title in ["Alarm", "Bed", "Towels"] { tab.click("Pass {title}") }
+    tab.click("Send back Window")
+    tab.type("What to correct in Window", "It's smeared.")
+
+    // Later work passes, so the window is no longer missed last time.
+    inspect(ines, finished_room(ann, "103"))
+    wait(15s)
+    expect tab.is_visible("4 of 4 inspected")
+
+    // The first press only says that the sheet has changed.
+    for _ in 0..2 { tab.click("Send back 1 task") }
+    expect ann.send(Server.results.corrections(id)).map(it => it.fault) == ["It's smeared."]
+  })
+}
+
 test "a student who takes over sees what to correct, but not the other's report" with scenarios {
   play(() => {
     (ines, (bo, bo_id)) = (open_hotel(), invited("bo"))

@@ -5,7 +5,7 @@ import server/backend { Tx, User }
 import server/private_rows { Private }
 import ./access
 import ./sheets { Check, Sheet, sheet_for }
-import ./state { Finish, Inspection, Job, State, Verdict }
+import ./state { Finish, Inspection, Job, Stage, State, Verdict }
 
 pub type Fault = state.Fault
 
@@ -33,11 +33,17 @@ export mutation decide(
   seen: Seen<Sheet>,
   findings: List<Finding>,
 ) {
-  // The rules start from the saved verdicts, so only this says that they're the instructor's.
+  // The rules start from the saved verdicts, so only this says that they're all that the instructor
+  // sent, and no more.
   claim if succeeds {
     db.jobs.row(seen.value.job_id) is some(saved)
       and saved.inspections.last() is some(inspection)
       and are_as_found(inspection.verdicts, findings)
+  }
+
+  // Whatever has happened to the sheet, a guest doesn't get a room in which a fault was found.
+  claim if succeeds and findings.any(finding => finding.fault is not none) {
+    db.jobs.row(seen.value.job_id)?.stage == Stage.correcting
   }
 
   id = seen.value.job_id
@@ -76,10 +82,8 @@ export mutation decide(
 }
 
 spec fn are_as_found(verdicts: [Verdict], findings: [Finding]) -> Bool {
-  every verdict in verdicts {
-    any finding in findings {
-      finding.task_id == verdict.task_id and finding.fault == verdict.fault
-    }
+  verdicts.size == findings.size and every i in 0..findings.size {
+    verdicts[i].task_id == findings[i].task_id and verdicts[i].fault == findings[i].fault
   }
 }
 

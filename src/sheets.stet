@@ -50,8 +50,8 @@ pub fn sheet_for(db: State, instructor: User, job_id: Str, job: Job) -> Sheet {
 
     invariant every check in checks { is_due(db, job_id, job, check.task_id) }
 
-    reason = reason_to_check(task, job, picks, was_missed(db, instructor, job, task.id))
-      else continue
+    reason =
+      reason_to_check(task, job, picks, was_missed(db, instructor, job, task.id)) else continue
     sent_back_for = job.last_verdict(task.id)?.fault
     checks.push(Check { task_id: task.id, details: task.details, reason, sent_back_for })
   }
@@ -68,7 +68,12 @@ fn was_missed(db: State, instructor: User, job: Job, task_id: Str) -> Bool {
   job.student_ids().any(id => access.record(db, instructor, id, task_id).was_missed_last_time())
 }
 
-fn reason_to_check(task: ListedTask, job: Job, picks: [Pick], was_missed_last_time: Bool) -> Reason? {
+fn reason_to_check(
+  task: ListedTask,
+  job: Job,
+  picks: [Pick],
+  was_missed_last_time: Bool,
+) -> Reason? {
   if job.last_verdict(task.id) is some(verdict) {
     return if verdict.fault is none { none } else { verdict.reason }
   }

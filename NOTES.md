@@ -36,6 +36,7 @@ Rooms:
 - Once a room has been declared finished, it can't be given up. If it's taken back or sent back, an instructor can hand it to another student, with the same draw. The first look at each task still counts for the student who first declared it.
 - A correction that's sent back is another miss, for the student who made it.
 - Sending a task back takes a note that says what to correct. A task that has passed isn't inspected again after a correction.
+- A task that joined the sheet after the draw leaves it once it's no longer required. If the instructor has marked it to be sent back, it stays, as a spot check.
 - If nothing at all is drawn, an instructor still has to release the room.
 - A retired task isn't drawn again, but is still inspected where it was already drawn or sent back. Editing, retiring or restoring a task keeps the students' records of it.
 - Rooms with a guest waiting are first in the queue for inspection, and then those that have waited longest.

@@ -52,7 +52,7 @@ export mutation decide(
   due = sheet_for(db, instructor, id, job)
   seen.check_unchanged(due, "The tasks to inspect have changed. Look through them again.")
 
-  verdicts = verdicts_on(due.checks, findings)
+  verdicts = verdicts_on(db, due.checks, findings)
   spec (before, was) = (db, job)
   add_to_records(edit db, instructor, job, finish, verdicts, tx.now)
 
@@ -87,22 +87,46 @@ spec fn are_as_found(verdicts: [Verdict], findings: [Finding]) -> Bool {
   }
 }
 
-fn verdicts_on(checks: [Check], findings: [Finding]) -> List<Verdict> {
+fn verdicts_on(db: State, checks: [Check], findings: [Finding]) -> List<Verdict> {
   claim if succeeds { are_as_found(result, findings) }
-  claim if succeeds { result.size == checks.size }
+  claim if succeeds { result.all_distinct(verdict => verdict.task_id) }
   claim if succeeds {
-    every i in 0..checks.size { result[i].task_id == checks[i].task_id }
+    every check in checks {
+      any verdict in result { verdict.task_id == check.task_id }
+    }
+  }
+
+  claim if succeeds {
+    every verdict in result { db.tasks.row(verdict.task_id) is not none }
   }
 
   var verdicts = List<Verdict>()
-  for check in checks { verdicts.push(verdict_on(check, findings)) }
+  for finding in findings {
+    if verdicts.any(verdict => verdict.task_id == finding.task_id) {
+      fail calls.invalid("Give each task one verdict.")
+    }
+
+    verdicts.push(verdict_of(db, checks, finding))
+  }
+
+  for check in checks {
+    if not verdicts.any(verdict => verdict.task_id == check.task_id) {
+      fail calls.invalid("Either pass “{check.details.title}” or send it back.")
+    }
+  }
+
   verdicts
 }
 
-fn verdict_on(check: Check, findings: [Finding]) -> Verdict {
-  [finding] = findings.filter(it => it.task_id == check.task_id)
-    else fail calls.invalid("Either pass “{check.details.title}” or send it back.")
-  Verdict { task_id: check.task_id, reason: check.reason, fault: finding.fault }
+// A task can leave the sheet while it's being inspected. A fault that was found in it still counts.
+fn verdict_of(db: State, checks: [Check], finding: Finding) -> Verdict {
+  Finding { task_id, fault } = finding
+  check = checks.first_where(it => it.task_id == task_id)
+  if not db.tasks.has(task_id) or (check is none and fault is none) {
+    fail calls.invalid("That task isn't on the sheet.")
+  }
+
+  Verdict { task_id, reason: check?.reason else :spot_check, fault }
 }
 
 fn add_to_records(

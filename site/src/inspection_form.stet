@@ -3,31 +3,51 @@ import calls
 import icons { Icon }
 import router
 import widgets/toasts
+import ../../share/task_details { TaskDetails }
 import ../../src/inspecting { Fault, Finding }
 import ../../src/sheets { Check, Sheet }
 import ./task_text { TaskText }
 
 type Mark = pass | send_back
 
+// This has the task's details so that it can still be shown if the task leaves the sheet.
+data Marking { details: TaskDetails, mark: Mark, note: Text }
+
+// The sheet's tasks, and then any that have left it since they were marked to be sent back.
+fn checks_to_show(sheet: Sheet, markings: Map<Text, Marking>) -> List<Check> {
+  var checks = copy sheet.checks
+  for task_id, marking in markings {
+    if marking.mark is :send_back and not checks.any(check => check.task_id == task_id) {
+      checks.push(Check { task_id, details: marking.details, reason: :spot_check, sent_back_for: none })
+    }
+  }
+
+  checks
+}
+
 pub view InspectionForm(number: Str, sheet: Sheet) {
-  // These two are by task id, so they survive a task being added to the sheet.
-  var marks = Map<Text, Mark>()
-  var notes = Map<Text, Text>()
+  // By task id, so that they survive a change to the sheet.
+  var markings = Map<Text, Marking>()
   live decision = calls.deciding_on(sheet)
-  live marked = sheet.checks.count(check => @marks.has(check.task_id))
-  live sent_back = sheet.checks.count(check => @marks.get(check.task_id) == Mark.send_back)
+  live checks = checks_to_show(sheet, @markings)
+  live marked = @checks.count(check => @markings.has(check.task_id))
+  live sent_back = @markings.count((_, marking) => marking.mark is :send_back)
+
+  fn set_marking(check: Check, mark: Mark, note: Text) {
+    @markings[check.task_id] = Marking { details: check.details, mark, note }
+  }
 
   fn finding_for(check: Check) -> Finding {
-    task_id = check.task_id
-    if @marks.get(task_id) == Mark.pass { return Finding { task_id, fault: none } }
-    fault = Fault.of(@notes.get(task_id) else "")
+    (task_id, marking) = (check.task_id, @markings.get(check.task_id))
+    if marking?.mark == Mark.pass { return Finding { task_id, fault: none } }
+    fault = Fault.of(marking?.note else "")
       else fail calls.invalid("Say what to correct in “{check.details.title}”.")
     Finding { task_id, fault }
   }
 
   fn decide() {
     news = if @sent_back == 0 { "Room {number} is ready." } else { "Room {number} was sent back." }
-    await Server.inspecting.decide(@decision.seen, sheet.checks.map(check => finding_for(check)))
+    await Server.inspecting.decide(@decision.seen, @checks.map(check => finding_for(check)))
     toasts.show(news)
     router.push("/")
   }
@@ -36,21 +56,22 @@ pub view InspectionForm(number: Str, sheet: Sheet) {
     <h2>
       if sheet.round == 1 { "Tasks to inspect" } else { "Corrections to inspect" }
     </h2>
-    if sheet.checks.is_empty() { <p class="empty">"No tasks were drawn for this room."</p> }
-    <ul class="list">
-      for check in sheet.checks {
+    if @checks.is_empty() { <p class="empty">"No tasks were drawn for this room."</p> }
+    <ul class="list" tabindex="-1">
+      for check in @checks {
+        note = @markings.get(check.task_id)?.note else ""
         <CheckRow
           check={check}
-          mark={@marks.get(check.task_id)}
-          note={@notes.get(check.task_id) else ""}
-          on.mark={@marks[check.task_id] = value}
-          on.note={@notes[check.task_id] = value}
+          mark={@markings.get(check.task_id)?.mark}
+          note={note}
+          on.mark={set_marking(check, value, note)}
+          on.note={set_marking(check, :send_back, value)}
         />
       }
     </ul>
     <div class="action-bar">
-      <span>"{@marked} of {sheet.checks.size} inspected"</span>
-      <button class="primary" disabled={@marked < sheet.checks.size}>
+      <span>"{@marked} of {@checks.size} inspected"</span>
+      <button class="primary" disabled={@marked < @checks.size}>
         if @sent_back == 0 {
           "Release the room"
         } else {

@@ -47,6 +47,43 @@ test "a room is inspected, sent back, corrected and released" with scenarios, te
   })
 }
 
+type Interruption = reload | other_screen | closed_tab
+
+test "an instructor's marks and notes outlast an interruption, but not their inspection"
+    with scenarios, test_tabs {
+  play(() => {
+    (ines, (ann, _)) = (open_hotel(), invited("ann"))
+    for title in ["Bed", "Towels"] { set_safety(ines, title, true) }
+    (id, other) = (finished_room(ann, "101"), finished_room(ann, "102"))
+    var tab = ines.open_tab("/jobs/{id}")
+    for label in ["Begin the inspection", "Pass Alarm", "Send back Bed"] { tab.click(label) }
+    tab.type("What to correct in Bed", "Loose corners.")
+    match each(Interruption.reload, Interruption.other_screen, Interruption.closed_tab) {
+      :reload => tab.reload()
+      :other_screen => {
+        tab.click("Board")
+        tab.click(css("#queue button[aria-label='Inspect 102']"))
+        expect tab.address() == "/jobs/{other}" and tab.is_visible("0 of 3 inspected")
+        tab.click("Board")
+        tab.click(css("#queue button[aria-label='Inspect 101']"))
+      }
+      :closed_tab => {
+        tab.close()
+        tab = ines.open_tab("/jobs/{id}")
+      }
+    }
+
+    expect tab.is_visible("2 of 3 inspected") and not tab.screen().contains("You had typed")
+    for label in ["Pass Towels", "Send back 1 task"] { tab.click(label) }
+    expect ann.send(Server.results.corrections(id)).map(it => it.fault) == ["Loose corners."]
+
+    finish_room(ann, id)
+    tab.visit("/jobs/{id}")
+    tab.click("Begin the inspection")
+    expect tab.is_visible("0 of 1 inspected")
+  })
+}
+
 test "a safety task that's added during an inspection joins the sheet" with scenarios, test_tabs {
   play(() => {
     ines = open_hotel()

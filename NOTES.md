@@ -42,6 +42,6 @@ Rooms:
 - Rooms with a guest waiting are first in the queue for inspection, and then those that have waited longest.
 - Room numbers are unique, whatever their case. A room that has a history can be taken out of service, but not removed.
 - A room can't be taken out of service while a student or a guest has it.
-- An inspection is saved as a whole. Reloading the sheet before that clears its marks.
+- An inspection is saved as a whole. Until then its marks and notes are only in that instructor's browser, where they last until they sign out.
 - A student who is disabled or given another role leaves the class list, but keeps their record and any room that they have, until an instructor hands it over or puts it back.
 - No two tasks have the same name, even if one is retired. Up to 100 rooms can be added at a time.

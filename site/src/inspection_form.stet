@@ -1,24 +1,32 @@
 // The sheet on which an instructor passes each task, or sends it back.
 import calls
 import icons { Icon }
+import json { Json }
 import router
+import storage
 import widgets/toasts
-import ../../share/task_details { TaskDetails }
+import ../../share/task_details { TaskDetails, Title }
 import ../../src/inspecting { Fault, Finding }
 import ../../src/sheets { Check, Sheet }
 import ./task_text { TaskText }
 
 type Mark = pass | send_back
 
-// This has the task's details so that it can still be shown if the task leaves the sheet.
-data Marking { details: TaskDetails, mark: Mark, note: Text }
+// This has the task's title so that it can still be shown if the task leaves the sheet.
+data Marking { title: Title, mark: Mark, note: Text }
+
+Mark is Json
+Marking is Json
+
+fn storage_key(sheet: Sheet) -> Text { "inspection {sheet.job_id} {sheet.round}" }
 
 // The sheet's tasks, and then any that have left it since they were marked to be sent back.
 fn checks_to_show(sheet: Sheet, markings: Map<Text, Marking>) -> List<Check> {
   var checks = copy sheet.checks
   for task_id, marking in markings {
     if marking.mark is :send_back and not checks.any(check => check.task_id == task_id) {
-      checks.push(Check { task_id, details: marking.details, reason: :spot_check, sent_back_for: none })
+      details = TaskDetails { title: marking.title, standard: "", is_safety: false }
+      checks.push(Check { task_id, details, reason: :spot_check, sent_back_for: none })
     }
   }
 
@@ -26,15 +34,17 @@ fn checks_to_show(sheet: Sheet, markings: Map<Text, Marking>) -> List<Check> {
 }
 
 pub view InspectionForm(number: Str, sheet: Sheet) {
-  // By task id, so that they survive a change to the sheet.
-  var markings = Map<Text, Marking>()
+  // The browser keeps these until they're saved. They're by task id, so that they survive a change
+  // to the sheet.
+  live stored = storage.slot(storage_key(sheet), Map<Text, Marking>())
+  live markings = @stored.value
   live decision = calls.deciding_on(sheet)
   live checks = checks_to_show(sheet, @markings)
   live marked = @checks.count(check => @markings.has(check.task_id))
   live sent_back = @markings.count((_, marking) => marking.mark is :send_back)
 
   fn set_marking(check: Check, mark: Mark, note: Text) {
-    @markings[check.task_id] = Marking { details: check.details, mark, note }
+    @stored.change(it => it[check.task_id] = Marking { title: check.details.title, mark, note })
   }
 
   fn finding_for(check: Check) -> Finding {
@@ -47,12 +57,15 @@ pub view InspectionForm(number: Str, sheet: Sheet) {
 
   fn decide() {
     news = if @sent_back == 0 { "Room {number} is ready." } else { "Room {number} was sent back." }
+    key = storage_key(sheet)
     await Server.inspecting.decide(@decision.seen, @checks.map(check => finding_for(check)))
+    _ = Storage.set(:local, key, none)
     toasts.show(news)
     router.push("/")
   }
 
-  <form on.submit={await decide()}>
+  // The notes are stored with the marks, so the page needn't keep its own copy.
+  <form data-never-store="" on.submit={await decide()}>
     <h2>
       if sheet.round == 1 { "Tasks to inspect" } else { "Corrections to inspect" }
     </h2>

@@ -26,7 +26,7 @@ pub fn parse(text: Str) -> List<RoomNumber> {
 }
 
 // A range keeps the width of its first number, so 01-03 begins with 01.
-fn expand(entry: Str) -> List<Text> {
+fn expand(entry: Str) -> List<RoomNumber> {
   plain = entry.replace("–", "-")
   (from, some(to)) = plain.cut('-') else return [entry]
   first = from.trim().parse_digits(10) else return [entry]

@@ -11,10 +11,7 @@ pub fn parse(text: Str) -> List<RoomNumber> {
   for part in text.split(',') {
     entry = unicode.trim(part)
     if entry.is_empty() { continue }
-    for name in expand(entry) {
-      numbers.push(RoomNumber.of(name) else fail refusal("Keep each room's name to 20 characters."))
-    }
-
+    numbers.append(expand(entry))
     if numbers.size > most_at_once { fail too_many() }
   }
 
@@ -28,12 +25,16 @@ pub fn parse(text: Str) -> List<RoomNumber> {
 // A range keeps the width of its first number, so 01-03 begins with 01.
 fn expand(entry: Str) -> List<RoomNumber> {
   plain = entry.replace("–", "-")
-  (from, some(to)) = plain.cut('-') else return [entry]
-  first = from.trim().parse_digits(10) else return [entry]
-  last = to.trim().parse_digits(10) else return [entry]
+  (from, some(to)) = plain.cut('-') else return [named(entry)]
+  first = from.trim().parse_digits(10) else return [named(entry)]
+  last = to.trim().parse_digits(10) else return [named(entry)]
   if last < first { fail refusal("Put the lower number first, as in 101-108.") }
   if last - first >= most_at_once { fail too_many() }
-  List.filled_by(last - first + 1, offset => (first + offset).zero_pad(from.trim().size))
+  List.filled_by(last - first + 1, offset => named((first + offset).zero_pad(from.trim().size)))
+}
+
+fn named(name: Str) -> RoomNumber {
+  RoomNumber.of(name) else fail refusal("Keep each room's name to 20 characters.")
 }
 
 fn too_many() -> calls.CallError { refusal("Add up to {most_at_once} rooms at a time.") }

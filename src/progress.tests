@@ -1,6 +1,6 @@
 import calls { Seen }
 import test_tabs { css }
-import server/scenarios
+import server/scenarios { TestClient, kill, move_clock, start }
 import ./hotel { finish_room, finished_room, inspect, open_hotel, set_safety }
 import ./jobs
 import ./main { play }
@@ -53,6 +53,37 @@ test "a correction that fails is a miss for the student who made it" with scenar
     for student_id in [ann_id, bo_id] {
       expect ines.send(Server.progress.of_student(student_id)).standings[0].misses == 1
     }
+  })
+}
+
+fn open_misses(student: TestClient, id: Str) -> Int {
+  student.send(Server.progress.of_student(id)).totals.open_misses
+}
+
+test "earlier work doesn't clear a miss, even if the clock has been set back" with scenarios {
+  play(() => {
+    (ines, (ann, ann_id)) = (open_hotel(), invited("ann"))
+    (first, second) = (finished_room(ann, "101"), finished_room(ann, "102"))
+    move_clock(-5m)
+    if each(false, true) {
+      kill()
+      start([])
+    }
+
+    inspect(ines, first, missed: ["Alarm"])
+    inspect(ines, second)
+    expect open_misses(ann, ann_id) == 1
+  })
+}
+
+test "later work clears a miss that was found while the clock was fast" with scenarios {
+  play(() => {
+    (ines, (ann, ann_id)) = (open_hotel(), invited("ann"))
+    move_clock(24h)
+    inspect(ines, finished_room(ann, "101"), missed: ["Alarm"])
+    move_clock(-24h)
+    inspect(ines, finished_room(ann, "102"))
+    expect open_misses(ann, ann_id) == 0
   })
 }
 

@@ -18,6 +18,7 @@ pub type Action =
   | add_task(is_safety: Bool)
   | switch_safety(task: Int)
   | switch_retired(task: Int)
+  | move_clock(minutes: Int)
   | restart
 
 pub data PlainTask { is_safety: Bool, is_retired: Bool = false }
@@ -83,7 +84,7 @@ pub fn PlainHotel.allows(self, action: Action) -> Bool {
       :out_of_service => move is :reopen
       :preparing | :waiting | :correcting => false
     }
-    :add_task(_) | :switch_safety(_) | :switch_retired(_) | :restart => true
+    :add_task(_) | :switch_safety(_) | :switch_retired(_) | :move_clock(_) | :restart => true
   }
 }
 
@@ -117,7 +118,7 @@ pub fn PlainHotel.apply(edit self, action: Action) {
     :add_task(is_safety) => @tasks.push(PlainTask { is_safety })
     :switch_safety(task) => @tasks[task].is_safety = not @tasks[task].is_safety
     :switch_retired(task) => @tasks[task].is_retired = not @tasks[task].is_retired
-    :restart => {}
+    :move_clock(_) | :restart => {}
   }
 }
 

@@ -2,7 +2,7 @@
 // in plain_hotel.tests. The two have to agree on what's refused, and on all that's shown.
 import calls { Seen }
 import random
-import server/scenarios { TestClient, kill, start }
+import server/scenarios { TestClient, kill, move_clock, start }
 import ../share/room_status { Move, Status }
 import ../share/task_details { Title }
 import ./assigning
@@ -105,7 +105,7 @@ fn work_shift(seed: u32, length: Int) -> Set<Case> {
 
 fn any_action(edit rng: random.Rng, task_count: Int) -> Action {
   (student, room, task) = (rng.below(names.size), rng.below(numbers.size), rng.below(task_count))
-  match rng.below(200) {
+  match rng.below(204) {
     0..=19 => :take_room(student, room)
     20..=29 => :assign(student, room)
     30..=33 => :give_up(student, room)
@@ -119,6 +119,7 @@ fn any_action(edit rng: random.Rng, task_count: Int) -> Action {
     195..=196 => :switch_retired(task)
     197..=198 if task_count < most_tasks => :add_task(rng.below(2) == 0)
     197..=198 => :switch_safety(task)
+    199..=202 => :move_clock(rng.below(240) - 120)
     else => :restart
   }
 }
@@ -159,6 +160,7 @@ fn Shift.send(edit self, action: Action) {
       listed = @instructor.send(Server.checklist.list())[task]
       @instructor.send(Server.checklist.set_retired(Seen.of(listed), not listed.is_retired))
     }
+    :move_clock(minutes) => move_clock(1m * minutes)
     :restart => {
       kill()
       start([])

@@ -32,10 +32,10 @@ pub proof fn only_an_open_miss_is_missed_last_time(record: Record) {
   claim if record.missed_at is none or record.run > 0 { not record.was_missed_last_time() }
 }
 
-pub fn Record.after_miss(self, now: Moment) -> Record {
+pub fn Record.after_miss(self, found_at: Moment) -> Record {
   claim result.was_missed_last_time() and level_for(result.run) == :learning
 
-  Record { ..self, run: 0, misses: @misses + 1, missed_at: now }
+  Record { ..self, run: 0, misses: @misses + 1, missed_at: found_at }
 }
 
 // `finished_at` is when the room was first declared finished. Work that was done before a miss was

@@ -35,7 +35,7 @@ pub Declaration is backend.Change {
       db.add_draw(@id, picks)
     }
 
-    first_finish = job.first_finish else Finish { student_id: user.id, at: tx.now }
+    first_finish = job.first_finish else Finish { student_id: user.id, at: db.new_stamp(tx.now) }
     db.jobs.put(@id, Job { ..job, stage: :waiting, since: tx.now, first_finish })
   }
 }

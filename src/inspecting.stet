@@ -54,7 +54,8 @@ export mutation decide(
 
   verdicts = verdicts_on(db, due.checks, findings)
   spec (before, was) = (db, job)
-  add_to_records(edit db, instructor, job, finish, verdicts, tx.now)
+  stamp = db.new_stamp(tx.now)
+  add_to_records(edit db, instructor, job, finish, verdicts, stamp)
 
   student_id = if job.inspections.is_empty() { finish.student_id } else { job.student_id }
   job.add_inspection(Inspection { student_id, instructor_id: instructor.id, at: tx.now, verdicts })
@@ -135,17 +136,17 @@ fn add_to_records(
   job: Job,
   finish: Finish,
   verdicts: [Verdict],
-  now: Moment,
+  stamp: Moment,
 ) {
   proved require job.first_finish == finish and verdicts.all_distinct(it => it.task_id)
-  claim if succeeds { has_added(old db, db, job, finish, verdicts, now) }
+  claim if succeeds { has_added(old db, db, job, finish, verdicts, stamp) }
   claim if succeeds { has_added_no_more(old db, db, job, verdicts) }
 
   for done, verdict in verdicts {
-    invariant has_added(old db, db, job, finish, verdicts[..done], now)
+    invariant has_added(old db, db, job, finish, verdicts[..done], stamp)
     invariant has_added_no_more(old db, db, job, verdicts[..done])
 
-    add_to_record(edit db, instructor, job, finish, verdict, now)
+    add_to_record(edit db, instructor, job, finish, verdict, stamp)
   }
 }
 
@@ -155,7 +156,7 @@ spec fn has_added(
   job: Job,
   finish: Finish,
   verdicts: [Verdict],
-  now: Moment,
+  stamp: Moment,
 ) -> Bool {
   every verdict in verdicts {
     every student_id: Text {
@@ -165,7 +166,7 @@ spec fn has_added(
           after.record_of(student_id, verdict.task_id),
           verdict,
           finish,
-          now,
+          stamp,
         )
       }
     }
@@ -191,13 +192,13 @@ fn add_to_record(
   job: Job,
   finish: Finish,
   verdict: Verdict,
-  now: Moment,
+  stamp: Moment,
 ) {
   (is_correction, is_pass) = (job.last_verdict(verdict.task_id) is not none, verdict.fault is none)
   if is_correction and is_pass { return }
 
   student_id = if is_correction { job.student_id } else { finish.student_id }
   record = access.record(db, instructor, student_id, verdict.task_id)
-  updated = if is_pass { record.after_pass(finish.at) } else { record.after_miss(now) }
+  updated = if is_pass { record.after_pass(finish.at) } else { record.after_miss(stamp) }
   db.records.put((student_id, verdict.task_id), Private(student_id, updated))
 }

@@ -9,7 +9,7 @@ pub State is saved_state.Stored {
   staff_role = Role.instructor.rank()  // The lowest rank for an export that takes `Staff`.
 
   fn rules(before: State, after: State, edit tx: saved_state.Tx) {
-    State { names, tasks, rooms, jobs, draws, records } = after
+    State { names, tasks, rooms, jobs, draws, records, last_stamp } = after
     is_instructor = tx.role >= Role.instructor.rank()
 
     only_own_name = names.all_changes(before.names, (id, _, _) => id == tx.user_id)
@@ -79,13 +79,18 @@ pub State is saved_state.Stored {
     kept_late = tx.keeps_rule("nothing is drawn until a room is finished", is_drawn_at_finish)
     proved require kept_late
 
+    // A finish and a miss are both given the latest stamp, so no miss seems older than work that
+    // was finished before it.
+    kept_order = tx.keeps_rule("stamps never go back", last_stamp >= before.last_stamp)
+    proved require kept_order
+
     // Every later rule about whose work a room is goes by `first_finish`.
     is_own_finish = jobs.all_changes(before.jobs, (_, was, now) => {
       finish = now?.first_finish else return true
       was?.first_finish is not none
         or (was?.student_id == tx.user_id
           and finish.student_id == tx.user_id
-          and finish.at == tx.now)
+          and finish.at == last_stamp)
     })
 
     kept_finish = tx.keeps_rule("a room is finished by the student who has it", is_own_finish)
@@ -114,7 +119,7 @@ pub State is saved_state.Stored {
 
     kept_credit = tx.keeps_rule(
       "each verdict goes in the right student's record",
-      verdicts_reach_records(before, after, tx.now),
+      verdicts_reach_records(before, after, last_stamp),
     )
     proved require kept_credit
 

@@ -21,13 +21,13 @@ import ./sheets { Sheet }
 
 test "the server agrees with a plain hotel" (seed: u32) with scenarios {
   set_time_limit(5m)
-  play(() => { _ = work_shift(seed, 100) })
+  play(() => { _ = work_shift(seed, 100, 100) })
 }
 
 test "it still agrees after a long shift, which has every awkward case" with scenarios {
   set_time_limit(5m)
   play(() => {
-    met = work_shift(1, 600)
+    met = work_shift(1, 600, 4000)
     expect Case.all.filter(case => not met.has(case)).is_empty()
   })
 }
@@ -61,8 +61,8 @@ type Shift {
   met: Set<Case> = Set(),
 }
 
-// Returns the awkward cases that came up.
-fn work_shift(seed: u32, length: Int) -> Set<Case> {
+// Returns the awkward cases that came up. It goes on past `shortest` actions until they all have.
+fn work_shift(seed: u32, shortest: Int, longest: Int) -> Set<Case> {
   var rng = random.new(seed)
   var shift = Shift {
     instructor: open_hotel(),
@@ -74,7 +74,7 @@ fn work_shift(seed: u32, length: Int) -> Set<Case> {
     },
   }
 
-  while shift.plain.now < length {
+  while shift.plain.now < (if shift.met.size < Case.all.size { longest } else { shortest }) {
     action = any_action(edit rng, shift.titles.size)
     is_allowed = shift.plain.allows(action)
 

@@ -47,7 +47,7 @@ pub RoomIndexes is store.Indexes<Text, Room> {
 
 pub type Stage = preparing | waiting | correcting | ready
 
-// Who first declared a room finished, and when. Its inspection counts for that student.
+// Who first declared a room finished, and its stamp. Its inspection counts for that student.
 pub data Finish { student_id: Text, at: Moment }
 
 pub type Fault = Text
@@ -148,9 +148,18 @@ pub type State {
 
   // By student id and task id. Each belongs to its student.
   pub records: store.Table<(Text, Text), Private<Record>> = store.Table(),
+
+  pub readonly last_stamp: Moment = Moment.epoch(),
 }
 
 pub State is store.Tables
+
+// The time to save with a first finish or a miss. Whether a pass clears a miss depends on which of
+// those came first, so stamps keep going up even if the clock is set back. Don't show one.
+pub fn State.new_stamp(edit self, now: Moment) -> Moment {
+  @last_stamp = max(now, @last_stamp + 1ms)
+  @last_stamp
+}
 
 pub fn State.current_task_ids(self) -> List<Text> {
   // The rules and the code both call this, so only this claim would notice a task left out.
@@ -179,8 +188,8 @@ pub fn State.without_draws(self) -> State { @with_draws_of(State {}) }
 pub fn State.with_draws_of(self, other: State) -> State {
   claim identical(result.draws, other.draws)
   claim identical(
-    (result.names, result.tasks, result.rooms, result.jobs, result.records),
-    (@names, @tasks, @rooms, @jobs, @records),
+    (result.names, result.tasks, result.rooms, result.jobs, result.records, result.last_stamp),
+    (@names, @tasks, @rooms, @jobs, @records, @last_stamp),
   )
 
   var twin = copy self

@@ -155,6 +155,13 @@ test "a room is finished by the student who has it" {
   }).contains("is finished by")
 }
 
+test "stamps never go back" {
+  var before = hotel()
+  _ = before.new_stamp(Moment.epoch() + 1h)
+  expect broken(before, "ines", db => { _ = db.new_stamp(Moment.epoch()) }) == ""
+  expect broken(before, "ines", db => db.last_stamp = Moment.epoch()).contains("never go back")
+}
+
 const begun_job = Job { ..waiting_job, inspector_id: "ines" }
 
 test "a room isn't taken back once its inspection has begun" {

@@ -39,6 +39,32 @@ fn play_in_hotel(scene: fn()) {
   })
 }
 
+// The test above reports these three routes as not tested.
+test "only a current instructor can begin, read or save an inspection" with scenarios {
+  play(() => {
+    (ines, (ann, _)) = (open_hotel(), invited("ann"))
+    ((demoted, demoted_id), (left, left_id)) =
+      (invited("ivo", :instructor), invited("ida", :instructor))
+    id = finished_room(ann, "101")
+    sheet = hotel.sheet_of(demoted, id)
+    ines.send(Server.people.set_role(demoted_id, :student))
+    ines.send(Server.people.set_disabled(left_id, true))
+    for (outsider, refusal, to_read) in [
+      (invited("bo").0, 403, 404),
+      (invited("rex", :reception).0, 403, 404),
+      (demoted, 403, 404),
+      (left, 401, 401),
+      (anonymous(), 401, 401),
+    ] {
+      expect outsider.post_call(Server.inspecting.begin(id)).status() == refusal
+      expect outsider.post_call(hotel.deciding(sheet)).status() == refusal
+      expect outsider.post_call(Server.inspecting.sheet(id)).status() == to_read
+    }
+
+    ines.send(hotel.deciding(sheet))
+  })
+}
+
 // Each of the next five plays a scene twice, changing only a secret, and fails if any route then
 // sends an outsider something different.
 test "a student can't tell what was drawn, even by taking the room back" with scenarios {

@@ -1,8 +1,12 @@
 # Notes
 
 ## Open questions for the owner
+The first three can do harm as they stand, so please decide them before a release.
+- **Whose record is it, if a room is finished, taken back and handed over before it's inspected?** The first student's. So if the second student redoes a task badly, the miss goes to the first, and the second isn't sure to have it checked next time. If they do it well, that can clear the first student's miss. The alternative is to count a miss for both and a pass for neither.
+- **Should a new safety task hold back the rooms that are already ready?** It doesn't, so a guest can be checked in to a room where that task was never inspected, unless someone has it prepared again. The alternative is to put every ready room back in the queue for inspection.
+- **Should an instructor be able to send back a task that wasn't drawn?** The page doesn't offer that. One who notices such a fault has to release the room and then have it prepared again, and the student gets no miss. The server would already accept it.
 - **Should a beginner have every task checked?** They would then know what will be checked, which the brief forbids. So a task with no run of passes has an 80% chance, and not 100%.
-- **What if a miss is found, or a task is marked as safety, after a room's tasks were drawn?** The draw stays as it was, and the task is inspected as well, unless the room is already ready. A ready room stays ready until someone asks for it to be prepared again.
+- **What if a miss is found, or a task is marked as safety, after a room's tasks were drawn?** The draw stays as it was, and the task is inspected as well, unless the room is already ready or a later room has cleared the miss. Any other task that's added after the draw is never inspected in that room, which a student who has taken it back could work out.
 - **What is "last time", when rooms are inspected out of order?** A miss stands until the task passes in a room that was first declared finished after that miss was found.
 - **Whose misses are inspected when a room is handed over?** Those of every student who has had it, since any of them may have done the task. The draw stays as it was, and those tasks are inspected as well.
 
@@ -11,7 +15,7 @@ Who may see and do what:
 - **A student** sees the board, takes a room that needs preparing, and declares their own rooms finished. They see their own results, and nobody else's, apart from what has to be corrected in a room that they have.
 - **Reception** sees which rooms are ready, checks guests in and out, says when a guest is waiting, and takes rooms out of service. They see nobody's results, nor who has a room.
 - **An instructor** lists the tasks and rooms, assigns rooms, inspects them, and sees every student's results. They can do reception's work, and invite students.
-- **An admin** is an instructor who also gives out roles. Nobody joins without an invitation.
+- **An admin** is an instructor who also gives out roles. Nobody joins without an invitation. An instructor can withdraw one that's for reception, or send it again as a student's.
 
 Inspections:
 - Every safety task is inspected in every room.
@@ -40,6 +44,7 @@ Rooms:
 - If nothing at all is drawn, an instructor still has to release the room.
 - A retired task isn't drawn again, but is still inspected where it was already drawn or sent back. Editing, retiring or restoring a task keeps the students' records of it.
 - Rooms with a guest waiting are first in the queue for inspection, and then those that have waited longest.
+- A student's page lists their last ten inspected rooms, going by when each was taken and not when it was inspected.
 - Room numbers are unique, whatever their case. A room that has a history can be taken out of service, but not removed.
 - A room can't be taken out of service while a student or a guest has it.
 - An inspection is saved as a whole. Until then its marks and notes are only in that instructor's browser, where they last until they sign out.

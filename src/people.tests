@@ -60,3 +60,21 @@ test "an admin can disable another, even the first, but not themselves" with sce
     expect ann.send(Server.people.set_disabled(ann_id, true)) fails e and e.kind is :forbidden
   })
 }
+
+test "an instructor can't send again or withdraw an invitation to reception" with scenarios {
+  play(() => {
+    (admin, (ines, _)) = (signed_in("admin"), invited("ines", :instructor))
+    since = checkpoint()
+    admin.send(Server.people.invite("Rex", "rex@example.com", :reception))
+    code = mailed_code("rex", since)
+    for call in [
+      Server.people.invite("Rex", "rex@example.com", :student),
+      Server.people.withdraw(id_of(admin, "rex")),
+    ] {
+      expect ines.send(call) fails e and e.kind is :forbidden
+    }
+
+    anonymous().send(Server.reset.set_password(code, "a-password"))
+    expect signed_in("rex").send(Server.account.me()).role is :reception
+  })
+}

@@ -78,3 +78,36 @@ test "an instructor can't send again or withdraw an invitation to reception" wit
     expect signed_in("rex").send(Server.account.me()).role is :reception
   })
 }
+
+type Meddling = send_again | send_to_respelled_address | withdraw | disable
+
+test "an admin can change any invitation, and an instructor only a student's"
+    with scenarios, test_tabs {
+  set_time_limit(120s)
+  play(() => {
+    (admin, (ines, _)) = (signed_in("admin"), invited("ines", :instructor))
+    (role, is_admin) = (Role.all[each(0..Role.all.size)], each(false, true))
+    (staff, since) = (if is_admin { copy admin } else { ines }, checkpoint())
+    admin.send(Server.people.invite("Rex", "rex@example.com", role))
+    (code, id) = (mailed_code("rex", since), id_of(admin, "rex"))
+    is_allowed = is_admin or role is :student
+    expect staff.open_tab("/people").is_disabled("Change rex@example.com") != is_allowed
+
+    reply = staff.post_call(match Meddling.all[each(0..Meddling.all.size)] {
+      :send_again => Server.people.invite("Roy", "rex@example.com", :student)
+      :send_to_respelled_address => Server.people.invite("Roy", "Rex@Example.com", :student)
+      :withdraw => Server.people.withdraw(id)
+      :disable => Server.people.set_disabled(id, true)
+    })
+
+    expect reply.status() == if is_allowed { 200 } else { 403 }
+    accepting = Server.reset.set_password(code, "a-password")
+    if is_allowed {
+      expect anonymous().send(accepting) fails e and e.kind is :invalid
+    } else {
+      anonymous().send(accepting)
+      me = signed_in("rex").send(Server.account.me())
+      expect me.role == role and me.name == "Rex"
+    }
+  })
+}

@@ -15,7 +15,7 @@ Who may see and do what:
 - **A student** sees the board, takes a room that needs preparing, and declares their own rooms finished. They see their own results, and nobody else's, apart from what has to be corrected in a room that they have.
 - **Reception** sees which rooms are ready, checks guests in and out, says when a guest is waiting, and takes rooms out of service. They see nobody's results, nor who has a room.
 - **An instructor** lists the tasks and rooms, assigns rooms, inspects them, and sees every student's results. They can do reception's work, and invite students.
-- **An admin** is an instructor who also gives out roles. Nobody joins without an invitation. An instructor can withdraw one that's for reception, or send it again as a student's.
+- **An admin** is an instructor who also gives out roles. Nobody joins without an invitation. Only an admin sends again or withdraws an invitation that isn't a student's. The same goes for disabling or enabling someone who has yet to accept one, since disabling ends their link.
 
 Inspections:
 - Every safety task is inspected in every room.

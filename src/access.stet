@@ -1,7 +1,8 @@
 // Who may see and do what. Queries and mutations get their rows from these functions, and don't
 // test the user themselves. An export that takes `Staff` is only for instructors and admins.
 import calls
-import server/backend { User }
+import server/backend { Staff, User }
+import server/members { Member }
 import server/private_rows
 import ../share/room_status { Status }
 import ../share/trust { Record }
@@ -32,6 +33,19 @@ pub fn check_duty(user: User, duty: Duty) {
     :front_desk => "Only reception and instructors can do that."
     :instruct => "Only instructors can do that."
   })
+}
+
+// ## People
+
+// Only an admin gives out roles, so nobody else can undo an invitation that has one.
+pub fn is_left_to_admins(staff: Staff, member: Member) -> Bool {
+  member.invited and member.role != Role.student.rank() and staff.role < Role.admin.rank()
+}
+
+pub fn check_may_change(staff: Staff, member: Member?) {
+  if member is some(found) and is_left_to_admins(staff, found) {
+    fail calls.forbidden("Only an admin can change an invitation that isn't a student's.")
+  }
 }
 
 // ## Rooms

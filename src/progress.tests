@@ -1,7 +1,7 @@
 import calls { Seen }
 import test_tabs { css }
 import server/scenarios { TestClient, kill, move_clock, start }
-import ./hotel { finish_room, finished_room, inspect, open_hotel, set_safety }
+import ./hotel { finish_room, finished_room, inspect, open_hotel, set_safety, take_room }
 import ./jobs
 import ./main { play }
 import ./people { invited }
@@ -53,6 +53,22 @@ test "a correction that fails is a miss for the student who made it" with scenar
     for student_id in [ann_id, bo_id] {
       expect ines.send(Server.progress.of_student(student_id)).standings[0].misses == 1
     }
+  })
+}
+
+fn recent_numbers(student: TestClient, id: Str) -> List<Text> {
+  student.send(Server.progress.of_student(id)).recent.map(room => copy room.number)
+}
+
+test "a room that was taken first and inspected last leads the recent ones" with scenarios {
+  play(() => {
+    (ines, (ann, ann_id)) = (open_hotel(), invited("ann"))
+    ines.send(Server.rooms.add("120-130", 1))
+    id = take_room(ann, "120")
+    for number in 121..=130 { inspect(ines, finished_room(ann, "{number}")) }
+    finish_room(ann, id)
+    inspect(ines, id)
+    expect recent_numbers(ann, ann_id).join(" ") == "120 130 129 128 127 126 125 124 123 122"
   })
 }
 

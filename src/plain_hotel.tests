@@ -56,8 +56,8 @@ pub data PlainRoom {
   rounds: List<Int> = [],
 }
 
-// One for each room's first inspection.
-pub data Outcome { student: Int, was_right: Bool }
+// One for each room's first inspection, in the order that they were saved.
+pub data Outcome { student: Int, room: Int, looks: List<Look> }
 
 pub data PlainHotel {
   tasks: List<PlainTask>,
@@ -188,7 +188,7 @@ fn PlainHotel.decide(edit self, room: Int, missed: [Int]) {
 
   was_right = looks.all(look => look.is_pass)
   if was.rounds.is_empty() {
-    @outcomes.push(Outcome { student: first.student, was_right })
+    @outcomes.push(Outcome { student: first.student, room, looks })
   }
 
   @history.extend(looks)

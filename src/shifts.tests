@@ -14,9 +14,9 @@ import ./hotel { open_hotel }
 import ./jobs { Holder }
 import ./main { play }
 import ./people { invited }
-import ./plain_hotel { Action, PlainHotel, PlainRoom, PlainStanding, PlainTask }
+import ./plain_hotel { Action, Look, PlainHotel, PlainRoom, PlainStanding, PlainTask }
 import ./progress
-import ./results
+import ./results { Report }
 import ./sheets { Sheet }
 
 test "the server agrees with a plain hotel" (seed: u32) with scenarios {
@@ -212,11 +212,24 @@ fn Shift.compare_results(self, room: Int) {
   expect client.send(Server.results.corrections(id)).map(it => @position(it.details.title))
     == sent_back.map(look => look.task)
   (reports, own) = (client.send(Server.results.reports(id)).reversed(), plain.reports(student))
-  expect reports.map(report => report.passed.map(title => @position(title)))
-    == own.map(looks => looks.filter(look => look.is_pass).map(look => look.task))
-  expect reports.map(report => report.sent_back.map(it => @position(it.details.title)))
-    == own.map(looks => looks.filter(look => not look.is_pass).map(look => look.task))
+  expect reports.map(report => @verdicts_in(report)) == own.map(looks => verdicts_of(looks))
   expect @students[1 - student].0.send(Server.results.reports(id)) fails e and e.kind is :not_found
+}
+
+type Verdicts { passed: List<Int>, sent_back: List<Int> }
+
+fn Shift.verdicts_in(self, report: Report) -> Verdicts {
+  Verdicts {
+    passed: report.passed.map(title => @position(title)),
+    sent_back: report.sent_back.map(it => @position(it.details.title)),
+  }
+}
+
+fn verdicts_of(looks: [Look]) -> Verdicts {
+  Verdicts {
+    passed: looks.filter(look => look.is_pass).map(look => look.task),
+    sent_back: looks.filter(look => not look.is_pass).map(look => look.task),
+  }
 }
 
 fn Shift.compare_records(self) {
@@ -224,7 +237,11 @@ fn Shift.compare_records(self) {
     shown = client.send(Server.progress.of_student(id))
     outcomes = @plain.outcomes.filter(outcome => outcome.student == student)
     expect shown.totals.rooms == outcomes.size
-    expect shown.totals.right_first_time == outcomes.count(outcome => outcome.was_right)
+    expect shown.totals.right_first_time == outcomes.count(it => it.looks.all(look => look.is_pass))
+    recent = outcomes[max(outcomes.size - 10, 0)..].reversed()
+    expect shown.recent.map(it => it.number[..]) == recent.map(it => numbers[it.room])
+    expect shown.recent.map(it => @verdicts_in(it.report))
+      == recent.map(it => verdicts_of(it.looks))
     expect shown.standings.size == @plain.tasks.count(task => not task.is_retired)
     for standing in shown.standings {
       task = @position(standing.title)

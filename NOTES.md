@@ -44,7 +44,7 @@ Rooms:
 - If nothing at all is drawn, an instructor still has to release the room.
 - A retired task isn't drawn again, but is still inspected where it was already drawn or sent back. Editing, retiring or restoring a task keeps the students' records of it.
 - Rooms with a guest waiting are first in the queue for inspection, and then those that have waited longest.
-- A student's page lists their last ten inspected rooms, going by when each was taken and not when it was inspected.
+- A student's page lists the ten rooms whose first inspections were saved last, newest first, even if the clock has been set back.
 - Room numbers are unique, whatever their case. A room that has a history can be taken out of service, but not removed.
 - A room can't be taken out of service while a student or a guest has it.
 - An inspection is saved as a whole. Until then its marks and notes are only in that instructor's browser, where they last until they sign out.

@@ -123,13 +123,13 @@ pub fn inspections(user: User, saved: Job) -> List<Inspection> {
   own
 }
 
-// A student's latest jobs that have been inspected, for that student and for instructors.
+// A student's jobs whose first inspections were saved last, for that student and for instructors.
 pub fn inspected_jobs(db: State, user: User, student_id: Str, limit: Int) -> List<Job> {
   if user.id != student_id and not has_duty(user, :instruct) {
     fail calls.forbidden("Only a student and their instructors can see their results.")
   }
 
-  db.jobs.all_with_key(it => it.inspected, student_id).reversed().limit(limit).values()
+  db.jobs.all_by(it => it.inspected).under(student_id).reversed().limit(limit).values()
 }
 
 // A student who has since become an instructor still can't inspect what they prepared.

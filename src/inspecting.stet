@@ -58,7 +58,7 @@ export mutation decide(
   add_to_records(edit db, instructor, job, finish, verdicts, stamp)
 
   student_id = if job.inspections.is_empty() { finish.student_id } else { job.student_id }
-  job.add_inspection(Inspection { student_id, instructor_id: instructor.id, at: tx.now, verdicts })
+  job.add_inspection(Inspection { student_id, instructor_id: instructor.id, at: tx.now, stamp, verdicts })
 
   // A room is only ready if all that was on its sheet has passed, and that leaves nothing out.
   prove if job.stage is :ready {

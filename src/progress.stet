@@ -85,7 +85,7 @@ fn totals(db: State, id: Str, current: [Standing]) -> Totals {
   Totals {
     id,
     name: account.name_of(db, id),
-    rooms: db.jobs.count_by(it => it.inspected, id),
+    rooms: db.jobs.all_by(it => it.inspected).under(id).count(),
     right_first_time: db.jobs.count_by(it => it.right_first_time, id),
     open_misses: current.count(it => it.was_missed_last_time),
     share: (current.sum(it => it.chance) + count / 2) / count,

@@ -15,11 +15,12 @@ fn new_inspection(was: Job?, now: Job?) -> Inspection? {
 }
 
 // Inspections are added one at a time. Who is shown a correction's verdict depends on these names.
-fn is_signed_by(was: Job?, now: Job?, user_id: Str, at: Moment) -> Bool {
+fn is_signed_by(was: Job?, now: Job?, user_id: Str, at: Moment, stamp: Moment) -> Bool {
   (some(job), some(inspection)) = (was, new_inspection(was, now)) else return true
   now?.inspections.size == job.inspections.size + 1
     and inspection.instructor_id == user_id
     and inspection.at == at
+    and inspection.stamp == stamp
     and if job.inspections.is_empty() {
       job.first_finish?.student_id == inspection.student_id
     } else {

@@ -112,8 +112,10 @@ pub State is saved_state.Stored {
     kept_verdicts = tx.keeps_rule("a verdict is never changed or removed", verdicts_stand)
     proved require kept_verdicts
 
-    is_signed =
-      jobs.all_changes(before.jobs, (_, was, now) => is_signed_by(was, now, tx.user_id, tx.now))
+    is_signed = jobs.all_changes(before.jobs, (_, was, now) => {
+      is_signed_by(was, now, tx.user_id, tx.now, last_stamp)
+    })
+
     kept_signed = tx.keeps_rule("an inspection says who made it, and of whose work", is_signed)
     proved require kept_signed
 

@@ -58,7 +58,13 @@ pub type Fault = Text
 pub data Verdict { task_id: Text, reason: Reason, fault: Fault? }
 
 // `student_id` says whose work was inspected.
-pub data Inspection { student_id: Text, instructor_id: Text, at: Moment, verdicts: List<Verdict> }
+pub data Inspection {
+  student_id: Text,
+  instructor_id: Text,
+  at: Moment,
+  stamp: Moment? = none,  // An older build didn't save this.
+  verdicts: List<Verdict>,
+}
 
 // One preparation of one room. `since` is when its stage last changed.
 pub data Job {
@@ -116,7 +122,7 @@ pub fn Job.last_verdict(self, task_id: Str) -> Verdict? {
 // The last two are by the student who first finished the room.
 pub data JobIndexes {
   room: store.Index<Text>,
-  inspected: store.Index<Text>,
+  inspected: store.Index<(Text, Moment)>,  // and then by when it was first inspected
   right_first_time: store.Index<Text>,
 }
 
@@ -124,7 +130,8 @@ pub JobIndexes is store.Indexes<Text, Job> {
   fn add_keys(edit self, _id: Text, job: Job) {
     @room.add(job.room_id)
     finish = job.first_finish else return
-    if not job.inspections.is_empty() { @inspected.add(finish.student_id) }
+    first = job.inspections.first() else return
+    @inspected.add((finish.student_id, first.stamp else first.at))
     if job.stage is :ready and job.inspections.size == 1 {
       @right_first_time.add(finish.student_id)
     }
@@ -154,8 +161,9 @@ pub type State {
 
 pub State is store.Tables
 
-// The time to save with a first finish or a miss. Whether a pass clears a miss depends on which of
-// those came first, so stamps keep going up even if the clock is set back. Don't show one.
+// The time to save with a first finish, an inspection or a miss. Their order says which passes
+// clear a miss and which rooms are recent, so stamps keep going up even if the clock is set back.
+// Don't show one.
 pub fn State.new_stamp(edit self, now: Moment) -> Moment {
   @last_stamp = max(now, @last_stamp + 1ms)
   @last_stamp

@@ -113,10 +113,18 @@ test "every safety task and missed task is drawn" {
   expect broken(before, "ann", db => declare(edit db, ["alarm"])).contains("is drawn")
 }
 
+const empty_inspection = Inspection {
+  student_id: "ann",
+  instructor_id: "ines",
+  at: Moment.epoch(),
+  stamp: Moment.epoch(),
+  verdicts: [],
+}
+
 fn release(edit db: State, passed_ids: [Str], missed_ids: [Str] = []) {
   verdicts = passed_ids.map(task_id => Verdict { task_id, reason: :spot_check, fault: none })
     + missed_ids.map(task_id => Verdict { task_id, reason: :spot_check, fault: "Do it again." })
-  inspection = Inspection { student_id: "ann", instructor_id: "ines", at: Moment.epoch(), verdicts }
+  inspection = Inspection { ..empty_inspection, verdicts }
   db.jobs.put("job", Job { ..waiting_job, stage: :ready, inspections: [inspection] })
   for task_id in passed_ids { set_record(edit db, "ann", task_id, one_pass) }
   for task_id in missed_ids { set_record(edit db, "ann", task_id, one_miss) }
@@ -225,13 +233,7 @@ const bed_missed = Verdict { ..bed_passed, fault: "Do it again." }
 // Adds an inspection of whoever has the room, and leaves the records alone.
 fn add_round(edit db: State, verdicts: [Verdict], stage: Stage) {
   var job = db.saved_job("job")
-  job.inspections.push(Inspection {
-    student_id: job.student_id,
-    instructor_id: "ines",
-    at: Moment.epoch(),
-    verdicts,
-  })
-
+  job.inspections.push(Inspection { ..empty_inspection, student_id: job.student_id, verdicts })
   db.jobs.put("job", Job { ..job, stage })
 }
 
@@ -290,10 +292,11 @@ test "only later work clears a miss" {
 }
 
 test "an inspection says who made it, and of whose work" {
-  fair = Inspection { student_id: "ann", instructor_id: "ines", at: Moment.epoch(), verdicts: [] }
+  fair = empty_inspection
   inspections = each(
     [Inspection { ..fair, student_id: "bo" }][..],
     [Inspection { ..fair, instructor_id: "ivo" }][..],
+    [Inspection { ..fair, stamp: none }][..],
     [fair, fair][..],
   )
   expect broken(hotel_with_draw(["alarm"]), "ines", db => db.jobs.put("job", Job {

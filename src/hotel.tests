@@ -5,10 +5,11 @@ import ../share/task_details { TaskDetails, Title }
 import ./account { signed_in }
 import ./assigning
 import ./board { Tile }
-import ./checklist
+import ./checklist { ListedTask }
 import ./finishing
 import ./inspecting { Finding }
 import ./jobs
+import ./progress { Standing }
 import ./rooms
 import ./sheets { Sheet }
 
@@ -19,6 +20,15 @@ pub fn open_hotel() -> TestClient {
   _ = add_task(instructor, "Alarm", is_safety: true)
   _ = add_task(instructor, "Bed")
   _ = add_task(instructor, "Towels")
+  instructor
+}
+
+// Returns an instructor. The alarm is a safety task, and the bed is the only other.
+pub fn open_small_hotel(numbers: Str) -> TestClient {
+  instructor = signed_in("admin")
+  instructor.send(Server.rooms.add(numbers, 1))
+  _ = add_task(instructor, "Alarm", is_safety: true)
+  _ = add_task(instructor, "Bed")
   instructor
 }
 
@@ -59,11 +69,32 @@ pub fn hand_over(instructor: TestClient, id: Str, student_id: Str) {
   instructor.send(Server.assigning.hand_over(seen, student_id))
 }
 
+pub fn task_named(instructor: TestClient, title: Str) -> ListedTask {
+  instructor.send(Server.checklist.list()).first_where(it => it.details.title == title)
+    else panic("no such task")
+}
+
+pub fn set_retired(instructor: TestClient, title: Str, is_retired: Bool) {
+  instructor.send(Server.checklist.set_retired(Seen.of(task_named(instructor, title)), is_retired))
+}
+
+// The task is retired while the room's tasks are drawn, so it's sure not to be among them.
+pub fn finished_without(instructor: TestClient, student: TestClient, number: Str, title: Str) -> Text {
+  set_retired(instructor, title, true)
+  id = finished_room(student, number)
+  set_retired(instructor, title, false)
+  id
+}
+
 pub fn set_safety(instructor: TestClient, title: Str, is_safety: Bool) {
-  listed = instructor.send(Server.checklist.list())
-  task = listed.first_where(it => it.details.title == title) else panic("no such task")
+  task = task_named(instructor, title)
   change = Edit.of(task.details, TaskDetails { ..task.details, is_safety })
   _ = instructor.send(Server.checklist.update(task.id, change))
+}
+
+pub fn standing_of(viewer: TestClient, student_id: Str, title: Str) -> Standing {
+  viewer.send(Server.progress.of_student(student_id)).standings.first_where(it => it.title == title)
+    else panic("no such task")
 }
 
 // Begins an inspection.

@@ -1,10 +1,11 @@
 import calls { Seen }
-import test_tabs { css }
+import test_tabs { BrowserTab, css }
 import server/scenarios { wait }
 import ./account { signed_in }
 import ./assigning
 import ./hotel {
-  add_task, finish_room, finished_room, hand_over, inspect, miss_new_task, open_hotel, set_safety,
+  add_task, finish_room, finished_room, finished_without, hand_over, inspect, miss_new_task,
+  open_hotel, open_small_hotel, set_safety, standing_of, tile_of,
 }
 import ./jobs
 import ./main { play }
@@ -118,6 +119,58 @@ test "a task that's marked to be sent back still is, if it then leaves the sheet
     // The first press only says that the sheet has changed.
     for _ in 0..2 { tab.click("Send back 1 task") }
     expect ann.send(Server.results.corrections(id)).map(it => it.fault) == ["It's smeared."]
+  })
+}
+
+fn choose_to_send_back(tab: BrowserTab, title: Str) {
+  tab.type("Found a fault in another task?", title)
+  tab.click("Mark it to send back")
+}
+
+test "a task that wasn't drawn is sent back, and then one that had passed"
+    with scenarios, test_tabs {
+  play(() => {
+    (ines, (ann, ann_id)) = (open_small_hotel("1-10, 105"), invited("ann"))
+    set_safety(ines, "Bed", true)
+    for number in 1..=10 { inspect(ines, finished_room(ann, "{number}")) }
+    set_safety(ines, "Bed", false)
+    expect standing_of(ann, ann_id, "Bed").run == 10
+
+    id = finished_without(ines, ann, "105", "Bed")
+    tab = ines.open_tab("/jobs/{id}")
+    for label in ["Begin the inspection", "Pass Alarm"] { tab.click(label) }
+    choose_to_send_back(tab, "Bed")
+    tab.type("What to correct in Bed", "The sheet is creased")
+    tab.reload()
+    expect tab.attribute("Pass Alarm", "aria-pressed") == "true" and not tab.is_visible("Pass Bed")
+    expect tab.value("What to correct in Bed") == "The sheet is creased"
+    tab.click("Send back 1 task")
+    expect tile_of(ann, "105").state.status is :correcting
+    expect ann.open_tab("/jobs/{id}").texts(css("#corrections .fault")) == ["The sheet is creased"]
+    bed = standing_of(ann, ann_id, "Bed")
+    expect (bed.run, bed.passes, bed.misses, bed.chance) == (0, 10, 1, 100)
+
+    finish_room(ann, id)
+    tab.visit("/jobs/{id}")
+    tab.click("Begin the inspection")
+    expect tab.texts(css(".check strong")) == ["Bed"]
+    tab.click("Pass Bed")
+    choose_to_send_back(tab, "Alarm")
+    tab.type("What to correct in Alarm", "Its cover is off")
+    tab.click("Send back 1 task")
+    expect ["Alarm", "Bed"].all(title => standing_of(ann, ann_id, title).misses == 1)
+
+    finish_room(ann, id)
+    tab.visit("/jobs/{id}")
+    tab.click("Begin the inspection")
+    expect tab.texts(css(".check .task-title > *")) == ["Alarm", "Safety"]
+    choose_to_send_back(tab, "Bed")
+    for label in ["Remove the mark on Bed", "Pass Alarm", "Release the room"] { tab.click(label) }
+    expect tile_of(ann, "105").state.status is :ready
+    for title in ["Alarm", "Bed"] {
+      standing = standing_of(ann, ann_id, title)
+      expect standing.misses == 1 and standing.was_missed_last_time
+    }
   })
 }
 

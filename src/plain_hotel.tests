@@ -13,7 +13,7 @@ pub type Action =
   | finish(student: Int, room: Int)
   | take_back(student: Int, room: Int)
   | begin(room: Int)
-  | decide(room: Int, missed: List<Int>)
+  | decide(room: Int, missed: List<Int>, noticed: Int?)  // `noticed` needn't be on the sheet.
   | move_room(room: Int, move: Move)
   | add_task(is_safety: Bool)
   | switch_safety(task: Int)
@@ -76,7 +76,7 @@ pub fn PlainHotel.allows(self, action: Action) -> Bool {
     :take_back(student, room) => @rooms[room].student == student
       and @rooms[room].status is :waiting
       and not @rooms[room].is_begun
-    :begin(room) | :decide(room, _) => @rooms[room].status is :waiting
+    :begin(room) | :decide(room, _, _) => @rooms[room].status is :waiting
     :move_room(room, move) => match @rooms[room].status {
       :ready => move is :check_in | :prepare_again | :close
       :to_prepare => move is :close
@@ -111,7 +111,7 @@ pub fn PlainHotel.apply(edit self, action: Action) {
       :correcting
     }
     :begin(room) => @rooms[room].is_begun = true
-    :decide(room, missed) => @decide(room, missed)
+    :decide(room, missed, noticed) => @decide(room, missed, noticed)
     :move_room(room, :check_in) => @rooms[room] = PlainRoom { status: :occupied }
     :move_room(room, :close) => @rooms[room] = PlainRoom { status: :out_of_service }
     :move_room(room, _) => @rooms[room] = PlainRoom {}
@@ -168,16 +168,26 @@ pub fn PlainHotel.sheet(self, room: Int) -> List<(Int, Reason)> {
   due
 }
 
-fn PlainHotel.decide(edit self, room: Int, missed: [Int]) {
+// The sheet, and then any other task in which the instructor noticed a fault.
+pub fn PlainHotel.looked_at(self, room: Int, noticed: Int?) -> List<(Int, Reason)> {
+  var tasks = @sheet(room)
+  if noticed is some(task) and not tasks.any(it => it.0 == task) {
+    tasks.push((task, if @tasks[task].is_safety { :safety } else { :spot_check }))
+  }
+
+  tasks
+}
+
+fn PlainHotel.decide(edit self, room: Int, missed: [Int], noticed: Int?) {
   was = copy @rooms[room]
   (some(first), some(holder)) = (was.first, was.student) else panic("it has been finished")
-  looks = @sheet(room).map(((task, reason)) => {
+  looks = @looked_at(room, noticed).map(((task, reason)) => {
     is_correction = was.looks.any(look => look.task == task)
     student = if is_correction { holder } else { first.student }
     Look {
       task,
       reason,
-      is_pass: not missed.has(task),
+      is_pass: not missed.has(task) and noticed != task,
       student,
       is_correction,
       round: was.rounds.size,

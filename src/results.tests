@@ -5,7 +5,7 @@ import ./account { signed_in }
 import ./assigning
 import ./hotel {
   add_task, finish_room, finished_room, finished_without, hand_over, inspect, miss_new_task,
-  open_hotel, open_small_hotel, set_safety, standing_of, tile_of,
+  open_hotel, open_small_hotel, set_retired, set_safety, standing_of, tile_of,
 }
 import ./jobs
 import ./main { play }
@@ -123,8 +123,15 @@ test "a task that's marked to be sent back still is, if it then leaves the sheet
 }
 
 fn choose_to_send_back(tab: BrowserTab, title: Str) {
-  tab.type("Found a fault in another task?", title)
-  tab.click("Mark it to send back")
+  tab.click("Send back another task")
+  tab.click(css("[role=menuitem]", text: title))
+}
+
+fn other_tasks(tab: BrowserTab) -> List<Text> {
+  tab.click("Send back another task")
+  titles = tab.texts(css("[role=menuitem]"))
+  tab.press("escape")
+  titles
 }
 
 test "a task that wasn't drawn is sent back, and then one that had passed"
@@ -171,6 +178,61 @@ test "a task that wasn't drawn is sent back, and then one that had passed"
       standing = standing_of(ann, ann_id, title)
       expect standing.misses == 1 and standing.was_missed_last_time
     }
+  })
+}
+
+type SheetKind = empty | first | corrections
+
+test "every task on the checklist can be sent back from any sheet, and only its own can be passed"
+    with scenarios, test_tabs {
+  set_time_limit(120s)
+  play(() => {
+    (ines, (ann, ann_id)) = (open_hotel(), invited("ann"))
+    (kind, titles) = (SheetKind.all[each(0..SheetKind.all.size)], ["Alarm", "Bed", "Towels"])
+    _ = add_task(ines, "Retired")
+    set_retired(ines, "Retired", true)
+    set_safety(ines, "Towels", true)
+    if kind is :empty {
+      for title in titles { set_retired(ines, title, true) }
+    }
+
+    id = finished_without(ines, ann, "101", "Bed")
+    for title in ["Alarm", "Towels"] {
+      set_safety(ines, title, false)
+      set_retired(ines, title, false)
+    }
+
+    if kind is :corrections {
+      inspect(ines, id, missed: ["Alarm"])
+      finish_room(ann, id)
+    }
+
+    on_sheet: List<Text> = match kind {
+      :empty => []
+      :first => ["Alarm", "Towels"]
+      :corrections => ["Alarm"]
+    }
+
+    tab = ines.open_tab("/jobs/{id}")
+    tab.click("Begin the inspection")
+    expect other_tasks(tab).join(" ") == titles.filter(title => not on_sheet.has(title)).join(" ")
+    for title in on_sheet { tab.click("Pass {title}") }
+
+    faulty = titles[each(0..3)]
+    misses = standing_of(ann, ann_id, faulty).misses
+    if on_sheet.has(faulty) {
+      tab.click("Send back {faulty}")
+    } else {
+      choose_to_send_back(tab, faulty)
+    }
+
+    expect tab.is_visible("Pass {faulty}") == on_sheet.has(faulty)
+    tab.click("Send back 1 task")
+    expect tab.is_visible("Say what to correct in “{faulty}”.")
+    tab.type("What to correct in {faulty}", "Do it again.")
+    tab.click("Send back 1 task")
+    expect ann.send(Server.results.corrections(id)).map(it => it.details.title[..]) == [faulty]
+    expect standing_of(ann, ann_id, faulty).misses == misses + 1
   })
 }
 

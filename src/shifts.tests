@@ -11,6 +11,7 @@ import ./checklist
 import ./finishing
 import ./front_desk
 import ./hotel { open_hotel }
+import ./inspecting { Finding }
 import ./jobs { Holder }
 import ./main { play }
 import ./people { invited }
@@ -43,6 +44,9 @@ type Case =
   | required_since_draw
   | missed_by_other_student
   | retired_since_draw
+  | sent_back_though_not_drawn
+  | sent_back_after_passing
+  | sent_back_after_passing_and_handover
   | taken_back_after_being_sent_back
   | taken_back_too_late
 
@@ -95,8 +99,8 @@ fn work_shift(seed: u32, shortest: Int, longest: Int) -> Set<Case> {
     shift.note_cases(action)
     shift.plain.apply(action)
     shift.compare_board()
-    if action is :decide(room, _) | :hand_over(_, room) { shift.compare_results(room) }
-    if action is :decide(_, _) | :restart { shift.compare_records() }
+    if action is :decide(room, _, _) | :hand_over(_, room) { shift.compare_results(room) }
+    if action is :decide(_, _, _) | :restart { shift.compare_records() }
   }
 
   shift.compare_records()
@@ -113,7 +117,8 @@ fn any_action(edit rng: random.Rng, task_count: Int) -> Action {
     44..=83 => :finish(student, room)
     84..=99 => :take_back(student, room)
     100..=107 => :begin(room)
-    108..=131 => :decide(room, [rng.below(task_count * 2), rng.below(task_count * 2)])
+    108..=126 => :decide(room, [rng.below(task_count * 2), rng.below(task_count * 2)], none)
+    127..=131 => :decide(room, [], task)
     132..=191 => :move_room(room, Move.all[rng.below(Move.all.size)])
     192..=194 => :switch_safety(task)
     195..=196 => :switch_retired(task)
@@ -140,10 +145,14 @@ fn Shift.send(edit self, action: Action) {
     :take_back(student, room) =>
       @students[student].0.send(Server.finishing.take_back(@job_ids[room]))
     :begin(room) => _ = @compared_sheet(room)
-    :decide(room, missed) => {
-      sheet = @compared_sheet(room)
-      titles = sheet.checks.map(check => check.details.title[..])
-      @instructor.send(hotel.deciding(sheet, titles.filter(title => missed.has(@position(title)))))
+    :decide(room, missed, noticed) => {
+      (sheet, listed) = (@compared_sheet(room), @instructor.send(Server.checklist.list()))
+      findings = @plain.looked_at(room, noticed).map(((task, _)) => Finding {
+        task_id: listed[task].id,
+        fault: if missed.has(task) or noticed == task { "Do it again." } else { none },
+      })
+
+      @instructor.send(Server.inspecting.decide(Seen.of(sheet), findings))
     }
     :move_room(room, move) => {
       seen = Seen.of(hotel.tile_of(@reception, numbers[room]).state)
@@ -259,12 +268,18 @@ fn Shift.note_cases(edit self, action: Action) {
     @met.add(:taken_back_after_being_sent_back)
   }
 
-  :decide(room, missed) = action else return
+  :decide(room, missed, noticed) = action else return
   plain = @plain.rooms[room]
   first = plain.first else panic("it has been finished")
   was_handed_over = plain.student != first.student
+  if noticed is some(task) and not @plain.sheet(room).any(it => it.0 == task) {
+    had_passed = plain.looks.any(look => look.task == task)
+    @met.add(if had_passed { :sent_back_after_passing } else { :sent_back_though_not_drawn })
+    if had_passed and was_handed_over { @met.add(:sent_back_after_passing_and_handover) }
+  }
+
   for (task, reason) in @plain.sheet(room) {
-    is_pass = not missed.has(task)
+    is_pass = not missed.has(task) and noticed != task
     if plain.looks.any(look => look.task == task) {
       @met.add(if is_pass { :correction_passed } else { :correction_missed })
       if was_handed_over and not is_pass { @met.add(:correction_missed_after_handover) }

@@ -1,10 +1,9 @@
 # Notes
 
 ## Open questions for the owner
-The first three can do harm as they stand, so please decide them before a release.
+The first two can do harm as they stand, so please decide them before a release.
 - **Whose record is it, if a room is finished, taken back and handed over before it's inspected?** The first student's. So if the second student redoes a task badly, the miss goes to the first, and the second isn't sure to have it checked next time. If they do it well, that can clear the first student's miss. The alternative is to count a miss for both and a pass for neither.
 - **Should a new safety task hold back the rooms that are already ready?** It doesn't, so a guest can be checked in to a room where that task was never inspected, unless someone has it prepared again. The alternative is to put every ready room back in the queue for inspection.
-- **Should an instructor be able to send back a task that wasn't drawn?** The page doesn't offer that. One who notices such a fault has to release the room and then have it prepared again, and the student gets no miss. The server would already accept it.
 - **Should a beginner have every task checked?** They would then know what will be checked, which the brief forbids. So a task with no run of passes has an 80% chance, and not 100%.
 - **What if a miss is found, or a task is marked as safety, after a room's tasks were drawn?** The draw stays as it was, and the task is inspected as well, unless the room is already ready or a later room has cleared the miss. Any other task that's added after the draw is never inspected in that room, which a student who has taken it back could work out.
 - **What is "last time", when rooms are inspected out of order?** A miss stands until the task passes in a room that was first declared finished after that miss was found.
@@ -39,8 +38,9 @@ Rooms:
 - A student can take a room back while it waits for an instructor to begin.
 - Once a room has been declared finished, it can't be given up. If it's taken back or sent back, an instructor can hand it to another student, with the same draw. The first look at each task still counts for the student who first declared it.
 - A correction that's sent back is another miss, for the student who made it.
-- Sending a task back takes a note that says what to correct. A task that has passed isn't inspected again after a correction.
-- A task that joined the sheet after the draw leaves it once it's no longer required. If the instructor has marked it to be sent back, it stays, as a spot check.
+- Sending a task back takes a note that says what to correct. A task that has passed isn't on the sheet again after a correction.
+- On any sheet, an instructor can also send back any other task on the checklist, even one that passed earlier in that room, and can remove that mark before saving. The task can't be passed on that sheet. It's a miss like any other, and if it had already passed, it's for the student who has the room.
+- A task that joined the sheet after the draw leaves it once it's no longer required. A mark to send it back stays until it's removed.
 - If nothing at all is drawn, an instructor still has to release the room.
 - A retired task isn't drawn again, but is still inspected where it was already drawn or sent back. Editing, retiring or restoring a task keeps the students' records of it.
 - Rooms with a guest waiting are first in the queue for inspection, and then those that have waited longest.

@@ -58,7 +58,13 @@ export mutation decide(
   add_to_records(edit db, instructor, job, finish, verdicts, stamp)
 
   student_id = if job.inspections.is_empty() { finish.student_id } else { job.student_id }
-  job.add_inspection(Inspection { student_id, instructor_id: instructor.id, at: tx.now, stamp, verdicts })
+  job.add_inspection(Inspection {
+    student_id,
+    instructor_id: instructor.id,
+    at: tx.now,
+    stamp,
+    verdicts,
+  })
 
   // A room is only ready if all that was on its sheet has passed, and that leaves nothing out.
   prove if job.stage is :ready {
@@ -119,7 +125,7 @@ fn verdicts_on(db: State, checks: [Check], findings: [Finding]) -> List<Verdict>
   verdicts
 }
 
-// A task can leave the sheet while it's being inspected. A fault that was found in it still counts.
+// A fault counts whether or not its task is on the sheet, but only a task that's there can pass.
 fn verdict_of(db: State, checks: [Check], finding: Finding) -> Verdict {
   Finding { task_id, fault } = finding
   check = checks.first_where(it => it.task_id == task_id)
@@ -127,7 +133,8 @@ fn verdict_of(db: State, checks: [Check], finding: Finding) -> Verdict {
     fail calls.invalid("That task isn't on the sheet.")
   }
 
-  Verdict { task_id, reason: check?.reason else :spot_check, fault }
+  reason = check?.reason else if db.is_safety_task(task_id) { :safety } else { :spot_check }
+  Verdict { task_id, reason, fault }
 }
 
 fn add_to_records(

@@ -4,15 +4,17 @@ import icons { Icon }
 import json { Json }
 import router
 import storage
+import widgets/menus
 import widgets/toasts
 import ../../share/task_details { TaskDetails, Title }
 import ../../src/inspecting { Fault, Finding }
+import ../../src/jobs { Step }
 import ../../src/sheets { Check, Sheet }
 import ./task_text { TaskText }
 
 type Mark = pass | send_back
 
-// This has the task's title so that it can still be shown if the task leaves the sheet.
+// This has the task's title so that it can still be shown if the task is retired.
 data Marking { title: Title, mark: Mark, note: Text }
 
 Mark is Json
@@ -20,12 +22,15 @@ Marking is Json
 
 fn storage_key(sheet: Sheet) -> Text { "inspection {sheet.job_id} {sheet.round}" }
 
-// The sheet's tasks, and then any that have left it since they were marked to be sent back.
-fn checks_to_show(sheet: Sheet, markings: Map<Text, Marking>) -> List<Check> {
+fn is_on(sheet: Sheet, task_id: Str) -> Bool { sheet.checks.any(check => check.task_id == task_id) }
+
+// The sheet's tasks, and then any others that are marked to be sent back.
+fn checks_to_show(sheet: Sheet, steps: [Step], markings: Map<Text, Marking>) -> List<Check> {
   var checks = copy sheet.checks
   for task_id, marking in markings {
-    if marking.mark is :send_back and not checks.any(check => check.task_id == task_id) {
-      details = TaskDetails { title: marking.title, standard: "", is_safety: false }
+    if marking.mark is :send_back and not is_on(sheet, task_id) {
+      details = steps.first_where(step => step.task_id == task_id)?.details
+        else TaskDetails { title: marking.title, standard: "", is_safety: false }
       checks.push(Check { task_id, details, reason: :spot_check, sent_back_for: none })
     }
   }
@@ -33,18 +38,20 @@ fn checks_to_show(sheet: Sheet, markings: Map<Text, Marking>) -> List<Check> {
   checks
 }
 
-pub view InspectionForm(number: Str, sheet: Sheet) {
+// `steps` has every task on the checklist.
+pub view InspectionForm(number: Str, sheet: Sheet, steps: List<Step>) {
   // The browser keeps these until they're saved. They're by task id, so that they survive a change
   // to the sheet.
   live stored = storage.slot(storage_key(sheet), Map<Text, Marking>())
   live markings = @stored.value
   live decision = calls.deciding_on(sheet)
-  live checks = checks_to_show(sheet, @markings)
+  live checks = checks_to_show(sheet, steps, @markings)
+  live others = steps.filter(step => not @checks.any(check => check.task_id == step.task_id))
   live marked = @checks.count(check => @markings.has(check.task_id))
   live sent_back = @markings.count((_, marking) => marking.mark is :send_back)
 
-  fn set_marking(check: Check, mark: Mark, note: Text) {
-    @stored.change(it => it[check.task_id] = Marking { title: check.details.title, mark, note })
+  fn set_marking(task_id: Text, title: Title, mark: Mark, note: Text) {
+    @stored.change(it => it[task_id] = Marking { title, mark, note })
   }
 
   fn finding_for(check: Check) -> Finding {
@@ -75,13 +82,27 @@ pub view InspectionForm(number: Str, sheet: Sheet) {
         note = @markings.get(check.task_id)?.note else ""
         <CheckRow
           check={check}
+          is_on_sheet={is_on(sheet, check.task_id)}
           mark={@markings.get(check.task_id)?.mark}
           note={note}
-          on.mark={set_marking(check, value, note)}
-          on.note={set_marking(check, :send_back, value)}
+          on.mark={set_marking(check.task_id, check.details.title, value, note)}
+          on.note={set_marking(check.task_id, check.details.title, :send_back, value)}
+          on.remove={@stored.change(it => it.retain((task_id, _) => task_id != check.task_id))}
         />
       }
     </ul>
+    if not @others.is_empty() {
+      <div>
+        <menus.Menu>
+          view label() { <Icon name={icons.undo_2}/>"Send back another task" }
+          for step in @others {
+            <menus.MenuItem on.click={set_marking(step.task_id, step.details.title, :send_back, "")}>
+              {step.details.title}
+            </menus.MenuItem>
+          }
+        </menus.Menu>
+      </div>
+    }
     <div class="action-bar">
       <span>"{@marked} of {@checks.size} inspected"</span>
       <button class="primary" disabled={@marked < @checks.size}>
@@ -95,33 +116,43 @@ pub view InspectionForm(number: Str, sheet: Sheet) {
   </form>
 }
 
-view CheckRow(check: Check, mark: Mark?, note: Text, on.mark: Mark, on.note: Text) {
+view CheckRow(check: Check, is_on_sheet: Bool, mark: Mark?, note: Text, on.mark: Mark, on.note: Text, on.remove) {
   live title = check.details.title
 
   <li class="check">
     <TaskText details={check.details}>
       if check.reason is :missed_last_time { <span class="badge warning">"Missed last time"</span> }
-      if check.reason is :spot_check { <span class="badge">"Spot check"</span> }
+      if not is_on_sheet {
+        <span class="badge danger">"Also sent back"</span>
+      } else if check.reason is :spot_check {
+        <span class="badge">"Spot check"</span>
+      }
     </TaskText>
     <div class="marks">
-      <button
-        type="button"
-        class="is-ready"
-        aria-label="Pass {@title}"
-        aria-pressed={mark == Mark.pass}
-        on.click={on.mark(:pass)}
-      >
-        <Icon name={icons.check}/>"Pass"
-      </button>
-      <button
-        type="button"
-        class="is-correcting"
-        aria-label="Send back {@title}"
-        aria-pressed={mark == Mark.send_back}
-        on.click={on.mark(:send_back)}
-      >
-        <Icon name={icons.undo_2}/>"Send back"
-      </button>
+      if is_on_sheet {
+        <button
+          type="button"
+          class="is-ready"
+          aria-label="Pass {@title}"
+          aria-pressed={mark == Mark.pass}
+          on.click={on.mark(:pass)}
+        >
+          <Icon name={icons.check}/>"Pass"
+        </button>
+        <button
+          type="button"
+          class="is-correcting"
+          aria-label="Send back {@title}"
+          aria-pressed={mark == Mark.send_back}
+          on.click={on.mark(:send_back)}
+        >
+          <Icon name={icons.undo_2}/>"Send back"
+        </button>
+      } else {
+        <button type="button" aria-label="Remove the mark on {@title}" on.click={on.remove()}>
+          <Icon name={icons.x}/>"Remove"
+        </button>
+      }
     </div>
     if check.sent_back_for is some(fault) { <p class="fault whole-line">{fault}</p> }
     if mark == Mark.send_back {

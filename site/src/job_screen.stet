@@ -28,7 +28,7 @@ view JobScreen(id: Text) at "/jobs/{id}" in Shell {
     if @job.status is :preparing { <Checklist job={@job} steps={@steps}/> }
     if @job.status is :correcting { <Corrections job={@job} corrections={@corrections}/> }
     if @sheet is some(sheet) {
-      <InspectionForm number={@job.number} sheet={sheet} key={sheet.round}/>
+      <InspectionForm number={@job.number} sheet={sheet} steps={@steps} key={sheet.round}/>
     } else if @job.status is :waiting {
       <WaitingNotice job={@job}/>
     }

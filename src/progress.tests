@@ -1,10 +1,15 @@
 import calls { Seen }
 import test_tabs { css }
 import server/scenarios { TestClient, kill, move_clock, start }
-import ./hotel { finish_room, finished_room, inspect, open_hotel, set_safety, take_room }
+import ./finishing
+import ./hotel {
+  finish_room, finished_room, hand_over, inspect, open_hotel, open_small_hotel, set_safety,
+  standing_of, take_room,
+}
 import ./jobs
 import ./main { play }
 import ./people { invited }
+import ./results
 import ./rooms
 
 test "a student and their instructor see the same record, and others can't"
@@ -69,6 +74,75 @@ test "a room that was taken first and inspected last leads the recent ones" with
     finish_room(ann, id)
     inspect(ines, id)
     expect recent_numbers(ann, ann_id).join(" ") == "120 130 129 128 127 126 125 124 123 122"
+  })
+}
+
+test "in a room that two students finished, a miss counts for both and a pass for neither"
+    with scenarios {
+  play(() => {
+    ines = open_small_hotel("106-108")
+    students = [invited("ann"), invited("bo")]
+    ((ann, ann_id), (bo, bo_id)) = (students[0], students[1])
+    set_safety(ines, "Bed", true)  // so that it's drawn
+    first = finished_room(ann, "106")
+    set_safety(ines, "Bed", false)
+    pass_on(ines, ann, first, bo_id)
+    finish_room(bo, first)
+    inspect(ines, first, missed: ["Bed"])
+    expect bo.send(Server.results.reports(first)).map(it => it.passed.join(", ")) == ["Alarm"]
+    for (student, id) in students {
+      Progress { totals, standings, recent } = student.send(Server.progress.of_student(id))
+      expect standings.map(it => (it.passes, it.misses, it.chance)) == [(0, 0, 100), (0, 1, 100)]
+      expect (totals.rooms, totals.right_first_time) == (1, 0)
+      expect recent.map(it => "{it.number} {it.report.sent_back[0].details.title}") == ["106 Bed"]
+    }
+
+    sent_back = students.map(((_, id)) => ines.send(Server.progress.of_student(id)))
+    finish_room(bo, first)
+    inspect(ines, first)
+    expect students.map(((_, id)) => ines.send(Server.progress.of_student(id))) == sent_back
+
+    second = finished_room(ann, "107")
+    pass_on(ines, ann, second, bo_id)
+    finish_room(bo, second)
+    inspect(ines, second)
+    for (student, id) in students {
+      Progress { totals, standings, .. } = student.send(Server.progress.of_student(id))
+      expect (totals.rooms, totals.right_first_time) == (2, 1)
+      expect standings.all(it => it.passes == 0) and standings[1].was_missed_last_time
+    }
+
+    inspect(ines, finished_room(bo, "108"))
+    expect standing_of(bo, bo_id, "Bed").run == 1
+    expect standing_of(ann, ann_id, "Bed").was_missed_last_time
+  })
+}
+
+// The student takes a finished room back, and it's handed to another.
+fn pass_on(instructor: TestClient, student: TestClient, id: Str, next_id: Str) {
+  student.send(Server.finishing.take_back(id))
+  hand_over(instructor, id, next_id)
+}
+
+test "a room doesn't count for a student who had it and never finished it" with scenarios {
+  play(() => {
+    ines = open_small_hotel("109-110")
+    ((ann, ann_id), (bo, bo_id)) = (invited("ann"), invited("bo"))
+    first = take_room(ann, "109")
+    hand_over(ines, first, bo_id)
+    set_safety(ines, "Bed", true)  // so that it's drawn
+    finish_room(bo, first)
+    set_safety(ines, "Bed", false)
+    inspect(ines, first, missed: ["Bed"])
+    expect [ann_id, bo_id].map(id => standing_of(ines, id, "Bed").misses) == [0, 1]
+
+    ((cy, cy_id), (_, di_id)) = (invited("cy"), invited("di"))
+    second = finished_room(cy, "110")
+    pass_on(ines, cy, second, di_id)
+    hand_over(ines, second, cy_id)
+    finish_room(cy, second)
+    inspect(ines, second)
+    expect [cy_id, di_id].map(id => standing_of(ines, id, "Alarm").passes) == [1, 0]
   })
 }
 

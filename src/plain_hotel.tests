@@ -23,12 +23,12 @@ pub type Action =
 
 pub data PlainTask { is_safety: Bool, is_retired: Bool = false }
 
-// One look at one task. Its times count the actions so far.
+// One look at one task, which was the work of `students`. Its times count the actions so far.
 pub data Look {
   task: Int,
   reason: Reason,
   is_pass: Bool,
-  student: Int,
+  students: List<Int>,
   is_correction: Bool,
   round: Int,
   finished_at: Int,
@@ -45,19 +45,21 @@ pub data FirstFinish {
   spot_checks: List<Int>? = none,
 }
 
-// `students` has everyone who has had it, and `rounds` says whose work each inspection was of.
+// `students` has everyone who has had it, and `finishers` those who declared it finished before its
+// first inspection. `rounds` says whose work each inspection was of.
 pub data PlainRoom {
   status: Status = :to_prepare,
   student: Int? = none,
   students: List<Int> = [],
+  finishers: List<Int> = [],
   is_begun: Bool = false,
   first: FirstFinish? = none,
   looks: List<Look> = [],
-  rounds: List<Int> = [],
+  rounds: List<List<Int>> = [],
 }
 
 // One for each room's first inspection, in the order that they were saved.
-pub data Outcome { student: Int, room: Int, looks: List<Look> }
+pub data Outcome { students: List<Int>, room: Int, looks: List<Look> }
 
 pub data PlainHotel {
   tasks: List<PlainTask>,
@@ -103,6 +105,7 @@ pub fn PlainHotel.apply(edit self, action: Action) {
     }
     :finish(student, room) => {
       if @rooms[room].first is none { @rooms[room].first = @first_finish(student) }
+      if @rooms[room].rounds.is_empty() { @rooms[room].finishers.push(student) }
       @rooms[room].status = :waiting
     }
     :take_back(_, room) => @rooms[room].status = if @rooms[room].rounds.is_empty() {
@@ -183,12 +186,11 @@ fn PlainHotel.decide(edit self, room: Int, missed: [Int], noticed: Int?) {
   (some(first), some(holder)) = (was.first, was.student) else panic("it has been finished")
   looks = @looked_at(room, noticed).map(((task, reason)) => {
     is_correction = was.looks.any(look => look.task == task)
-    student = if is_correction { holder } else { first.student }
     Look {
       task,
       reason,
       is_pass: not missed.has(task) and noticed != task,
-      student,
+      students: if is_correction { [holder] } else { was.finishers },
       is_correction,
       round: was.rounds.size,
       finished_at: first.at,
@@ -198,7 +200,7 @@ fn PlainHotel.decide(edit self, room: Int, missed: [Int], noticed: Int?) {
 
   was_right = looks.all(look => look.is_pass)
   if was.rounds.is_empty() {
-    @outcomes.push(Outcome { student: first.student, room, looks })
+    @outcomes.push(Outcome { students: was.finishers, room, looks })
   }
 
   @history.extend(looks)
@@ -207,7 +209,7 @@ fn PlainHotel.decide(edit self, room: Int, missed: [Int], noticed: Int?) {
     status: if was_right { :ready } else { :correcting },
     is_begun: false,
     looks: was.looks + looks,
-    rounds: was.rounds + [if was.rounds.is_empty() { first.student } else { holder }],
+    rounds: was.rounds + [if was.rounds.is_empty() { was.finishers } else { [holder] }],
   }
 }
 
@@ -215,8 +217,8 @@ fn PlainHotel.decide(edit self, room: Int, missed: [Int], noticed: Int?) {
 pub fn PlainRoom.reports(self, student: Int) -> List<List<Look>> {
   var reports = List<List<Look>>()
   for round, whose in @rounds {
-    own = @looks.filter(look => look.round == round and look.student == student)
-    if whose == student or not own.is_empty() { reports.push(own) }
+    own = @looks.filter(look => look.round == round and look.students.has(student))
+    if whose.has(student) or not own.is_empty() { reports.push(own) }
   }
 
   reports
@@ -225,8 +227,8 @@ pub fn PlainRoom.reports(self, student: Int) -> List<List<Look>> {
 pub data PlainStanding { was_missed_last_time: Bool, run: Int, passes: Int, misses: Int }
 
 pub fn PlainHotel.standing(self, student: Int, task: Int) -> PlainStanding {
-  looks = @history.filter(look => look.student == student and look.task == task)
-  passes = looks.filter(look => look.is_pass and not look.is_correction)
+  looks = @history.filter(look => look.students.has(student) and look.task == task)
+  passes = looks.filter(look => look.is_pass and not look.is_correction and look.students.all(it => it == student))
   misses = looks.filter(look => not look.is_pass)
   run = passes.count(pass => misses.all(miss => miss.found_at < pass.finished_at))
   PlainStanding {

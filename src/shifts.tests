@@ -40,6 +40,8 @@ type Case =
   | first_look_after_handover
   | first_look_in_later_round
   | first_look_among_others_corrections
+  | shared_work_passed
+  | shared_work_missed
   | earlier_work_passed_after_miss
   | required_since_draw
   | missed_by_other_student
@@ -244,7 +246,7 @@ fn verdicts_of(looks: [Look]) -> Verdicts {
 fn Shift.compare_records(self) {
   for student, (client, id) in @students {
     shown = client.send(Server.progress.of_student(id))
-    outcomes = @plain.outcomes.filter(outcome => outcome.student == student)
+    outcomes = @plain.outcomes.filter(outcome => outcome.students.has(student))
     expect shown.totals.rooms == outcomes.size
     expect shown.totals.right_first_time == outcomes.count(it => it.looks.all(look => look.is_pass))
     recent = outcomes[max(outcomes.size - 10, 0)..].reversed()
@@ -288,12 +290,16 @@ fn Shift.note_cases(edit self, action: Action) {
 
     missed_since = @plain.history.any(
       look => look.task == task
-        and look.student == first.student
+        and look.students.has(first.student)
         and not look.is_pass
         and look.found_at > first.at
     )
     if is_pass and missed_since { @met.add(:earlier_work_passed_after_miss) }
     if was_handed_over { @met.add(:first_look_after_handover) }
+    if plain.finishers.any(student => student != first.student) {
+      @met.add(if is_pass { :shared_work_passed } else { :shared_work_missed })
+    }
+
     if not plain.rounds.is_empty() {
       @met.add(:first_look_in_later_round)
       if was_handed_over { @met.add(:first_look_among_others_corrections) }

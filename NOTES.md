@@ -1,8 +1,7 @@
 # Notes
 
 ## Open questions for the owner
-The first two can do harm as they stand, so please decide them before a release.
-- **Whose record is it, if a room is finished, taken back and handed over before it's inspected?** The first student's. So if the second student redoes a task badly, the miss goes to the first, and the second isn't sure to have it checked next time. If they do it well, that can clear the first student's miss. The alternative is to count a miss for both and a pass for neither.
+The first can do harm as it stands, so please decide it before a release.
 - **Should a new safety task hold back the rooms that are already ready?** It doesn't, so a guest can be checked in to a room where that task was never inspected, unless someone has it prepared again. The alternative is to put every ready room back in the queue for inspection.
 - **Should a beginner have every task checked?** They would then know what will be checked, which the brief forbids. So a task with no run of passes has an 80% chance, and not 100%.
 - **What if a miss is found, or a task is marked as safety, after a room's tasks were drawn?** The draw stays as it was, and the task is inspected as well, unless the room is already ready or a later room has cleared the miss. Any other task that's added after the draw is never inspected in that room, which a student who has taken it back could work out.
@@ -27,6 +26,8 @@ Inspections:
 - Once an inspection has begun, the room can't be taken back or handed over until the verdicts are saved.
 - A room is ready only when an instructor has passed everything that was to be inspected.
 - Only an inspection changes a student's record. Correcting a miss doesn't count as a pass.
+- A first look at a task counts for the students who declared the room finished before its first inspection. If that's several, a miss counts once for each, and a pass for none.
+- Only a student's own pass, in a room that nobody else declared finished before its first inspection, lengthens their run or clears their miss.
 
 Rooms:
 - A room has one student at a time.
@@ -36,7 +37,8 @@ Rooms:
 - A student sees what was drawn only once it has been inspected, so they can't go back and polish just those tasks.
 - Ticks are the student's own aid. They don't affect the draw, and a room can be finished without them.
 - A student can take a room back while it waits for an instructor to begin.
-- Once a room has been declared finished, it can't be given up. If it's taken back or sent back, an instructor can hand it to another student, with the same draw. The first look at each task still counts for the student who first declared it.
+- Once a room has been declared finished, it can't be given up. If it's taken back or sent back, an instructor can hand it to another student, with the same draw.
+- Each student who declared a room finished before its first inspection sees that inspection, and has the room in their totals and recent rooms. One who only had the room doesn't.
 - A correction that's sent back is another miss, for the student who made it.
 - Sending a task back takes a note that says what to correct. A task that has passed isn't on the sheet again after a correction.
 - On any sheet, an instructor can also send back any other task on the checklist, even one that passed earlier in that room, and can remove that mark before saving. The task can't be passed on that sheet. It's a miss like any other, and if it had already passed, it's for the student who has the room.

@@ -106,15 +106,15 @@ pub fn own_job(db: State, user: User, id: Str) -> Job {
 }
 
 // A student sees only the verdicts on their own work. After a handover, one inspection can have
-// both their corrections and a first look at the work of whoever first finished the room.
+// both their corrections and a first look at the work of those who finished the room before them.
 pub fn inspections(user: User, saved: Job) -> List<Inspection> {
   if has_duty(user, :instruct) { return saved.inspections }
   var own = List<Inspection>()
   for round, inspection in saved.inspections {
-    is_named = inspection.student_id == user.id
+    is_named = inspection.student_id == user.id or inspection.shared_with.has(user.id)
     verdicts = inspection.verdicts.filter(verdict => {
       is_correction = saved.inspections[..round].any(it => it.has_verdict_on(verdict.task_id))
-      if is_correction { is_named } else { saved.first_finish?.student_id == user.id }
+      if is_correction { is_named } else { saved.finisher_ids().has(user.id) }
     })
 
     if is_named or not verdicts.is_empty() { own.push(Inspection { ..inspection, verdicts }) }

@@ -36,7 +36,14 @@ pub Declaration is backend.Change {
     }
 
     first_finish = job.first_finish else Finish { student_id: user.id, at: db.new_stamp(tx.now) }
-    db.jobs.put(@id, Job { ..job, stage: :waiting, since: tx.now, first_finish })
+    var also_finished_by = copy job.also_finished_by
+    if job.inspections.is_empty()
+        and first_finish.student_id != user.id
+        and not also_finished_by.has(user.id) {
+      also_finished_by.push(user.id)
+    }
+
+    db.jobs.put(@id, Job { ..job, stage: :waiting, since: tx.now, first_finish, also_finished_by })
   }
 }
 

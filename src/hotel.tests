@@ -79,7 +79,12 @@ pub fn set_retired(instructor: TestClient, title: Str, is_retired: Bool) {
 }
 
 // The task is retired while the room's tasks are drawn, so it's sure not to be among them.
-pub fn finished_without(instructor: TestClient, student: TestClient, number: Str, title: Str) -> Text {
+pub fn finished_without(
+  instructor: TestClient,
+  student: TestClient,
+  number: Str,
+  title: Str,
+) -> Text {
   set_retired(instructor, title, true)
   id = finished_room(student, number)
   set_retired(instructor, title, false)

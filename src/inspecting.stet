@@ -56,10 +56,18 @@ export mutation decide(
   spec (before, was) = (db, job)
   stamp = db.new_stamp(tx.now)
   add_to_records(edit db, instructor, job, finish, verdicts, stamp)
+  prove every verdict in verdicts {
+    every student_id: Text {
+      if verdict.fault is not none and job.counts_for(verdict, student_id) {
+        db.missed_last_time(student_id, verdict.task_id)
+      }
+    }
+  }
 
-  student_id = if job.inspections.is_empty() { finish.student_id } else { job.student_id }
+  is_first = job.inspections.is_empty()
   job.add_inspection(Inspection {
-    student_id,
+    student_id: if is_first { finish.student_id } else { job.student_id },
+    shared_with: if is_first { job.also_finished_by } else { [] },
     instructor_id: instructor.id,
     at: tx.now,
     stamp,
@@ -168,31 +176,45 @@ spec fn has_added(
   every verdict in verdicts {
     every student_id: Text {
       if job.counts_for(verdict, student_id) {
-        state.adds_verdict(
-          before.record_of(student_id, verdict.task_id),
-          after.record_of(student_id, verdict.task_id),
-          verdict,
-          finish,
-          stamp,
-        )
+        has_added_to(before, after, student_id, finish, verdict, stamp)
       }
     }
   }
 }
 
+spec fn has_added_to(
+  before: State,
+  after: State,
+  student_id: Str,
+  finish: Finish,
+  verdict: Verdict,
+  stamp: Moment,
+) -> Bool {
+  state.adds_verdict(
+    before.record_of(student_id, verdict.task_id),
+    after.record_of(student_id, verdict.task_id),
+    verdict,
+    finish,
+    stamp,
+  )
+}
+
+spec fn is_same_record(before: State, after: State, student_id: Str, task_id: Str) -> Bool {
+  identical(after.records.row((student_id, task_id)), before.records.row((student_id, task_id)))
+}
+
 spec fn has_added_no_more(before: State, after: State, job: Job, verdicts: [Verdict]) -> Bool {
   every student_id: Text {
     every task_id: Text {
-      identical(after.records.row((student_id, task_id)), before.records.row((student_id, task_id)))
-        or any verdict in verdicts {
-          verdict.task_id == task_id and job.counts_for(verdict, student_id)
-        }
+      is_same_record(before, after, student_id, task_id) or any verdict in verdicts {
+        verdict.task_id == task_id and job.counts_for(verdict, student_id)
+      }
     }
   }
 }
 
-// A first look at a task counts for the student who first declared the room finished. A correction
-// earns nothing if it passes, and is another miss for whoever made it if it doesn't.
+// A first look at a task counts for those who finished the room, and a later one for whoever has
+// it. A pass earns nothing unless it's a first look at what one student did alone.
 fn add_to_record(
   edit db: State,
   instructor: User,
@@ -201,11 +223,42 @@ fn add_to_record(
   verdict: Verdict,
   stamp: Moment,
 ) {
-  (is_correction, is_pass) = (job.last_verdict(verdict.task_id) is not none, verdict.fault is none)
-  if is_correction and is_pass { return }
+  proved require job.first_finish == finish
+  claim if succeeds {
+    every student_id: Text {
+      if job.counts_for(verdict, student_id) {
+        has_added_to(old db, db, student_id, finish, verdict, stamp)
+      }
+    }
+  }
 
-  student_id = if is_correction { job.student_id } else { finish.student_id }
-  record = access.record(db, instructor, student_id, verdict.task_id)
-  updated = if is_pass { record.after_pass(finish.at) } else { record.after_miss(stamp) }
-  db.records.put((student_id, verdict.task_id), Private(student_id, updated))
+  claim if succeeds {
+    every student_id: Text {
+      every task_id: Text {
+        is_same_record(old db, db, student_id, task_id)
+          or (task_id == verdict.task_id and job.counts_for(verdict, student_id))
+      }
+    }
+  }
+
+  (is_correction, is_pass) = (job.last_verdict(verdict.task_id) is not none, verdict.fault is none)
+  student_ids: List<Text> = if is_correction { [job.student_id] } else { job.finisher_ids() }
+  if is_pass and (is_correction or student_ids.size > 1) { return }
+
+  for done, student_id in student_ids {
+    invariant every id in student_ids[..done] {
+      has_added_to(old db, db, id, finish, verdict, stamp)
+    }
+
+    invariant every id: Text {
+      every task_id: Text {
+        is_same_record(old db, db, id, task_id)
+          or (task_id == verdict.task_id and student_ids[..done].has(id))
+      }
+    }
+
+    record = access.record(db, instructor, student_id, verdict.task_id)
+    updated = if is_pass { record.after_pass(finish.at) } else { record.after_miss(stamp) }
+    db.records.put((student_id, verdict.task_id), Private(student_id, updated))
+  }
 }

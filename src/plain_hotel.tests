@@ -228,7 +228,9 @@ pub data PlainStanding { was_missed_last_time: Bool, run: Int, passes: Int, miss
 
 pub fn PlainHotel.standing(self, student: Int, task: Int) -> PlainStanding {
   looks = @history.filter(look => look.students.has(student) and look.task == task)
-  passes = looks.filter(look => look.is_pass and not look.is_correction and look.students.all(it => it == student))
+  passes = looks.filter(
+    look => look.is_pass and not look.is_correction and look.students.all(it => it == student)
+  )
   misses = looks.filter(look => not look.is_pass)
   run = passes.count(pass => misses.all(miss => miss.found_at < pass.finished_at))
   PlainStanding {

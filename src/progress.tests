@@ -124,6 +124,23 @@ fn pass_on(instructor: TestClient, student: TestClient, id: Str, next_id: Str) {
   hand_over(instructor, id, next_id)
 }
 
+test "a miss counts once for each of three students, however often they finished" with scenarios {
+  play(() => {
+    (ines, students) = (open_hotel(), ["ann", "bo", "cy"].map(name => invited(name)))
+    id = finished_room(students[0].0, "101")
+    for (from, to) in [(0, 1), (1, 0), (0, 2), (2, 1)] {
+      pass_on(ines, students[from].0, id, students[to].1)
+      finish_room(students[to].0, id)
+    }
+
+    inspect(ines, id, missed: ["Alarm"])
+    for (student, student_id) in students {
+      Progress { totals, standings, recent } = student.send(Server.progress.of_student(student_id))
+      expect (totals.rooms, recent.size, standings[0].misses) == (1, 1, 1)
+    }
+  })
+}
+
 test "a room doesn't count for a student who had it and never finished it" with scenarios {
   play(() => {
     ines = open_small_hotel("109-110")

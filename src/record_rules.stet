@@ -23,18 +23,41 @@ fn is_signed_by(was: Job?, now: Job?, user_id: Str, at: Moment, stamp: Moment) -
     and inspection.stamp == stamp
     and if job.inspections.is_empty() {
       job.first_finish?.student_id == inspection.student_id
+        and inspection.shared_with == job.also_finished_by
     } else {
-      job.student_id == inspection.student_id
+      job.student_id == inspection.student_id and inspection.shared_with.is_empty()
     }
 }
 
-// Whose record a new verdict goes in. A first look at a task counts for the student who first
-// finished the room. A second counts only if it's a miss, and for the student who has the room.
+// Whoever has a room as it joins the queue for its first inspection has finished it. Nobody else
+// is ever added, and nobody is removed.
+fn remembers_finishers(was: Job?, now: Job?) -> Bool {
+  later = now else return true
+  earlier = was else return later.also_finished_by.is_empty()
+  is_another = earlier.stage is not :waiting
+    and later.stage is :waiting
+    and earlier.inspections.is_empty()
+    and earlier.first_finish is not none
+    and not earlier.was_finished_by(earlier.student_id)
+  if is_another {
+    later.also_finished_by == earlier.also_finished_by + [earlier.student_id]
+  } else {
+    later.also_finished_by == earlier.also_finished_by
+  }
+}
+
+fn Job.was_finished_by(self, student_id: Str) -> Bool {
+  @first_finish?.student_id == student_id or @also_finished_by.has(student_id)
+}
+
+// Whose record a new verdict goes in. A first look at a task counts for the students who finished
+// the room before its first inspection, but if there are several, only if it's a miss. A second
+// look counts only if it's a miss, and for the student who has the room.
 pub fn Job.counts_for(self, verdict: Verdict, student_id: Str) -> Bool {
   if @has_verdict_on(verdict.task_id) {
     verdict.fault is not none and student_id == @student_id
   } else {
-    @first_finish?.student_id == student_id
+    @was_finished_by(student_id) and (verdict.fault is not none or @also_finished_by.is_empty())
   }
 }
 
@@ -65,13 +88,8 @@ fn verdicts_reach_records(before: State, after: State, at: Moment) -> Bool {
   after.jobs.all_changes(before.jobs, (_, was, now) => {
     (some(job), some(inspection)) = (was, new_inspection(was, now)) else return true
     finish = job.first_finish else return false
-    inspection.verdicts.all(verdict => {
-      student_id = if job.has_verdict_on(verdict.task_id) {
-        job.student_id
-      } else {
-        finish.student_id
-      }
-
+    student_ids = [job.student_id, finish.student_id] + job.also_finished_by
+    inspection.verdicts.all(verdict => student_ids.all(student_id => {
       not job.counts_for(verdict, student_id)
         or adds_verdict(
           before.record_of(student_id, verdict.task_id),
@@ -80,7 +98,7 @@ fn verdicts_reach_records(before: State, after: State, at: Moment) -> Bool {
           finish,
           at,
         )
-    })
+    }))
   })
 }
 
@@ -101,12 +119,33 @@ fn faults_become_misses(before: State, after: State) -> Bool {
     (some(job), some(inspection)) = (was, new_inspection(was, now)) else return true
     finish = job.first_finish else return false
     inspection.verdicts.all(verdict => {
-      is_correction = job.has_verdict_on(verdict.task_id)
+      task_id = verdict.task_id
       verdict.fault is none
-        or after.missed_last_time(
-          if is_correction { job.student_id } else { finish.student_id },
-          verdict.task_id,
-        )
+        or if job.has_verdict_on(task_id) {
+          after.missed_last_time(job.student_id, task_id)
+        } else {
+          after.missed_last_time(finish.student_id, task_id)
+            and job.also_finished_by.all(student_id => after.missed_last_time(student_id, task_id))
+        }
     })
+  })
+}
+
+// Whatever the counts say, nobody's run grows and nobody's miss is cleared, except by a pass in a
+// room that they alone finished before its first inspection.
+fn trust_is_earned_alone(before: State, after: State) -> Bool {
+  after.records.all_changes(before.records, ((student_id, task_id), _, _) => {
+    earlier = before.record_of(student_id, task_id) else return false
+    later = after.record_of(student_id, task_id) else return false
+    has_gained = (later.run > 0 and later.run > earlier.run)
+      or (earlier.was_missed_last_time() and not later.was_missed_last_time())
+    has_no_pass = after.jobs.all_changes(before.jobs, (_, was, now) => {
+      (some(job), some(inspection)) = (was, new_inspection(was, now)) else return true
+      job.first_finish?.student_id != student_id
+        or not job.also_finished_by.is_empty()
+        or not inspection.verdicts.any(it => it.task_id == task_id and it.fault is none)
+    })
+
+    not (has_gained and has_no_pass)
   })
 }

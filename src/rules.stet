@@ -84,7 +84,7 @@ pub State is saved_state.Stored {
     kept_order = tx.keeps_rule("stamps never go back", last_stamp >= before.last_stamp)
     proved require kept_order
 
-    // Every later rule about whose work a room is goes by `first_finish`.
+    // Every later rule about whose work a room is goes by `first_finish` and `also_finished_by`.
     is_own_finish = jobs.all_changes(before.jobs, (_, was, now) => {
       finish = now?.first_finish else return true
       was?.first_finish is not none
@@ -95,6 +95,10 @@ pub State is saved_state.Stored {
 
     kept_finish = tx.keeps_rule("a room is finished by the student who has it", is_own_finish)
     proved require kept_finish
+
+    has_finishers = jobs.all_changes(before.jobs, (_, was, now) => remembers_finishers(was, now))
+    kept_finishers = tx.keeps_rule("a room remembers who finished it", has_finishers)
+    proved require kept_finishers
 
     kept_required = tx.keeps_rule(
       "every safety task and missed task is drawn",
@@ -132,6 +136,10 @@ pub State is saved_state.Stored {
     kept_records =
       tx.keeps_rule("a record changes only by a verdict", records_follow_verdicts(before, after))
     proved require kept_records
+
+    kept_trust =
+      tx.keeps_rule("trust comes only from one's own work", trust_is_earned_alone(before, after))
+    proved require kept_trust
 
     stays_put = jobs.all_changes(before.jobs, (_, was, now) => stays_with_inspector(was, now))
     kept_begun = tx.keeps_rule("a room isn't taken back once its inspection has begun", stays_put)

@@ -2,6 +2,7 @@
 // the reply is sent. rules.stet has the rules that every change has to follow.
 part inspection_rules
 part invariants
+part older_jobs
 part record_rules
 part rules
 
@@ -47,7 +48,7 @@ pub RoomIndexes is store.Indexes<Text, Room> {
 
 pub type Stage = preparing | waiting | correcting | ready
 
-// Who first declared a room finished, and its stamp. Its inspection counts for that student.
+// Who first declared a room finished, and its stamp.
 pub data Finish { student_id: Text, at: Moment }
 
 pub type Fault = Text
@@ -57,9 +58,10 @@ pub type Fault = Text
 // A task that has a fault was sent back.
 pub data Verdict { task_id: Text, reason: Reason, fault: Fault? }
 
-// `student_id` says whose work was inspected.
+// `student_id` says whose work was inspected, and a first inspection may have others too.
 pub data Inspection {
   student_id: Text,
+  shared_with: List<Text> = [],
   instructor_id: Text,
   at: Moment,
   stamp: Moment? = none,  // An older build didn't save this.
@@ -75,9 +77,23 @@ pub data Job {
   since: Moment,
   ticked: List<Text> = [],  // the ids of the tasks that the student has ticked
   first_finish: Finish? = none,
-  inspector_id: Text? = none,  // whoever is inspecting it now
+  also_finished_by: List<Text> = [],  // any others who finished it before its first inspection
+  inspector_id: Text? = none,         // whoever is inspecting it now
   inspections: List<Inspection> = [],
-} where first_finish is not none or (stage is :preparing and inspections.is_empty())
+}
+  where (first_finish is not none or (stage is :preparing and inspections.is_empty()))
+    and are_distinct(also_finished_by)
+    and also_finished_by.all(id => first_finish is some(finish) and finish.student_id != id)
+
+fn are_distinct(ids: [Text]) -> Bool {
+  claim result == ids.all_distinct(id => id)
+
+  for position, id in ids {
+    if ids[..position].has(id) { return false }
+  }
+
+  true
+}
 
 // Everyone who has had the room, perhaps more than once. A job that an older build saved names only
 // the student who has it and the one who first finished it.
@@ -86,6 +102,12 @@ pub fn Job.student_ids(self) -> List<Text> {
   ids.push(@student_id)
   if @first_finish is some(finish) { ids.push(finish.student_id) }
   ids
+}
+
+// The students who declared the room finished before its first inspection, each of them once.
+pub fn Job.finisher_ids(self) -> List<Text> {
+  finish = @first_finish else return []
+  [finish.student_id] + @also_finished_by
 }
 
 pub fn Job.add_inspection(edit self, inspection: Inspection) {
@@ -119,7 +141,7 @@ pub fn Job.last_verdict(self, task_id: Str) -> Verdict? {
   none
 }
 
-// The last two are by the student who first finished the room.
+// The last two are by each student whom the first inspection names.
 pub data JobIndexes {
   room: store.Index<Text>,
   inspected: store.Index<(Text, Moment)>,  // and then by when it was first inspected
@@ -128,12 +150,13 @@ pub data JobIndexes {
 
 pub JobIndexes is store.Indexes<Text, Job> {
   fn add_keys(edit self, _id: Text, job: Job) {
+    claim @room.has(job.room_id)
+
     @room.add(job.room_id)
-    finish = job.first_finish else return
     first = job.inspections.first() else return
-    @inspected.add((finish.student_id, first.stamp else first.at))
-    if job.stage is :ready and job.inspections.size == 1 {
-      @right_first_time.add(finish.student_id)
+    for student_id in [first.student_id] + first.shared_with {
+      @inspected.add((student_id, first.stamp else first.at))
+      if job.stage is :ready and job.inspections.size == 1 { @right_first_time.add(student_id) }
     }
   }
 }

@@ -230,10 +230,17 @@ test "a ready room has passed what was missed last time by anyone who has had it
 const bed_passed = Verdict { task_id: "bed", reason: :spot_check, fault: none }
 const bed_missed = Verdict { ..bed_passed, fault: "Do it again." }
 
-// Adds an inspection of whoever has the room, and leaves the records alone.
+// Adds an inspection, and leaves the records alone.
 fn add_round(edit db: State, verdicts: [Verdict], stage: Stage) {
   var job = db.saved_job("job")
-  job.inspections.push(Inspection { ..empty_inspection, student_id: job.student_id, verdicts })
+  job.inspections.push(
+    if job.inspections.is_empty() {
+      Inspection { ..empty_inspection, shared_with: job.also_finished_by, verdicts }
+    } else {
+      Inspection { ..empty_inspection, student_id: job.student_id, verdicts }
+    }
+  )
+
   db.jobs.put("job", Job { ..job, stage })
 }
 
@@ -269,6 +276,71 @@ test "a first look counts once, for the student who finished the room" {
     .contains("only by a verdict")
 }
 
+// Ann finished the room and took it back, and then Bo finished it.
+const shared_job = Job {
+  ..waiting_job,
+  student_id: "bo",
+  handed_on_by: ["ann"],
+  also_finished_by: ["bo"],
+}
+
+test "a room remembers just those who finished it before its first inspection" {
+  var before = hotel_with_draw(["alarm"])
+  handed_over = Job { ..shared_job, stage: :preparing, also_finished_by: [] }
+  before.jobs.put("job", handed_over)
+  expect broken(before, "bo", db => db.jobs.put("job", shared_job)) == ""
+  wrong = each(
+    Job { ..shared_job, also_finished_by: [] },
+    Job { ..shared_job, also_finished_by: ["bo", "cy"] },
+    Job { ..shared_job, stage: :preparing },
+  )
+
+  expect broken(before, "bo", db => db.jobs.put("job", wrong)).contains("who finished it")
+  before.jobs.put("job", shared_job)
+  expect broken(before, "bo", db => db.jobs.put("job", handed_over)).contains("who finished it")
+}
+
+test "a first look at shared work is a miss for each student, or a pass for none" {
+  var before = hotel_with_draw(["alarm", "bed"])
+  before.jobs.put("job", shared_job)
+  student_id = each("ann", "bo")
+  expect broken_by_verdict(before, bed_missed, [("ann", one_miss), ("bo", one_miss)]) == ""
+  expect broken_by_verdict(before, bed_missed, [(student_id, one_miss)]).contains("right student")
+  expect broken_by_verdict(before, bed_passed, []) == ""
+  expect broken_by_verdict(before, bed_passed, [(student_id, one_pass)])
+    .contains("only by a verdict")
+
+  // The rule above is the first to object, so this asks the other one directly.
+  var after = copy before
+  add_round(edit after, [bed_passed], :correcting)
+  set_record(edit after, student_id, "bed", one_pass)
+  expect not trust_is_earned_alone(before, after)
+}
+
+test "an older job is shared only if its student must have finished it before any inspection" {
+  (stage, rounds, is_shared) = each(
+    (Stage.waiting, 0, true),
+    (Stage.ready, 1, true),
+    (Stage.preparing, 0, false),
+    (Stage.correcting, 1, false),
+    (Stage.waiting, 1, false),
+    (Stage.ready, 2, false),
+  )
+
+  student_id = each("ann", "bo")
+  older = JobV1 {
+    room_id: "101",
+    student_id,
+    stage,
+    since: Moment.epoch(),
+    first_finish: anns_finish,
+    inspections: List.filled(rounds, empty_inspection),
+  }
+
+  expect Job.upgrade(older).finisher_ids().join(" ")
+    == if is_shared and student_id == "bo" { "ann bo" } else { "ann" }
+}
+
 test "a correction counts only if it's missed, and for the student who made it" {
   var before = hotel_with_draw(["alarm", "bed"])
   add_round(edit before, [bed_missed], :waiting)
@@ -295,6 +367,7 @@ test "an inspection says who made it, and of whose work" {
   fair = empty_inspection
   inspections = each(
     [Inspection { ..fair, student_id: "bo" }][..],
+    [Inspection { ..fair, shared_with: ["bo"] }][..],
     [Inspection { ..fair, instructor_id: "ivo" }][..],
     [Inspection { ..fair, stamp: none }][..],
     [fair, fair][..],

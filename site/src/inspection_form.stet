@@ -96,7 +96,9 @@ pub view InspectionForm(number: Str, sheet: Sheet, steps: List<Step>) {
         <menus.Menu>
           view label() { <Icon name={icons.undo_2}/>"Send back another task" }
           for step in @others {
-            <menus.MenuItem on.click={set_marking(step.task_id, step.details.title, :send_back, "")}>
+            <menus.MenuItem
+              on.click={set_marking(step.task_id, step.details.title, :send_back, "")}
+            >
               {step.details.title}
             </menus.MenuItem>
           }
@@ -116,7 +118,15 @@ pub view InspectionForm(number: Str, sheet: Sheet, steps: List<Step>) {
   </form>
 }
 
-view CheckRow(check: Check, is_on_sheet: Bool, mark: Mark?, note: Text, on.mark: Mark, on.note: Text, on.remove) {
+view CheckRow(
+  check: Check,
+  is_on_sheet: Bool,
+  mark: Mark?,
+  note: Text,
+  on.mark: Mark,
+  on.note: Text,
+  on.remove,
+) {
   live title = check.details.title
 
   <li class="check">

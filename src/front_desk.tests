@@ -1,7 +1,7 @@
 import tasks
 import test_tabs { css }
 import server/scenarios { wait }
-import ./hotel { finished_room, inspect, open_hotel, take_room, tile_of }
+import ./hotel { add_task, finished_room, inspect, open_hotel, take_room, tile_of }
 import ./main { play }
 import ./people { invited }
 
@@ -63,6 +63,19 @@ test "no guest gets a room that isn't ready, and students don't work the desk" w
       and e.kind is :forbidden
     expect ann.send(Server.front_desk.set_guest_waiting(ready.id, true)) fails e
       and e.kind is :forbidden
+  })
+}
+
+test "no guest gets a room that was ready before a safety task was added" with scenarios {
+  play(() => {
+    (ines, (rex, _)) = (open_hotel(), invited("rex", :reception))
+    inspect(ines, finished_room(invited("ann").0, "102"))
+    earlier = tile_of(rex, "102").state
+    _ = add_task(ines, "Window lock", is_safety: true)
+    for shown in [earlier, tile_of(rex, "102").state] {
+      expect rex.send(Server.front_desk.move_room(Seen.of(shown), :check_in)) fails e
+        and e.message.contains("“Being prepared”")
+    }
   })
 }
 

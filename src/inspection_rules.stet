@@ -94,6 +94,11 @@ fn ready_rooms_passed_required(before: State, after: State) -> Bool {
   })
 }
 
+// Whether this room has passed every safety task that's now on the checklist.
+pub fn State.has_passed_safety(self, job: Job) -> Bool {
+  @current_task_ids().all(task_id => not @is_safety_task(task_id) or job.has_passed(task_id))
+}
+
 fn ready_rooms_passed_draw(before: State, after: State) -> Bool {
   after.jobs.all_changes(before.jobs, (id, was, now) => {
     job = now else return true

@@ -31,7 +31,19 @@ pub spec fn State.lists_inspected_tasks(self) -> Bool {
   }
 }
 
+// Each room that the board shows as ready has passed every safety task on the checklist.
+pub spec fn State.has_safe_ready_rooms(self) -> Bool {
+  every id: Text {
+    if @rooms.row(id)?.use is some(:assigned(job_id))
+        and @jobs.row(job_id) is some(job)
+        and job.stage is :ready {
+      @has_passed_safety(job)
+    }
+  }
+}
+
 pub proof fn new_state_is_valid() {
+  claim State {}.has_safe_ready_rooms()
   claim State {}.has_one_job_per_room()
   claim State {}.lists_drawn_tasks()
   claim State {}.lists_inspected_tasks()

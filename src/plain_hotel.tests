@@ -108,7 +108,7 @@ pub fn PlainHotel.apply(edit self, action: Action) {
       if @rooms[room].rounds.is_empty() { @rooms[room].finishers.push(student) }
       @rooms[room].status = :waiting
     }
-    :take_back(_, room) => @rooms[room].status = if @rooms[room].rounds.is_empty() {
+    :take_back(_, room) => @rooms[room].status = if @rooms[room].to_correct().is_empty() {
       :preparing
     } else {
       :correcting
@@ -123,6 +123,23 @@ pub fn PlainHotel.apply(edit self, action: Action) {
     :switch_retired(task) => @tasks[task].is_retired = not @tasks[task].is_retired
     :move_clock(_) | :restart => {}
   }
+
+  if action is :add_task(_) { @hold_back_for(@tasks.size - 1) }
+  if action is :switch_safety(task) | :switch_retired(task) { @hold_back_for(task) }
+}
+
+fn PlainHotel.hold_back_for(edit self, task: Int) {
+  if not @tasks[task].is_safety or @tasks[task].is_retired { return }
+  for edit room in @rooms {
+    if room.status is :ready and not room.looks.any(look => look.task == task and look.is_pass) {
+      room.status = :waiting
+    }
+  }
+}
+
+// What the latest inspection sent back.
+pub fn PlainRoom.to_correct(self) -> List<Look> {
+  @looks.filter(look => look.round == @rounds.size - 1 and not look.is_pass)
 }
 
 fn PlainHotel.first_finish(self, student: Int) -> FirstFinish {

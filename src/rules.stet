@@ -30,6 +30,12 @@ pub State is saved_state.Stored {
     kept_guests = tx.keeps_rule("a guest only gets a room that's ready", only_ready_rooms)
     proved require kept_guests
 
+    only_safe_rooms = rooms.all_changes(before.rooms, (_, was, now) => {
+      now?.use != Use.occupied or was?.use == Use.occupied or after.is_safe_for_guest(was)
+    })
+
+    tx.guard_rule("a guest's room has passed every safety task", only_safe_rooms)
+
     closes_empty_rooms = rooms.all_changes(before.rooms, (_, was, now) => {
       now?.use != Use.out_of_service
         or was?.use is some(:to_prepare | :out_of_service)
@@ -166,6 +172,8 @@ pub State is saved_state.Stored {
     if not tx.skips_proof {
       proved require if before.has_one_job_per_room() { after.has_one_job_per_room() }
       proved require if before.has_one_job_per_room() { leaves_desk_alone }
+      proved require if before.has_safe_ready_rooms() { after.has_safe_ready_rooms() }
+      proved require if before.has_safe_ready_rooms() { only_safe_rooms }
       proved require if before.lists_drawn_tasks() { after.lists_drawn_tasks() }
       proved require if before.lists_inspected_tasks() { after.lists_inspected_tasks() }
       proved require if before.lists_drawn_tasks() and before.lists_inspected_tasks() {
@@ -205,6 +213,12 @@ pub State is saved_state.Stored {
 
 fn State.is_ready(self, room: Room?) -> Bool {
   room?.use is some(:assigned(job_id)) and @jobs.get(job_id)?.stage == Stage.ready
+}
+
+fn State.is_safe_for_guest(self, room: Room?) -> Bool {
+  room?.use is some(:assigned(job_id))
+    and @jobs.get(job_id) is some(job)
+    and @has_passed_safety(job)
 }
 
 // All that a student can do to a room: take it when it needs preparing, or put it back unready.

@@ -218,10 +218,8 @@ fn Shift.compare_results(self, room: Int) {
   (id, plain) = (@job_ids[room], @plain.rooms[room])
   student = plain.student else panic("someone has it")
   client = @students[student].0
-  latest = plain.looks.last()?.found_at
-  sent_back = plain.looks.filter(look => look.found_at == latest and not look.is_pass)
   expect client.send(Server.results.corrections(id)).map(it => @position(it.details.title))
-    == sent_back.map(look => look.task)
+    == plain.to_correct().map(look => look.task)
   (reports, own) = (client.send(Server.results.reports(id)).reversed(), plain.reports(student))
   expect reports.map(report => @verdicts_in(report)) == own.map(looks => verdicts_of(looks))
   expect @students[1 - student].0.send(Server.results.reports(id)) fails e and e.kind is :not_found

@@ -392,6 +392,16 @@ test "a guest only gets a room that's ready" {
   expect broken(before, "rex", db => db.rooms.put("101", room(:occupied))) == ""
 }
 
+test "a guest's room has passed every safety task that's on the checklist by then" {
+  var before = hotel_with_draw(["alarm"])
+  release(edit before, ["alarm"])
+  task_id = each("bed", "lock")
+  before.tasks.put(task_id, task(is_safety: true))
+  expect broken(before, "rex", db => db.rooms.put("101", room(:occupied))).contains("safety task")
+  before.tasks.put(task_id, Task { ..task(is_safety: true), is_retired: true })
+  expect broken(before, "rex", db => db.rooms.put("101", room(:occupied))) == ""
+}
+
 test "each preparation starts afresh" {
   var vacated = hotel_with_draw(["alarm"])
   release(edit vacated, ["alarm"])

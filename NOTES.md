@@ -1,12 +1,9 @@
 # Notes
 
 ## Open questions for the owner
-The first can do harm as it stands, so please decide it before a release.
-- **Should a new safety task hold back the rooms that are already ready?** It doesn't, so a guest can be checked in to a room where that task was never inspected, unless someone has it prepared again. The alternative is to put every ready room back in the queue for inspection.
-- **Should a beginner have every task checked?** They would then know what will be checked, which the brief forbids. So a task with no run of passes has an 80% chance, and not 100%.
-- **What if a miss is found, or a task is marked as safety, after a room's tasks were drawn?** The draw stays as it was, and the task is inspected as well, unless the room is already ready or a later room has cleared the miss. Any other task that's added after the draw is never inspected in that room, which a student who has taken it back could work out.
-- **What is "last time", when rooms are inspected out of order?** A miss stands until the task passes in a room that was first declared finished after that miss was found.
-- **Whose misses are inspected when a room is handed over?** Those of every student who has had it, since any of them may have done the task. The draw stays as it was, and those tasks are inspected as well.
+- **Should an instructor be able to disable someone who has yet to accept an invitation to reception?** They can't, and nor can they enable them. Disabling ends the link, so it would be another way to withdraw the invitation.
+- **Should asking for a new password work for someone who has only been invited?** It does, and anyone can ask. That replaces the link with one that's mailed to the same address, and the role stays.
+- **Who finished a room that changed hands under an older build?** That build only saved the first finisher. If the room was waiting for its first inspection, or was ready after just one, whoever has it counts as well from now on. Any other earlier finish is unknown, so it doesn't count.
 
 ## Rules that always hold
 Who may see and do what:
@@ -31,9 +28,19 @@ Inspections:
 
 Rooms:
 - A room has one student at a time.
-- A guest is only checked in to a room that's ready.
+- A guest is only checked in to a room that's ready, and has passed every task that's a safety task on the checklist at that moment.
+- When a safety task is added or restored, or a task is marked as safety, each ready room in which it hasn't passed goes back to "To inspect". Nothing is drawn again, what has passed stays passed, and only an instructor releases it, even if the mark is removed. Occupied rooms are left alone.
 
 ## Other rules that a user would notice
+- A beginner's chance is 80% and not 100%, or they would know what will be checked.
+- If a miss is found, or a task is marked as safety, after a room's tasks were drawn, the draw stays as it was and that task is inspected as well. A miss doesn't hold back a room that's already ready, and stops being inspected once a later room has cleared it.
+- An ordinary task that's added after the draw isn't on that room's sheet.
+- A miss is "last time" until the task passes in a room that was first declared finished after that miss was found.
+- After a handover, the misses of every student who has had the room are inspected, since any of them may have done the task.
+- Before a change to the tasks holds rooms back, the instructor is told how many, and can cancel. If that's another number by the time they go on, nothing is saved, unless it's none.
+- As the server starts, it holds back any ready room that an older build left without a pass of some safety task.
+- A room that's held back waits like any other. It joins the end of the queue, its sheet has any task that its students have missed since and that hasn't passed there, and reception sees it as being prepared. If its student takes it back, it's "Being prepared", since there's nothing to correct.
+- "Right first time" goes by a room's first inspection alone.
 - A student sees what was drawn only once it has been inspected, so they can't go back and polish just those tasks.
 - Ticks are the student's own aid. They don't affect the draw, and a room can be finished without them.
 - A student can take a room back while it waits for an instructor to begin.

@@ -87,7 +87,7 @@ test "a student can't tell what was drawn, even by taking the room back" with sc
 fn try_staff_calls(outsider: TestClient) {
   for call in [
     outsider.post_call(Server.assigning.assign("a room", "a student")),
-    outsider.post_call(Server.checklist.add_standard()),
+    outsider.post_call(Server.checklist.add_standard(0)),
   ] {
     expect call.status() is 401 | 403
   }
@@ -173,7 +173,7 @@ fn finish_with_tasks_retired(
 
 fn set_all_retired(instructor: TestClient, is_retired: Bool) {
   for task in instructor.send(Server.checklist.list()) {
-    instructor.send(Server.checklist.set_retired(Seen.of(task), is_retired))
+    instructor.send(Server.checklist.set_retired(0, Seen.of(task), is_retired))
   }
 }
 

@@ -1,8 +1,10 @@
-// The tasks that go into preparing a room, which instructors list.
+// The tasks that go into preparing a room, which instructors list. Each change takes `held_count`,
+// the number of ready rooms that the instructor has agreed to hold back.
 import calls { Edit, Seen }
 import unicode
 import server/backend { Staff, Tx }
 import ../share/task_details { TaskDetails }
+import ./holding_back
 import ./standard_tasks { standard_tasks }
 import ./state { State, Task }
 
@@ -44,21 +46,31 @@ fn listing(db: State, id: Str) -> ListedTask {
 
 export query list(_: Staff, db: State) -> List<ListedTask> { in_order(db) }
 
-export mutation add(_: Staff, edit db: State, edit tx: Tx, details: TaskDetails) -> Text {
+export mutation add(
+  _: Staff,
+  edit db: State,
+  edit tx: Tx,
+  held_count: Int,
+  details: TaskDetails,
+) -> Text {
   id = tx.new_id()
   check_title_is_free(db, id, details.title)
   db.tasks.insert(id, Task { details })
+  holding_back.as_agreed(edit db, tx.now, held_count)
   id
 }
 
-export mutation add_standard(_: Staff, edit db: State, edit tx: Tx) {
+export mutation add_standard(_: Staff, edit db: State, edit tx: Tx, held_count: Int) {
   if db.tasks.size() > 0 { fail calls.invalid("Someone has already started the list.") }
   for details in standard_tasks { db.tasks.insert(tx.new_id(), Task { details }) }
+  holding_back.as_agreed(edit db, tx.now, held_count)
 }
 
 export mutation update(
   _: Staff,
   edit db: State,
+  edit tx: Tx,
+  held_count: Int,
   id: Text,
   change: Edit<TaskDetails>,
 ) -> TaskDetails {
@@ -66,15 +78,24 @@ export mutation update(
   details = change.over(saved.details)
   check_title_is_free(db, id, details.title)
   db.tasks.put(id, Task { ..saved, details })
+  holding_back.as_agreed(edit db, tx.now, held_count)
   details
 }
 
 // This takes what was seen, so that nobody retires a task unaware that it now affects safety.
-export mutation set_retired(_: Staff, edit db: State, seen: Seen<ListedTask>, is_retired: Bool) {
+export mutation set_retired(
+  _: Staff,
+  edit db: State,
+  edit tx: Tx,
+  held_count: Int,
+  seen: Seen<ListedTask>,
+  is_retired: Bool,
+) {
   id = seen.value.id
   saved = find(db, id)
   seen.check_unchanged(ListedTask { id, details: saved.details, is_retired: saved.is_retired })
   db.tasks.put(id, Task { ..saved, is_retired })
+  holding_back.as_agreed(edit db, tx.now, held_count)
 }
 
 fn find(db: State, id: Str) -> Task {

@@ -33,7 +33,7 @@ test "an instructor starts from the usual tasks, and edits, retires and restores
     tab = ines.open_tab("/tasks")
     tab.click("Start with the usual tasks")
     expect tab.count(css(".task")) == 12 and tab.count(css(".task.safety")) == 3
-    expect ines.send(Server.checklist.add_standard()) fails e and e.message.contains("already")
+    expect ines.send(Server.checklist.add_standard(0)) fails e and e.message.contains("already")
 
     tab.click("Edit Empty the bins")
     tab.type("Task", "Empty both bins")
@@ -50,17 +50,17 @@ test "a screen that's out of date can't undo a safety mark, or retire the task" 
   play(() => {
     ines = signed_in("admin")
     details = TaskDetails { title: "Lock the window", standard: "", is_safety: false }
-    id = ines.send(Server.checklist.add(details))
-    _ = ines.send(Server.checklist.update(id, Edit.of(details, TaskDetails {
+    id = ines.send(Server.checklist.add(0, details))
+    _ = ines.send(Server.checklist.update(0, id, Edit.of(details, TaskDetails {
       ..details,
       is_safety: true,
     })))
 
     renaming = Edit.of(details, TaskDetails { ..details, title: "Shut the window" })
-    expect ines.send(Server.checklist.update(id, renaming)) fails e
+    expect ines.send(Server.checklist.update(0, id, renaming)) fails e
       and e.code == "changed_elsewhere"
     seen = Seen.of(ListedTask { id, details, is_retired: false })
-    expect ines.send(Server.checklist.set_retired(seen, true)) fails e
+    expect ines.send(Server.checklist.set_retired(0, seen, true)) fails e
       and e.code == "changed_elsewhere"
   })
 }

@@ -71,7 +71,7 @@ test "no guest gets a room that was ready before a safety task was added" with s
     (ines, (rex, _)) = (open_hotel(), invited("rex", :reception))
     inspect(ines, finished_room(invited("ann").0, "102"))
     earlier = tile_of(rex, "102").state
-    _ = add_task(ines, "Window lock", is_safety: true)
+    _ = add_task(ines, "Window lock", is_safety: true, held: 1)
     for shown in [earlier, tile_of(rex, "102").state] {
       expect rex.send(Server.front_desk.move_room(Seen.of(shown), :check_in)) fails e
         and e.message.contains("“Being prepared”")

@@ -35,13 +35,19 @@ pub fn open_small_hotel(numbers: Str) -> TestClient {
 // Returns an instructor. Three of the twelve tasks are for safety.
 pub fn open_large_hotel(numbers: Str) -> TestClient {
   instructor = signed_in("admin")
-  instructor.send(Server.checklist.add_standard())
+  instructor.send(Server.checklist.add_standard(0))
   instructor.send(Server.rooms.add(numbers, 1))
   instructor
 }
 
-pub fn add_task(instructor: TestClient, title: Title, is_safety: Bool = false) -> Text {
-  instructor.send(Server.checklist.add(TaskDetails { title, standard: "", is_safety }))
+// `held` is how many rooms the instructor agrees to hold back, here and below.
+pub fn add_task(
+  instructor: TestClient,
+  title: Title,
+  is_safety: Bool = false,
+  held: Int = 0,
+) -> Text {
+  instructor.send(Server.checklist.add(held, TaskDetails { title, standard: "", is_safety }))
 }
 
 pub fn tile_of(viewer: TestClient, number: Str) -> Tile {
@@ -74,8 +80,10 @@ pub fn task_named(instructor: TestClient, title: Str) -> ListedTask {
     else panic("no such task")
 }
 
-pub fn set_retired(instructor: TestClient, title: Str, is_retired: Bool) {
-  instructor.send(Server.checklist.set_retired(Seen.of(task_named(instructor, title)), is_retired))
+pub fn set_retired(instructor: TestClient, title: Str, is_retired: Bool, held: Int = 0) {
+  instructor.send(
+    Server.checklist.set_retired(held, Seen.of(task_named(instructor, title)), is_retired)
+  )
 }
 
 // The task is retired while the room's tasks are drawn, so it's sure not to be among them.
@@ -91,10 +99,10 @@ pub fn finished_without(
   id
 }
 
-pub fn set_safety(instructor: TestClient, title: Str, is_safety: Bool) {
+pub fn set_safety(instructor: TestClient, title: Str, is_safety: Bool, held: Int = 0) {
   task = task_named(instructor, title)
   change = Edit.of(task.details, TaskDetails { ..task.details, is_safety })
-  _ = instructor.send(Server.checklist.update(task.id, change))
+  _ = instructor.send(Server.checklist.update(held, task.id, change))
 }
 
 pub fn standing_of(viewer: TestClient, student_id: Str, title: Str) -> Standing {

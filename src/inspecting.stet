@@ -93,7 +93,10 @@ export mutation decide(
     }
   }
 
+  prove if job.stage is :ready { db.is_safe(job) }
+
   db.jobs.put(id, job)
+  prove if before.has_safe_ready_rooms() { db.has_safe_ready_rooms() }
 }
 
 spec fn are_as_found(verdicts: [Verdict], findings: [Finding]) -> Bool {

@@ -1,7 +1,6 @@
 import tasks
 import server/scenarios { kill, start }
 import ../share/task_details { Title }
-import ./checklist
 import ./draw { Reason }
 import ./finishing
 import ./hotel {
@@ -100,7 +99,7 @@ test "a retired task stays in a draw, but is left out of later ones" with scenar
   play(() => {
     (ines, (ann, _)) = (open_hotel(), invited("ann"))
     id = finished_room(ann, "101")
-    ines.send(Server.checklist.set_retired(Seen.of(ines.send(Server.checklist.list())[0]), true))
+    hotel.set_retired(ines, "Alarm", true)
     expect reason_for(sheet_of(ines, id), "Alarm") == Reason.safety
     expect reason_for(sheet_of(ines, finished_room(ann, "102")), "Alarm") is none
   })

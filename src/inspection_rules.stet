@@ -71,7 +71,8 @@ fn stays_with_inspector(was: Job?, now: Job?) -> Bool {
 
 // Whether this change begins an inspection, saves one or makes the room ready.
 fn is_inspection_step(was: Job?, now: Job?) -> Bool {
-  results_of(was) != results_of(now)
+  results_of(was).0 != results_of(now).0
+    or (now?.stage == Stage.ready and was?.stage != Stage.ready)
     or (now?.inspector_id is not none and now?.inspector_id != was?.inspector_id)
 }
 
@@ -95,8 +96,18 @@ fn ready_rooms_passed_required(before: State, after: State) -> Bool {
 }
 
 // Whether this room has passed every safety task that's now on the checklist.
-pub fn State.has_passed_safety(self, job: Job) -> Bool {
+fn State.has_passed_safety(self, job: Job) -> Bool {
+  claim result == @is_safe(job)
+
   @current_task_ids().all(task_id => not @is_safety_task(task_id) or job.has_passed(task_id))
+}
+
+// Whether all that this change does to a job is to have it wait for a safety task.
+pub fn State.is_held_back(self, was: Job?, now: Job?) -> Bool {
+  (some(earlier), some(later)) = (was, now) else return false
+  earlier.stage is :ready
+    and later == Job { ..earlier, stage: :waiting, since: later.since }
+    and not @has_passed_safety(earlier)
 }
 
 fn ready_rooms_passed_draw(before: State, after: State) -> Bool {

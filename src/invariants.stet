@@ -33,11 +33,19 @@ pub spec fn State.lists_inspected_tasks(self) -> Bool {
 
 // Each room that the board shows as ready has passed every safety task on the checklist.
 pub spec fn State.has_safe_ready_rooms(self) -> Bool {
+  every id: Text { @is_safe_if_ready(@rooms.row(id)) }
+}
+
+pub spec fn State.is_safe_if_ready(self, room: Room?) -> Bool {
+  some(:assigned(job_id)) = room?.use else return true
+  job = @jobs.row(job_id) else return true
+  job.stage is not :ready or @is_safe(job)
+}
+
+pub spec fn State.is_safe(self, job: Job) -> Bool {
   every id: Text {
-    if @rooms.row(id)?.use is some(:assigned(job_id))
-        and @jobs.row(job_id) is some(job)
-        and job.stage is :ready {
-      @has_passed_safety(job)
+    if @tasks.row(id) is some(task) and task.details.is_safety and not task.is_retired {
+      job.has_passed(id)
     }
   }
 }

@@ -9,7 +9,7 @@ test "a student takes a room, ticks tasks off, and puts it back" with scenarios,
   play(() => {
     ines = open_hotel()
     towels = calls.Seen.of(ines.send(Server.checklist.list())[2])
-    ines.send(Server.checklist.set_retired(towels, true))
+    ines.send(Server.checklist.set_retired(0, towels, true))
     tab = invited("ann").0.open_tab("/")
     tab.click("Take 102")
     expect tab.texts(css(".task strong")) == ["Alarm", "Bed"]

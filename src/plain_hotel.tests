@@ -128,6 +128,13 @@ pub fn PlainHotel.apply(edit self, action: Action) {
   if action is :switch_safety(task) | :switch_retired(task) { @hold_back_for(task) }
 }
 
+pub fn PlainHotel.count_held_by(self, action: Action) -> Int {
+  if action is not :add_task(_) | :switch_safety(_) | :switch_retired(_) { return 0 }
+  var after = copy self
+  after.apply(action)
+  @rooms.count(room => room.status is :ready) - after.rooms.count(room => room.status is :ready)
+}
+
 fn PlainHotel.hold_back_for(edit self, task: Int) {
   if not @tasks[task].is_safety or @tasks[task].is_retired { return }
   for edit room in @rooms {

@@ -34,7 +34,7 @@ fn is_signed_by(was: Job?, now: Job?, user_id: Str, at: Moment, stamp: Moment) -
 fn remembers_finishers(was: Job?, now: Job?) -> Bool {
   later = now else return true
   earlier = was else return later.also_finished_by.is_empty()
-  is_another = earlier.stage is not :waiting
+  is_another = earlier.stage is :preparing | :correcting
     and later.stage is :waiting
     and earlier.inspections.is_empty()
     and earlier.first_finish is not none

@@ -59,10 +59,15 @@ pub State is saved_state.Stored {
     kept_afresh = tx.keeps_rule("each preparation starts afresh", starts_afresh)
     proved require kept_afresh
 
+    // The server does this by itself as it starts, so it takes no instructor.
+    only_holds_back = jobs.all_changes(before.jobs, (_, was, now) => after.is_held_back(was, now))
+
     only_own_jobs = jobs.all_old_rows(before.jobs, job => job.student_id == tx.user_id)
       and jobs.all_new_values(before.jobs, job => job.student_id, id => id == tx.user_id)
-    kept_own_jobs =
-      tx.keeps_rule("a student works only on their own rooms", only_own_jobs or is_instructor)
+    kept_own_jobs = tx.keeps_rule(
+      "a student works only on their own rooms",
+      only_own_jobs or only_holds_back or is_instructor,
+    )
     proved require kept_own_jobs
 
     remembers = jobs.all_changes(before.jobs, (_, was, now) => remembers_students(was, now))
@@ -113,7 +118,8 @@ pub State is saved_state.Stored {
     proved require kept_required
 
     same_results = records.all_changes(before.records, (_, _, _) => false)
-      and jobs.all_changes(before.jobs, (_, was, now) => results_of(was) == results_of(now))
+      and (only_holds_back
+        or jobs.all_changes(before.jobs, (_, was, now) => results_of(was) == results_of(now)))
     kept_results =
       tx.keeps_rule("only an instructor passes or fails anything", same_results or is_instructor)
     proved require kept_results
@@ -121,6 +127,13 @@ pub State is saved_state.Stored {
     verdicts_stand = jobs.all_changes(before.jobs, (_, was, now) => keeps_inspections(was, now))
     kept_verdicts = tx.keeps_rule("a verdict is never changed or removed", verdicts_stand)
     proved require kept_verdicts
+
+    stays_ready = jobs.all_changes(before.jobs, (_, was, now) => {
+      was?.stage != Stage.ready or now?.stage == Stage.ready or after.is_held_back(was, now)
+    })
+
+    kept_released = tx.keeps_rule("a room is only held back for a safety task", stays_ready)
+    proved require kept_released
 
     is_signed = jobs.all_changes(before.jobs, (_, was, now) => {
       is_signed_by(was, now, tx.user_id, tx.now, last_stamp)

@@ -50,7 +50,9 @@ type Case =
   | sent_back_after_passing
   | sent_back_after_passing_and_handover
   | taken_back_after_being_sent_back
+  | taken_back_after_being_held_back
   | taken_back_too_late
+  | held_back
 
 const names = ["ann", "bo"]
 const numbers = ["101", "102", "103"]
@@ -134,6 +136,8 @@ fn any_action(edit rng: random.Rng, task_count: Int) -> Action {
 // ## Acting
 
 fn Shift.send(edit self, action: Action) {
+  // The server refuses a change to the tasks unless it comes to the same number.
+  held = @plain.count_held_by(action)
   match action {
     :take_room(student, room) =>
       @job_ids[room] = hotel.take_room(@students[student].0, numbers[room])
@@ -162,15 +166,13 @@ fn Shift.send(edit self, action: Action) {
     }
     :add_task(is_safety) => {
       title = Title.of("Task {@titles.size}") else never
-      _ = hotel.add_task(@instructor, title, is_safety: is_safety)
+      _ = hotel.add_task(@instructor, title, is_safety: is_safety, held: held)
       @titles.push(title)
     }
     :switch_safety(task) =>
-      hotel.set_safety(@instructor, @titles[task], not @plain.tasks[task].is_safety)
-    :switch_retired(task) => {
-      listed = @instructor.send(Server.checklist.list())[task]
-      @instructor.send(Server.checklist.set_retired(Seen.of(listed), not listed.is_retired))
-    }
+      hotel.set_safety(@instructor, @titles[task], not @plain.tasks[task].is_safety, held: held)
+    :switch_retired(task) =>
+      hotel.set_retired(@instructor, @titles[task], not @plain.tasks[task].is_retired, held: held)
     :move_clock(minutes) => move_clock(1m * minutes)
     :restart => {
       kill()
@@ -262,10 +264,19 @@ fn Shift.compare_records(self) {
   }
 }
 
+fn was_held_back(room: PlainRoom) -> Bool {
+  not room.rounds.is_empty() and room.to_correct().is_empty()
+}
+
 // This is called before the plain hotel takes the action.
 fn Shift.note_cases(edit self, action: Action) {
-  if action is :take_back(_, room) and not @plain.rooms[room].rounds.is_empty() {
+  if action is :take_back(_, room) and not @plain.rooms[room].to_correct().is_empty() {
     @met.add(:taken_back_after_being_sent_back)
+  }
+
+  if @plain.count_held_by(action) > 0 { @met.add(:held_back) }
+  if action is :take_back(_, room) and was_held_back(@plain.rooms[room]) {
+    @met.add(:taken_back_after_being_held_back)
   }
 
   :decide(room, missed, noticed) = action else return

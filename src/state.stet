@@ -68,6 +68,8 @@ pub data Inspection {
   verdicts: List<Verdict>,
 }
 
+pub fn Inspection.has_all_passed(self) -> Bool { @verdicts.all(it => it.fault is none) }
+
 // One preparation of one room. `since` is when its stage last changed.
 pub data Job {
   room_id: Text,
@@ -122,7 +124,7 @@ pub fn Job.add_inspection(edit self, inspection: Inspection) {
     }
   }
 
-  @stage = if inspection.verdicts.all(it => it.fault is none) { :ready } else { :correcting }
+  @stage = if inspection.has_all_passed() { :ready } else { :correcting }
   @since = inspection.at
   @inspector_id = none
   @inspections.push(inspection)
@@ -156,7 +158,7 @@ pub JobIndexes is store.Indexes<Text, Job> {
     first = job.inspections.first() else return
     for student_id in [first.student_id] + first.shared_with {
       @inspected.add((student_id, first.stamp else first.at))
-      if job.stage is :ready and job.inspections.size == 1 { @right_first_time.add(student_id) }
+      if first.has_all_passed() { @right_first_time.add(student_id) }
     }
   }
 }

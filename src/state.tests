@@ -402,6 +402,27 @@ test "a guest's room has passed every safety task that's on the checklist by the
   expect broken(before, "rex", db => db.rooms.put("101", room(:occupied))) == ""
 }
 
+test "a ready room is only held back for a safety task, and not once it has a guest" {
+  var before = hotel_with_draw(["alarm"])
+  release(edit before, ["alarm"])
+  held = Job { ..before.saved_job("job"), stage: :waiting }
+  expect broken(before, "ines", db => db.jobs.put("job", held)).contains("only held back")
+
+  // That takes no instructor, but leaves no room for any other change.
+  before.tasks.put("lock", task(is_safety: true))
+  expect broken(before, each("ines", ""), db => db.jobs.put("job", held)) == ""
+  ticked = Job { ..held, ticked: ["bed"] }
+  expect broken(before, "ines", db => db.jobs.put("job", ticked)).contains("only held back")
+  expect broken(before, "bo", db => db.jobs.put("job", ticked)).contains("their own")
+  expect broken(before, "bo", db => {
+    db.jobs.put("job", held)
+    miss_bed(edit db)
+  }).contains("passes or fails")
+
+  before.rooms.put("101", room(:occupied))
+  expect broken(before, "ines", db => db.jobs.put("job", held)).contains("one student")
+}
+
 test "each preparation starts afresh" {
   var vacated = hotel_with_draw(["alarm"])
   release(edit vacated, ["alarm"])

@@ -47,6 +47,7 @@ pub view InspectionForm(number: Str, sheet: Sheet, steps: List<Step>) {
   live decision = calls.deciding_on(sheet)
   live checks = checks_to_show(sheet, steps, @markings)
   live others = steps.filter(step => not @checks.any(check => check.task_id == step.task_id))
+  live has_corrections = sheet.checks.any(check => check.sent_back_for is not none)
   live marked = @checks.count(check => @markings.has(check.task_id))
   live sent_back = @markings.count((_, marking) => marking.mark is :send_back)
 
@@ -74,9 +75,17 @@ pub view InspectionForm(number: Str, sheet: Sheet, steps: List<Step>) {
   // The notes are stored with the marks, so the page needn't keep its own copy.
   <form data-never-store="" on.submit={await decide()}>
     <h2>
-      if sheet.round == 1 { "Tasks to inspect" } else { "Corrections to inspect" }
+      if @has_corrections { "Corrections to inspect" } else { "Tasks to inspect" }
     </h2>
-    if @checks.is_empty() { <p class="empty">"No tasks were drawn for this room."</p> }
+    if @checks.is_empty() {
+      <p class="empty">
+        if sheet.round == 1 {
+          "No tasks were drawn for this room."
+        } else {
+          "Nothing is left to inspect."
+        }
+      </p>
+    }
     <ul class="list" tabindex="-1">
       for check in @checks {
         note = @markings.get(check.task_id)?.note else ""

@@ -3,6 +3,7 @@ import editing { Draft }
 import widgets/dialog
 import ../../share/task_details { Area, TaskDetails }
 import ../../src/checklist
+import ./holding_back { ask_to_hold_back }
 import ./layout { Field }
 
 pub view NewTaskDialog(on.close) {
@@ -13,7 +14,11 @@ pub view NewTaskDialog(on.close) {
       edits={edit @draft}
       key={1}
       on.submit={
-        _ = await Server.checklist.add(form)
+        _ = await Server.checklist.add(0, form) catch error {
+          count = await ask_to_hold_back(error) else return
+          await Server.checklist.add(count, form)
+        }
+
         on.close()
       }
     >
@@ -31,7 +36,11 @@ pub view EditTaskDialog(listed: checklist.ListedTask, on.close) {
       edits={edit @draft}
       key={listed.id}
       on.submit={
-        await Server.checklist.update(listed.id, form)
+        await Server.checklist.update(0, listed.id, form) catch error {
+          count = await ask_to_hold_back(error) else return
+          await Server.checklist.update(count, listed.id, form)
+        }
+
         on.close()
       }
     >

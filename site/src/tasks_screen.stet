@@ -4,6 +4,7 @@ import icons { Icon }
 import widgets/dialog
 import ../../share/task_details { Area }
 import ../../src/checklist
+import ./holding_back { ask_to_hold_back }
 import ./layout { Shell }
 import ./task_forms { EditTaskDialog, NewTaskDialog }
 import ./task_text { TaskText }
@@ -13,6 +14,13 @@ view TasksScreen() at "/tasks" in Shell {
   live current = @all.filter(it => not it.is_retired)
   live retired = @all.filter(it => it.is_retired)
   var is_adding = false
+
+  fn add_standard() {
+    await Server.checklist.add_standard(0) catch error {
+      count = await ask_to_hold_back(error) else return
+      await Server.checklist.add_standard(count)
+    }
+  }
 
   <title>"Tasks"</title>
   <header>
@@ -29,7 +37,7 @@ view TasksScreen() at "/tasks" in Shell {
     <div class="empty">
       <h2>"No tasks yet"</h2>
       <p>"Write your own, or start with twelve usual ones and edit those."</p>
-      <button on.click={await Server.checklist.add_standard()}>"Start with the usual tasks"</button>
+      <button on.click={await add_standard()}>"Start with the usual tasks"</button>
     </div>
   }
   for area in Area.all {
@@ -60,18 +68,21 @@ view TaskRow(listed: checklist.ListedTask) {
   fn retire() {
     detail = "It leaves every checklist, and is only inspected where it's already been drawn."
     if await dialog.confirm("Retire “{@title}”?", detail: detail, accept: "Retire") {
-      await Server.checklist.set_retired(@decision.seen, true)
+      await Server.checklist.set_retired(0, @decision.seen, true)
+    }
+  }
+
+  fn restore() {
+    await Server.checklist.set_retired(0, @decision.seen, false) catch error {
+      count = await ask_to_hold_back(error) else return
+      await Server.checklist.set_retired(count, @decision.seen, false)
     }
   }
 
   <li tabindex="-1">
     <TaskText details={listed.details}/>
     if listed.is_retired {
-      <button
-        class="ghost small"
-        aria-label="Restore {@title}"
-        on.click={await Server.checklist.set_retired(@decision.seen, false)}
-      >
+      <button class="ghost small" aria-label="Restore {@title}" on.click={await restore()}>
         "Restore"
       </button>
     } else {

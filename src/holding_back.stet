@@ -1,0 +1,53 @@
+// A ready room that hasn't passed a safety task goes back in the queue for inspection.
+import server/rules
+import ../share/held_rooms
+import ./state { database, Job, State, Use }
+
+// This ends a change to the tasks, and refuses it unless the instructor has been told how many
+// rooms it holds back. They may have been told some time ago, so it's the number that they send.
+pub fn as_agreed(edit db: State, now: Moment, agreed_count: Int) {
+  count = hold_back(edit db, now)
+  if count > 0 and count != agreed_count { fail held_rooms.refusal(count) }
+}
+
+// An older build left rooms ready when it was given a new safety task.
+pub fn catch_up() {
+  database.change(rules.no_caller(), (db, tx) => { _ = hold_back(edit db, tx.now) })
+}
+
+// Returns how many rooms it held back.
+fn hold_back(edit db: State, now: Moment) -> Int {
+  claim db.has_safe_ready_rooms()
+  claim has_only_held_back(old db, db)
+
+  safety_ids = db.current_task_ids().filter(id => db.is_safety_task(id))
+  room_ids = db.rooms.all().keys()
+  var count = 0
+  for done, room_id in room_ids {
+    invariant has_only_held_back(old db, db)
+    invariant every id in room_ids[..done] { db.is_safe_if_ready(db.rooms.row(id)) }
+
+    // A job stays ready once its room has moved on, so this starts from the rooms.
+    some(:assigned(job_id)) = db.rooms.get(room_id)?.use else continue
+    job = db.saved_job(job_id)
+    if job.room_id != room_id { panic("a room's job is for that room") }
+    if job.stage is not :ready or safety_ids.all(id => has_passed(job, id)) { continue }
+    db.jobs.put(job_id, Job { ..job, stage: :waiting, since: now })
+    count += 1
+  }
+
+  count
+}
+
+fn has_passed(job: Job, task_id: Str) -> Bool {
+  job.last_verdict(task_id) is some(verdict) and verdict.fault is none
+}
+
+spec fn has_only_held_back(before: State, after: State) -> Bool {
+  every id: Text {
+    identical(after.jobs.row(id), before.jobs.row(id))
+      or (before.is_held_back(before.jobs.row(id), after.jobs.row(id))
+        and before.jobs.row(id) is some(job)
+        and before.rooms.row(job.room_id)?.use == Use.assigned(id))
+  }
+}

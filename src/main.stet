@@ -32,6 +32,9 @@ claim never uses private_rows.read_as except [
 claim never uses state.State.drawn except [inspecting.sheet, inspecting.decide, state.State.rules]
 
 fn main() {
+  // The proof that a guest's room is safe starts from what this leaves.
+  claim before http.serve { holding_back.catch_up returned _ }
+
   system.private_file_modes()  // so that this machine's other users can't read what it saves
   host = settings.host("HOST") else "127.0.0.1"
   port = settings.port("PORT") else 8080

@@ -3,8 +3,8 @@ import server/rules
 import ../share/held_rooms
 import ./state { database, Job, State, Use }
 
-// This ends a change to the tasks, and refuses it unless the instructor has been told how many
-// rooms it holds back. They may have been told some time ago, so it's the number that they send.
+// Every change to the tasks ends with this. It takes the number of rooms that the instructor agreed
+// to, and not just a yes, since more may have become ready while they were being asked.
 pub fn as_agreed(edit db: State, now: Moment, agreed_count: Int) {
   count = hold_back(edit db, now)
   if count > 0 and count != agreed_count { fail held_rooms.refusal(count) }

@@ -3,8 +3,8 @@ import calls { CallError }
 import widgets/dialog
 import ../../share/held_rooms
 
-// A change is first sent with leave to hold back no rooms, and this is given its refusal. It
-// returns the number to send it again with, or none if they cancel. Any other error is passed on.
+// A change is first sent with a count of 0, and this is given its refusal. It returns the count to
+// send it again with, or none if the instructor cancels. Any other error is passed on.
 pub fn ask_to_hold_back(error: CallError) -> Int? {
   count = held_rooms.count_in(error) else fail error
   question = "This will hold back {count.with_noun("ready room", "ready rooms")}"

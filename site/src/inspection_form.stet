@@ -142,7 +142,7 @@ view CheckRow(
     <TaskText details={check.details}>
       if check.reason is :missed_last_time { <span class="badge warning">"Missed last time"</span> }
       if not is_on_sheet {
-        <span class="badge danger">"Also sent back"</span>
+        <span class="badge danger">"Not on the sheet"</span>
       } else if check.reason is :spot_check {
         <span class="badge">"Spot check"</span>
       }

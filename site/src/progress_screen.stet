@@ -83,7 +83,7 @@ view HowTrustWorks() {
   <details>
     <summary>"How trust is earned"</summary>
     <p>
-      "Each task is drawn by chance when a room is first declared finished, so nobody can know beforehand. Safety tasks are always inspected. A miss ends the run, and that task is inspected until it passes in a later room."
+      "Each task is drawn by chance when a room is first declared finished, so nobody can know beforehand. Safety tasks are always inspected. A miss ends the run, and that task is inspected until it passes in a later room. If several students finished a room before its first inspection, a miss counts for each of them, and a pass for none."
     </p>
     <ul>
       for level in Level.all {

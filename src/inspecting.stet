@@ -53,16 +53,9 @@ export mutation decide(
   seen.check_unchanged(due, "The tasks to inspect have changed. Look through them again.")
 
   verdicts = verdicts_on(db, due.checks, findings)
-  spec (before, was) = (db, job)
+  spec (before, was, given) = (db, job, verdicts)
   stamp = db.new_stamp(tx.now)
   add_to_records(edit db, instructor, job, finish, verdicts, stamp)
-  prove every verdict in verdicts {
-    every student_id: Text {
-      if verdict.fault is not none and job.counts_for(verdict, student_id) {
-        db.missed_last_time(student_id, verdict.task_id)
-      }
-    }
-  }
 
   is_first = job.inspections.is_empty()
   job.add_inspection(Inspection {
@@ -97,6 +90,7 @@ export mutation decide(
 
   db.jobs.put(id, job)
   prove if before.has_safe_ready_rooms() { db.has_safe_ready_rooms() }
+  prove every verdict in given { db.has_fault_as_miss(was, verdict) }
 }
 
 spec fn are_as_found(verdicts: [Verdict], findings: [Finding]) -> Bool {

@@ -117,18 +117,17 @@ fn records_follow_verdicts(before: State, after: State) -> Bool {
 fn faults_become_misses(before: State, after: State) -> Bool {
   after.jobs.all_changes(before.jobs, (_, was, now) => {
     (some(job), some(inspection)) = (was, new_inspection(was, now)) else return true
-    finish = job.first_finish else return false
-    inspection.verdicts.all(verdict => {
-      task_id = verdict.task_id
-      verdict.fault is none
-        or if job.has_verdict_on(task_id) {
-          after.missed_last_time(job.student_id, task_id)
-        } else {
-          after.missed_last_time(finish.student_id, task_id)
-            and job.also_finished_by.all(student_id => after.missed_last_time(student_id, task_id))
-        }
-    })
+    inspection.verdicts.all(verdict => after.has_fault_as_miss(job, verdict))
   })
+}
+
+pub fn State.has_fault_as_miss(self, job: Job, verdict: Verdict) -> Bool {
+  finish = job.first_finish else return false
+  task_id = verdict.task_id
+  if verdict.fault is none { return true }
+  if job.has_verdict_on(task_id) { return @missed_last_time(job.student_id, task_id) }
+  @missed_last_time(finish.student_id, task_id)
+    and job.also_finished_by.all(student_id => @missed_last_time(student_id, task_id))
 }
 
 // Whatever the counts say, nobody's run grows and nobody's miss is cleared, except by a pass in a

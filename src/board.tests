@@ -1,6 +1,8 @@
+import calls { Seen }
 import test_tabs { css }
-import server/scenarios { anonymous }
-import ./hotel { open_hotel, take_room }
+import server/scenarios { anonymous, wait }
+import ./front_desk
+import ./hotel { finish_room, finished_room, inspect, open_hotel, take_room, tile_of }
 import ./main { play }
 import ./people { invited }
 import ./rooms
@@ -20,5 +22,32 @@ test "the board counts the rooms, orders them by floor and number, and filters t
     tab.click(css(".count.is-preparing"))
     expect tab.count(css(".tile")) == 6
     expect anonymous().send(Server.board.tiles()) fails e and e.kind is :signed_out
+  })
+}
+
+test "a tile's time says what happened then" with scenarios, test_tabs {
+  play(() => {
+    (ines, (ann, _)) = (open_hotel(), invited("ann"))
+    ines.send(Server.rooms.add("104-107", 1))
+    wait(10m)
+    (_, waiting) = (take_room(ann, "102"), take_room(ann, "103"))
+    ids = ["104", "105", "106"].map(number => finished_room(ann, number))
+    wait(10m)
+    finish_room(ann, waiting)
+    inspect(ines, ids[0], missed: ["Alarm"])
+    for id in ids[1..] { inspect(ines, id) }
+    wait(10m)
+    ines.send(Server.front_desk.move_room(Seen.of(tile_of(ines, "106").state), :check_in))
+    ines.send(Server.front_desk.move_room(Seen.of(tile_of(ines, "107").state), :close))
+    wait(10m)
+    expect ines.open_tab("/").texts(css(".floor .since")) == [
+      "Put on the board 40 minutes ago",
+      "Work began 30 minutes ago",
+      "Joined the queue 20 minutes ago",
+      "Sent back 20 minutes ago",
+      "Released 20 minutes ago",
+      "Checked in 10 minutes ago",
+      "Taken out of service 10 minutes ago",
+    ]
   })
 }

@@ -30,6 +30,7 @@ test "a student and their instructor see the same record, and others can't"
 
     tab = ann.open_tab("/")
     tab.click("My progress")
+    expect tab.texts(css("h1")) == ["ann’s progress"]
     expect tab.texts(css(".stats dd")) == ["4", "3", "1", "83%"]
     expect tab.texts(css("tbody tr > *")) == [
       "Alarm", "Safety", "4", "4", "0", "100%",

@@ -9,8 +9,11 @@ view ProgressScreen(id: Text) at "/students/{id}" in Shell {
   live found = await Server.progress.of_student(id)
   live totals = @found.totals
 
-  <title>"{@totals.name}"</title>
-  <h1>{@totals.name}</h1>
+  <title>"{@totals.name}’s progress"</title>
+  <hgroup>
+    <h1>"{@totals.name}’s progress"</h1>
+    <p>"What inspections have found, and how likely each task is to be checked next time."</p>
+  </hgroup>
   <dl class="stats">
     <div><dt>"Rooms inspected"</dt><dd>"{@totals.rooms}"</dd></div>
     <div><dt>"Right first time"</dt><dd>"{@totals.right_first_time}"</dd></div>

@@ -2,12 +2,24 @@
 import icons { Icon }
 import router
 import widgets/relative_time { RelativeTime }
+import ../../share/room_status { Status }
 import ../../src/access { Duty }
 import ../../src/assigning
 import ../../src/board { Tile }
 import ../../src/inspecting
 import ./desk_buttons { DeskButtons }
 import ./student_dialog { StudentDialog }
+
+// What happened at the time that a tile shows.
+table start_of(status: Status) -> Str {
+  :to_prepare     => "Put on the board"
+  :preparing      => "Work began"
+  :waiting        => "Joined the queue"
+  :correcting     => "Sent back"
+  :ready          => "Released"
+  :occupied       => "Checked in"
+  :out_of_service => "Taken out of service"
+}
 
 pub view RoomTile(tile: Tile, duties: List<Duty>) {
   live status = tile.state.status
@@ -17,7 +29,9 @@ pub view RoomTile(tile: Tile, duties: List<Duty>) {
     <p class="standing">{@status.title}</p>
     <p class="detail">
       if tile.work is some(work) { <span class="student">{work.student}</span> }
-      <RelativeTime at={tile.state.since} is_past={true}/>
+      <span class="since">
+        "{start_of(@status)} " <RelativeTime at={tile.state.since} is_past={true}/>
+      </span>
     </p>
     if tile.is_guest_waiting {
       <p class="badge warning guest"><Icon name={icons.bell_ring}/>"Guest waiting"</p>

@@ -8,7 +8,7 @@ import ../share/room_status { Status }
 import ../share/trust { Record }
 import ./draw { Pick }
 import ./roles { Role }
-import ./state { Inspection, Job, Room, Stage, State }
+import ./state { Inspection, Job, Repair, Room, Stage, State }
 
 pub type Duty = prepare | front_desk | instruct
 
@@ -146,6 +146,34 @@ pub fn job_to_inspect(db: State, user: User, id: Str) -> Job {
     :preparing => fail calls.invalid("The student is still working on that room.")
     :correcting | :ready => fail calls.invalid("That room has already been inspected.")
   }
+}
+
+// ## Repairs
+
+// Reception and instructors can report a repair in any room, and a student in one that they have,
+// while it isn't ready.
+pub fn may_report(db: State, user: User, saved: Room) -> Bool {
+  if has_duty(user, :front_desk) { return true }
+  :assigned(job_id) = saved.use else return false
+  current = db.saved_job(job_id)
+  is_own(user, current) and current.stage is not :ready
+}
+
+pub fn room_to_report(db: State, user: User, id: Str) -> Room {
+  saved = room(db, id)
+  if not may_report(db, user, saved) {
+    fail calls.forbidden("You can only report a repair in a room that you have, until it's ready.")
+  }
+
+  saved
+}
+
+// The ids of a repair's reporter and its task, which are only for instructors. The one would say
+// who has the room, and the other what was drawn there.
+pub fn repair_origin(user: User, saved: Repair) -> (Text?, Text?) {
+  claim if user.role < Role.instructor.rank() { result.0 is none and result.1 is none }
+
+  if has_duty(user, :instruct) { (saved.reporter_id, saved.task_id) } else { (none, none) }
 }
 
 // ## Private rows

@@ -3,6 +3,7 @@ import tasks
 import server/access_test { Customer }
 import server/scenarios { Reply, TestClient, anonymous, wait }
 import server/two_worlds
+import ../share/repair_details { RepairNote }
 import ../share/room_status { Move }
 import ./account { joined, signed_in }
 import ./assigning
@@ -10,10 +11,12 @@ import ./checklist
 import ./finishing
 import ./front_desk
 import ./hotel {
-  finish_room, finished_room, inspect, open_hotel, open_large_hotel, set_safety, take_room, tile_of,
+  finish_room, finished_room, inspect, open_hotel, open_large_hotel, report_repair, set_safety,
+  take_room, tile_of,
 }
 import ./main { play }
 import ./people { invited }
+import ./repairs
 import ./rooms
 import ./inspecting
 import ./jobs
@@ -65,7 +68,7 @@ test "only a current instructor can begin, read or save an inspection" with scen
   })
 }
 
-// Each of the next five plays a scene twice, changing only a secret, and fails if any route then
+// Each of the next six plays a scene twice, changing only a secret, and fails if any route then
 // sends an outsider something different.
 test "a student can't tell what was drawn, even by taking the room back" with scenarios {
   set_time_limit(5m)
@@ -191,6 +194,26 @@ test "neither reception nor another student can tell that a room was sent back" 
   })
 }
 
+test "reception can't tell who has a room from a repair that they report" with scenarios {
+  set_time_limit(5m)
+  two_worlds.run(play, worlds => {
+    (ines, (ann, _), (bo, _)) = (open_hotel(), invited("ann"), invited("bo"))
+    (rex, _) = invited("rex", :reception)
+    _ = worlds.secretly_either(
+      owner: ines,
+      outsiders: [copy rex],
+      () => take_and_report(ann),
+      () => take_and_report(bo),
+    )
+    try_staff_calls(rex)
+  })
+}
+
+fn take_and_report(student: TestClient) -> Reply {
+  _ = take_room(student, "101")
+  student.post_call(Server.repairs.report(tile_of(student, "101").state.id, "It leaks.", :serious))
+}
+
 test "only instructors can tell what someone's email address is" with scenarios {
   set_time_limit(5m)
   two_worlds.run(play, worlds => {
@@ -214,6 +237,7 @@ const only_for_admins = """
 const not_for_reception = """
   /_calls/assigning/* /_calls/checklist/* /_calls/finishing/* /_calls/inspecting/* /_calls/jobs/*
   /_calls/people/* /_calls/progress/* /_calls/results/* /_calls/rooms/*
+  /_calls/repairs/for_job
   """
 
 // Leaves the student with a room at each stage, so that every export has something to work on.
@@ -224,6 +248,7 @@ fn work_a_shift(instructor: TestClient, student: TestClient, name: Str) {
   fault = inspecting.Fault.of("Try again, {name}.") else never
   instructor.send(hotel.deciding(sheet, missed: ["Alarm"], fault: fault))
   id = take_room(student, numbers[0])
+  _ = report_repair(student, numbers[0], :minor, RepairNote.of("{name} found a leak.") else never)
   student.send(Server.jobs.set_ticked(student.send(Server.jobs.steps(id))[0].task_id, id, true))
   _ = finished_room(student, numbers[1])
   inspect(instructor, finished_room(student, numbers[3]))
@@ -250,6 +275,7 @@ fn set_up_users(name: Str) -> Customer {
       "/_calls/checklist/*",
       "/_calls/rooms/*",
       "/_calls/front_desk/*",
+      "/_calls/repairs/* except /_calls/repairs/report /_calls/repairs/for_job",
       "/_calls/progress/of_everyone",
       "/_calls/inspecting/* except /_calls/inspecting/sheet",
       "/_calls/assigning/* except /_calls/assigning/take_room /_calls/assigning/give_up",

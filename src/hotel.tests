@@ -1,6 +1,7 @@
 // A small hotel for scenes to start from, and the steps that many of them take.
 import calls { Edit, ExportCall, Seen }
 import server/scenarios { TestClient }
+import ../share/repair_details { RepairNote, Severity }
 import ../share/task_details { TaskDetails, Title }
 import ./account { signed_in }
 import ./assigning
@@ -10,6 +11,7 @@ import ./finishing
 import ./inspecting { Finding }
 import ./jobs
 import ./progress { Standing }
+import ./repairs
 import ./rooms
 import ./sheets { Sheet }
 
@@ -140,4 +142,14 @@ pub fn miss_new_task(instructor: TestClient, id: Str, title: Title) {
   _ = add_task(instructor, title, is_safety: true)
   inspect(instructor, id, missed: [title[..]])
   set_safety(instructor, title, false)
+}
+
+// Returns the repair's id.
+pub fn report_repair(
+  reporter: TestClient,
+  number: Str,
+  severity: Severity,
+  note: RepairNote = "It's broken.",
+) -> Text {
+  reporter.send(Server.repairs.report(tile_of(reporter, number).state.id, note, severity))
 }

@@ -8,7 +8,7 @@ import ./state { Room, State }
 
 pub type Floor = state.Floor
 
-pub data ListedRoom { key id: Text, number: Text, floor: Int, preparations: Int }
+pub data ListedRoom { key id: Text, number: Text, floor: Int, preparations: Int, has_repairs: Bool }
 
 pub ListedRoom is fields.Fields
 
@@ -20,9 +20,13 @@ export query list(_: Staff, db: State) -> List<ListedRoom> {
       number: room.number,
       floor: room.floor,
       preparations: db.jobs.count_by(it => it.room, row.key()),
+      has_repairs: has_repairs(db, row.key()),
     }
   })
 }
+
+// Those that have been closed count too.
+fn has_repairs(db: State, id: Str) -> Bool { db.repairs.count_by(it => it.room, id) > 0 }
 
 export mutation add(_: Staff, edit db: State, edit tx: Tx, numbers: Text, floor: Floor) {
   for number in room_numbers.parse(numbers) {
@@ -37,6 +41,10 @@ export mutation add(_: Staff, edit db: State, edit tx: Tx, numbers: Text, floor:
 export mutation remove(_: Staff, edit db: State, id: Text) {
   if db.jobs.count_by(it => it.room, id) > 0 {
     fail calls.invalid("Students have worked in that room, so take it out of service instead.")
+  }
+
+  if has_repairs(db, id) {
+    fail calls.invalid("A repair has been reported in that room, so take it out of service instead.")
   }
 
   db.rooms.remove(id)

@@ -12,6 +12,7 @@ import ./inspecting
 import ./jobs
 import ./people
 import ./progress
+import ./repairs
 import ./reset
 import ./results
 import ./rooms
@@ -36,6 +37,7 @@ pub fn add(edit router: backend.Router) {
   jobs.add_routes(edit router)
   people.add_routes(edit router)
   progress.add_routes(edit router)
+  repairs.add_routes(edit router)
   reset.add_routes(edit router)
   results.add_routes(edit router)
   rooms.add_routes(edit router)

@@ -1,6 +1,7 @@
 // The rules that every change has to follow. `stet prove` shows that no mutation can break one that
 // has a `proved require`. All of them are also checked as each change is saved.
-// inspection_rules.stet, record_rules.stet and invariants.stet say what the longer ones mean.
+// inspection_rules.stet, record_rules.stet, repair_rules.stet and invariants.stet say what the
+// longer ones mean.
 part of state
 
 pub State is saved_state.Stored {
@@ -9,7 +10,8 @@ pub State is saved_state.Stored {
   staff_role = Role.instructor.rank()  // The lowest rank for an export that takes `Staff`.
 
   fn rules(before: State, after: State, edit tx: saved_state.Tx) {
-    State { names, tasks, rooms, jobs, draws, records, last_stamp } = after
+    State { names, tasks, rooms, jobs, draws, records, repairs, last_stamp } = after
+    works_desk = tx.role >= Role.reception.rank()
     is_instructor = tx.role >= Role.instructor.rank()
 
     only_own_name = names.all_changes(before.names, (id, _, _) => id == tx.user_id)
@@ -45,7 +47,7 @@ pub State is saved_state.Stored {
     kept_open = tx.keeps_rule("a room isn't closed while someone has it", closes_empty_rooms)
     proved require kept_open
 
-    leaves_desk_alone = tx.role >= Role.reception.rank()
+    leaves_desk_alone = works_desk
       or rooms.all_changes(before.rooms, (_, was, now) => before.is_taking_or_giving_up(was, now))
     tx.guard_rule("a student can't work the front desk", leaves_desk_alone)
 
@@ -179,6 +181,30 @@ pub State is saved_state.Stored {
 
     passed_draw = ready_rooms_passed_draw(before, after)
     tx.guard_rule("a ready room has passed all that was drawn or sent back", passed_draw)
+
+    repairs_stand =
+      repairs.all_changes(before.repairs, (_, was, now) => is_opened_or_closed(was, now))
+    kept_repairs = tx.keeps_rule("a repair is never edited, reopened or removed", repairs_stand)
+    proved require kept_repairs
+
+    names_reporter =
+      repairs.all_new_values(before.repairs, it => it.reporter_id, id => id == tx.user_id)
+    kept_reporter = tx.keeps_rule("a repair says who reported it", names_reporter)
+    proved require kept_reporter
+
+    only_own_reports = repairs.all_changes(before.repairs, (_, was, now) => {
+      before.is_report_in_own_room(was, now, tx.user_id)
+    })
+
+    kept_reports = tx.keeps_rule(
+      "a student only reports repairs, in their own rooms",
+      works_desk or only_own_reports,
+    )
+    proved require kept_reports
+
+    kept_repaired_rooms =
+      tx.keeps_rule("a repair's room is never removed", repairs_keep_rooms(before, after))
+    proved require kept_repaired_rooms
 
     // These proofs rest on what's true of the rows that a change doesn't read. Only tests skip
     // them.

@@ -5,6 +5,7 @@
 // kept from the draws by the claims in main.stet.
 import calls { Seen }
 import server/backend { Tx, User }
+import ../share/repair_details { RepairNote, Severity }
 import ../share/room_status { Move }
 import ./account
 import ./assigning
@@ -14,6 +15,7 @@ import ./front_desk
 import ./inspecting { Finding }
 import ./jobs { Holder }
 import ./progress
+import ./repairs
 import ./results
 import ./roles { Role }
 import ./sheets { Sheet }
@@ -37,6 +39,14 @@ pub fn queries(twins: Twins, user: User, id: Text) -> Holds fails nothing {
   corrections = twins.read_alike(db => results.corrections(user, db, id))
   standings = twins.read_alike(db => progress.of_student(user, db, id))
   proof_only(me and tiles and summary and steps and reports and corrections and standings)
+}
+
+pub fn repair_queries(twins: Twins, user: User, id: Text) -> Holds fails nothing {
+  claim result
+
+  lists = twins.read_alike(db => repairs.list(user, db))
+  for_job = twins.read_alike(db => repairs.for_job(user, db, id))
+  proof_only(lists and for_job)
 }
 
 pub fn sheet(twins: Twins, user: User, id: Text) -> Holds fails nothing {
@@ -119,6 +129,19 @@ pub fn set_guest_waiting(twins: Twins, user: User, id: Text, is_waiting: Bool) -
   claim result
 
   twins.write_alike((db, _) => front_desk.set_guest_waiting(user, edit db, id, is_waiting))
+}
+
+pub fn report_repair(twins: Twins, user: User, id: Text, note: RepairNote, severity: Severity) -> Holds
+    fails nothing {
+  claim result
+
+  twins.write_alike((db, tx) => repairs.report(user, edit db, edit tx, id, note, severity))
+}
+
+pub fn close_repair(twins: Twins, user: User, id: Text) -> Holds fails nothing {
+  claim result
+
+  twins.write_alike((db, tx) => repairs.close(user, edit db, edit tx, id))
 }
 
 // ## Comparing

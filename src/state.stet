@@ -4,6 +4,7 @@ part inspection_rules
 part invariants
 part older_jobs
 part record_rules
+part repair_rules
 part rules
 
 import unicode
@@ -11,6 +12,7 @@ import server/members
 import server/private_rows { Private }
 import server/saved_state
 import server/store
+import ../share/repair_details { RepairNote, Severity }
 import ../share/task_details { TaskDetails }
 import ../share/trust { Record }
 import ./draw { Pick, Reason }
@@ -163,6 +165,40 @@ pub JobIndexes is store.Indexes<Text, Job> {
   }
 }
 
+pub data Closing { at: Moment, stamp: Moment }
+
+// `task_id` is there if an inspection found it.
+pub data Repair {
+  room_id: Text,
+  note: RepairNote,
+  severity: Severity,
+  task_id: Text? = none,
+  reporter_id: Text,
+  reported_at: Moment,
+  closed: Closing? = none,
+}
+
+// The first three are by room.
+pub data RepairIndexes {
+  room: store.Index<Text>,
+  open: store.Index<Text>,
+  open_and_serious: store.Index<Text>,
+  closed: store.Index<Moment>,  // by stamp
+}
+
+pub RepairIndexes is store.Indexes<Text, Repair> {
+  fn add_keys(edit self, _id: Text, repair: Repair) {
+    @room.add(repair.room_id)
+    if repair.closed is some(closing) {
+      @closed.add(closing.stamp)
+      return
+    }
+
+    @open.add(repair.room_id)
+    if repair.severity is :serious { @open_and_serious.add(repair.room_id) }
+  }
+}
+
 pub data Draw { picks: List<Pick> }
 
 // The owner of every draw. It's no account's id.
@@ -181,14 +217,17 @@ pub type State {
   // By student id and task id. Each belongs to its student.
   pub records: store.Table<(Text, Text), Private<Record>> = store.Table(),
 
+  // By id, which is the order that they were reported in.
+  pub repairs: store.Table<Text, Repair, store.InMemory, RepairIndexes> = store.Table(),
+
   pub readonly last_stamp: Moment = Moment.epoch(),
 }
 
 pub State is store.Tables
 
-// The time to save with a first finish, an inspection or a miss. Their order says which passes
-// clear a miss and which rooms are recent, so stamps keep going up even if the clock is set back.
-// Don't show one.
+// The time to save with a first finish, an inspection, a miss or the closing of a repair. Their
+// order says which passes clear a miss and what's recent, so stamps keep going up even if the clock
+// is set back. Don't show one.
 pub fn State.new_stamp(edit self, now: Moment) -> Moment {
   @last_stamp = max(now, @last_stamp + 1ms)
   @last_stamp
@@ -224,6 +263,8 @@ pub fn State.with_draws_of(self, other: State) -> State {
     (result.names, result.tasks, result.rooms, result.jobs, result.records, result.last_stamp),
     (@names, @tasks, @rooms, @jobs, @records, @last_stamp),
   )
+
+  claim identical(result.repairs, @repairs)
 
   var twin = copy self
   twin.draws = copy other.draws

@@ -451,3 +451,46 @@ test "a room isn't closed while someone has it" {
   before.rooms.put("101", room(each(Use.assigned("job"), Use.occupied)))
   expect broken(before, "rex", db => db.rooms.put("101", room(:out_of_service))).contains("closed")
 }
+
+const leak = Repair {
+  room_id: "101",
+  note: "It leaks.",
+  severity: :minor,
+  reporter_id: "rex",
+  reported_at: Moment.epoch(),
+}
+
+const a_closing = Closing { at: Moment.epoch(), stamp: Moment.epoch() }
+const mended_leak = Repair { ..leak, closed: a_closing }
+
+test "a repair is never edited, reopened or removed" {
+  var before = hotel()
+  expect broken(before, "rex", db => db.repairs.put("leak", mended_leak)).contains("never edited")
+  before.repairs.put("leak", leak)
+  expect broken(before, each("rex", "ines"), db => db.repairs.put("leak", mended_leak)) == ""
+  edited = each(Repair { ..leak, note: "It drips." }, Repair { ..mended_leak, severity: :serious })
+  expect broken(before, "ines", db => db.repairs.put("leak", edited)).contains("never edited")
+  expect broken(before, "ines", db => db.repairs.remove("leak")).contains("never edited")
+  before.repairs.put("leak", mended_leak)
+  expect broken(before, "ines", db => db.repairs.put("leak", leak)).contains("never edited")
+}
+
+test "a repair says who reported it, and a student only reports one in their own room" {
+  var before = hotel_with_draw(["alarm"])
+  (anns, bos) = (Repair { ..leak, reporter_id: "ann" }, Repair { ..leak, reporter_id: "bo" })
+  expect broken(before, "ann", db => db.repairs.put("leak", anns)) == ""
+  expect broken(before, "rex", db => db.repairs.put("leak", anns)).contains("who reported")
+  expect broken(before, "bo", db => db.repairs.put("leak", bos)).contains("only reports")
+  before.repairs.put("leak", leak)
+  expect broken(before, "ann", db => db.repairs.put("leak", mended_leak)).contains("only reports")
+  release(edit before, ["alarm"])
+  expect broken(before, "ann", db => db.repairs.put("late", anns)).contains("only reports")
+}
+
+test "a repair's room is never removed" {
+  var before = hotel()
+  expect broken(before, "rex", db => db.repairs.put("leak", Repair { ..leak, room_id: "none" }))
+    .contains("repair's room")
+  before.repairs.put("leak", Repair { ..mended_leak, room_id: "102" })
+  expect broken(before, "ines", db => db.rooms.remove("102")).contains("repair's room")
+}

@@ -24,7 +24,7 @@ view RoomsScreen() at "/rooms" in Shell {
       <data_table.Table table={@table} label="Rooms" empty="No rooms yet">
         view cell(room, field) {
           if field == "actions" {
-            if room.preparations == 0 { <RemoveButton room={room}/> }
+            if room.preparations == 0 and not room.has_repairs { <RemoveButton room={room}/> }
           } else {
             {@table.cell_text(room, field)}
           }

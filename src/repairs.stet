@@ -1,0 +1,93 @@
+// What's broken in the rooms.
+import calls
+import server/backend { Tx, User }
+import ../share/repair_details { RepairNote, Severity }
+import ./access
+import ./account
+import ./state { Closing, Repair, State, Use }
+
+// `reporter` and `task` are only there for instructors.
+pub data ListedRepair {
+  key id: Text,
+  number: Text,
+  note: Text,
+  severity: Severity,
+  reported_at: Moment,
+  closed_at: Moment?,
+  reporter: Text?,
+  task: Text?,
+}
+
+// `closed` has those that were closed last, newest first.
+pub data RepairLists { open: List<ListedRepair>, closed: List<ListedRepair> }
+
+const closed_count = 20
+
+export query list(user: User, db: State) -> RepairLists {
+  access.check_duty(user, :front_desk)
+  closed_ids = db.repairs.all_by(it => it.closed).reversed().limit(closed_count).keys()
+  RepairLists {
+    open: by_urgency(db, user, db.repairs.all_by(it => it.open).keys()),
+    closed: closed_ids.map(id => listing(db, user, id)),
+  }
+}
+
+// The open repairs of a job's room. There are none to show once the room has moved on.
+export query for_job(user: User, db: State, id: Text) -> List<ListedRepair> {
+  room_id = access.job(db, user, id).room_id
+  if access.room(db, room_id).use != Use.assigned(id) { return [] }
+  by_urgency(db, user, db.repairs.all_with_key(it => it.open, room_id).keys())
+}
+
+// Serious before minor, and then oldest first.
+fn by_urgency(db: State, user: User, ids: [Text]) -> List<ListedRepair> {
+  ids.sorted().map(id => listing(db, user, id)).sorted_by(it => it.severity is :minor)
+}
+
+fn listing(db: State, user: User, id: Str) -> ListedRepair {
+  repair = db.repairs.get(id) else panic("that's the id of a saved repair")
+  (reporter_id, task_id) = access.repair_origin(user, repair)
+  ListedRepair {
+    id,
+    number: access.room(db, repair.room_id).number,
+    note: repair.note,
+    severity: repair.severity,
+    reported_at: repair.reported_at,
+    closed_at: repair.closed?.at,
+    reporter: reporter_id.map(it => account.name_of(db, it)),
+    task: task_id.map(
+      it => Text(db.tasks.get(it)?.details.title else panic("a task is never removed"))
+    ),
+  }
+}
+
+// Returns the new repair's id.
+export mutation report(
+  user: User,
+  edit db: State,
+  edit tx: Tx,
+  room_id: Text,
+  note: RepairNote,
+  severity: Severity,
+) -> Text {
+  _ = access.room_to_report(db, user, room_id)
+  id = tx.new_id()
+  db.repairs.insert(id, Repair {
+    room_id,
+    note,
+    severity,
+    reporter_id: user.id,
+    reported_at: tx.now,
+  })
+
+  id
+}
+
+// A repair is never edited, so its id is all that the decision depends on.
+export mutation close(user: User, edit db: State, edit tx: Tx, id: Text) {
+  access.check_duty(user, :front_desk)
+  repair = db.repairs.get(id) else fail calls.not_found("There's no such repair.")
+  if repair.closed is not none { return }
+  closed = Closing { at: tx.now, stamp: db.new_stamp(tx.now) }
+  db.repairs.put(id, Repair { ..repair, closed })
+}

@@ -5,6 +5,7 @@ pub table Status | title: Str {
   preparing      | "Being prepared"
   waiting        | "To inspect"
   correcting     | "Sent back"
+  awaiting_repair | "Awaiting repair"
   ready          | "Ready"
   occupied       | "Occupied"
   out_of_service | "Out of service"
@@ -25,6 +26,7 @@ pub table Move  | title: Str {
 
 pub table is_possible(move: Move, status: Status) -> Bool {
   :check_in or :prepare_again | :ready                => true
+  :prepare_again or :close | :awaiting_repair => true
   :check_out                  | :occupied             => true
   :reopen                     | :out_of_service       => true
   :close                      | :to_prepare or :ready => true

@@ -19,6 +19,7 @@ fieldset[name=code] { display: contents }
 .is-preparing { --tone: light-dark(#24599c, #8db8f0) }
 .is-waiting { --tone: light-dark(#8f5600, #f0bb5e) }
 .is-correcting { --tone: light-dark(#b02f26, #f5978e) }
+.is-awaiting_repair { --tone: light-dark(#9c2f7a, #ee9ad3) }
 .is-ready { --tone: light-dark(#1a6f43, #74d3a0) }
 .is-occupied { --tone: light-dark(#65489b, #bfa9ea) }
 .is-out_of_service { --tone: light-dark(#5f6368, #a8adb3) }

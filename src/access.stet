@@ -64,7 +64,7 @@ pub fn room_status(db: State, user: User, saved: Room) -> (Status, Moment) {
     :out_of_service => (:out_of_service, saved.since)
     :assigned(job_id) => {
       current = db.saved_job(job_id)
-      if current.stage is :ready or follows(user, current) {
+      if current.stage.is_at_rest() or follows(user, current) {
         (status_of(current.stage), current.since)
       } else {
         (:preparing, saved.since)
@@ -78,6 +78,7 @@ pub table status_of(stage: Stage) -> Status {
   :waiting    => :waiting
   :correcting => :correcting
   :ready      => :ready
+  :awaiting_repair => :awaiting_repair
 }
 
 // ## Jobs
@@ -145,6 +146,7 @@ pub fn job_to_inspect(db: State, user: User, id: Str) -> Job {
     :waiting => saved
     :preparing => fail calls.invalid("The student is still working on that room.")
     :correcting | :ready => fail calls.invalid("That room has already been inspected.")
+    :awaiting_repair => fail calls.invalid("That room is awaiting repair.")
   }
 }
 

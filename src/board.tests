@@ -2,7 +2,9 @@ import calls { Seen }
 import test_tabs { css }
 import server/scenarios { anonymous, wait }
 import ./front_desk
-import ./hotel { finish_room, finished_room, inspect, open_hotel, take_room, tile_of }
+import ./hotel {
+  finish_room, finished_room, inspect, open_hotel, report_repair, take_room, tile_of,
+}
 import ./main { play }
 import ./people { invited }
 import ./rooms
@@ -16,7 +18,7 @@ test "the board counts the rooms, orders them by floor and number, and filters t
     tab = ines.open_tab("/")
     expect tab.texts(css(".floor h2")) == ["Ground floor", "Floor 1"]
     expect tab.texts(css(".floor h3")) == ["9", "10", "Garden", "101", "102", "103"]
-    expect tab.texts(css(".count strong")) == ["5", "1", "0", "0", "0", "0", "0"]
+    expect tab.texts(css(".count strong")) == ["5", "1", "0", "0", "0", "0", "0", "0"]
     tab.click(css(".count.is-preparing"))
     expect tab.texts(css(".tile h3")) == ["102"] and tab.texts(css(".student")) == ["ann"]
     tab.click(css(".count.is-preparing"))
@@ -28,10 +30,10 @@ test "the board counts the rooms, orders them by floor and number, and filters t
 test "a tile's time says what happened then" with scenarios, test_tabs {
   play(() => {
     (ines, (ann, _)) = (open_hotel(), invited("ann"))
-    ines.send(Server.rooms.add("104-107", 1))
+    ines.send(Server.rooms.add("104-108", 1))
     wait(10m)
     (_, waiting) = (take_room(ann, "102"), take_room(ann, "103"))
-    ids = ["104", "105", "106"].map(number => finished_room(ann, number))
+    ids = ["104", "105", "106", "108"].map(number => finished_room(ann, number))
     wait(10m)
     finish_room(ann, waiting)
     inspect(ines, ids[0], missed: ["Alarm"])
@@ -39,6 +41,7 @@ test "a tile's time says what happened then" with scenarios, test_tabs {
     wait(10m)
     ines.send(Server.front_desk.move_room(Seen.of(tile_of(ines, "106").state), :check_in))
     ines.send(Server.front_desk.move_room(Seen.of(tile_of(ines, "107").state), :close))
+    _ = report_repair(ines, "108", :serious)
     wait(10m)
     expect ines.open_tab("/").texts(css(".floor .since")) == [
       "Put on the board 40 minutes ago",
@@ -48,6 +51,7 @@ test "a tile's time says what happened then" with scenarios, test_tabs {
       "Released 20 minutes ago",
       "Checked in 10 minutes ago",
       "Taken out of service 10 minutes ago",
+      "Held for repair 10 minutes ago",
     ]
   })
 }

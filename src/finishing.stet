@@ -28,6 +28,7 @@ pub Declaration is backend.Change {
     job = access.own_job(db, user, @id)
     if job.stage is :waiting { return }
     if job.stage is :ready { fail calls.invalid("That room is already ready.") }
+    if job.stage is :awaiting_repair { fail calls.invalid("That room is awaiting repair.") }
     @seen.check_unchanged(job.since)
 
     if job.first_finish is none {

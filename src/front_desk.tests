@@ -15,7 +15,7 @@ test "reception watches a room become ready, for one guest after another"
       inspect(ines, finished_room(ann, "101"))
       wait(15s)
       expect desk.texts(css(".floor .standing")) == ["Ready", "Being prepared", "To prepare"]
-      expect desk.texts(css(".count strong")) == ["1", "1", "1", "0", "0"]
+      expect desk.texts(css(".count strong")) == ["1", "1", "0", "1", "0", "0"]
       expect desk.count(css(".student")) == 0
       expect desk.texts(css("#ready h3")) == ["101"]
       desk.click(css("#ready button", text: "Check in"))

@@ -2,12 +2,14 @@
 import calls { Edit, ExportCall, Seen }
 import server/scenarios { TestClient }
 import ../share/repair_details { RepairNote, Severity }
+import ../share/room_status { Move, Status }
 import ../share/task_details { TaskDetails, Title }
 import ./account { signed_in }
 import ./assigning
 import ./board { Tile }
 import ./checklist { ListedTask }
 import ./finishing
+import ./front_desk
 import ./inspecting { Finding }
 import ./jobs
 import ./progress { Standing }
@@ -55,6 +57,13 @@ pub fn add_task(
 pub fn tile_of(viewer: TestClient, number: Str) -> Tile {
   viewer.send(Server.board.tiles()).first_where(tile => tile.number == number)
     else panic("no such room")
+}
+
+pub fn status_of(viewer: TestClient, number: Str) -> Status { tile_of(viewer, number).state.status }
+
+// The call that moves a room on from how it's shown now.
+pub fn moving(desk: TestClient, number: Str, move: Move) -> ExportCall<()> {
+  Server.front_desk.move_room(Seen.of(tile_of(desk, number).state), move)
 }
 
 // Returns the job's id.

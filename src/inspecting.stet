@@ -50,7 +50,14 @@ export mutation decide(
   var job = access.job_to_inspect(db, instructor, id)
   finish = job.first_finish else panic("only a finished room is inspected")
   due = sheet_for(db, instructor, id, job)
-  seen.check_unchanged(due, "The tasks to inspect have changed. Look through them again.")
+  seen.check_unchanged(
+    due,
+    if seen.value.checks == due.checks {
+      "This room's repairs have changed. Look through them again."
+    } else {
+      "The tasks to inspect have changed. Look through them again."
+    },
+  )
 
   verdicts = verdicts_on(db, due.checks, findings)
   spec (before, was, given) = (db, job, verdicts)
@@ -58,14 +65,17 @@ export mutation decide(
   add_to_records(edit db, instructor, job, finish, verdicts, stamp)
 
   is_first = job.inspections.is_empty()
-  job.add_inspection(Inspection {
-    student_id: if is_first { finish.student_id } else { job.student_id },
-    shared_with: if is_first { job.also_finished_by } else { [] },
-    instructor_id: instructor.id,
-    at: tx.now,
-    stamp,
-    verdicts,
-  })
+  job.add_inspection(
+    Inspection {
+      student_id: if is_first { finish.student_id } else { job.student_id },
+      shared_with: if is_first { job.also_finished_by } else { [] },
+      instructor_id: instructor.id,
+      at: tx.now,
+      stamp,
+      verdicts,
+    },
+    db.has_serious_repair(job.room_id),
+  )
 
   // A room is only ready if all that was on its sheet has passed, and that leaves nothing out.
   prove if job.stage is :ready {

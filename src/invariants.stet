@@ -6,7 +6,7 @@ part of state
 // one student.
 spec fn State.has_one_job_per_room(self) -> Bool {
   every id: Text {
-    if @jobs.row(id) is some(job) and job.stage is not :ready {
+    if @jobs.row(id) is some(job) and not job.stage.is_at_rest() {
       @rooms.row(job.room_id)?.use == Use.assigned(id)
     }
   }
@@ -50,7 +50,28 @@ pub spec fn State.is_safe(self, job: Job) -> Bool {
   }
 }
 
+// No room that's ready has an open serious repair, and each that's awaiting repair has one.
+pub spec fn State.has_stages_that_fit_repairs(self) -> Bool {
+  every id: Text {
+    if @jobs.row(id) is some(job)
+        and job.stage.is_at_rest()
+        and @rooms.row(job.room_id)?.use == Use.assigned(id) {
+      (job.stage is :awaiting_repair) == @is_under_repair(job.room_id)
+    }
+  }
+}
+
+pub spec fn State.is_under_repair(self, room_id: Str) -> Bool {
+  any id: Text {
+    @repairs.row(id) is some(repair)
+      and repair.room_id == room_id
+      and repair.severity is :serious
+      and repair.closed is none
+  }
+}
+
 pub proof fn new_state_is_valid() {
+  claim State {}.has_stages_that_fit_repairs()
   claim State {}.has_safe_ready_rooms()
   claim State {}.has_one_job_per_room()
   claim State {}.lists_drawn_tasks()
@@ -59,7 +80,7 @@ pub proof fn new_state_is_valid() {
 
 fn State.is_named_by_room_or_over(self, job_id: Str, saved: Job?) -> Bool {
   job = saved else return true
-  job.stage is :ready or @rooms.get(job.room_id)?.use == Use.assigned(job_id)
+  job.stage.is_at_rest() or @rooms.get(job.room_id)?.use == Use.assigned(job_id)
 }
 
 fn State.has_drawn_tasks(self, saved: Private<Draw>?) -> Bool {

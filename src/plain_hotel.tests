@@ -84,7 +84,7 @@ pub fn PlainHotel.allows(self, action: Action) -> Bool {
       :to_prepare => move is :close
       :occupied => move is :check_out
       :out_of_service => move is :reopen
-      :preparing | :waiting | :correcting => false
+      :preparing | :waiting | :correcting | :awaiting_repair => false
     }
     :add_task(_) | :switch_safety(_) | :switch_retired(_) | :move_clock(_) | :restart => true
   }

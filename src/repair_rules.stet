@@ -25,3 +25,28 @@ fn repairs_keep_rooms(before: State, after: State) -> Bool {
       now is not none or after.repairs.count_by(it => it.room, id) == 0
     })
 }
+
+// Whether all that this change does to a job is to have a ready room await a serious repair, or to
+// put it in the queue as its last one is closed.
+fn is_moved_by_repair(before: State, after: State, was: Job?, now: Job?) -> Bool {
+  (some(earlier), some(later)) = (was, now) else return false
+  is_due = match (earlier.stage, later.stage) {
+    (:ready, :awaiting_repair) => after.has_serious_repair(later.room_id)
+    (:awaiting_repair, :waiting) =>
+      before.has_serious_repair(later.room_id) and not after.has_serious_repair(later.room_id)
+    else => false
+  }
+
+  is_due and later == Job { ..earlier, stage: later.stage, since: later.since }
+}
+
+// This looks at both ends of the change, so the last repair was closed before the instructor
+// released the room, and not along with that.
+fn releases_follow_repairs(before: State, after: State) -> Bool {
+  after.jobs.all_changes(before.jobs, (_, was, now) => {
+    job = now else return true
+    job.stage is not :ready
+      or was?.stage == Stage.ready
+      or not (before.has_serious_repair(job.room_id) or after.has_serious_repair(job.room_id))
+  })
+}

@@ -4,7 +4,7 @@ import server/backend { Tx, User }
 import ../share/repair_details { RepairNote, Severity }
 import ./access
 import ./account
-import ./state { Closing, Repair, State, Use }
+import ./state { Closing, Job, Repair, Stage, State, Use }
 
 // `reporter` and `task` are only there for instructors.
 pub data ListedRepair {
@@ -80,6 +80,7 @@ export mutation report(
     reported_at: tx.now,
   })
 
+  if severity is :serious { move_job(edit db, room_id, :ready, :awaiting_repair, tx.now) }
   id
 }
 
@@ -90,4 +91,15 @@ export mutation close(user: User, edit db: State, edit tx: Tx, id: Text) {
   if repair.closed is not none { return }
   closed = Closing { at: tx.now, stamp: db.new_stamp(tx.now) }
   db.repairs.put(id, Repair { ..repair, closed })
+  if repair.severity is :serious and not db.has_serious_repair(repair.room_id) {
+    move_job(edit db, repair.room_id, :awaiting_repair, :waiting, tx.now)
+  }
+}
+
+// A room at any other stage, or with no job, is left as it is.
+fn move_job(edit db: State, room_id: Str, from: Stage, to: Stage, now: Moment) {
+  :assigned(job_id) = access.room(db, room_id).use else return
+  job = db.saved_job(job_id)
+  if job.room_id != room_id { panic("a room's job is for that room") }
+  if job.stage == from { db.jobs.put(job_id, Job { ..job, stage: to, since: now }) }
 }

@@ -1,11 +1,17 @@
 import calls { Seen }
+import tasks
 import server/scenarios { TestClient, kill, move_clock, start }
+import ../share/room_status { Move }
 import ./assigning
-import ./front_desk
-import ./hotel { finished_room, inspect, open_small_hotel, report_repair, take_room, tile_of }
+import ./finishing
+import ./hotel {
+  add_task, deciding, finish_room, finished_room, hand_over, inspect, moving, open_small_hotel,
+  report_repair, sheet_of, status_of, take_room, tile_of,
+}
 import ./jobs
 import ./main { play }
 import ./people { invited }
+import ./results
 import ./rooms
 
 // The rooms of the open repairs, and of the closed ones.
@@ -51,7 +57,7 @@ test "a student isn't shown the repairs of a room that has moved on from them" w
     (ines, (ann, _)) = (open_small_hotel("101"), invited("ann"))
     job_id = finished_room(ann, "101")
     inspect(ines, job_id)
-    ines.send(Server.front_desk.move_room(Seen.of(tile_of(ines, "101").state), :check_in))
+    ines.send(moving(ines, "101", :check_in))
     _ = report_repair(ines, "101", :minor)
     expect ann.send(Server.repairs.for_job(job_id)).is_empty()
   })
@@ -90,5 +96,105 @@ test "only the twenty repairs that were closed last are listed" with scenarios {
     expect listed_rooms(ines).0 == "22 21 20 19 18 17 16 15 14 13 12 11 10 9 8 7 6 5 4 3 2 1"
     for id in reverse ids { ines.send(Server.repairs.close(id)) }
     expect listed_rooms(ines) == ("", "22 21 20 19 18 17 16 15 14 13 12 11 10 9 8 7 6 5 4 3")
+  })
+}
+
+test "a ready room awaits its serious repairs, and then an instructor" with scenarios {
+  play(() => {
+    (ines, (ann, _)) = (open_small_hotel("104-105"), invited("ann"))
+    ((rex, _), (bo, _)) = (invited("rex", :reception), invited("bo"))
+    job_ids = ["104", "105"].map(number => finished_room(ann, number))
+    for id in job_ids { inspect(ines, id) }
+    _ = report_repair(rex, "104", :minor)
+    expect status_of(rex, "104") is :ready
+    rex.send(moving(rex, "104", :check_in))
+
+    from_earlier_page = moving(rex, "105", :check_in)
+    ids = [report_repair(rex, "105", :serious), report_repair(rex, "105", :serious)]
+    for viewer in [copy ines, copy ann, bo, copy rex] {
+      expect status_of(viewer, "105") is :awaiting_repair
+    }
+
+    for call in [from_earlier_page, moving(rex, "105", :check_in)] {
+      expect rex.send(call) fails e and e.message.contains("“Awaiting repair”")
+    }
+
+    _ = add_task(ines, "Window lock", is_safety: true, held: 0)
+    for clerk in [copy rex, copy ines] {
+      clerk.send(Server.repairs.close(ids[0]))
+      expect status_of(ines, "105") is :awaiting_repair and listed_rooms(ines) == ("105 104", "105")
+    }
+
+    rex.send(Server.repairs.close(ids[1]))
+    expect status_of(ines, "105") is :waiting and status_of(rex, "105") is :preparing
+    expect rex.send(moving(rex, "105", :check_in)) fails e and e.kind is :invalid
+    expect sheet_of(ines, job_ids[1]).checks.map(it => it.details.title) == ["Window lock"]
+  })
+}
+
+test "a room that's awaiting repair can't be worked on, but the desk can end its preparation"
+    with scenarios {
+  play(() => {
+    (ines, (ann, _), (_, bo_id)) = (open_small_hotel("101"), invited("ann"), invited("bo"))
+    (rex, _) = invited("rex", :reception)
+    job_id = finished_room(ann, "101")
+    id = report_repair(ann, "101", :serious)
+    sheet = sheet_of(ines, job_id)
+    ines.send(deciding(sheet))
+    expect finish_room(ann, job_id) fails e and e.message == "That room is awaiting repair."
+    expect hand_over(ines, job_id, bo_id) fails e and e.message == "That room is awaiting repair."
+    expect sheet_of(ines, job_id) fails e and e.message == "That room is awaiting repair."
+    expect ines.send(deciding(sheet)) fails e and e.message == "That room is awaiting repair."
+    expect ann.send(Server.finishing.take_back(job_id)) fails e and e.kind is :invalid
+
+    move = each(Move.close, Move.prepare_again)
+    rex.send(moving(rex, "101", move))
+    expect report_repair(ann, "101", :minor) fails e and e.kind is :forbidden
+    rex.send(Server.repairs.close(id))
+    expect status_of(ines, "101") == if move is :close { :out_of_service } else { :to_prepare }
+    expect sheet_of(ines, job_id) fails e and e.kind is :invalid
+    expect ann.send(Server.results.reports(job_id)).size == 1
+  })
+}
+
+test "a sheet that was to hold a room for repair doesn't release it" with scenarios {
+  play(() => {
+    ines = open_small_hotel("101")
+    job_id = finished_room(invited("ann").0, "101")
+    id = report_repair(ines, "101", :serious)
+    sheet = sheet_of(ines, job_id)
+    ines.send(Server.repairs.close(id))
+    expect ines.send(deciding(sheet)) fails e and e.message.contains("repairs have changed")
+    inspect(ines, job_id)
+    expect status_of(ines, "101") is :ready
+  })
+}
+
+test "if a guest is checked in just as a serious repair is reported, they're first or refused"
+    with scenarios {
+  play(() => {
+    (ines, (rex, _)) = (open_small_hotel("101"), invited("rex", :reception))
+    inspect(ines, finished_room(invited("ann").0, "101"))
+    arriving = moving(rex, "101", :check_in)
+    reporting = Server.repairs.report(tile_of(ines, "101").state.id, "It leaks.", :serious)
+    simulate(only: [], () => {
+      (arrived, reported) =
+        tasks.all(() => rex.post_call(arriving), () => ines.post_call(reporting))
+      expect reported.status() == 200
+      expect status_of(rex, "101")
+        == if arrived.status() == 200 { :occupied } else { :awaiting_repair }
+    })
+  })
+}
+
+test "if a room's last two repairs are closed at once, it goes to be inspected" with scenarios {
+  play(() => {
+    clerks = [open_small_hotel("101"), invited("rex", :reception).0]
+    inspect(clerks[0], finished_room(invited("ann").0, "101"))
+    ids = clerks.map(clerk => report_repair(clerk, "101", :serious))
+    simulate(only: [], () => {
+      replies = tasks.map_index(2, i => clerks[i].post_call(Server.repairs.close(ids[i])))
+      expect replies.all(reply => reply.status() == 200) and status_of(clerks[0], "101") is :waiting
+    })
   })
 }

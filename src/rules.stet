@@ -38,10 +38,16 @@ pub State is saved_state.Stored {
 
     tx.guard_rule("a guest's room has passed every safety task", only_safe_rooms)
 
+    only_sound_rooms = rooms.all_changes(before.rooms, (id, was, now) => {
+      now?.use != Use.occupied or was?.use == Use.occupied or not after.has_serious_repair(id)
+    })
+
+    tx.guard_rule("a guest's room has no open serious repair", only_sound_rooms)
+
     closes_empty_rooms = rooms.all_changes(before.rooms, (_, was, now) => {
       now?.use != Use.out_of_service
         or was?.use is some(:to_prepare | :out_of_service)
-        or before.is_ready(was)
+        or before.is_at_rest(was)
     })
 
     kept_open = tx.keeps_rule("a room isn't closed while someone has it", closes_empty_rooms)
@@ -64,11 +70,17 @@ pub State is saved_state.Stored {
     // The server does this by itself as it starts, so it takes no instructor.
     only_holds_back = jobs.all_changes(before.jobs, (_, was, now) => after.is_held_back(was, now))
 
+    only_follows_repairs = works_desk
+      and jobs.all_changes(
+        before.jobs,
+        (_, was, now) => is_moved_by_repair(before, after, was, now),
+      )
+
     only_own_jobs = jobs.all_old_rows(before.jobs, job => job.student_id == tx.user_id)
       and jobs.all_new_values(before.jobs, job => job.student_id, id => id == tx.user_id)
     kept_own_jobs = tx.keeps_rule(
       "a student works only on their own rooms",
-      only_own_jobs or only_holds_back or is_instructor,
+      only_own_jobs or only_holds_back or only_follows_repairs or is_instructor,
     )
     proved require kept_own_jobs
 
@@ -121,6 +133,7 @@ pub State is saved_state.Stored {
 
     same_results = records.all_changes(before.records, (_, _, _) => false)
       and (only_holds_back
+        or only_follows_repairs
         or jobs.all_changes(before.jobs, (_, was, now) => results_of(was) == results_of(now)))
     kept_results =
       tx.keeps_rule("only an instructor passes or fails anything", same_results or is_instructor)
@@ -131,10 +144,14 @@ pub State is saved_state.Stored {
     proved require kept_verdicts
 
     stays_ready = jobs.all_changes(before.jobs, (_, was, now) => {
-      was?.stage != Stage.ready or now?.stage == Stage.ready or after.is_held_back(was, now)
+      was?.stage != Stage.ready
+        or now?.stage == Stage.ready
+        or after.is_held_back(was, now)
+        or is_moved_by_repair(before, after, was, now)
     })
 
-    kept_released = tx.keeps_rule("a room is only held back for a safety task", stays_ready)
+    kept_released =
+      tx.keeps_rule("a room is only held back for a safety task or a serious repair", stays_ready)
     proved require kept_released
 
     is_signed = jobs.all_changes(before.jobs, (_, was, now) => {
@@ -206,6 +223,22 @@ pub State is saved_state.Stored {
       tx.keeps_rule("a repair's room is never removed", repairs_keep_rooms(before, after))
     proved require kept_repaired_rooms
 
+    stays_for_repair = jobs.all_changes(before.jobs, (_, was, now) => {
+      was?.stage != Stage.awaiting_repair
+        or was == now
+        or is_moved_by_repair(before, after, was, now)
+    })
+
+    kept_awaiting =
+      tx.keeps_rule("a room awaits repair until its last serious one is closed", stays_for_repair)
+    proved require kept_awaiting
+
+    kept_repaired = tx.keeps_rule(
+      "a room is only released after its serious repairs are closed",
+      releases_follow_repairs(before, after),
+    )
+    proved require kept_repaired
+
     // These proofs rest on what's true of the rows that a change doesn't read. Only tests skip
     // them.
     if not tx.skips_proof {
@@ -213,6 +246,8 @@ pub State is saved_state.Stored {
       proved require if before.has_one_job_per_room() { leaves_desk_alone }
       proved require if before.has_safe_ready_rooms() { after.has_safe_ready_rooms() }
       proved require if before.has_safe_ready_rooms() { only_safe_rooms }
+      proved require if before.has_stages_that_fit_repairs() { after.has_stages_that_fit_repairs() }
+      proved require if before.has_stages_that_fit_repairs() { only_sound_rooms }
       proved require if before.lists_drawn_tasks() { after.lists_drawn_tasks() }
       proved require if before.lists_inspected_tasks() { after.lists_inspected_tasks() }
       proved require if before.lists_drawn_tasks() and before.lists_inspected_tasks() {
@@ -254,6 +289,11 @@ fn State.is_ready(self, room: Room?) -> Bool {
   room?.use is some(:assigned(job_id)) and @jobs.get(job_id)?.stage == Stage.ready
 }
 
+fn State.is_at_rest(self, room: Room?) -> Bool {
+  room?.use is some(:assigned(job_id))
+    and @jobs.get(job_id)?.stage is some(:ready | :awaiting_repair)
+}
+
 fn State.is_safe_for_guest(self, room: Room?) -> Bool {
   room?.use is some(:assigned(job_id))
     and @jobs.get(job_id) is some(job)
@@ -264,7 +304,7 @@ fn State.is_safe_for_guest(self, room: Room?) -> Bool {
 fn State.is_taking_or_giving_up(self, was: Room?, now: Room?) -> Bool {
   was?.is_guest_waiting == now?.is_guest_waiting and match (was?.use, now?.use) {
     (some(:to_prepare), some(:assigned(_))) => true
-    (some(:assigned(_)), some(:to_prepare)) => not @is_ready(was)
+    (some(:assigned(_)), some(:to_prepare)) => not @is_at_rest(was)
     else => false
   }
 }

@@ -9,8 +9,9 @@ import ./state { Job, State }
 // `sent_back_for` is the instructor's note, if this is a second look at a task.
 pub data Check { key task_id: Text, details: TaskDetails, reason: Reason, sent_back_for: Text? }
 
-// `round` is 1 for a room's first inspection.
-pub data Sheet { job_id: Text, round: Int, checks: List<Check> }
+// `round` is 1 for a room's first inspection. `has_serious_repair` is here so that nobody releases
+// a room that they meant to leave awaiting repair.
+pub data Sheet { job_id: Text, round: Int, checks: List<Check>, has_serious_repair: Bool }
 
 // Whether this task still has to pass before the room is ready.
 pub spec fn is_due(db: State, job_id: Str, job: Job, task_id: Str) -> Bool {
@@ -56,7 +57,7 @@ pub fn sheet_for(db: State, instructor: User, job_id: Str, job: Job) -> Sheet {
     checks.push(Check { task_id: task.id, details: task.details, reason, sent_back_for })
   }
 
-  Sheet { job_id, round: job.inspections.size + 1, checks }
+  Sheet { job_id, round: job.inspections.size + 1, checks, has_serious_repair: db.has_serious_repair(job.room_id) }
 }
 
 // Whether anyone who has had the room missed this task last time.

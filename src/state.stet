@@ -28,7 +28,7 @@ pub data Task { details: TaskDetails, is_retired: Bool = false }
 pub type RoomNumber = Text where not it.is_blank() and it.char_count() <= 20
 pub type Floor = Int where -9 <= it <= 200, "Enter a floor from -9 to 200."
 
-// An assigned room has the id of its job, and stays assigned while it's ready.
+// An assigned room has the id of its job, and stays assigned while it's ready or awaiting repair.
 pub type Use = to_prepare | assigned(Text) | occupied | out_of_service
 
 // `since` is when its use last changed.
@@ -48,7 +48,11 @@ pub RoomIndexes is store.Indexes<Text, Room> {
   }
 }
 
-pub type Stage = preparing | waiting | correcting | ready
+pub type Stage = preparing | waiting | correcting | ready | awaiting_repair
+
+// Whether there's nothing for a student or an instructor to do. Only then can the front desk move
+// the room on, which leaves its job at that stage for good.
+pub fn Stage.is_at_rest(self) -> Bool { self is :ready | :awaiting_repair }
 
 // Who first declared a room finished, and its stamp.
 pub data Finish { student_id: Text, at: Moment }
@@ -114,7 +118,7 @@ pub fn Job.finisher_ids(self) -> List<Text> {
   [finish.student_id] + @also_finished_by
 }
 
-pub fn Job.add_inspection(edit self, inspection: Inspection) {
+pub fn Job.add_inspection(edit self, inspection: Inspection, has_serious_repair: Bool) {
   require @first_finish is not none
   claim @first_finish == old @first_finish
   claim @inspections == old @inspections + [inspection]
@@ -126,7 +130,14 @@ pub fn Job.add_inspection(edit self, inspection: Inspection) {
     }
   }
 
-  @stage = if inspection.has_all_passed() { :ready } else { :correcting }
+  @stage = if not inspection.has_all_passed() {
+    :correcting
+  } else if has_serious_repair {
+    :awaiting_repair
+  } else {
+    :ready
+  }
+
   @since = inspection.at
   @inspector_id = none
   @inspections.push(inspection)
@@ -248,6 +259,14 @@ pub fn State.is_safety_task(self, id: Str) -> Bool {
   claim if @tasks.row(id) is some(task) { result == task.details.is_safety }
 
   @tasks.get(id)?.details.is_safety == true
+}
+
+// Whether this room has a serious repair that's still open.
+pub fn State.has_serious_repair(self, room_id: Str) -> Bool {
+  // The rules and the code both call this, so only this claim would notice a repair left out.
+  claim result == @is_under_repair(room_id)
+
+  @repairs.count_by(it => it.open_and_serious, room_id) > 0
 }
 
 pub fn State.add_draw(edit self, job_id: Str, picks: [Pick]) {

@@ -494,3 +494,58 @@ test "a repair's room is never removed" {
   before.repairs.put("leak", Repair { ..mended_leak, room_id: "102" })
   expect broken(before, "ines", db => db.rooms.remove("102")).contains("repair's room")
 }
+
+const flood = Repair { ..leak, severity: :serious }
+const mended_flood = Repair { ..flood, closed: a_closing }
+
+fn set_stage(edit db: State, stage: Stage) {
+  db.jobs.put("job", Job { ..db.saved_job("job"), stage })
+}
+
+test "a guest's room has no open serious repair" {
+  var before = hotel_with_draw(["alarm"])
+  release(edit before, ["alarm"])
+  before.repairs.put("other", each(leak, mended_flood, Repair { ..flood, room_id: "102" }))
+  expect broken(before, "rex", db => db.rooms.put("101", room(:occupied))) == ""
+  before.repairs.put("flood", flood)
+  expect broken(before, "rex", db => db.rooms.put("101", room(:occupied)))
+    .contains("serious repair")
+}
+
+test "a room is only released after its serious repairs are closed" {
+  var before = hotel_with_draw(["alarm"])
+  before.repairs.put("flood", flood)
+  expect broken(before, "ines", db => release(edit db, ["alarm"])).contains("only released")
+  expect broken(before, "ines", db => {
+    db.repairs.put("flood", mended_flood)
+    release(edit db, ["alarm"])
+  }).contains("only released")
+
+  before.repairs.put("flood", mended_flood)
+  expect broken(before, "ines", db => release(edit db, ["alarm"])) == ""
+}
+
+test "a ready room only awaits a serious repair, and does until the last one is closed" {
+  var before = hotel_with_draw(["alarm"])
+  release(edit before, ["alarm"])
+  before.repairs.put("leak", leak)
+  expect broken(before, "ines", db => set_stage(edit db, :awaiting_repair))
+    .contains("only held back")
+  before.repairs.put("flood", flood)
+  expect broken(before, "rex", db => set_stage(edit db, :awaiting_repair)) == ""
+  expect broken(before, "ann", db => set_stage(edit db, :awaiting_repair))
+    .contains("passes or fails")
+
+  set_stage(edit before, :awaiting_repair)
+  stage = each(Stage.preparing, Stage.waiting, Stage.ready)
+  expect broken(before, "ines", db => set_stage(edit db, stage)).contains("awaits repair")
+  expect broken(before, each("rex", "ines"), db => {
+    db.repairs.put("flood", mended_flood)
+    set_stage(edit db, stage)
+  }).is_empty() == (stage is :waiting)
+
+  expect broken(before, "rex", db => db.rooms.put("101", room(:occupied))).contains("that's ready")
+  moved = each(room(:to_prepare), room(:out_of_service))
+  expect broken(before, "rex", db => db.rooms.put("101", moved)) == ""
+  expect broken(before, "ann", db => db.rooms.put("101", moved)).contains("front desk")
+}

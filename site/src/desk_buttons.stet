@@ -15,7 +15,7 @@ pub view DeskButtons(tile: Tile) {
     seen = calls.Seen.of(tile.state)
 
     // These can't be undone without a whole preparation and inspection.
-    needs_asking = move is :check_out or (@status is :ready and move is not :check_in)
+    needs_asking = move is :check_out or (@status is :ready | :awaiting_repair and move is not :check_in)
     question = "Room {tile.number} will need preparing again"
     if not needs_asking or await dialog.confirm(question, accept: move.title) {
       await Server.front_desk.move_room(seen, move)

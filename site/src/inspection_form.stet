@@ -50,6 +50,7 @@ pub view InspectionForm(number: Str, sheet: Sheet, steps: List<Step>) {
   live has_corrections = sheet.checks.any(check => check.sent_back_for is not none)
   live marked = @checks.count(check => @markings.has(check.task_id))
   live sent_back = @markings.count((_, marking) => marking.mark is :send_back)
+  live awaits_repair = sheet.has_serious_repair
 
   fn set_marking(task_id: Text, title: Title, mark: Mark, note: Text) {
     @stored.change(it => it[task_id] = Marking { title, mark, note })
@@ -64,7 +65,14 @@ pub view InspectionForm(number: Str, sheet: Sheet, steps: List<Step>) {
   }
 
   fn decide() {
-    news = if @sent_back == 0 { "Room {number} is ready." } else { "Room {number} was sent back." }
+    news = if @sent_back > 0 {
+      "Room {number} was sent back."
+    } else if @awaits_repair {
+      "Room {number} is awaiting repair."
+    } else {
+      "Room {number} is ready."
+    }
+
     key = storage_key(sheet)
     await Server.inspecting.decide(@decision.seen, @checks.map(check => finding_for(check)))
     _ = Storage.set(:local, key, none)
@@ -117,10 +125,12 @@ pub view InspectionForm(number: Str, sheet: Sheet, steps: List<Step>) {
     <div class="action-bar">
       <span>"{@marked} of {@checks.size} inspected"</span>
       <button class="primary" disabled={@marked < @checks.size}>
-        if @sent_back == 0 {
-          "Release the room"
-        } else {
+        if @sent_back > 0 {
           "Send back {@sent_back.with_noun("task", "tasks")}"
+        } else if @awaits_repair {
+          "Hold for repair"
+        } else {
+          "Release the room"
         }
       </button>
     </div>

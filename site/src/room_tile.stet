@@ -16,6 +16,7 @@ table start_of(status: Status) -> Str {
   :preparing      => "Work began"
   :waiting        => "Joined the queue"
   :correcting     => "Sent back"
+  :awaiting_repair => "Held for repair"
   :ready          => "Released"
   :occupied       => "Checked in"
   :out_of_service => "Taken out of service"

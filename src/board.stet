@@ -11,8 +11,11 @@ pub data RoomState { id: Text, status: Status, since: Moment }
 
 pub data Work { job_id: Text, student: Text }
 
-// `work` is only there for instructors, and for the student who has the room.
-pub data Tile { state: RoomState, number: Text, floor: Int, is_guest_waiting: Bool, work: Work? }
+pub data RepairCounts { open: Int, serious: Int }
+
+// `work` is only there for instructors, and for the student who has the room. `repairs` is only
+// there for reception and instructors.
+pub data Tile { state: RoomState, number: Text, floor: Int, is_guest_waiting: Bool, work: Work?, repairs: RepairCounts? }
 
 // Every room, by floor and then by number.
 export query tiles(user: User, db: State) -> List<Tile> {
@@ -29,7 +32,14 @@ pub fn tile(db: State, user: User, id: Str, room: Room) -> Tile {
     floor: room.floor,
     is_guest_waiting: room.is_guest_waiting,
     work: work_in(db, user, room),
+    repairs: repairs_in(db, user, id),
   }
+}
+
+fn repairs_in(db: State, user: User, room_id: Str) -> RepairCounts? {
+  open = db.repairs.count_by(it => it.open, room_id)
+  if open == 0 or not access.has_duty(user, :front_desk) { return none }
+  RepairCounts { open, serious: db.repairs.count_by(it => it.open_and_serious, room_id) }
 }
 
 fn work_in(db: State, user: User, room: Room) -> Work? {

@@ -1,8 +1,10 @@
 import calls { Seen }
 import tasks
-import server/scenarios { TestClient, kill, move_clock, start }
+import test_tabs { BrowserTab, css }
+import server/scenarios { TestClient, kill, move_clock, start, wait }
 import ../share/room_status { Move }
 import ./assigning
+import ./board
 import ./finishing
 import ./hotel {
   add_task, deciding, finish_room, finished_room, hand_over, inspect, moving, open_small_hotel,
@@ -196,5 +198,68 @@ test "if a room's last two repairs are closed at once, it goes to be inspected" 
       replies = tasks.map_index(2, i => clerks[i].post_call(Server.repairs.close(ids[i])))
       expect replies.all(reply => reply.status() == 200) and status_of(clerks[0], "101") is :waiting
     })
+  })
+}
+
+// ## On the page
+
+fn fill_in_report(tab: BrowserTab, note: Str, severity: Severity) {
+  tab.type("What needs repair?", note)
+  for label in [severity.title, "Report it"] { tab.click(label) }
+}
+
+test "reception reports repairs from the board and the Repairs page, and closes them"
+    with scenarios, test_tabs {
+  play(() => {
+    (ines, (ann, _)) = (open_small_hotel("109-111"), invited("ann"))
+    for number in ["109", "110"] { inspect(ines, finished_room(ann, number)) }
+    ines.send(moving(ines, "109", :check_in))
+    desk = invited("rex", :reception).0.open_tab("/repairs")
+    expect desk.is_visible("Nothing needs repair.")
+      and desk.is_visible("No repairs have been closed yet.")
+
+    desk.click("Board")
+    for (number, note, severity) in [
+      ("109", "A bulb is out", Severity.minor),
+      ("110", "No water", :serious),
+    ] {
+      desk.click(css(".floor button[aria-label='More for {number}']"))
+      desk.click("Report a repair")
+      fill_in_report(desk, note, severity)
+      wait(10m)
+    }
+
+    for label in ["Repairs", "Report a repair"] { desk.click(label) }
+    desk.type("Room", "111")
+    fill_in_report(desk, "The lock sticks", :serious)
+    _ = report_repair(ines, "111", :minor, "A hook is loose")
+    wait(10m)
+    expect desk.texts(css("#open strong")) == ["Room 110", "Room 111", "Room 109", "Room 111"]
+    expect desk.texts(css("#open .badge")) == ["Serious", "Serious", "Minor", "Minor"]
+    expect desk.texts(css("#open .times"))[..2]
+      == ["Reported 20 minutes ago", "Reported 10 minutes ago"]
+    expect ines.open_tab("/repairs").texts(css("#open .times"))[0]
+      == "Reported 20 minutes ago by rex"
+
+    (board, phone) = (ines.open_tab("/"), ann.open_tab("/"))
+    expect board.texts(css(".repairs .badge"))
+      == ["1 repair", "1 repair", "1 serious", "2 repairs", "1 serious"]
+    expect phone.texts(css(".count.is-awaiting_repair > *")) == ["1", "Awaiting repair"]
+    expect ann.send(Server.board.tiles()).all(tile => tile.repairs is none)
+      and not phone.is_visible("Repairs")
+    phone.visit("/repairs")
+    expect phone.is_visible("Only reception and instructors can do that.")
+
+    for repair in ["110: No water", "109: A bulb is out"] {
+      for label in ["Close the repair in {repair}", "Close the repair"] { desk.click(label) }
+      wait(5m)
+    }
+
+    expect desk.texts(css("#open .note")) == ["The lock sticks", "A hook is loose"]
+    expect desk.texts(css("#closed .note")) == ["A bulb is out", "No water"]
+    expect desk.texts(css("#closed .times"))[0] == "Reported 40 minutes ago · closed 5 minutes ago"
+    expect board.texts(css(".repairs .badge")) == ["2 repairs", "1 serious"]
+    board.visit("/rooms")
+    expect not board.is_visible("Remove 111")
   })
 }

@@ -10,6 +10,7 @@ import ./tasks_screen
 import ./job_screen
 import ./people_screen
 import ./progress_screen
+import ./repairs_screen
 import ./reset_screens
 import ./rooms_screen
 import ./sign_in { SignInForm }

@@ -6,9 +6,11 @@ import widgets/menus
 import ../../share/room_status { is_possible, Move }
 import ../../src/board { Tile }
 import ../../src/front_desk
+import ./repair_dialog { RepairDialog, RoomChoice }
 
 pub view DeskButtons(tile: Tile) {
   live status = tile.state.status
+  var is_reporting = false
 
   fn make(move: Move) {
     // allow(unchecked-edit): A board is meant to change as it's watched.
@@ -33,17 +35,21 @@ pub view DeskButtons(tile: Tile) {
       {move.title}
     </button>
   }
-  if @status.can_have_guest_waiting() {
-    <menus.Menu class="ghost small icon more" aria-label="More for {tile.number}">
-      view label() { <Icon name={icons.ellipsis}/> }
+  <menus.Menu class="ghost small icon more" aria-label="More for {tile.number}">
+    view label() { <Icon name={icons.ellipsis}/> }
+    if @status.can_have_guest_waiting() {
       <menus.MenuItem
         on.click={Server.front_desk.set_guest_waiting(tile.state.id, not tile.is_guest_waiting)}
       >
         if tile.is_guest_waiting { "No guest is waiting" } else { "A guest is waiting" }
       </menus.MenuItem>
-      for move in [Move.prepare_again, Move.close] if is_possible(move, @status) {
-        <menus.MenuItem on.click={pick(move)}>{move.title}</menus.MenuItem>
-      }
-    </menus.Menu>
+    }
+    <menus.MenuItem on.click={@is_reporting = true}>"Report a repair"</menus.MenuItem>
+    for move in [Move.prepare_again, Move.close] if is_possible(move, @status) {
+      <menus.MenuItem on.click={pick(move)}>{move.title}</menus.MenuItem>
+    }
+  </menus.Menu>
+  if @is_reporting {
+    <RepairDialog rooms={[RoomChoice { id: tile.state.id, number: tile.number }]} on.close={@is_reporting = false}/>
   }
 }

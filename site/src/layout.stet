@@ -51,6 +51,9 @@ pub view Shell(children: view()) in Layout {
             <Icon name={icons.trending_up}/>"My progress"
           </NavLink>
         }
+        if @me.duties.has(:front_desk) {
+          <NavLink section="repairs" href="/repairs"><Icon name={icons.wrench}/>"Repairs"</NavLink>
+        }
         if @me.duties.has(:instruct) {
           <NavLink section="students" href="/students">
             <Icon name={icons.graduation_cap}/>"Students"

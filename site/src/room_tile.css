@@ -6,6 +6,7 @@
 .buttons { display: flex; align-items: center; gap: .25rem; margin-top: auto; padding-top: .6rem }
 .buttons:empty { display: none }
 .guest { align-self: start; margin-top: .4rem }
+.repairs { display: flex; flex-wrap: wrap; gap: .25rem; margin-top: .4rem; text-decoration: none }
 .buttons > :global(.small:not(.primary, .ghost)) { border: 1px solid color-mix(in srgb, var(--tone) 35%, var(--card)); background: var(--card) }
 .buttons > :global(.small:not(.primary, .ghost):hover) { border-color: var(--tone) }
 .buttons :global(.more) { position: absolute; inset-block-start: .6rem; inset-inline-end: .4rem }

@@ -37,6 +37,12 @@ pub view RoomTile(tile: Tile, duties: List<Duty>) {
     if tile.is_guest_waiting {
       <p class="badge warning guest"><Icon name={icons.bell_ring}/>"Guest waiting"</p>
     }
+    if tile.repairs is some(repairs) {
+      <a class="repairs" href="/repairs">
+        <span class="badge"><Icon name={icons.wrench}/>{repairs.open.with_noun("repair", "repairs")}</span>
+        if repairs.serious > 0 { <span class="badge danger">"{repairs.serious} serious"</span> }
+      </a>
+    }
     <div class="buttons">
       if tile.work is some(work) {
         if @status is :waiting and duties.has(:instruct) {

@@ -1,0 +1,1 @@
+.severity { padding-block: .4rem }

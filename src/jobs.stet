@@ -6,37 +6,46 @@ import ../share/task_details { TaskDetails }
 import ./access
 import ./account
 import ./checklist
-import ./state { Job, State }
+import ./state { Job, State, Use }
 
 // Who has a job, as an instructor saw it when they chose to change that.
 pub data Holder { job_id: Text, student_id: Text }
 
+// A job is over once its room has moved on, and its `status` is then how it ended.
 pub data Summary {
   holder: Holder,
+  room_id: Text,
   number: Text,
   student: Text,
   status: Status,
   since: Moment,
   inspector: Text?,
+  is_over: Bool,
   is_own: Bool,
   may_inspect: Bool,
   may_give_up: Bool,
   may_hand_over: Bool,
+  may_report: Bool,
 }
 
 export query summary(user: User, db: State, id: Text) -> Summary {
   job = access.job(db, user, id)
+  room = access.room(db, job.room_id)
+  is_over = room.use != Use.assigned(id)
   Summary {
     holder: Holder { job_id: id, student_id: job.student_id },
-    number: access.room(db, job.room_id).number,
+    room_id: job.room_id,
+    number: room.number,
     student: account.name_of(db, job.student_id),
     status: access.status_of(job.stage),
     since: job.since,
     inspector: job.inspector_id.map(it => account.name_of(db, it)),
+    is_over,
     is_own: access.is_own(user, job),
     may_inspect: access.may_inspect(user, job),
     may_give_up: job.first_finish is none,
     may_hand_over: access.has_duty(user, :instruct) and job.stage is :preparing | :correcting,
+    may_report: not is_over and access.may_report(db, user, room),
   }
 }
 

@@ -8,7 +8,7 @@ import ./board
 import ./finishing
 import ./hotel {
   add_task, deciding, finish_room, finished_room, hand_over, inspect, moving, open_small_hotel,
-  report_repair, sheet_of, status_of, take_room, tile_of,
+  report_repair, sheet_of, standing_of, status_of, take_room, tile_of,
 }
 import ./jobs
 import ./main { play }
@@ -226,20 +226,20 @@ test "reception reports repairs from the board and the Repairs page, and closes 
       desk.click(css(".floor button[aria-label='More for {number}']"))
       desk.click("Report a repair")
       fill_in_report(desk, note, severity)
-      wait(10m)
+      wait(1m)
     }
 
     for label in ["Repairs", "Report a repair"] { desk.click(label) }
     desk.type("Room", "111")
     fill_in_report(desk, "The lock sticks", :serious)
     _ = report_repair(ines, "111", :minor, "A hook is loose")
-    wait(10m)
+    wait(1m)
     expect desk.texts(css("#open strong")) == ["Room 110", "Room 111", "Room 109", "Room 111"]
     expect desk.texts(css("#open .badge")) == ["Serious", "Serious", "Minor", "Minor"]
     expect desk.texts(css("#open .times"))[..2]
-      == ["Reported 20 minutes ago", "Reported 10 minutes ago"]
+      == ["Reported 2 minutes ago", "Reported 1 minute ago"]
     expect ines.open_tab("/repairs").texts(css("#open .times"))[0]
-      == "Reported 20 minutes ago by rex"
+      == "Reported 2 minutes ago by rex"
 
     (board, phone) = (ines.open_tab("/"), ann.open_tab("/"))
     expect board.texts(css(".repairs .badge"))
@@ -252,14 +252,92 @@ test "reception reports repairs from the board and the Repairs page, and closes 
 
     for repair in ["110: No water", "109: A bulb is out"] {
       for label in ["Close the repair in {repair}", "Close the repair"] { desk.click(label) }
-      wait(5m)
+      wait(1m)
     }
 
     expect desk.texts(css("#open .note")) == ["The lock sticks", "A hook is loose"]
     expect desk.texts(css("#closed .note")) == ["A bulb is out", "No water"]
-    expect desk.texts(css("#closed .times"))[0] == "Reported 40 minutes ago · closed 5 minutes ago"
+    expect desk.texts(css("#closed .times"))[0] == "Reported 5 minutes ago · closed 1 minute ago"
     expect board.texts(css(".repairs .badge")) == ["2 repairs", "1 serious"]
     board.visit("/rooms")
     expect not board.is_visible("Remove 111")
+  })
+}
+
+test "a student reports a repair from their checklist, with a note that fits"
+    with scenarios, test_tabs {
+  play(() => {
+    (ines, (ann, _)) = (open_small_hotel("108"), invited("ann"))
+    job_id = take_room(ann, "108")
+    phone = ann.open_tab("/jobs/{job_id}")
+    phone.click("Report a repair")
+    for note in ["", "  ", "é".repeat(301)] {
+      fill_in_report(phone, note, :serious)
+      expect phone.is_visible("Say what needs repair, in up to 300 characters.")
+    }
+
+    fill_in_report(phone, "é".repeat(300), :serious)
+    expect phone.texts(css("#repairs .note")) == ["é".repeat(300)]
+    expect phone.texts(css("#repairs .times")) == ["Reported now"]
+    expect phone.texts(css(".standing")) == ["Being prepared"]
+
+    finish_room(ann, job_id)
+    inspect(ines, job_id, missed: ["Alarm"])
+    wait(15s)
+    expect phone.count(css("#corrections li")) == 1 and phone.count(css("#repairs li")) == 1
+  })
+}
+
+test "a repair that's reported during a stay holds the room after its next inspection"
+    with scenarios, test_tabs {
+  play(() => {
+    (ines, (ann, ann_id), (bo, _)) = (open_small_hotel("106"), invited("ann"), invited("bo"))
+    (rex, _) = invited("rex", :reception)
+    inspect(ines, finished_room(bo, "106"))
+    rex.send(moving(rex, "106", :check_in))
+    id = report_repair(rex, "106", :serious, "The shower leaks")
+    expect status_of(rex, "106") is :occupied
+    rex.send(moving(rex, "106", :check_out))
+    expect status_of(rex, "106") is :to_prepare
+
+    job_id = take_room(ann, "106")
+    phone = ann.open_tab("/jobs/{job_id}")
+    expect phone.texts(css("#repairs .note")) == ["The shower leaks"]
+    finish_room(ann, job_id)
+    office = ines.open_tab("/jobs/{job_id}")
+    office.click("Begin the inspection")
+    expect office.texts(css("#repairs .note")) == ["The shower leaks"]
+    for title in office.texts(css(".check strong")) { office.click("Pass {title}") }
+    office.click("Hold for repair")
+    expect office.is_visible("Room 106 is awaiting repair.")
+    expect status_of(rex, "106") is :awaiting_repair
+      and standing_of(ann, ann_id, "Alarm").passes == 1
+    wait(15s)
+    expect phone.is_visible("Waiting for a repair")
+
+    rex.send(Server.repairs.close(id))
+    expect status_of(ines, "106") is :waiting
+    office.visit("/jobs/{job_id}")
+    office.click("Begin the inspection")
+    expect office.is_visible("Nothing is left to inspect.") and office.count(css("#repairs")) == 0
+    office.click("Release the room")
+    wait(15s)
+    expect status_of(rex, "106") is :ready and not phone.is_visible("Report a repair")
+  })
+}
+
+test "a student is told that a preparation ended while it awaited repair"
+    with scenarios, test_tabs {
+  play(() => {
+    (ines, (ann, _)) = (open_small_hotel("101"), invited("ann"))
+    job_id = finished_room(ann, "101")
+    inspect(ines, job_id)
+    _ = report_repair(ines, "101", :serious)
+    desk = ines.open_tab("/")
+    for label in ["More for 101", "Have it prepared again"] { desk.click(label) }
+    desk.click(css("dialog button", text: "Have it prepared again"))
+    phone = ann.open_tab("/jobs/{job_id}")
+    expect phone.is_visible("This preparation has ended") and phone.count(css(".report")) == 1
+    expect phone.count(css("#repairs")) == 0 and not phone.is_visible("Report a repair")
   })
 }

@@ -8,10 +8,13 @@ import ../../src/assigning
 import ../../src/finishing
 import ../../src/inspecting
 import ../../src/jobs { Summary }
+import ../../src/repairs
 import ../../src/results
 import ./inspection_form { InspectionForm }
 import ./job_checklist { Checklist }
 import ./layout { Shell }
+import ./repair_dialog { RepairDialog, RoomChoice }
+import ./repair_row { RepairRow }
 import ./result_views { Corrections, ReportRow }
 import ./student_dialog { StudentDialog }
 
@@ -21,10 +24,20 @@ view JobScreen(id: Text) at "/jobs/{id}" in Shell {
   live sheet = await Server.inspecting.sheet(id)
   live corrections = await Server.results.corrections(id)
   live reports = await Server.results.reports(id)
+  live open_repairs = await Server.repairs.for_job(id)
 
   <title>"Room {@job.number}"</title>
   <div class="job">
     <JobHeader job={@job}/>
+    if @job.status is :awaiting_repair { <RepairNotice job={@job}/> }
+    if not @open_repairs.is_empty() {
+      <section id="repairs">
+        <h2>"Open repairs"</h2>
+        <ul class="list">
+          for repair in @open_repairs { <RepairRow repair={repair}/> }
+        </ul>
+      </section>
+    }
     if @job.status is :preparing { <Checklist job={@job} steps={@steps}/> }
     if @job.status is :correcting { <Corrections job={@job} corrections={@corrections}/> }
     if @sheet is some(sheet) {
@@ -70,9 +83,24 @@ view WaitingNotice(job: Summary) {
   </div>
 }
 
+view RepairNotice(job: Summary) {
+  <div class="notice is-awaiting_repair">
+    <Icon name={icons.wrench}/>
+    if job.is_over {
+      <h2>"This preparation has ended"</h2>
+      <p>"The room was awaiting repair, and has since moved on. Its results still count."</p>
+    } else {
+      <h2>"Waiting for a repair"</h2>
+      <p>"There's nothing to correct. An instructor looks at the room once its serious repairs are closed."</p>
+    }
+    <a class="button primary" href="/">"Back to the board"</a>
+  </div>
+}
+
 view JobHeader(job: Summary) {
   live decision = calls.deciding_on(job.holder)
   var is_handing_over = false
+  var is_reporting = false
 
   fn give_up() {
     detail = "The ticks are cleared, and any student can take it."
@@ -92,6 +120,9 @@ view JobHeader(job: Summary) {
         if job.inspector is some(name) and job.may_inspect { " · inspection begun by {name}" }
       </p>
     </hgroup>
+    if job.may_report {
+      <button on.click={@is_reporting = true}><Icon name={icons.wrench}/>"Report a repair"</button>
+    }
     if job.may_hand_over {
       <button on.click={@is_handing_over = true}>"Hand over"</button>
     }
@@ -99,6 +130,9 @@ view JobHeader(job: Summary) {
       <button on.click={await give_up()}>"Put back on the board"</button>
     }
   </header>
+  if @is_reporting {
+    <RepairDialog rooms={[RoomChoice { id: job.room_id, number: job.number }]} on.close={@is_reporting = false}/>
+  }
   if @is_handing_over {
     <StudentDialog
       question="Who takes over room {job.number}?"

@@ -107,8 +107,8 @@ export mutation take_back(user: User, edit db: State, edit tx: Tx, id: Text) {
 
   if job.inspector_id is not none { fail calls.invalid("The inspection has begun.") }
 
-  // A room that was held back has been inspected, but has nothing to correct.
-  has_faults = job.inspections.last() is some(latest) and not latest.has_all_passed()
+  // A room that was held back or repaired has been inspected, but has nothing to correct.
+  has_faults = job.inspections.last() is some(latest) and latest.has_faults()
   stage: Stage = if has_faults { :correcting } else { :preparing }
   db.jobs.put(id, Job { ..job, stage, since: tx.now })
 }

@@ -40,7 +40,7 @@ fn hold_back(edit db: State, now: Moment) -> Int {
 }
 
 fn has_passed(job: Job, task_id: Str) -> Bool {
-  job.last_verdict(task_id) is some(verdict) and verdict.fault is none
+  job.last_verdict(task_id) is some(verdict) and verdict.is_pass()
 }
 
 spec fn has_only_held_back(before: State, after: State) -> Bool {

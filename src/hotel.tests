@@ -127,23 +127,28 @@ pub fn sheet_of(instructor: TestClient, id: Str) -> Sheet {
   instructor.send(Server.inspecting.sheet(id)) else panic("the inspection has begun")
 }
 
-// The call that sends back the tasks whose titles are `missed`, and passes the rest.
+// The call that sends back the tasks whose titles are `missed`, says that those in `broken` need
+// repair, and passes the rest.
 pub fn deciding(
   sheet: Sheet,
   missed: [Str] = [],
   fault: inspecting.Fault = "Do it again.",
+  broken: [Str] = [],
+  note: RepairNote? = "It's broken.",
 ) -> ExportCall<()> {
-  expect missed.all(title => sheet.checks.any(check => check.details.title == title))
+  expect (missed + broken).all(title => sheet.checks.any(check => check.details.title == title))
   findings = sheet.checks.map(check => Finding {
     task_id: check.task_id,
     fault: if missed.has(check.details.title) { copy fault } else { none },
+    needs_repair: broken.has(check.details.title),
+    repair_note: if broken.has(check.details.title) { copy note } else { none },
   })
 
   Server.inspecting.decide(Seen.of(sheet), findings)
 }
 
-pub fn inspect(instructor: TestClient, id: Str, missed: [Str] = []) {
-  instructor.send(deciding(sheet_of(instructor, id), missed))
+pub fn inspect(instructor: TestClient, id: Str, missed: [Str] = [], broken: [Str] = []) {
+  instructor.send(deciding(sheet_of(instructor, id), missed, broken: broken))
 }
 
 // Sends back a new task, which is in no draw so far. It's a safety task only while it's inspected.

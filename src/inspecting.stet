@@ -1,16 +1,24 @@
-// An instructor passes a room's tasks, or sends them back. These exports take `User` and not
-// `Staff`, since only then does a proof know that the caller is the one whom the rules judge.
+// An instructor passes a room's tasks, sends them back, or finds that they need repair. These
+// exports take `User` and not `Staff`, since only then does a proof know that the caller is the one
+// whom the rules judge.
 import calls { Seen }
 import server/backend { Tx, User }
 import server/private_rows { Private }
+import ../share/repair_details { RepairNote }
 import ./access
-import ./sheets { Check, Sheet, sheet_for }
-import ./state { Finish, Inspection, Job, Stage, State, Verdict }
+import ./sheets { Sheet, sheet_for }
+import ./state { Finish, Inspection, Job, Repair, Stage, State, Verdict }
 
 pub type Fault = state.Fault
 
-// A task passes if there's no fault.
-pub data Finding { task_id: Text, fault: Fault? }
+// A task passes if it has no fault and needs no repair. `repair_note` is for the repair that this
+// opens, so it isn't used if the task already has one.
+pub data Finding {
+  task_id: Text,
+  fault: Fault?,
+  needs_repair: Bool = false,
+  repair_note: RepairNote? = none,
+} where if needs_repair { fault is none } else { repair_note is none }
 
 // From here on the student can't take the room back, which would let them dodge a miss that they
 // saw coming.
@@ -46,6 +54,11 @@ export mutation decide(
     db.jobs.row(seen.value.job_id)?.stage == Stage.correcting
   }
 
+  // Nor one in which something needs repair.
+  claim if succeeds and findings.any(finding => finding.needs_repair) {
+    db.jobs.row(seen.value.job_id)?.stage is some(:correcting | :awaiting_repair)
+  }
+
   id = seen.value.job_id
   var job = access.job_to_inspect(db, instructor, id)
   finish = job.first_finish else panic("only a finished room is inspected")
@@ -59,10 +72,11 @@ export mutation decide(
     },
   )
 
-  verdicts = verdicts_on(db, due.checks, findings)
+  verdicts = verdicts_on(db, due, findings)
   spec (before, was, given) = (db, job, verdicts)
   stamp = db.new_stamp(tx.now)
   add_to_records(edit db, instructor, job, finish, verdicts, stamp)
+  open_repairs(edit db, edit tx, instructor, job.room_id, due, findings)
 
   is_first = job.inspections.is_empty()
   job.add_inspection(
@@ -105,15 +119,17 @@ export mutation decide(
 
 spec fn are_as_found(verdicts: [Verdict], findings: [Finding]) -> Bool {
   verdicts.size == findings.size and every i in 0..findings.size {
-    verdicts[i].task_id == findings[i].task_id and verdicts[i].fault == findings[i].fault
+    verdicts[i].task_id == findings[i].task_id
+      and verdicts[i].fault == findings[i].fault
+      and verdicts[i].needs_repair == findings[i].needs_repair
   }
 }
 
-fn verdicts_on(db: State, checks: [Check], findings: [Finding]) -> List<Verdict> {
+fn verdicts_on(db: State, due: Sheet, findings: [Finding]) -> List<Verdict> {
   claim if succeeds { are_as_found(result, findings) }
   claim if succeeds { result.all_distinct(verdict => verdict.task_id) }
   claim if succeeds {
-    every check in checks {
+    every check in due.checks {
       any verdict in result { verdict.task_id == check.task_id }
     }
   }
@@ -128,10 +144,10 @@ fn verdicts_on(db: State, checks: [Check], findings: [Finding]) -> List<Verdict>
       fail calls.invalid("Give each task one verdict.")
     }
 
-    verdicts.push(verdict_of(db, checks, finding))
+    verdicts.push(verdict_of(db, due, finding))
   }
 
-  for check in checks {
+  for check in due.checks {
     if not verdicts.any(verdict => verdict.task_id == check.task_id) {
       fail calls.invalid("Either pass “{check.details.title}” or send it back.")
     }
@@ -140,16 +156,45 @@ fn verdicts_on(db: State, checks: [Check], findings: [Finding]) -> List<Verdict>
   verdicts
 }
 
-// A fault counts whether or not its task is on the sheet, but only a task that's there can pass.
-fn verdict_of(db: State, checks: [Check], finding: Finding) -> Verdict {
-  Finding { task_id, fault } = finding
-  check = checks.first_where(it => it.task_id == task_id)
-  if not db.tasks.has(task_id) or (check is none and fault is none) {
+// A fault or a repair counts whether or not its task is on the sheet, but only a task that's there
+// can pass.
+fn verdict_of(db: State, due: Sheet, finding: Finding) -> Verdict {
+  Finding { task_id, fault, needs_repair, .. } = finding
+  is_pass = fault is none and not needs_repair
+  check = due.checks.first_where(it => it.task_id == task_id)
+  if not db.tasks.has(task_id) or (check is none and is_pass) {
     fail calls.invalid("That task isn't on the sheet.")
   }
 
+  if is_pass and due.tasks_under_repair.has(task_id) {
+    fail calls.invalid("A task can't be passed while its repair is open.")
+  }
+
   reason = check?.reason else if db.is_safety_task(task_id) { :safety } else { :spot_check }
-  Verdict { task_id, reason, fault }
+  Verdict { task_id, reason, fault, needs_repair }
+}
+
+// Opens a serious repair for each task that needs one, unless it already has one in this room.
+fn open_repairs(
+  edit db: State,
+  edit tx: Tx,
+  instructor: User,
+  room_id: Str,
+  due: Sheet,
+  findings: [Finding],
+) {
+  for finding in findings {
+    if not finding.needs_repair or due.tasks_under_repair.has(finding.task_id) { continue }
+    note = finding.repair_note else fail calls.invalid("Say what needs repair.")
+    db.repairs.insert(tx.new_id(), Repair {
+      room_id,
+      note,
+      severity: :serious,
+      task_id: finding.task_id,
+      reporter_id: instructor.id,
+      reported_at: tx.now,
+    })
+  }
 }
 
 fn add_to_records(
@@ -248,7 +293,8 @@ fn add_to_record(
     }
   }
 
-  (is_correction, is_pass) = (job.last_verdict(verdict.task_id) is not none, verdict.fault is none)
+  if verdict.needs_repair { return }
+  (is_correction, is_pass) = (job.last_verdict(verdict.task_id) is not none, verdict.is_pass())
   student_ids: List<Text> = if is_correction { [job.student_id] } else { job.finisher_ids() }
   if is_pass and (is_correction or student_ids.size > 1) { return }
 

@@ -120,10 +120,12 @@ fn ready_rooms_passed_draw(before: State, after: State) -> Bool {
   })
 }
 
-// Whether this task has passed in this room, and hasn't been sent back since.
+// Whether this task has passed in this room, and hasn't since been sent back or needed repair.
 pub fn Job.has_passed(self, task_id: Str) -> Bool {
   latest = @inspections.last_where(it => it.has_verdict_on(task_id)) else return false
-  latest.verdicts.last_where(it => it.task_id == task_id) is some(verdict) and verdict.fault is none
+  latest.verdicts.last_where(it => it.task_id == task_id) is some(verdict)
+    and verdict.fault is none
+    and not verdict.needs_repair
 }
 
 pub fn Job.has_verdict_on(self, task_id: Str) -> Bool {

@@ -70,6 +70,16 @@ pub spec fn State.is_under_repair(self, room_id: Str) -> Bool {
   }
 }
 
+pub spec fn State.is_task_under_repair(self, room_id: Str, task_id: Str) -> Bool {
+  any id: Text {
+    @repairs.row(id) is some(repair)
+      and repair.room_id == room_id
+      and repair.task_id == task_id
+      and repair.severity is :serious
+      and repair.closed is none
+  }
+}
+
 pub proof fn new_state_is_valid() {
   claim State {}.has_stages_that_fit_repairs()
   claim State {}.has_safe_ready_rooms()

@@ -52,8 +52,10 @@ fn Job.was_finished_by(self, student_id: Str) -> Bool {
 
 // Whose record a new verdict goes in. A first look at a task counts for the students who finished
 // the room before its first inspection, but if there are several, only if it's a miss. A second
-// look counts only if it's a miss, and for the student who has the room.
+// look counts only if it's a miss, and for the student who has the room. A task that needs
+// repair counts for nobody.
 pub fn Job.counts_for(self, verdict: Verdict, student_id: Str) -> Bool {
+  if verdict.needs_repair { return false }
   if @has_verdict_on(verdict.task_id) {
     verdict.fault is not none and student_id == @student_id
   } else {
@@ -142,7 +144,9 @@ fn trust_is_earned_alone(before: State, after: State) -> Bool {
       (some(job), some(inspection)) = (was, new_inspection(was, now)) else return true
       job.first_finish?.student_id != student_id
         or not job.also_finished_by.is_empty()
-        or not inspection.verdicts.any(it => it.task_id == task_id and it.fault is none)
+        or not inspection.verdicts.any(
+          it => it.task_id == task_id and it.fault is none and not it.needs_repair
+        )
     })
 
     not (has_gained and has_no_pass)

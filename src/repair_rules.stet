@@ -50,3 +50,42 @@ fn releases_follow_repairs(before: State, after: State) -> Bool {
       or not (before.has_serious_repair(job.room_id) or after.has_serious_repair(job.room_id))
   })
 }
+
+// A task that needs repair then has an open one, and a task that has an open one doesn't pass.
+fn verdicts_fit_repairs(before: State, after: State) -> Bool {
+  after.jobs.all_changes(before.jobs, (_, was, now) => {
+    (some(job), some(inspection)) = (was, new_inspection(was, now)) else return true
+    (earlier, later) =
+      (before.tasks_under_repair(job.room_id), after.tasks_under_repair(job.room_id))
+    inspection.verdicts.all(verdict => {
+      if verdict.needs_repair {
+        later.has(verdict.task_id)
+      } else {
+        verdict.fault is not none or not earlier.has(verdict.task_id)
+      }
+    })
+  })
+}
+
+fn opens_no_second_repair(before: State, after: State) -> Bool {
+  after.repairs.all_changes(before.repairs, (_, was, now) => {
+    (none, some(repair)) = (was, now) else return true
+    task_id = repair.task_id else return true
+    not before.tasks_under_repair(repair.room_id).has(task_id)
+  })
+}
+
+// Whatever the other rules say, nobody gains or loses by a repair. No draw changes along with one,
+// and a record only changes if its task is passed or sent back.
+fn repairs_spare_students(before: State, after: State) -> Bool {
+  keeps_draws = after.repairs.all_changes(before.repairs, (_, _, _) => false)
+    or after.draws.all_changes(before.draws, (_, _, _) => false)
+  keeps_draws and after.records.all_changes(before.records, ((_, task_id), _, _) => {
+    has_no_result = after.jobs.all_changes(before.jobs, (_, was, now) => {
+      inspection = new_inspection(was, now) else return true
+      inspection.verdicts.all(it => it.task_id != task_id or it.needs_repair)
+    })
+
+    not has_no_result
+  })
+}

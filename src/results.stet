@@ -7,8 +7,15 @@ import ./state { Inspection, State, Verdict }
 
 pub data Correction { key task_id: Text, details: TaskDetails, fault: Text }
 
-// One inspection. `passed` has the titles of the tasks.
-pub data Report { instructor: Text, at: Moment, passed: List<Text>, sent_back: List<Correction> }
+// One inspection. `passed` and `needed_repair` have the titles of the tasks. A repair's note is
+// left out, since only instructors see which task a repair is for.
+pub data Report {
+  instructor: Text,
+  at: Moment,
+  passed: List<Text>,
+  sent_back: List<Correction>,
+  needed_repair: List<Text>,
+}
 
 // A job's inspections, newest first.
 export query reports(user: User, db: State, id: Text) -> List<Report> {
@@ -23,7 +30,8 @@ export query corrections(user: User, db: State, id: Text) -> List<Correction> {
 }
 
 pub fn report(db: State, inspection: Inspection) -> Report {
-  passes = inspection.verdicts.filter(verdict => verdict.fault is none)
+  passes = inspection.verdicts.filter(verdict => verdict.is_pass())
+  broken = inspection.verdicts.filter(verdict => verdict.needs_repair)
   Report {
     instructor: account.name_of(db, inspection.instructor_id),
     at: inspection.at,
@@ -32,6 +40,7 @@ pub fn report(db: State, inspection: Inspection) -> Report {
       fault = try verdict.fault
       Correction { task_id: verdict.task_id, details: details_of(db, verdict), fault }
     }),
+    needed_repair: broken.map(verdict => Text(details_of(db, verdict).title)),
   }
 }
 

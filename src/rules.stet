@@ -239,6 +239,20 @@ pub State is saved_state.Stored {
     )
     proved require kept_repaired
 
+    kept_marks = tx.keeps_rule(
+      "a task that needs repair can't pass until that's closed",
+      verdicts_fit_repairs(before, after),
+    )
+    proved require kept_marks
+
+    kept_single =
+      tx.keeps_rule("a task gets no second open repair", opens_no_second_repair(before, after))
+    proved require kept_single
+
+    kept_fair =
+      tx.keeps_rule("a repair changes no record or draw", repairs_spare_students(before, after))
+    proved require kept_fair
+
     // These proofs rest on what's true of the rows that a change doesn't read. Only tests skip
     // them.
     if not tx.skips_proof {

@@ -6,12 +6,13 @@ import ./checklist { ListedTask }
 import ./draw { Pick, Reason }
 import ./state { Job, State }
 
-// `sent_back_for` is the instructor's note, if this is a second look at a task.
-pub data Check { key task_id: Text, details: TaskDetails, reason: Reason, sent_back_for: Text? }
+// If this is a second look at a task, it either `needed_repair`, or `sent_back_for` has the
+// instructor's note.
+pub data Check { key task_id: Text, details: TaskDetails, reason: Reason, sent_back_for: Text?, needed_repair: Bool = false }
 
 // `round` is 1 for a room's first inspection. `has_serious_repair` is here so that nobody releases
 // a room that they meant to leave awaiting repair.
-pub data Sheet { job_id: Text, round: Int, checks: List<Check>, has_serious_repair: Bool }
+pub data Sheet { job_id: Text, round: Int, checks: List<Check>, has_serious_repair: Bool, tasks_under_repair: List<Text> }
 
 // Whether this task still has to pass before the room is ready.
 pub spec fn is_due(db: State, job_id: Str, job: Job, task_id: Str) -> Bool {
@@ -53,11 +54,11 @@ pub fn sheet_for(db: State, instructor: User, job_id: Str, job: Job) -> Sheet {
 
     reason =
       reason_to_check(task, job, picks, was_missed(db, instructor, job, task.id)) else continue
-    sent_back_for = job.last_verdict(task.id)?.fault
-    checks.push(Check { task_id: task.id, details: task.details, reason, sent_back_for })
+    last = job.last_verdict(task.id)
+    checks.push(Check { task_id: task.id, details: task.details, reason, sent_back_for: last?.fault, needed_repair: last?.needs_repair == true })
   }
 
-  Sheet { job_id, round: job.inspections.size + 1, checks, has_serious_repair: db.has_serious_repair(job.room_id) }
+  Sheet { job_id, round: job.inspections.size + 1, checks, has_serious_repair: db.has_serious_repair(job.room_id), tasks_under_repair: db.tasks_under_repair(job.room_id) }
 }
 
 // Whether anyone who has had the room missed this task last time.
@@ -76,7 +77,7 @@ fn reason_to_check(
   was_missed_last_time: Bool,
 ) -> Reason? {
   if job.last_verdict(task.id) is some(verdict) {
-    return if verdict.fault is none { none } else { verdict.reason }
+    return if verdict.is_pass() { none } else { verdict.reason }
   }
 
   if picks.first_where(pick => pick.task_id == task.id) is some(pick) { return pick.reason }

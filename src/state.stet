@@ -61,8 +61,11 @@ pub type Fault = Text
   where not it.is_blank() and it.char_count() <= 300,
     "Say what to correct, in up to 300 characters."
 
-// A task that has a fault was sent back.
-pub data Verdict { task_id: Text, reason: Reason, fault: Fault? }
+// A task that has a fault was sent back. One that needs repair is neither a pass nor a miss.
+pub data Verdict { task_id: Text, reason: Reason, fault: Fault?, needs_repair: Bool = false }
+  where not (needs_repair and fault is not none)
+
+pub fn Verdict.is_pass(self) -> Bool { @fault is none and not @needs_repair }
 
 // `student_id` says whose work was inspected, and a first inspection may have others too.
 pub data Inspection {
@@ -74,7 +77,7 @@ pub data Inspection {
   verdicts: List<Verdict>,
 }
 
-pub fn Inspection.has_all_passed(self) -> Bool { @verdicts.all(it => it.fault is none) }
+pub fn Inspection.has_faults(self) -> Bool { @verdicts.any(it => it.fault is not none) }
 
 // One preparation of one room. `since` is when its stage last changed.
 pub data Job {
@@ -120,6 +123,7 @@ pub fn Job.finisher_ids(self) -> List<Text> {
 
 pub fn Job.add_inspection(edit self, inspection: Inspection, has_serious_repair: Bool) {
   require @first_finish is not none
+  require has_serious_repair or inspection.verdicts.all(it => not it.needs_repair)
   claim @first_finish == old @first_finish
   claim @inspections == old @inspections + [inspection]
   claim if @stage is :ready {
@@ -130,7 +134,7 @@ pub fn Job.add_inspection(edit self, inspection: Inspection, has_serious_repair:
     }
   }
 
-  @stage = if not inspection.has_all_passed() {
+  @stage = if inspection.has_faults() {
     :correcting
   } else if has_serious_repair {
     :awaiting_repair
@@ -145,7 +149,7 @@ pub fn Job.add_inspection(edit self, inspection: Inspection, has_serious_repair:
 
 pub fn Job.last_verdict(self, task_id: Str) -> Verdict? {
   claim (result is not none) == @has_verdict_on(task_id)
-  claim (result is some(last) and last.fault is none) == @has_passed(task_id)
+  claim (result is some(last) and last.is_pass()) == @has_passed(task_id)
 
   for inspection in reverse @inspections {
     if inspection.verdicts.last_where(it => it.task_id == task_id) is some(verdict) {
@@ -171,7 +175,7 @@ pub JobIndexes is store.Indexes<Text, Job> {
     first = job.inspections.first() else return
     for student_id in [first.student_id] + first.shared_with {
       @inspected.add((student_id, first.stamp else first.at))
-      if first.has_all_passed() { @right_first_time.add(student_id) }
+      if not first.has_faults() { @right_first_time.add(student_id) }
     }
   }
 }
@@ -267,6 +271,19 @@ pub fn State.has_serious_repair(self, room_id: Str) -> Bool {
   claim result == @is_under_repair(room_id)
 
   @repairs.count_by(it => it.open_and_serious, room_id) > 0
+}
+
+// The ids of the tasks that have an open repair in this room.
+pub fn State.tasks_under_repair(self, room_id: Str) -> List<Text> {
+  // The rules and the code both call this too.
+  claim every task_id: Text {
+    result.has(task_id) == @is_task_under_repair(room_id, task_id)
+  }
+
+  @repairs
+    .all_with_key(it => it.open_and_serious, room_id)
+    .values()
+    .filter_map(it => copy it.task_id)
 }
 
 pub fn State.add_draw(edit self, job_id: Str, picks: [Pick]) {

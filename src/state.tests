@@ -549,3 +549,41 @@ test "a ready room only awaits a serious repair, and does until the last one is 
   expect broken(before, "rex", db => db.rooms.put("101", moved)) == ""
   expect broken(before, "ann", db => db.rooms.put("101", moved)).contains("front desk")
 }
+
+const bed_broken = Verdict { ..bed_passed, needs_repair: true }
+const broken_slat = Repair { ..flood, task_id: "bed", reporter_id: "ines" }
+
+test "a task that needs repair has one open repair, and can't pass until that's closed" {
+  var before = hotel_with_draw(["alarm", "bed"])
+  expect broken_by_verdict(before, bed_broken, []).contains("needs repair")
+  before.repairs.put("slat", broken_slat)
+  expect broken_by_verdict(before, bed_broken, []) == ""
+  expect broken_by_verdict(before, bed_missed, [("ann", one_miss)]) == ""
+  expect broken_by_verdict(before, bed_passed, [("ann", one_pass)]).contains("needs repair")
+  expect broken(before, "ines", db => db.repairs.put("again", broken_slat)).contains("no second")
+  before.repairs.put(
+    "slat",
+    each(Repair { ..broken_slat, closed: a_closing }, Repair { ..broken_slat, room_id: "102" }),
+  )
+  expect broken_by_verdict(before, bed_passed, [("ann", one_pass)]) == ""
+  expect broken(before, "ines", db => db.repairs.put("again", broken_slat)) == ""
+}
+
+test "a repair changes no record or draw" {
+  expect broken(hotel(), "ann", db => {
+    declare(edit db, ["alarm"])
+    db.repairs.put("leak", Repair { ..leak, reporter_id: "ann" })
+  }).contains("no record or draw")
+
+  var before = hotel_with_draw(["alarm", "bed"])
+  before.repairs.put("slat", broken_slat)
+  record = each(one_pass, one_miss)
+  expect broken_by_verdict(before, bed_broken, [("ann", record)]).contains("only by a verdict")
+
+  // The rule above is the first to object, so this asks the other one directly.
+  var after = copy before
+  add_round(edit after, [bed_broken], :awaiting_repair)
+  expect not after.saved_job("job").has_passed("bed") and repairs_spare_students(before, after)
+  set_record(edit after, "ann", "bed", record)
+  expect not repairs_spare_students(before, after)
+}

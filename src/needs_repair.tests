@@ -1,0 +1,134 @@
+// Scenes in which an instructor marks a task "Needs repair".
+import server/scenarios { TestClient }
+import ./finishing
+import ./hotel {
+  deciding, finish_room, finished_room, finished_without, hand_over, inspect, moving,
+  open_small_hotel, set_safety, sheet_of, standing_of, status_of,
+}
+import ./main { play }
+import ./people { invited }
+import ./progress
+import ./repairs
+import ./results
+
+// Begins the inspection.
+fn sheet_titles(instructor: TestClient, id: Str) -> Text {
+  sheet_of(instructor, id).checks.map(check => check.details.title).join(" ")
+}
+
+fn close_only_repair(desk: TestClient) {
+  [repair] = desk.send(Server.repairs.list()).open else panic("just one is open")
+  desk.send(Server.repairs.close(repair.id))
+}
+
+// A student's passes and misses of a task.
+fn counts_of(instructor: TestClient, student_id: Str, title: Str) -> (Int, Int) {
+  standing = standing_of(instructor, student_id, title)
+  (standing.passes, standing.misses)
+}
+
+test "a task that needs repair isn't corrected, and can't pass until the repair is closed"
+    with scenarios {
+  play(() => {
+    (ines, (ann, ann_id)) = (open_small_hotel("102"), invited("ann"))
+    set_safety(ines, "Bed", true)
+    id = finished_room(ann, "102")
+    set_safety(ines, "Bed", false)
+    expect ines.send(deciding(sheet_of(ines, id), broken: ["Alarm"], note: none)) fails e
+      and e.message == "Say what needs repair."
+    inspect(ines, id, missed: ["Bed"], broken: ["Alarm"])
+    expect status_of(ann, "102") is :correcting
+    expect ann.send(Server.results.corrections(id)).map(it => it.details.title) == ["Bed"]
+    expect counts_of(ines, ann_id, "Bed") == (0, 1) and counts_of(ines, ann_id, "Alarm") == (0, 0)
+
+    finish_room(ann, id)
+    expect sheet_titles(ines, id) == "Alarm Bed"
+    expect inspect(ines, id) fails e and e.message.contains("while its repair is open")
+    ines.send(
+      deciding(sheet_of(ines, id), broken: ["Alarm"], note: each(none, some("Still broken.")))
+    )
+    expect status_of(ann, "102") is :awaiting_repair
+    expect ines.send(Server.repairs.list()).open.map(it => it.note) == ["It's broken."]
+
+    close_only_repair(ines)
+    expect sheet_titles(ines, id) == "Alarm"
+    ines.send(deciding(sheet_of(ines, id), missed: ["Alarm"], fault: "Its cover was left off"))
+    expect counts_of(ines, ann_id, "Alarm") == (0, 1)
+  })
+}
+
+test "neither a repair nor the pass after it clears a miss" with scenarios {
+  play(() => {
+    (ines, (ann, ann_id)) = (open_small_hotel("102-103"), invited("ann"))
+    set_safety(ines, "Bed", true)
+    inspect(ines, finished_room(ann, "102"), missed: ["Bed"])
+    set_safety(ines, "Bed", false)
+    id = finished_room(ann, "103")
+    ines.send(deciding(sheet_of(ines, id), broken: ["Bed"], note: "A slat is broken"))
+    close_only_repair(ines)
+    expect sheet_titles(ines, id) == "Bed"
+    inspect(ines, id)
+    expect status_of(ines, "103") is :ready
+    bed = standing_of(ann, ann_id, "Bed")
+    expect (bed.passes, bed.misses, bed.was_missed_last_time, bed.chance) == (0, 1, true, 100)
+  })
+}
+
+test "a task's repair outlasts its preparation, and then the next student's pass counts"
+    with scenarios {
+  play(() => {
+    (ines, (ann, ann_id), (bo, bo_id)) = (open_small_hotel("107"), invited("ann"), invited("bo"))
+    (rex, _) = invited("rex", :reception)
+    inspect(ines, finished_room(ann, "107"), broken: ["Alarm"])
+    rex.send(moving(rex, "107", :close))
+    rex.send(moving(rex, "107", :reopen))
+    expect status_of(rex, "107") is :to_prepare
+    expect ann.send(Server.progress.of_student(ann_id)).recent.map(it => it.number) == ["107"]
+
+    id = finished_room(bo, "107")
+    expect ines.send(Server.repairs.list()).open.map(it => it.task) == [some("Alarm")]
+    for shown in [rex.send(Server.repairs.list()).open, bo.send(Server.repairs.for_job(id))] {
+      expect shown is [repair] and repair.task is none and repair.reporter is none
+    }
+
+    expect sheet_titles(ines, id).starts_with("Alarm")
+    expect inspect(ines, id) fails e and e.message.contains("while its repair is open")
+    earlier = hotel.tile_of(ines, "107").state
+    close_only_repair(rex)
+    expect hotel.tile_of(ines, "107").state == earlier
+    inspect(ines, id)
+    expect status_of(rex, "107") is :ready
+    expect counts_of(ines, bo_id, "Alarm") == (1, 0) and counts_of(ines, ann_id, "Alarm") == (0, 0)
+  })
+}
+
+test "an open repair doesn't put its task on a later sheet, but still holds the room"
+    with scenarios {
+  play(() => {
+    (ines, (ann, _)) = (open_small_hotel("101"), invited("ann"))
+    set_safety(ines, "Bed", true)
+    inspect(ines, finished_room(ann, "101"), broken: ["Bed"])
+    set_safety(ines, "Bed", false)
+    ines.send(moving(ines, "101", :prepare_again))
+    id = finished_without(ines, ann, "101", "Bed")
+    expect sheet_titles(ines, id) == "Alarm"
+    inspect(ines, id)
+    expect status_of(ines, "101") is :awaiting_repair
+  })
+}
+
+test "a repaired room can be taken back and handed over, and a miss is then its new student's"
+    with scenarios {
+  play(() => {
+    (ines, (ann, ann_id), (bo, bo_id)) = (open_small_hotel("101"), invited("ann"), invited("bo"))
+    id = finished_room(ann, "101")
+    inspect(ines, id, broken: ["Alarm"])
+    close_only_repair(ines)
+    ann.send(Server.finishing.take_back(id))
+    expect status_of(ann, "101") is :preparing
+    hand_over(ines, id, bo_id)
+    finish_room(bo, id)
+    inspect(ines, id, missed: ["Alarm"])
+    expect counts_of(ines, bo_id, "Alarm") == (0, 1) and counts_of(ines, ann_id, "Alarm") == (0, 0)
+  })
+}

@@ -1,8 +1,9 @@
 // Scenes in which an instructor marks a task "Needs repair".
-import server/scenarios { TestClient }
+import test_tabs { css }
+import server/scenarios { TestClient, wait }
 import ./finishing
 import ./hotel {
-  deciding, finish_room, finished_room, finished_without, hand_over, inspect, moving,
+  add_task, deciding, finish_room, finished_room, finished_without, hand_over, inspect, moving,
   open_small_hotel, set_safety, sheet_of, standing_of, status_of,
 }
 import ./main { play }
@@ -130,5 +131,98 @@ test "a repaired room can be taken back and handed over, and a miss is then its 
     finish_room(bo, id)
     inspect(ines, id, missed: ["Alarm"])
     expect counts_of(ines, bo_id, "Alarm") == (0, 1) and counts_of(ines, ann_id, "Alarm") == (0, 0)
+  })
+}
+
+// ## On the page
+
+test "a broken alarm holds the room for repair, and costs the student nothing"
+    with scenarios, test_tabs {
+  play(() => {
+    (ines, (ann, ann_id), (bo, bo_id)) =
+      (open_small_hotel("1-4, 101"), invited("ann"), invited("bo"))
+    (rex, _) = invited("rex", :reception)
+    set_safety(ines, "Bed", true)
+    for number in 1..=4 { inspect(ines, finished_room(ann, "{number}")) }
+    id = finished_room(ann, "101")
+    office = ines.open_tab("/jobs/{id}")
+    for label in ["Begin the inspection", "Needs repair: Alarm", "Pass Bed", "Hold for repair"] {
+      office.click(label)
+    }
+
+    expect office.is_visible("Say what needs repair in “Alarm”.")
+    office.type("What needs repair in Alarm", "It doesn't sound")
+    office.reload()
+    expect office.attribute("Needs repair: Alarm", "aria-pressed") == "true"
+    expect office.value("What needs repair in Alarm") == "It doesn't sound"
+    office.set_network(:lost_reply(1))
+    office.click("Hold for repair")
+    wait(45s)
+
+    for viewer in [copy ann, copy bo, copy rex] {
+      expect viewer.open_tab("/").texts(css(".floor .is-awaiting_repair h3")) == ["101"]
+    }
+
+    office.click("Repairs")
+    expect office.texts(css("#open :is(.badge, .note, .for-task)"))
+      == ["Serious", "It doesn't sound", "Task: Alarm"]
+    expect rex.send(moving(rex, "101", :check_in)) fails e and e.kind is :invalid
+    expect hand_over(ines, id, bo_id) fails e and e.kind is :invalid
+    expect finish_room(ann, id) fails e and e.kind is :invalid
+    phone = ann.open_tab("/students/{ann_id}")
+    expect phone.texts(css(".stats dd"))[..3] == ["5", "5", "0"]
+    expect phone.texts(css(".report .badge"))[..2] == ["1 of 1 passed", "1 needed repair"]
+    expect phone.texts(css(".report .broken")) == ["Needed repair: Alarm"]
+    expect phone.count(css(".fault")) == 0 and not phone.screen().contains("It doesn't sound")
+    expect standing_of(ann, ann_id, "Alarm").run == 4 and counts_of(ines, ann_id, "Alarm") == (4, 0)
+
+    close_only_repair(rex)
+    expect status_of(rex, "101") is :preparing and status_of(ines, "101") is :waiting
+    office.click("Board")
+    office.click(css("#queue button", text: "Inspect"))
+    expect office.texts(css(".check .task-title > *")) == ["Alarm", "Safety", "Repair closed"]
+    for label in ["Pass Alarm", "Release the room"] { office.click(label) }
+    expect status_of(rex, "101") is :ready and standing_of(ann, ann_id, "Alarm").run == 4
+  })
+}
+
+test "a task whose repair is open can't be passed, and is marked again with no note"
+    with scenarios, test_tabs {
+  play(() => {
+    (ines, (ann, _)) = (open_small_hotel("102"), invited("ann"))
+    set_safety(ines, "Bed", true)
+    id = finished_room(ann, "102")
+    inspect(ines, id, missed: ["Bed"], broken: ["Alarm"])
+    finish_room(ann, id)
+    office = ines.open_tab("/jobs/{id}")
+    for label in ["Begin the inspection", "Needs repair: Alarm", "Pass Bed"] { office.click(label) }
+    expect office.is_disabled("Pass Alarm") and not office.is_visible("What needs repair in Alarm")
+    office.click("Hold for repair")
+    expect status_of(ann, "102") is :awaiting_repair
+      and ines.send(Server.repairs.list()).open.size == 1
+  })
+}
+
+test "a task that's marked as needing repair still is, if it then leaves the sheet"
+    with scenarios, test_tabs {
+  play(() => {
+    ines = open_small_hotel("101")
+    set_safety(ines, "Bed", true)
+    id = finished_room(invited("ann").0, "101")
+    _ = add_task(ines, "Window", is_safety: true)
+    office = ines.open_tab("/jobs/{id}")
+    for label in ["Begin the inspection", "Pass Alarm", "Pass Bed", "Needs repair: Window"] {
+      office.click(label)
+    }
+
+    office.type("What needs repair in Window", "It's cracked.")
+    set_safety(ines, "Window", false)
+    wait(15s)
+    expect office.is_visible("Not on the sheet")
+
+    // The first press only says that the sheet has changed.
+    for _ in 0..2 { office.click("Hold for repair") }
+    expect status_of(ines, "101") is :awaiting_repair
+    expect ines.send(Server.repairs.list()).open.map(it => it.note) == ["It's cracked."]
   })
 }

@@ -1,4 +1,4 @@
-// The sheet on which an instructor passes each task, or sends it back.
+// The sheet on which an instructor passes each task, sends it back, or says that it needs repair.
 import calls
 import icons { Icon }
 import json { Json }
@@ -6,13 +6,14 @@ import router
 import storage
 import widgets/menus
 import widgets/toasts
+import ../../share/repair_details { RepairNote }
 import ../../share/task_details { TaskDetails, Title }
 import ../../src/inspecting { Fault, Finding }
 import ../../src/jobs { Step }
 import ../../src/sheets { Check, Sheet }
 import ./task_text { TaskText }
 
-type Mark = pass | send_back
+type Mark = pass | send_back | needs_repair
 
 // This has the task's title so that it can still be shown if the task is retired.
 data Marking { title: Title, mark: Mark, note: Text }
@@ -24,11 +25,11 @@ fn storage_key(sheet: Sheet) -> Text { "inspection {sheet.job_id} {sheet.round}"
 
 fn is_on(sheet: Sheet, task_id: Str) -> Bool { sheet.checks.any(check => check.task_id == task_id) }
 
-// The sheet's tasks, and then any others that are marked to be sent back.
+// The sheet's tasks, and then any others that are marked to be sent back or repaired.
 fn checks_to_show(sheet: Sheet, steps: [Step], markings: Map<Text, Marking>) -> List<Check> {
   var checks = copy sheet.checks
   for task_id, marking in markings {
-    if marking.mark is :send_back and not is_on(sheet, task_id) {
+    if marking.mark is not :pass and not is_on(sheet, task_id) {
       details = steps.first_where(step => step.task_id == task_id)?.details
         else TaskDetails { title: marking.title, standard: "", is_safety: false }
       checks.push(Check { task_id, details, reason: :spot_check, sent_back_for: none })
@@ -50,7 +51,7 @@ pub view InspectionForm(number: Str, sheet: Sheet, steps: List<Step>) {
   live has_corrections = sheet.checks.any(check => check.sent_back_for is not none)
   live marked = @checks.count(check => @markings.has(check.task_id))
   live sent_back = @markings.count((_, marking) => marking.mark is :send_back)
-  live awaits_repair = sheet.has_serious_repair
+  live awaits_repair = sheet.has_serious_repair or @markings.any((_, marking) => marking.mark is :needs_repair)
 
   fn set_marking(task_id: Text, title: Title, mark: Mark, note: Text) {
     @stored.change(it => it[task_id] = Marking { title, mark, note })
@@ -59,6 +60,14 @@ pub view InspectionForm(number: Str, sheet: Sheet, steps: List<Step>) {
   fn finding_for(check: Check) -> Finding {
     (task_id, marking) = (check.task_id, @markings.get(check.task_id))
     if marking?.mark == Mark.pass { return Finding { task_id, fault: none } }
+    if marking?.mark == Mark.needs_repair {
+      finding = Finding { task_id, fault: none, needs_repair: true }
+      if sheet.tasks_under_repair.has(task_id) { return finding }
+      repair_note = RepairNote.of(marking?.note else "")
+        else fail calls.invalid("Say what needs repair in “{check.details.title}”.")
+      return Finding { ..finding, repair_note }
+    }
+
     fault = Fault.of(marking?.note else "")
       else fail calls.invalid("Say what to correct in “{check.details.title}”.")
     Finding { task_id, fault }
@@ -96,14 +105,16 @@ pub view InspectionForm(number: Str, sheet: Sheet, steps: List<Step>) {
     }
     <ul class="list" tabindex="-1">
       for check in @checks {
+        mark = @markings.get(check.task_id)?.mark
         note = @markings.get(check.task_id)?.note else ""
         <CheckRow
           check={check}
           is_on_sheet={is_on(sheet, check.task_id)}
-          mark={@markings.get(check.task_id)?.mark}
+          is_under_repair={sheet.tasks_under_repair.has(check.task_id)}
+          mark={mark}
           note={note}
           on.mark={set_marking(check.task_id, check.details.title, value, note)}
-          on.note={set_marking(check.task_id, check.details.title, :send_back, value)}
+          on.note={set_marking(check.task_id, check.details.title, mark else :send_back, value)}
           on.remove={@stored.change(it => it.retain((task_id, _) => task_id != check.task_id))}
         />
       }
@@ -140,6 +151,7 @@ pub view InspectionForm(number: Str, sheet: Sheet, steps: List<Step>) {
 view CheckRow(
   check: Check,
   is_on_sheet: Bool,
+  is_under_repair: Bool,
   mark: Mark?,
   note: Text,
   on.mark: Mark,
@@ -151,6 +163,11 @@ view CheckRow(
   <li class="check">
     <TaskText details={check.details}>
       if check.reason is :missed_last_time { <span class="badge warning">"Missed last time"</span> }
+      if is_under_repair {
+        <span class="badge danger">"Can't pass until it's repaired"</span>
+      } else if check.needed_repair {
+        <span class="badge">"Repair closed"</span>
+      }
       if not is_on_sheet {
         <span class="badge danger">"Not on the sheet"</span>
       } else if check.reason is :spot_check {
@@ -164,6 +181,7 @@ view CheckRow(
           class="is-ready"
           aria-label="Pass {@title}"
           aria-pressed={mark == Mark.pass}
+          disabled={is_under_repair}
           on.click={on.mark(:pass)}
         >
           <Icon name={icons.check}/>"Pass"
@@ -177,6 +195,15 @@ view CheckRow(
         >
           <Icon name={icons.undo_2}/>"Send back"
         </button>
+        <button
+          type="button"
+          class="is-awaiting_repair"
+          aria-label="Needs repair: {@title}"
+          aria-pressed={mark == Mark.needs_repair}
+          on.click={on.mark(:needs_repair)}
+        >
+          <Icon name={icons.wrench}/>"Needs repair"
+        </button>
       } else {
         <button type="button" aria-label="Remove the mark on {@title}" on.click={on.remove()}>
           <Icon name={icons.x}/>"Remove"
@@ -189,6 +216,17 @@ view CheckRow(
         <input
           aria-label="What to correct in {@title}"
           placeholder="What should the student correct?"
+          maxlength="300"
+          value={note}
+          on.input={on.note(value)}
+        />
+      </div>
+    }
+    if mark == Mark.needs_repair and not is_under_repair {
+      <div class="whole-line">
+        <input
+          aria-label="What needs repair in {@title}"
+          placeholder="What's broken? Reception will see this."
           maxlength="300"
           value={note}
           on.input={on.note(value)}

@@ -42,19 +42,27 @@ pub view ReportRow(heading: Str, report: Report) {
     <div class="lines">
       <div class="row">
         <strong>{heading}</strong>
-        <span
-          class="badge"
-          class.success={report.sent_back.is_empty()}
-          class.danger={not report.sent_back.is_empty()}
-        >
-          "{report.passed.size} of {@total} passed"
-        </span>
+        if @total > 0 or report.needed_repair.is_empty() {
+          <span
+            class="badge"
+            class.success={report.sent_back.is_empty()}
+            class.danger={not report.sent_back.is_empty()}
+          >
+            "{report.passed.size} of {@total} passed"
+          </span>
+        }
+        if not report.needed_repair.is_empty() {
+          <span class="badge">"{report.needed_repair.size} needed repair"</span>
+        }
         <small class="muted end">
           "{report.instructor}, " <RelativeTime at={report.at} is_past={true}/>
         </small>
       </div>
       for correction in report.sent_back {
         <p class="fault"><b>"{correction.details.title}: "</b>{correction.fault}</p>
+      }
+      if not report.needed_repair.is_empty() {
+        <p class="broken is-awaiting_repair"><b>"Needed repair: "</b>{report.needed_repair.join(", ")}</p>
       }
       if not report.passed.is_empty() {
         <small class="muted passed">"Passed: {report.passed.join(", ")}"</small>

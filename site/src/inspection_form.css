@@ -5,6 +5,6 @@
 .whole-line input { width: 100% }
 
 @media (width < 40rem) {
-  .marks { flex-basis: 100% }
+  .marks { flex-basis: 100%; flex-wrap: wrap }
   .marks button { flex: 1 }
 }

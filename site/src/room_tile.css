@@ -2,6 +2,7 @@
 .tile h3 { margin: 0; padding-inline-end: 1.5rem; font: 650 1.375rem/1.2 var(--font-sans) }
 .standing { margin: 0; color: var(--tone); font-weight: 600 }
 .detail { display: grid; margin: 0; color: var(--muted-foreground); font-size: .85rem }
+.since :global(time) { white-space: nowrap }
 .student { color: var(--foreground) }
 .buttons { display: flex; align-items: center; gap: .25rem; margin-top: auto; padding-top: .6rem }
 .buttons:empty { display: none }

@@ -4,7 +4,7 @@
 import ../share/room_status { Move, Status }
 import ./draw { Reason }
 
-// Students, rooms and tasks go by their positions.
+// Students, rooms, tasks and repairs go by their positions.
 pub type Action =
   | take_room(student: Int, room: Int)
   | assign(student: Int, room: Int)
@@ -13,7 +13,9 @@ pub type Action =
   | finish(student: Int, room: Int)
   | take_back(student: Int, room: Int)
   | begin(room: Int)
-  | decide(room: Int, missed: List<Int>, noticed: Int?)  // `noticed` needn't be on the sheet.
+  | decide(room: Int, marks: Marks)
+  | report(student: Int?, room: Int, is_serious: Bool)  // With no student, it's reception.
+  | close_repair(repair: Int)
   | move_room(room: Int, move: Move)
   | add_task(is_safety: Bool)
   | switch_safety(task: Int)
@@ -21,13 +23,21 @@ pub type Action =
   | move_clock(minutes: Int)
   | restart
 
+// `noticed` is sent back too, and needn't be on the sheet.
+pub data Marks { missed: List<Int> = [], broken: List<Int> = [], noticed: Int? = none }
+
+pub type Mark = pass | miss | repair
+
+// `closed_at` counts the actions so far.
+pub data PlainRepair { room: Int, is_serious: Bool, task: Int? = none, closed_at: Int? = none }
+
 pub data PlainTask { is_safety: Bool, is_retired: Bool = false }
 
 // One look at one task, which was the work of `students`. Its times count the actions so far.
 pub data Look {
   task: Int,
   reason: Reason,
-  is_pass: Bool,
+  mark: Mark,
   students: List<Int>,
   is_correction: Bool,
   round: Int,
@@ -53,6 +63,7 @@ pub data PlainRoom {
   students: List<Int> = [],
   finishers: List<Int> = [],
   is_begun: Bool = false,
+  is_held_back: Bool = false,  // for a safety task, until it's next inspected
   first: FirstFinish? = none,
   looks: List<Look> = [],
   rounds: List<List<Int>> = [],
@@ -64,6 +75,7 @@ pub data Outcome { students: List<Int>, room: Int, looks: List<Look> }
 pub data PlainHotel {
   tasks: List<PlainTask>,
   rooms: List<PlainRoom>,
+  repairs: List<PlainRepair> = [],
   history: List<Look> = [],
   outcomes: List<Outcome> = [],
   now: Int = 0,
@@ -74,17 +86,20 @@ pub fn PlainHotel.allows(self, action: Action) -> Bool {
     :take_room(_, room) | :assign(_, room) => @rooms[room].status is :to_prepare
     :give_up(student, room) => @rooms[room].student == student and @rooms[room].first is none
     :hand_over(_, room) => @rooms[room].status is :preparing | :correcting
-    :finish(student, room) => @rooms[room].student == student and @rooms[room].status is not :ready
+    :finish(student, room) => @rooms[room].student == student and @rooms[room].status is not :ready | :awaiting_repair
     :take_back(student, room) => @rooms[room].student == student
       and @rooms[room].status is :waiting
       and not @rooms[room].is_begun
-    :begin(room) | :decide(room, _, _) => @rooms[room].status is :waiting
+    :begin(room) | :decide(room, _) => @rooms[room].status is :waiting
+    :report(student, room, _) => student is none or (@rooms[room].student == student and @rooms[room].status is not :ready)
+    :close_repair(repair) => repair < @repairs.size
     :move_room(room, move) => match @rooms[room].status {
       :ready => move is :check_in | :prepare_again | :close
+      :awaiting_repair => move is :prepare_again | :close
       :to_prepare => move is :close
       :occupied => move is :check_out
       :out_of_service => move is :reopen
-      :preparing | :waiting | :correcting | :awaiting_repair => false
+      :preparing | :waiting | :correcting => false
     }
     :add_task(_) | :switch_safety(_) | :switch_retired(_) | :move_clock(_) | :restart => true
   }
@@ -114,7 +129,18 @@ pub fn PlainHotel.apply(edit self, action: Action) {
       :correcting
     }
     :begin(room) => @rooms[room].is_begun = true
-    :decide(room, missed, noticed) => @decide(room, missed, noticed)
+    :decide(room, marks) => @decide(room, marks)
+    :report(_, room, is_serious) => {
+      @repairs.push(PlainRepair { room, is_serious })
+      if is_serious and @rooms[room].status is :ready { @rooms[room].status = :awaiting_repair }
+    }
+    :close_repair(repair) => {
+      if @repairs[repair].closed_at is none { @repairs[repair].closed_at = @now }
+      room = @repairs[repair].room
+      if @rooms[room].status is :awaiting_repair and not @has_serious_repair(room) {
+        @rooms[room].status = :waiting
+      }
+    }
     :move_room(room, :check_in) => @rooms[room] = PlainRoom { status: :occupied }
     :move_room(room, :close) => @rooms[room] = PlainRoom { status: :out_of_service }
     :move_room(room, _) => @rooms[room] = PlainRoom {}
@@ -128,6 +154,25 @@ pub fn PlainHotel.apply(edit self, action: Action) {
   if action is :switch_safety(task) | :switch_retired(task) { @hold_back_for(task) }
 }
 
+pub fn PlainHotel.open_repairs(self, room: Int) -> List<PlainRepair> {
+  @repairs.filter(repair => repair.room == room and repair.closed_at is none)
+}
+
+pub fn PlainHotel.has_serious_repair(self, room: Int) -> Bool {
+  @open_repairs(room).any(repair => repair.is_serious)
+}
+
+pub fn PlainHotel.is_under_repair(self, room: Int, task: Int) -> Bool {
+  @open_repairs(room).any(repair => repair.task == task)
+}
+
+// The open repairs and the closed ones, as the Repairs page lists them.
+pub fn PlainHotel.repair_lists(self) -> (List<PlainRepair>, List<PlainRepair>) {
+  open = @repairs.filter(repair => repair.closed_at is none)
+  closed = @repairs.filter(repair => repair.closed_at is not none).sorted_by(repair => -(repair.closed_at else 0))
+  (open.filter(it => it.is_serious) + open.filter(it => not it.is_serious), closed[..min(closed.size, 20)])
+}
+
 pub fn PlainHotel.count_held_by(self, action: Action) -> Int {
   if action is not :add_task(_) | :switch_safety(_) | :switch_retired(_) { return 0 }
   var after = copy self
@@ -138,15 +183,16 @@ pub fn PlainHotel.count_held_by(self, action: Action) -> Int {
 fn PlainHotel.hold_back_for(edit self, task: Int) {
   if not @tasks[task].is_safety or @tasks[task].is_retired { return }
   for edit room in @rooms {
-    if room.status is :ready and not room.looks.any(look => look.task == task and look.is_pass) {
+    if room.status is :ready and not room.looks.any(look => look.task == task and look.mark is :pass) {
       room.status = :waiting
+      room.is_held_back = true
     }
   }
 }
 
 // What the latest inspection sent back.
 pub fn PlainRoom.to_correct(self) -> List<Look> {
-  @looks.filter(look => look.round == @rounds.size - 1 and not look.is_pass)
+  @looks.filter(look => look.round == @rounds.size - 1 and look.mark is :miss)
 }
 
 fn PlainHotel.first_finish(self, student: Int) -> FirstFinish {
@@ -182,7 +228,7 @@ pub fn PlainHotel.sheet(self, room: Int) -> List<(Int, Reason)> {
   var due = List<(Int, Reason)>()
   for task in 0..@tasks.size {
     if @rooms[room].looks.last_where(look => look.task == task) is some(look) {
-      if not look.is_pass { due.push((task, look.reason)) }
+      if look.mark is not :pass { due.push((task, look.reason)) }
     } else if first.required.get(task) is some(reason) {
       due.push((task, reason))
     } else if spot_checks.has(task) {
@@ -205,15 +251,21 @@ pub fn PlainHotel.looked_at(self, room: Int, noticed: Int?) -> List<(Int, Reason
   tasks
 }
 
-fn PlainHotel.decide(edit self, room: Int, missed: [Int], noticed: Int?) {
+// A task can't pass while its repair is open, so it's marked again.
+pub fn PlainHotel.mark_for(self, room: Int, task: Int, marks: Marks) -> Mark {
+  if marks.missed.has(task) or marks.noticed == task { return :miss }
+  if marks.broken.has(task) or @is_under_repair(room, task) { :repair } else { :pass }
+}
+
+fn PlainHotel.decide(edit self, room: Int, marks: Marks) {
   was = copy @rooms[room]
   (some(first), some(holder)) = (was.first, was.student) else panic("it has been finished")
-  looks = @looked_at(room, noticed).map(((task, reason)) => {
+  looks = @looked_at(room, marks.noticed).map(((task, reason)) => {
     is_correction = was.looks.any(look => look.task == task)
     Look {
       task,
       reason,
-      is_pass: not missed.has(task) and noticed != task,
+      mark: @mark_for(room, task, marks),
       students: if is_correction { [holder] } else { was.finishers },
       is_correction,
       round: was.rounds.size,
@@ -222,7 +274,15 @@ fn PlainHotel.decide(edit self, room: Int, missed: [Int], noticed: Int?) {
     }
   })
 
-  was_right = looks.all(look => look.is_pass)
+  for look in looks {
+    if look.mark is :repair and not @is_under_repair(room, look.task) {
+      @repairs.push(PlainRepair { room, is_serious: true, task: look.task })
+    }
+  }
+
+  var status = Status.ready
+  if @has_serious_repair(room) { status = :awaiting_repair }
+  if looks.any(look => look.mark is :miss) { status = :correcting }
   if was.rounds.is_empty() {
     @outcomes.push(Outcome { students: was.finishers, room, looks })
   }
@@ -230,8 +290,9 @@ fn PlainHotel.decide(edit self, room: Int, missed: [Int], noticed: Int?) {
   @history.extend(looks)
   @rooms[room] = PlainRoom {
     ..was,
-    status: if was_right { :ready } else { :correcting },
+    status,
     is_begun: false,
+    is_held_back: false,
     looks: was.looks + looks,
     rounds: was.rounds + [if was.rounds.is_empty() { was.finishers } else { [holder] }],
   }
@@ -253,9 +314,9 @@ pub data PlainStanding { was_missed_last_time: Bool, run: Int, passes: Int, miss
 pub fn PlainHotel.standing(self, student: Int, task: Int) -> PlainStanding {
   looks = @history.filter(look => look.students.has(student) and look.task == task)
   passes = looks.filter(
-    look => look.is_pass and not look.is_correction and look.students.all(it => it == student)
+    look => look.mark is :pass and not look.is_correction and look.students.all(it => it == student)
   )
-  misses = looks.filter(look => not look.is_pass)
+  misses = looks.filter(look => look.mark is :miss)
   run = passes.count(pass => misses.all(miss => miss.found_at < pass.finished_at))
   PlainStanding {
     was_missed_last_time: run == 0 and not misses.is_empty(),

@@ -15,8 +15,11 @@ import ./inspecting { Finding }
 import ./jobs { Holder }
 import ./main { play }
 import ./people { invited }
-import ./plain_hotel { Action, Look, PlainHotel, PlainRoom, PlainStanding, PlainTask }
+import ./plain_hotel {
+  Action, Look, Marks, PlainHotel, PlainRepair, PlainRoom, PlainStanding, PlainTask,
+}
 import ./progress
+import ./repairs { ListedRepair }
 import ./results { Report }
 import ./sheets { Sheet }
 
@@ -53,6 +56,15 @@ type Case =
   | taken_back_after_being_held_back
   | taken_back_too_late
   | held_back
+  | ready_room_awaits_repair
+  | inspected_room_awaits_repair
+  | repair_among_misses
+  | marked_again_while_open
+  | passed_after_repair
+  | missed_after_repair
+  | ended_while_awaiting_repair
+  | queued_after_repair
+  | closed_twice
 
 const names = ["ann", "bo"]
 const numbers = ["101", "102", "103"]
@@ -65,6 +77,7 @@ type Shift {
   students: List<(TestClient, Text)>,
   titles: List<Text> = ["Alarm", "Bed", "Towels"],
   job_ids: List<Text> = ["none", "none", "none"],
+  repair_ids: List<Text> = [],
   plain: PlainHotel,
   met: Set<Case> = Set(),
 }
@@ -83,13 +96,19 @@ fn work_shift(seed: u32, shortest: Int, longest: Int) -> Set<Case> {
   }
 
   while shift.plain.now < (if shift.met.size < Case.all.size { longest } else { shortest }) {
-    action = any_action(edit rng, shift.titles.size)
+    action = any_action(edit rng, shift.plain)
     is_allowed = shift.plain.allows(action)
 
     // Most actions don't suit their room, so only some of those are sent.
     if not is_allowed and rng.below(8) > 0 { continue }
     shift.send(action) catch refusal {
-      expect not is_allowed and refusal.kind is :invalid | :not_found
+      expect not is_allowed
+      expect if action is :report(_, _, _) {
+        refusal.kind is :forbidden
+      } else {
+        refusal.kind is :invalid | :not_found
+      }
+
       if action is :take_back(student, room)
           and shift.plain.rooms[room].student == student
           and shift.plain.rooms[room].is_begun {
@@ -103,17 +122,21 @@ fn work_shift(seed: u32, shortest: Int, longest: Int) -> Set<Case> {
     shift.note_cases(action)
     shift.plain.apply(action)
     shift.compare_board()
-    if action is :decide(room, _, _) | :hand_over(_, room) { shift.compare_results(room) }
-    if action is :decide(_, _, _) | :restart { shift.compare_records() }
+    if action is :decide(room, _) | :hand_over(_, room) { shift.compare_results(room) }
+    if action is :decide(_, _) | :report(_, _, _) | :close_repair(_) | :restart {
+      shift.compare_records()
+      shift.compare_repairs()
+    }
   }
 
   shift.compare_records()
   shift.met
 }
 
-fn any_action(edit rng: random.Rng, task_count: Int) -> Action {
+fn any_action(edit rng: random.Rng, plain: PlainHotel) -> Action {
+  task_count = plain.tasks.size
   (student, room, task) = (rng.below(names.size), rng.below(numbers.size), rng.below(task_count))
-  match rng.below(204) {
+  match rng.below(235) {
     0..=19 => :take_room(student, room)
     20..=29 => :assign(student, room)
     30..=33 => :give_up(student, room)
@@ -121,14 +144,25 @@ fn any_action(edit rng: random.Rng, task_count: Int) -> Action {
     44..=83 => :finish(student, room)
     84..=99 => :take_back(student, room)
     100..=107 => :begin(room)
-    108..=126 => :decide(room, [rng.below(task_count * 2), rng.below(task_count * 2)], none)
-    127..=131 => :decide(room, [], task)
+    108..=126 => :decide(room, Marks {
+      missed: [rng.below(task_count * 2), rng.below(task_count * 2)],
+      broken: [rng.below(task_count * 4)],
+    })
+    127..=131 => :decide(room, Marks { noticed: task })
     132..=191 => :move_room(room, Move.all[rng.below(Move.all.size)])
     192..=194 => :switch_safety(task)
     195..=196 => :switch_retired(task)
     197..=198 if task_count < most_tasks => :add_task(rng.below(2) == 0)
     197..=198 => :switch_safety(task)
     199..=202 => :move_clock(rng.below(240) - 120)
+    203..=205 => :report(student, room, rng.below(2) == 0)
+    206..=207 => :report(none, room, rng.below(2) == 0)
+    208..=213 => :close_repair(
+      plain.repairs.find_where(it => it.room == room and it.closed_at is none)
+        else plain.repairs.size
+    )
+    214 => :close_repair(rng.below(plain.repairs.size + 1))
+    215..=233 => :hand_over(student, room)
     else => :restart
   }
 }
@@ -151,15 +185,15 @@ fn Shift.send(edit self, action: Action) {
     :take_back(student, room) =>
       @students[student].0.send(Server.finishing.take_back(@job_ids[room]))
     :begin(room) => _ = @compared_sheet(room)
-    :decide(room, missed, noticed) => {
-      (sheet, listed) = (@compared_sheet(room), @instructor.send(Server.checklist.list()))
-      findings = @plain.looked_at(room, noticed).map(((task, _)) => Finding {
-        task_id: listed[task].id,
-        fault: if missed.has(task) or noticed == task { "Do it again." } else { none },
-      })
-
-      @instructor.send(Server.inspecting.decide(Seen.of(sheet), findings))
+    :decide(room, marks) => @decide(room, marks)
+    :report(student, room, is_serious) => {
+      reporter = if student is some(it) { @students[it].0 } else { @reception }
+      @repair_ids.push(
+        hotel.report_repair(reporter, numbers[room], if is_serious { :serious } else { :minor })
+      )
     }
+    :close_repair(repair) =>
+      @reception.send(Server.repairs.close(@repair_ids.get(repair) else "none"))
     :move_room(room, move) => {
       seen = Seen.of(hotel.tile_of(@reception, numbers[room]).state)
       @reception.send(Server.front_desk.move_room(seen, move))
@@ -178,6 +212,28 @@ fn Shift.send(edit self, action: Action) {
       kill()
       start([])
     }
+  }
+}
+
+fn Shift.decide(edit self, room: Int, marks: Marks) {
+  (sheet, listed) = (@compared_sheet(room), @instructor.send(Server.checklist.list()))
+  if @plain.sheet(room).any(it => @plain.is_under_repair(room, it.0)) {
+    expect @instructor.send(hotel.deciding(sheet)) fails e and e.message.contains("repair is open")
+  }
+
+  findings = @plain.looked_at(room, marks.noticed).map(((task, _)) => {
+    finding = Finding { task_id: listed[task].id, fault: none }
+    match @plain.mark_for(room, task, marks) {
+      :pass => finding
+      :miss => Finding { ..finding, fault: "Do it again." }
+      :repair if @plain.is_under_repair(room, task) => Finding { ..finding, needs_repair: true }
+      :repair => Finding { ..finding, needs_repair: true, repair_note: "It's broken." }
+    }
+  })
+
+  @instructor.send(Server.inspecting.decide(Seen.of(sheet), findings))
+  for repair in @instructor.send(Server.repairs.list()).open {
+    if not @repair_ids.has(repair.id) { @repair_ids.push(repair.id) }
   }
 }
 
@@ -209,9 +265,27 @@ fn Shift.compare_board(self) {
   // Reception can't see who has a room, or how it's going.
   for room, tile in @reception.send(Server.board.tiles()) {
     status = @plain.rooms[room].status
+    open = @plain.open_repairs(room)
+    expect (tile.repairs?.open else 0, tile.repairs?.serious else 0)
+      == (open.size, open.count(it => it.is_serious))
     expect tile.work is none
     expect tile.state.status
       == if status is :waiting | :correcting { Status.preparing } else { status }
+  }
+}
+
+fn Shift.compare_repairs(self) {
+  (shown, (open, closed)) = (@instructor.send(Server.repairs.list()), @plain.repair_lists())
+  expect shown.open.map(it => @as_plain(it)) == open
+  expect shown.closed.map(it => @as_plain(it))
+    == closed.map(it => PlainRepair { ..it, closed_at: none })
+}
+
+fn Shift.as_plain(self, repair: ListedRepair) -> PlainRepair {
+  PlainRepair {
+    room: numbers.find_where(it => it == repair.number) else panic("no such room"),
+    is_serious: repair.severity is :serious,
+    task: repair.task.map(title => @position(title)),
   }
 }
 
@@ -227,19 +301,21 @@ fn Shift.compare_results(self, room: Int) {
   expect @students[1 - student].0.send(Server.results.reports(id)) fails e and e.kind is :not_found
 }
 
-type Verdicts { passed: List<Int>, sent_back: List<Int> }
+type Verdicts { passed: List<Int>, sent_back: List<Int>, needed_repair: List<Int> }
 
 fn Shift.verdicts_in(self, report: Report) -> Verdicts {
   Verdicts {
     passed: report.passed.map(title => @position(title)),
     sent_back: report.sent_back.map(it => @position(it.details.title)),
+    needed_repair: report.needed_repair.map(title => @position(title)),
   }
 }
 
 fn verdicts_of(looks: [Look]) -> Verdicts {
   Verdicts {
-    passed: looks.filter(look => look.is_pass).map(look => look.task),
-    sent_back: looks.filter(look => not look.is_pass).map(look => look.task),
+    passed: looks.filter(look => look.mark is :pass).map(look => look.task),
+    sent_back: looks.filter(look => look.mark is :miss).map(look => look.task),
+    needed_repair: looks.filter(look => look.mark is :repair).map(look => look.task),
   }
 }
 
@@ -248,7 +324,8 @@ fn Shift.compare_records(self) {
     shown = client.send(Server.progress.of_student(id))
     outcomes = @plain.outcomes.filter(outcome => outcome.students.has(student))
     expect shown.totals.rooms == outcomes.size
-    expect shown.totals.right_first_time == outcomes.count(it => it.looks.all(look => look.is_pass))
+    expect shown.totals.right_first_time
+      == outcomes.count(it => it.looks.all(look => look.mark is not :miss))
     recent = outcomes[max(outcomes.size - 10, 0)..].reversed()
     expect shown.recent.map(it => it.number[..]) == recent.map(it => numbers[it.room])
     expect shown.recent.map(it => @verdicts_in(it.report))
@@ -264,10 +341,6 @@ fn Shift.compare_records(self) {
   }
 }
 
-fn was_held_back(room: PlainRoom) -> Bool {
-  not room.rounds.is_empty() and room.to_correct().is_empty()
-}
-
 // This is called before the plain hotel takes the action.
 fn Shift.note_cases(edit self, action: Action) {
   if action is :take_back(_, room) and not @plain.rooms[room].to_correct().is_empty() {
@@ -275,11 +348,13 @@ fn Shift.note_cases(edit self, action: Action) {
   }
 
   if @plain.count_held_by(action) > 0 { @met.add(:held_back) }
-  if action is :take_back(_, room) and was_held_back(@plain.rooms[room]) {
+  if action is :take_back(_, room) and @plain.rooms[room].is_held_back {
     @met.add(:taken_back_after_being_held_back)
   }
 
-  :decide(room, missed, noticed) = action else return
+  @note_repair_cases(action)
+  :decide(room, marks) = action else return
+  noticed = marks.noticed
   plain = @plain.rooms[room]
   first = plain.first else panic("it has been finished")
   was_handed_over = plain.student != first.student
@@ -290,7 +365,9 @@ fn Shift.note_cases(edit self, action: Action) {
   }
 
   for (task, reason) in @plain.sheet(room) {
-    is_pass = not missed.has(task) and noticed != task
+    mark = @plain.mark_for(room, task, marks)
+    if mark is :repair { continue }
+    is_pass = mark is :pass
     if plain.looks.any(look => look.task == task) {
       @met.add(if is_pass { :correction_passed } else { :correction_missed })
       if was_handed_over and not is_pass { @met.add(:correction_missed_after_handover) }
@@ -300,7 +377,7 @@ fn Shift.note_cases(edit self, action: Action) {
     missed_since = @plain.history.any(
       look => look.task == task
         and look.students.has(first.student)
-        and not look.is_pass
+        and look.mark is :miss
         and look.found_at > first.at
     )
     if is_pass and missed_since { @met.add(:earlier_work_passed_after_miss) }
@@ -322,5 +399,36 @@ fn Shift.note_cases(edit self, action: Action) {
     }
 
     if @plain.tasks[task].is_retired { @met.add(:retired_since_draw) }
+  }
+}
+
+fn Shift.note_repair_cases(edit self, action: Action) {
+  if action is :close_repair(repair) and @plain.repairs[repair].closed_at is not none {
+    @met.add(:closed_twice)
+  }
+
+  var after = copy @plain
+  after.apply(action)
+  for room in 0..numbers.size {
+    match (@plain.rooms[room].status, after.rooms[room].status) {
+      (:ready, :awaiting_repair) => @met.add(:ready_room_awaits_repair)
+      (:waiting, :awaiting_repair) => @met.add(:inspected_room_awaits_repair)
+      (:awaiting_repair, :waiting) => @met.add(:queued_after_repair)
+      (:awaiting_repair, :to_prepare | :out_of_service) => @met.add(:ended_while_awaiting_repair)
+      else => {}
+    }
+  }
+
+  :decide(room, marks) = action else return
+  for (task, _) in @plain.sheet(room) {
+    needed_repair =
+      @plain.rooms[room].looks.last_where(it => it.task == task)?.mark is some(:repair)
+    match @plain.mark_for(room, task, marks) {
+      :pass if needed_repair => @met.add(:passed_after_repair)
+      :miss if needed_repair => @met.add(:missed_after_repair)
+      :repair if @plain.is_under_repair(room, task) => @met.add(:marked_again_while_open)
+      :repair if after.rooms[room].status is :correcting => @met.add(:repair_among_misses)
+      else => {}
+    }
   }
 }

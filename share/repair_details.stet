@@ -1,8 +1,8 @@
 // What someone says when they report a repair.
 
 pub table Severity | title: Str | effect: Str {
-  serious | "Serious" | "No guest is checked in until it's repaired."
-  minor | "Minor" | "The room can still be used."
+  serious          | "Serious"  | "No guest is checked in until it's repaired."
+  minor            | "Minor"    | "The room can still be used."
 }
 
 pub type RepairNote = Text

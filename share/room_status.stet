@@ -1,14 +1,14 @@
 // Where a room stands, as the board shows it.
 
-pub table Status | title: Str {
-  to_prepare     | "To prepare"
-  preparing      | "Being prepared"
-  waiting        | "To inspect"
-  correcting     | "Sent back"
+pub table Status  | title: Str {
+  to_prepare      | "To prepare"
+  preparing       | "Being prepared"
+  waiting         | "To inspect"
+  correcting      | "Sent back"
   awaiting_repair | "Awaiting repair"
-  ready          | "Ready"
-  occupied       | "Occupied"
-  out_of_service | "Out of service"
+  ready           | "Ready"
+  occupied        | "Occupied"
+  out_of_service  | "Out of service"
 }
 
 pub fn floor_name(floor: Int) -> Text {
@@ -26,7 +26,7 @@ pub table Move  | title: Str {
 
 pub table is_possible(move: Move, status: Status) -> Bool {
   :check_in or :prepare_again | :ready                => true
-  :prepare_again or :close | :awaiting_repair => true
+  :prepare_again or :close    | :awaiting_repair      => true
   :check_out                  | :occupied             => true
   :reopen                     | :out_of_service       => true
   :close                      | :to_prepare or :ready => true

@@ -74,10 +74,10 @@ pub fn room_status(db: State, user: User, saved: Room) -> (Status, Moment) {
 }
 
 pub table status_of(stage: Stage) -> Status {
-  :preparing  => :preparing
-  :waiting    => :waiting
-  :correcting => :correcting
-  :ready      => :ready
+  :preparing       => :preparing
+  :waiting         => :waiting
+  :correcting      => :correcting
+  :ready           => :ready
   :awaiting_repair => :awaiting_repair
 }
 

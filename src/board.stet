@@ -15,7 +15,14 @@ pub data RepairCounts { open: Int, serious: Int }
 
 // `work` is only there for instructors, and for the student who has the room. `repairs` is only
 // there for reception and instructors.
-pub data Tile { state: RoomState, number: Text, floor: Int, is_guest_waiting: Bool, work: Work?, repairs: RepairCounts? }
+pub data Tile {
+  state: RoomState,
+  number: Text,
+  floor: Int,
+  is_guest_waiting: Bool,
+  work: Work?,
+  repairs: RepairCounts?,
+}
 
 // Every room, by floor and then by number.
 export query tiles(user: User, db: State) -> List<Tile> {

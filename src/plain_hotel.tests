@@ -86,12 +86,14 @@ pub fn PlainHotel.allows(self, action: Action) -> Bool {
     :take_room(_, room) | :assign(_, room) => @rooms[room].status is :to_prepare
     :give_up(student, room) => @rooms[room].student == student and @rooms[room].first is none
     :hand_over(_, room) => @rooms[room].status is :preparing | :correcting
-    :finish(student, room) => @rooms[room].student == student and @rooms[room].status is not :ready | :awaiting_repair
+    :finish(student, room) =>
+      @rooms[room].student == student and @rooms[room].status is not :ready | :awaiting_repair
     :take_back(student, room) => @rooms[room].student == student
       and @rooms[room].status is :waiting
       and not @rooms[room].is_begun
     :begin(room) | :decide(room, _) => @rooms[room].status is :waiting
-    :report(student, room, _) => student is none or (@rooms[room].student == student and @rooms[room].status is not :ready)
+    :report(student, room, _) =>
+      student is none or (@rooms[room].student == student and @rooms[room].status is not :ready)
     :close_repair(repair) => repair < @repairs.size
     :move_room(room, move) => match @rooms[room].status {
       :ready => move is :check_in | :prepare_again | :close
@@ -169,8 +171,13 @@ pub fn PlainHotel.is_under_repair(self, room: Int, task: Int) -> Bool {
 // The open repairs and the closed ones, as the Repairs page lists them.
 pub fn PlainHotel.repair_lists(self) -> (List<PlainRepair>, List<PlainRepair>) {
   open = @repairs.filter(repair => repair.closed_at is none)
-  closed = @repairs.filter(repair => repair.closed_at is not none).sorted_by(repair => -(repair.closed_at else 0))
-  (open.filter(it => it.is_serious) + open.filter(it => not it.is_serious), closed[..min(closed.size, 20)])
+  closed = @repairs
+    .filter(repair => repair.closed_at is not none)
+    .sorted_by(repair => -(repair.closed_at else 0))
+  (
+    open.filter(it => it.is_serious) + open.filter(it => not it.is_serious),
+    closed[..min(closed.size, 20)],
+  )
 }
 
 pub fn PlainHotel.count_held_by(self, action: Action) -> Int {
@@ -183,7 +190,8 @@ pub fn PlainHotel.count_held_by(self, action: Action) -> Int {
 fn PlainHotel.hold_back_for(edit self, task: Int) {
   if not @tasks[task].is_safety or @tasks[task].is_retired { return }
   for edit room in @rooms {
-    if room.status is :ready and not room.looks.any(look => look.task == task and look.mark is :pass) {
+    if room.status is :ready
+        and not room.looks.any(look => look.task == task and look.mark is :pass) {
       room.status = :waiting
       room.is_held_back = true
     }

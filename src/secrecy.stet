@@ -131,8 +131,13 @@ pub fn set_guest_waiting(twins: Twins, user: User, id: Text, is_waiting: Bool) -
   twins.write_alike((db, _) => front_desk.set_guest_waiting(user, edit db, id, is_waiting))
 }
 
-pub fn report_repair(twins: Twins, user: User, id: Text, note: RepairNote, severity: Severity) -> Holds
-    fails nothing {
+pub fn report_repair(
+  twins: Twins,
+  user: User,
+  id: Text,
+  note: RepairNote,
+  severity: Severity,
+) -> Holds fails nothing {
   claim result
 
   twins.write_alike((db, tx) => repairs.report(user, edit db, edit tx, id, note, severity))

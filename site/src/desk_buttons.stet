@@ -17,7 +17,8 @@ pub view DeskButtons(tile: Tile) {
     seen = calls.Seen.of(tile.state)
 
     // These can't be undone without a whole preparation and inspection.
-    needs_asking = move is :check_out or (@status is :ready | :awaiting_repair and move is not :check_in)
+    needs_asking =
+      move is :check_out or (@status is :ready | :awaiting_repair and move is not :check_in)
     question = "Room {tile.number} will need preparing again"
     if not needs_asking or await dialog.confirm(question, accept: move.title) {
       await Server.front_desk.move_room(seen, move)
@@ -50,6 +51,9 @@ pub view DeskButtons(tile: Tile) {
     }
   </menus.Menu>
   if @is_reporting {
-    <RepairDialog rooms={[RoomChoice { id: tile.state.id, number: tile.number }]} on.close={@is_reporting = false}/>
+    <RepairDialog
+      rooms={[RoomChoice { id: tile.state.id, number: tile.number }]}
+      on.close={@is_reporting = false}
+    />
   }
 }

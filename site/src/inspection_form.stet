@@ -51,7 +51,8 @@ pub view InspectionForm(number: Str, sheet: Sheet, steps: List<Step>) {
   live has_corrections = sheet.checks.any(check => check.sent_back_for is not none)
   live marked = @checks.count(check => @markings.has(check.task_id))
   live sent_back = @markings.count((_, marking) => marking.mark is :send_back)
-  live awaits_repair = sheet.has_serious_repair or @markings.any((_, marking) => marking.mark is :needs_repair)
+  live awaits_repair =
+    sheet.has_serious_repair or @markings.any((_, marking) => marking.mark is :needs_repair)
 
   fn set_marking(task_id: Text, title: Title, mark: Mark, note: Text) {
     @stored.change(it => it[task_id] = Marking { title, mark, note })

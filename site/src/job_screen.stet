@@ -91,7 +91,9 @@ view RepairNotice(job: Summary) {
       <p>"The room was awaiting repair, and has since moved on. Its results still count."</p>
     } else {
       <h2>"Waiting for a repair"</h2>
-      <p>"There's nothing to correct. An instructor looks at the room once its serious repairs are closed."</p>
+      <p>
+        "There's nothing to correct. An instructor looks at the room once its serious repairs are closed."
+      </p>
     }
     <a class="button primary" href="/">"Back to the board"</a>
   </div>
@@ -131,7 +133,10 @@ view JobHeader(job: Summary) {
     }
   </header>
   if @is_reporting {
-    <RepairDialog rooms={[RoomChoice { id: job.room_id, number: job.number }]} on.close={@is_reporting = false}/>
+    <RepairDialog
+      rooms={[RoomChoice { id: job.room_id, number: job.number }]}
+      on.close={@is_reporting = false}
+    />
   }
   if @is_handing_over {
     <StudentDialog

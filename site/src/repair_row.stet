@@ -8,7 +8,9 @@ pub view RepairRow(repair: ListedRepair, children: view()) {
     <div class="lines">
       <div class="row">
         <strong>"Room {repair.number}"</strong>
-        <span class="badge" class.danger={repair.severity is :serious and repair.closed_at is none}>{repair.severity.title}</span>
+        <span class="badge" class.danger={repair.severity is :serious and repair.closed_at is none}>
+          {repair.severity.title}
+        </span>
       </div>
       <p class="note">{repair.note}</p>
       if repair.task is some(title) { <small class="muted for-task">"Task: {title}"</small> }

@@ -16,7 +16,9 @@ view RepairsScreen() at "/repairs" in Shell {
   <header>
     <hgroup>
       <h1>"Repairs"</h1>
-      <p>"A serious repair keeps new guests out until it's closed and an instructor releases the room."</p>
+      <p>
+        "A serious repair keeps new guests out until it's closed and an instructor releases the room."
+      </p>
     </hgroup>
     <button class="primary" disabled={@tiles.is_empty()} on.click={@is_reporting = true}>
       <Icon name={icons.wrench}/>"Report a repair"

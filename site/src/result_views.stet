@@ -62,7 +62,9 @@ pub view ReportRow(heading: Str, report: Report) {
         <p class="fault"><b>"{correction.details.title}: "</b>{correction.fault}</p>
       }
       if not report.needed_repair.is_empty() {
-        <p class="broken is-awaiting_repair"><b>"Needed repair: "</b>{report.needed_repair.join(", ")}</p>
+        <p class="broken is-awaiting_repair">
+          <b>"Needed repair: "</b>{report.needed_repair.join(", ")}
+        </p>
       }
       if not report.passed.is_empty() {
         <small class="muted passed">"Passed: {report.passed.join(", ")}"</small>

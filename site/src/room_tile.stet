@@ -12,14 +12,14 @@ import ./student_dialog { StudentDialog }
 
 // What happened at the time that a tile shows.
 table start_of(status: Status) -> Str {
-  :to_prepare     => "Put on the board"
-  :preparing      => "Work began"
-  :waiting        => "Joined the queue"
-  :correcting     => "Sent back"
+  :to_prepare      => "Put on the board"
+  :preparing       => "Work began"
+  :waiting         => "Joined the queue"
+  :correcting      => "Sent back"
   :awaiting_repair => "Held for repair"
-  :ready          => "Released"
-  :occupied       => "Checked in"
-  :out_of_service => "Taken out of service"
+  :ready           => "Released"
+  :occupied        => "Checked in"
+  :out_of_service  => "Taken out of service"
 }
 
 pub view RoomTile(tile: Tile, duties: List<Duty>) {
@@ -39,8 +39,12 @@ pub view RoomTile(tile: Tile, duties: List<Duty>) {
     }
     if tile.repairs is some(repairs) {
       <a class="repairs" href="/repairs">
-        <span class="badge"><Icon name={icons.wrench}/>{repairs.open.with_noun("repair", "repairs")}</span>
-        if repairs.serious > 0 { <span class="badge danger">"{repairs.serious} serious"</span> }
+        <span class="badge">
+          <Icon name={icons.wrench}/>{repairs.open.with_noun("repair", "repairs")}
+        </span>
+        if repairs.serious > 0 {
+          <span class="badge danger">"{repairs.serious} serious"</span>
+        }
       </a>
     }
     <div class="buttons">

@@ -8,23 +8,24 @@ pub data RoomChoice { key id: Text, number: Text }
 
 // This asks which room it is, unless there's just one.
 pub view RepairDialog(rooms: List<RoomChoice>, on.close) {
+  var chosen_id: Text = if rooms is [room] { room.id } else { "" }
+
   <dialog.Dialog aria-label="Report a repair" on.close={on.close()}>
     <form
       data-never-store=""
       on.submit={
-        _ = await Server.repairs.report(form)
+        _ = await Server.repairs.report(@chosen_id, form)
         toasts.show("The repair was reported.")
         await on.close()
       }
     >
       if rooms is [room] {
         <h2>"Report a repair in room {room.number}"</h2>
-        <input type="hidden" name="room_id" value={room.id}/>
       } else {
         <h2>"Report a repair"</h2>
         <label>
           "Room"
-          <select name="room_id" required>
+          <select value={edit @chosen_id} required>
             <option value="">"Choose a room"</option>
             for room in rooms { <option value={room.id}>{room.number}</option> }
           </select>
@@ -35,7 +36,13 @@ pub view RepairDialog(rooms: List<RoomChoice>, on.close) {
         <legend>"How bad is it?"</legend>
         for severity in Severity.all {
           <label class="severity">
-            <input type="radio" name="severity" value={severity.name} aria-label={severity.title} required/>
+            <input
+              type="radio"
+              name="severity"
+              value={severity.name}
+              aria-label={severity.title}
+              required
+            />
             <span><b>"{severity.title}. "</b>{severity.effect}</span>
           </label>
         }

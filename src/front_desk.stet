@@ -26,6 +26,9 @@ export mutation move_room(
   refusal: Text = "Room {room.number} is now marked “{status.title}”, so nothing was changed."
   seen.check_unchanged(RoomState { id, status, since }, refusal)
   if not is_possible(move, status) { fail calls.invalid(refusal) }
+  if room.use is :assigned(job_id) and db.saved_job(job_id).room_id != id {
+    panic("a room's job is for that room")
+  }
 
   is_guest_waiting = room.is_guest_waiting and move is :prepare_again
   db.rooms.put(id, Room { ..room, use: use_after(move), since: tx.now, is_guest_waiting })

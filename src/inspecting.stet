@@ -59,24 +59,45 @@ export mutation decide(
     db.jobs.row(seen.value.job_id)?.stage is some(:correcting | :awaiting_repair)
   }
 
+  // The rules about records rest on these two.
+  spec job_id = seen.value.job_id
+  claim if succeeds {
+    db.has_faults_as_misses((old db).jobs.row(job_id), db.jobs.row(job_id))
+  }
+
+  claim if succeeds {
+    every student_id: Text {
+      every task_id: Text {
+        is_same_record(old db, db, student_id, task_id)
+          or (state.has_gained(old db, db, student_id, task_id) is some(gained)
+            and (not gained
+              or state.is_own_pass(
+                (old db).jobs.row(job_id),
+                db.jobs.row(job_id),
+                student_id,
+                task_id,
+              )))
+      }
+    }
+  }
+
   id = seen.value.job_id
   var job = access.job_to_inspect(db, instructor, id)
   finish = job.first_finish else panic("only a finished room is inspected")
   due = sheet_for(db, instructor, id, job)
-  seen.check_unchanged(
-    due,
-    if seen.value.checks == due.checks {
-      "This room's repairs have changed. Look through them again."
-    } else {
-      "The tasks to inspect have changed. Look through them again."
-    },
-  )
+  check_as_seen(seen, due)
 
   verdicts = verdicts_on(db, due, findings)
   spec (before, was, given) = (db, job, verdicts)
+  open_repairs(edit db, edit tx, instructor, job.room_id, due, findings)
+  prove every room_id: Text {
+    if room_id != job.room_id {
+      db.is_under_repair(room_id) == before.is_under_repair(room_id)
+    }
+  }
+
   stamp = db.new_stamp(tx.now)
   add_to_records(edit db, instructor, job, finish, verdicts, stamp)
-  open_repairs(edit db, edit tx, instructor, job.room_id, due, findings)
 
   is_first = job.inspections.is_empty()
   job.add_inspection(
@@ -90,6 +111,11 @@ export mutation decide(
     },
     db.has_serious_repair(job.room_id),
   )
+
+  prove if findings.any(finding => finding.fault is not none) { job.stage is :correcting }
+  prove if findings.any(finding => finding.needs_repair) {
+    job.stage is :correcting | :awaiting_repair
+  }
 
   // A room is only ready if all that was on its sheet has passed, and that leaves nothing out.
   prove if job.stage is :ready {
@@ -114,7 +140,22 @@ export mutation decide(
 
   db.jobs.put(id, job)
   prove if before.has_safe_ready_rooms() { db.has_safe_ready_rooms() }
+  prove if before.has_stages_that_fit_repairs() and before.has_one_job_per_room() {
+    db.has_stages_that_fit_repairs()
+  }
+
+  prove every verdict in given { state.fits_repairs(before, db, was.room_id, verdict) }
   prove every verdict in given { db.has_fault_as_miss(was, verdict) }
+}
+
+fn check_as_seen(seen: Seen<Sheet>, due: Sheet) {
+  changed = if seen.value.checks == due.checks {
+    "This room's repairs"
+  } else {
+    "The tasks to inspect"
+  }
+
+  seen.check_unchanged(due, "{changed} have changed. Look through them again.")
 }
 
 spec fn are_as_found(verdicts: [Verdict], findings: [Finding]) -> Bool {
@@ -128,6 +169,12 @@ spec fn are_as_found(verdicts: [Verdict], findings: [Finding]) -> Bool {
 fn verdicts_on(db: State, due: Sheet, findings: [Finding]) -> List<Verdict> {
   claim if succeeds { are_as_found(result, findings) }
   claim if succeeds { result.all_distinct(verdict => verdict.task_id) }
+  claim if succeeds {
+    every verdict in result {
+      not (verdict.is_pass() and due.tasks_under_repair.has(verdict.task_id))
+    }
+  }
+
   claim if succeeds {
     every check in due.checks {
       any verdict in result { verdict.task_id == check.task_id }
@@ -183,7 +230,17 @@ fn open_repairs(
   due: Sheet,
   findings: [Finding],
 ) {
-  for finding in findings {
+  proved require every task_id in due.tasks_under_repair {
+    db.is_task_under_repair(room_id, task_id)
+  }
+
+  claim has_only_opened(old db, db, instructor.id, room_id, due)
+  claim if succeeds { have_repairs(db, room_id, findings) }
+
+  for done, finding in findings {
+    invariant has_only_opened(old db, db, instructor.id, room_id, due)
+    invariant have_repairs(db, room_id, findings[..done])
+
     if not finding.needs_repair or due.tasks_under_repair.has(finding.task_id) { continue }
     note = finding.repair_note else fail calls.invalid("Say what needs repair.")
     db.repairs.insert(tx.new_id(), Repair {
@@ -194,6 +251,31 @@ fn open_repairs(
       reporter_id: instructor.id,
       reported_at: tx.now,
     })
+  }
+}
+
+spec fn have_repairs(db: State, room_id: Str, findings: [Finding]) -> Bool {
+  every finding in findings {
+    if finding.needs_repair { db.is_task_under_repair(room_id, finding.task_id) }
+  }
+}
+
+spec fn has_only_opened(
+  before: State,
+  after: State,
+  reporter_id: Str,
+  room_id: Str,
+  due: Sheet,
+) -> Bool {
+  every id: Text {
+    identical(after.repairs.row(id), before.repairs.row(id))
+      or (before.repairs.row(id) is none
+        and after.repairs.row(id) is some(repair)
+        and repair.room_id == room_id
+        and repair.reporter_id == reporter_id
+        and repair.closed is none
+        and repair.task_id is some(task_id)
+        and not due.tasks_under_repair.has(task_id))
   }
 }
 
@@ -208,6 +290,18 @@ fn add_to_records(
   proved require job.first_finish == finish and verdicts.all_distinct(it => it.task_id)
   claim if succeeds { has_added(old db, db, job, finish, verdicts, stamp) }
   claim if succeeds { has_added_no_more(old db, db, job, verdicts) }
+  claim if succeeds {
+    every student_id: Text {
+      every task_id: Text {
+        is_same_record(old db, db, student_id, task_id)
+          or (state.has_gained(old db, db, student_id, task_id) is some(gained)
+            and (not gained
+              or (finish.student_id == student_id
+                and job.also_finished_by.is_empty()
+                and any verdict in verdicts { verdict.task_id == task_id and verdict.is_pass() })))
+      }
+    }
+  }
 
   for done, verdict in verdicts {
     invariant has_added(old db, db, job, finish, verdicts[..done], stamp)

@@ -4,7 +4,7 @@ part of state
 
 // Each job that isn't over is the one that its room names. A room names only one, so it has only
 // one student.
-spec fn State.has_one_job_per_room(self) -> Bool {
+pub spec fn State.has_one_job_per_room(self) -> Bool {
   every id: Text {
     if @jobs.row(id) is some(job) and not job.stage.is_at_rest() {
       @rooms.row(job.room_id)?.use == Use.assigned(id)

@@ -117,10 +117,12 @@ fn records_follow_verdicts(before: State, after: State) -> Bool {
 
 // Whatever the counts say, a student is never left free of a task that they've just got wrong.
 fn faults_become_misses(before: State, after: State) -> Bool {
-  after.jobs.all_changes(before.jobs, (_, was, now) => {
-    (some(job), some(inspection)) = (was, new_inspection(was, now)) else return true
-    inspection.verdicts.all(verdict => after.has_fault_as_miss(job, verdict))
-  })
+  after.jobs.all_changes(before.jobs, (_, was, now) => after.has_faults_as_misses(was, now))
+}
+
+pub fn State.has_faults_as_misses(self, was: Job?, now: Job?) -> Bool {
+  (some(job), some(inspection)) = (was, new_inspection(was, now)) else return true
+  inspection.verdicts.all(verdict => @has_fault_as_miss(job, verdict))
 }
 
 pub fn State.has_fault_as_miss(self, job: Job, verdict: Verdict) -> Bool {
@@ -136,19 +138,28 @@ pub fn State.has_fault_as_miss(self, job: Job, verdict: Verdict) -> Bool {
 // room that they alone finished before its first inspection.
 fn trust_is_earned_alone(before: State, after: State) -> Bool {
   after.records.all_changes(before.records, ((student_id, task_id), _, _) => {
-    earlier = before.record_of(student_id, task_id) else return false
-    later = after.record_of(student_id, task_id) else return false
-    has_gained = (later.run > 0 and later.run > earlier.run)
-      or (earlier.was_missed_last_time() and not later.was_missed_last_time())
+    gained = has_gained(before, after, student_id, task_id) else return false
     has_no_pass = after.jobs.all_changes(before.jobs, (_, was, now) => {
-      (some(job), some(inspection)) = (was, new_inspection(was, now)) else return true
-      job.first_finish?.student_id != student_id
-        or not job.also_finished_by.is_empty()
-        or not inspection.verdicts.any(
-          it => it.task_id == task_id and it.fault is none and not it.needs_repair
-        )
+      not is_own_pass(was, now, student_id, task_id)
     })
 
-    not (has_gained and has_no_pass)
+    not (gained and has_no_pass)
   })
+}
+
+// This is none if the record has the wrong owner.
+pub fn has_gained(before: State, after: State, student_id: Str, task_id: Str) -> Bool? {
+  earlier = try before.record_of(student_id, task_id)
+  later = try after.record_of(student_id, task_id)
+  (later.run > 0 and later.run > earlier.run)
+    or (earlier.was_missed_last_time() and not later.was_missed_last_time())
+}
+
+pub fn is_own_pass(was: Job?, now: Job?, student_id: Str, task_id: Str) -> Bool {
+  (some(job), some(inspection)) = (was, new_inspection(was, now)) else return false
+  job.first_finish?.student_id == student_id
+    and job.also_finished_by.is_empty()
+    and inspection.verdicts.any(
+      it => it.task_id == task_id and it.fault is none and not it.needs_repair
+    )
 }

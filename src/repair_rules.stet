@@ -19,13 +19,6 @@ fn State.is_report_in_own_room(self, was: Repair?, now: Repair?, user_id: Str) -
     and job.stage is not :ready
 }
 
-fn repairs_keep_rooms(before: State, after: State) -> Bool {
-  after.repairs.all_new_values(before.repairs, it => it.room_id, id => after.rooms.has(id))
-    and after.rooms.all_changes(before.rooms, (id, _, now) => {
-      now is not none or after.repairs.count_by(it => it.room, id) == 0
-    })
-}
-
 // Whether all that this change does to a job is to have a ready room await a serious repair, or to
 // put it in the queue as its last one is closed.
 fn is_moved_by_repair(before: State, after: State, was: Job?, now: Job?) -> Bool {
@@ -55,16 +48,16 @@ fn releases_follow_repairs(before: State, after: State) -> Bool {
 fn verdicts_fit_repairs(before: State, after: State) -> Bool {
   after.jobs.all_changes(before.jobs, (_, was, now) => {
     (some(job), some(inspection)) = (was, new_inspection(was, now)) else return true
-    (earlier, later) =
-      (before.tasks_under_repair(job.room_id), after.tasks_under_repair(job.room_id))
-    inspection.verdicts.all(verdict => {
-      if verdict.needs_repair {
-        later.has(verdict.task_id)
-      } else {
-        verdict.fault is not none or not earlier.has(verdict.task_id)
-      }
-    })
+    inspection.verdicts.all(verdict => fits_repairs(before, after, job.room_id, verdict))
   })
+}
+
+pub fn fits_repairs(before: State, after: State, room_id: Str, verdict: Verdict) -> Bool {
+  if verdict.needs_repair {
+    return after.tasks_under_repair(room_id).has(verdict.task_id)
+  }
+
+  verdict.fault is not none or not before.tasks_under_repair(room_id).has(verdict.task_id)
 }
 
 fn opens_no_second_repair(before: State, after: State) -> Bool {

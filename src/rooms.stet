@@ -30,6 +30,10 @@ fn has_repairs(db: State, id: Str) -> Bool { db.repairs.count_by(it => it.room, 
 
 export mutation add(_: Staff, edit db: State, edit tx: Tx, numbers: Text, floor: Floor) {
   for number in room_numbers.parse(numbers) {
+    invariant every id: Text {
+      (old db).rooms.row(id) is none or db.rooms.row(id) is not none
+    }
+
     if db.rooms.find(it => it.number, unicode.name_key(number)) is not none {
       fail calls.invalid("There can't be two rooms called {number}.", field: "numbers")
     }
@@ -44,7 +48,9 @@ export mutation remove(_: Staff, edit db: State, id: Text) {
   }
 
   if has_repairs(db, id) {
-    fail calls.invalid("A repair has been reported in that room, so take it out of service instead.")
+    fail calls.invalid(
+      "A repair has been reported in that room, so take it out of service instead."
+    )
   }
 
   db.rooms.remove(id)

@@ -219,9 +219,15 @@ pub State is saved_state.Stored {
     )
     proved require kept_reports
 
-    kept_repaired_rooms =
-      tx.keeps_rule("a repair's room is never removed", repairs_keep_rooms(before, after))
-    proved require kept_repaired_rooms
+    keeps_repaired_rooms = rooms.all_changes(before.rooms, (id, _, now) => {
+      now is not none or repairs.count_by(it => it.room, id) == 0
+    })
+
+    kept_listed = tx.keeps_rule("a repair's room is never removed", keeps_repaired_rooms)
+    proved require kept_listed
+
+    names_room = repairs.all_new_values(before.repairs, it => it.room_id, id => rooms.has(id))
+    tx.guard_rule("a repair's room is on the list", names_room)
 
     stays_for_repair = jobs.all_changes(before.jobs, (_, was, now) => {
       was?.stage != Stage.awaiting_repair
@@ -258,9 +264,13 @@ pub State is saved_state.Stored {
     if not tx.skips_proof {
       proved require if before.has_one_job_per_room() { after.has_one_job_per_room() }
       proved require if before.has_one_job_per_room() { leaves_desk_alone }
+      proved require if before.has_one_job_per_room() { names_room }
       proved require if before.has_safe_ready_rooms() { after.has_safe_ready_rooms() }
       proved require if before.has_safe_ready_rooms() { only_safe_rooms }
-      proved require if before.has_stages_that_fit_repairs() { after.has_stages_that_fit_repairs() }
+      proved require if before.has_one_job_per_room() and before.has_stages_that_fit_repairs() {
+        after.has_stages_that_fit_repairs()
+      }
+
       proved require if before.has_stages_that_fit_repairs() { only_sound_rooms }
       proved require if before.lists_drawn_tasks() { after.lists_drawn_tasks() }
       proved require if before.lists_inspected_tasks() { after.lists_inspected_tasks() }

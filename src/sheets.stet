@@ -8,11 +8,23 @@ import ./state { Job, State }
 
 // If this is a second look at a task, it either `needed_repair`, or `sent_back_for` has the
 // instructor's note.
-pub data Check { key task_id: Text, details: TaskDetails, reason: Reason, sent_back_for: Text?, needed_repair: Bool = false }
+pub data Check {
+  key task_id: Text,
+  details: TaskDetails,
+  reason: Reason,
+  sent_back_for: Text?,
+  needed_repair: Bool = false,
+}
 
 // `round` is 1 for a room's first inspection. `has_serious_repair` is here so that nobody releases
 // a room that they meant to leave awaiting repair.
-pub data Sheet { job_id: Text, round: Int, checks: List<Check>, has_serious_repair: Bool, tasks_under_repair: List<Text> }
+pub data Sheet {
+  job_id: Text,
+  round: Int,
+  checks: List<Check>,
+  has_serious_repair: Bool,
+  tasks_under_repair: List<Text>,
+}
 
 // Whether this task still has to pass before the room is ready.
 pub spec fn is_due(db: State, job_id: Str, job: Job, task_id: Str) -> Bool {
@@ -37,6 +49,12 @@ pub fn sheet_for(db: State, instructor: User, job_id: Str, job: Job) -> Sheet {
     every check in result.checks { is_due(db, job_id, job, check.task_id) }
   }
 
+  claim if succeeds {
+    every task_id: Text {
+      result.tasks_under_repair.has(task_id) == db.is_task_under_repair(job.room_id, task_id)
+    }
+  }
+
   claim if succeeds { db.drawn(job_id) is not none }
   claim if succeeds { result.checks.all_distinct(check => check.task_id) }
 
@@ -55,10 +73,22 @@ pub fn sheet_for(db: State, instructor: User, job_id: Str, job: Job) -> Sheet {
     reason =
       reason_to_check(task, job, picks, was_missed(db, instructor, job, task.id)) else continue
     last = job.last_verdict(task.id)
-    checks.push(Check { task_id: task.id, details: task.details, reason, sent_back_for: last?.fault, needed_repair: last?.needs_repair == true })
+    checks.push(Check {
+      task_id: task.id,
+      details: task.details,
+      reason,
+      sent_back_for: last?.fault,
+      needed_repair: last?.needs_repair == true,
+    })
   }
 
-  Sheet { job_id, round: job.inspections.size + 1, checks, has_serious_repair: db.has_serious_repair(job.room_id), tasks_under_repair: db.tasks_under_repair(job.room_id) }
+  Sheet {
+    job_id,
+    round: job.inspections.size + 1,
+    checks,
+    has_serious_repair: db.has_serious_repair(job.room_id),
+    tasks_under_repair: db.tasks_under_repair(job.room_id),
+  }
 }
 
 // Whether anyone who has had the room missed this task last time.

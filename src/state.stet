@@ -203,6 +203,12 @@ pub data RepairIndexes {
 
 pub RepairIndexes is store.Indexes<Text, Repair> {
   fn add_keys(edit self, _id: Text, repair: Repair) {
+    claim every room_id: Text {
+      @open_and_serious.has(room_id)
+        == ((old @open_and_serious).has(room_id)
+          or (room_id == repair.room_id and repair.severity is :serious and repair.closed is none))
+    }
+
     @room.add(repair.room_id)
     if repair.closed is some(closing) {
       @closed.add(closing.stamp)

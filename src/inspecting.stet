@@ -149,12 +149,9 @@ export mutation decide(
 }
 
 fn check_as_seen(seen: Seen<Sheet>, due: Sheet) {
-  changed = if seen.value.checks == due.checks {
-    "This room's repairs"
-  } else {
-    "The tasks to inspect"
-  }
-
+  has_same_repairs = seen.value.has_serious_repair == due.has_serious_repair
+    and seen.value.tasks_under_repair == due.tasks_under_repair
+  changed = if has_same_repairs { "The tasks to inspect" } else { "This room's repairs" }
   seen.check_unchanged(due, "{changed} have changed. Look through them again.")
 }
 

@@ -98,6 +98,8 @@ export mutation close(user: User, edit db: State, edit tx: Tx, id: Text) {
 
 // A room at any other stage, or with no job, is left as it is.
 fn move_job(edit db: State, room_id: Str, from: Stage, to: Stage, now: Moment) {
+  proved require from.is_at_rest()
+
   :assigned(job_id) = access.room(db, room_id).use else return
   job = db.saved_job(job_id)
   if job.room_id != room_id { panic("a room's job is for that room") }

@@ -123,7 +123,7 @@ pub fn Job.finisher_ids(self) -> List<Text> {
 
 pub fn Job.add_inspection(edit self, inspection: Inspection, has_serious_repair: Bool) {
   require @first_finish is not none
-  require has_serious_repair or inspection.verdicts.all(it => not it.needs_repair)
+  proved require has_serious_repair or inspection.verdicts.all(it => not it.needs_repair)
   claim @first_finish == old @first_finish
   claim @inspections == old @inspections + [inspection]
   claim if @stage is :ready {

@@ -69,6 +69,8 @@ Repairs:
 - No two tasks have the same name, even if one is retired. Up to 100 rooms can be added at a time.
 - A repair is serious or minor, and has a note of up to 300 characters that isn't blank. Marking a task "Needs repair" again takes no note while its repair is open. Closing a repair that's already closed changes nothing.
 - Everyone sees "Awaiting repair" and its count. Reception or an instructor can take such a room out of service, or have it prepared again. Either ends that preparation, and its results stay.
+- A report lists the tasks that needed repair apart, and leaves them out of "2 of 3 passed".
+- Closing a repair asks first, since it can't be undone.
 - An open repair doesn't put its task on a later preparation's sheet.
 - If a sheet's room gains its first serious repair, or loses its last or a task's, the instructor is told before anything is saved. So nobody releases a room that they meant to leave awaiting repair.
 - Reception and instructors have a Repairs page. It lists the open repairs, serious before minor and then oldest first, and below them the twenty closed last, newest first, even if the clock has been set back. Their tiles show how many are open, and how many of those are serious.

@@ -248,9 +248,12 @@ fn work_a_shift(instructor: TestClient, student: TestClient, name: Str) {
   fault = inspecting.Fault.of("Try again, {name}.") else never
   instructor.send(hotel.deciding(sheet, missed: ["Alarm"], fault: fault))
   id = take_room(student, numbers[0])
-  _ = report_repair(student, numbers[0], :minor, RepairNote.of("{name} found a leak.") else never)
   student.send(Server.jobs.set_ticked(student.send(Server.jobs.steps(id))[0].task_id, id, true))
   _ = finished_room(student, numbers[1])
+  for number in numbers[..3] {
+    _ = report_repair(student, number, :minor, RepairNote.of("It leaks, says {name}.") else never)
+  }
+
   inspect(instructor, finished_room(student, numbers[3]))
   for move in [Move.check_in, Move.check_out] {
     instructor.send(

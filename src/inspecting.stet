@@ -11,14 +11,14 @@ import ./state { Finish, Inspection, Job, Repair, Stage, State, Verdict }
 
 pub type Fault = state.Fault
 
-// A task passes if it has no fault and needs no repair. `repair_note` is for the repair that this
-// opens, so it isn't used if the task already has one.
+// A task passes if it has no fault and needs no repair. `repair_note` is only used if this opens a
+// repair, which it doesn't if the task already has one.
 pub data Finding {
   task_id: Text,
   fault: Fault?,
   needs_repair: Bool = false,
   repair_note: RepairNote? = none,
-} where if needs_repair { fault is none } else { repair_note is none }
+} where not (needs_repair and fault is not none)
 
 // From here on the student can't take the room back, which would let them dodge a miss that they
 // saw coming.
@@ -165,6 +165,11 @@ spec fn are_as_found(verdicts: [Verdict], findings: [Finding]) -> Bool {
 
 fn verdicts_on(db: State, due: Sheet, findings: [Finding]) -> List<Verdict> {
   claim if succeeds { are_as_found(result, findings) }
+  claim if succeeds and findings.any(it => it.fault is not none) {
+    result.any(it => it.fault is not none)
+  }
+
+  claim if succeeds and findings.any(it => it.needs_repair) { result.any(it => it.needs_repair) }
   claim if succeeds { result.all_distinct(verdict => verdict.task_id) }
   claim if succeeds {
     every verdict in result {

@@ -125,6 +125,10 @@ pub fn Job.add_inspection(edit self, inspection: Inspection, has_serious_repair:
   require @first_finish is not none
   proved require has_serious_repair or inspection.verdicts.all(it => not it.needs_repair)
   claim (@stage is :correcting) == inspection.verdicts.any(it => it.fault is not none)
+  claim if inspection.verdicts.any(it => it.needs_repair) {
+    @stage is :correcting | :awaiting_repair
+  }
+
   claim @first_finish == old @first_finish
   claim @inspections == old @inspections + [inspection]
   claim if @stage is :ready {

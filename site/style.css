@@ -30,7 +30,7 @@ fieldset[name=code] { display: contents }
   padding: .75rem 1rem; border: 1px solid var(--border); border-radius: var(--radius);
   background: var(--card); box-shadow: 0 4px 18px #0002;
 }
-@media (width < 48rem) { .action-bar { bottom: 4.25rem } }
+@media (width <= 48rem) { .action-bar { bottom: 4.25rem } }
 
 /* An instructor's note about what to correct. */
 .fault { padding-inline-start: .75rem; border-inline-start: 3px solid var(--destructive); overflow-wrap: anywhere }

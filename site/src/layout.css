@@ -8,6 +8,11 @@
 .lobby aside p { max-width: 26rem; font-size: 1.15rem }
 .lobby main { place-self: center; width: min(27rem, 100%); padding: 1.5rem }
 
+/* On a tablet, an instructor's six links only fit without these. */
+@media (48rem < width < 64rem) {
+  nav :global(svg), .me .wide-only { display: none }
+}
+
 @media (width < 48rem) {
   .lobby { grid-template: auto 1fr / 1fr }
   .lobby aside { padding: 1.5rem }

@@ -1,12 +1,12 @@
 # Notes
 
 ## Open questions for the owner
-- **May a student's report name the task that needed repair?** Reports show that mark apart, but only instructors see which task a repair is for. So a report of a student's own work names the task and the instructor, and leaves out the repair's note. A list of repairs shows a student neither. If the room has one repair, they can still put the two together.
+- **What should undoing a check-in do if the room could no longer be ready?** The ticket says that it's "Ready" again. But in those ten minutes a serious repair can be reported or a safety task added, and the rules below then keep guests out. So the check-in is undone, and the room is "Awaiting repair" or "To inspect". Refusing would be as safe, but would cost a whole preparation.
 
 ## Rules that always hold
 Who may see and do what:
 - **A student** sees the board, takes a room that needs preparing, and declares their own rooms finished. They see their own results, and nobody else's, apart from what has to be corrected in a room that they have. They see the open repairs of a room that they have, and can report one there while it isn't ready.
-- **Reception** sees which rooms are ready, checks guests in and out, says when a guest is waiting, takes rooms out of service, and reports and closes repairs in any room. They see nobody's results, nor who has a room.
+- **Reception** sees which rooms are ready, checks guests in and out, undoes check-ins, says when a guest is waiting, takes rooms out of service, and reports and closes repairs in any room. They see nobody's results, nor who has a room.
 - **An instructor** lists the tasks and rooms, assigns rooms, inspects them, and sees every student's results. They can do reception's work, and invite students.
 - **An admin** is an instructor who also gives out roles. Nobody joins without an invitation. Only an admin sends again or withdraws an invitation that isn't a student's. The same goes for disabling or enabling someone who has yet to accept one, since disabling ends their link.
 
@@ -29,10 +29,16 @@ Rooms:
 - A guest is only checked in to a room that's ready, and has passed every task that's a safety task on the checklist at that moment.
 - When a safety task is added or restored, or a task is marked as safety, each ready room in which it hasn't passed goes back to "To inspect". Nothing is drawn again, what has passed stays passed, and only an instructor releases it, even if the mark is removed. Occupied rooms are left alone.
 
+Undoing a check-in:
+- Only a room's present check-in can be undone, only in its first ten minutes by the server's clock, and only by reception or an instructor, whoever made it. A refusal changes nothing.
+- It changes no draw, no verdict, and no student's record, totals or recent rooms.
+- The room is "Ready" as it was before, with the same time of release, the same student and any "Guest waiting" mark, apart from the next rule.
+- It's no way round a repair or a safety task. If a serious repair is open, the room is "Awaiting repair". Otherwise it's "To inspect" if one was reported and closed since the check-in, or if it hasn't passed a task that's now a safety task.
+
 Repairs:
 - No guest is checked in to a room that has an open serious repair, or that an instructor hasn't released since its last one was closed.
 - Reporting, marking or closing a repair never changes a student's record or a room's draw.
-- Repairs don't tell a student what was drawn before it's inspected, or tell reception who has a room. Only instructors see who reported a repair, or which task it's for.
+- Repairs don't tell a student what was drawn before it's inspected, or tell reception who has a room. Only instructors see who reported a repair, or which task it's for, except that a report of a student's own work names the task that needed repair and the instructor. It leaves out the repair's note.
 - A repair stays open, whatever happens to its room, until reception or an instructor closes it. It's never edited, reopened or removed, and its room can't be removed.
 - A ready room is "Awaiting repair" as soon as a serious repair is reported. So is a room whose inspection is saved with nothing sent back, while a serious repair is open. Any other room keeps its status, and a minor repair changes none.
 - A room that's awaiting repair can't be finished, taken back, handed over or inspected. When its last serious repair is closed it goes to "To inspect", and only an instructor releases it, even if its sheet is empty. Closing a repair changes no other status.
@@ -75,6 +81,9 @@ Repairs:
 - If a sheet's room gains its first serious repair, or loses its last or a task's, the instructor is told before anything is saved. So nobody releases a room that they meant to leave awaiting repair.
 - Reception and instructors have a Repairs page. It lists the open repairs, serious before minor and then oldest first, and below them the twenty closed last, newest first, even if the clock has been set back. Their tiles show how many are open, and how many of those are serious.
 - A room's open repairs are shown with its checklist, its corrections and its sheet, until that preparation is over.
+- For ten minutes after a check-in, its tile has "Undo check-in" for reception and instructors. That asks first, and says that it's only for a room that the guest hasn't used. If the room isn't then ready, they're told.
+- Each check-in has its own ten minutes, which a restart doesn't change. After them, a board that's already open may still have the button, and the refusal says to check the room out instead.
+- A check-in can't be undone while the server's clock is set back to before it, since its age is then unknown. Nor can one that was made by a build without "Undo check-in".
 - A tile's time says what happened then, as in "Released 5 minutes ago".
 - Anyone can ask for a new password for someone who has only been invited. That replaces the link with one that's mailed to the same address, and the role stays.
 - If a room changed hands under a build that saved only its first finisher, whoever has it counts as a finisher too if it was waiting for its first inspection, or was ready after just one.

@@ -4,7 +4,7 @@ import server/backend { Tx, User }
 import ../share/room_status { is_possible, Move }
 import ./access
 import ./board { RoomState }
-import ./state { Room, State, Use }
+import ./state { CheckIn, Room, State, Use }
 
 table use_after(move: Move) -> Use {
   :check_in                               => :occupied
@@ -31,7 +31,20 @@ export mutation move_room(
   }
 
   is_guest_waiting = room.is_guest_waiting and move is :prepare_again
-  db.rooms.put(id, Room { ..room, use: use_after(move), since: tx.now, is_guest_waiting })
+  check_in = if move is :check_in { new_check_in(edit db, edit tx, room) } else { none }
+  db.rooms.put(id, Room { ..room, use: use_after(move), since: tx.now, is_guest_waiting, check_in })
+}
+
+fn new_check_in(edit db: State, edit tx: Tx, room: Room) -> CheckIn {
+  :assigned(job_id) = room.use else panic("a ready room has a job")
+  CheckIn {
+    id: tx.new_id(),
+    at: tx.now,
+    stamp: db.new_stamp(tx.now),
+    job_id,
+    assigned_at: room.since,
+    was_guest_waiting: room.is_guest_waiting,
+  }
 }
 
 export mutation set_guest_waiting(user: User, edit db: State, id: Text, is_guest_waiting: Bool) {

@@ -1,7 +1,7 @@
 // The rules that every change has to follow. `stet prove` shows that no mutation can break one that
 // has a `proved require`. All of them are also checked as each change is saved.
-// inspection_rules.stet, record_rules.stet, repair_rules.stet and invariants.stet say what the
-// longer ones mean.
+// check_in_rules.stet, inspection_rules.stet, record_rules.stet, repair_rules.stet and
+// invariants.stet say what the longer ones mean.
 part of state
 
 pub State is saved_state.Stored {
@@ -56,6 +56,13 @@ pub State is saved_state.Stored {
     leaves_desk_alone = works_desk
       or rooms.all_changes(before.rooms, (_, was, now) => before.is_taking_or_giving_up(was, now))
     tx.guard_rule("a student can't work the front desk", leaves_desk_alone)
+
+    has_true_check_ins = rooms.all_changes(before.rooms, (_, was, now) => {
+      is_true_check_in(was, now, tx.now, last_stamp)
+    })
+
+    kept_check_ins = tx.keeps_rule("a check-in remembers what the room was", has_true_check_ins)
+    proved require kept_check_ins
 
     // Otherwise a room could be made ready by pointing it at some earlier job.
     starts_afresh = rooms.all_changes(before.rooms, (id, was, now) => {

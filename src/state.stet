@@ -1,5 +1,6 @@
 // What the server saves. Rows are held in memory, and each change is synced to a log on disk before
 // the reply is sent. rules.stet has the rules that every change has to follow.
+part check_in_rules
 part inspection_rules
 part invariants
 part older_jobs
@@ -31,6 +32,16 @@ pub type Floor = Int where -9 <= it <= 200, "Enter a floor from -9 to 200."
 // An assigned room has the id of its job, and stays assigned while it's ready or awaiting repair.
 pub type Use = to_prepare | assigned(Text) | occupied | out_of_service
 
+// A guest's arrival. The last three fields are what the room was until then, for undoing it.
+pub data CheckIn {
+  id: Text,
+  at: Moment,
+  stamp: Moment,
+  job_id: Text,
+  assigned_at: Moment,
+  was_guest_waiting: Bool,
+}
+
 // `since` is when its use last changed.
 pub data Room {
   number: RoomNumber,
@@ -38,7 +49,8 @@ pub data Room {
   use: Use = :to_prepare,
   since: Moment,
   is_guest_waiting: Bool = false,
-}
+  check_in: CheckIn? = none,  // An older build didn't save this.
+} where check_in is none or use is :occupied
 
 pub data RoomIndexes { number: store.Index<Text> }
 
@@ -251,9 +263,9 @@ pub type State {
 
 pub State is store.Tables
 
-// The time to save with a first finish, an inspection, a miss or the closing of a repair. Their
-// order says which passes clear a miss and what's recent, so stamps keep going up even if the clock
-// is set back. Don't show one.
+// The time to save with a first finish, an inspection, a miss, a check-in or the closing of a
+// repair. Their order says which passes clear a miss and what's recent, so stamps keep going up
+// even if the clock is set back. Don't show one.
 pub fn State.new_stamp(edit self, now: Moment) -> Moment {
   @last_stamp = max(now, @last_stamp + 1ms)
   @last_stamp

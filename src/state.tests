@@ -587,3 +587,34 @@ test "a repair changes no record or draw" {
   set_record(edit after, "ann", "bed", record)
   expect not repairs_spare_students(before, after)
 }
+
+const arrival = CheckIn {
+  id: "first",
+  at: Moment.epoch(),
+  stamp: Moment.epoch(),
+  job_id: "job",
+  assigned_at: Moment.epoch(),
+  was_guest_waiting: false,
+}
+
+fn occupy(edit db: State, check_in: CheckIn) {
+  db.rooms.put("101", Room { ..room(:occupied), check_in })
+}
+
+test "a check-in remembers what the room was, and is never edited" {
+  var before = hotel_with_draw(["alarm"])
+  release(edit before, ["alarm"])
+  expect broken(before, "rex", db => occupy(edit db, arrival)) == ""
+  later = Moment.epoch() + 1m
+  forged = each(
+    CheckIn { ..arrival, at: later },
+    CheckIn { ..arrival, stamp: later },
+    CheckIn { ..arrival, job_id: "another" },
+    CheckIn { ..arrival, assigned_at: later },
+    CheckIn { ..arrival, was_guest_waiting: true },
+  )
+
+  expect broken(before, "rex", db => occupy(edit db, forged)).contains("what the room was")
+  occupy(edit before, forged)
+  expect broken(before, "rex", db => occupy(edit db, arrival)).contains("what the room was")
+}

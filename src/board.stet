@@ -1,6 +1,6 @@
 // The board, which shows everyone where each room stands.
 import extra/text_order
-import server/backend { User }
+import server/backend { Now, User }
 import ../share/room_status { Status }
 import ./access
 import ./account
@@ -13,8 +13,8 @@ pub data Work { job_id: Text, student: Text }
 
 pub data RepairCounts { open: Int, serious: Int }
 
-// `work` is only there for instructors, and for the student who has the room. `repairs` is only
-// there for reception and instructors.
+// `work` is only there for instructors, and for the student who has the room. The last two are
+// only there for reception and instructors.
 pub data Tile {
   state: RoomState,
   number: Text,
@@ -22,16 +22,17 @@ pub data Tile {
   is_guest_waiting: Bool,
   work: Work?,
   repairs: RepairCounts?,
+  check_in_to_undo: Text?,  // its id
 }
 
 // Every room, by floor and then by number.
-export query tiles(user: User, db: State) -> List<Tile> {
-  var all = db.rooms.all().map(row => tile(db, user, row.key(), row.value()))
+export query tiles(user: User, db: State, now: Now) -> List<Tile> {
+  var all = db.rooms.all().map(row => tile(db, user, now, row.key(), row.value()))
   text_order.sort_by(edit all, it => it.number)
   all.sorted_by(it => it.floor)
 }
 
-pub fn tile(db: State, user: User, id: Str, room: Room) -> Tile {
+pub fn tile(db: State, user: User, now: Moment, id: Str, room: Room) -> Tile {
   (status, since) = access.room_status(db, user, room)
   Tile {
     state: RoomState { id, status, since },
@@ -40,7 +41,13 @@ pub fn tile(db: State, user: User, id: Str, room: Room) -> Tile {
     is_guest_waiting: room.is_guest_waiting,
     work: work_in(db, user, room),
     repairs: repairs_in(db, user, id),
+    check_in_to_undo: check_in_to_undo(user, now, room),
   }
+}
+
+fn check_in_to_undo(user: User, now: Moment, room: Room) -> Text? {
+  check_in = try room.check_in
+  if check_in.is_recent(now) and access.has_duty(user, :front_desk) { check_in.id } else { none }
 }
 
 fn repairs_in(db: State, user: User, room_id: Str) -> RepairCounts? {

@@ -4,7 +4,8 @@ import server/backend { Tx, User }
 import ../share/room_status { is_possible, Move }
 import ./access
 import ./board { RoomState }
-import ./state { CheckIn, Room, State, Use }
+import ./holding_back
+import ./state { CheckIn, Job, Room, Stage, State, Use }
 
 table use_after(move: Move) -> Use {
   :check_in                               => :occupied
@@ -45,6 +46,58 @@ fn new_check_in(edit db: State, edit tx: Tx, room: Room) -> CheckIn {
     assigned_at: room.since,
     was_guest_waiting: room.is_guest_waiting,
   }
+}
+
+// This takes the check-in's id, so that a late request can't undo a later one. Returns whether the
+// room is ready again.
+export mutation undo_check_in(
+  user: User,
+  edit db: State,
+  edit tx: Tx,
+  id: Text,
+  check_in_id: Text,
+) -> Bool {
+  // The rules can't see which check-in was asked for.
+  claim if succeeds { (old db).rooms.row(id)?.check_in?.id == check_in_id }
+  claim if succeeds { db.rooms.row(id)?.use is some(:assigned(_)) }
+  claim db.rooms.differs_only_at(old db.rooms, id)
+
+  access.check_duty(user, :front_desk)
+  room = access.room(db, id)
+  check_in = room.check_in else fail already_over(room)
+  if check_in.id != check_in_id { fail already_over(room) }
+  if not check_in.is_recent(tx.now) {
+    fail calls.invalid(
+      "A check-in can only be undone in its first ten minutes. Check room {room.number} out instead."
+    )
+  }
+
+  job = db.saved_job(check_in.job_id)
+  if job.room_id != id or job.stage is not :ready { panic("a check-in leaves its job as it was") }
+  stage = stage_after_undoing(db, job, check_in)
+  if stage is not :ready { db.jobs.put(check_in.job_id, Job { ..job, stage, since: tx.now }) }
+  db.rooms.put(id, Room {
+    ..room,
+    use: :assigned(check_in.job_id),
+    since: check_in.assigned_at,
+    is_guest_waiting: check_in.was_guest_waiting,
+    check_in: none,
+  })
+
+  stage is :ready
+}
+
+fn already_over(room: Room) -> calls.CallError {
+  calls.invalid(
+    "That check-in to room {room.number} has already been undone, or its guest has been checked out."
+  )
+}
+
+// Serious repairs and new safety tasks leave an occupied room alone, so they catch up with it here.
+fn stage_after_undoing(db: State, job: Job, check_in: CheckIn) -> Stage {
+  if db.has_serious_repair(job.room_id) { return :awaiting_repair }
+  if db.was_repaired_since(job.room_id, check_in) { return :waiting }
+  if holding_back.is_safe(db, job) { :ready } else { :waiting }
 }
 
 export mutation set_guest_waiting(user: User, edit db: State, id: Text, is_guest_waiting: Bool) {

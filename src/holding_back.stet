@@ -39,6 +39,12 @@ fn hold_back(edit db: State, now: Moment) -> Int {
   count
 }
 
+pub fn is_safe(db: State, job: Job) -> Bool {
+  claim result == db.is_safe(job)
+
+  db.current_task_ids().all(id => not db.is_safety_task(id) or has_passed(job, id))
+}
+
 fn has_passed(job: Job, task_id: Str) -> Bool {
   job.last_verdict(task_id) is some(verdict) and verdict.is_pass()
 }

@@ -66,6 +66,12 @@ pub fn moving(desk: TestClient, number: Str, move: Move) -> ExportCall<()> {
   Server.front_desk.move_room(Seen.of(tile_of(desk, number).state), move)
 }
 
+// The call that undoes the check-in which a room's tile now offers to undo.
+pub fn undoing(desk: TestClient, number: Str) -> ExportCall<Bool> {
+  tile = tile_of(desk, number)
+  Server.front_desk.undo_check_in(tile.state.id, tile.check_in_to_undo else panic("none to undo"))
+}
+
 // Returns the job's id.
 pub fn take_room(student: TestClient, number: Str) -> Text {
   student.send(Server.assigning.take_room(tile_of(student, number).state.id))

@@ -20,13 +20,17 @@ fn State.is_report_in_own_room(self, was: Repair?, now: Repair?, user_id: Str) -
 }
 
 // Whether all that this change does to a job is to have a ready room await a serious repair, or to
-// put it in the queue as its last one is closed.
+// put it in the queue as its last one is closed. If that was closed while the room had a guest, it
+// joins the queue as the check-in is undone.
 fn is_moved_by_repair(before: State, after: State, was: Job?, now: Job?) -> Bool {
   (some(earlier), some(later)) = (was, now) else return false
   is_due = match (earlier.stage, later.stage) {
     (:ready, :awaiting_repair) => after.has_serious_repair(later.room_id)
     (:awaiting_repair, :waiting) =>
       before.has_serious_repair(later.room_id) and not after.has_serious_repair(later.room_id)
+    (:ready, :waiting) => before.rooms.get(later.room_id)?.check_in is some(check_in)
+      and before.was_repaired_since(later.room_id, check_in)
+      and not after.has_serious_repair(later.room_id)
     else => false
   }
 

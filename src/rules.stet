@@ -64,10 +64,12 @@ pub State is saved_state.Stored {
     kept_check_ins = tx.keeps_rule("a check-in remembers what the room was", has_true_check_ins)
     proved require kept_check_ins
 
-    // Otherwise a room could be made ready by pointing it at some earlier job.
+    // Otherwise a room could be made ready by pointing it at some earlier job. Undoing a check-in
+    // only goes back to the one that the check-in ended.
     starts_afresh = rooms.all_changes(before.rooms, (id, was, now) => {
       some(:assigned(job_id)) = now?.use else return true
       was?.use == now?.use
+        or was?.check_in?.job_id == job_id
         or (jobs.get(job_id) is some(job) and job.room_id == id and job.first_finish is none)
     })
 

@@ -4,7 +4,7 @@
 // It has each export that takes a `User` and the saved data, so add any new one here. The rest are
 // kept from the draws by the claims in main.stet.
 import calls { Seen }
-import server/backend { Tx, User }
+import server/backend { Now, Tx, User }
 import ../share/repair_details { RepairNote, Severity }
 import ../share/room_status { Move }
 import ./account
@@ -28,11 +28,11 @@ pub type Twins { db: State, other: State, tx: Tx }
 
 // ## Queries
 
-pub fn queries(twins: Twins, user: User, id: Text) -> Holds fails nothing {
+pub fn queries(twins: Twins, user: User, now: Now, id: Text) -> Holds fails nothing {
   claim result
 
   me = twins.read_alike(db => account.me(user, db))
-  tiles = twins.read_alike(db => board.tiles(user, db))
+  tiles = twins.read_alike(db => board.tiles(user, db, now))
   summary = twins.read_alike(db => jobs.summary(user, db, id))
   steps = twins.read_alike(db => jobs.steps(user, db, id))
   reports = twins.read_alike(db => results.reports(user, db, id))
@@ -122,6 +122,12 @@ pub fn move_room(twins: Twins, user: User, seen: Seen<RoomState>, move: Move) ->
   claim result
 
   twins.write_alike((db, tx) => front_desk.move_room(user, edit db, edit tx, seen, move))
+}
+
+pub fn undo_check_in(twins: Twins, user: User, id: Text, check_in_id: Text) -> Holds fails nothing {
+  claim result
+
+  twins.write_alike((db, tx) => front_desk.undo_check_in(user, edit db, edit tx, id, check_in_id))
 }
 
 pub fn set_guest_waiting(twins: Twins, user: User, id: Text, is_waiting: Bool) -> Holds

@@ -42,7 +42,11 @@ pub data CheckIn {
   was_guest_waiting: Bool,
 }
 
-// `since` is when its use last changed.
+// If the clock has been set back to well before a check-in, there's no telling how old that is. The
+// store's time stands still through a step back of up to a minute, so it may be that far ahead.
+pub fn CheckIn.is_recent(self, now: Moment) -> Bool { @at - 1m <= now < @at + 10m }
+
+// `since` is when its use last changed, not counting a check-in that was undone.
 pub data Room {
   number: RoomNumber,
   floor: Floor,
@@ -63,7 +67,7 @@ pub RoomIndexes is store.Indexes<Text, Room> {
 pub type Stage = preparing | waiting | correcting | ready | awaiting_repair
 
 // Whether there's nothing for a student or an instructor to do. Only then can the front desk move
-// the room on, which leaves its job at that stage for good.
+// the room on, which leaves its job at that stage for good, unless a check-in is undone.
 pub fn Stage.is_at_rest(self) -> Bool { self is :ready | :awaiting_repair }
 
 // Who first declared a room finished, and its stamp.
@@ -226,6 +230,10 @@ pub RepairIndexes is store.Indexes<Text, Repair> {
           or (room_id == repair.room_id and repair.severity is :serious and repair.closed is none))
     }
 
+    claim every room_id: Text {
+      @room.has(room_id) == ((old @room).has(room_id) or room_id == repair.room_id)
+    }
+
     @room.add(repair.room_id)
     if repair.closed is some(closing) {
       @closed.add(closing.stamp)
@@ -264,8 +272,8 @@ pub type State {
 pub State is store.Tables
 
 // The time to save with a first finish, an inspection, a miss, a check-in or the closing of a
-// repair. Their order says which passes clear a miss and what's recent, so stamps keep going up
-// even if the clock is set back. Don't show one.
+// repair. Their order says which passes clear a miss, what's recent and what was repaired since a
+// check-in, so stamps keep going up even if the clock is set back. Don't show one.
 pub fn State.new_stamp(edit self, now: Moment) -> Moment {
   @last_stamp = max(now, @last_stamp + 1ms)
   @last_stamp
@@ -294,6 +302,22 @@ pub fn State.has_serious_repair(self, room_id: Str) -> Bool {
   claim result == @is_under_repair(room_id)
 
   @repairs.count_by(it => it.open_and_serious, room_id) > 0
+}
+
+// Whether a serious repair in this room has been closed since this check-in.
+pub fn State.was_repaired_since(self, room_id: Str, check_in: CheckIn) -> Bool {
+  // The rules and the code both call this too.
+  claim result == any id: Text {
+    @repairs.row(id) is some(repair)
+      and repair.room_id == room_id
+      and repair.severity is :serious
+      and repair.closed is some(closing)
+      and closing.stamp >= check_in.stamp
+  }
+
+  @repairs.all_with_key(it => it.room, room_id).values().any(repair => {
+    repair.severity is :serious and repair.closed is some(it) and it.stamp >= check_in.stamp
+  })
 }
 
 // The ids of the tasks that have an open repair in this room.

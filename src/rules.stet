@@ -64,6 +64,26 @@ pub State is saved_state.Stored {
     kept_check_ins = tx.keeps_rule("a check-in remembers what the room was", has_true_check_ins)
     proved require kept_check_ins
 
+    undoes_fairly = rooms.all_changes(before.rooms, (_, was, now) => {
+      not is_undoing(was, now) or (works_desk and is_fair_undoing(was, now, tx.now))
+    })
+
+    kept_undoing =
+      tx.keeps_rule("the desk undoes a room's present check-in, within ten minutes", undoes_fairly)
+    proved require kept_undoing
+
+    kept_held = tx.keeps_rule(
+      "undoing a check-in is no way round a repair or a safety task",
+      undoing_releases_nothing(before, after),
+    )
+    proved require kept_held
+
+    kept_spared = tx.keeps_rule(
+      "undoing a check-in changes no draw, verdict or record",
+      undoing_spares_students(before, after),
+    )
+    proved require kept_spared
+
     // Otherwise a room could be made ready by pointing it at some earlier job. Undoing a check-in
     // only goes back to the one that the check-in ended.
     starts_afresh = rooms.all_changes(before.rooms, (id, was, now) => {
@@ -212,6 +232,14 @@ pub State is saved_state.Stored {
       repairs.all_changes(before.repairs, (_, was, now) => is_opened_or_closed(was, now))
     kept_repairs = tx.keeps_rule("a repair is never edited, reopened or removed", repairs_stand)
     proved require kept_repairs
+
+    // So no repair seems to have been closed before a check-in that came first.
+    stamps_closings = repairs.all_changes(before.repairs, (_, _, now) => {
+      now?.closed is none or now?.closed?.stamp == last_stamp
+    })
+
+    kept_closings = tx.keeps_rule("a repair is closed with the latest stamp", stamps_closings)
+    proved require kept_closings
 
     names_reporter =
       repairs.all_new_values(before.repairs, it => it.reporter_id, id => id == tx.user_id)

@@ -618,3 +618,75 @@ test "a check-in remembers what the room was, and is never edited" {
   occupy(edit before, forged)
   expect broken(before, "rex", db => occupy(edit db, arrival)).contains("what the room was")
 }
+
+fn hotel_with_guest(check_in: CheckIn = arrival) -> State {
+  var db = hotel_with_draw(["alarm"])
+  release(edit db, ["alarm"])
+  occupy(edit db, check_in)
+  db
+}
+
+fn undo(edit db: State, stage: Stage = :ready) {
+  db.rooms.put("101", room(:assigned("job")))
+  if stage is not :ready { set_stage(edit db, stage) }
+}
+
+test "only the desk undoes a check-in, in its first ten minutes, and back to what the room was" {
+  var before = hotel_with_guest(CheckIn { ..arrival, at: Moment.epoch() - 10m + 1ms })
+  expect broken(before, each("rex", "ines"), db => undo(edit db)) == ""
+  expect broken(before, "ann", db => undo(edit db)).contains("front desk")
+
+  unfit = each(
+    some(CheckIn { ..arrival, at: Moment.epoch() - 10m }),
+    some(CheckIn { ..arrival, at: Moment.epoch() + 2m }),
+    some(CheckIn { ..arrival, job_id: "another" }),
+    some(CheckIn { ..arrival, assigned_at: Moment.epoch() - 1h }),
+    some(CheckIn { ..arrival, was_guest_waiting: true }),
+    none,
+  )
+
+  before.rooms.put("101", Room { ..room(:occupied), check_in: unfit })
+  expect broken(before, "rex", db => undo(edit db)).contains("present check-in")
+}
+
+test "undoing a check-in is no way round a repair or a safety task" {
+  var before = hotel_with_guest()
+  before.repairs.put("leak", mended_leak)
+  expect broken(before, "rex", db => undo(edit db)) == ""
+  expect broken(before, "ines", db => undo(edit db, :waiting)).contains("only held back")
+
+  (repair, stage) = each<(Repair?, Stage)>(
+    (some(flood), Stage.awaiting_repair),
+    (some(mended_flood), Stage.waiting),
+    (none, Stage.waiting),
+  )
+
+  if repair is some(it) {
+    before.repairs.put("flood", it)
+  } else {
+    before.tasks.put("lock", task(is_safety: true))
+  }
+
+  expect broken(before, "rex", db => undo(edit db)).contains("no way round")
+  expect broken(before, "rex", db => undo(edit db, stage)) == ""
+}
+
+test "a repair is closed with the latest stamp" {
+  var before = hotel()
+  before.repairs.put("leak", leak)
+  _ = before.new_stamp(Moment.epoch())
+  expect broken(before, "rex", db => db.repairs.put("leak", mended_leak)).contains("latest stamp")
+}
+
+test "undoing a check-in changes no draw, verdict or record" {
+  part = each("draw", "verdict", "record", "time of release")
+  expect broken(hotel_with_guest(), "ines", db => {
+    undo(edit db)
+    match part {
+      "draw" => db.draws.remove("job")
+      "verdict" => add_round(edit db, [], :waiting)
+      "record" => miss_bed(edit db)
+      else => db.jobs.put("job", Job { ..db.saved_job("job"), since: Moment.epoch() + 1m })
+    }
+  }).contains("changes no draw")
+}

@@ -1,5 +1,6 @@
 import calls { ExportCall }
 import tasks
+import test_tabs { BrowserTab, css }
 import server/scenarios { TestClient, kill, move_clock, start, wait }
 import ./board
 import ./front_desk
@@ -173,5 +174,159 @@ test "a room is held back for a safety task that was added after the check-in" w
     // Room 102 is occupied for as long as the task has that mark, so it's never held back.
     set_safety(ines, "Window lock", false)
     expect rex.send(other) and status_of(ines, "101") is :waiting
+  })
+}
+
+// ## The page
+
+const cancel_button = css("dialog button", text: "Cancel")
+const question_button = css("dialog button", text: "Undo check-in")
+
+fn ask_to_undo(tab: BrowserTab, number: Str) { tab.click("Undo check-in {number}") }
+
+fn press_undo(tab: BrowserTab, number: Str) {
+  ask_to_undo(tab, number)
+  tab.click(question_button)
+}
+
+fn standings(tab: BrowserTab) -> List<Text> { tab.texts(css(".floor .standing")) }
+
+test "reception is asked before a check-in is undone, and the room is then as it was"
+    with scenarios, test_tabs {
+  play(() => {
+    Cast { ines, rex, ann, ann_id, .. } = two_ready_rooms()
+    wait(30m)
+    desk = rex.open_tab("/")
+    desk.click(css("#ready [aria-label='Check in 101']"))
+    wait(2m)
+    ask_to_undo(desk, "101")
+    expect desk.screen().contains("only for a room that the guest hasn't used")
+    desk.click(cancel_button)
+    expect standings(desk) == ["Occupied", "Ready"]
+
+    press_undo(desk, "101")
+    expect standings(desk) == ["Ready", "Ready"] and desk.texts(css("#ready h3")) == ["101", "102"]
+    expect desk.texts(css(".floor .since"))[0] == "Released 32 minutes ago"
+    expect desk.texts(css(".count.is-ready strong")) == ["2"]
+    expect desk.texts(css(".count.is-occupied strong")) == ["0"]
+    expect desk.count(css(".student")) == 0 and not desk.screen().contains("was undone")
+    for viewer in [ines, ann] {
+      expect viewer.open_tab("/").texts(css(".floor .student")) == ["ann", "ann"]
+    }
+
+    totals = ann.send(Server.progress.of_student(ann_id)).totals
+    expect (totals.rooms, totals.right_first_time) == (2, 2)
+    expect hotel.standing_of(ann, ann_id, "Alarm").run == 2
+  })
+}
+
+test "an instructor undoes reception's check-ins, and a waiting guest is back"
+    with scenarios, test_tabs {
+  play(() => {
+    Cast { ines, rex, .. } = two_ready_rooms()
+    rex.send(Server.front_desk.set_guest_waiting(tile_of(rex, "102").state.id, true))
+    for number in ["101", "102"] { _ = check_in(rex, number) }
+    office = ines.open_tab("/")
+    expect office.count(css(".guest")) == 0
+    for number in ["101", "102"] { press_undo(office, number) }
+    expect standings(office) == ["Ready", "Ready"]
+    expect office.texts(css(".floor .tile")).map(it => it.contains("Guest waiting"))
+      == [false, true]
+  })
+}
+
+test "at ten minutes, the room has to be checked out instead" with scenarios, test_tabs {
+  play(() => {
+    Cast { rex, .. } = two_ready_rooms()
+    wait(30m)
+    for number in ["101", "102"] { _ = check_in(rex, number) }
+    (desk, checked_in_at) = (rex.open_tab("/"), tile_of(rex, "102").state.since)
+    wait(checked_in_at + 9m + 59s - Clock.now())
+    press_undo(desk, "101")
+    wait(checked_in_at + 10m - Clock.now())
+    press_undo(desk, "102")
+    expect desk.screen().contains("Check room 102 out instead.")
+    expect standings(desk) == ["Ready", "Occupied"]
+    expect rex.open_tab("/").texts(css(".tile.is-occupied button.small:not(.more)"))
+      == ["Check out"]
+  })
+}
+
+test "a question that was left open can't undo a later check-in" with scenarios, test_tabs {
+  play(() => {
+    Cast { ines, rex, .. } = two_ready_rooms()
+    wait(30m)
+    _ = check_in(rex, "101")
+    wait(1m)
+    (first, second) = (rex.open_tab("/"), ines.open_tab("/"))
+    for tab in [first, second] { ask_to_undo(tab, "101") }
+    first.click(question_button)
+    expect standings(first) == ["Ready", "Ready"]
+    wait(4m)
+    _ = check_in(rex, "101")
+    wait(15s)
+    second.click(question_button)
+    expect second.screen().contains("has already been undone")
+    expect status_of(rex, "101") is :occupied
+    wait(8m + 45s)
+    press_undo(first, "101")
+    expect first.texts(css(".floor .since"))[0] == "Released 44 minutes ago"
+  })
+}
+
+test "a check-in is over once its guest is checked out, and the next one goes back to the next job"
+    with scenarios, test_tabs {
+  play(() => {
+    (Cast { ines, rex, .. }, (bo, _)) = (two_ready_rooms(), invited("bo"))
+    wait(30m)
+    first = check_in(rex, "101")
+    office = ines.open_tab("/")
+    ask_to_undo(office, "101")
+    wait(1m)
+    rex.send(moving(rex, "101", :check_out))
+    office.click(question_button)
+    expect office.screen().contains("its guest has been checked out")
+    office.click(cancel_button)
+    expect standings(office) == ["To prepare", "Ready"]
+
+    wait(4m)
+    inspect(ines, finished_room(bo, "101"))
+    wait(1m)
+    _ = check_in(rex, "101")
+    expect rex.send(first) fails e and e.message.contains("its guest has been checked out")
+    wait(1m)
+    press_undo(office, "101")
+    expect standings(office) == ["Ready", "Ready"]
+    expect office.texts(css(".floor .student")) == ["bo", "ann"]
+    expect office.texts(css(".floor .since"))[0] == "Released 2 minutes ago"
+  })
+}
+
+test "a student can't undo a check-in" with scenarios, test_tabs {
+  play(() => {
+    Cast { rex, ann, .. } = two_ready_rooms()
+    undo = check_in(rex, "101")
+    for student in [ann, invited("bo").0] {
+      tab = student.open_tab("/")
+      expect standings(tab) == ["Occupied", "Ready"] and not tab.screen().contains("Undo check-in")
+      expect tile_of(student, "101").check_in_to_undo is none
+      expect student.send(undo) fails e and e.kind is :forbidden
+    }
+
+    expect rex.send(undo)
+  })
+}
+
+test "whoever undoes a check-in is told if the room isn't ready again" with scenarios, test_tabs {
+  // The tile then leaves a board that shows only the occupied rooms.
+  (address, left) = each(("/", "Awaiting repair, Ready"), ("/?show=occupied", ""))
+  play(() => {
+    Cast { rex, .. } = two_ready_rooms()
+    _ = check_in(rex, "101")
+    _ = report_repair(rex, "101", :serious)
+    desk = rex.open_tab(address)
+    press_undo(desk, "101")
+    expect standings(desk).join(", ") == left and desk.count(css("dialog")) == 0
+    expect desk.screen().contains("is holding room 101 back")
   })
 }

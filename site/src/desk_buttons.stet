@@ -7,10 +7,12 @@ import ../../share/room_status { is_possible, Move }
 import ../../src/board { Tile }
 import ../../src/front_desk
 import ./repair_dialog { RepairDialog, RoomChoice }
+import ./undo_dialog { UndoDialog }
 
 pub view DeskButtons(tile: Tile) {
   live status = tile.state.status
   var is_reporting = false
+  var undoing: Text? = none  // the check-in that's being asked about, even if the tile moves on
 
   fn make(move: Move) {
     // allow(unchecked-edit): A board is meant to change as it's watched.
@@ -36,6 +38,11 @@ pub view DeskButtons(tile: Tile) {
       {move.title}
     </button>
   }
+  if tile.check_in_to_undo is some(id) {
+    <button class="small" aria-label="Undo check-in {tile.number}" on.click={@undoing = id}>
+      "Undo check-in"
+    </button>
+  }
   <menus.Menu class="ghost small icon more" aria-label="More for {tile.number}">
     view label() { <Icon name={icons.ellipsis}/> }
     if @status.can_have_guest_waiting() {
@@ -55,5 +62,8 @@ pub view DeskButtons(tile: Tile) {
       rooms={[RoomChoice { id: tile.state.id, number: tile.number }]}
       on.close={@is_reporting = false}
     />
+  }
+  if @undoing is some(id) {
+    <UndoDialog tile={tile} check_in_id={id} on.close={@undoing = none}/>
   }
 }

@@ -5,6 +5,7 @@
 .since :global(time) { white-space: nowrap }
 .student { color: var(--foreground) }
 .buttons { display: flex; align-items: center; gap: .25rem; margin-top: auto; padding-top: .6rem }
+.tile.is-occupied .buttons { flex-wrap: wrap }
 .buttons:empty { display: none }
 .guest { align-self: start; margin-top: .4rem }
 .repairs { display: flex; flex-wrap: wrap; gap: .25rem; margin-top: .4rem; text-decoration: none }

@@ -17,6 +17,7 @@ pub type Action =
   | report(student: Int?, room: Int, is_serious: Bool)  // With no student, it's reception.
   | close_repair(repair: Int)
   | move_room(room: Int, move: Move)
+  | undo_check_in(room: Int)
   | add_task(is_safety: Bool)
   | switch_safety(task: Int)
   | switch_retired(task: Int)
@@ -69,6 +70,9 @@ pub data PlainRoom {
   rounds: List<List<Int>> = [],
 }
 
+// A room as it was until its guest was checked in, and how many repairs the hotel had had by then.
+pub data PlainCheckIn { room: PlainRoom, minute: Int, repair_count: Int }
+
 // One for each room's first inspection, in the order that they were saved.
 pub data Outcome { students: List<Int>, room: Int, looks: List<Look> }
 
@@ -78,7 +82,9 @@ pub data PlainHotel {
   repairs: List<PlainRepair> = [],
   history: List<Look> = [],
   outcomes: List<Outcome> = [],
+  check_ins: Map<Int, PlainCheckIn> = Map(),  // each room's latest
   now: Int = 0,
+  minute: Int = 0,  // by the server's clock
 }
 
 pub fn PlainHotel.allows(self, action: Action) -> Bool {
@@ -103,6 +109,8 @@ pub fn PlainHotel.allows(self, action: Action) -> Bool {
       :out_of_service => move is :reopen
       :preparing | :waiting | :correcting => false
     }
+    :undo_check_in(room) =>
+      @rooms[room].status is :occupied and -1 <= @minute - @check_ins[room].minute < 10
     :add_task(_) | :switch_safety(_) | :switch_retired(_) | :move_clock(_) | :restart => true
   }
 }
@@ -143,17 +151,33 @@ pub fn PlainHotel.apply(edit self, action: Action) {
         @rooms[room].status = :waiting
       }
     }
-    :move_room(room, :check_in) => @rooms[room] = PlainRoom { status: :occupied }
+    :move_room(room, :check_in) => {
+      @check_ins[room] =
+        PlainCheckIn { room: @rooms[room], minute: @minute, repair_count: @repairs.size }
+      @rooms[room] = PlainRoom { status: :occupied }
+    }
     :move_room(room, :close) => @rooms[room] = PlainRoom { status: :out_of_service }
     :move_room(room, _) => @rooms[room] = PlainRoom {}
+    :undo_check_in(room) => @undo_check_in(room)
     :add_task(is_safety) => @tasks.push(PlainTask { is_safety })
     :switch_safety(task) => @tasks[task].is_safety = not @tasks[task].is_safety
     :switch_retired(task) => @tasks[task].is_retired = not @tasks[task].is_retired
-    :move_clock(_) | :restart => {}
+    :move_clock(minutes) => @minute += minutes
+    :restart => {}
   }
 
   if action is :add_task(_) { @hold_back_for(@tasks.size - 1) }
   if action is :switch_safety(task) | :switch_retired(task) { @hold_back_for(task) }
+}
+
+fn PlainHotel.undo_check_in(edit self, room: Int) {
+  check_in = copy @check_ins[room]
+  @rooms[room] = check_in.room
+  if @repairs[check_in.repair_count..].any(it => it.room == room and it.is_serious) {
+    @rooms[room].status = if @has_serious_repair(room) { :awaiting_repair } else { :waiting }
+  }
+
+  for task in 0..@tasks.size { @hold_back_for(task) }
 }
 
 pub fn PlainHotel.open_repairs(self, room: Int) -> List<PlainRepair> {

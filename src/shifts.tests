@@ -65,18 +65,25 @@ type Case =
   | ended_while_awaiting_repair
   | queued_after_repair
   | closed_twice
+  | check_in_undone
+  | undone_too_late
+  | undone_after_check_out
+  | undone_while_under_repair
+  | undone_after_repair
+  | undone_after_new_safety_task
 
 const names = ["ann", "bo"]
 const numbers = ["101", "102", "103"]
 const most_tasks = 6
 
-// `job_ids` has each room's latest job, even if that's over.
+// `job_ids` and `check_in_ids` have each room's latest, even if that's over.
 type Shift {
   instructor: TestClient,
   reception: TestClient,
   students: List<(TestClient, Text)>,
   titles: List<Text> = ["Alarm", "Bed", "Towels"],
   job_ids: List<Text> = ["none", "none", "none"],
+  check_in_ids: List<Text> = ["none", "none", "none"],
   repair_ids: List<Text> = [],
   plain: PlainHotel,
   met: Set<Case> = Set(),
@@ -115,6 +122,12 @@ fn work_shift(seed: u32, shortest: Int, longest: Int) -> Set<Case> {
         shift.met.add(:taken_back_too_late)
       }
 
+      if action is :undo_check_in(room) and shift.plain.check_ins.has(room) {
+        status = shift.plain.rooms[room].status
+        if status is :occupied { shift.met.add(:undone_too_late) }
+        if status is :to_prepare { shift.met.add(:undone_after_check_out) }
+      }
+
       continue
     }
 
@@ -123,7 +136,11 @@ fn work_shift(seed: u32, shortest: Int, longest: Int) -> Set<Case> {
     shift.plain.apply(action)
     shift.compare_board()
     if action is :decide(room, _) | :hand_over(_, room) { shift.compare_results(room) }
-    if action is :decide(_, _) | :report(_, _, _) | :close_repair(_) | :restart {
+    if action is :decide(_, _)
+        | :report(_, _, _)
+        | :close_repair(_)
+        | :undo_check_in(_)
+        | :restart {
       shift.compare_records()
       shift.compare_repairs()
     }
@@ -136,7 +153,17 @@ fn work_shift(seed: u32, shortest: Int, longest: Int) -> Set<Case> {
 fn any_action(edit rng: random.Rng, plain: PlainHotel) -> Action {
   task_count = plain.tasks.size
   (student, room, task) = (rng.below(names.size), rng.below(numbers.size), rng.below(task_count))
-  match rng.below(235) {
+
+  // Guests would be rare otherwise, and much has to happen to a room in their first ten minutes.
+  if plain.rooms[room].status is :ready and rng.below(10) == 0 {
+    return :move_room(room, :check_in)
+  }
+
+  if plain.rooms[room].status is :occupied and rng.below(2) == 0 {
+    return during_stay(edit rng, plain, room, task)
+  }
+
+  match rng.below(240) {
     0..=19 => :take_room(student, room)
     20..=29 => :assign(student, room)
     30..=33 => :give_up(student, room)
@@ -154,7 +181,9 @@ fn any_action(edit rng: random.Rng, plain: PlainHotel) -> Action {
     195..=196 => :switch_retired(task)
     197..=198 if task_count < most_tasks => :add_task(rng.below(2) == 0)
     197..=198 => :switch_safety(task)
-    199..=202 => :move_clock(rng.below(240) - 120)
+
+    // The plain hotel doesn't know that the store's time stands still through a step of one minute.
+    199..=202 => :move_clock(2 * (rng.below(240) - 120))
     203..=205 => :report(student, room, rng.below(2) == 0)
     206..=207 => :report(none, room, rng.below(2) == 0)
     208..=213 => :close_repair(
@@ -163,7 +192,19 @@ fn any_action(edit rng: random.Rng, plain: PlainHotel) -> Action {
     )
     214 => :close_repair(rng.below(plain.repairs.size + 1))
     215..=233 => :hand_over(student, room)
+    234..=238 => :undo_check_in(room)
     else => :restart
+  }
+}
+
+fn during_stay(edit rng: random.Rng, plain: PlainHotel, room: Int, task: Int) -> Action {
+  match rng.below(14) {
+    0..=6 if plain.has_serious_repair(room) =>
+      :close_repair(plain.repairs.find_last_where(it => it.room == room) else never)
+    0..=3 => :report(none, room, rng.below(4) > 0)
+    4..=6 => :switch_safety(task)
+    7 => :move_clock(2 * rng.below(7))
+    else => :undo_check_in(room)
   }
 }
 
@@ -197,6 +238,14 @@ fn Shift.send(edit self, action: Action) {
     :move_room(room, move) => {
       seen = Seen.of(hotel.tile_of(@reception, numbers[room]).state)
       @reception.send(Server.front_desk.move_room(seen, move))
+      if hotel.tile_of(@reception, numbers[room]).check_in_to_undo is some(id) {
+        @check_in_ids[room] = id
+      }
+    }
+    :undo_check_in(room) => {
+      room_id = hotel.tile_of(@reception, numbers[room]).state.id
+      is_ready = @reception.send(Server.front_desk.undo_check_in(room_id, @check_in_ids[room]))
+      expect is_ready == (hotel.status_of(@reception, numbers[room]) is :ready)
     }
     :add_task(is_safety) => {
       title = Title.of("Task {@titles.size}") else never
@@ -269,6 +318,7 @@ fn Shift.compare_board(self) {
     expect (tile.repairs?.open else 0, tile.repairs?.serious else 0)
       == (open.size, open.count(it => it.is_serious))
     expect tile.work is none
+    expect (tile.check_in_to_undo is not none) == @plain.allows(:undo_check_in(room))
     expect tile.state.status
       == if status is :waiting | :correcting { Status.preparing } else { status }
   }
@@ -415,6 +465,11 @@ fn Shift.note_repair_cases(edit self, action: Action) {
       (:waiting, :awaiting_repair) => @met.add(:inspected_room_awaits_repair)
       (:awaiting_repair, :waiting) => @met.add(:queued_after_repair)
       (:awaiting_repair, :to_prepare | :out_of_service) => @met.add(:ended_while_awaiting_repair)
+      (:occupied, :ready) => @met.add(:check_in_undone)
+      (:occupied, :awaiting_repair) => @met.add(:undone_while_under_repair)
+      (:occupied, :waiting) if after.rooms[room].is_held_back =>
+        @met.add(:undone_after_new_safety_task)
+      (:occupied, :waiting) => @met.add(:undone_after_repair)
       else => {}
     }
   }

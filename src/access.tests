@@ -86,7 +86,7 @@ test "a student can't tell what was drawn, even by taking the room back" with sc
   })
 }
 
-// The worlds can't make up arguments for these two.
+// The worlds can't make up arguments for these three.
 fn try_staff_calls(outsider: TestClient) {
   for call in [
     outsider.post_call(Server.assigning.assign("a room", "a student")),
@@ -94,6 +94,10 @@ fn try_staff_calls(outsider: TestClient) {
   ] {
     expect call.status() is 401 | 403
   }
+
+  // Reception may call this one, and is told that there's no such room.
+  expect outsider.post_call(Server.front_desk.undo_check_in("a room", "a check-in")).status() is 401
+    | 403 | 404
 }
 
 // A task that's marked as safety for a moment is sure to be drawn. This ends by beginning the first

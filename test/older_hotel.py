@@ -1,7 +1,7 @@
 #!/usr/bin/env python3
 # Starts the built server on a hotel that was saved before there were repairs, by the build of
 # commit b77e722. It has a room at each status, and shown.json has what that build showed of it.
-import http.cookiejar, json, os, pathlib, subprocess, tarfile, tempfile, time, urllib.request, uuid
+import http.cookiejar, json, os, pathlib, subprocess, tarfile, tempfile, time, urllib.error, urllib.request, uuid
 
 FOLDER = pathlib.Path(__file__).resolve().parent / "older_hotel"
 URL = os.environ["URL"]
@@ -48,6 +48,18 @@ def check():
     assert status_of(room_id) == "awaiting_repair"
     call("repairs/close", id=repair_id)
     assert status_of(room_id) == "waiting"
+
+    # A guest whom the older build checked in can be checked out, but that can't be undone instead.
+    tile = next(tile for tile in call("board/tiles") if tile["state"]["status"] == "occupied")
+    room_id = tile["state"]["id"]
+    assert "check_in_to_undo" not in tile
+    try:
+        call("front_desk/undo_check_in", id=room_id, check_in_id="")
+        raise SystemExit("An older check-in was undone.")
+    except urllib.error.HTTPError as refusal:
+        assert "That check-in to room 106" in refusal.read().decode()
+    call("front_desk/move_room", seen=tile["state"], move="check_out")
+    assert status_of(room_id) == "to_prepare"
 
 
 with tempfile.TemporaryDirectory() as data:

@@ -75,7 +75,10 @@ export mutation undo_check_in(
   job = db.saved_job(check_in.job_id)
   if job.room_id != id or job.stage is not :ready { panic("a check-in leaves its job as it was") }
   stage = stage_after_undoing(db, job, check_in)
-  if stage is not :ready { db.jobs.put(check_in.job_id, Job { ..job, stage, since: tx.now }) }
+  if stage is not :ready {
+    db.jobs.put(check_in.job_id, Job { ..job, stage, since: tx.now })
+  }
+
   db.rooms.put(id, Room {
     ..room,
     use: :assigned(check_in.job_id),

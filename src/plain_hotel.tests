@@ -152,8 +152,12 @@ pub fn PlainHotel.apply(edit self, action: Action) {
       }
     }
     :move_room(room, :check_in) => {
-      @check_ins[room] =
-        PlainCheckIn { room: @rooms[room], minute: @minute, repair_count: @repairs.size }
+      @check_ins[room] = PlainCheckIn {
+        room: @rooms[room],
+        minute: @minute,
+        repair_count: @repairs.size,
+      }
+
       @rooms[room] = PlainRoom { status: :occupied }
     }
     :move_room(room, :close) => @rooms[room] = PlainRoom { status: :out_of_service }

@@ -31,7 +31,7 @@ fn has_repairs(db: State, id: Str) -> Bool { db.repairs.count_by(it => it.room, 
 export mutation add(_: Staff, edit db: State, edit tx: Tx, numbers: Text, floor: Floor) {
   for number in room_numbers.parse(numbers) {
     invariant every id: Text {
-      (old db).rooms.row(id) is none or db.rooms.row(id) is not none
+      (old db).rooms.row(id) is none or identical(db.rooms.row(id), (old db).rooms.row(id))
     }
 
     if db.rooms.find(it => it.number, unicode.name_key(number)) is not none {

@@ -1,7 +1,7 @@
 # Notes
 
 ## Open questions for the owner
-- **What should undoing a check-in do if the room could no longer be ready?** The ticket says that it's "Ready" again. But in those ten minutes a serious repair can be reported or a safety task added, and the rules below then keep guests out. So the check-in is undone, and the room is "Awaiting repair" or "To inspect". Refusing would be as safe, but would cost a whole preparation.
+None.
 
 ## Rules that always hold
 Who may see and do what:
@@ -12,12 +12,12 @@ Who may see and do what:
 
 Inspections:
 - Every safety task is inspected in every room.
-- A task is inspected if any student who has had the room failed it last time.
+- A task is inspected if any student who has had the room failed it last time. A student who put a room back on the board no longer counts as having had it.
 - Any other task may be inspected, and may be skipped. A longer run of passes never makes it likelier.
 - A student can't learn which of those will be checked before they finish.
 - A room's tasks are drawn once. Declaring it finished again never changes them.
 - Only an instructor passes a task, sends it back or marks it "Needs repair", and a verdict is never changed or removed.
-- Nobody inspects a room that they had as a student, unless they put it back on the board.
+- Nobody inspects a room that they had as a student.
 - Once an inspection has begun, the room can't be taken back or handed over until the verdicts are saved.
 - A room is ready only when an instructor has passed everything that was to be inspected.
 - Only an inspection changes a student's record. Correcting a miss doesn't count as a pass.

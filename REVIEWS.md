@@ -53,3 +53,6 @@ I saw each of these too. The numbers go on from the first review's.
 9. **Should a student be able to fix the draws of many rooms in advance?** With a run of 10 for the bed, a student took 100 rooms, finished each and took it back. They then missed the bed elsewhere, and passed it once. Their page said 80%, but the bed was inspected in 10 of those 100 rooms. Nothing limits how many rooms a student holds, and those can't be put back on the board or taken out of service, only handed over one by one.
 10. **Should a student be shown a miss that's found after their room was handed over?** Ann's room is sent back for the alarm and handed to Bo. His earlier miss of "Towels" puts that on the next sheet, where it's sent back. That counts against Ann, as NOTES.md says, and her page shows "Missed last time". But her report of the room doesn't mention the towels, and the room's page refuses her, so she can't find out where it was or read the note. Bo's report says "1 of 1 passed".
 11. **Should the People page say when an invitation couldn't be delivered?** If the relay refuses the address, the person is listed as "invited" like anyone else, and only the server's log says that the mail was given up.
+
+## The owner's answers
+Questions 3 to 11 are settled as built.

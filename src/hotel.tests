@@ -36,6 +36,18 @@ pub fn open_small_hotel(numbers: Str) -> TestClient {
   instructor
 }
 
+// Lists rooms 101 and 102 and two safety tasks, so no sheet is left to chance. Returns an
+// instructor.
+pub fn open_safety_hotel() -> TestClient {
+  instructor = signed_in("admin")
+  instructor.send(Server.rooms.add("101-102", 1))
+  for title in ["Alarm", "Window"] {
+    _ = add_task(instructor, Title.of(title) else never, is_safety: true)
+  }
+
+  instructor
+}
+
 // Returns an instructor. Three of the twelve tasks are for safety.
 pub fn open_large_hotel(numbers: Str) -> TestClient {
   instructor = signed_in("admin")
@@ -172,4 +184,8 @@ pub fn report_repair(
   note: RepairNote = "It's broken.",
 ) -> Text {
   reporter.send(Server.repairs.report(tile_of(reporter, number).state.id, note, severity))
+}
+
+pub fn report_and_close(desk: TestClient, number: Str, severity: Severity, note: RepairNote) {
+  desk.send(Server.repairs.close(report_repair(desk, number, severity, note)))
 }

@@ -1,0 +1,89 @@
+// Scenes in which a room's repairs change while an instructor has marks that aren't saved.
+import test_tabs { BrowserTab, css }
+import server/scenarios { wait }
+import ../share/repair_details { Severity }
+import ./hotel {
+  finished_room, open_safety_hotel, report_and_close, report_repair, standing_of, status_of,
+}
+import ./main { play }
+import ./people { invited }
+import ./repairs
+
+fn is_told(tab: BrowserTab) -> Bool { tab.screen().contains("repairs have changed") }
+
+fn press_inspect(tab: BrowserTab) { tab.click(css("#queue button", text: "Inspect")) }
+
+// Where the instructor is while the repairs change. `just_back` presses before the page catches up.
+type Absence = on_sheet | on_board | reloading | offline | just_back
+
+fn while_away(tab: BrowserTab, absence: Absence, change_repairs: fn()) {
+  if absence is :on_board { tab.click("Board") }
+  if absence is :offline | :just_back { tab.set_network(:offline, optional: true) }
+  change_repairs()
+  wait(5s)
+  if absence is :offline | :just_back { tab.set_network(:ok) }
+  if absence is :offline { wait(1m) }
+  if absence is :reloading { tab.reload() }
+  if absence is :on_board { press_inspect(tab) }
+}
+
+test "passes from before a serious repair only release a room once the instructor has been told"
+    with scenarios, test_tabs {
+  set_time_limit(120s)
+  play(() => {
+    (ines, (ann, ann_id), (rex, _)) =
+      (open_safety_hotel(), invited("ann"), invited("rex", :reception))
+    _ = finished_room(ann, "101")
+    tab = ines.open_tab("/")
+    press_inspect(tab)
+    for label in ["Pass Alarm", "Pass Window"] { tab.click(label) }
+    severity = each(Severity.serious, Severity.minor)
+    while_away(tab, Absence.all[each(0..Absence.all.size)], () => {
+      report_and_close(rex, "101", severity, "Alarm fell off")
+    })
+
+    expect tab.texts(css(".marks [aria-pressed=true]")) == ["Pass", "Pass"]
+    if severity is :serious {
+      tab.click("Release the room")
+      expect is_told(tab) and status_of(ines, "101") is :waiting
+    }
+
+    tab.click("Release the room")
+    expect status_of(ines, "101") is :ready and not is_told(tab)
+    expect ["Alarm", "Window"].all(title => standing_of(ann, ann_id, title).run == 1)
+  })
+}
+
+test "marks that were to hold a room for repair don't release it at the first press"
+    with scenarios, test_tabs {
+  set_time_limit(120s)
+  play(() => {
+    (ines, (rex, _)) = (open_safety_hotel(), invited("rex", :reception))
+    _ = finished_room(invited("ann").0, "101")
+    (id, tab) = (report_repair(rex, "101", :serious), ines.open_tab("/"))
+    press_inspect(tab)
+    for label in ["Pass Alarm", "Pass Window"] { tab.click(label) }
+    expect tab.is_visible("Hold for repair")
+    while_away(tab, Absence.all[each(0..Absence.all.size)], () => {
+      rex.send(Server.repairs.close(id))
+    })
+
+    tab.click(css(".action-bar button"))
+    expect is_told(tab) and status_of(ines, "101") is :waiting
+    tab.click("Release the room")
+    expect status_of(ines, "101") is :ready
+  })
+}
+
+test "a repair that was closed before the sheet was opened doesn't stop the first press"
+    with scenarios, test_tabs {
+  play(() => {
+    ines = open_safety_hotel()
+    _ = finished_room(invited("ann").0, "101")
+    report_and_close(ines, "101", :serious, "Alarm fell off")
+    tab = ines.open_tab("/")
+    press_inspect(tab)
+    for label in ["Pass Alarm", "Pass Window", "Release the room"] { tab.click(label) }
+    expect status_of(ines, "101") is :ready
+  })
+}

@@ -1,6 +1,6 @@
 // Scenes in which a room's repairs change while an instructor has marks that aren't saved.
 import test_tabs { BrowserTab, css }
-import server/scenarios { wait }
+import server/scenarios { TestClient, kill, start, wait }
 import ../share/repair_details { Severity }
 import ./hotel {
   finished_room, open_safety_hotel, report_and_close, report_repair, standing_of, status_of,
@@ -8,6 +8,7 @@ import ./hotel {
 import ./main { play }
 import ./people { invited }
 import ./repairs
+import ./results
 
 fn is_told(tab: BrowserTab) -> Bool { tab.screen().contains("repairs have changed") }
 
@@ -86,4 +87,77 @@ test "a repair that was closed before the sheet was opened doesn't stop the firs
     for label in ["Pass Alarm", "Pass Window", "Release the room"] { tab.click(label) }
     expect status_of(ines, "101") is :ready
   })
+}
+
+type Happening =
+  | report_serious
+  | close_oldest
+  | report_minor
+  | repair_next_door
+  | leave_sheet
+  | reload
+  | lose_network
+  | mark_again
+  | restart
+
+// The instructor presses after each spell, until that saves.
+test "a press saves exactly if no serious repair has changed since the marks, or the last warning" (
+  has_earlier_repair: Bool,
+  is_sent_back: Bool,
+  spells: [[Happening; 4]; 3],
+) with scenarios, test_tabs {
+  set_time_limit(5m)
+  play(() => {
+    ines = open_safety_hotel()
+    id = finished_room(invited("ann").0, "101")
+    var open_ids = List<Text>()
+    if has_earlier_repair { open_ids.push(report_repair(ines, "101", :serious)) }
+    tab = ines.open_tab("/")
+    press_inspect(tab)
+    tab.click("Pass Alarm")
+    tab.click(if is_sent_back { "Send back Window" } else { "Pass Window" })
+    if is_sent_back { tab.type("What to correct in Window", "It's smeared.") }
+
+    for spell in spells {
+      var has_changed = false
+      for happening in spell {
+        if happen(ines, tab, edit open_ids, happening) { has_changed = true }
+        wait(2s)
+      }
+
+      tab.set_network(:ok)
+      if tab.address() == "/" { press_inspect(tab) }
+      tab.click(css(".action-bar button"))
+      wait(2s)
+      expect is_told(tab) == has_changed and (status_of(ines, "101") is :waiting) == has_changed
+      if not has_changed { break }
+    }
+
+    if is_told(tab) { tab.click(css(".action-bar button")) }
+    notes = ines.send(Server.results.corrections(id)).map(it => it.fault)
+    expect notes.join("") == if is_sent_back { "It's smeared." } else { "" }
+    expect (status_of(ines, "101") is :ready) == (open_ids.is_empty() and not is_sent_back)
+  })
+}
+
+// Returns whether a serious repair in 101 was reported or closed.
+fn happen(ines: TestClient, tab: BrowserTab, edit open_ids: List<Text>, it: Happening) -> Bool {
+  if it is :leave_sheet | :reload { tab.set_network(:ok) }
+  match it {
+    :report_serious => open_ids.push(report_repair(ines, "101", :serious))
+    :close_oldest if open_ids.is_empty() => report_and_close(ines, "101", :serious, "It leaks.")
+    :close_oldest => ines.send(Server.repairs.close(open_ids.remove(0)))
+    :report_minor => report_and_close(ines, "101", :minor, "It's scuffed.")
+    :repair_next_door => report_and_close(ines, "102", :serious, "It leaks.")
+    :leave_sheet => tab.click("Board")
+    :reload => tab.reload()
+    :lose_network => tab.set_network(:offline, optional: true)
+    :mark_again => if tab.address() != "/" { tab.click("Pass Alarm") }
+    :restart => {
+      kill()
+      start([])
+    }
+  }
+
+  it is :report_serious | :close_oldest
 }

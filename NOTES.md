@@ -37,6 +37,7 @@ Undoing a check-in:
 
 Repairs:
 - No guest is checked in to a room that has an open serious repair, or that an instructor hasn't released since its last one was closed.
+- No room is released on marks from before a serious repair was reported or closed there, unless the instructor has been told.
 - Reporting, marking or closing a repair never changes a student's record or a room's draw.
 - Repairs don't tell a student what was drawn before it's inspected, or tell reception who has a room. Only instructors see who reported a repair, or which task it's for, except that a report of a student's own work names the task that needed repair and the instructor. It leaves out the repair's note.
 - A repair stays open, whatever happens to its room, until reception or an instructor closes it. It's never edited, reopened or removed, and its room can't be removed.
@@ -78,7 +79,9 @@ Repairs:
 - A report lists the tasks that needed repair apart, and leaves them out of "2 of 3 passed".
 - Closing a repair asks first, since it can't be undone.
 - An open repair doesn't put its task on a later preparation's sheet.
-- If a sheet's room gains its first serious repair, or loses its last or a task's, the instructor is told before anything is saved. So nobody releases a room that they meant to leave awaiting repair.
+- If a serious repair has been reported or closed in a room since the instructor's first mark on its sheet, their next press saves nothing, and says that the repairs have changed. That holds whether the sheet stayed open, was left, was reloaded or was offline. Their marks and notes stay, and the press after that saves, unless it has happened again.
+- A sheet that's saved with no marks goes by when it was last opened, and an older build's marks count as from before any repair.
+- A press is also stopped once if, while its sheet was open, the tasks changed, or the room gained its first serious repair or lost its last or a task's.
 - Reception and instructors have a Repairs page. It lists the open repairs, serious before minor and then oldest first, and below them the twenty closed last, newest first, even if the clock has been set back. Their tiles show how many are open, and how many of those are serious.
 - A room's open repairs are shown with its checklist, its corrections and its sheet, until that preparation is over.
 - For ten minutes after a check-in, its tile has "Undo check-in" for reception and instructors. That asks first, and says that it's only for a room that the guest hasn't used. If the room isn't then ready, they're told.

@@ -241,7 +241,7 @@ const only_for_admins = """
 const not_for_reception = """
   /_calls/assigning/* /_calls/checklist/* /_calls/finishing/* /_calls/inspecting/* /_calls/jobs/*
   /_calls/people/* /_calls/progress/* /_calls/results/* /_calls/rooms/*
-  /_calls/repairs/for_job
+  /_calls/repairs/for_job /_calls/repairs/for_sheet
   """
 
 // Leaves the student with a room at each stage, so that every export has something to work on.
@@ -282,7 +282,7 @@ fn set_up_users(name: Str) -> Customer {
       "/_calls/checklist/*",
       "/_calls/rooms/*",
       "/_calls/front_desk/*",
-      "/_calls/repairs/* except /_calls/repairs/report /_calls/repairs/for_job",
+      "/_calls/repairs/* except /_calls/repairs/report /_calls/repairs/for_job /_calls/repairs/for_sheet",
       "/_calls/progress/of_everyone",
       "/_calls/inspecting/* except /_calls/inspecting/sheet",
       "/_calls/assigning/* except /_calls/assigning/take_room /_calls/assigning/give_up",

@@ -3,7 +3,8 @@ import test_tabs { BrowserTab, css }
 import server/scenarios { TestClient, kill, start, wait }
 import ../share/repair_details { Severity }
 import ./hotel {
-  finished_room, open_safety_hotel, report_and_close, report_repair, standing_of, status_of,
+  finished_room, inspect, task_named, open_safety_hotel, report_and_close, report_repair,
+  standing_of, status_of,
 }
 import ./main { play }
 import ./people { invited }
@@ -85,6 +86,45 @@ test "a repair that was closed before the sheet was opened doesn't stop the firs
     tab = ines.open_tab("/")
     press_inspect(tab)
     for label in ["Pass Alarm", "Pass Window", "Release the room"] { tab.click(label) }
+    expect status_of(ines, "101") is :ready
+  })
+}
+
+test "a sheet with no tasks says that the repairs have changed while it was open"
+    with scenarios, test_tabs {
+  play(() => {
+    ines = open_safety_hotel()
+    inspect(ines, finished_room(invited("ann").0, "101"))
+    report_and_close(ines, "101", :serious, "No water")
+    tab = ines.open_tab("/")
+    press_inspect(tab)
+    while_away(tab, each(Absence.on_sheet, Absence.just_back), () => {
+      report_and_close(ines, "101", :serious, "Alarm fell off")
+    })
+
+    tab.click("Release the room")
+    expect is_told(tab) and status_of(ines, "101") is :waiting
+    tab.click("Release the room")
+    expect status_of(ines, "101") is :ready
+  })
+}
+
+test "an older build's marks still open, and count as from before any repair"
+    with scenarios, test_tabs {
+  play(() => {
+    ines = open_safety_hotel()
+    id = finished_room(invited("ann").0, "101")
+    report_and_close(ines, "101", :serious, "Alarm fell off")
+    tab = ines.open_tab("/")
+    marking = `{"title":"Alarm","mark":"pass","note":""}`
+    tab.store(:local, "inspection {id} 1", "\{\"{task_named(ines, "Alarm").id}\":{marking}}")
+    press_inspect(tab)
+    for label in ["Pass Window", "Release the room"] { tab.click(label) }
+    expect is_told(tab) and status_of(ines, "101") is :waiting
+
+    // They aren't told again.
+    tab.reload()
+    tab.click("Release the room")
     expect status_of(ines, "101") is :ready
   })
 }

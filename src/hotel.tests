@@ -153,6 +153,7 @@ pub fn deciding(
   fault: inspecting.Fault = "Do it again.",
   broken: [Str] = [],
   note: RepairNote? = "It's broken.",
+  repair_changes: Int = 0,
 ) -> ExportCall<()> {
   expect (missed + broken).all(title => sheet.checks.any(check => check.details.title == title))
   findings = sheet.checks.map(check => Finding {
@@ -162,11 +163,16 @@ pub fn deciding(
     repair_note: if broken.has(check.details.title) { copy note } else { none },
   })
 
-  Server.inspecting.decide(Seen.of(sheet), findings)
+  Server.inspecting.decide(Seen.of(sheet), findings, repair_changes)
+}
+
+pub fn repair_changes_in(instructor: TestClient, id: Str) -> Int {
+  instructor.send(Server.repairs.for_sheet(id))?.changes else panic("they can inspect it")
 }
 
 pub fn inspect(instructor: TestClient, id: Str, missed: [Str] = [], broken: [Str] = []) {
-  instructor.send(deciding(sheet_of(instructor, id), missed, broken: broken))
+  (sheet, changes) = (sheet_of(instructor, id), repair_changes_in(instructor, id))
+  instructor.send(deciding(sheet, missed, broken: broken, repair_changes: changes))
 }
 
 // Sends back a new task, which is in no draw so far. It's a safety task only while it's inspected.

@@ -5,6 +5,7 @@ import calls { Seen }
 import server/backend { Tx, User }
 import server/private_rows { Private }
 import ../share/repair_details { RepairNote }
+import ../share/sheet_refusals
 import ./access
 import ./sheets { Sheet, sheet_for }
 import ./state { Finish, Inspection, Job, Repair, Stage, State, Verdict }
@@ -34,12 +35,15 @@ export query sheet(user: User, db: State, id: Text) -> Sheet? {
   sheet_for(db, user, id, job)
 }
 
+// `repair_changes` is the room's count from when the instructor began marking, or was last told
+// that it had changed.
 export mutation decide(
   instructor: User,
   edit db: State,
   edit tx: Tx,
   seen: Seen<Sheet>,
   findings: List<Finding>,
+  repair_changes: Int,
 ) {
   // The rules start from the saved verdicts, so only this says that they're all that the instructor
   // sent, and no more.
@@ -57,6 +61,12 @@ export mutation decide(
   // Nor one in which something needs repair.
   claim if succeeds and findings.any(finding => finding.needs_repair) {
     db.jobs.row(seen.value.job_id)?.stage is some(:correcting | :awaiting_repair)
+  }
+
+  // Nothing is saved on marks from before a repair that the instructor hasn't been told of.
+  claim if succeeds {
+    (old db).jobs.row(seen.value.job_id) is some(was)
+      and (old db).repair_changes(was.room_id) == repair_changes
   }
 
   // The rules about records rest on these two.
@@ -85,6 +95,7 @@ export mutation decide(
   var job = access.job_to_inspect(db, instructor, id)
   finish = job.first_finish else panic("only a finished room is inspected")
   due = sheet_for(db, instructor, id, job)
+  check_repairs(db, job, repair_changes)
   check_as_seen(seen, due)
 
   verdicts = verdicts_on(db, due, findings)
@@ -146,6 +157,11 @@ export mutation decide(
 
   prove every verdict in given { state.fits_repairs(before, db, was.room_id, verdict) }
   prove every verdict in given { db.has_fault_as_miss(was, verdict) }
+}
+
+fn check_repairs(db: State, job: Job, known_changes: Int) {
+  changes = db.repair_changes(job.room_id)
+  if changes != known_changes { fail sheet_refusals.repairs_changed(changes) }
 }
 
 fn check_as_seen(seen: Seen<Sheet>, due: Sheet) {

@@ -46,14 +46,26 @@ test "a task that needs repair isn't corrected, and can't pass until the repair 
     expect sheet_titles(ines, id) == "Alarm Bed"
     expect inspect(ines, id) fails e and e.message.contains("while its repair is open")
     ines.send(
-      deciding(sheet_of(ines, id), broken: ["Alarm"], note: each(none, some("Still broken.")))
+      deciding(
+        sheet_of(ines, id),
+        broken: ["Alarm"],
+        note: each(none, some("Still broken.")),
+        repair_changes: 1,
+      )
     )
     expect status_of(ann, "102") is :awaiting_repair
     expect ines.send(Server.repairs.list()).open.map(it => it.note) == ["It's broken."]
 
     close_only_repair(ines)
     expect sheet_titles(ines, id) == "Alarm"
-    ines.send(deciding(sheet_of(ines, id), missed: ["Alarm"], fault: "Its cover was left off"))
+    ines.send(
+      deciding(
+        sheet_of(ines, id),
+        missed: ["Alarm"],
+        fault: "Its cover was left off",
+        repair_changes: 2,
+      )
+    )
     expect counts_of(ines, ann_id, "Alarm") == (0, 1)
   })
 }

@@ -196,6 +196,13 @@ pub fn PlainHotel.is_under_repair(self, room: Int, task: Int) -> Bool {
   @open_repairs(room).any(repair => repair.task == task)
 }
 
+// One for each serious repair that has been reported in this room, and one for each that's closed.
+pub fn PlainHotel.repair_changes(self, room: Int) -> Int {
+  @repairs
+    .filter(repair => repair.room == room and repair.is_serious)
+    .sum(repair => if repair.closed_at is none { 1 } else { 2 })
+}
+
 // The open repairs and the closed ones, as the Repairs page lists them.
 pub fn PlainHotel.repair_lists(self) -> (List<PlainRepair>, List<PlainRepair>) {
   open = @repairs.filter(repair => repair.closed_at is none)

@@ -39,6 +39,16 @@ export query for_job(user: User, db: State, id: Text) -> List<ListedRepair> {
   by_urgency(db, user, db.repairs.all_with_key(it => it.open, room_id).keys())
 }
 
+// What an instructor has to know of a room's serious repairs before they release it.
+pub data SheetRepairs { changes: Int }
+
+// This is none for anyone who can't inspect the job.
+export query for_sheet(user: User, db: State, id: Text) -> SheetRepairs? {
+  job = access.job(db, user, id)
+  if not access.may_inspect(user, job) { return none }
+  SheetRepairs { changes: db.repair_changes(job.room_id) }
+}
+
 // Serious before minor, and then oldest first.
 fn by_urgency(db: State, user: User, ids: [Text]) -> List<ListedRepair> {
   ids.sorted().map(id => listing(db, user, id)).sorted_by(it => it.severity is :minor)

@@ -142,7 +142,7 @@ test "a room that's awaiting repair can't be worked on, but the desk can end its
     job_id = finished_room(ann, "101")
     id = report_repair(ann, "101", :serious)
     sheet = sheet_of(ines, job_id)
-    ines.send(deciding(sheet))
+    ines.send(deciding(sheet, repair_changes: 1))
     expect finish_room(ann, job_id) fails e and e.message == "That room is awaiting repair."
     expect hand_over(ines, job_id, bo_id) fails e and e.message == "That room is awaiting repair."
     expect sheet_of(ines, job_id) fails e and e.message == "That room is awaiting repair."
@@ -166,7 +166,8 @@ test "a sheet that was to hold a room for repair doesn't release it" with scenar
     id = report_repair(ines, "101", :serious)
     sheet = sheet_of(ines, job_id)
     ines.send(Server.repairs.close(id))
-    expect ines.send(deciding(sheet)) fails e and e.message.contains("repairs have changed")
+    expect ines.send(deciding(sheet, repair_changes: each(1, 2))) fails e
+      and e.message.contains("repairs have changed")
     inspect(ines, job_id)
     expect status_of(ines, "101") is :ready
   })

@@ -46,7 +46,8 @@ pub fn repair_queries(twins: Twins, user: User, id: Text) -> Holds fails nothing
 
   lists = twins.read_alike(db => repairs.list(user, db))
   for_job = twins.read_alike(db => repairs.for_job(user, db, id))
-  proof_only(lists and for_job)
+  for_sheet = twins.read_alike(db => repairs.for_sheet(user, db, id))
+  proof_only(lists and for_job and for_sheet)
 }
 
 pub fn sheet(twins: Twins, user: User, id: Text) -> Holds fails nothing {
@@ -78,12 +79,17 @@ pub fn finish(twins: Twins, user: User, given: Declaration, seed: List<u8>) -> H
   proof_only(identical(first, second))
 }
 
-pub fn decide(twins: Twins, user: User, seen: Seen<Sheet>, findings: List<Finding>) -> Holds
-    fails nothing {
+pub fn decide(
+  twins: Twins,
+  user: User,
+  seen: Seen<Sheet>,
+  findings: List<Finding>,
+  changes: Int,
+) -> Holds fails nothing {
   claim result
 
   if twins.may_learn_draw(user, seen.value.job_id) { return proof_only(true) }
-  twins.write_alike((db, tx) => inspecting.decide(user, edit db, edit tx, seen, findings))
+  twins.write_alike((db, tx) => inspecting.decide(user, edit db, edit tx, seen, findings, changes))
 }
 
 pub fn begin(twins: Twins, user: User, id: Text) -> Holds fails nothing {

@@ -266,8 +266,10 @@ fn Shift.send(edit self, action: Action) {
 
 fn Shift.decide(edit self, room: Int, marks: Marks) {
   (sheet, listed) = (@compared_sheet(room), @instructor.send(Server.checklist.list()))
+  changes = @plain.repair_changes(room)
   if @plain.sheet(room).any(it => @plain.is_under_repair(room, it.0)) {
-    expect @instructor.send(hotel.deciding(sheet)) fails e and e.message.contains("repair is open")
+    expect @instructor.send(hotel.deciding(sheet, repair_changes: changes)) fails e
+      and e.message.contains("repair is open")
   }
 
   findings = @plain.looked_at(room, marks.noticed).map(((task, _)) => {
@@ -280,7 +282,7 @@ fn Shift.decide(edit self, room: Int, marks: Marks) {
     }
   })
 
-  @instructor.send(Server.inspecting.decide(Seen.of(sheet), findings))
+  @instructor.send(Server.inspecting.decide(Seen.of(sheet), findings, changes))
   for repair in @instructor.send(Server.repairs.list()).open {
     if not @repair_ids.has(repair.id) { @repair_ids.push(repair.id) }
   }

@@ -320,6 +320,14 @@ pub fn State.was_repaired_since(self, room_id: Str, check_in: CheckIn) -> Bool {
   })
 }
 
+// How many times a serious repair has been reported or closed in this room. It never goes down, so
+// a repair that has come and gone still shows in it.
+pub fn State.repair_changes(self, room_id: Str) -> Int {
+  all = @repairs.all_with_key(it => it.room, room_id).values()
+  all.count(it => it.severity is :serious)
+    + all.count(it => it.severity is :serious and it.closed is not none)
+}
+
 // The ids of the tasks that have an open repair in this room.
 pub fn State.tasks_under_repair(self, room_id: Str) -> List<Text> {
   // The rules and the code both call this too.

@@ -1,5 +1,5 @@
 // The sheet on which an instructor passes each task, sends it back, or says that it needs repair.
-import calls
+import calls { CallError }
 import icons { Icon }
 import json { Json }
 import router
@@ -7,16 +7,20 @@ import storage
 import widgets/menus
 import widgets/toasts
 import ../../share/repair_details { RepairNote }
+import ../../share/sheet_refusals
 import ../../share/task_details { TaskDetails, Title }
 import ../../src/inspecting { Fault, Finding }
 import ../../src/jobs { Step }
+import ../../src/repairs { SheetRepairs }
 import ../../src/sheets { Check, Sheet }
 import ./task_text { TaskText }
 
 type Mark = pass | send_back | needs_repair
 
 // This has the task's title so that it can still be shown if the task is retired.
-data Marking { title: Title, mark: Mark, note: Text }
+// `repair_changes` is the room's count from when the sheet's first mark was made, or from when the
+// instructor was last told that it had changed.
+data Marking { title: Title, mark: Mark, note: Text, repair_changes: Int = 0 }
 
 Mark is Json
 Marking is Json
@@ -40,7 +44,7 @@ fn checks_to_show(sheet: Sheet, steps: [Step], markings: Map<Text, Marking>) -> 
 }
 
 // `steps` has every task on the checklist.
-pub view InspectionForm(number: Str, sheet: Sheet, steps: List<Step>) {
+pub view InspectionForm(number: Str, sheet: Sheet, repairs: SheetRepairs, steps: List<Step>) {
   // The browser keeps these until they're saved. They're by task id, so that they survive a change
   // to the sheet.
   live stored = storage.slot(storage_key(sheet), Map<Text, Marking>())
@@ -53,9 +57,28 @@ pub view InspectionForm(number: Str, sheet: Sheet, steps: List<Step>) {
   live sent_back = @markings.count((_, marking) => marking.mark is :send_back)
   live awaits_repair =
     sheet.has_serious_repair or @markings.any((_, marking) => marking.mark is :needs_repair)
+  live changes_when_marked = @markings.values().map(it => it.repair_changes).min()
+  var changes_when_unmarked = repairs.changes  // A sheet with no tasks is saved with no marks.
+  live known_changes = @changes_when_marked else @changes_when_unmarked
 
   fn set_marking(task_id: Text, title: Title, mark: Mark, note: Text) {
-    @stored.change(it => it[task_id] = Marking { title, mark, note })
+    repair_changes = @changes_when_marked else repairs.changes
+    @stored.change(it => it[task_id] = Marking { title, mark, note, repair_changes })
+  }
+
+  // Returns what to say of a failed save. If that's of the repairs, the next press goes through.
+  fn tell(error: CallError) -> CallError {
+    // The page stops a press by itself if the sheet has changed, and doesn't say how.
+    is_stopped = error.code == "changed_elsewhere" and repairs.changes != @known_changes
+    changes = (if is_stopped {
+      some(repairs.changes)
+    } else {
+      sheet_refusals.repair_changes_in(error)
+    }) else return error
+
+    @changes_when_unmarked = changes
+    @stored.change(it => for _, edit marking in it { marking.repair_changes = changes })
+    sheet_refusals.repairs_changed(changes)
   }
 
   fn finding_for(check: Check) -> Finding {
@@ -84,7 +107,11 @@ pub view InspectionForm(number: Str, sheet: Sheet, steps: List<Step>) {
     }
 
     key = storage_key(sheet)
-    await Server.inspecting.decide(@decision.seen, @checks.map(check => finding_for(check)))
+    findings = @checks.map(check => finding_for(check))
+    await Server.inspecting.decide(@decision.seen, findings, @known_changes) catch error {
+      fail tell(error)
+    }
+
     _ = Storage.set(:local, key, none)
     toasts.show(news)
     router.push("/")

@@ -25,6 +25,7 @@ view JobScreen(id: Text) at "/jobs/{id}" in Shell {
   live corrections = await Server.results.corrections(id)
   live reports = await Server.results.reports(id)
   live open_repairs = await Server.repairs.for_job(id)
+  live sheet_repairs = await Server.repairs.for_sheet(id)
 
   <title>"Room {@job.number}"</title>
   <div class="job">
@@ -40,8 +41,14 @@ view JobScreen(id: Text) at "/jobs/{id}" in Shell {
     }
     if @job.status is :preparing { <Checklist job={@job} steps={@steps}/> }
     if @job.status is :correcting { <Corrections job={@job} corrections={@corrections}/> }
-    if @sheet is some(sheet) {
-      <InspectionForm number={@job.number} sheet={sheet} steps={@steps} key={sheet.round}/>
+    if @sheet is some(sheet) and @sheet_repairs is some(repairs) {
+      <InspectionForm
+        number={@job.number}
+        sheet={sheet}
+        repairs={repairs}
+        steps={@steps}
+        key={sheet.round}
+      />
     } else if @job.status is :waiting {
       <WaitingNotice job={@job}/>
     }

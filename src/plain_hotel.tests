@@ -83,6 +83,7 @@ pub data PlainHotel {
   history: List<Look> = [],
   outcomes: List<Outcome> = [],
   check_ins: Map<Int, PlainCheckIn> = Map(),  // each room's latest
+  inspected_at: Map<Int, Int> = Map(),        // when each room's latest inspection was saved
   now: Int = 0,
   minute: Int = 0,  // by the server's clock
 }
@@ -201,6 +202,19 @@ pub fn PlainHotel.repair_changes(self, room: Int) -> Int {
   @repairs
     .filter(repair => repair.room == room and repair.is_serious)
     .sum(repair => if repair.closed_at is none { 1 } else { 2 })
+}
+
+// The repairs that a room's sheet lists, in the order that they were reported.
+pub fn PlainHotel.repaired(self, room: Int) -> List<Int> {
+  since = @inspected_at.get(room) else 0
+  var listed = List<Int>()
+  for position, repair in @repairs {
+    if repair.room == room and repair.is_serious and (repair.closed_at else 0) > since {
+      listed.push(position)
+    }
+  }
+
+  listed
 }
 
 // The open repairs and the closed ones, as the Repairs page lists them.
@@ -331,6 +345,7 @@ fn PlainHotel.decide(edit self, room: Int, marks: Marks) {
   }
 
   @history.extend(looks)
+  @inspected_at[room] = @now
   @rooms[room] = PlainRoom {
     ..was,
     status,

@@ -4,6 +4,7 @@ import server/backend { Tx, User }
 import ../share/repair_details { RepairNote, Severity }
 import ./access
 import ./account
+import ./roles { Role }
 import ./state { Closing, Job, Repair, Stage, State, Use }
 
 // `reporter` and `task` are only there for instructors.
@@ -39,14 +40,37 @@ export query for_job(user: User, db: State, id: Text) -> List<ListedRepair> {
   by_urgency(db, user, db.repairs.all_with_key(it => it.open, room_id).keys())
 }
 
-// What an instructor has to know of a room's serious repairs before they release it.
-pub data SheetRepairs { changes: Int }
+// What an instructor has to know of a room's serious repairs before they release it. `repaired`
+// has those that were closed since its last inspection was saved, in any preparation.
+pub data SheetRepairs { changes: Int, repaired: List<ListedRepair> }
 
 // This is none for anyone who can't inspect the job.
 export query for_sheet(user: User, db: State, id: Text) -> SheetRepairs? {
+  claim if succeeds and result is some(shown) and db.jobs.row(id) is some(job) {
+    every repair_id: Text {
+      if db.repairs.row(repair_id) is some(repair) and is_unchecked(db, job.room_id, repair) {
+        any listed in shown.repaired { listed.id == repair_id and listed.note == repair.note }
+      }
+    }
+  }
+
+  claim if succeeds and user.role < Role.instructor.rank() { result is none }
+
   job = access.job(db, user, id)
   if not access.may_inspect(user, job) { return none }
-  SheetRepairs { changes: db.repair_changes(job.room_id) }
+  SheetRepairs { changes: db.repair_changes(job.room_id), repaired: [] }
+}
+
+// Whether this is a serious repair in this room that was closed after every inspection there.
+spec fn is_unchecked(db: State, room_id: Str, repair: Repair) -> Bool {
+  closing = repair.closed else return false
+  repair.room_id == room_id and repair.severity is :serious and every id: Text {
+    if db.jobs.row(id) is some(job) and job.room_id == room_id {
+      every inspection in job.inspections {
+        if inspection.stamp is some(stamp) { stamp < closing.stamp }
+      }
+    }
+  }
 }
 
 // Serious before minor, and then oldest first.

@@ -304,6 +304,8 @@ fn Shift.compared_sheet(edit self, room: Int) -> Sheet {
   shown = sheet.checks.map(check => (@position(check.details.title), check.reason))
   @plain.learn_spot_checks(room, shown.filter(it => it.1 is :spot_check).map(it => it.0))
   expect shown == @plain.sheet(room)
+  repaired = @instructor.send(Server.repairs.for_sheet(@job_ids[room]))?.repaired else never
+  expect repaired.map(it => it.id) == @plain.repaired(room).map(it => @repair_ids[it])
   sheet
 }
 

@@ -80,6 +80,7 @@ Repairs:
 - Closing a repair asks first, since it can't be undone.
 - An open repair doesn't put its task on a later preparation's sheet.
 - If a serious repair has been reported or closed in a room since the instructor's first mark on its sheet, their next press saves nothing, and says that the repairs have changed. That holds whether the sheet stayed open, was left, was reloaded or was offline. Their marks and notes stay, and the press after that saves, unless it has happened again.
+- A sheet lists, with its note, each serious repair that was closed in that room since the room's last inspection was saved, even in an earlier preparation, or all of them if it has never been inspected. They're oldest first, and it says to check them before releasing the room. They take no mark, and put no task on the sheet. Only instructors see that list.
 - A sheet that's saved with no marks goes by when it was last opened, and an older build's marks count as from before any repair.
 - A press is also stopped once if, while its sheet was open, the tasks changed, or the room gained its first serious repair or lost its last or a task's.
 - Reception and instructors have a Repairs page. It lists the open repairs, serious before minor and then oldest first, and below them the twenty closed last, newest first, even if the clock has been set back. Their tiles show how many are open, and how many of those are serious.

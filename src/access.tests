@@ -42,7 +42,7 @@ fn play_in_hotel(scene: fn()) {
   })
 }
 
-// The test above reports these three routes as not tested.
+// The test above reports these four routes as not tested.
 test "only a current instructor can begin, read or save an inspection" with scenarios {
   play(() => {
     (ines, (ann, _)) = (open_hotel(), invited("ann"))
@@ -62,8 +62,10 @@ test "only a current instructor can begin, read or save an inspection" with scen
       expect outsider.post_call(Server.inspecting.begin(id)).status() == refusal
       expect outsider.post_call(hotel.deciding(sheet)).status() == refusal
       expect outsider.post_call(Server.inspecting.sheet(id)).status() == to_read
+      expect outsider.post_call(Server.repairs.for_sheet(id)).status() == to_read
     }
 
+    expect ann.send(Server.repairs.for_sheet(id)) is none
     ines.send(hotel.deciding(sheet))
   })
 }

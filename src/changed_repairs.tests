@@ -50,6 +50,8 @@ test "passes from before a serious repair only release a room once the instructo
       expect is_told(tab) and status_of(ines, "101") is :waiting
     }
 
+    expect tab.texts(css("#repaired .note")).join("")
+      == if severity is :serious { "Alarm fell off" } else { "" }
     tab.click("Release the room")
     expect status_of(ines, "101") is :ready and not is_told(tab)
     expect ["Alarm", "Window"].all(title => standing_of(ann, ann_id, title).run == 1)
@@ -85,6 +87,7 @@ test "a repair that was closed before the sheet was opened doesn't stop the firs
     report_and_close(ines, "101", :serious, "Alarm fell off")
     tab = ines.open_tab("/")
     press_inspect(tab)
+    expect tab.texts(css("#repaired .note")) == ["Alarm fell off"]
     for label in ["Pass Alarm", "Pass Window", "Release the room"] { tab.click(label) }
     expect status_of(ines, "101") is :ready
   })

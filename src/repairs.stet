@@ -58,7 +58,43 @@ export query for_sheet(user: User, db: State, id: Text) -> SheetRepairs? {
 
   job = access.job(db, user, id)
   if not access.may_inspect(user, job) { return none }
-  SheetRepairs { changes: db.repair_changes(job.room_id), repaired: [] }
+  SheetRepairs {
+    changes: db.repair_changes(job.room_id),
+    repaired: repaired_ids(db, job.room_id).map(it => listing(db, user, it)),
+  }
+}
+
+// Oldest first.
+fn repaired_ids(db: State, room_id: Str) -> List<Text> {
+  claim every id: Text {
+    if db.repairs.row(id) is some(repair) and is_unchecked(db, room_id, repair) { result.has(id) }
+  }
+
+  inspected = last_inspected(db, room_id)
+  db.repairs.all_with_key(it => it.room, room_id).keys().filter(id => {
+    db.repairs.get(id) is some(repair)
+      and repair.severity is :serious
+      and repair.closed is some(closing)
+      and not (inspected is some(stamp) and closing.stamp <= stamp)
+  })
+}
+
+// The stamp of a room's last inspection. It's none if there hasn't been one, or if an older build
+// saved it without a stamp, which was before there were repairs.
+fn last_inspected(db: State, room_id: Str) -> Moment? {
+  claim if result is not none {
+    any id: Text {
+      db.jobs.row(id) is some(job)
+        and job.room_id == room_id
+        and job.inspections.last()?.stamp == result
+    }
+  }
+
+  for row in db.jobs.all_with_key(it => it.room, room_id).reversed() {
+    if row.value().inspections.last() is some(latest) { return latest.stamp }
+  }
+
+  none
 }
 
 // Whether this is a serious repair in this room that was closed after every inspection there.

@@ -190,7 +190,9 @@ pub data JobIndexes {
 
 pub JobIndexes is store.Indexes<Text, Job> {
   fn add_keys(edit self, _id: Text, job: Job) {
-    claim @room.has(job.room_id)
+    claim every room_id: Text {
+      @room.has(room_id) == ((old @room).has(room_id) or room_id == job.room_id)
+    }
 
     @room.add(job.room_id)
     first = job.inspections.first() else return

@@ -13,6 +13,7 @@ import ../../src/inspecting { Fault, Finding }
 import ../../src/jobs { Step }
 import ../../src/repairs { SheetRepairs }
 import ../../src/sheets { Check, Sheet }
+import ./repair_row { RepairRow }
 import ./task_text { TaskText }
 
 type Mark = pass | send_back | needs_repair
@@ -115,6 +116,16 @@ pub view InspectionForm(number: Str, sheet: Sheet, repairs: SheetRepairs, steps:
     _ = Storage.set(:local, key, none)
     toasts.show(news)
     router.push("/")
+  }
+
+  if not repairs.repaired.is_empty() {
+    <section id="repaired">
+      <h2>"Repaired"</h2>
+      <p class="alert warning">"Check these before you release the room."</p>
+      <ul class="list">
+        for repair in repairs.repaired { <RepairRow repair={repair}/> }
+      </ul>
+    </section>
   }
 
   // The notes are stored with the marks, so the page needn't keep its own copy.

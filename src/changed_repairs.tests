@@ -3,8 +3,8 @@ import test_tabs { BrowserTab, css }
 import server/scenarios { TestClient, kill, start, wait }
 import ../share/repair_details { Severity }
 import ./hotel {
-  finished_room, inspect, task_named, open_safety_hotel, report_and_close, report_repair,
-  standing_of, status_of,
+  Absence, press_inspect, while_away, finished_room, inspect, task_named, open_safety_hotel,
+  report_and_close, report_repair, standing_of, status_of,
 }
 import ./main { play }
 import ./people { invited }
@@ -12,22 +12,6 @@ import ./repairs
 import ./results
 
 fn is_told(tab: BrowserTab) -> Bool { tab.screen().contains("repairs have changed") }
-
-fn press_inspect(tab: BrowserTab) { tab.click(css("#queue button", text: "Inspect")) }
-
-// Where the instructor is while the repairs change. `just_back` presses before the page catches up.
-type Absence = on_sheet | on_board | reloading | offline | just_back
-
-fn while_away(tab: BrowserTab, absence: Absence, change_repairs: fn()) {
-  if absence is :on_board { tab.click("Board") }
-  if absence is :offline | :just_back { tab.set_network(:offline, optional: true) }
-  change_repairs()
-  wait(5s)
-  if absence is :offline | :just_back { tab.set_network(:ok) }
-  if absence is :offline { wait(1m) }
-  if absence is :reloading { tab.reload() }
-  if absence is :on_board { press_inspect(tab) }
-}
 
 test "passes from before a serious repair only release a room once the instructor has been told"
     with scenarios, test_tabs {

@@ -1,6 +1,7 @@
 // A small hotel for scenes to start from, and the steps that many of them take.
 import calls { Edit, ExportCall, Seen }
-import server/scenarios { TestClient }
+import test_tabs { BrowserTab, css }
+import server/scenarios { TestClient, wait }
 import ../share/repair_details { RepairNote, Severity }
 import ../share/room_status { Move, Status }
 import ../share/task_details { TaskDetails, Title }
@@ -194,4 +195,24 @@ pub fn report_repair(
 
 pub fn report_and_close(desk: TestClient, number: Str, severity: Severity, note: RepairNote) {
   desk.send(Server.repairs.close(report_repair(desk, number, severity, note)))
+}
+
+// ## On the page
+
+pub fn press_inspect(tab: BrowserTab) { tab.click(css("#queue button", text: "Inspect")) }
+
+// Where an instructor is while something happens to their sheet. One who is `just_back` online goes
+// on before the page has caught up.
+pub type Absence = on_sheet | on_board | reloading | offline | just_back
+
+// They end on the room's page.
+pub fn while_away(tab: BrowserTab, absence: Absence, happening: fn()) {
+  if absence is :on_board { tab.click("Board") }
+  if absence is :offline | :just_back { tab.set_network(:offline, optional: true) }
+  happening()
+  wait(5s)
+  if absence is :offline | :just_back { tab.set_network(:ok) }
+  if absence is :offline { wait(1m) }
+  if absence is :reloading { tab.reload() }
+  if absence is :on_board { tab.click(css(".floor :is([aria-label='Inspect 101'], [aria-label='Open 101'])")) }
 }

@@ -1,7 +1,10 @@
 // Scenes in which two instructors mark the same sheet.
 import test_tabs { BrowserTab, css }
 import server/scenarios { TestClient, wait }
-import ./hotel { finished_room, open_safety_hotel, press_inspect, standing_of, status_of }
+import ./hotel {
+  Absence, while_away, finished_room, open_safety_hotel, press_inspect, standing_of, status_of,
+}
+import ./inspecting
 import ./main { play }
 import ./people { invited }
 import ./repairs
@@ -71,5 +74,63 @@ test "whoever began isn't asked, and the other is shown their repair, but not th
       == if is_cracked { "Window (Needs repair): Cracked" } else { "" }
     expect second.screen().contains("xia saved this inspection first") == is_cracked
     expect not second.screen().contains("You had typed")
+  })
+}
+
+type Choice = unmarked | pass | send_back | needs_repair
+
+const titles = ["Alarm", "Window"]
+
+// Returns how the faults among them read if they aren't saved.
+fn mark_sheet(tab: BrowserTab, choices: [Choice], author: Str) -> List<Text> {
+  var faults = List<Text>()
+  for i, title in titles {
+    note = "{author} saw to the {title}"
+    match choices[i] {
+      :unmarked => {}
+      :pass => tab.click("Pass {title}")
+      :send_back => {
+        tab.click("Send back {title}")
+        tab.type("What to correct in {title}", note)
+        faults.push("{title} (Send back): {note}")
+      }
+      :needs_repair => {
+        tab.click("Needs repair: {title}")
+        tab.type("What needs repair in {title}", note)
+        faults.push("{title} (Needs repair): {note}")
+      }
+    }
+  }
+
+  faults
+}
+
+test "whatever two instructors mark, no fault is lost unseen, and only who began saves unasked" (
+  saved: [Choice; 2],
+  left: [Choice; 2],
+  has_saver_begun: Bool,
+  absence: Absence,
+) with scenarios, test_tabs {
+  set_time_limit(5m)
+  play(() => {
+    (ines, (xia, _)) = (open_safety_hotel(), invited("xia", :instructor))
+    id = finished_room(invited("ann").0, "101")
+    (if has_saver_begun { ines } else { xia }).send(Server.inspecting.begin(id))
+    (saver, other) = (open_sheet(ines), open_sheet(xia))
+    _ = mark_sheet(saver, saved.map(it => if it is :unmarked { Choice.pass } else { it }), "ines")
+    faults = mark_sheet(other, left, "xia")
+    while_away(other, absence, () => {
+      saver.click(css(".action-bar button"))
+      expect saver.is_visible("xia began this inspection") == not has_saver_begun
+      expect (status_of(ines, "101") is :waiting) == not has_saver_begun
+      if not has_saver_begun { answer(saver, "Save anyway") }
+    })
+
+    wait(1m)
+    expect unsaved_marks(other) == faults
+    expect other.screen().contains("Admin saved this inspection first") == not faults.is_empty()
+    saver.click("Open 101")
+    expect unsaved_marks(saver).is_empty()
+    expect [saver, other].all(tab => not tab.screen().contains("may not have been saved"))
   })
 }

@@ -19,6 +19,7 @@ Inspections:
 - Only an instructor passes a task, sends it back or marks it "Needs repair", and a verdict is never changed or removed.
 - Nobody inspects a room that they had as a student.
 - Once an inspection has begun, the room can't be taken back or handed over until the verdicts are saved.
+- Nobody saves an inspection that someone else began without being asked first.
 - A room is ready only when an instructor has passed everything that was to be inspected.
 - Only an inspection changes a student's record. Correcting a miss doesn't count as a pass.
 - A first look at a task counts for the students who declared the room finished before its first inspection. If that's several, a miss counts once for each, and a pass for none.
@@ -72,6 +73,7 @@ Repairs:
 - Room numbers are unique, whatever their case. A room that has a history can be taken out of service, but not removed.
 - A room can't be taken out of service while a guest has it, or while a student does and it's neither ready nor awaiting repair.
 - An inspection is saved as a whole. Until then its marks and notes are only in that instructor's browser, where they last until they sign out.
+- The question about saving an inspection that someone else began names them, and says that they may have found something that isn't saved. Cancelling saves nothing and keeps the marks. Going on is allowed, so that no room is stuck. If the repairs have changed too, that's said first.
 - A student who is disabled or given another role leaves the class list, but keeps their record and any room that they have, until an instructor hands it over or puts it back.
 - No two tasks have the same name, even if one is retired. Up to 100 rooms can be added at a time.
 - A repair is serious or minor, and has a note of up to 300 characters that isn't blank. Marking a task "Needs repair" again takes no note while its repair is open. Closing a repair that's already closed changes nothing.

@@ -15,3 +15,11 @@ pub fn repair_changes_in(error: CallError) -> Int? {
   code = try error.code
   (try code.strip_prefix(repairs_prefix)).to_int()
 }
+
+const begun_code = "begun_by_another"
+
+pub fn begun_by(name: Str) -> CallError {
+  calls.invalid("{name} began this inspection").with_code(begun_code)
+}
+
+pub fn is_begun_by_another(error: CallError) -> Bool { error.code == begun_code }

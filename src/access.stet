@@ -5,7 +5,9 @@ import server/backend { Staff, User }
 import server/members { Member }
 import server/private_rows
 import ../share/room_status { Status }
+import ../share/sheet_refusals
 import ../share/trust { Record }
+import ./account
 import ./draw { Pick }
 import ./roles { Role }
 import ./state { Inspection, Job, Repair, Room, Stage, State }
@@ -147,6 +149,13 @@ pub fn job_to_inspect(db: State, user: User, id: Str) -> Job {
     :preparing => fail calls.invalid("The student is still working on that room.")
     :correcting | :ready => fail calls.invalid("That room has already been inspected.")
     :awaiting_repair => fail calls.invalid("That room is awaiting repair.")
+  }
+}
+
+// Whoever began may have found something that's only in their browser.
+pub fn check_not_begun_by_another(db: State, user: User, saved: Job) {
+  if saved.inspector_id is some(id) and id != user.id {
+    fail sheet_refusals.begun_by(account.name_of(db, id))
   }
 }
 

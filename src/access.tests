@@ -66,7 +66,10 @@ test "only a current instructor can begin, read or save an inspection" with scen
     }
 
     expect ann.send(Server.repairs.for_sheet(id)) is none
-    ines.send(hotel.deciding(sheet))
+
+    // Whoever began can't finish now, and that doesn't leave the room stuck.
+    expect ines.send(hotel.deciding(sheet)) fails e and e.message == "ivo began this inspection"
+    ines.send(hotel.deciding(sheet, was_asked: true))
   })
 }
 

@@ -155,6 +155,7 @@ pub fn deciding(
   broken: [Str] = [],
   note: RepairNote? = "It's broken.",
   repair_changes: Int = 0,
+  was_asked: Bool = false,
 ) -> ExportCall<()> {
   expect (missed + broken).all(title => sheet.checks.any(check => check.details.title == title))
   findings = sheet.checks.map(check => Finding {
@@ -164,7 +165,7 @@ pub fn deciding(
     repair_note: if broken.has(check.details.title) { copy note } else { none },
   })
 
-  Server.inspecting.decide(Seen.of(sheet), findings, repair_changes)
+  Server.inspecting.decide(Seen.of(sheet), findings, repair_changes, was_asked)
 }
 
 pub fn repair_changes_in(instructor: TestClient, id: Str) -> Int {
@@ -214,5 +215,7 @@ pub fn while_away(tab: BrowserTab, absence: Absence, happening: fn()) {
   if absence is :offline | :just_back { tab.set_network(:ok) }
   if absence is :offline { wait(1m) }
   if absence is :reloading { tab.reload() }
-  if absence is :on_board { tab.click(css(".floor :is([aria-label='Inspect 101'], [aria-label='Open 101'])")) }
+  if absence is :on_board {
+    tab.click(css(".floor :is([aria-label='Inspect 101'], [aria-label='Open 101'])"))
+  }
 }

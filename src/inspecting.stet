@@ -36,7 +36,7 @@ export query sheet(user: User, db: State, id: Text) -> Sheet? {
 }
 
 // `repair_changes` is the room's count from when the instructor began marking, or was last told
-// that it had changed.
+// that it had changed. `was_asked` says that they know that someone else began, and chose to go on.
 export mutation decide(
   instructor: User,
   edit db: State,
@@ -44,6 +44,7 @@ export mutation decide(
   seen: Seen<Sheet>,
   findings: List<Finding>,
   repair_changes: Int,
+  was_asked: Bool,
 ) {
   // The rules start from the saved verdicts, so only this says that they're all that the instructor
   // sent, and no more.
@@ -67,6 +68,11 @@ export mutation decide(
   claim if succeeds {
     (old db).jobs.row(seen.value.job_id) is some(was)
       and (old db).repair_changes(was.room_id) == repair_changes
+  }
+
+  // Nor over an inspection that someone else began, without asking.
+  claim if succeeds and (old db).jobs.row(seen.value.job_id)?.inspector_id is some(inspector_id) {
+    was_asked or inspector_id == instructor.id
   }
 
   // The rules about records rest on these two.
@@ -99,6 +105,7 @@ export mutation decide(
   check_as_seen(seen, due)
 
   verdicts = verdicts_on(db, due, findings)
+  if not was_asked { access.check_not_begun_by_another(db, instructor, job) }
   spec (before, was, given) = (db, job, verdicts)
   open_repairs(edit db, edit tx, instructor, job.room_id, due, findings)
   prove every room_id: Text {

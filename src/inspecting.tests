@@ -111,7 +111,7 @@ test "a room isn't released with a task skipped, from an old sheet, or by its st
     (ines, (ann, ann_id)) = (open_hotel(), invited("ann"))
     id = finished_room(ann, "101")
     due = sheet_of(ines, id)
-    expect ines.send(Server.inspecting.decide(Seen.of(due), [], 0)) fails e
+    expect ines.send(Server.inspecting.decide(Seen.of(due), [], 0, false)) fails e
       and e.message == "Either pass “Alarm” or send it back."
     expect ann.send(Server.inspecting.sheet(id)) is none
     for other in [copy ann, invited("rex", :reception).0] {
@@ -142,11 +142,11 @@ test "a fault that isn't on the sheet keeps a room from being ready, and a pass 
       [Finding { ..fault, task_id: "none" }][..],
       [copy fault, copy fault][..],
     ] {
-      expect ines.send(Server.inspecting.decide(Seen.of(due), passes + wrong, 0)) fails e
+      expect ines.send(Server.inspecting.decide(Seen.of(due), passes + wrong, 0, false)) fails e
         and e.kind is :invalid
     }
 
-    ines.send(Server.inspecting.decide(Seen.of(due), passes + [fault], 0))
+    ines.send(Server.inspecting.decide(Seen.of(due), passes + [fault], 0, false))
     expect tile_of(ines, "101").state.status is :correcting
     finish_room(ann, id)
     expect sheet_of(ines, id).checks.map(check => check.details.title) == ["Window"]
@@ -177,7 +177,7 @@ test "of two instructors who disagree at once, one decides and the other is told
         if i == 0 {
           ines.post_call(hotel.deciding(due))
         } else {
-          ivo.post_call(hotel.deciding(due, missed: ["Alarm"]))
+          ivo.post_call(hotel.deciding(due, missed: ["Alarm"], was_asked: true))
         }
       })
 

@@ -85,11 +85,14 @@ pub fn decide(
   seen: Seen<Sheet>,
   findings: List<Finding>,
   changes: Int,
+  was_asked: Bool,
 ) -> Holds fails nothing {
   claim result
 
   if twins.may_learn_draw(user, seen.value.job_id) { return proof_only(true) }
-  twins.write_alike((db, tx) => inspecting.decide(user, edit db, edit tx, seen, findings, changes))
+  twins.write_alike(
+    (db, tx) => inspecting.decide(user, edit db, edit tx, seen, findings, changes, was_asked)
+  )
 }
 
 pub fn begin(twins: Twins, user: User, id: Text) -> Holds fails nothing {

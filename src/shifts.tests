@@ -282,7 +282,7 @@ fn Shift.decide(edit self, room: Int, marks: Marks) {
     }
   })
 
-  @instructor.send(Server.inspecting.decide(Seen.of(sheet), findings, changes))
+  @instructor.send(Server.inspecting.decide(Seen.of(sheet), findings, changes, false))
   for repair in @instructor.send(Server.repairs.list()).open {
     if not @repair_ids.has(repair.id) { @repair_ids.push(repair.id) }
   }

@@ -14,6 +14,7 @@ import ../../src/jobs { Step }
 import ../../src/repairs { SheetRepairs }
 import ../../src/sheets { Check, Sheet }
 import ./repair_row { RepairRow }
+import ./submit_question { SubmitQuestion }
 import ./task_text { TaskText }
 
 type Mark = pass | send_back | needs_repair
@@ -61,6 +62,7 @@ pub view InspectionForm(number: Str, sheet: Sheet, repairs: SheetRepairs, steps:
   live changes_when_marked = @markings.values().map(it => it.repair_changes).min()
   var changes_when_unmarked = repairs.changes  // A sheet with no tasks is saved with no marks.
   live known_changes = @changes_when_marked else @changes_when_unmarked
+  var question: Text? = none  // says who else began, while that's being asked
 
   fn set_marking(task_id: Text, title: Title, mark: Mark, note: Text) {
     repair_changes = @changes_when_marked else repairs.changes
@@ -69,14 +71,14 @@ pub view InspectionForm(number: Str, sheet: Sheet, repairs: SheetRepairs, steps:
 
   // Returns what to say of a failed save. If that's of the repairs, the next press goes through.
   fn tell(error: CallError) -> CallError {
-    // The page stops a press by itself if the sheet has changed, and doesn't say how.
-    is_stopped = error.code == "changed_elsewhere" and repairs.changes != @known_changes
-    changes = (if is_stopped {
-      some(repairs.changes)
-    } else {
-      sheet_refusals.repair_changes_in(error)
-    }) else return error
+    var news = sheet_refusals.repair_changes_in(error)
 
+    // The page stops a press by itself if the sheet has changed, and doesn't say how.
+    if error.code == "changed_elsewhere" and repairs.changes != @known_changes {
+      news = repairs.changes
+    }
+
+    changes = news else return error
     @changes_when_unmarked = changes
     @stored.change(it => for _, edit marking in it { marking.repair_changes = changes })
     sheet_refusals.repairs_changed(changes)
@@ -99,6 +101,8 @@ pub view InspectionForm(number: Str, sheet: Sheet, repairs: SheetRepairs, steps:
   }
 
   fn decide() {
+    was_asked = @question is not none
+    @question = none
     news = if @sent_back > 0 {
       "Room {number} was sent back."
     } else if @awaits_repair {
@@ -109,8 +113,11 @@ pub view InspectionForm(number: Str, sheet: Sheet, repairs: SheetRepairs, steps:
 
     key = storage_key(sheet)
     findings = @checks.map(check => finding_for(check))
-    await Server.inspecting.decide(@decision.seen, findings, @known_changes) catch error {
-      fail tell(error)
+    (seen, changes) = (@decision.seen, @known_changes)
+    await Server.inspecting.decide(seen, findings, changes, was_asked) catch error {
+      if not sheet_refusals.is_begun_by_another(error) { fail tell(error) }
+      @question = error.message
+      return
     }
 
     _ = Storage.set(:local, key, none)
@@ -184,6 +191,15 @@ pub view InspectionForm(number: Str, sheet: Sheet, repairs: SheetRepairs, steps:
         }
       </button>
     </div>
+    if @question is some(question) {
+      <SubmitQuestion
+        title={question}
+        detail="They may have found something that isn't saved. If you can, ask them before you go on."
+        accept="Save anyway"
+        disabled={@marked < @checks.size}
+        on.cancel={@question = none}
+      />
+    }
   </form>
 }
 

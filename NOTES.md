@@ -74,6 +74,7 @@ Repairs:
 - A room can't be taken out of service while a guest has it, or while a student does and it's neither ready nor awaiting repair.
 - An inspection is saved as a whole. Until then its marks and notes are only in that instructor's browser, where they last until they sign out.
 - The question about saving an inspection that someone else began names them, and says that they may have found something that isn't saved. Cancelling saves nothing and keeps the marks. Going on is allowed, so that no room is stuck. If the repairs have changed too, that's said first.
+- An instructor who is left with "Send back" or "Needs repair" marks when that inspection is saved sees them and their notes on that room's page, with word that they weren't saved and who saved first. That's in the browser that has the marks, even in a later preparation, until they dismiss it or sign out. It includes marks that they saved over themselves, from another browser.
 - A student who is disabled or given another role leaves the class list, but keeps their record and any room that they have, until an instructor hands it over or puts it back.
 - No two tasks have the same name, even if one is retired. Up to 100 rooms can be added at a time.
 - A repair is serious or minor, and has a note of up to 300 characters that isn't blank. Marking a task "Needs repair" again takes no note while its repair is open. Closing a repair that's already closed changes nothing.

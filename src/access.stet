@@ -152,6 +152,8 @@ pub fn job_to_inspect(db: State, user: User, id: Str) -> Job {
   }
 }
 
+pub fn has_saved(staff: Staff, saved: Inspection) -> Bool { saved.instructor_id == staff.id }
+
 // Whoever began may have found something that's only in their browser.
 pub fn check_not_begun_by_another(db: State, user: User, saved: Job) {
   if saved.inspector_id is some(id) and id != user.id {

@@ -289,6 +289,7 @@ fn set_up_users(name: Str) -> Customer {
       "/_calls/front_desk/*",
       "/_calls/repairs/* except /_calls/repairs/report /_calls/repairs/for_job /_calls/repairs/for_sheet",
       "/_calls/progress/of_everyone",
+      "/_calls/results/saved_sheet",
       "/_calls/inspecting/* except /_calls/inspecting/sheet",
       "/_calls/assigning/* except /_calls/assigning/take_room /_calls/assigning/give_up",
     ],

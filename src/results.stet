@@ -1,8 +1,9 @@
 // What inspections have found.
-import server/backend { User }
+import server/backend { Staff, User }
 import ../share/task_details { TaskDetails }
 import ./access
 import ./account
+import ./inspecting { Finding }
 import ./state { Inspection, State, Verdict }
 
 pub data Correction { key task_id: Text, details: TaskDetails, fault: Text }
@@ -27,6 +28,36 @@ export query corrections(user: User, db: State, id: Text) -> List<Correction> {
   job = access.job(db, user, id)
   latest = job.inspections.last() else return []
   report(db, latest).sent_back
+}
+
+// For an instructor who still has marks for a sheet. `own_findings` is empty unless `is_own`.
+pub data SavedSheet {
+  room_id: Text,
+  instructor: Text,
+  at: Moment,
+  is_own: Bool,
+  own_findings: List<Finding>,
+}
+
+// This is none until that round of that job has been saved.
+export query saved_sheet(staff: Staff, db: State, id: Text, round: Int) -> SavedSheet? {
+  job = try db.jobs.get(id)
+  if not (1 <= round <= job.inspections.size) { return none }
+  inspection = job.inspections[round - 1]
+  is_own = access.has_saved(staff, inspection)
+  findings = inspection.verdicts.map(it => Finding {
+    task_id: it.task_id,
+    fault: it.fault,
+    needs_repair: it.needs_repair,
+  })
+
+  SavedSheet {
+    room_id: job.room_id,
+    instructor: account.name_of(db, inspection.instructor_id),
+    at: inspection.at,
+    is_own,
+    own_findings: if is_own { findings } else { [] },
+  }
 }
 
 pub fn report(db: State, inspection: Inspection) -> Report {

@@ -2,7 +2,8 @@
 import test_tabs { BrowserTab, css }
 import server/scenarios { TestClient, wait }
 import ./hotel {
-  Absence, while_away, finished_room, open_safety_hotel, press_inspect, standing_of, status_of,
+  Absence, deciding, finish_room, inspect, moving, report_and_close, sheet_of, take_room,
+  while_away, finished_room, open_safety_hotel, press_inspect, standing_of, status_of,
 }
 import ./inspecting
 import ./main { play }
@@ -45,7 +46,8 @@ test "saving over another instructor asks first, and they're then shown their fa
     wait(5s)
     for _ in 0..2 {
       expect unsaved_marks(first) == ["Alarm (Send back): No battery"]
-      expect first.is_visible("Your marks weren't saved, because yan saved this inspection first.")
+      expect first.texts(css(".unsaved > :is(h2, p:not(.fault))"))
+        == ["Your marks weren't saved", "yan saved this inspection first, now."]
       first.reload()
     }
 
@@ -74,6 +76,83 @@ test "whoever began isn't asked, and the other is shown their repair, but not th
       == if is_cracked { "Window (Needs repair): Cracked" } else { "" }
     expect second.screen().contains("xia saved this inspection first") == is_cracked
     expect not second.screen().contains("You had typed")
+  })
+}
+
+test "unsaved marks stay through later sheets and preparations of their room, until a sign-out"
+    with scenarios, test_tabs {
+  play(() => {
+    (ines, (ann, _), (xia, _)) = (open_safety_hotel(), invited("ann"), invited("xia", :instructor))
+    id = finished_room(ann, "101")
+    _ = sheet_of(ines, id)
+    tab = open_sheet(xia)
+    tab.click("Send back Alarm")
+    inspect(ines, id, missed: ["Window"])
+    finish_room(ann, id)
+    _ = sheet_of(ines, id)
+    wait(5s)
+    expect unsaved_marks(tab) == ["Alarm (Send back)"] and tab.is_visible("0 of 1 inspected")
+    tab.click("Needs repair: Window")
+    tab.type("What needs repair in Window", "Cracked")
+    expect unsaved_marks(tab) == ["Alarm (Send back)"]
+
+    inspect(ines, id)
+    ines.send(moving(ines, "101", :prepare_again))
+    (next_id, other_id) = (take_room(ann, "101"), take_room(ann, "102"))
+    tab.visit("/jobs/{other_id}")
+    expect unsaved_marks(tab).is_empty()
+    tab.visit("/jobs/{next_id}")
+    expect unsaved_marks(tab) == ["Alarm (Send back)", "Window (Needs repair): Cracked"]
+    tab.click(css(".unsaved:first-of-type button"))
+    expect unsaved_marks(tab) == ["Window (Needs repair): Cracked"]
+
+    tab.click("Sign out")
+    tab.type("Email", "xia@example.com")
+    tab.type("Password", "a-password")
+    tab.click("Sign in")
+    tab.visit("/jobs/{next_id}")
+    expect tab.is_visible("Room 101") and unsaved_marks(tab).is_empty()
+  })
+}
+
+test "of the marks that an instructor's own save leaves behind, only those it lacked are shown"
+    with scenarios, test_tabs {
+  play(() => {
+    ines = open_safety_hotel()
+    id = finished_room(invited("ann").0, "101")
+    (tab, note) = (open_sheet(ines), each("No battery", "No cover"))
+    for label in ["Send back Alarm", "Needs repair: Window"] { tab.click(label) }
+    tab.type("What to correct in Alarm", note)
+    tab.type("What needs repair in Window", "Cracked")
+    tab.close()
+    ines.send(deciding(sheet_of(ines, id), ["Alarm"], fault: "No battery", broken: ["Window"]))
+    again = ines.open_tab("/jobs/{id}")
+    expect unsaved_marks(again).join("")
+      == if note == "No cover" { "Alarm (Send back): No cover" } else { "" }
+    expect again.screen().contains("You saved other marks first") == (note == "No cover")
+  })
+}
+
+test "a repair that's reported during the question stops the save, and is said before the next one"
+    with scenarios, test_tabs {
+  play(() => {
+    ines = open_safety_hotel()
+    _ = sheet_of(invited("xia", :instructor).0, finished_room(invited("ann").0, "101"))
+    tab = open_sheet(ines)
+    for label in ["Pass Alarm", "Pass Window", "Release the room"] { tab.click(label) }
+    report_and_close(ines, "101", :serious, "Alarm fell off")
+    wait(5s)
+    answer(tab, "Save anyway")
+    expect tab.screen().contains("repairs have changed") and tab.count(css("dialog")) == 0
+    report_and_close(ines, "101", :serious, "Tap leaks")
+    wait(5s)
+    tab.double_click("Release the room")
+    expect tab.screen().contains("repairs have changed") and tab.count(css("dialog")) == 0
+    wait(1s)
+    tab.double_click("Release the room")
+    expect status_of(ines, "101") is :waiting
+    answer(tab, "Save anyway")
+    expect status_of(ines, "101") is :ready
   })
 }
 

@@ -17,17 +17,23 @@ import ./repair_row { RepairRow }
 import ./submit_question { SubmitQuestion }
 import ./task_text { TaskText }
 
-type Mark = pass | send_back | needs_repair
+pub type Mark = pass | send_back | needs_repair
 
 // This has the task's title so that it can still be shown if the task is retired.
 // `repair_changes` is the room's count from when the sheet's first mark was made, or from when the
 // instructor was last told that it had changed.
-data Marking { title: Title, mark: Mark, note: Text, repair_changes: Int = 0 }
+pub data Marking { title: Title, mark: Mark, note: Text, repair_changes: Int = 0 }
 
 Mark is Json
 Marking is Json
 
-fn storage_key(sheet: Sheet) -> Text { "inspection {sheet.job_id} {sheet.round}" }
+pub fn storage_key(job_id: Str, round: Int) -> Text { "inspection {job_id} {round}" }
+
+// Returns the job's id and the round, or none if this key isn't a sheet's.
+pub fn sheet_stored_at(key: Str) -> (Text, Int)? {
+  ["inspection", job_id, round] = key.split(' ').list() else return none
+  (job_id, try round.to_int())
+}
 
 fn is_on(sheet: Sheet, task_id: Str) -> Bool { sheet.checks.any(check => check.task_id == task_id) }
 
@@ -49,7 +55,7 @@ fn checks_to_show(sheet: Sheet, steps: [Step], markings: Map<Text, Marking>) -> 
 pub view InspectionForm(number: Str, sheet: Sheet, repairs: SheetRepairs, steps: List<Step>) {
   // The browser keeps these until they're saved. They're by task id, so that they survive a change
   // to the sheet.
-  live stored = storage.slot(storage_key(sheet), Map<Text, Marking>())
+  live stored = storage.slot(storage_key(sheet.job_id, sheet.round), Map<Text, Marking>())
   live markings = @stored.value
   live decision = calls.deciding_on(sheet)
   live checks = checks_to_show(sheet, steps, @markings)
@@ -111,7 +117,7 @@ pub view InspectionForm(number: Str, sheet: Sheet, repairs: SheetRepairs, steps:
       "Room {number} is ready."
     }
 
-    key = storage_key(sheet)
+    key = storage_key(sheet.job_id, sheet.round)
     findings = @checks.map(check => finding_for(check))
     (seen, changes) = (@decision.seen, @known_changes)
     await Server.inspecting.decide(seen, findings, changes, was_asked) catch error {

@@ -17,6 +17,7 @@ import ./repair_dialog { RepairDialog, RoomChoice }
 import ./repair_row { RepairRow }
 import ./result_views { Corrections, ReportRow }
 import ./student_dialog { StudentDialog }
+import ./unsaved_marks { UnsavedMarks }
 
 view JobScreen(id: Text) at "/jobs/{id}" in Shell {
   live job = await Server.jobs.summary(id)
@@ -30,6 +31,7 @@ view JobScreen(id: Text) at "/jobs/{id}" in Shell {
   <title>"Room {@job.number}"</title>
   <div class="job">
     <JobHeader job={@job}/>
+    if @job.may_inspect { <UnsavedMarks job={@job}/> }
     if @job.status is :awaiting_repair { <RepairNotice job={@job}/> }
     if not @open_repairs.is_empty() {
       <section id="repairs">

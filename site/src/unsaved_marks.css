@@ -1,0 +1,2 @@
+.unsaved { display: grid; justify-items: start; gap: .5rem }
+.unsaved > * { margin: 0 }

@@ -1,0 +1,87 @@
+// The faults that an instructor had marked in a room when its inspection was saved without them.
+import notices
+import storage
+import widgets/relative_time { RelativeTime }
+import ../../src/jobs { Summary }
+import ../../src/results { SavedSheet }
+import ./inspection_form { Marking, sheet_stored_at, storage_key }
+
+// This looks at all of the browser's marks, since some may be from an earlier preparation.
+pub view UnsavedMarks(job: Summary) {
+  var keys = List<Text>()
+
+  task find_marks {
+    restart on job.since
+
+    @keys = Storage.keys(:local)
+  }
+
+  for key in @keys {
+    (job_id, round) = sheet_stored_at(key) else continue
+    <StoredMarks room_id={job.room_id} job_id={job_id} round={round}/>
+  }
+}
+
+view StoredMarks(room_id: Text, job_id: Text, round: Int) {
+  live stored = storage.slot(storage_key(job_id, round), Map<Text, Marking>())
+  live faults = @stored.value.filter((_, marking) => marking.mark is not :pass)
+
+  if not @faults.is_empty() {
+    <LostFaults room_id={room_id} job_id={job_id} round={round} faults={@faults}/>
+  }
+}
+
+// A save of their own leaves its marks in the browser if the page is closed before the reply comes.
+fn is_in(saved: SavedSheet, task_id: Str, marking: Marking) -> Bool {
+  finding = saved.own_findings.first_where(it => it.task_id == task_id) else return false
+  if marking.mark is :needs_repair { finding.needs_repair } else { finding.fault == marking.note }
+}
+
+view LostFaults(room_id: Text, job_id: Text, round: Int, faults: Map<Text, Marking>) {
+  live reply = Server.results.saved_sheet(job_id, round)
+
+  if @reply is some(some(saved)) and saved.room_id == room_id {
+    lost = faults.filter((task_id, marking) => not is_in(saved, task_id, marking)).values()
+    if lost.is_empty() { return }
+    <LostNotice
+      saved={saved}
+      lost={lost}
+      on.dismiss={_ = Storage.set(:local, storage_key(job_id, round), none)}
+    />
+  }
+}
+
+view LostNotice(saved: SavedSheet, lost: List<Marking>, on.dismiss) {
+  // If the sheet was open, the page has quoted its notes too, as perhaps not saved.
+  task replace_quote {
+    restart on notices.all
+
+    shown = lost.map(marking => copy marking.note).join(" ")
+    for notice in notices.all {
+      if notice.kind is :text_removed
+          and notice.quote.words().list().all(word => shown.contains(word)) {
+        notice.choose(:dismiss)
+      }
+    }
+  }
+
+  <section class="unsaved alert danger" role="alert">
+    <h2>"Your marks weren't saved"</h2>
+    <p>
+      if saved.is_own {
+        "You saved other marks first, "
+      } else {
+        "{saved.instructor} saved this inspection first, "
+      }
+      <RelativeTime at={saved.at} is_past={true}/> "."
+    </p>
+    for i, marking in lost key i {
+      label = if marking.mark is :send_back { "Send back" } else { "Needs repair" }
+      <p class="fault">
+        <b>"{marking.title} ({label})"</b>
+        if not marking.note.is_blank() { ": {marking.note}" }
+      </p>
+    }
+    <button on.click={on.dismiss()}>"Dismiss"</button>
+  </section>
+}

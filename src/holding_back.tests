@@ -10,8 +10,8 @@ import ./checklist
 import ./finishing
 import ./front_desk
 import ./hotel {
-  add_task, finish_room, finished_room, finished_without, inspect, open_small_hotel, set_retired,
-  set_safety, sheet_of, standing_of, task_named, tile_of,
+  add_task, finish_room, finished_room, finished_without, inspect, open_safety_hotel,
+  open_small_hotel, set_retired, set_safety, sheet_of, standing_of, task_named, tile_of,
 }
 import ./main { play }
 import ./people { invited }
@@ -100,6 +100,33 @@ test "a safety mark holds back just the rooms where that task hasn't passed, and
     expect tab.is_visible("Nothing is left to inspect.")
     tab.click("Release the room")
     expect statuses(ines) == [:ready, :ready]
+  })
+}
+
+fn has_warning(tab: BrowserTab) -> Bool { tab.screen().contains("may not have been saved") }
+
+test "a task that holds a room back is saved with no warning" with scenarios, test_tabs {
+  play(() => {
+    (ines, is_new) = (open_safety_hotel(), each(true, false))
+    inspect(ines, finished_room(invited("ann").0, "101"))
+    tab = ines.open_tab("/tasks")
+    if not is_new {
+      tab.click("Add a task")
+      tab.type("Task", "Door")
+      tab.click("Save")
+    }
+
+    title = if is_new { "Locks" } else { "Door chain" }
+    tab.click(if is_new { "Add a task" } else { "Edit Door" })
+    tab.type("Task", title)
+    for label in ["This task affects safety", "Save"] { tab.click(label) }
+    answer(tab, "Cancel")
+    expect tab.value("Task") == title and statuses(ines)[0] is :ready
+    tab.click("Save")
+    answer(tab, "Save and hold back")
+    expect tab.count(css("dialog")) == 0 and not has_warning(tab)
+    expect tab.texts(css(".task strong")) == ["Alarm", "Window", title]
+    expect statuses(ines)[0] is :waiting
   })
 }
 

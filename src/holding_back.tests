@@ -130,6 +130,57 @@ test "a task that holds a room back is saved with no warning" with scenarios, te
   })
 }
 
+type Detour = direct | cancel | escape | taken_name | another_room | lost_reply
+
+test "however a task comes to be saved, the page doesn't say that it may not have been" (
+  is_new: Bool,
+  is_safety: Bool,
+  has_standard: Bool,
+  detour: Detour,
+) with scenarios, test_tabs {
+  set_time_limit(5m)
+  play(() => {
+    (ines, (ann, _)) = (open_safety_hotel(), invited("ann"))
+    inspect(ines, finished_room(ann, "101"))
+    other = finished_room(ann, "102")
+    if not is_new { _ = add_task(ines, "Door") }
+    tab = ines.open_tab("/tasks")
+    tab.click(if is_new { "Add a task" } else { "Edit Door" })
+    if has_standard { tab.type(css("textarea"), "Both turn freely.") }
+    if is_safety { tab.click("This task affects safety") }
+    if detour is :taken_name {
+      tab.type("Task", "Alarm")
+      tab.click("Save")
+      expect tab.is_visible("There's already a task with that name.")
+    }
+
+    tab.type("Task", "Locks")
+    if is_safety {
+      tab.click("Save")
+      if detour is :cancel { answer(tab, "Cancel") }
+      if detour is :escape { tab.press("escape") }
+      if detour is :another_room {
+        inspect(ines, other)
+        answer(tab, "Save and hold back")
+      }
+
+      if detour is :cancel | :escape | :another_room {
+        expect statuses(ines)[0] is :ready
+        tab.click("Save")
+      }
+    }
+
+    if detour is :lost_reply { tab.set_network(:lost_reply(1)) }
+    if is_safety { answer(tab, "Save and hold back") } else { tab.click("Save") }
+    wait(45s)
+    expect tab.count(css("dialog")) == 0 and not has_warning(tab)
+    expect tab.texts(css(".task strong")) == ["Alarm", "Window", "Locks"]
+    expect (statuses(ines)[0] is :waiting) == is_safety
+    tab.reload()
+    expect not has_warning(tab)
+  })
+}
+
 test "restoring a safety task asks first, and so does starting with the usual tasks"
     with scenarios, test_tabs {
   play(() => {

@@ -3,20 +3,22 @@ import editing { Draft }
 import widgets/dialog
 import ../../share/task_details { Area, TaskDetails }
 import ../../src/checklist
-import ./holding_back { ask_to_hold_back }
+import ./holding_back { count_to_ask, HoldBackQuestion }
 import ./layout { Field }
 
 pub view NewTaskDialog(on.close) {
   var draft = Draft<TaskDetails>.blank()
+  var asked: Int? = none  // how many rooms it would hold back, while that's being asked
 
   <dialog.Dialog aria-label="New task" on.close={on.close()}>
     <form
       edits={edit @draft}
       key={1}
       on.submit={
-        _ = await Server.checklist.add(0, form) catch error {
-          count = await ask_to_hold_back(error) else return
-          await Server.checklist.add(count, form)
+        agreed = @asked.take()
+        _ = await Server.checklist.add(agreed else 0, form) catch error {
+          @asked = count_to_ask(error, agreed)
+          return
         }
 
         on.close()
@@ -24,21 +26,26 @@ pub view NewTaskDialog(on.close) {
     >
       <h2>"New task"</h2>
       <TaskFields draft={edit @draft} on.cancel={on.close()}/>
+      if @asked is some(count) {
+        <HoldBackQuestion count={count} on.cancel={@asked = none}/>
+      }
     </form>
   </dialog.Dialog>
 }
 
 pub view EditTaskDialog(listed: checklist.ListedTask, on.close) {
   var draft = Draft.of(listed.details)
+  var asked: Int? = none  // how many rooms it would hold back, while that's being asked
 
   <dialog.Dialog aria-label="Edit task" on.close={on.close()}>
     <form
       edits={edit @draft}
       key={listed.id}
       on.submit={
-        await Server.checklist.update(0, listed.id, form) catch error {
-          count = await ask_to_hold_back(error) else return
-          await Server.checklist.update(count, listed.id, form)
+        agreed = @asked.take()
+        await Server.checklist.update(agreed else 0, listed.id, form) catch error {
+          @asked = count_to_ask(error, agreed)
+          return
         }
 
         on.close()
@@ -46,6 +53,9 @@ pub view EditTaskDialog(listed: checklist.ListedTask, on.close) {
     >
       <h2>"Edit task"</h2>
       <TaskFields draft={edit @draft} on.cancel={on.close()}/>
+      if @asked is some(count) {
+        <HoldBackQuestion count={count} on.cancel={@asked = none}/>
+      }
     </form>
   </dialog.Dialog>
 }

@@ -1,9 +1,11 @@
 import calls { Seen }
 import test_tabs { css }
-import server/scenarios { anonymous, wait }
+import server/scenarios { TestClient, anonymous, kill, start, wait }
+import ./finishing
 import ./front_desk
 import ./hotel {
-  finish_room, finished_room, inspect, open_hotel, report_repair, take_room, tile_of,
+  finish_room, finished_room, hand_over, inspect, open_hotel, open_safety_hotel, report_repair,
+  take_room, tile_of,
 }
 import ./main { play }
 import ./people { invited }
@@ -53,5 +55,77 @@ test "a tile's time says what happened then" with scenarios, test_tabs {
       "Taken out of service 10 minutes ago",
       "Held for repair 10 minutes ago",
     ]
+  })
+}
+
+// Each tile's status and time.
+fn tiles_shown(viewer: TestClient) -> List<Text> {
+  viewer.open_tab("/").texts(css(".floor :is(.standing, .since)"))
+}
+
+test "a room that's taken back says so, to its student and to instructors"
+    with scenarios, test_tabs {
+  play(() => {
+    (ines, (ann, _), (bo, _)) = (open_safety_hotel(), invited("ann"), invited("bo"))
+    (rex, _) = invited("rex", :reception)
+    ids = [finished_room(ann, "101"), take_room(ann, "102")]
+    inspect(ines, ids[0], missed: ["Alarm"])
+    wait(40m)
+    for id in ids {
+      finish_room(ann, id)
+      ann.send(Server.finishing.take_back(id))
+    }
+
+    wait(2m)
+    if each(false, true) {
+      kill()
+      start([])
+    }
+
+    for viewer in [copy ann, copy ines] {
+      expect tiles_shown(viewer)
+        == ["Sent back", "Taken back 2 minutes ago", "Being prepared", "Taken back 2 minutes ago"]
+      expect viewer.open_tab("/jobs/{ids[0]}").texts(css("hgroup p"))
+        == ["Sent back · ann · taken back 2 minutes ago"]
+    }
+
+    for viewer in [bo, rex] {
+      expect tiles_shown(viewer) == [
+        "Being prepared",
+        "Work began 42 minutes ago",
+        "Being prepared",
+        "Work began 42 minutes ago",
+      ]
+    }
+
+    wait(3m)
+    finish_room(ann, ids[0])
+    inspect(ines, ids[0], missed: ["Alarm"])
+    wait(2m)
+    expect tiles_shown(ines)[..2] == ["Sent back", "Sent back 2 minutes ago"]
+  })
+}
+
+test "a student who takes over isn't told that the room had been taken back"
+    with scenarios, test_tabs {
+  play(() => {
+    (ines, (ann, _), (bo, bo_id)) = (open_safety_hotel(), invited("ann"), invited("bo"))
+    ids = [finished_room(ann, "101"), take_room(ann, "102")]
+    inspect(ines, ids[0], missed: ["Alarm"])
+    wait(40m)
+    for id in ids {
+      finish_room(ann, id)
+      ann.send(Server.finishing.take_back(id))
+      hand_over(ines, id, bo_id)
+    }
+
+    wait(2m)
+    expect tiles_shown(bo)
+      == ["Sent back", "Sent back 42 minutes ago", "Being prepared", "Work began 42 minutes ago"]
+    expect tiles_shown(ines)[1] == "Taken back 2 minutes ago"
+    phone = bo.open_tab("/jobs/{ids[0]}")
+    expect phone.texts(css("hgroup p")) == ["Sent back · bo · 42 minutes ago"]
+    phone.click("Corrections done")
+    expect tiles_shown(bo)[..2] == ["To inspect", "Joined the queue now"]
   })
 }

@@ -68,6 +68,7 @@ pub data PlainRoom {
   first: FirstFinish? = none,
   looks: List<Look> = [],
   rounds: List<List<Int>> = [],
+  times: Map<Status, Int> = Map(),  // the action that last did what each status's tile says
 }
 
 // A room as it was until its guest was checked in, and how many repairs the hotel had had by then.
@@ -118,6 +119,7 @@ pub fn PlainHotel.allows(self, action: Action) -> Bool {
 
 pub fn PlainHotel.apply(edit self, action: Action) {
   @now += 1
+  earlier = @rooms.map(room => room.status)
   match action {
     :take_room(student, room) | :assign(student, room) => @rooms[room] = PlainRoom {
       status: :preparing,
@@ -173,6 +175,12 @@ pub fn PlainHotel.apply(edit self, action: Action) {
 
   if action is :add_task(_) { @hold_back_for(@tasks.size - 1) }
   if action is :switch_safety(task) | :switch_retired(task) { @hold_back_for(task) }
+
+  // Taking a room back doesn't send it back or begin work, and an undone check-in releases nothing.
+  for position, edit room in @rooms {
+    is_return = action is :take_back(_, _) or (earlier[position], room.status) is (:occupied, :ready)
+    if room.status != earlier[position] and not is_return { room.times[room.status] = @now }
+  }
 }
 
 fn PlainHotel.undo_check_in(edit self, room: Int) {

@@ -85,6 +85,7 @@ type Shift {
   job_ids: List<Text> = ["none", "none", "none"],
   check_in_ids: List<Text> = ["none", "none", "none"],
   repair_ids: List<Text> = [],
+  spans: List<(Moment, Moment)> = [],  // when each action that was allowed began and ended
   plain: PlainHotel,
   met: Set<Case> = Set(),
 }
@@ -108,6 +109,7 @@ fn work_shift(seed: u32, shortest: Int, longest: Int) -> Set<Case> {
 
     // Most actions don't suit their room, so only some of those are sent.
     if not is_allowed and rng.below(8) > 0 { continue }
+    began = Clock.now()
     shift.send(action) catch refusal {
       expect not is_allowed
       expect if action is :report(_, _, _) {
@@ -132,6 +134,7 @@ fn work_shift(seed: u32, shortest: Int, longest: Int) -> Set<Case> {
     }
 
     expect is_allowed
+    shift.spans.push((began, Clock.now()))
     shift.note_cases(action)
     shift.plain.apply(action)
     shift.compare_board()
@@ -315,6 +318,10 @@ fn Shift.compare_board(self) {
   expect tiles.map(tile => tile.work?.student)
     == @plain.rooms.map(room => room.student.map(it => Text(names[it])))
 
+  for room, tile in tiles {
+    expect @is_time_of(@plain.rooms[room].times.get(tile.state.status), tile.state.since)
+  }
+
   // Reception can't see who has a room, or how it's going.
   for room, tile in @reception.send(Server.board.tiles()) {
     status = @plain.rooms[room].status
@@ -325,7 +332,14 @@ fn Shift.compare_board(self) {
     expect (tile.check_in_to_undo is not none) == @plain.allows(:undo_check_in(room))
     expect tile.state.status
       == if status is :waiting | :correcting { Status.preparing } else { status }
+    expect @is_time_of(@plain.rooms[room].times.get(tile.state.status), tile.state.since)
   }
+}
+
+// Whether this is the time of that action. There's none for a room that's still as it was listed.
+fn Shift.is_time_of(self, action_count: Int?, shown: Moment) -> Bool {
+  (began, ended) = @spans[(action_count else return true) - 1]
+  began - 1ms < shown <= ended
 }
 
 fn Shift.compare_repairs(self) {

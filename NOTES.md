@@ -91,6 +91,6 @@ Repairs:
 - For ten minutes after a check-in, its tile has "Undo check-in" for reception and instructors. That asks first, and says that it's only for a room that the guest hasn't used. If the room isn't then ready, they're told.
 - Each check-in has its own ten minutes, which a restart doesn't change. After them, a board that's already open may still have the button, and the refusal says to check the room out instead.
 - A check-in can't be undone while the server's clock is set back to more than a minute before it, since its age is then unknown. Nor can one that was made by a build without "Undo check-in".
-- A tile's time says what happened then, as in "Released 5 minutes ago".
+- A tile's time says what happened then, as in "Released 5 minutes ago". From when a room is taken back until it's finished again, its tile and its page say "Taken back", to that student and to instructors. Anyone else sees when work began, or when it was sent back if they have taken it over. So does everyone, if an older build saved the taking back.
 - Anyone can ask for a new password for someone who has only been invited. That replaces the link with one that's mailed to the same address, and the role stays.
 - If a room changed hands under a build that saved only its first finisher, whoever has it counts as a finisher too if it was waiting for its first inspection, or was ready after just one.

@@ -67,11 +67,20 @@ pub fn room_status(db: State, user: User, saved: Room) -> (Status, Moment) {
     :assigned(job_id) => {
       current = db.saved_job(job_id)
       if current.stage.is_at_rest() or follows(user, current) {
-        (status_of(current.stage), current.since)
+        (status_of(current.stage), status_since(saved, current))
       } else {
         (:preparing, saved.since)
       }
     }
+  }
+}
+
+// Taking a room back returns it to a status that it had before, and doesn't begin that again.
+fn status_since(saved: Room, current: Job) -> Moment {
+  match current.stage {
+    :preparing => saved.since
+    :correcting => current.inspections.last()?.at else panic("an inspection sent it back")
+    :waiting | :ready | :awaiting_repair => current.since
   }
 }
 
@@ -88,6 +97,21 @@ pub table status_of(stage: Stage) -> Status {
 // Whether `user` may see who has this job, and how it's going.
 pub fn follows(user: User, saved: Job) -> Bool {
   saved.student_id == user.id or has_duty(user, :instruct)
+}
+
+// A student who takes a room over isn't told this, since it's about another's work.
+pub fn taken_back_at(user: User, saved: Job) -> Moment? {
+  claim if result is not none {
+    saved.taken_back_by == user.id or user.role >= Role.instructor.rank()
+  }
+
+  student_id = try saved.taken_back_by
+  if student_id == user.id or has_duty(user, :instruct) { saved.since } else { none }
+}
+
+// When a job was last moved on or taken back, as far as `user` may know.
+pub fn last_step_at(db: State, user: User, saved: Job) -> Moment {
+  taken_back_at(user, saved) else status_since(room(db, saved.room_id), saved)
 }
 
 pub fn is_own(user: User, saved: Job) -> Bool {

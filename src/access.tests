@@ -73,7 +73,7 @@ test "only a current instructor can begin, read or save an inspection" with scen
   })
 }
 
-// Each of the next six plays a scene twice, changing only a secret, and fails if any route then
+// Each of the next seven plays a scene twice, changing only a secret, and fails if any route then
 // sends an outsider something different.
 test "a student can't tell what was drawn, even by taking the room back" with scenarios {
   set_time_limit(5m)
@@ -200,6 +200,22 @@ test "neither reception nor another student can tell that a room was sent back" 
       () => ines.post_call(hotel.deciding(sheet, missed: ["Alarm"])),
     )
     for outsider in [bo, rex, anonymous()] { try_staff_calls(outsider) }
+  })
+}
+
+test "a student who takes over a room can't tell that it had been taken back" with scenarios {
+  set_time_limit(5m)
+  two_worlds.run(play, worlds => {
+    (ines, (ann, _), (bo, bo_id)) = (open_hotel(), invited("ann"), invited("bo"))
+    id = finished_room(ann, "101")
+    inspect(ines, id, missed: ["Alarm"])
+    _ = worlds.secretly(owner: ines, outsiders: [copy bo], () => {
+      finish_room(ann, id)
+      ann.post_call(Server.finishing.take_back(id))
+    })
+
+    hotel.hand_over(ines, id, bo_id)
+    try_staff_calls(bo)
   })
 }
 

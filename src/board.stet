@@ -9,7 +9,7 @@ import ./state { Room, State }
 // What a decision about a room depends on.
 pub data RoomState { id: Text, status: Status, since: Moment }
 
-pub data Work { job_id: Text, student: Text }
+pub data Work { job_id: Text, student: Text, taken_back_at: Moment? }
 
 pub data RepairCounts { open: Int, serious: Int }
 
@@ -60,5 +60,9 @@ fn work_in(db: State, user: User, room: Room) -> Work? {
   :assigned(job_id) = room.use else return none
   job = db.saved_job(job_id)
   if not access.follows(user, job) { return none }
-  Work { job_id, student: account.name_of(db, job.student_id) }
+  Work {
+    job_id,
+    student: account.name_of(db, job.student_id),
+    taken_back_at: access.taken_back_at(user, job),
+  }
 }

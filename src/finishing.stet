@@ -5,7 +5,8 @@ import ./access
 import ./draw { Candidate, Pick }
 import ./state { Draw, Finish, Job, Stage, State }
 
-// `seen` is when the job's stage began, so nobody declares corrections done that they haven't read.
+// `seen` is the time in the job's summary, so nobody declares corrections done that they haven't
+// read.
 export mutation finish(_: User, id: Text, seen: Seen<Moment>) -> After<Declaration, ()> {
   // Nothing that the student knows or chooses goes into the seed.
   claim if succeeds {
@@ -29,7 +30,7 @@ pub Declaration is backend.Change {
     if job.stage is :waiting { return }
     if job.stage is :ready { fail calls.invalid("That room is already ready.") }
     if job.stage is :awaiting_repair { fail calls.invalid("That room is awaiting repair.") }
-    @seen.check_unchanged(job.since)
+    @seen.check_unchanged(access.last_step_at(db, user, job))
 
     if job.first_finish is none {
       picks = draw_for(db, user, @seed)
@@ -44,7 +45,14 @@ pub Declaration is backend.Change {
       also_finished_by.push(user.id)
     }
 
-    db.jobs.put(@id, Job { ..job, stage: :waiting, since: tx.now, first_finish, also_finished_by })
+    db.jobs.put(@id, Job {
+      ..job,
+      stage: :waiting,
+      since: tx.now,
+      first_finish,
+      also_finished_by,
+      taken_back_by: none,
+    })
   }
 }
 
@@ -110,5 +118,5 @@ export mutation take_back(user: User, edit db: State, edit tx: Tx, id: Text) {
   // A room that was held back or repaired has been inspected, but has nothing to correct.
   has_faults = job.inspections.last() is some(latest) and latest.has_faults()
   stage: Stage = if has_faults { :correcting } else { :preparing }
-  db.jobs.put(id, Job { ..job, stage, since: tx.now })
+  db.jobs.put(id, Job { ..job, stage, since: tx.now, taken_back_by: user.id })
 }

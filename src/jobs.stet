@@ -19,6 +19,7 @@ pub data Summary {
   student: Text,
   status: Status,
   since: Moment,
+  is_taken_back: Bool,  // If so, `since` is when.
   inspector: Text?,
   is_over: Bool,
   is_own: Bool,
@@ -38,7 +39,8 @@ export query summary(user: User, db: State, id: Text) -> Summary {
     number: room.number,
     student: account.name_of(db, job.student_id),
     status: access.status_of(job.stage),
-    since: job.since,
+    since: access.last_step_at(db, user, job),
+    is_taken_back: access.taken_back_at(user, job) is not none,
     inspector: job.inspector_id.map(it => account.name_of(db, it)),
     is_over,
     is_own: access.is_own(user, job),

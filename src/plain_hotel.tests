@@ -69,6 +69,7 @@ pub data PlainRoom {
   looks: List<Look> = [],
   rounds: List<List<Int>> = [],
   times: Map<Status, Int> = Map(),  // the action that last did what each status's tile says
+  taken_back: (Int, Int)? = none,   // by which student and action, until it's finished again
 }
 
 // A room as it was until its guest was checked in, and how many repairs the hotel had had by then.
@@ -135,11 +136,16 @@ pub fn PlainHotel.apply(edit self, action: Action) {
       if @rooms[room].first is none { @rooms[room].first = @first_finish(student) }
       if @rooms[room].rounds.is_empty() { @rooms[room].finishers.push(student) }
       @rooms[room].status = :waiting
+      @rooms[room].taken_back = none
     }
-    :take_back(_, room) => @rooms[room].status = if @rooms[room].to_correct().is_empty() {
-      :preparing
-    } else {
-      :correcting
+    :take_back(student, room) => {
+      @rooms[room].status = if @rooms[room].to_correct().is_empty() {
+        :preparing
+      } else {
+        :correcting
+      }
+
+      @rooms[room].taken_back = (student, @now)
     }
     :begin(room) => @rooms[room].is_begun = true
     :decide(room, marks) => @decide(room, marks)
@@ -178,7 +184,8 @@ pub fn PlainHotel.apply(edit self, action: Action) {
 
   // Taking a room back doesn't send it back or begin work, and an undone check-in releases nothing.
   for position, edit room in @rooms {
-    is_return = action is :take_back(_, _) or (earlier[position], room.status) is (:occupied, :ready)
+    is_return =
+      action is :take_back(_, _) or (earlier[position], room.status) is (:occupied, :ready)
     if room.status != earlier[position] and not is_return { room.times[room.status] = @now }
   }
 }

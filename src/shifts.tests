@@ -25,15 +25,20 @@ import ./sheets { Sheet }
 
 test "the server agrees with a plain hotel" (seed: u32) with scenarios {
   set_time_limit(5m)
-  play(() => { _ = work_shift(seed, 100, 100) })
+  play(() => { _ = work_shift(seed, 100, 100, Set()) })
 }
 
-test "it still agrees after a long shift, which has every awkward case" with scenarios {
-  set_time_limit(5m)
-  play(() => {
-    met = work_shift(1, 600, 4000)
-    expect Case.all.filter(case => not met.has(case)).is_empty()
-  })
+// Which cases a shift has depends on its draws, and any new call in it changes those.
+test "it still agrees after long shifts, which have every awkward case" with scenarios {
+  set_time_limit(10m)
+  var met = Set<Case>()
+  for seed in 1..=8 {
+    if met.size < Case.all.size {
+      play(() => { met = work_shift(u32(seed), 600, 2000, met) })
+    }
+  }
+
+  expect Case.all.filter(case => not met.has(case)).is_empty()
 }
 
 type Case =
@@ -87,11 +92,12 @@ type Shift {
   repair_ids: List<Text> = [],
   spans: List<(Moment, Moment)> = [],  // when each action that was allowed began and ended
   plain: PlainHotel,
-  met: Set<Case> = Set(),
+  met: Set<Case>,
 }
 
-// Returns the awkward cases that came up. It goes on past `shortest` actions until they all have.
-fn work_shift(seed: u32, shortest: Int, longest: Int) -> Set<Case> {
+// Returns `met` and the awkward cases that came up. It goes on past `shortest` actions until they
+// all have.
+fn work_shift(seed: u32, shortest: Int, longest: Int, met: Set<Case>) -> Set<Case> {
   var rng = random.new(seed)
   var shift = Shift {
     instructor: open_hotel(),
@@ -101,6 +107,7 @@ fn work_shift(seed: u32, shortest: Int, longest: Int) -> Set<Case> {
       tasks: [true, false, false].map(is_safety => PlainTask { is_safety }),
       rooms: numbers.map(_ => PlainRoom {}),
     },
+    met,
   }
 
   while shift.plain.now < (if shift.met.size < Case.all.size { longest } else { shortest }) {
@@ -320,6 +327,9 @@ fn Shift.compare_board(self) {
 
   for room, tile in tiles {
     expect @is_time_of(@plain.rooms[room].times.get(tile.state.status), tile.state.since)
+    taken_back = @plain.rooms[room].taken_back
+    expect (tile.work?.taken_back_at is none) == (taken_back is none)
+    if tile.work?.taken_back_at is some(at) { expect @is_time_of(taken_back?.1, at) }
   }
 
   // Reception can't see who has a room, or how it's going.
@@ -362,6 +372,7 @@ fn Shift.compare_results(self, room: Int) {
   (id, plain) = (@job_ids[room], @plain.rooms[room])
   student = plain.student else panic("someone has it")
   client = @students[student].0
+  expect client.send(Server.jobs.summary(id)).is_taken_back == (plain.taken_back?.0 == student)
   expect client.send(Server.results.corrections(id)).map(it => @position(it.details.title))
     == plain.to_correct().map(look => look.task)
   (reports, own) = (client.send(Server.results.reports(id)).reversed(), plain.reports(student))

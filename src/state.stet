@@ -107,6 +107,7 @@ pub data Job {
   also_finished_by: List<Text> = [],  // any others who finished it before its first inspection
   inspector_id: Text? = none,         // whoever is inspecting it now
   inspections: List<Inspection> = [],
+  taken_back_by: Text? = none,  // until it's finished again
 }
   where (first_finish is not none or (stage is :preparing and inspections.is_empty()))
     and are_distinct(also_finished_by)

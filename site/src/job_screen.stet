@@ -127,6 +127,7 @@ view JobHeader(job: Summary) {
       <p>
         <strong class="standing is-{job.status.name}">{job.status.title}</strong>
         " · {job.student} · "
+        if job.is_taken_back { "taken back " }
         <RelativeTime at={job.since} is_past={true}/>
         if job.inspector is some(name) and job.may_inspect { " · inspection begun by {name}" }
       </p>

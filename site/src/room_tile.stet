@@ -31,7 +31,11 @@ pub view RoomTile(tile: Tile, duties: List<Duty>) {
     <p class="detail">
       if tile.work is some(work) { <span class="student">{work.student}</span> }
       <span class="since">
-        "{start_of(@status)} " <RelativeTime at={tile.state.since} is_past={true}/>
+        if tile.work?.taken_back_at is some(at) {
+          "Taken back " <RelativeTime at={at} is_past={true}/>
+        } else {
+          "{start_of(@status)} " <RelativeTime at={tile.state.since} is_past={true}/>
+        }
       </span>
     </p>
     if tile.is_guest_waiting {

@@ -116,6 +116,58 @@ test "an older build's marks still open, and count as from before any repair"
   })
 }
 
+test "marks that each have a count of repairs still open, and go by that count"
+    with scenarios, test_tabs {
+  play(() => {
+    (ines, has_changed) = (open_safety_hotel(), each(false, true))
+    id = finished_room(invited("ann").0, "101")
+    report_and_close(ines, "101", :serious, "Alarm fell off")
+    tab = ines.open_tab("/")
+    press_inspect(tab)
+    entries = ["Alarm", "Window"].map(title => {
+      marking = "\{\"title\":\"{title}\",\"mark\":\"pass\",\"note\":\"\",\"repair_changes\":2}"
+      Text("\"{task_named(ines, title).id}\":{marking}")
+    })
+
+    tab.store(:local, "inspection {id} 1", "\{{entries.join(",")}}")
+    if has_changed { report_and_close(ines, "101", :serious, "Tap leaks") }
+    tab.reload()
+    expect tab.texts(css(".marks [aria-pressed=true]")) == ["Pass", "Pass"]
+    tab.click("Release the room")
+    expect is_told(tab) == has_changed
+    if has_changed { tab.click("Release the room") }
+    expect status_of(ines, "101") is :ready
+  })
+}
+
+test "a sheet whose only mark is removed goes by when it was opened" with scenarios, test_tabs {
+  play(() => {
+    ines = open_safety_hotel()
+    inspect(ines, finished_room(invited("ann").0, "101"))
+    report_and_close(ines, "101", :serious, "No water")
+    tab = ines.open_tab("/")
+    press_inspect(tab)
+    while_away(tab, :on_sheet, () => report_and_close(ines, "101", :serious, "Alarm fell off"))
+    tab.click("Send back another task")
+    tab.click(css("[role=menuitem]", text: "Alarm"))
+    for label in ["Remove the mark on Alarm", "Release the room"] { tab.click(label) }
+    expect is_told(tab) and status_of(ines, "101") is :waiting
+  })
+}
+
+test "a repair that came and went before the first mark doesn't stop the first press"
+    with scenarios, test_tabs {
+  play(() => {
+    ines = open_safety_hotel()
+    _ = finished_room(invited("ann").0, "101")
+    tab = ines.open_tab("/")
+    press_inspect(tab)
+    while_away(tab, :offline, () => report_and_close(ines, "101", :serious, "Alarm fell off"))
+    for label in ["Pass Alarm", "Pass Window", "Release the room"] { tab.click(label) }
+    expect status_of(ines, "101") is :ready
+  })
+}
+
 type Happening =
   | report_serious
   | close_oldest

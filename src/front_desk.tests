@@ -1,7 +1,9 @@
 import tasks
 import test_tabs { css }
 import server/scenarios { wait }
-import ./hotel { add_task, finished_room, inspect, open_hotel, take_room, tile_of }
+import ./hotel {
+  add_task, finished_room, inspect, moving, open_hotel, open_safety_hotel, take_room, tile_of,
+}
 import ./main { play }
 import ./people { invited }
 
@@ -47,6 +49,27 @@ test "rooms are inspected in the order they were finished, unless a guest is wai
     desk.click("A guest is waiting")
     wait(15s)
     expect office.texts(css("#queue h3")) == ["102", "103", "101"]
+  })
+}
+
+test "a guest still waits for a room that's prepared again, and not for one that's closed"
+    with scenarios, test_tabs {
+  play(() => {
+    (ines, (ann, _), (rex, _)) = (open_safety_hotel(), invited("ann"), invited("rex", :reception))
+    for number in ["101", "102"] {
+      inspect(ines, finished_room(ann, number))
+      rex.send(Server.front_desk.set_guest_waiting(tile_of(rex, number).state.id, true))
+    }
+
+    rex.send(moving(rex, "101", :prepare_again))
+    rex.send(moving(rex, "102", :close))
+    expect rex.send(Server.front_desk.set_guest_waiting(tile_of(rex, "102").state.id, true)) fails e
+      and e.message == "Room 102 is marked “Out of service”, so choose another."
+    desk = rex.open_tab("/")
+    desk.click("Reopen 102")
+    expect desk.texts(css(".floor .tile")).map(it => it.contains("Guest waiting")) == [true, false]
+    for label in ["More for 101", "No guest is waiting"] { desk.click(label) }
+    expect desk.count(css(".guest")) == 0
   })
 }
 

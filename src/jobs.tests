@@ -1,7 +1,11 @@
 import test_tabs { css }
 import server/scenarios { wait }
 import ./assigning
-import ./hotel { open_hotel, take_room }
+import ./finishing
+import ./hotel {
+  finished_room, hand_over, inspect, open_hotel, open_safety_hotel, report_repair, sheet_of,
+  take_room, task_named,
+}
 import ./main { play }
 import ./people { invited }
 
@@ -48,7 +52,7 @@ test "the checklist warns of a miss, and counts a tick that's still being sent"
     with scenarios, test_tabs {
   play(() => {
     (ines, (ann, _)) = (open_hotel(), invited("ann"))
-    hotel.inspect(ines, hotel.finished_room(ann, "101"), missed: ["Alarm"])
+    inspect(ines, finished_room(ann, "101"), missed: ["Alarm"])
     tab = ann.open_tab("/jobs/{take_room(ann, "102")}")
     expect tab.count(css(".warning")) == 1
       and tab.texts(css(".safety .warning")) == ["Missed last time"]
@@ -57,5 +61,22 @@ test "the checklist warns of a miss, and counts a tick that's still being sent"
     expect tab.is_visible("1 of 3 done")
     wait(1m)
     expect tab.is_visible("0 of 3 done")
+  })
+}
+
+test "work on a room that's ready or awaiting repair is refused, and says why" with scenarios {
+  play(() => {
+    (ines, (ann, _), (_, bo_id)) = (open_safety_hotel(), invited("ann"), invited("bo"))
+    id = finished_room(ann, "101")
+    inspect(ines, id)
+    ticking = Server.jobs.set_ticked(task_named(ines, "Alarm").id, id, true)
+    expect ann.send(ticking) fails e and e.message == "That room is already ready."
+    expect hand_over(ines, id, bo_id) fails e and e.message == "That room is already ready."
+    expect sheet_of(ines, id) fails e and e.message == "That room has already been inspected."
+
+    _ = report_repair(ines, "101", :serious)
+    expect ann.send(ticking) fails e and e.message == "That room is awaiting repair."
+    expect ann.send(Server.finishing.take_back(id)) fails e
+      and e.message == "That room isn't waiting for inspection."
   })
 }

@@ -2,11 +2,12 @@
 import test_tabs { css }
 import server/scenarios { TestClient, kill, start }
 import ./hotel {
-  finish_room, finished_room, inspect, moving, open_safety_hotel, report_and_close, sheet_of,
-  standing_of, status_of,
+  deciding, finish_room, finished_room, inspect, moving, open_safety_hotel, report_and_close,
+  sheet_of, standing_of, status_of,
 }
 import ./main { play }
 import ./people { invited }
+import ./repairs
 
 // Begins the inspection, and returns the notes of the repairs that its sheet lists.
 fn listed_notes(instructor: TestClient, id: Str) -> List<Text> {
@@ -57,5 +58,23 @@ test "a repair from before a preparation is on its first sheet, and not on its s
     finish_room(ann, id)
     expect listed_notes(ines, id).is_empty()
     expect sheet_of(ines, id).checks.map(check => check.details.title) == ["Window"]
+  })
+}
+
+test "a sheet lists repairs as they were reported, and names the task that one was for"
+    with scenarios, test_tabs {
+  play(() => {
+    (ines, (rex, _)) = (open_safety_hotel(), invited("rex", :reception))
+    id = finished_room(invited("ann").0, "101")
+    ines.send(deciding(sheet_of(ines, id), broken: ["Alarm"], note: "No sound"))
+    report_and_close(rex, "101", :serious, "Tap leaks")
+    expect status_of(rex, "101") is :awaiting_repair
+    rex.send(Server.repairs.close(rex.send(Server.repairs.list()).open[0].id))
+
+    tab = ines.open_tab("/jobs/{id}")
+    tab.click("Begin the inspection")
+    expect tab.texts(css("#repaired :is(.note, .for-task)"))
+      == ["No sound", "Task: Alarm", "Tap leaks"]
+    expect tab.texts(css(".check .task-title > *")) == ["Alarm", "Safety", "Repair closed"]
   })
 }

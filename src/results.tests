@@ -5,7 +5,7 @@ import ./account { signed_in }
 import ./assigning
 import ./hotel {
   add_task, finish_room, finished_room, finished_without, hand_over, inspect, miss_new_task,
-  open_hotel, open_small_hotel, set_retired, set_safety, standing_of, tile_of,
+  open_hotel, open_safety_hotel, open_small_hotel, set_retired, set_safety, standing_of, tile_of,
 }
 import ./jobs
 import ./main { play }
@@ -95,6 +95,25 @@ test "a safety task that's added during an inspection joins the sheet" with scen
     _ = add_task(ines, "Window", is_safety: true)
     wait(15s)
     expect tab.is_visible("3 of 4 inspected") and tab.is_disabled("Release the room")
+  })
+}
+
+test "a task that joins an open sheet stops one press, with no word of repairs"
+    with scenarios, test_tabs {
+  play(() => {
+    ines = open_safety_hotel()
+    tab = ines.open_tab("/jobs/{finished_room(invited("ann").0, "101")}")
+    for label in ["Begin the inspection", "Pass Alarm", "Pass Window"] { tab.click(label) }
+    _ = add_task(ines, "Locks", is_safety: true)
+    wait(15s)
+    for label in ["Pass Locks", "Release the room"] { tab.click(label) }
+    expect tab.texts(css(".form-error")) == [
+      "That wasn't saved, because this has changed since you opened it. Please check it and try again.",
+    ]
+    expect tab.texts(css(".marks [aria-pressed=true]")) == ["Pass", "Pass", "Pass"]
+    expect tile_of(ines, "101").state.status is :waiting
+    tab.click("Release the room")
+    expect tile_of(ines, "101").state.status is :ready
   })
 }
 

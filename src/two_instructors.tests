@@ -156,6 +156,47 @@ test "a repair that's reported during the question stops the save, and is said b
   })
 }
 
+test "the question names whoever first pressed Inspect for that sheet" with scenarios, test_tabs {
+  play(() => {
+    (ines, (ann, _)) = (open_safety_hotel(), invited("ann"))
+    [xia, yan, zoe] = ["xia", "yan", "zoe"].map(name => invited(name, :instructor).0) else never
+    id = finished_room(ann, "101")
+    (_, _, third) = (open_sheet(xia), open_sheet(yan), open_sheet(zoe))
+    for label in ["Pass Alarm", "Send back Window"] { third.click(label) }
+    third.type("What to correct in Window", "It's smeared.")
+    third.click("Send back 1 task")
+    expect third.is_visible("xia began this inspection")
+    answer(third, "Save anyway")
+    expect status_of(ines, "101") is :correcting
+
+    finish_room(ann, id)
+    (_, second) = (open_sheet(yan), open_sheet(xia))
+    expect second.is_visible("Corrections to inspect")
+    for label in ["Pass Window", "Release the room"] { second.click(label) }
+    expect second.is_visible("yan began this inspection") and status_of(ines, "101") is :waiting
+  })
+}
+
+test "a renamed task has its new name in reports, and its old one in unsaved marks"
+    with scenarios, test_tabs {
+  play(() => {
+    (ines, (ann, _), (yan, _)) = (open_safety_hotel(), invited("ann"), invited("yan", :instructor))
+    id = finished_room(ann, "101")
+    (first, second) = (open_sheet(ines), open_sheet(yan))
+    second.click("Send back Alarm")
+    second.type("What to correct in Alarm", "No battery")
+    for label in ["Pass Alarm", "Pass Window", "Release the room"] { first.click(label) }
+    for label in ["Tasks", "Edit Alarm"] { first.click(label) }
+    first.type("Task", "Smoke alarm")
+    first.click("Save")
+    expect first.count(css("dialog")) == 0 and status_of(ines, "101") is :ready
+    expect ann.open_tab("/jobs/{id}").texts(css(".report .passed"))
+      == ["Passed: Smoke alarm, Window"]
+    second.reload()
+    expect unsaved_marks(second) == ["Alarm (Send back): No battery"]
+  })
+}
+
 type Choice = unmarked | pass | send_back | needs_repair
 
 const titles = ["Alarm", "Window"]

@@ -1,50 +1,38 @@
-// What the rules about draws and inspections mean. These are written apart from the code that
-// draws and inspects, so that one slip can't change both.
+// The rules about inspecting and releasing a room, and what they mean. These are written apart from
+// the code that inspects, so that one slip can't change both.
 part of state
 
-// Whether the brief says that this task must be inspected in this student's rooms.
-pub fn State.must_inspect(self, student_id: Str, task_id: Str) -> Bool {
-  @is_safety_task(task_id) or @missed_last_time(student_id, task_id)
-}
+// ## Inspecting
 
-// The same for a room, in which any of the work may be by any student who has had it.
-pub fn State.must_inspect_in(self, job: Job, task_id: Str) -> Bool {
-  @must_inspect(job.student_id, task_id)
-    or (job.first_finish is some(finish) and @must_inspect(finish.student_id, task_id))
-    or job.handed_on_by.any(student_id => @must_inspect(student_id, task_id))
-}
+fn inspection_rules(before: State, after: State, edit tx: saved_state.Tx) {
+  may_judge = is_by_instructor(tx)
+    or (after.records.all_changes(before.records, (_, _, _) => false)
+      and (after.jobs.all_changes(before.jobs, (_, was, now) => results_of(was) == results_of(now))
+        or only_holds_or_queues(before, after, tx)))
+  kept_results = tx.keeps_rule("only an instructor passes or fails anything", may_judge)
+  proved require kept_results
 
-fn remembers_students(was: Job?, now: Job?) -> Bool {
-  (some(earlier), some(later)) = (was, now) else return true
-  (later.student_id == earlier.student_id or later.handed_on_by.has(earlier.student_id))
-    and earlier.handed_on_by.all(student_id => later.handed_on_by.has(student_id))
-}
+  verdicts_stand = after.jobs.all_changes(before.jobs, (_, was, now) => keeps_inspections(was, now))
+  kept_verdicts = tx.keeps_rule("a verdict is never changed or removed", verdicts_stand)
+  proved require kept_verdicts
 
-// This is for rules and claims. A claim in main.stet keeps any export from calling it.
-pub fn State.missed_last_time(self, student_id: Str, task_id: Str) -> Bool {
-  @record_of(student_id, task_id) is some(record) and record.was_missed_last_time()
-}
-
-pub fn State.was_drawn(self, job_id: Str, task_id: Str) -> Bool {
-  @drawn(job_id) is some(picks) and picks.any(pick => pick.task_id == task_id)
-}
-
-// Exports get this from access.picks. A claim in main.stet keeps them from calling it themselves.
-pub fn State.drawn(self, job_id: Str) -> List<Pick>? {
-  stored = try @draws.get(job_id)
-  stored.read(private_rows.read_as(instructors))?.picks
-}
-
-fn draws_have_required_tasks(before: State, after: State) -> Bool {
-  after.jobs.all_changes(before.jobs, (id, was, now) => {
-    finish = now?.first_finish else return true
-    if was?.first_finish is not none { return true }
-    picks = after.drawn(id) else return false
-    before.current_task_ids().all(task_id => {
-      not before.must_inspect(finish.student_id, task_id)
-        or picks.any(pick => pick.task_id == task_id)
-    })
+  is_signed = after.jobs.all_changes(before.jobs, (_, was, now) => {
+    is_signed_by(was, now, tx.user_id, tx.now, after.last_stamp)
   })
+
+  kept_signed = tx.keeps_rule("an inspection says who made it, and of whose work", is_signed)
+  proved require kept_signed
+
+  stays_put = after.jobs.all_changes(before.jobs, (_, was, now) => stays_with_inspector(was, now))
+  kept_begun = tx.keeps_rule("a room isn't taken back once its inspection has begun", stays_put)
+  proved require kept_begun
+
+  is_impartial = after.jobs.all_changes(before.jobs, (_, was, now) => {
+    not is_inspection_step(was, now) or (is_by_instructor(tx) and is_others_work(was, tx.user_id))
+  })
+
+  kept_impartial = tx.keeps_rule("nobody inspects their own work", is_impartial)
+  proved require kept_impartial
 }
 
 // How many times a job has been inspected, and whether it's ready.
@@ -57,6 +45,27 @@ fn keeps_inspections(was: Job?, now: Job?) -> Bool {
   later = now else return earlier.inspections.is_empty()
   count = earlier.inspections.size
   count <= later.inspections.size and later.inspections[..count] == earlier.inspections[..]
+}
+
+// The inspection that this change adds to a job, if any.
+fn new_inspection(was: Job?, now: Job?) -> Inspection? {
+  (earlier, later) = (try was, try now)
+  if later.inspections.size > earlier.inspections.size { later.inspections.last() } else { none }
+}
+
+// Inspections are added one at a time. Who is shown a correction's verdict depends on these names.
+fn is_signed_by(was: Job?, now: Job?, user_id: Str, at: Moment, stamp: Moment) -> Bool {
+  (some(job), some(inspection)) = (was, new_inspection(was, now)) else return true
+  now?.inspections.size == job.inspections.size + 1
+    and inspection.instructor_id == user_id
+    and inspection.at == at
+    and inspection.stamp == stamp
+    and if job.inspections.is_empty() {
+      job.first_finish?.student_id == inspection.student_id
+        and inspection.shared_with == job.also_finished_by
+    } else {
+      job.student_id == inspection.student_id and inspection.shared_with.is_empty()
+    }
 }
 
 // From when an instructor begins until their verdicts are saved, the room waits as it is.
@@ -83,6 +92,33 @@ fn is_others_work(job: Job?, user_id: Str) -> Bool {
     and finish.student_id != user_id
     and saved.student_id != user_id
     and not saved.handed_on_by.has(user_id)
+}
+
+// ## Releasing a room, and holding it back
+
+fn release_rules(before: State, after: State, edit tx: saved_state.Tx) {
+  stays_ready = after.jobs.all_changes(before.jobs, (_, was, now) => {
+    was?.stage != Stage.ready
+      or now?.stage == Stage.ready
+      or after.is_held_back(was, now)
+      or is_moved_by_repair(before, after, was, now)
+  })
+
+  kept_released =
+    tx.keeps_rule("a room is only held back for a safety task or a serious repair", stays_ready)
+  proved require kept_released
+
+  kept_ready = tx.keeps_rule(
+    "a ready room has passed every safety task and missed task",
+    ready_rooms_passed_required(before, after),
+  )
+  proved require kept_ready
+
+  passed_draw = ready_rooms_passed_draw(before, after)
+  tx.guard_rule("a ready room has passed all that was drawn or sent back", passed_draw)
+  if not tx.skips_proof {
+    proved require if before.lists_drawn_tasks() and before.lists_inspected_tasks() { passed_draw }
+  }
 }
 
 fn ready_rooms_passed_required(before: State, after: State) -> Bool {

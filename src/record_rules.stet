@@ -1,53 +1,36 @@
-// What the rules about students' records mean. These are written apart from the code that keeps the
-// records, so that one slip can't change both.
+// The rules about students' records, and what they mean. These are written apart from the code that
+// keeps the records, so that one slip can't change both.
 part of state
+
+fn record_rules(before: State, after: State, edit tx: saved_state.Tx) {
+  // A finish and a miss are both given the latest stamp, so no miss seems older than work that
+  // was finished before it.
+  kept_order = tx.keeps_rule("stamps never go back", after.last_stamp >= before.last_stamp)
+  proved require kept_order
+
+  kept_credit = tx.keeps_rule(
+    "each verdict goes in the right student's record",
+    verdicts_reach_records(before, after, after.last_stamp),
+  )
+  proved require kept_credit
+
+  kept_misses =
+    tx.keeps_rule("what's sent back is missed last time", faults_become_misses(before, after))
+  proved require kept_misses
+
+  kept_records =
+    tx.keeps_rule("a record changes only by a verdict", records_follow_verdicts(before, after))
+  proved require kept_records
+
+  kept_trust =
+    tx.keeps_rule("trust comes only from one's own work", trust_is_earned_alone(before, after))
+  proved require kept_trust
+}
 
 // This is for rules and claims. It's none if the row has the wrong owner.
 pub fn State.record_of(self, student_id: Str, task_id: Str) -> Record? {
   stored = @records.get((student_id, task_id)) else return Record {}
   stored.read(private_rows.read_as(student_id))
-}
-
-// The inspection that this change adds to a job, if any.
-fn new_inspection(was: Job?, now: Job?) -> Inspection? {
-  (earlier, later) = (try was, try now)
-  if later.inspections.size > earlier.inspections.size { later.inspections.last() } else { none }
-}
-
-// Inspections are added one at a time. Who is shown a correction's verdict depends on these names.
-fn is_signed_by(was: Job?, now: Job?, user_id: Str, at: Moment, stamp: Moment) -> Bool {
-  (some(job), some(inspection)) = (was, new_inspection(was, now)) else return true
-  now?.inspections.size == job.inspections.size + 1
-    and inspection.instructor_id == user_id
-    and inspection.at == at
-    and inspection.stamp == stamp
-    and if job.inspections.is_empty() {
-      job.first_finish?.student_id == inspection.student_id
-        and inspection.shared_with == job.also_finished_by
-    } else {
-      job.student_id == inspection.student_id and inspection.shared_with.is_empty()
-    }
-}
-
-// Whoever has a room as it joins the queue for its first inspection has finished it. Nobody else
-// is ever added, and nobody is removed.
-fn remembers_finishers(was: Job?, now: Job?) -> Bool {
-  later = now else return true
-  earlier = was else return later.also_finished_by.is_empty()
-  is_another = earlier.stage is :preparing | :correcting
-    and later.stage is :waiting
-    and earlier.inspections.is_empty()
-    and earlier.first_finish is not none
-    and not earlier.was_finished_by(earlier.student_id)
-  if is_another {
-    later.also_finished_by == earlier.also_finished_by + [earlier.student_id]
-  } else {
-    later.also_finished_by == earlier.also_finished_by
-  }
-}
-
-fn Job.was_finished_by(self, student_id: Str) -> Bool {
-  @first_finish?.student_id == student_id or @also_finished_by.has(student_id)
 }
 
 // Whose record a new verdict goes in. A first look at a task counts for the students who finished

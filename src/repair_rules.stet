@@ -1,6 +1,53 @@
-// What the rules about repairs mean. These are written apart from the code that reports and closes
-// them, so that one slip can't change both.
+// The rules about repairs, and what they mean. These are written apart from the code that reports
+// and closes them, so that one slip can't change both. The rules that keep a guest out of a room
+// that needs one are in guest_rules.stet.
 part of state
+
+// ## Reporting and closing
+
+fn reporting_rules(before: State, after: State, edit tx: saved_state.Tx) {
+  repairs_stand =
+    after.repairs.all_changes(before.repairs, (_, was, now) => is_opened_or_closed(was, now))
+  kept_repairs = tx.keeps_rule("a repair is never edited, reopened or removed", repairs_stand)
+  proved require kept_repairs
+
+  // So no repair seems to have been closed before a check-in that came first.
+  stamps_closings = after.repairs.all_changes(before.repairs, (_, _, now) => {
+    now?.closed is none or now?.closed?.stamp == after.last_stamp
+  })
+
+  kept_closings = tx.keeps_rule("a repair is closed with the latest stamp", stamps_closings)
+  proved require kept_closings
+
+  names_reporter =
+    after.repairs.all_new_values(before.repairs, it => it.reporter_id, id => id == tx.user_id)
+  kept_reporter = tx.keeps_rule("a repair says who reported it", names_reporter)
+  proved require kept_reporter
+
+  only_own_reports = after.repairs.all_changes(before.repairs, (_, was, now) => {
+    before.is_report_in_own_room(was, now, tx.user_id)
+  })
+
+  kept_reports = tx.keeps_rule(
+    "a student only reports repairs, in their own rooms",
+    is_by_desk(tx) or only_own_reports,
+  )
+  proved require kept_reports
+
+  keeps_repaired_rooms = after.rooms.all_changes(before.rooms, (id, _, now) => {
+    now is not none or after.repairs.count_by(it => it.room, id) == 0
+  })
+
+  kept_listed = tx.keeps_rule("a repair's room is never removed", keeps_repaired_rooms)
+  proved require kept_listed
+
+  names_room =
+    after.repairs.all_new_values(before.repairs, it => it.room_id, id => after.rooms.has(id))
+  tx.guard_rule("a repair's room is on the list", names_room)
+  if not tx.skips_proof {
+    proved require if before.has_one_job_per_room() { names_room }
+  }
+}
 
 // A repair begins open, and all that can then happen to it is that it's closed.
 fn is_opened_or_closed(was: Repair?, now: Repair?) -> Bool {
@@ -17,6 +64,38 @@ fn State.is_report_in_own_room(self, was: Repair?, now: Repair?, user_id: Str) -
     and @jobs.get(job_id) is some(job)
     and job.student_id == user_id
     and job.stage is not :ready
+}
+
+// ## What a repair does to a room, a task and a student
+
+fn repair_effect_rules(before: State, after: State, edit tx: saved_state.Tx) {
+  stays_for_repair = after.jobs.all_changes(before.jobs, (_, was, now) => {
+    was?.stage != Stage.awaiting_repair or was == now or is_moved_by_repair(before, after, was, now)
+  })
+
+  kept_awaiting =
+    tx.keeps_rule("a room awaits repair until its last serious one is closed", stays_for_repair)
+  proved require kept_awaiting
+
+  kept_repaired = tx.keeps_rule(
+    "a room is only released after its serious repairs are closed",
+    releases_follow_repairs(before, after),
+  )
+  proved require kept_repaired
+
+  kept_marks = tx.keeps_rule(
+    "a task that needs repair can't pass until that's closed",
+    verdicts_fit_repairs(before, after),
+  )
+  proved require kept_marks
+
+  kept_single =
+    tx.keeps_rule("a task gets no second open repair", opens_no_second_repair(before, after))
+  proved require kept_single
+
+  kept_fair =
+    tx.keeps_rule("a repair changes no record or draw", repairs_spare_students(before, after))
+  proved require kept_fair
 }
 
 // Whether all that this change does to a job is to have a ready room await a serious repair, or to

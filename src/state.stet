@@ -1,8 +1,10 @@
 // What the server saves. Rows are held in memory, and each change is synced to a log on disk before
 // the reply is sent. rules.stet has the rules that every change has to follow.
-part check_in_rules
+part draw_rules
+part guest_rules
 part inspection_rules
 part invariants
+part job_rules
 part older_jobs
 part record_rules
 part repair_rules

@@ -8,6 +8,7 @@ import ../share/room_status { Move }
 import ./account { joined, signed_in }
 import ./assigning
 import ./checklist
+import ./findings
 import ./finishing
 import ./front_desk
 import ./hotel {
@@ -270,7 +271,7 @@ fn work_a_shift(instructor: TestClient, student: TestClient, name: Str) {
   numbers = ["a", "b", "c", "d"].map(letter => Text("{name} {letter}"))
   instructor.send(Server.rooms.add(numbers.join(","), 1))
   sheet = hotel.sheet_of(instructor, finished_room(student, numbers[2]))
-  fault = inspecting.Fault.of("Try again, {name}.") else never
+  fault = findings.Fault.of("Try again, {name}.") else never
   instructor.send(hotel.deciding(sheet, missed: ["Alarm"], fault: fault))
   id = take_room(student, numbers[0])
   student.send(Server.jobs.set_ticked(student.send(Server.jobs.steps(id))[0].task_id, id, true))

@@ -11,7 +11,8 @@ import ./board { Tile }
 import ./checklist { ListedTask }
 import ./finishing
 import ./front_desk
-import ./inspecting { Finding }
+import ./findings { Fault, Finding }
+import ./inspecting
 import ./jobs
 import ./progress { Standing }
 import ./repairs
@@ -151,7 +152,7 @@ pub fn sheet_of(instructor: TestClient, id: Str) -> Sheet {
 pub fn deciding(
   sheet: Sheet,
   missed: [Str] = [],
-  fault: inspecting.Fault = "Do it again.",
+  fault: Fault = "Do it again.",
   broken: [Str] = [],
   note: RepairNote? = "It's broken.",
   repair_changes: Int = 0,

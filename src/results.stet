@@ -3,7 +3,7 @@ import server/backend { Staff, User }
 import ../share/task_details { TaskDetails }
 import ./access
 import ./account
-import ./inspecting { Finding }
+import ./findings { Finding }
 import ./state { Inspection, State, Verdict }
 
 pub data Correction { key task_id: Text, details: TaskDetails, fault: Text }

@@ -12,7 +12,8 @@ import ./assigning
 import ./board { RoomState }
 import ./finishing { Declaration }
 import ./front_desk
-import ./inspecting { Finding }
+import ./findings { Finding }
+import ./inspecting
 import ./jobs { Holder }
 import ./progress
 import ./repairs

@@ -11,7 +11,8 @@ import ./checklist
 import ./finishing
 import ./front_desk
 import ./hotel { open_hotel }
-import ./inspecting { Finding }
+import ./findings { Finding }
+import ./inspecting
 import ./jobs { Holder }
 import ./main { play }
 import ./people { invited }

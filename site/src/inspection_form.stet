@@ -9,7 +9,8 @@ import widgets/toasts
 import ../../share/repair_details { RepairNote }
 import ../../share/sheet_refusals
 import ../../share/task_details { TaskDetails, Title }
-import ../../src/inspecting { Fault, Finding }
+import ../../src/findings { Fault, Finding }
+import ../../src/inspecting
 import ../../src/jobs { Step }
 import ../../src/repairs { SheetRepairs }
 import ../../src/sheets { Check, Sheet }

@@ -27,6 +27,7 @@ test "a room is inspected, sent back, corrected and released" with scenarios, te
     wait(15s)
     expect phone.is_visible("Admin is inspecting") and not phone.is_visible("I forgot something")
     office.type("What to correct in Bed", "Loose corners.")
+    expect office.stored_keys(:local).any(key => key.contains("inspection"))
     office.click("Send back 1 task")
     expect office.is_visible("Room 101 was sent back.")
 
@@ -43,6 +44,7 @@ test "a room is inspected, sent back, corrected and released" with scenarios, te
 
     wait(45s)
     expect office.texts(css(".tile.is-ready h3")) == ["101"]
+    expect not office.stored_keys(:local).any(key => key.contains("inspection"))
     expect phone.texts(css(".report .badge")) == ["1 of 1 passed", "2 of 3 passed"]
     expect phone.texts(css(".report .passed")) == ["Passed: Bed", "Passed: Alarm, Towels"]
   })

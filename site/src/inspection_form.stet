@@ -1,9 +1,7 @@
 // The sheet on which an instructor passes each task, sends it back, or says that it needs repair.
-import calls { CallError }
+import calls
 import icons { Icon }
-import json { Json }
 import router
-import storage
 import widgets/menus
 import widgets/toasts
 import ../../share/repair_details { RepairNote }
@@ -14,27 +12,11 @@ import ../../src/inspecting
 import ../../src/jobs { Step }
 import ../../src/repairs { SheetRepairs }
 import ../../src/sheets { Check, Sheet }
+import ./known_repairs { known_repairs }
 import ./repair_row { RepairRow }
-import ./submit_question { SubmitQuestion }
+import ./sheet_marks { Mark, Marking, sheet_marks, SheetId }
+import ./submit_question { form_question, SubmitQuestion }
 import ./task_text { TaskText }
-
-pub type Mark = pass | send_back | needs_repair
-
-// This has the task's title so that it can still be shown if the task is retired.
-// `repair_changes` is the room's count from when the sheet's first mark was made, or from when the
-// instructor was last told that it had changed.
-pub data Marking { title: Title, mark: Mark, note: Text, repair_changes: Int = 0 }
-
-Mark is Json
-Marking is Json
-
-pub fn storage_key(job_id: Str, round: Int) -> Text { "inspection {job_id} {round}" }
-
-// Returns the job's id and the round, or none if this key isn't a sheet's.
-pub fn sheet_stored_at(key: Str) -> (Text, Int)? {
-  ["inspection", job_id, round] = key.split(' ').list() else return none
-  (job_id, try round.to_int())
-}
 
 fn is_on(sheet: Sheet, task_id: Str) -> Bool { sheet.checks.any(check => check.task_id == task_id) }
 
@@ -52,12 +34,29 @@ fn checks_to_show(sheet: Sheet, steps: [Step], markings: Map<Text, Marking>) -> 
   checks
 }
 
+// Fails with what to tell the instructor if the mark lacks the note that it needs.
+fn finding_for(sheet: Sheet, check: Check, marking: Marking?) -> Finding {
+  task_id = check.task_id
+  if marking?.mark == Mark.pass { return Finding { task_id, fault: none } }
+  if marking?.mark == Mark.needs_repair {
+    finding = Finding { task_id, fault: none, needs_repair: true }
+    if sheet.tasks_under_repair.has(task_id) { return finding }
+    repair_note = RepairNote.of(marking?.note else "")
+      else fail calls.invalid("Say what needs repair in “{check.details.title}”.")
+    return Finding { ..finding, repair_note }
+  }
+
+  fault = Fault.of(marking?.note else "")
+    else fail calls.invalid("Say what to correct in “{check.details.title}”.")
+  Finding { task_id, fault }
+}
+
 // `steps` has every task on the checklist.
 pub view InspectionForm(number: Str, sheet: Sheet, repairs: SheetRepairs, steps: List<Step>) {
-  // The browser keeps these until they're saved. They're by task id, so that they survive a change
-  // to the sheet.
-  live stored = storage.slot(storage_key(sheet.job_id, sheet.round), Map<Text, Marking>())
-  live markings = @stored.value
+  live marks = sheet_marks(SheetId { job_id: sheet.job_id, round: sheet.round })
+  live known = known_repairs(@marks, repairs.changes)
+  live question = form_question<Text>()  // says who else began
+  live markings = @marks.markings
   live decision = calls.deciding_on(sheet)
   live checks = checks_to_show(sheet, steps, @markings)
   live others = steps.filter(step => not @checks.any(check => check.task_id == step.task_id))
@@ -66,50 +65,13 @@ pub view InspectionForm(number: Str, sheet: Sheet, repairs: SheetRepairs, steps:
   live sent_back = @markings.count((_, marking) => marking.mark is :send_back)
   live awaits_repair =
     sheet.has_serious_repair or @markings.any((_, marking) => marking.mark is :needs_repair)
-  live changes_when_marked = @markings.values().map(it => it.repair_changes).min()
-  var changes_when_unmarked = repairs.changes  // A sheet with no tasks is saved with no marks.
-  live known_changes = @changes_when_marked else @changes_when_unmarked
-  var question: Text? = none  // says who else began, while that's being asked
 
   fn set_marking(task_id: Text, title: Title, mark: Mark, note: Text) {
-    repair_changes = @changes_when_marked else repairs.changes
-    @stored.change(it => it[task_id] = Marking { title, mark, note, repair_changes })
-  }
-
-  // Returns what to say of a failed save. If that's of the repairs, the next press goes through.
-  fn tell(error: CallError) -> CallError {
-    var news = sheet_refusals.repair_changes_in(error)
-
-    // The page stops a press by itself if the sheet has changed, and doesn't say how.
-    if error.code == "changed_elsewhere" and repairs.changes != @known_changes {
-      news = repairs.changes
-    }
-
-    changes = news else return error
-    @changes_when_unmarked = changes
-    @stored.change(it => for _, edit marking in it { marking.repair_changes = changes })
-    sheet_refusals.repairs_changed(changes)
-  }
-
-  fn finding_for(check: Check) -> Finding {
-    (task_id, marking) = (check.task_id, @markings.get(check.task_id))
-    if marking?.mark == Mark.pass { return Finding { task_id, fault: none } }
-    if marking?.mark == Mark.needs_repair {
-      finding = Finding { task_id, fault: none, needs_repair: true }
-      if sheet.tasks_under_repair.has(task_id) { return finding }
-      repair_note = RepairNote.of(marking?.note else "")
-        else fail calls.invalid("Say what needs repair in “{check.details.title}”.")
-      return Finding { ..finding, repair_note }
-    }
-
-    fault = Fault.of(marking?.note else "")
-      else fail calls.invalid("Say what to correct in “{check.details.title}”.")
-    Finding { task_id, fault }
+    @marks.set(task_id, Marking { title, mark, note }, repairs.changes)
   }
 
   fn decide() {
-    was_asked = @question is not none
-    @question = none
+    was_asked = @question.take_accepted() is not none
     news = if @sent_back > 0 {
       "Room {number} was sent back."
     } else if @awaits_repair {
@@ -118,16 +80,17 @@ pub view InspectionForm(number: Str, sheet: Sheet, repairs: SheetRepairs, steps:
       "Room {number} is ready."
     }
 
-    key = storage_key(sheet.job_id, sheet.round)
-    findings = @checks.map(check => finding_for(check))
-    (seen, changes) = (@decision.seen, @known_changes)
-    await Server.inspecting.decide(seen, findings, changes, was_asked) catch error {
-      if not sheet_refusals.is_begun_by_another(error) { fail tell(error) }
-      @question = error.message
-      return
+    findings = @checks.map(check => finding_for(sheet, check, @markings.get(check.task_id)))
+    await Server.inspecting.decide(
+      @decision.seen, findings, @known.changes, was_asked,
+    ) catch error {
+      if sheet_refusals.is_begun_by_another(error) { return @question.ask(error.message) }
+      changes = @known.news_in(error) else fail error
+      @known.store_as_told(changes)
+      fail sheet_refusals.repairs_changed(changes)
     }
 
-    _ = Storage.set(:local, key, none)
+    @marks.clear()
     toasts.show(news)
     router.push("/")
   }
@@ -168,7 +131,7 @@ pub view InspectionForm(number: Str, sheet: Sheet, repairs: SheetRepairs, steps:
           note={note}
           on.mark={set_marking(check.task_id, check.details.title, value, note)}
           on.note={set_marking(check.task_id, check.details.title, mark else :send_back, value)}
-          on.remove={@stored.change(it => it.retain((task_id, _) => task_id != check.task_id))}
+          on.remove={@marks.remove(check.task_id)}
         />
       }
     </ul>
@@ -198,13 +161,13 @@ pub view InspectionForm(number: Str, sheet: Sheet, repairs: SheetRepairs, steps:
         }
       </button>
     </div>
-    if @question is some(question) {
+    if @question.shown is some(title) {
       <SubmitQuestion
-        title={question}
+        title={title}
         detail="They may have found something that isn't saved. If you can, ask them before you go on."
         accept="Save anyway"
         disabled={@marked < @checks.size}
-        on.cancel={@question = none}
+        on.cancel={@question.cancel()}
       />
     }
   </form>

@@ -1,33 +1,31 @@
 // The faults that an instructor had marked in a room when its inspection was saved without them.
 import notices
-import storage
 import widgets/relative_time { RelativeTime }
 import ../../src/jobs { Summary }
 import ../../src/results { SavedSheet }
-import ./inspection_form { Marking, sheet_stored_at, storage_key }
+import ./sheet_marks { Marking, sheet_marks, SheetId, stored_sheets }
 
 // This looks at all of the browser's marks, since some may be from an earlier preparation.
 pub view UnsavedMarks(job: Summary) {
-  var keys = List<Text>()
+  var sheets = List<SheetId>()
 
   task find_marks {
     restart on job.since
 
-    @keys = Storage.keys(:local)
+    @sheets = stored_sheets()
   }
 
-  for key in @keys {
-    (job_id, round) = sheet_stored_at(key) else continue
-    <StoredMarks room_id={job.room_id} job_id={job_id} round={round}/>
+  for sheet in @sheets key (sheet.job_id, sheet.round) {
+    <StoredMarks room_id={job.room_id} sheet={sheet}/>
   }
 }
 
-view StoredMarks(room_id: Text, job_id: Text, round: Int) {
-  live stored = storage.slot(storage_key(job_id, round), Map<Text, Marking>())
-  live faults = @stored.value.filter((_, marking) => marking.mark is not :pass)
+view StoredMarks(room_id: Text, sheet: SheetId) {
+  live marks = sheet_marks(sheet)
+  live faults = @marks.markings.filter((_, marking) => marking.mark is not :pass)
 
   if not @faults.is_empty() {
-    <LostFaults room_id={room_id} job_id={job_id} round={round} faults={@faults}/>
+    <LostFaults room_id={room_id} sheet={sheet} faults={@faults} on.dismiss={@marks.clear()}/>
   }
 }
 
@@ -37,17 +35,13 @@ fn is_in(saved: SavedSheet, task_id: Str, marking: Marking) -> Bool {
   if marking.mark is :needs_repair { finding.needs_repair } else { finding.fault == marking.note }
 }
 
-view LostFaults(room_id: Text, job_id: Text, round: Int, faults: Map<Text, Marking>) {
-  live reply = Server.results.saved_sheet(job_id, round)
+view LostFaults(room_id: Text, sheet: SheetId, faults: Map<Text, Marking>, on.dismiss) {
+  live reply = Server.results.saved_sheet(sheet.job_id, sheet.round)
 
   if @reply is some(some(saved)) and saved.room_id == room_id {
     lost = faults.filter((task_id, marking) => not is_in(saved, task_id, marking)).values()
     if lost.is_empty() { return }
-    <LostNotice
-      saved={saved}
-      lost={lost}
-      on.dismiss={_ = Storage.set(:local, storage_key(job_id, round), none)}
-    />
+    <LostNotice saved={saved} lost={lost} on.dismiss={on.dismiss()}/>
   }
 }
 

@@ -52,8 +52,7 @@ export mutation hand_over(
   student_id: Text,
 ) {
   job = job_as_seen(db, User.of_staff(staff), seen)
-  if job.stage is :ready { fail calls.invalid("That room is already ready.") }
-  if job.stage is :awaiting_repair { fail calls.invalid("That room is awaiting repair.") }
+  jobs.check_not_at_rest(job)
   if job.stage is :waiting {
     fail calls.invalid("That room is finished, so inspect it first.")
   }

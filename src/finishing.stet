@@ -3,6 +3,7 @@ import calls { Seen }
 import server/backend { After, Tx, User }
 import ./access
 import ./draw { Candidate, Pick }
+import ./jobs
 import ./state { Draw, Finish, Job, Stage, State }
 
 // `seen` is the time in the job's summary, so nobody declares corrections done that they haven't
@@ -28,8 +29,7 @@ pub Declaration is backend.Change {
 
     job = access.own_job(db, user, @id)
     if job.stage is :waiting { return }
-    if job.stage is :ready { fail calls.invalid("That room is already ready.") }
-    if job.stage is :awaiting_repair { fail calls.invalid("That room is awaiting repair.") }
+    jobs.check_not_at_rest(job)
     @seen.check_unchanged(access.last_step_at(db, user, job))
 
     if job.first_finish is none {

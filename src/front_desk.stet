@@ -27,9 +27,9 @@ export mutation move_room(
   refusal: Text = "Room {room.number} is now marked “{status.title}”, so nothing was changed."
   seen.check_unchanged(RoomState { id, status, since }, refusal)
   if not is_possible(move, status) { fail calls.invalid(refusal) }
-  if room.use is :assigned(job_id) and db.saved_job(job_id).room_id != id {
-    panic("a room's job is for that room")
-  }
+
+  // The proofs about repairs need to know that the job which this ends is the room's own.
+  if room.use is :assigned(job_id) { _ = db.job_of_room(id, job_id) }
 
   is_guest_waiting = room.is_guest_waiting and move is :prepare_again
   check_in = if move is :check_in { new_check_in(edit db, edit tx, room) } else { none }
@@ -72,8 +72,8 @@ export mutation undo_check_in(
     )
   }
 
-  job = db.saved_job(check_in.job_id)
-  if job.room_id != id or job.stage is not :ready { panic("a check-in leaves its job as it was") }
+  job = db.job_of_room(id, check_in.job_id)
+  if job.stage is not :ready { panic("a check-in leaves its job as it was") }
   stage = stage_after_undoing(db, job, check_in)
   if stage is not :ready {
     db.jobs.put(check_in.job_id, Job { ..job, stage, since: tx.now })
@@ -100,7 +100,7 @@ fn already_over(room: Room) -> calls.CallError {
 fn stage_after_undoing(db: State, job: Job, check_in: CheckIn) -> Stage {
   if db.has_serious_repair(job.room_id) { return :awaiting_repair }
   if db.was_repaired_since(job.room_id, check_in) { return :waiting }
-  if holding_back.is_safe(db, job) { :ready } else { :waiting }
+  if holding_back.may_stay_ready(db, job) { :ready } else { :waiting }
 }
 
 export mutation set_guest_waiting(user: User, edit db: State, id: Text, is_guest_waiting: Bool) {

@@ -20,7 +20,7 @@ fn hold_back(edit db: State, now: Moment) -> Int {
   claim db.has_safe_ready_rooms()
   claim has_only_held_back(old db, db)
 
-  safety_ids = db.current_task_ids().filter(id => db.is_safety_task(id))
+  safety_ids = safety_task_ids(db)
   room_ids = db.rooms.all().keys()
   var count = 0
   for done, room_id in room_ids {
@@ -29,9 +29,8 @@ fn hold_back(edit db: State, now: Moment) -> Int {
 
     // A job stays ready once its room has moved on, so this starts from the rooms.
     some(:assigned(job_id)) = db.rooms.get(room_id)?.use else continue
-    job = db.saved_job(job_id)
-    if job.room_id != room_id { panic("a room's job is for that room") }
-    if job.stage is not :ready or safety_ids.all(id => has_passed(job, id)) { continue }
+    job = db.job_of_room(room_id, job_id)
+    if job.stage is not :ready or has_passed_all(job, safety_ids) { continue }
     db.jobs.put(job_id, Job { ..job, stage: :waiting, since: now })
     count += 1
   }
@@ -39,14 +38,20 @@ fn hold_back(edit db: State, now: Moment) -> Int {
   count
 }
 
-pub fn is_safe(db: State, job: Job) -> Bool {
+// Whether this room has passed every safety task that's now on the checklist.
+pub fn may_stay_ready(db: State, job: Job) -> Bool {
   claim result == db.is_safe(job)
 
-  db.current_task_ids().all(id => not db.is_safety_task(id) or has_passed(job, id))
+  has_passed_all(job, safety_task_ids(db))
 }
 
-fn has_passed(job: Job, task_id: Str) -> Bool {
-  job.last_verdict(task_id) is some(verdict) and verdict.is_pass()
+fn safety_task_ids(db: State) -> List<Text> {
+  db.current_task_ids().filter(id => db.is_safety_task(id))
+}
+
+// This doesn't call `Job.has_passed`, which the rules use to judge it.
+fn has_passed_all(job: Job, task_ids: [Text]) -> Bool {
+  task_ids.all(id => job.last_verdict(id) is some(verdict) and verdict.is_pass())
 }
 
 spec fn has_only_held_back(before: State, after: State) -> Bool {

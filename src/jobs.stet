@@ -71,10 +71,15 @@ export query steps(user: User, db: State, id: Text) -> List<Step> {
 
 export mutation set_ticked(user: User, edit db: State, task_id: Text, id: Text, is_ticked: Bool) {
   var job = access.own_job(db, user, id)
-  if job.stage is :ready { fail calls.invalid("That room is already ready.") }
-  if job.stage is :awaiting_repair { fail calls.invalid("That room is awaiting repair.") }
+  check_not_at_rest(job)
   if not db.tasks.has(task_id) { fail calls.not_found("There's no such task.") }
   job.ticked.retain(other => other != task_id)
   if is_ticked { job.ticked.push(task_id) }
   db.jobs.put(id, job)
+}
+
+// Refuses any more work in a room that's ready or awaiting repair.
+pub fn check_not_at_rest(job: Job) {
+  if job.stage is :ready { fail calls.invalid("That room is already ready.") }
+  if job.stage is :awaiting_repair { fail calls.invalid("That room is awaiting repair.") }
 }

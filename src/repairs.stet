@@ -171,7 +171,6 @@ fn move_job(edit db: State, room_id: Str, from: Stage, to: Stage, now: Moment) {
   proved require from.is_at_rest()
 
   :assigned(job_id) = access.room(db, room_id).use else return
-  job = db.saved_job(job_id)
-  if job.room_id != room_id { panic("a room's job is for that room") }
+  job = db.job_of_room(room_id, job_id)
   if job.stage == from { db.jobs.put(job_id, Job { ..job, stage: to, since: now }) }
 }

@@ -370,6 +370,14 @@ pub fn State.with_draws_of(self, other: State) -> State {
 // For an id that came from a saved row, and not from a caller.
 pub fn State.saved_job(self, id: Str) -> Job { @jobs.get(id) else panic("a room's job is saved") }
 
+// For a job id that came from this room's row. The rules only give a room a job of its own, but a
+// proof starts from any rows at all, so this tests it.
+pub fn State.job_of_room(self, room_id: Str, job_id: Str) -> Job {
+  job = @saved_job(job_id)
+  if job.room_id != room_id { panic("a room's job is for that room") }
+  job
+}
+
 pub const database = saved_state.Database<State>.new()
 
 // Users sign in with an email address that they've shown is theirs. Their session is in a cookie.

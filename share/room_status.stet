@@ -11,6 +11,11 @@ pub table Status  | title: Str {
   out_of_service  | "Out of service"
 }
 
+// A tile and a job's summary both have `since`, which is when the status began, and
+// `taken_back_at`. This is the one that's shown, so it changes whenever the room moves on or is
+// taken back.
+pub fn shown_time(since: Moment, taken_back_at: Moment?) -> Moment { taken_back_at else since }
+
 pub fn floor_name(floor: Int) -> Text {
   if floor == 0 { "Ground floor" } else { "Floor {floor}" }
 }

@@ -75,15 +75,6 @@ pub fn room_status(db: State, user: User, saved: Room) -> (Status, Moment) {
   }
 }
 
-// Taking a room back returns it to a status that it had before, and doesn't begin that again.
-fn status_since(saved: Room, current: Job) -> Moment {
-  match current.stage {
-    :preparing => saved.since
-    :correcting => current.inspections.last()?.at else panic("an inspection sent it back")
-    :waiting | :ready | :awaiting_repair => current.since
-  }
-}
-
 pub table status_of(stage: Stage) -> Status {
   :preparing       => :preparing
   :waiting         => :waiting
@@ -92,14 +83,20 @@ pub table status_of(stage: Stage) -> Status {
   :awaiting_repair => :awaiting_repair
 }
 
-// ## Jobs
+// ## A job's two times
 
-// Whether `user` may see who has this job, and how it's going.
-pub fn follows(user: User, saved: Job) -> Bool {
-  saved.student_id == user.id or has_duty(user, :instruct)
+// When its status began. Taking a room back returns it to a status that it had before, and doesn't
+// begin that again, so this isn't always the job's own `since`.
+pub fn status_since(saved: Room, current: Job) -> Moment {
+  match current.stage {
+    :preparing => saved.since
+    :correcting => current.inspections.last()?.at else panic("an inspection sent it back")
+    :waiting | :ready | :awaiting_repair => current.since
+  }
 }
 
-// A student who takes a room over isn't told this, since it's about another's work.
+// When it was taken back, until it's finished again. A student who takes a room over isn't told
+// this, since it's about another's work.
 pub fn taken_back_at(user: User, saved: Job) -> Moment? {
   claim if result is not none {
     saved.taken_back_by == user.id or user.role >= Role.instructor.rank()
@@ -109,9 +106,11 @@ pub fn taken_back_at(user: User, saved: Job) -> Moment? {
   if student_id == user.id or has_duty(user, :instruct) { saved.since } else { none }
 }
 
-// When a job was last moved on or taken back, as far as `user` may know.
-pub fn last_step_at(db: State, user: User, saved: Job) -> Moment {
-  taken_back_at(user, saved) else status_since(room(db, saved.room_id), saved)
+// ## Jobs
+
+// Whether `user` may see who has this job, and how it's going.
+pub fn follows(user: User, saved: Job) -> Bool {
+  saved.student_id == user.id or has_duty(user, :instruct)
 }
 
 pub fn is_own(user: User, saved: Job) -> Bool {

@@ -7,6 +7,7 @@ import ./hotel {
   finish_room, finished_room, hand_over, inspect, open_hotel, open_safety_hotel, report_repair,
   take_room, tile_of,
 }
+import ./jobs
 import ./main { play }
 import ./people { invited }
 import ./rooms
@@ -87,6 +88,8 @@ test "a room that's taken back says so, to its student and to instructors"
         == ["Sent back", "Taken back 2 minutes ago", "Being prepared", "Taken back 2 minutes ago"]
       expect viewer.open_tab("/jobs/{ids[0]}").texts(css("hgroup p"))
         == ["Sent back · ann · taken back 2 minutes ago"]
+      (tile, job) = (tile_of(viewer, "101"), viewer.send(Server.jobs.summary(ids[0])))
+      expect (job.since, job.taken_back_at) == (tile.state.since, tile.work?.taken_back_at)
     }
 
     for viewer in [bo, rex] {

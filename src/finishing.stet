@@ -1,13 +1,14 @@
 // Declaring a room finished, which is when its tasks are drawn.
 import calls { Seen }
 import server/backend { After, Tx, User }
+import ../share/room_status { shown_time }
 import ./access
 import ./draw { Candidate, Pick }
 import ./jobs
 import ./state { Draw, Finish, Job, Stage, State }
 
-// `seen` is the time in the job's summary, so nobody declares corrections done that they haven't
-// read.
+// `seen` is the time that the job's page shows, so nobody declares corrections done that they
+// haven't read.
 export mutation finish(_: User, id: Text, seen: Seen<Moment>) -> After<Declaration, ()> {
   // Nothing that the student knows or chooses goes into the seed.
   claim if succeeds {
@@ -30,7 +31,8 @@ pub Declaration is backend.Change {
     job = access.own_job(db, user, @id)
     if job.stage is :waiting { return }
     jobs.check_not_at_rest(job)
-    @seen.check_unchanged(access.last_step_at(db, user, job))
+    since = access.status_since(access.room(db, job.room_id), job)
+    @seen.check_unchanged(shown_time(since, access.taken_back_at(user, job)))
 
     if job.first_finish is none {
       picks = draw_for(db, user, @seed)

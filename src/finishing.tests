@@ -44,3 +44,24 @@ test "a screen that's out of date can't declare unread corrections done" with sc
     expect ann.send(finishing) fails e and e.code == "changed_elsewhere"
   })
 }
+
+test "a room that's taken back is finished again from its page, but not from an earlier one"
+    with scenarios, test_tabs {
+  play(() => {
+    (ines, (ann, _), is_correcting) = (open_hotel(), invited("ann"), each(false, true))
+    id = take_room(ann, "101")
+    if is_correcting {
+      finish_room(ann, id)
+      hotel.inspect(ines, id, missed: ["Alarm"])
+    }
+
+    earlier = Server.finishing.finish(id, Seen.of(ann.send(Server.jobs.summary(id)).since))
+    ann.send(earlier)
+    tab = ann.open_tab("/jobs/{id}")
+    tab.click("I forgot something")
+    expect ann.send(earlier) fails e and e.code == "changed_elsewhere"
+    tab.click(if is_correcting { "Corrections done" } else { "Room finished" })
+    if not is_correcting { tab.click("Finish anyway") }
+    expect tab.is_visible("Waiting for an instructor")
+  })
+}

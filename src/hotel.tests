@@ -92,7 +92,8 @@ pub fn take_room(student: TestClient, number: Str) -> Text {
 }
 
 pub fn finish_room(student: TestClient, id: Str) {
-  student.send(Server.finishing.finish(id, Seen.of(student.send(Server.jobs.summary(id)).since)))
+  job = student.send(Server.jobs.summary(id))
+  student.send(Server.finishing.finish(id, Seen.of(job.taken_back_at else job.since)))
 }
 
 pub fn finished_room(student: TestClient, number: Str) -> Text {

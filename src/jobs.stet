@@ -11,7 +11,8 @@ import ./state { Job, State, Use }
 // Who has a job, as an instructor saw it when they chose to change that.
 pub data Holder { job_id: Text, student_id: Text }
 
-// A job is over once its room has moved on, and its `status` is then how it ended.
+// A job is over once its room has moved on, and its `status` is then how it ended. Its two times
+// are the same as a tile's.
 pub data Summary {
   holder: Holder,
   room_id: Text,
@@ -19,7 +20,7 @@ pub data Summary {
   student: Text,
   status: Status,
   since: Moment,
-  is_taken_back: Bool,  // If so, `since` is when.
+  taken_back_at: Moment?,
   inspector: Text?,
   is_over: Bool,
   is_own: Bool,
@@ -39,8 +40,8 @@ export query summary(user: User, db: State, id: Text) -> Summary {
     number: room.number,
     student: account.name_of(db, job.student_id),
     status: access.status_of(job.stage),
-    since: access.last_step_at(db, user, job),
-    is_taken_back: access.taken_back_at(user, job) is not none,
+    since: access.status_since(room, job),
+    taken_back_at: access.taken_back_at(user, job),
     inspector: job.inspector_id.map(it => account.name_of(db, it)),
     is_over,
     is_own: access.is_own(user, job),

@@ -373,7 +373,8 @@ fn Shift.compare_results(self, room: Int) {
   (id, plain) = (@job_ids[room], @plain.rooms[room])
   student = plain.student else panic("someone has it")
   client = @students[student].0
-  expect client.send(Server.jobs.summary(id)).is_taken_back == (plain.taken_back?.0 == student)
+  expect (client.send(Server.jobs.summary(id)).taken_back_at is not none)
+    == (plain.taken_back?.0 == student)
   expect client.send(Server.results.corrections(id)).map(it => @position(it.details.title))
     == plain.to_correct().map(look => look.task)
   (reports, own) = (client.send(Server.results.reports(id)).reversed(), plain.reports(student))

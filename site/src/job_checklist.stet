@@ -1,6 +1,7 @@
 // The checklist that a student ticks as they go. Instructors can watch it.
 import calls
 import widgets/dialog
+import ../../share/room_status { shown_time }
 import ../../share/task_details { Area }
 import ../../src/finishing
 import ../../src/jobs { Step, Summary }
@@ -14,7 +15,7 @@ pub view Checklist(job: Summary, steps: List<Step>) {
   })
 
   live done = @shown.count(step => step.is_ticked)
-  live decision = calls.deciding_on(job.since)
+  live decision = calls.deciding_on(shown_time(job.since, job.taken_back_at))
 
   fn finish() {
     left = steps.size - @done

@@ -4,6 +4,7 @@ import icons { Icon }
 import router
 import widgets/dialog
 import widgets/relative_time { RelativeTime }
+import ../../share/room_status { shown_time }
 import ../../src/assigning
 import ../../src/finishing
 import ../../src/inspecting
@@ -127,8 +128,8 @@ view JobHeader(job: Summary) {
       <p>
         <strong class="standing is-{job.status.name}">{job.status.title}</strong>
         " · {job.student} · "
-        if job.is_taken_back { "taken back " }
-        <RelativeTime at={job.since} is_past={true}/>
+        if job.taken_back_at is not none { "taken back " }
+        <RelativeTime at={shown_time(job.since, job.taken_back_at)} is_past={true}/>
         if job.inspector is some(name) and job.may_inspect { " · inspection begun by {name}" }
       </p>
     </hgroup>

@@ -1,13 +1,14 @@
 // What an instructor found, and what the student has to do about it.
 import calls
 import widgets/relative_time { RelativeTime }
+import ../../share/room_status { shown_time }
 import ../../src/finishing
 import ../../src/jobs { Summary }
 import ../../src/results { Correction, Report }
 import ./task_text { TaskText }
 
 pub view Corrections(job: Summary, corrections: List<Correction>) {
-  live decision = calls.deciding_on(job.since)
+  live decision = calls.deciding_on(shown_time(job.since, job.taken_back_at))
 
   <section id="corrections">
     <h2>"To correct"</h2>

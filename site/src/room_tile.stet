@@ -2,7 +2,7 @@
 import icons { Icon }
 import router
 import widgets/relative_time { RelativeTime }
-import ../../share/room_status { Status }
+import ../../share/room_status { shown_time, Status }
 import ../../src/access { Duty }
 import ../../src/assigning
 import ../../src/board { Tile }
@@ -24,6 +24,7 @@ table start_of(status: Status) -> Str {
 
 pub view RoomTile(tile: Tile, duties: List<Duty>) {
   live status = tile.state.status
+  live taken_back_at = tile.work?.taken_back_at
 
   <li class="tile is-{@status.name}" tabindex="-1">
     <h3>{tile.number}</h3>
@@ -31,11 +32,8 @@ pub view RoomTile(tile: Tile, duties: List<Duty>) {
     <p class="detail">
       if tile.work is some(work) { <span class="student">{work.student}</span> }
       <span class="since">
-        if tile.work?.taken_back_at is some(at) {
-          "Taken back " <RelativeTime at={at} is_past={true}/>
-        } else {
-          "{start_of(@status)} " <RelativeTime at={tile.state.since} is_past={true}/>
-        }
+        if @taken_back_at is not none { "Taken back " } else { "{start_of(@status)} " }
+        <RelativeTime at={shown_time(tile.state.since, @taken_back_at)} is_past={true}/>
       </span>
     </p>
     if tile.is_guest_waiting {

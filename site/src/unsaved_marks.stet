@@ -10,7 +10,7 @@ pub view UnsavedMarks(job: Summary) {
   var sheets = List<SheetId>()
 
   task find_marks {
-    restart on job.since
+    restart on job.since, job.taken_back_at
 
     @sheets = stored_sheets()
   }

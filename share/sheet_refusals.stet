@@ -1,19 +1,17 @@
 // How the server tells the page that an instructor has to hear something before a sheet is saved.
 import calls { CallError }
+import ./refusal_counts
 
 const repairs_prefix = "repair_changes_"
 
 // `count` is the number to send with the sheet, once the instructor has been shown this.
 pub fn repairs_changed(count: Int) -> CallError {
-  calls.invalid(
-    "This room's repairs have changed, so nothing was saved. Look through the sheet again."
-  ).with_code("{repairs_prefix}{count}")
+  message = "This room's repairs have changed, so nothing was saved. Look through the sheet again."
+  refusal_counts.refusal(message, repairs_prefix, count)
 }
 
-// Returns none if the call failed for any other reason.
 pub fn repair_changes_in(error: CallError) -> Int? {
-  code = try error.code
-  (try code.strip_prefix(repairs_prefix)).to_int()
+  refusal_counts.count_in(error, repairs_prefix)
 }
 
 const begun_code = "begun_by_another"

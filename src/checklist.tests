@@ -46,6 +46,22 @@ test "an instructor starts from the usual tasks, and edits, retires and restores
   })
 }
 
+test "a task's form says what's wrong with each field, whether it adds or edits"
+    with scenarios, test_tabs {
+  play(() => {
+    tab = signed_in("admin").open_tab("/tasks")
+    for label in ["Start with the usual tasks", each("Add a task", "Edit Empty the bins")] {
+      tab.click(label)
+    }
+
+    tab.type("Task", "")
+    tab.type(css("textarea"), "a".repeat(301))
+    tab.click("Save")
+    expect tab.texts(css(".field-error"))
+      == ["Name the task, in up to 80 characters.", "Keep the standard to 300 characters."]
+  })
+}
+
 test "a screen that's out of date can't undo a safety mark, or retire the task" with scenarios {
   play(() => {
     ines = signed_in("admin")

@@ -1,4 +1,5 @@
-// Asks an instructor before a change to the tasks holds ready rooms back.
+// Asks an instructor before a change to the tasks holds ready rooms back. The change is first sent
+// with a count of 0. If it's refused, they're asked, and it's sent with the count that they accept.
 import calls { CallError }
 import widgets/dialog
 import ../../share/held_rooms
@@ -11,16 +12,16 @@ fn question(count: Int) -> Text {
   "This will hold back {count.with_noun("ready room", "ready rooms")}"
 }
 
-// A change is first sent with a count of 0, and this is given its refusal. It returns the count to
-// send it again with, or none if the instructor cancels. Any other error is passed on. This is for
-// buttons, and a form draws HoldBackQuestion instead.
-pub fn ask_to_hold_back(error: CallError) -> Int? {
-  count = held_rooms.count_in(error) else fail error
-  if await dialog.confirm(question(count), detail: detail, accept: accept) { count } else { none }
+// For a button. `save` is given the count to send.
+pub fn save_asking_first(save: fn(Int) fails CallError) {
+  await save(0) catch error {
+    count = held_rooms.count_in(error) else fail error
+    if await dialog.confirm(question(count), detail: detail, accept: accept) { await save(count) }
+  }
 }
 
-// Returns the count for a form to ask about. It passes on any other error, and any at all if the
-// instructor had just agreed to a count.
+// For a form, which makes the call itself and then draws HoldBackQuestion. Returns the count to ask
+// about. It passes on any other error, and any at all if the instructor had just agreed to a count.
 pub fn count_to_ask(error: CallError, agreed: Int?) -> Int {
   if agreed is not none { fail error }
   held_rooms.count_in(error) else fail error

@@ -4,9 +4,9 @@ import icons { Icon }
 import widgets/dialog
 import ../../share/task_details { Area }
 import ../../src/checklist
-import ./holding_back { ask_to_hold_back }
+import ./holding_back { save_asking_first }
 import ./layout { Shell }
-import ./task_forms { EditTaskDialog, NewTaskDialog }
+import ./task_dialog { TaskDialog }
 import ./task_text { TaskText }
 
 view TasksScreen() at "/tasks" in Shell {
@@ -16,10 +16,7 @@ view TasksScreen() at "/tasks" in Shell {
   var is_adding = false
 
   fn add_standard() {
-    await Server.checklist.add_standard(0) catch error {
-      count = await ask_to_hold_back(error) else return
-      await Server.checklist.add_standard(count)
-    }
+    await save_asking_first(count => await Server.checklist.add_standard(count))
   }
 
   <title>"Tasks"</title>
@@ -32,7 +29,9 @@ view TasksScreen() at "/tasks" in Shell {
       <Icon name={icons.plus}/>"Add a task"
     </button>
   </header>
-  if @is_adding { <NewTaskDialog on.close={@is_adding = false}/> }
+  if @is_adding {
+    <TaskDialog listed={none} on.close={@is_adding = false}/>
+  }
   if @all.is_empty() {
     <div class="empty">
       <h2>"No tasks yet"</h2>
@@ -73,10 +72,9 @@ view TaskRow(listed: checklist.ListedTask) {
   }
 
   fn restore() {
-    await Server.checklist.set_retired(0, @decision.seen, false) catch error {
-      count = await ask_to_hold_back(error) else return
-      await Server.checklist.set_retired(count, @decision.seen, false)
-    }
+    await save_asking_first(
+      count => await Server.checklist.set_retired(count, @decision.seen, false)
+    )
   }
 
   <li tabindex="-1">
@@ -94,7 +92,7 @@ view TaskRow(listed: checklist.ListedTask) {
       </button>
     }
     if @is_editing {
-      <EditTaskDialog listed={listed} on.close={@is_editing = false}/>
+      <TaskDialog listed={listed} on.close={@is_editing = false}/>
     }
   </li>
 }

@@ -12,8 +12,8 @@ import ./findings
 import ./finishing
 import ./front_desk
 import ./hotel {
-  finish_room, finished_room, inspect, open_hotel, open_large_hotel, report_repair, set_safety,
-  take_room, tile_of,
+  finish_room, finished_room, inspect, moving, open_hotel, report_repair, set_safety, take_room,
+  tile_of,
 }
 import ./main { play }
 import ./people { invited }
@@ -124,7 +124,7 @@ fn finish_with_task_drawn(
 test "a student can't tell which spot checks came up" with scenarios {
   set_time_limit(5m)
   two_worlds.run(play, worlds => {
-    (ines, (ann, _)) = (open_large_hotel("1-4"), invited("ann"))
+    (ines, (ann, _)) = (open_hotel("1-4", :usual_twelve), invited("ann"))
     ids = ["1", "2", "3"].map(number => take_room(ann, number))
     _ = worlds.secretly_either(
       owner: ines,
@@ -155,7 +155,7 @@ test "a student can't tell how many tasks were drawn, or whether any was a spot 
     with scenarios {
   set_time_limit(5m)
   two_worlds.run(play, worlds => {
-    (ines, (ann, _)) = (open_large_hotel("1-4"), invited("ann"))
+    (ines, (ann, _)) = (open_hotel("1-4", :usual_twelve), invited("ann"))
     ids = ["1", "2", "3"].map(number => take_room(ann, number))
     _ = worlds.secretly_either(
       owner: ines,
@@ -282,9 +282,7 @@ fn work_a_shift(instructor: TestClient, student: TestClient, name: Str) {
 
   inspect(instructor, finished_room(student, numbers[3]))
   for move in [Move.check_in, Move.check_out] {
-    instructor.send(
-      Server.front_desk.move_room(Seen.of(tile_of(instructor, numbers[3]).state), move)
-    )
+    instructor.send(moving(instructor, numbers[3], move))
   }
 }
 

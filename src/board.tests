@@ -2,10 +2,9 @@ import calls { Seen }
 import test_tabs { css }
 import server/scenarios { TestClient, anonymous, kill, start, wait }
 import ./finishing
-import ./front_desk
 import ./hotel {
-  finish_room, finished_room, hand_over, inspect, open_hotel, open_safety_hotel, report_repair,
-  take_room, tile_of,
+  finish_room, finished_room, hand_over, inspect, moving, open_hotel, report_repair, take_room,
+  tile_of,
 }
 import ./jobs
 import ./main { play }
@@ -42,8 +41,8 @@ test "a tile's time says what happened then" with scenarios, test_tabs {
     inspect(ines, ids[0], missed: ["Alarm"])
     for id in ids[1..] { inspect(ines, id) }
     wait(10m)
-    ines.send(Server.front_desk.move_room(Seen.of(tile_of(ines, "106").state), :check_in))
-    ines.send(Server.front_desk.move_room(Seen.of(tile_of(ines, "107").state), :close))
+    ines.send(moving(ines, "106", :check_in))
+    ines.send(moving(ines, "107", :close))
     _ = report_repair(ines, "108", :serious)
     wait(10m)
     expect ines.open_tab("/").texts(css(".floor .since")) == [
@@ -67,7 +66,8 @@ fn tiles_shown(viewer: TestClient) -> List<Text> {
 test "a room that's taken back says so, to its student and to instructors"
     with scenarios, test_tabs {
   play(() => {
-    (ines, (ann, _), (bo, _)) = (open_safety_hotel(), invited("ann"), invited("bo"))
+    (ines, (ann, _), (bo, _)) =
+      (open_hotel("101-102", :two_safety_tasks), invited("ann"), invited("bo"))
     (rex, _) = invited("rex", :reception)
     ids = [finished_room(ann, "101"), take_room(ann, "102")]
     inspect(ines, ids[0], missed: ["Alarm"])
@@ -112,7 +112,8 @@ test "a room that's taken back says so, to its student and to instructors"
 test "a student who takes over isn't told that the room had been taken back"
     with scenarios, test_tabs {
   play(() => {
-    (ines, (ann, _), (bo, bo_id)) = (open_safety_hotel(), invited("ann"), invited("bo"))
+    (ines, (ann, _), (bo, bo_id)) =
+      (open_hotel("101-102", :two_safety_tasks), invited("ann"), invited("bo"))
     ids = [finished_room(ann, "101"), take_room(ann, "102")]
     inspect(ines, ids[0], missed: ["Alarm"])
     wait(40m)

@@ -3,8 +3,8 @@ import test_tabs { BrowserTab, css }
 import server/scenarios { TestClient, kill, start, wait }
 import ../share/repair_details { Severity }
 import ./hotel {
-  Absence, press_inspect, while_away, finished_room, inspect, task_named, open_safety_hotel,
-  report_and_close, report_repair, standing_of, status_of,
+  Absence, choose_to_send_back, finished_room, inspect, open_hotel, press_inspect, report_and_close,
+  report_repair, standing_of, status_of, task_named, while_away,
 }
 import ./main { play }
 import ./people { invited }
@@ -18,7 +18,7 @@ test "passes from before a serious repair only release a room once the instructo
   set_time_limit(120s)
   play(() => {
     (ines, (ann, ann_id), (rex, _)) =
-      (open_safety_hotel(), invited("ann"), invited("rex", :reception))
+      (open_hotel("101-102", :two_safety_tasks), invited("ann"), invited("rex", :reception))
     _ = finished_room(ann, "101")
     tab = ines.open_tab("/")
     press_inspect(tab)
@@ -46,7 +46,7 @@ test "marks that were to hold a room for repair don't release it at the first pr
     with scenarios, test_tabs {
   set_time_limit(120s)
   play(() => {
-    (ines, (rex, _)) = (open_safety_hotel(), invited("rex", :reception))
+    (ines, (rex, _)) = (open_hotel("101-102", :two_safety_tasks), invited("rex", :reception))
     _ = finished_room(invited("ann").0, "101")
     (id, tab) = (report_repair(rex, "101", :serious), ines.open_tab("/"))
     press_inspect(tab)
@@ -66,7 +66,7 @@ test "marks that were to hold a room for repair don't release it at the first pr
 test "a repair that was closed before the sheet was opened doesn't stop the first press"
     with scenarios, test_tabs {
   play(() => {
-    ines = open_safety_hotel()
+    ines = open_hotel("101-102", :two_safety_tasks)
     _ = finished_room(invited("ann").0, "101")
     report_and_close(ines, "101", :serious, "Alarm fell off")
     tab = ines.open_tab("/")
@@ -80,7 +80,7 @@ test "a repair that was closed before the sheet was opened doesn't stop the firs
 test "a sheet with no tasks says that the repairs have changed while it was open"
     with scenarios, test_tabs {
   play(() => {
-    ines = open_safety_hotel()
+    ines = open_hotel("101-102", :two_safety_tasks)
     inspect(ines, finished_room(invited("ann").0, "101"))
     report_and_close(ines, "101", :serious, "No water")
     tab = ines.open_tab("/")
@@ -99,7 +99,7 @@ test "a sheet with no tasks says that the repairs have changed while it was open
 test "an older build's marks still open, and count as from before any repair"
     with scenarios, test_tabs {
   play(() => {
-    ines = open_safety_hotel()
+    ines = open_hotel("101-102", :two_safety_tasks)
     id = finished_room(invited("ann").0, "101")
     report_and_close(ines, "101", :serious, "Alarm fell off")
     tab = ines.open_tab("/")
@@ -119,7 +119,7 @@ test "an older build's marks still open, and count as from before any repair"
 test "marks that each have a count of repairs still open, and go by that count"
     with scenarios, test_tabs {
   play(() => {
-    (ines, has_changed) = (open_safety_hotel(), each(false, true))
+    (ines, has_changed) = (open_hotel("101-102", :two_safety_tasks), each(false, true))
     id = finished_room(invited("ann").0, "101")
     report_and_close(ines, "101", :serious, "Alarm fell off")
     tab = ines.open_tab("/")
@@ -142,14 +142,13 @@ test "marks that each have a count of repairs still open, and go by that count"
 
 test "a sheet whose only mark is removed goes by when it was opened" with scenarios, test_tabs {
   play(() => {
-    ines = open_safety_hotel()
+    ines = open_hotel("101-102", :two_safety_tasks)
     inspect(ines, finished_room(invited("ann").0, "101"))
     report_and_close(ines, "101", :serious, "No water")
     tab = ines.open_tab("/")
     press_inspect(tab)
     while_away(tab, :on_sheet, () => report_and_close(ines, "101", :serious, "Alarm fell off"))
-    tab.click("Send back another task")
-    tab.click(css("[role=menuitem]", text: "Alarm"))
+    choose_to_send_back(tab, "Alarm")
     for label in ["Remove the mark on Alarm", "Release the room"] { tab.click(label) }
     expect is_told(tab) and status_of(ines, "101") is :waiting
   })
@@ -158,7 +157,7 @@ test "a sheet whose only mark is removed goes by when it was opened" with scenar
 test "a repair that came and went before the first mark doesn't stop the first press"
     with scenarios, test_tabs {
   play(() => {
-    ines = open_safety_hotel()
+    ines = open_hotel("101-102", :two_safety_tasks)
     _ = finished_room(invited("ann").0, "101")
     tab = ines.open_tab("/")
     press_inspect(tab)
@@ -187,7 +186,7 @@ test "a press saves exactly if no serious repair has changed since the marks, or
 ) with scenarios, test_tabs {
   set_time_limit(5m)
   play(() => {
-    ines = open_safety_hotel()
+    ines = open_hotel("101-102", :two_safety_tasks)
     id = finished_room(invited("ann").0, "101")
     var open_ids = List<Text>()
     if has_earlier_repair { open_ids.push(report_repair(ines, "101", :serious)) }

@@ -1,9 +1,7 @@
 import tasks
 import test_tabs { css }
 import server/scenarios { wait }
-import ./hotel {
-  add_task, finished_room, inspect, moving, open_hotel, open_safety_hotel, take_room, tile_of,
-}
+import ./hotel { add_task, finished_room, inspect, moving, open_hotel, take_room, tile_of }
 import ./main { play }
 import ./people { invited }
 
@@ -55,7 +53,8 @@ test "rooms are inspected in the order they were finished, unless a guest is wai
 test "a guest still waits for a room that's prepared again, and not for one that's closed"
     with scenarios, test_tabs {
   play(() => {
-    (ines, (ann, _), (rex, _)) = (open_safety_hotel(), invited("ann"), invited("rex", :reception))
+    (ines, (ann, _), (rex, _)) =
+      (open_hotel("101-102", :two_safety_tasks), invited("ann"), invited("rex", :reception))
     for number in ["101", "102"] {
       inspect(ines, finished_room(ann, number))
       rex.send(Server.front_desk.set_guest_waiting(tile_of(rex, number).state.id, true))
@@ -77,14 +76,12 @@ test "no guest gets a room that isn't ready, and students don't work the desk" w
   play(() => {
     (ines, (ann, _), (rex, _)) = (open_hotel(), invited("ann"), invited("rex", :reception))
     id = finished_room(ann, "101")
-    too_early = Server.front_desk.move_room(Seen.of(tile_of(rex, "101").state), :check_in)
+    too_early = moving(rex, "101", :check_in)
     expect rex.send(too_early) fails e and e.message.contains("“Being prepared”")
 
     inspect(ines, id)
-    ready = tile_of(ann, "101").state
-    expect ann.send(Server.front_desk.move_room(Seen.of(ready), :check_in)) fails e
-      and e.kind is :forbidden
-    expect ann.send(Server.front_desk.set_guest_waiting(ready.id, true)) fails e
+    expect ann.send(moving(ann, "101", :check_in)) fails e and e.kind is :forbidden
+    expect ann.send(Server.front_desk.set_guest_waiting(tile_of(ann, "101").state.id, true)) fails e
       and e.kind is :forbidden
   })
 }
@@ -93,11 +90,10 @@ test "no guest gets a room that was ready before a safety task was added" with s
   play(() => {
     (ines, (rex, _)) = (open_hotel(), invited("rex", :reception))
     inspect(ines, finished_room(invited("ann").0, "102"))
-    earlier = tile_of(rex, "102").state
+    from_earlier_page = moving(rex, "102", :check_in)
     _ = add_task(ines, "Window lock", is_safety: true, held: 1)
-    for shown in [earlier, tile_of(rex, "102").state] {
-      expect rex.send(Server.front_desk.move_room(Seen.of(shown), :check_in)) fails e
-        and e.message.contains("“Being prepared”")
+    for call in [from_earlier_page, moving(rex, "102", :check_in)] {
+      expect rex.send(call) fails e and e.message.contains("“Being prepared”")
     }
   })
 }
@@ -106,9 +102,9 @@ test "of two guests who are checked in to a room at once, one gets it" with scen
   play(() => {
     clerks = [open_hotel(), invited("rex", :reception).0]
     inspect(clerks[0], finished_room(invited("ann").0, "101"))
-    checking_in = Server.front_desk.move_room(Seen.of(tile_of(clerks[1], "101").state), :check_in)
+    arriving = moving(clerks[1], "101", :check_in)
     simulate(only: [], () => {
-      replies = tasks.map_index(2, i => clerks[i].post_call(checking_in))
+      replies = tasks.map_index(2, i => clerks[i].post_call(arriving))
       expect replies.count(reply => reply.status() == 200) == 1
       expect replies.count(reply => reply.contains("Occupied")) == 1
     })

@@ -8,10 +8,9 @@ import ./account { signed_in }
 import ./board
 import ./checklist
 import ./finishing
-import ./front_desk
 import ./hotel {
-  add_task, finish_room, finished_room, finished_without, inspect, open_safety_hotel,
-  open_small_hotel, set_retired, set_safety, sheet_of, standing_of, task_named, tile_of,
+  add_task, answer, finish_room, finished_room, finished_without, inspect, moving, open_hotel,
+  set_retired, set_safety, sheet_titles, standing_of, task_named,
 }
 import ./main { play }
 import ./people { invited }
@@ -22,27 +21,21 @@ fn statuses(viewer: TestClient) -> List<Status> {
   viewer.send(Server.board.tiles()).map(tile => tile.state.status)
 }
 
-fn checking_in(desk: TestClient, number: Str) -> calls.ExportCall<()> {
-  Server.front_desk.move_room(Seen.of(tile_of(desk, number).state), :check_in)
-}
-
 // How many rooms they've had inspected, and how many were right first time.
 fn totals_of(student: TestClient, id: Str) -> (Int, Int) {
   totals = student.send(Server.progress.of_student(id)).totals
   (totals.rooms, totals.right_first_time)
 }
 
-fn answer(tab: BrowserTab, label: Str) { tab.click(css("dialog.confirm button", text: label)) }
-
 test "a new safety task holds back a ready room, and not an occupied one"
     with scenarios, test_tabs {
   play(() => {
-    (ines, (ann, ann_id)) = (open_small_hotel("101-102"), invited("ann"))
+    (ines, (ann, ann_id)) = (open_hotel("101-102", :alarm_and_bed), invited("ann"))
     (rex, _) = invited("rex", :reception)
     ids = ["101", "102"].map(number => finished_room(ann, number))
     for id in ids { inspect(ines, id) }
-    rex.send(checking_in(rex, "102"))
-    from_earlier_page = checking_in(rex, "101")
+    rex.send(moving(rex, "102", :check_in))
+    from_earlier_page = moving(rex, "101", :check_in)
 
     tab = ines.open_tab("/tasks")
     tab.click("Add a task")
@@ -53,7 +46,7 @@ test "a new safety task holds back a ready room, and not an occupied one"
     answer(tab, "Save and hold back")
     expect tab.count(css("dialog")) == 0 and tab.count(css(".task.safety")) == 2
     expect statuses(ines) == [:waiting, :occupied] and statuses(rex) == [:preparing, :occupied]
-    for call in [from_earlier_page, checking_in(rex, "101")] {
+    for call in [from_earlier_page, moving(rex, "101", :check_in)] {
       expect rex.send(call) fails e and e.kind is :invalid
     }
 
@@ -62,7 +55,7 @@ test "a new safety task holds back a ready room, and not an occupied one"
     tab.click("Begin the inspection")
     expect tab.is_visible("Tasks to inspect") and tab.texts(css(".check strong")) == ["Window lock"]
     for label in ["Pass Window lock", "Release the room"] { tab.click(label) }
-    rex.send(checking_in(rex, "101"))
+    rex.send(moving(rex, "101", :check_in))
     expect totals_of(ann, ann_id) == (2, 2)
   })
 }
@@ -70,7 +63,7 @@ test "a new safety task holds back a ready room, and not an occupied one"
 test "a safety mark holds back just the rooms where that task hasn't passed, and can be canceled"
     with scenarios, test_tabs {
   play(() => {
-    (ines, (ann, _)) = (open_small_hotel("103-104"), invited("ann"))
+    (ines, (ann, _)) = (open_hotel("103-104", :alarm_and_bed), invited("ann"))
     set_safety(ines, "Bed", true)
     inspect(ines, finished_room(ann, "103"))
     set_safety(ines, "Bed", false)
@@ -107,7 +100,7 @@ fn has_warning(tab: BrowserTab) -> Bool { tab.screen().contains("may not have be
 
 test "a task that holds a room back is saved with no warning" with scenarios, test_tabs {
   play(() => {
-    (ines, is_new) = (open_safety_hotel(), each(true, false))
+    (ines, is_new) = (open_hotel("101-102", :two_safety_tasks), each(true, false))
     inspect(ines, finished_room(invited("ann").0, "101"))
     tab = ines.open_tab("/tasks")
     if not is_new {
@@ -140,7 +133,7 @@ test "however a task comes to be saved, the page doesn't say that it may not hav
 ) with scenarios, test_tabs {
   set_time_limit(5m)
   play(() => {
-    (ines, (ann, _)) = (open_safety_hotel(), invited("ann"))
+    (ines, (ann, _)) = (open_hotel("101-102", :two_safety_tasks), invited("ann"))
     inspect(ines, finished_room(ann, "101"))
     other = finished_room(ann, "102")
     if not is_new { _ = add_task(ines, "Door") }
@@ -207,7 +200,7 @@ test "restoring a safety task asks first, and so does starting with the usual ta
 test "nothing is saved if another room becomes ready while the instructor is being asked"
     with scenarios, test_tabs {
   play(() => {
-    (ines, (ann, _)) = (open_small_hotel("101-102"), invited("ann"))
+    (ines, (ann, _)) = (open_hotel("101-102", :alarm_and_bed), invited("ann"))
     inspect(ines, finished_without(ines, ann, "101", "Bed"))
     (tab, other) = (ines.open_tab("/tasks"), finished_without(ines, ann, "102", "Bed"))
     wait(15s)
@@ -226,14 +219,14 @@ test "nothing is saved if another room becomes ready while the instructor is bei
 test "a room that's held back can be taken back or sent back, and was still right first time"
     with scenarios {
   play(() => {
-    (ines, (ann, ann_id)) = (open_small_hotel("101"), invited("ann"))
+    (ines, (ann, ann_id)) = (open_hotel("101", :alarm_and_bed), invited("ann"))
     id = finished_room(ann, "101")
     inspect(ines, id)
     _ = add_task(ines, "Window lock", is_safety: true, held: 1)
     ann.send(Server.finishing.take_back(id))
     expect statuses(ann) == [:preparing]
     finish_room(ann, id)
-    expect sheet_of(ines, id).checks.map(check => check.details.title) == ["Window lock"]
+    expect sheet_titles(ines, id) == ["Window lock"]
     inspect(ines, id, missed: ["Window lock"])
     expect statuses(ann) == [:correcting] and standing_of(ann, ann_id, "Window lock").misses == 1
     expect totals_of(ann, ann_id) == (1, 1)
@@ -243,9 +236,9 @@ test "a room that's held back can be taken back or sent back, and was still righ
 test "if a guest is checked in just as a safety task is added, they're either first or refused"
     with scenarios {
   play(() => {
-    (ines, (rex, _)) = (open_small_hotel("101"), invited("rex", :reception))
+    (ines, (rex, _)) = (open_hotel("101", :alarm_and_bed), invited("rex", :reception))
     inspect(ines, finished_room(invited("ann").0, "101"))
-    arriving = checking_in(rex, "101")
+    arriving = moving(rex, "101", :check_in)
     details = TaskDetails { title: "Window lock", standard: "", is_safety: true }
     simulate(only: [], () => {
       (arrived, added) = tasks.all(

@@ -1,4 +1,4 @@
-// A small hotel for scenes to start from, and the steps that many of them take.
+// A hotel for scenes to start from, and the steps that many of them take.
 import calls { Edit, ExportCall, Seen }
 import test_tabs { BrowserTab, css }
 import server/scenarios { TestClient, wait }
@@ -19,42 +19,23 @@ import ./repairs
 import ./rooms
 import ./sheets { Sheet }
 
-// Lists rooms 101 to 103, a safety task and two others, and returns an instructor.
-pub fn open_hotel() -> TestClient {
-  instructor = signed_in("admin")
-  instructor.send(Server.rooms.add("101-103", 1))
-  _ = add_task(instructor, "Alarm", is_safety: true)
-  _ = add_task(instructor, "Bed")
-  _ = add_task(instructor, "Towels")
-  instructor
-}
+// The tasks that a hotel starts with. The alarm and the window are safety tasks, so no sheet is
+// left to chance with `:two_safety_tasks`. Three of the usual twelve are for safety.
+pub type Tasks = alarm_bed_and_towels | alarm_and_bed | two_safety_tasks | usual_twelve
 
-// Returns an instructor. The alarm is a safety task, and the bed is the only other.
-pub fn open_small_hotel(numbers: Str) -> TestClient {
+// Lists the rooms and the tasks, and returns an instructor.
+pub fn open_hotel(rooms: Str = "101-103", tasks: Tasks = :alarm_bed_and_towels) -> TestClient {
   instructor = signed_in("admin")
-  instructor.send(Server.rooms.add(numbers, 1))
-  _ = add_task(instructor, "Alarm", is_safety: true)
-  _ = add_task(instructor, "Bed")
-  instructor
-}
-
-// Lists rooms 101 and 102 and two safety tasks, so no sheet is left to chance. Returns an
-// instructor.
-pub fn open_safety_hotel() -> TestClient {
-  instructor = signed_in("admin")
-  instructor.send(Server.rooms.add("101-102", 1))
-  for title in ["Alarm", "Window"] {
-    _ = add_task(instructor, Title.of(title) else never, is_safety: true)
+  instructor.send(Server.rooms.add(rooms, 1))
+  if tasks is :usual_twelve {
+    instructor.send(Server.checklist.add_standard(0))
+    return instructor
   }
 
-  instructor
-}
-
-// Returns an instructor. Three of the twelve tasks are for safety.
-pub fn open_large_hotel(numbers: Str) -> TestClient {
-  instructor = signed_in("admin")
-  instructor.send(Server.checklist.add_standard(0))
-  instructor.send(Server.rooms.add(numbers, 1))
+  _ = add_task(instructor, "Alarm", is_safety: true)
+  if tasks is :two_safety_tasks { _ = add_task(instructor, "Window", is_safety: true) }
+  if tasks is :alarm_and_bed | :alarm_bed_and_towels { _ = add_task(instructor, "Bed") }
+  if tasks is :alarm_bed_and_towels { _ = add_task(instructor, "Towels") }
   instructor
 }
 
@@ -148,6 +129,15 @@ pub fn sheet_of(instructor: TestClient, id: Str) -> Sheet {
   instructor.send(Server.inspecting.sheet(id)) else panic("the inspection has begun")
 }
 
+pub fn titles_on(sheet: Sheet) -> List<Text> {
+  sheet.checks.map(check => Text(check.details.title))
+}
+
+// This begins the inspection too.
+pub fn sheet_titles(instructor: TestClient, id: Str) -> List<Text> {
+  titles_on(sheet_of(instructor, id))
+}
+
 // The call that sends back the tasks whose titles are `missed`, says that those in `broken` need
 // repair, and passes the rest.
 pub fn deciding(
@@ -159,7 +149,7 @@ pub fn deciding(
   repair_changes: Int = 0,
   was_asked: Bool = false,
 ) -> ExportCall<()> {
-  expect (missed + broken).all(title => sheet.checks.any(check => check.details.title == title))
+  expect (missed + broken).all(title => titles_on(sheet).has(title))
   findings = sheet.checks.map(check => Finding {
     task_id: check.task_id,
     fault: if missed.has(check.details.title) { copy fault } else { none },
@@ -203,6 +193,14 @@ pub fn report_and_close(desk: TestClient, number: Str, severity: Severity, note:
 // ## On the page
 
 pub fn press_inspect(tab: BrowserTab) { tab.click(css("#queue button", text: "Inspect")) }
+
+// Presses a button in the question that the page is asking.
+pub fn answer(tab: BrowserTab, label: Str) { tab.click(css("dialog.confirm button", text: label)) }
+
+pub fn choose_to_send_back(tab: BrowserTab, title: Str) {
+  tab.click("Send back another task")
+  tab.click(css("[role=menuitem]", text: title))
+}
 
 // Where an instructor is while something happens to their sheet. One who is `just_back` online goes
 // on before the page has caught up.

@@ -5,7 +5,7 @@ import ./draw { Reason }
 import ./finishing
 import ./hotel {
   add_task, finish_room, finished_room, hand_over, inspect, miss_new_task, open_hotel, set_safety,
-  sheet_of, take_room, tile_of,
+  sheet_of, sheet_titles, take_room, tile_of, titles_on,
 }
 import ./main { play }
 import ./people { invited }
@@ -24,7 +24,7 @@ test "only what was sent back is inspected again, and the room is ready once tha
     inspect(ines, id, missed: ["Bed"])
     expect tile_of(ines, "101").state.status is :correcting
     finish_room(ann, id)
-    expect sheet_of(ines, id).checks.map(check => check.details.title).join(", ") == "Bed"
+    expect sheet_titles(ines, id) == ["Bed"]
     inspect(ines, id)
     expect tile_of(ines, "101").state.status is :ready
     expect finish_room(ann, id) fails e and e.message == "That room is already ready."
@@ -44,7 +44,7 @@ test "finishing again never changes the draw, even after a restart" with scenari
     start([])
     finish_room(ann, id)
     due = sheet_of(ines, id)
-    expect not due.checks.any(check => check.details.title.starts_with("Later"))
+    expect not titles_on(due).any(title => title.starts_with("Later"))
     finish_room(ann, id)
     expect sheet_of(ines, id) == due
     expect ann.send(Server.finishing.take_back(id)) fails e and e.message.contains("has begun")
@@ -149,7 +149,7 @@ test "a fault that isn't on the sheet keeps a room from being ready, and a pass 
     ines.send(Server.inspecting.decide(Seen.of(due), passes + [fault], 0, false))
     expect tile_of(ines, "101").state.status is :correcting
     finish_room(ann, id)
-    expect sheet_of(ines, id).checks.map(check => check.details.title) == ["Window"]
+    expect sheet_titles(ines, id) == ["Window"]
   })
 }
 

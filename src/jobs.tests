@@ -3,8 +3,7 @@ import server/scenarios { wait }
 import ./assigning
 import ./finishing
 import ./hotel {
-  finished_room, hand_over, inspect, open_hotel, open_safety_hotel, report_repair, sheet_of,
-  take_room, task_named,
+  finished_room, hand_over, inspect, open_hotel, report_repair, sheet_of, take_room, task_named,
 }
 import ./main { play }
 import ./people { invited }
@@ -66,7 +65,8 @@ test "the checklist warns of a miss, and counts a tick that's still being sent"
 
 test "work on a room that's ready or awaiting repair is refused, and says why" with scenarios {
   play(() => {
-    (ines, (ann, _), (_, bo_id)) = (open_safety_hotel(), invited("ann"), invited("bo"))
+    (ines, (ann, _), (_, bo_id)) =
+      (open_hotel("101-102", :two_safety_tasks), invited("ann"), invited("bo"))
     id = finished_room(ann, "101")
     inspect(ines, id)
     ticking = Server.jobs.set_ticked(task_named(ines, "Alarm").id, id, true)

@@ -4,18 +4,13 @@ import server/scenarios { TestClient, wait }
 import ./finishing
 import ./hotel {
   add_task, deciding, finish_room, finished_room, finished_without, hand_over, inspect, moving,
-  open_small_hotel, set_safety, sheet_of, standing_of, status_of,
+  open_hotel, press_inspect, set_safety, sheet_of, sheet_titles, standing_of, status_of,
 }
 import ./main { play }
 import ./people { invited }
 import ./progress
 import ./repairs
 import ./results
-
-// Begins the inspection.
-fn sheet_titles(instructor: TestClient, id: Str) -> Text {
-  sheet_of(instructor, id).checks.map(check => check.details.title).join(" ")
-}
 
 fn close_only_repair(desk: TestClient) {
   [repair] = desk.send(Server.repairs.list()).open else panic("just one is open")
@@ -31,7 +26,7 @@ fn counts_of(instructor: TestClient, student_id: Str, title: Str) -> (Int, Int) 
 test "a task that needs repair isn't corrected, and can't pass until the repair is closed"
     with scenarios {
   play(() => {
-    (ines, (ann, ann_id)) = (open_small_hotel("102"), invited("ann"))
+    (ines, (ann, ann_id)) = (open_hotel("102", :alarm_and_bed), invited("ann"))
     set_safety(ines, "Bed", true)
     id = finished_room(ann, "102")
     set_safety(ines, "Bed", false)
@@ -43,7 +38,7 @@ test "a task that needs repair isn't corrected, and can't pass until the repair 
     expect counts_of(ines, ann_id, "Bed") == (0, 1) and counts_of(ines, ann_id, "Alarm") == (0, 0)
 
     finish_room(ann, id)
-    expect sheet_titles(ines, id) == "Alarm Bed"
+    expect sheet_titles(ines, id) == ["Alarm", "Bed"]
     expect inspect(ines, id) fails e and e.message.contains("while its repair is open")
     ines.send(
       deciding(
@@ -57,7 +52,7 @@ test "a task that needs repair isn't corrected, and can't pass until the repair 
     expect ines.send(Server.repairs.list()).open.map(it => it.note) == ["It's broken."]
 
     close_only_repair(ines)
-    expect sheet_titles(ines, id) == "Alarm"
+    expect sheet_titles(ines, id) == ["Alarm"]
     ines.send(
       deciding(
         sheet_of(ines, id),
@@ -72,14 +67,14 @@ test "a task that needs repair isn't corrected, and can't pass until the repair 
 
 test "neither a repair nor the pass after it clears a miss" with scenarios {
   play(() => {
-    (ines, (ann, ann_id)) = (open_small_hotel("102-103"), invited("ann"))
+    (ines, (ann, ann_id)) = (open_hotel("102-103", :alarm_and_bed), invited("ann"))
     set_safety(ines, "Bed", true)
     inspect(ines, finished_room(ann, "102"), missed: ["Bed"])
     set_safety(ines, "Bed", false)
     id = finished_room(ann, "103")
     ines.send(deciding(sheet_of(ines, id), broken: ["Bed"], note: "A slat is broken"))
     close_only_repair(ines)
-    expect sheet_titles(ines, id) == "Bed"
+    expect sheet_titles(ines, id) == ["Bed"]
     inspect(ines, id)
     expect status_of(ines, "103") is :ready
     bed = standing_of(ann, ann_id, "Bed")
@@ -90,7 +85,8 @@ test "neither a repair nor the pass after it clears a miss" with scenarios {
 test "a task's repair outlasts its preparation, and then the next student's pass counts"
     with scenarios {
   play(() => {
-    (ines, (ann, ann_id), (bo, bo_id)) = (open_small_hotel("107"), invited("ann"), invited("bo"))
+    (ines, (ann, ann_id), (bo, bo_id)) =
+      (open_hotel("107", :alarm_and_bed), invited("ann"), invited("bo"))
     (rex, _) = invited("rex", :reception)
     inspect(ines, finished_room(ann, "107"), broken: ["Alarm"])
     rex.send(moving(rex, "107", :close))
@@ -104,7 +100,7 @@ test "a task's repair outlasts its preparation, and then the next student's pass
       expect shown is [repair] and repair.task is none and repair.reporter is none
     }
 
-    expect sheet_titles(ines, id).starts_with("Alarm")
+    expect sheet_titles(ines, id)[0] == "Alarm"
     expect inspect(ines, id) fails e and e.message.contains("while its repair is open")
     earlier = hotel.tile_of(ines, "107").state
     close_only_repair(rex)
@@ -118,13 +114,13 @@ test "a task's repair outlasts its preparation, and then the next student's pass
 test "an open repair doesn't put its task on a later sheet, but still holds the room"
     with scenarios {
   play(() => {
-    (ines, (ann, _)) = (open_small_hotel("101"), invited("ann"))
+    (ines, (ann, _)) = (open_hotel("101", :alarm_and_bed), invited("ann"))
     set_safety(ines, "Bed", true)
     inspect(ines, finished_room(ann, "101"), broken: ["Bed"])
     set_safety(ines, "Bed", false)
     ines.send(moving(ines, "101", :prepare_again))
     id = finished_without(ines, ann, "101", "Bed")
-    expect sheet_titles(ines, id) == "Alarm"
+    expect sheet_titles(ines, id) == ["Alarm"]
     inspect(ines, id)
     expect status_of(ines, "101") is :awaiting_repair
   })
@@ -133,7 +129,8 @@ test "an open repair doesn't put its task on a later sheet, but still holds the 
 test "a repaired room can be taken back and handed over, and a miss is then its new student's"
     with scenarios {
   play(() => {
-    (ines, (ann, ann_id), (bo, bo_id)) = (open_small_hotel("101"), invited("ann"), invited("bo"))
+    (ines, (ann, ann_id), (bo, bo_id)) =
+      (open_hotel("101", :alarm_and_bed), invited("ann"), invited("bo"))
     id = finished_room(ann, "101")
     inspect(ines, id, broken: ["Alarm"])
     close_only_repair(ines)
@@ -152,7 +149,7 @@ test "a broken alarm holds the room for repair, and costs the student nothing"
     with scenarios, test_tabs {
   play(() => {
     (ines, (ann, ann_id), (bo, bo_id)) =
-      (open_small_hotel("1-4, 101"), invited("ann"), invited("bo"))
+      (open_hotel("1-4, 101", :alarm_and_bed), invited("ann"), invited("bo"))
     (rex, _) = invited("rex", :reception)
     set_safety(ines, "Bed", true)
     for number in 1..=4 { inspect(ines, finished_room(ann, "{number}")) }
@@ -191,7 +188,7 @@ test "a broken alarm holds the room for repair, and costs the student nothing"
     close_only_repair(rex)
     expect status_of(rex, "101") is :preparing and status_of(ines, "101") is :waiting
     office.click("Board")
-    office.click(css("#queue button", text: "Inspect"))
+    press_inspect(office)
     expect office.texts(css(".check .task-title > *")) == ["Alarm", "Safety", "Repair closed"]
     for label in ["Pass Alarm", "Release the room"] { office.click(label) }
     expect status_of(rex, "101") is :ready and standing_of(ann, ann_id, "Alarm").run == 4
@@ -201,7 +198,7 @@ test "a broken alarm holds the room for repair, and costs the student nothing"
 test "a task whose repair is open can't be passed, and is marked again with no note"
     with scenarios, test_tabs {
   play(() => {
-    (ines, (ann, _)) = (open_small_hotel("102"), invited("ann"))
+    (ines, (ann, _)) = (open_hotel("102", :alarm_and_bed), invited("ann"))
     set_safety(ines, "Bed", true)
     id = finished_room(ann, "102")
     inspect(ines, id, missed: ["Bed"], broken: ["Alarm"])
@@ -218,7 +215,7 @@ test "a task whose repair is open can't be passed, and is marked again with no n
 test "a task that's marked as needing repair still is, if it then leaves the sheet"
     with scenarios, test_tabs {
   play(() => {
-    ines = open_small_hotel("101")
+    ines = open_hotel("101", :alarm_and_bed)
     set_safety(ines, "Bed", true)
     id = finished_room(invited("ann").0, "101")
     _ = add_task(ines, "Window", is_safety: true)

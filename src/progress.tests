@@ -3,8 +3,7 @@ import test_tabs { css }
 import server/scenarios { TestClient, kill, move_clock, start }
 import ./finishing
 import ./hotel {
-  finish_room, finished_room, hand_over, inspect, open_hotel, open_small_hotel, set_safety,
-  standing_of, take_room,
+  finish_room, finished_room, hand_over, inspect, open_hotel, set_safety, standing_of, take_room,
 }
 import ./jobs
 import ./main { play }
@@ -81,7 +80,7 @@ test "a room that was taken first and inspected last leads the recent ones" with
 test "in a room that two students finished, a miss counts for both and a pass for neither"
     with scenarios {
   play(() => {
-    ines = open_small_hotel("106-108")
+    ines = open_hotel("106-108", :alarm_and_bed)
     students = [invited("ann"), invited("bo")]
     ((ann, ann_id), (bo, bo_id)) = (students[0], students[1])
     set_safety(ines, "Bed", true)  // so that it's drawn
@@ -144,7 +143,7 @@ test "a miss counts once for each of three students, however often they finished
 
 test "a room doesn't count for a student who had it and never finished it" with scenarios {
   play(() => {
-    ines = open_small_hotel("109-110")
+    ines = open_hotel("109-110", :alarm_and_bed)
     ((ann, ann_id), (bo, bo_id)) = (invited("ann"), invited("bo"))
     first = take_room(ann, "109")
     hand_over(ines, first, bo_id)

@@ -2,8 +2,8 @@
 import test_tabs { css }
 import server/scenarios { TestClient, kill, start }
 import ./hotel {
-  deciding, finish_room, finished_room, inspect, moving, open_safety_hotel, report_and_close,
-  sheet_of, standing_of, status_of,
+  deciding, finish_room, finished_room, inspect, moving, open_hotel, report_and_close, sheet_of,
+  sheet_titles, standing_of, status_of,
 }
 import ./main { play }
 import ./people { invited }
@@ -18,7 +18,7 @@ fn listed_notes(instructor: TestClient, id: Str) -> List<Text> {
 test "a sheet with no tasks lists the serious repair that held its room" with scenarios, test_tabs {
   play(() => {
     (ines, (ann, ann_id), (rex, _)) =
-      (open_safety_hotel(), invited("ann"), invited("rex", :reception))
+      (open_hotel("101-102", :two_safety_tasks), invited("ann"), invited("rex", :reception))
     id = finished_room(ann, "101")
     inspect(ines, id)
     report_and_close(rex, "101", :serious, "Smoke alarm is dead")
@@ -43,7 +43,7 @@ test "a repair from before a preparation is on its first sheet, and not on its s
     with scenarios, test_tabs {
   play(() => {
     (ines, (ann, ann_id), (rex, _)) =
-      (open_safety_hotel(), invited("ann"), invited("rex", :reception))
+      (open_hotel("101-102", :two_safety_tasks), invited("ann"), invited("rex", :reception))
     rex.send(moving(rex, "102", :close))
     report_and_close(rex, "102", :serious, "No hot water")
     rex.send(moving(rex, "102", :reopen))
@@ -57,14 +57,14 @@ test "a repair from before a preparation is on its first sheet, and not on its s
     inspect(ines, id, missed: ["Window"])
     finish_room(ann, id)
     expect listed_notes(ines, id).is_empty()
-    expect sheet_of(ines, id).checks.map(check => check.details.title) == ["Window"]
+    expect sheet_titles(ines, id) == ["Window"]
   })
 }
 
 test "a sheet lists repairs as they were reported, and names the task that one was for"
     with scenarios, test_tabs {
   play(() => {
-    (ines, (rex, _)) = (open_safety_hotel(), invited("rex", :reception))
+    (ines, (rex, _)) = (open_hotel("101-102", :two_safety_tasks), invited("rex", :reception))
     id = finished_room(invited("ann").0, "101")
     ines.send(deciding(sheet_of(ines, id), broken: ["Alarm"], note: "No sound"))
     report_and_close(rex, "101", :serious, "Tap leaks")

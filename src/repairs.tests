@@ -7,8 +7,8 @@ import ./assigning
 import ./board
 import ./finishing
 import ./hotel {
-  add_task, deciding, finish_room, finished_room, hand_over, inspect, moving, open_small_hotel,
-  report_repair, sheet_of, standing_of, status_of, take_room, tile_of,
+  add_task, deciding, finish_room, finished_room, hand_over, inspect, moving, open_hotel,
+  report_repair, sheet_of, sheet_titles, standing_of, status_of, take_room, tile_of,
 }
 import ./jobs
 import ./main { play }
@@ -25,7 +25,8 @@ fn listed_rooms(viewer: TestClient) -> (Text, Text) {
 test "a student reports a repair in their own room, and it outlasts their having it"
     with scenarios {
   play(() => {
-    (ines, (ann, _), (bo, _)) = (open_small_hotel("108-111"), invited("ann"), invited("bo"))
+    (ines, (ann, _), (bo, _)) =
+      (open_hotel("108-111", :alarm_and_bed), invited("ann"), invited("bo"))
     (rex, _) = invited("rex", :reception)
     job_id = take_room(ann, "108")
     id = report_repair(ann, "108", :serious, "The lock sticks")
@@ -56,7 +57,7 @@ test "a student reports a repair in their own room, and it outlasts their having
 
 test "a student isn't shown the repairs of a room that has moved on from them" with scenarios {
   play(() => {
-    (ines, (ann, _)) = (open_small_hotel("101"), invited("ann"))
+    (ines, (ann, _)) = (open_hotel("101", :alarm_and_bed), invited("ann"))
     job_id = finished_room(ann, "101")
     inspect(ines, job_id)
     ines.send(moving(ines, "101", :check_in))
@@ -68,7 +69,7 @@ test "a student isn't shown the repairs of a room that has moved on from them" w
 test "repairs are listed by urgency and then by age, and closed ones by when they were closed"
     with scenarios {
   play(() => {
-    (ines, step) = (open_small_hotel("109-111"), each(1m, -1h))
+    (ines, step) = (open_hotel("109-111", :alarm_and_bed), each(1m, -1h))
     var ids = List<Text>()
     for (number, severity) in [("109", Severity.minor), ("110", :serious), ("111", :serious)] {
       ids.push(report_repair(ines, number, severity))
@@ -92,7 +93,7 @@ test "repairs are listed by urgency and then by age, and closed ones by when the
 
 test "only the twenty repairs that were closed last are listed" with scenarios {
   play(() => {
-    ines = open_small_hotel("1-22")
+    ines = open_hotel("1-22", :alarm_and_bed)
     var ids = List<Text>()
     for number in reverse 1..=22 { ids.push(report_repair(ines, "{number}", :minor)) }
     expect listed_rooms(ines).0 == "22 21 20 19 18 17 16 15 14 13 12 11 10 9 8 7 6 5 4 3 2 1"
@@ -103,7 +104,7 @@ test "only the twenty repairs that were closed last are listed" with scenarios {
 
 test "a ready room awaits its serious repairs, and then an instructor" with scenarios {
   play(() => {
-    (ines, (ann, _)) = (open_small_hotel("104-105"), invited("ann"))
+    (ines, (ann, _)) = (open_hotel("104-105", :alarm_and_bed), invited("ann"))
     ((rex, _), (bo, _)) = (invited("rex", :reception), invited("bo"))
     job_ids = ["104", "105"].map(number => finished_room(ann, number))
     for id in job_ids { inspect(ines, id) }
@@ -130,14 +131,15 @@ test "a ready room awaits its serious repairs, and then an instructor" with scen
     rex.send(Server.repairs.close(ids[1]))
     expect status_of(ines, "105") is :waiting and status_of(rex, "105") is :preparing
     expect rex.send(moving(rex, "105", :check_in)) fails e and e.kind is :invalid
-    expect sheet_of(ines, job_ids[1]).checks.map(it => it.details.title) == ["Window lock"]
+    expect sheet_titles(ines, job_ids[1]) == ["Window lock"]
   })
 }
 
 test "a room that's awaiting repair can't be worked on, but the desk can end its preparation"
     with scenarios {
   play(() => {
-    (ines, (ann, _), (_, bo_id)) = (open_small_hotel("101"), invited("ann"), invited("bo"))
+    (ines, (ann, _), (_, bo_id)) =
+      (open_hotel("101", :alarm_and_bed), invited("ann"), invited("bo"))
     (rex, _) = invited("rex", :reception)
     job_id = finished_room(ann, "101")
     id = report_repair(ann, "101", :serious)
@@ -161,7 +163,7 @@ test "a room that's awaiting repair can't be worked on, but the desk can end its
 
 test "a sheet that was to hold a room for repair doesn't release it" with scenarios {
   play(() => {
-    ines = open_small_hotel("101")
+    ines = open_hotel("101", :alarm_and_bed)
     job_id = finished_room(invited("ann").0, "101")
     id = report_repair(ines, "101", :serious)
     sheet = sheet_of(ines, job_id)
@@ -176,7 +178,7 @@ test "a sheet that was to hold a room for repair doesn't release it" with scenar
 test "if a guest is checked in just as a serious repair is reported, they're first or refused"
     with scenarios {
   play(() => {
-    (ines, (rex, _)) = (open_small_hotel("101"), invited("rex", :reception))
+    (ines, (rex, _)) = (open_hotel("101", :alarm_and_bed), invited("rex", :reception))
     inspect(ines, finished_room(invited("ann").0, "101"))
     arriving = moving(rex, "101", :check_in)
     reporting = Server.repairs.report(tile_of(ines, "101").state.id, "It leaks.", :serious)
@@ -192,7 +194,7 @@ test "if a guest is checked in just as a serious repair is reported, they're fir
 
 test "if a room's last two repairs are closed at once, it goes to be inspected" with scenarios {
   play(() => {
-    clerks = [open_small_hotel("101"), invited("rex", :reception).0]
+    clerks = [open_hotel("101", :alarm_and_bed), invited("rex", :reception).0]
     inspect(clerks[0], finished_room(invited("ann").0, "101"))
     ids = clerks.map(clerk => report_repair(clerk, "101", :serious))
     simulate(only: [], () => {
@@ -212,7 +214,7 @@ fn fill_in_report(tab: BrowserTab, note: Str, severity: Severity) {
 test "reception reports repairs from the board and the Repairs page, and closes them"
     with scenarios, test_tabs {
   play(() => {
-    (ines, (ann, _)) = (open_small_hotel("109-111"), invited("ann"))
+    (ines, (ann, _)) = (open_hotel("109-111", :alarm_and_bed), invited("ann"))
     for number in ["109", "110"] { inspect(ines, finished_room(ann, number)) }
     ines.send(moving(ines, "109", :check_in))
     desk = invited("rex", :reception).0.open_tab("/repairs")
@@ -268,7 +270,7 @@ test "reception reports repairs from the board and the Repairs page, and closes 
 test "a student reports a repair from their checklist, with a note that fits"
     with scenarios, test_tabs {
   play(() => {
-    (ines, (ann, _)) = (open_small_hotel("108"), invited("ann"))
+    (ines, (ann, _)) = (open_hotel("108", :alarm_and_bed), invited("ann"))
     job_id = take_room(ann, "108")
     phone = ann.open_tab("/jobs/{job_id}")
     phone.click("Report a repair")
@@ -292,7 +294,8 @@ test "a student reports a repair from their checklist, with a note that fits"
 test "a repair that's reported during a stay holds the room after its next inspection"
     with scenarios, test_tabs {
   play(() => {
-    (ines, (ann, ann_id), (bo, _)) = (open_small_hotel("106"), invited("ann"), invited("bo"))
+    (ines, (ann, ann_id), (bo, _)) =
+      (open_hotel("106", :alarm_and_bed), invited("ann"), invited("bo"))
     (rex, _) = invited("rex", :reception)
     inspect(ines, finished_room(bo, "106"))
     rex.send(moving(rex, "106", :check_in))
@@ -330,7 +333,7 @@ test "a repair that's reported during a stay holds the room after its next inspe
 test "a student is told that a preparation ended while it awaited repair"
     with scenarios, test_tabs {
   play(() => {
-    (ines, (ann, _)) = (open_small_hotel("101"), invited("ann"))
+    (ines, (ann, _)) = (open_hotel("101", :alarm_and_bed), invited("ann"))
     job_id = finished_room(ann, "101")
     inspect(ines, job_id)
     _ = report_repair(ines, "101", :serious)

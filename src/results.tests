@@ -4,8 +4,8 @@ import server/scenarios { wait }
 import ./account { signed_in }
 import ./assigning
 import ./hotel {
-  add_task, finish_room, finished_room, finished_without, hand_over, inspect, miss_new_task,
-  open_hotel, open_safety_hotel, open_small_hotel, set_retired, set_safety, standing_of, tile_of,
+  add_task, choose_to_send_back, finish_room, finished_room, finished_without, hand_over, inspect,
+  miss_new_task, open_hotel, press_inspect, set_retired, set_safety, standing_of, tile_of,
 }
 import ./jobs
 import ./main { play }
@@ -17,7 +17,7 @@ test "a room is inspected, sent back, corrected and released" with scenarios, te
     (ines, (ann, _)) = (open_hotel(), invited("ann"))
     for title in ["Bed", "Towels"] { set_safety(ines, title, true) }
     (phone, office) = (ann.open_tab("/jobs/{finished_room(ann, "101")}"), ines.open_tab("/"))
-    office.click(css("#queue button", text: "Inspect"))
+    press_inspect(office)
     office.click("Pass Alarm")
     office.click("Send back Bed")
     expect office.is_visible("2 of 3 inspected") and office.is_disabled("Send back 1 task")
@@ -36,7 +36,7 @@ test "a room is inspected, sent back, corrected and released" with scenarios, te
     expect phone.texts(css("#corrections .fault")) == ["Loose corners."]
     phone.click("Corrections done")
     wait(15s)
-    office.click(css("#queue button", text: "Inspect"))
+    press_inspect(office)
     expect office.texts(css(".check .fault")) == ["Loose corners."]
     office.click("Pass Bed")
     office.set_network(:lost_reply(1))
@@ -103,7 +103,7 @@ test "a safety task that's added during an inspection joins the sheet" with scen
 test "a task that joins an open sheet stops one press, with no word of repairs"
     with scenarios, test_tabs {
   play(() => {
-    ines = open_safety_hotel()
+    ines = open_hotel("101-102", :two_safety_tasks)
     tab = ines.open_tab("/jobs/{finished_room(invited("ann").0, "101")}")
     for label in ["Begin the inspection", "Pass Alarm", "Pass Window"] { tab.click(label) }
     _ = add_task(ines, "Locks", is_safety: true)
@@ -143,11 +143,6 @@ test "a task that's marked to be sent back still is, if it then leaves the sheet
   })
 }
 
-fn choose_to_send_back(tab: BrowserTab, title: Str) {
-  tab.click("Send back another task")
-  tab.click(css("[role=menuitem]", text: title))
-}
-
 fn other_tasks(tab: BrowserTab) -> List<Text> {
   tab.click("Send back another task")
   titles = tab.texts(css("[role=menuitem]"))
@@ -158,7 +153,7 @@ fn other_tasks(tab: BrowserTab) -> List<Text> {
 test "a task that wasn't drawn is sent back, and then one that had passed"
     with scenarios, test_tabs {
   play(() => {
-    (ines, (ann, ann_id)) = (open_small_hotel("1-10, 105"), invited("ann"))
+    (ines, (ann, ann_id)) = (open_hotel("1-10, 105", :alarm_and_bed), invited("ann"))
     set_safety(ines, "Bed", true)
     for number in 1..=10 { inspect(ines, finished_room(ann, "{number}")) }
     set_safety(ines, "Bed", false)
@@ -295,7 +290,7 @@ test "a room with nothing drawn still waits for an instructor to release it"
     ines.send(Server.rooms.add("101", 1))
     _ = finished_room(invited("ann").0, "101")
     tab = ines.open_tab("/")
-    tab.click(css("#queue button", text: "Inspect"))
+    press_inspect(tab)
     expect tab.is_visible("No tasks were drawn for this room.")
     tab.click("Release the room")
     expect tab.texts(css(".standing")) == ["Ready"]

@@ -1,7 +1,7 @@
 // These follow a student through many rooms on the real server, and compare each sheet with a plain
 // account of what that student has passed and missed.
 import server/scenarios { TestClient, wait }
-import ./hotel { deciding, finished_room, open_large_hotel, sheet_of }
+import ./hotel { deciding, finished_room, open_hotel, sheet_of, titles_on }
 import ./main { play }
 import ./people { invited }
 import ./progress
@@ -9,7 +9,7 @@ import ./progress
 test "spot checks thin out as a student keeps passing, and safety checks don't" with scenarios {
   set_time_limit(120s)
   play(() => {
-    (ines, (ann, _)) = (open_large_hotel("0-59"), invited("ann"))
+    (ines, (ann, _)) = (open_hotel("0-59", :usual_twelve), invited("ann"))
     var spot_checks = List<List<Check>>()
     for number in 0..60 {
       sheet = sheet_of(ines, finished_room(ann, "{number}"))
@@ -33,11 +33,11 @@ test "spot checks thin out as a student keeps passing, and safety checks don't" 
 test "sheets and records agree with a plain history" (slips: [u8; 12]) with scenarios {
   set_time_limit(5m)
   play(() => {
-    (ines, (ann, ann_id)) = (open_large_hotel("0-59"), invited("ann"))
+    (ines, (ann, ann_id)) = (open_hotel("0-59", :usual_twelve), invited("ann"))
     var history = Map<Text, Text>()  // by title, with P for a pass and M for a miss
     for number, slip in slips {
       sheet = sheet_of(ines, finished_room(ann, "{number}"))
-      titles = sheet.checks.map(check => Text(check.details.title))
+      titles = titles_on(sheet)
       expect history.all((title, marks) => titles.has(title) or not marks.ends_with("M"))
 
       missed = titles.get(slip % 16)

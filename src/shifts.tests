@@ -247,8 +247,7 @@ fn Shift.send(edit self, action: Action) {
     :close_repair(repair) =>
       @reception.send(Server.repairs.close(@repair_ids.get(repair) else "none"))
     :move_room(room, move) => {
-      seen = Seen.of(hotel.tile_of(@reception, numbers[room]).state)
-      @reception.send(Server.front_desk.move_room(seen, move))
+      @reception.send(hotel.moving(@reception, numbers[room], move))
       if hotel.tile_of(@reception, numbers[room]).check_in_to_undo is some(id) {
         @check_in_ids[room] = id
       }

@@ -2,8 +2,8 @@
 import test_tabs { BrowserTab, css }
 import server/scenarios { TestClient, wait }
 import ./hotel {
-  Absence, deciding, finish_room, inspect, moving, report_and_close, sheet_of, take_room,
-  while_away, finished_room, open_safety_hotel, press_inspect, standing_of, status_of,
+  Absence, answer, deciding, finish_room, finished_room, inspect, moving, open_hotel, press_inspect,
+  report_and_close, sheet_of, standing_of, status_of, take_room, while_away,
 }
 import ./inspecting
 import ./main { play }
@@ -17,14 +17,12 @@ fn open_sheet(instructor: TestClient) -> BrowserTab {
   tab
 }
 
-fn answer(tab: BrowserTab, label: Str) { tab.click(css("dialog.confirm button", text: label)) }
-
 fn unsaved_marks(tab: BrowserTab) -> List<Text> { tab.texts(css(".unsaved .fault")) }
 
 test "saving over another instructor asks first, and they're then shown their fault"
     with scenarios, test_tabs {
   play(() => {
-    (ines, (ann, ann_id)) = (open_safety_hotel(), invited("ann"))
+    (ines, (ann, ann_id)) = (open_hotel("101-102", :two_safety_tasks), invited("ann"))
     ((xia, _), (yan, _)) = (invited("xia", :instructor), invited("yan", :instructor))
     _ = finished_room(ann, "101")
     first = open_sheet(xia)
@@ -61,7 +59,7 @@ test "saving over another instructor asks first, and they're then shown their fa
 test "whoever began isn't asked, and the other is shown their repair, but not their passes"
     with scenarios, test_tabs {
   play(() => {
-    (ines, is_cracked) = (open_safety_hotel(), each(true, false))
+    (ines, is_cracked) = (open_hotel("101-102", :two_safety_tasks), each(true, false))
     _ = finished_room(invited("ann").0, "101")
     first = open_sheet(invited("xia", :instructor).0)
     second = open_sheet(invited("yan", :instructor).0)
@@ -82,7 +80,8 @@ test "whoever began isn't asked, and the other is shown their repair, but not th
 test "unsaved marks stay through later sheets and preparations of their room, until a sign-out"
     with scenarios, test_tabs {
   play(() => {
-    (ines, (ann, _), (xia, _)) = (open_safety_hotel(), invited("ann"), invited("xia", :instructor))
+    (ines, (ann, _), (xia, _)) =
+      (open_hotel("101-102", :two_safety_tasks), invited("ann"), invited("xia", :instructor))
     id = finished_room(ann, "101")
     _ = sheet_of(ines, id)
     tab = open_sheet(xia)
@@ -118,7 +117,7 @@ test "unsaved marks stay through later sheets and preparations of their room, un
 test "of the marks that an instructor's own save leaves behind, only those it lacked are shown"
     with scenarios, test_tabs {
   play(() => {
-    ines = open_safety_hotel()
+    ines = open_hotel("101-102", :two_safety_tasks)
     id = finished_room(invited("ann").0, "101")
     (tab, note) = (open_sheet(ines), each("No battery", "No cover"))
     for label in ["Send back Alarm", "Needs repair: Window"] { tab.click(label) }
@@ -136,7 +135,7 @@ test "of the marks that an instructor's own save leaves behind, only those it la
 test "a repair that's reported during the question stops the save, and is said before the next one"
     with scenarios, test_tabs {
   play(() => {
-    ines = open_safety_hotel()
+    ines = open_hotel("101-102", :two_safety_tasks)
     _ = sheet_of(invited("xia", :instructor).0, finished_room(invited("ann").0, "101"))
     tab = open_sheet(ines)
     for label in ["Pass Alarm", "Pass Window", "Release the room"] { tab.click(label) }
@@ -158,7 +157,7 @@ test "a repair that's reported during the question stops the save, and is said b
 
 test "the question names whoever first pressed Inspect for that sheet" with scenarios, test_tabs {
   play(() => {
-    (ines, (ann, _)) = (open_safety_hotel(), invited("ann"))
+    (ines, (ann, _)) = (open_hotel("101-102", :two_safety_tasks), invited("ann"))
     [xia, yan, zoe] = ["xia", "yan", "zoe"].map(name => invited(name, :instructor).0) else never
     id = finished_room(ann, "101")
     (_, _, third) = (open_sheet(xia), open_sheet(yan), open_sheet(zoe))
@@ -180,7 +179,8 @@ test "the question names whoever first pressed Inspect for that sheet" with scen
 test "a renamed task has its new name in reports, and its old one in unsaved marks"
     with scenarios, test_tabs {
   play(() => {
-    (ines, (ann, _), (yan, _)) = (open_safety_hotel(), invited("ann"), invited("yan", :instructor))
+    (ines, (ann, _), (yan, _)) =
+      (open_hotel("101-102", :two_safety_tasks), invited("ann"), invited("yan", :instructor))
     id = finished_room(ann, "101")
     (first, second) = (open_sheet(ines), open_sheet(yan))
     second.click("Send back Alarm")
@@ -233,7 +233,7 @@ test "whatever two instructors mark, no fault is lost unseen, and only who began
 ) with scenarios, test_tabs {
   set_time_limit(5m)
   play(() => {
-    (ines, (xia, _)) = (open_safety_hotel(), invited("xia", :instructor))
+    (ines, (xia, _)) = (open_hotel("101-102", :two_safety_tasks), invited("xia", :instructor))
     id = finished_room(invited("ann").0, "101")
     (if has_saver_begun { ines } else { xia }).send(Server.inspecting.begin(id))
     (saver, other) = (open_sheet(ines), open_sheet(xia))

@@ -5,7 +5,7 @@ import server/scenarios { TestClient, kill, move_clock, start, wait }
 import ./board
 import ./front_desk
 import ./hotel {
-  add_task, finished_room, inspect, moving, open_small_hotel, report_repair, set_safety, sheet_of,
+  add_task, finished_room, inspect, moving, open_hotel, report_repair, set_safety, sheet_titles,
   status_of, tile_of, undoing,
 }
 import ./main { play }
@@ -20,7 +20,7 @@ type Cast { ines: TestClient, rex: TestClient, ann: TestClient, ann_id: Text, jo
 
 // Ann has prepared rooms 101 and 102, and Ines has just released both. Rex is on reception.
 fn two_ready_rooms() -> Cast {
-  (ines, (rex, _)) = (open_small_hotel("101-102"), invited("rex", :reception))
+  (ines, (rex, _)) = (open_hotel("101-102", :alarm_and_bed), invited("rex", :reception))
   (ann, ann_id) = invited("ann")
   ids = ["101", "102"].map(number => finished_room(ann, number))
   for id in ids { inspect(ines, id) }
@@ -169,7 +169,7 @@ test "a room is held back for a safety task that was added after the check-in" w
     _ = add_task(ines, "Window lock", is_safety: true)
     expect not rex.send(undo)
     expect status_of(ines, "101") is :waiting and status_of(rex, "101") is :preparing
-    expect sheet_of(ines, job_id).checks.map(it => it.details.title[..]) == ["Window lock"]
+    expect sheet_titles(ines, job_id) == ["Window lock"]
 
     // Room 102 is occupied for as long as the task has that mark, so it's never held back.
     set_safety(ines, "Window lock", false)

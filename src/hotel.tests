@@ -190,6 +190,12 @@ pub fn report_and_close(desk: TestClient, number: Str, severity: Severity, note:
   desk.send(Server.repairs.close(report_repair(desk, number, severity, note)))
 }
 
+// The rooms of the open repairs, and of the closed ones.
+pub fn rooms_with_repairs(viewer: TestClient) -> (Text, Text) {
+  lists = viewer.send(Server.repairs.list())
+  (lists.open.map(it => it.number).join(" "), lists.closed.map(it => it.number).join(" "))
+}
+
 // ## On the page
 
 pub fn press_inspect(tab: BrowserTab) { tab.click(css("#queue button", text: "Inspect")) }

@@ -76,7 +76,8 @@ fn floors_of(tiles: [Tile]) -> List<Int> {
   floors
 }
 
-// Each count is a button that shows only those rooms, until it's pressed again.
+// Each count is a button that shows only those rooms, until it's pressed again. They aren't tabs,
+// since they can all be off.
 view StatusCounts(tiles: List<Tile>, is_instructor: Bool, edit show: Status?) {
   <div class="counts" role="group" aria-label="Show only">
     for status in Status.all {

@@ -137,6 +137,7 @@ pub view InspectionForm(number: Str, sheet: Sheet, repairs: SheetRepairs, steps:
     </ul>
     if not @others.is_empty() {
       <div>
+        // A checklist fits in a menu, which phones handle well, so this isn't a combobox.
         <menus.Menu>
           view label() { <Icon name={icons.undo_2}/>"Send back another task" }
           for step in @others {

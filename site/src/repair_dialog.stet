@@ -6,7 +6,8 @@ import ../../src/repairs
 
 pub data RoomChoice { key id: Text, number: Text }
 
-// This asks which room it is, unless there's just one.
+// This asks which room it is, unless there's just one. It uses a plain select and not the combobox,
+// since the rooms fit in one, and phones handle it well.
 pub view RepairDialog(rooms: List<RoomChoice>, on.close) {
   var chosen_id: Text = if rooms is [room] { room.id } else { "" }
 

@@ -1,4 +1,5 @@
 // The repairs that are open, and those that were closed last, for reception and instructors.
+// They're in lists and not a data table, since they have a fixed order and are mostly a long note.
 import icons { Icon }
 import widgets/dialog
 import ../../src/board

@@ -1,4 +1,5 @@
-// Asks an instructor which student is to have a room.
+// Asks an instructor which student is to have a room. It uses a plain select and not the combobox,
+// since a class fits in one, and phones handle it well.
 import widgets/dialog
 import ../../src/assigning
 

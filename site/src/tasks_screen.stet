@@ -1,4 +1,4 @@
-// The instructors' list of tasks.
+// The instructors' list of tasks. It isn't sortable, since tasks go in the order of their areas.
 import calls
 import icons { Icon }
 import widgets/dialog

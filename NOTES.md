@@ -61,7 +61,7 @@
 - Sending a task back takes a note that says what to correct. A task that has passed isn't on the sheet again after a correction.
 - On any sheet, an instructor can also send back any other task on the checklist, even one that passed earlier in that room, but can't pass it there. That mark can be removed before saving. A "Send back" or "Needs repair" mark on a task that leaves the sheet also stays until it's removed.
 - A sheet lists, with its note, each serious repair that was closed in that room since the room's last inspection was saved, even in an earlier preparation, or all of them if it has never been inspected. They're oldest first, and it says to check them before releasing the room. They take no mark, and no repair puts its task on a later preparation's sheet.
-- A press is stopped once if the sheet's tasks changed while it was open. So it is if the room gained its first serious repair, or lost its last or a task's, even before the first mark.
+- A press is stopped once if, at any time while its sheet was open, the tasks changed, or the room gained its first serious repair or lost its last or a task's.
 - An inspection is saved as a whole. Until then its marks and notes are only in that instructor's browser, where they last until they sign out.
 - If an inspection is saved without an instructor's "Send back" or "Needs repair" marks, even by themselves from another browser, the room's page shows them those marks and notes, and who saved first. It does so in the browser that has the marks, even in a later preparation, until they dismiss it or sign out.
 
